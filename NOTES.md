@@ -1,0 +1,37 @@
+# Notes
+
+## Open questions
+The brief leaves these open. Each says what the app does today.
+
+1. **When does an addition become a commitment?** When the production manager approves it. Until then its shares are only a forecast, and are shown apart from the totals, since any answer can still change them.
+2. **What if a company doesn't answer?** It pays nothing. Each addition has a deadline, and after that the manager may approve it without the missing answers.
+3. **Who may see a limit?** Only the person who entered it. A manager who knew the limits could price right up to them. The partners do see who was dropped and at what share, which tells them something about that limit.
+4. **Does anything but the price clear the answers?** A change to the partners or their percentages does too, for open additions, since it changes what each was asked to pay. A change of wording or deadline doesn't.
+5. **Do the partners have to sign off the base budget?** No. The brief calls it agreed, so the manager enters it and can correct it, and every change is in the history.
+
+## Rules that must always hold
+
+### Who may see and do what
+- Anyone with an account can start a production, and is then its **production manager**. Only they can change its terms and its turns, and propose, edit, approve, withdraw or reopen its additions.
+- A company's **representative** is whoever has confirmed the email address that the manager gave for it. Only they can answer for that company. The manager can't, unless they're its representative too.
+- The manager and the representatives see the whole production, apart from other people's limits.
+- Nobody else can see a production, or tell that it exists. That includes a representative who has been replaced, and the site's staff and admins, who only look after accounts.
+
+### Money
+- The partners' percentages add up to exactly 100, and their shares of the base budget add up to exactly the budget.
+- An addition is divided among its backers by their percentages. A backer whose share would pass their limit is dropped and the rest are recalculated, until everyone left can pay or nobody remains.
+- A company never pays for an addition that it declined, or didn't answer.
+- A company never pays more than its limit.
+- An approved addition is paid for in full, to the cent. One that nobody is left to pay for can't be approved.
+- A company's total commitment is its share of the base budget, plus its shares of the approved additions.
+
+### Answers and approvals
+- Changing the price clears every answer.
+- An answer only counts for the wording and the price that its giver was shown, and an approval only for the shares that the manager was shown.
+- An addition can't be approved until every company has answered, or its deadline has passed.
+- Nothing about an approved addition changes, even if the percentages do. The manager can only reopen it, which clears every answer.
+- A company that pays for an approved addition can't be removed.
+- Every change to a production or an addition is in its history, which nobody can edit.
+
+### Turns
+- No two turns share a day, since there's only one set of scenery and costumes.
