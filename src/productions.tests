@@ -1,0 +1,37 @@
+import server/scenarios { anonymous }
+import ./account { joined, signed_in }
+import ./main { play }
+import ./people { invited }
+import ./samples { start_swan_lake, swan_lake }
+
+with scenarios
+
+test "a production is listed for its manager and its representatives, and for nobody else" {
+  play(() => {
+    cast = start_swan_lake()
+    (managed, represented) =
+      (cast.mia.send(Server.productions.list()), cast.bo.send(Server.productions.list()))
+    expect managed.map(it => (it.id, it.is_manager, it.own_company)) == [(cast.id, true, none)]
+    expect represented[0].own_company == "Ballet Boreal" and not represented[0].is_manager
+    expect joined("mal").send(Server.productions.list()).is_empty()
+    expect signed_in("admin").send(Server.productions.list()).is_empty()
+    expect anonymous().send(Server.productions.list()) fails e and e.kind is :signed_out
+  })
+}
+
+test "a representative is recognized however they got their account, or spelled their address" {
+  play(() => {
+    _ = joined("mia").send(Server.productions.start(swan_lake()))
+    expect joined("ANN").send(Server.productions.list())[0].own_company == "Aurora Ballet"
+    expect invited("bo").0.send(Server.productions.list())[0].own_company == "Ballet Boreal"
+  })
+}
+
+test "a manager who also represents a company has the production listed once" {
+  play(() => {
+    ann = joined("ann")
+    _ = ann.send(Server.productions.start(swan_lake()))
+    listed = ann.send(Server.productions.list())
+    expect listed.size == 1 and listed[0].is_manager and listed[0].own_company == "Aurora Ballet"
+  })
+}

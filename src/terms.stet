@@ -1,0 +1,36 @@
+// What the partners agreed: the base budget, and each company's percentage of it. A form shows the
+// message that follows each `where`.
+import email { Email }
+import unicode
+import ../share/lists { has_repeats }
+import ../share/money { Amount, Currency }
+
+pub type Title = Text
+  where not it.is_blank() and it.char_count() <= 100, "Enter a title of up to 100 characters."
+
+pub type CompanyName = Text
+  where not it.is_blank() and it.char_count() <= 60, "Enter a name of up to 60 characters."
+
+pub type Hundredths = Decimal(2)
+pub type Percent = Hundredths where 0 < it <= 100, "Enter a percentage from 0.01 to 100."
+
+// The page makes up a partner's id, which only has to differ from the others in its production.
+pub data Partner { key id: Int, name: CompanyName, percent: Percent, representative: Email? }
+
+pub data Terms { title: Title, currency: Currency, budget: Amount, partners: List<Partner> }
+  where 2 <= partners.size <= 12, "A production needs from 2 to 12 partners.",
+    partners.sum(partner => partner.percent.units) == 10_000,
+    "The percentages have to add up to 100.",
+    not has_repeats(partners.map(partner => partner.id)), "Two partners have the same id.",
+    not has_repeats(partners.map(partner => unicode.name_key(partner.name))),
+    "Two partners have the same name.",
+    not has_repeats(partners.filter_map(partner => partner.representative)),
+    "Each company needs a different representative."
+
+// The company that the person with this address answers for.
+pub fn Terms.represented_by(self, address: Email?) -> Partner? {
+  claim if result is some(partner) { address is not none and partner.representative == address }
+
+  if address is none { return none }
+  @partners.first_where(partner => partner.representative == address)
+}
