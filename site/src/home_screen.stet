@@ -1,13 +1,47 @@
 // The first screen lists the productions that someone takes part in.
-import ../../src/productions
-import ./layout { Layout }
+import icons { Icon }
+import locale
+import ../../src/account
+import ../../src/productions { Summary }
+import ./layout { Shell, Tutu }
 
-view HomeScreen() at "/" in Layout {
+view HomeScreen() at "/" in Shell {
   live summaries = await Server.productions.list()
+  live address = await Server.account.my_address()
 
-  <h1>"Productions"</h1>
-  <ul class="list">
-    for summary in @summaries { <li>{summary.title}</li> }
-  </ul>
-  <button on.click={Server.sign_out("/")}>"Sign out"</button>
+  <title>"Your productions"</title>
+  <main class="flow">
+    <header>
+      <h1>"Your productions"</h1>
+      <a class="button primary" href="/new"><Icon name={icons.plus}/>"Start a production"</a>
+    </header>
+    if @summaries.is_empty() {
+      <div class="empty">
+        <Tutu/>
+        <h2>"The stage is empty"</h2>
+        <p>"If you manage a production, start it here."</p>
+        if @address is some(own) {
+          <p>"If you represent a company, ask its production manager to enter " <b>{own}</b> "."</p>
+        }
+      </div>
+    }
+    <ul class="playbills">
+      for summary in @summaries { <Playbill summary={summary}/> }
+    </ul>
+  </main>
+}
+
+view Playbill(summary: Summary) {
+  <li class="card stack">
+    <hgroup>
+      <h2>{summary.title}</h2>
+      <p>{locale.list(summary.companies)}</p>
+    </hgroup>
+    <p class="row">
+      if summary.is_manager { <span class="badge">"You manage it"</span> }
+      if summary.own_company is some(company) {
+        <span class="badge">"You represent {company}"</span>
+      }
+    </p>
+  </li>
 }
