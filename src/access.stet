@@ -1,8 +1,9 @@
 // Who may see and do what. Queries and mutations get their rows from these functions, and don't
 // test the user themselves.
 import calls
-import server/backend { User }
+import server/backend { Tx, User }
 import server/private_rows { Reader }
+import ./addition { Addition }
 import ./state { Production, State }
 import ./terms { Partner }
 
@@ -33,10 +34,22 @@ pub fn find_viewer(db: State, user_id: Str, production_id: Str) -> Viewer? {
   Viewer { reader, user_id, production, company }
 }
 
-// A stranger gets the same answer whether or not the production exists.
 pub fn viewer(db: State, user: User, production_id: Str) -> Viewer {
-  find_viewer(db, user.id, production_id)
-    else fail calls.not_found("There's no such production, or you aren't part of it.")
+  find_viewer(db, user.id, production_id) else fail no_production()
+}
+
+pub fn manager(db: State, tx: Tx, production_id: Str) -> Viewer {
+  found = find_viewer(db, tx.user_id, production_id) else fail no_production()
+  if not found.is_manager() {
+    fail calls.forbidden("Only the production manager can do that.")
+  }
+
+  found
+}
+
+// A stranger gets the same answer whether or not the production exists.
+fn no_production() -> calls.CallError {
+  calls.not_found("There's no such production, or you aren't part of it.")
 }
 
 // The productions that someone takes part in, newest first.
@@ -54,3 +67,18 @@ pub fn viewers(db: State, user: User) -> List<Viewer> {
 pub fn Viewer.production_id(self) -> Text { @reader.owner }
 
 pub fn Viewer.is_manager(self) -> Bool { @production.manager_id == @user_id }
+
+// ## Additions
+
+pub fn Viewer.addition(self, db: State, id: Str) -> Addition {
+  missing = calls.not_found("There's no such addition.")
+  stored = db.additions.get((@production_id(), id)) else fail missing
+  stored.read(@reader) else fail missing
+}
+
+// Each comes with its id, and the oldest is first.
+pub fn Viewer.additions(self, db: State) -> List<(Text, Addition)> {
+  db.additions.all().under(@production_id()).map(row => {
+    (row.key().1, row.value().read(@reader) else panic("a row is kept under its owner"))
+  })
+}

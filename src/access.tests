@@ -4,9 +4,10 @@ import server/two_worlds
 import ./account { joined, signed_in }
 import ./main { play }
 import ./people { invited }
-import ./samples { partner, swan_lake }
+import ./samples { partner, proposal, swan_lake }
 import ./terms { Terms }
 import ./productions
+import ./additions
 
 // This fails if a user can see or change what's another's, or use what's only for staff. It finds
 // each export by itself.
@@ -61,5 +62,7 @@ fn set_up_users(name: Str) -> Customer {
 // The user manages it, and represents one of its companies. The leaver represents the other.
 fn set_up_production(user: TestClient, name: Str) -> Text {
   partners = [partner(1, "{name} north", 60, name), partner(2, "{name} south", 40, "left-{name}")]
-  user.send(Server.productions.start(Terms { ..swan_lake(), title: "{name} lake", partners }))
+  id = user.send(Server.productions.start(Terms { ..swan_lake(), title: "{name} lake", partners }))
+  _ = user.send(Server.additions.propose(id, proposal("{name} tutus", 8000)))
+  id
 }

@@ -5,7 +5,9 @@ import server/members
 import server/private_rows { Private }
 import server/saved_state
 import server/store
+import ./addition { Addition }
 import ./roles { Role }
+import ./rules
 import ./terms { Terms }
 
 pub type UserName = Text
@@ -20,6 +22,8 @@ pub type State {
   addresses: store.Table<Text, Email, store.InMemory, AddressIndexes> = store.Table(),
   pub productions: store.Table<Text, Private<Production>, store.InMemory, ProductionIndexes> =
     store.Table(),
+  // By production and id.
+  pub additions: store.Table<(Text, Text), Private<Addition>> = store.Table(),
 }
 
 pub data AddressIndexes { address: store.Index<Text> }
@@ -63,7 +67,7 @@ pub State is saved_state.Stored {
   // This runs after every change, whichever mutation, job or sign-up made it. If a rule is broken,
   // nothing is saved. `stet prove` shows that no mutation breaks one that says `keeps_rule`.
   fn rules(before: State, after: State, edit tx: saved_state.Tx) {
-    State { names, addresses, productions } = after
+    State { names, addresses, productions, additions } = after
 
     only_own_name = names.all_changes(before.names, (member_id, _, _) => member_id == tx.user_id)
     tx.guard_rule(
@@ -82,6 +86,13 @@ pub State is saved_state.Stored {
     })
 
     tx.guard_rule("only its manager can change a production", only_manager)
+
+    manager_decides = additions.all_changes(before.additions, (key, was, now) => {
+      opened(productions.get(key.0))?.manager_id == tx.user_id
+        or rules.changes_only_answers(opened(was), opened(now))
+    })
+
+    tx.guard_rule("only the manager can propose, edit or decide on an addition", manager_decides)
   }
 }
 
@@ -94,6 +105,10 @@ fn opened<T: Copy>(stored: Private<T>?) -> T? {
 fn is_managed_by(stored: Private<Production>?, user_id: Str) -> Bool {
   production = opened(stored) else return true
   production.manager_id == user_id
+}
+
+pub fn State.put_addition(edit self, production_id: Str, id: Str, take addition: Addition) {
+  @additions.put((production_id, id), Private(production_id, addition))
 }
 
 // ## People

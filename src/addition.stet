@@ -1,0 +1,52 @@
+// An addition to a production, with each company's answer to it.
+import ../share/money { Amount, Cents }
+import ./division
+import ./division { Division, Offer }
+import ./terms { CompanyName, Percent, Terms, Title }
+
+pub type Details = Text where it.char_count() <= 2000, "Keep the details to 2,000 characters."
+pub type Comment = Text where it.char_count() <= 300, "Keep the comment to 300 characters."
+
+// The part of an addition that the manager writes.
+pub data Proposal { title: Title, details: Details, price: Amount, deadline: Moment }
+
+// A company that backs an addition states its limit.
+pub type Choice = back(Amount) | decline
+
+pub data Reply { choice: Choice, comment: Comment }
+pub data Answer { reply: Reply, user_id: Text, at: Moment }
+
+// A company's place in an addition. It keeps the name and the percentage that the company had when
+// it was asked, so that a later change to the terms can't alter what was decided.
+pub data Stake { partner_id: Int, company: CompanyName, percent: Percent, answer: Answer? }
+
+// An approved addition keeps its division, so that not even a new release can change who pays what.
+pub type Status = open | approved(Division) | withdrawn
+
+// `ballot` goes up each time that the companies are asked afresh.
+pub data Addition { proposal: Proposal, stakes: List<Stake>, status: Status, ballot: Int }
+
+pub fn Addition.new(proposal: Proposal, terms: Terms) -> Addition {
+  Addition { proposal, stakes: blank_stakes(terms), status: :open, ballot: 1 }
+}
+
+fn blank_stakes(terms: Terms) -> List<Stake> {
+  terms.partners.map(partner => Stake {
+    partner_id: partner.id,
+    company: partner.name,
+    percent: partner.percent,
+    answer: none,
+  })
+}
+
+// The most that the company would pay, or none if it has declined or hasn't answered.
+pub fn Stake.limit(self) -> Cents? {
+  if @answer?.reply.choice is some(:back(limit)) { limit.cents } else { none }
+}
+
+// Who pays what. Until it's approved, that's only a forecast from the answers so far.
+pub fn Addition.division(self) -> Division {
+  if @status is :approved(agreed) { return agreed }
+  offers = @stakes.map(stake => Offer { weight: stake.percent.units, limit: stake.limit() })
+  division.divide(@proposal.price.cents, offers)
+}
