@@ -3,7 +3,7 @@
 import calls
 import server/backend { Tx, User }
 import server/private_rows { Reader }
-import ./addition { Addition }
+import ./addition { Addition, Reply, Stake }
 import ./state { Production, State }
 import ./terms { Partner }
 
@@ -47,6 +47,15 @@ pub fn manager(db: State, tx: Tx, production_id: Str) -> Viewer {
   found
 }
 
+pub fn representative(db: State, tx: Tx, production_id: Str) -> Viewer {
+  found = find_viewer(db, tx.user_id, production_id) else fail no_production()
+  if found.company is none {
+    fail calls.forbidden("Only a company's representative can answer for it.")
+  }
+
+  found
+}
+
 // A stranger gets the same answer whether or not the production exists.
 fn no_production() -> calls.CallError {
   calls.not_found("There's no such production, or you aren't part of it.")
@@ -81,4 +90,21 @@ pub fn Viewer.additions(self, db: State) -> List<(Text, Addition)> {
   db.additions.all().under(@production_id()).map(row => {
     (row.key().1, row.value().read(@reader) else panic("a row is kept under its owner"))
   })
+}
+
+// Where the viewer's company is among an addition's stakes.
+pub fn Viewer.position_in(self, addition: Addition) -> Int? {
+  company = try @company
+  addition.stakes.find_where(
+    stake => stake.partner_id == company.id and stake.company == company.name
+  )
+}
+
+// A reply has a limit in it, so it's only shown to the person who gave it. If it went by company, a
+// manager could read any limit by naming themselves as that company's representative.
+pub fn Viewer.own_reply(self, stake: Stake) -> Reply? {
+  claim (result is not none) == (stake.answer?.user_id == @user_id)
+
+  answer = try stake.answer
+  if answer.user_id == @user_id { answer.reply } else { none }
 }

@@ -4,7 +4,7 @@ import server/two_worlds
 import ./account { joined, signed_in }
 import ./main { play }
 import ./people { invited }
-import ./samples { partner, proposal, swan_lake }
+import ./samples { answering, dollars, partner, proposal, question, start_swan_lake, swan_lake }
 import ./terms { Terms }
 import ./productions
 import ./additions
@@ -36,6 +36,23 @@ test "only staff can tell what a member's email address is" with scenarios {
   })
 }
 
+test "neither the manager nor another company can tell what a limit is, if it isn't passed"
+    with scenarios {
+  set_time_limit(5m)
+  two_worlds.run(play, worlds => {
+    cast = start_swan_lake()
+    tutus = cast.propose("Tutus", 8000)
+    seen = question(cast.bo, cast.id, tutus)
+    _ = worlds.secretly_either(
+      owner: cast.bo,
+      outsiders: [copy cast.mia, copy cast.ann],
+      () => cast.bo.post_call(answering(seen, :back(dollars(8111)))),
+      () => cast.bo.post_call(answering(seen, :back(dollars(9222)))),
+    )
+    cast.back(cast.ann, tutus, 5000)
+  })
+}
+
 // List what a lower role may use after `except`, so that a route that's added later is refused too.
 const only_for_admins = """
   /_calls/people/* except /_calls/people/list /_calls/people/invite /_calls/people/withdraw
@@ -63,6 +80,8 @@ fn set_up_users(name: Str) -> Customer {
 fn set_up_production(user: TestClient, name: Str) -> Text {
   partners = [partner(1, "{name} north", 60, name), partner(2, "{name} south", 40, "left-{name}")]
   id = user.send(Server.productions.start(Terms { ..swan_lake(), title: "{name} lake", partners }))
-  _ = user.send(Server.additions.propose(id, proposal("{name} tutus", 8000)))
+  tutus = user.send(Server.additions.propose(id, proposal("{name} tutus", 8000)))
+  user.send(answering(question(user, id, tutus), :decline))
+  user.send(answering(question(user, id, tutus), :back(dollars(9000)), "{name} loves them"))
   id
 }

@@ -1,4 +1,5 @@
 // An addition to a production, with each company's answer to it.
+import calls
 import ../share/money { Amount, Cents }
 import ./division
 import ./division { Division, Offer }
@@ -42,6 +43,16 @@ fn blank_stakes(terms: Terms) -> List<Stake> {
 // The most that the company would pay, or none if it has declined or hasn't answered.
 pub fn Stake.limit(self) -> Cents? {
   if @answer?.reply.choice is some(:back(limit)) { limit.cents } else { none }
+}
+
+pub fn Stake.has_declined(self) -> Bool { @answer?.reply.choice is some(:decline) }
+
+pub fn Addition.check_open(self) {
+  match @status {
+    :open => {}
+    :approved(_) => fail calls.invalid("This addition has already been approved.")
+    :withdrawn => fail calls.invalid("This addition has been withdrawn.")
+  }
 }
 
 // Who pays what. Until it's approved, that's only a forecast from the answers so far.

@@ -1,10 +1,42 @@
 // The tests behind `State.rules`. Each compares a row as it `was` with the row as it is `now`, and
 // none calls the code that makes the change, so that one slip can't be in both.
-import ./addition { Addition }
+import email { Email }
+import ./addition { Addition, Stake }
+import ./state { Production }
+import ./terms { Terms }
 
 pub fn changes_only_answers(was: Addition?, now: Addition?) -> Bool {
   (some(earlier), some(later)) = (was, now) else return false
   earlier.proposal == later.proposal
     and earlier.status == later.status
     and earlier.ballot == later.ballot
+    and earlier.stakes.size == later.stakes.size
 }
+
+// Either the manager has asked everyone afresh, or all that's new is the user's own answer.
+pub fn respects_answers(
+  was: Addition?,
+  now: Addition?,
+  production: Production?,
+  user_id: Str,
+  address: Email?,
+) -> Bool {
+  (some(later), some(Production { manager_id, terms })) = (now, production) else return false
+  if manager_id == user_id and has_no_answers(later) { return true }
+  earlier = was else return false
+  earlier.stakes.size == later.stakes.size and every i in 0..later.stakes.size {
+    earlier.stakes[i] == later.stakes[i]
+      or (later.stakes[i] == Stake { ..earlier.stakes[i], answer: later.stakes[i].answer }
+        and later.stakes[i].answer?.user_id == user_id
+        and represents(terms, address, later.stakes[i].partner_id))
+  }
+}
+
+fn represents(terms: Terms, address: Email?, partner_id: Int) -> Bool {
+  address is not none
+    and terms.partners.any(
+      partner => partner.id == partner_id and partner.representative == address
+    )
+}
+
+fn has_no_answers(addition: Addition) -> Bool { addition.stakes.all(stake => stake.answer is none) }

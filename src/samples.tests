@@ -1,13 +1,15 @@
 // The production that most tests start from.
+import calls { ExportCall, Seen }
 import email { Email }
 import time
 import server/scenarios { TestClient }
 import ../share/money { Amount }
 import ./account { joined }
-import ./addition { Proposal }
+import ./addition { Choice, Proposal, Reply }
 import ./additions
+import ./answers { Question }
 import ./productions
-import ./shown { ShownAddition }
+import ./shown { Outcome, ShownAddition }
 import ./terms { CompanyName, Partner, Percent, Terms, Title }
 
 pub fn dollars(whole: Int) -> Amount { Amount { cents: whole * 100 } }
@@ -54,3 +56,23 @@ pub fn Cast.propose(self, title: Title, price: Int) -> Text {
 }
 
 pub fn Cast.addition(self, id: Str) -> ShownAddition { @mia.send(Server.additions.one(@id, id)) }
+
+pub fn question(who: TestClient, production_id: Str, id: Str) -> Question {
+  (who.send(Server.answers.ballot(production_id, id)) else panic("they have no company")).question
+}
+
+pub fn answering(seen: Question, choice: Choice, comment: Str = "") -> ExportCall<()> {
+  Server.answers.give(Seen.of(seen), Reply { choice, comment })
+}
+
+pub fn Cast.back(self, who: TestClient, id: Str, limit: Int) {
+  who.send(answering(question(who, @id, id), :back(dollars(limit))))
+}
+
+pub fn Cast.decline(self, who: TestClient, id: Str) {
+  who.send(answering(question(who, @id, id), :decline))
+}
+
+pub fn Cast.outcomes(self, id: Str) -> List<Outcome> {
+  @addition(id).standings.map(it => it.outcome)
+}

@@ -66,7 +66,7 @@ fn standing(db: State, stake: Stake, division: Division, position: Int) -> Stand
 
 fn outcome(stake: Stake, division: Division, position: Int) -> Outcome {
   if stake.answer is none { return :waiting }
-  if stake.limit() is none { return :declined }
+  if stake.has_declined() { return :declined }
   for round in division.rounds {
     if round[position] is :over(share) { return :dropped(share) }
   }

@@ -93,6 +93,19 @@ pub State is saved_state.Stored {
     })
 
     tx.guard_rule("only the manager can propose, edit or decide on an addition", manager_decides)
+
+    own_answers = additions.all_changes(before.additions, (key, was, now) => {
+      production = opened(productions.get(key.0))
+      rules.respects_answers(
+        opened(was),
+        opened(now),
+        production,
+        tx.user_id,
+        addresses.get(tx.user_id),
+      )
+    })
+
+    tx.guard_rule("only a company's representative can answer for it", own_answers)
   }
 }
 

@@ -1,12 +1,29 @@
 // These tests break each rule in `State.rules` on purpose. The mutations never do, so nothing else
 // would notice if a rule were weakened or removed.
-import ./samples { address, proposal, swan_lake }
+import ./addition { Answer, Choice, Reply }
+import ./samples { address, dollars, proposal, swan_lake }
 
 fn managed_by(manager_id: Str) -> Private<Production> {
   Private("swan", Production { manager_id, terms: swan_lake() })
 }
 
-fn tutus() -> Addition { Addition(proposal("Tutus", 8000), swan_lake()) }
+// Ann backs these, Bo has declined them, and Cy hasn't answered.
+fn tutus() -> Addition {
+  answered(answered(unanswered(), 0, "ann", :back(dollars(8000))), 1, "bo", :decline)
+}
+
+fn unanswered() -> Addition { Addition(proposal("Tutus", 8000), swan_lake()) }
+
+fn answered(take addition: Addition, position: Int, user_id: Str, choice: Choice) -> Addition {
+  var changed = addition
+  changed.stakes[position].answer = Answer {
+    reply: Reply { choice, comment: "" },
+    user_id,
+    at: Moment.epoch(),
+  }
+
+  changed
+}
 
 // Mia manages Swan Lake. Each user's id is their name.
 fn sample_state() -> State {
@@ -24,6 +41,10 @@ fn broken_rule(user_id: Str, role: Int = 0, make_edit: fn(edit State)) -> Text? 
   make_edit(edit after)
   saved_state.run_rules(before, after, edit tx)
   tx.broken_rule.map(rule => "{rule.text()}")
+}
+
+fn broken_by_saving(user_id: Str, addition: Addition) -> Text? {
+  broken_rule(user_id, db => db.put_addition("swan", "tutus", addition))
 }
 
 test "only staff can set someone else's name" {
@@ -46,11 +67,30 @@ test "only its manager can change a production" {
 
 test "only the manager can propose, edit or decide on an addition" {
   rule = "only the manager can propose, edit or decide on an addition"
-  expect broken_rule("mia", db => db.put_addition("swan", "more", tutus())) is none
-  expect broken_rule("ann", db => db.put_addition("swan", "more", tutus())) == rule
+  expect broken_rule("mia", db => db.put_addition("swan", "more", unanswered())) is none
+  expect broken_rule("ann", db => db.put_addition("swan", "more", unanswered())) == rule
   changed = each(
     Addition { ..tutus(), proposal: proposal("Tiaras", 8000) },
     Addition { ..tutus(), status: :withdrawn },
   )
-  expect broken_rule("ann", db => db.put_addition("swan", "tutus", changed)) == rule
+  expect broken_by_saving("ann", changed) == rule
+}
+
+test "only a company's representative can answer for it" {
+  rule = "only a company's representative can answer for it"
+  backing = Choice.back(dollars(5000))
+  expect broken_by_saving("bo", answered(tutus(), 1, "bo", backing)) is none
+  expect broken_by_saving("bo", answered(tutus(), 1, "cy", backing)) == rule
+
+  other = each("mia", "ann", "mal")
+  expect broken_by_saving(other, answered(tutus(), 1, each(other, "bo"), backing)) == rule
+}
+
+test "nobody can remove one company's answer, or change their own percentage" {
+  var without_ann = tutus(), cheaper = answered(tutus(), 1, "bo", :back(dollars(5000)))
+  without_ann.stakes[0].answer = none
+  cheaper.stakes[1].percent = 1
+  expect broken_by_saving(each("mia", "bo"), without_ann) is not none
+  expect broken_by_saving("bo", cheaper) is not none
+  expect broken_by_saving("bo", unanswered()) is not none
 }
