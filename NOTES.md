@@ -6,7 +6,7 @@ The brief leaves these open. Each says what the app does today.
 1. **When does an addition become a commitment?** When the production manager approves it. Until then its shares are only a forecast, and are shown apart from the totals, since any answer can still change them.
 2. **What if a company doesn't answer?** It pays nothing. Each addition has a deadline, and after that the manager may approve it without the missing answers.
 3. **Who may see a limit?** Only the person who entered it. A manager who knew the limits could price right up to them. The partners do see who was dropped and at what share, which tells them something about that limit.
-4. **Does anything but the price clear the answers?** A change to the partners or their percentages does too, for open additions, since it changes what each was asked to pay. A change of wording or deadline doesn't.
+4. **Does anything but the price clear the answers?** Yes, whatever changes the question: the addition's wording, or the partners and their percentages. Otherwise backing for 24 tutus could be spent on 12. A new deadline doesn't.
 5. **Do the partners have to sign off the base budget?** No. The brief calls it agreed, so the manager enters it and can correct it, and every change is in the history.
 
 ## Rules that must always hold
@@ -26,7 +26,7 @@ The brief leaves these open. Each says what the app does today.
 - A company's total commitment is its share of the base budget, plus its shares of the approved additions.
 
 ### Answers and approvals
-- Changing the price clears every answer.
+- Changing the price clears every answer. So does changing the wording.
 - An answer only counts for the wording and the price that its giver was shown, and an approval only for the shares that the manager was shown.
 - An addition can't be approved until every company has answered, or its deadline has passed.
 - Nothing about an approved addition changes, even if the percentages do. The manager can only reopen it, which clears every answer.

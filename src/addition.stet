@@ -11,6 +11,11 @@ pub type Comment = Text where it.char_count() <= 300, "Keep the comment to 300 c
 // The part of an addition that the manager writes.
 pub data Proposal { title: Title, details: Details, price: Amount, deadline: Moment }
 
+// Whether an answer to one of these would also do for the other.
+pub fn Proposal.asks_the_same_as(self, other: Proposal) -> Bool {
+  @price == other.price and @title == other.title and @details == other.details
+}
+
 // A company that backs an addition states its limit.
 pub type Choice = back(Amount) | decline
 
@@ -29,6 +34,13 @@ pub data Addition { proposal: Proposal, stakes: List<Stake>, status: Status, bal
 
 pub fn Addition.new(proposal: Proposal, terms: Terms) -> Addition {
   Addition { proposal, stakes: blank_stakes(terms), status: :open, ballot: 1 }
+}
+
+// Clears every answer, and puts the addition to the partners as they are now.
+pub fn Addition.ask_again(edit self, terms: Terms) {
+  @stakes = blank_stakes(terms)
+  @status = :open
+  @ballot += 1
 }
 
 fn blank_stakes(terms: Terms) -> List<Stake> {

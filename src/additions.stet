@@ -1,5 +1,5 @@
-// Proposing additions, and reading them.
-import calls
+// Proposing additions, editing them and reading them.
+import calls { Edit }
 import server/backend { Tx, User }
 import ./access
 import ./addition { Addition, Proposal }
@@ -28,6 +28,29 @@ export mutation propose(
   id = tx.new_id()
   db.put_addition(production_id, id, Addition(proposal, manager.production.terms))
   id
+}
+
+export mutation revise(
+  edit db: State,
+  edit tx: Tx,
+  production_id: Text,
+  id: Text,
+  change: Edit<Proposal>,
+) -> Proposal {
+  manager = access.manager(db, tx, production_id)
+  var addition = manager.addition(db, id)
+  addition.check_open()
+  proposal = change.over(addition.proposal)
+  if proposal == addition.proposal { return proposal }
+
+  check_deadline(proposal.deadline, tx.now)
+  if not proposal.asks_the_same_as(addition.proposal) {
+    addition.ask_again(manager.production.terms)
+  }
+
+  addition.proposal = proposal
+  db.put_addition(production_id, id, addition)
+  proposal
 }
 
 fn check_deadline(deadline: Moment, now: Moment) {

@@ -32,6 +32,14 @@ pub fn respects_answers(
   }
 }
 
+pub fn new_question_has_no_answers(was: Addition?, now: Addition?) -> Bool {
+  (some(earlier), some(later)) = (was, now) else return true
+  has_no_answers(later)
+    or (earlier.proposal.price == later.proposal.price
+      and earlier.proposal.title == later.proposal.title
+      and earlier.proposal.details == later.proposal.details)
+}
+
 fn represents(terms: Terms, address: Email?, partner_id: Int) -> Bool {
   address is not none
     and terms.partners.any(

@@ -1,5 +1,5 @@
 // The production that most tests start from.
-import calls { ExportCall, Seen }
+import calls { Edit, ExportCall, Seen }
 import email { Email }
 import time
 import server/scenarios { TestClient }
@@ -76,3 +76,9 @@ pub fn Cast.decline(self, who: TestClient, id: Str) {
 pub fn Cast.outcomes(self, id: Str) -> List<Outcome> {
   @addition(id).standings.map(it => it.outcome)
 }
+
+pub fn Cast.revising(self, id: Str, revised: Proposal) -> ExportCall<Proposal> {
+  Server.additions.revise(@id, id, Edit.of(@addition(id).proposal, revised))
+}
+
+pub fn Cast.revise(self, id: Str, revised: Proposal) { _ = @mia.send(@revising(id, revised)) }

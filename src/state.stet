@@ -106,6 +106,12 @@ pub State is saved_state.Stored {
     })
 
     tx.guard_rule("only a company's representative can answer for it", own_answers)
+
+    clears_answers = additions.all_changes(before.additions, (_, was, now) => {
+      rules.new_question_has_no_answers(opened(was), opened(now))
+    })
+
+    tx.guard_rule("changing the price or the wording clears every answer", clears_answers)
   }
 }
 

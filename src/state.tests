@@ -1,6 +1,6 @@
 // These tests break each rule in `State.rules` on purpose. The mutations never do, so nothing else
 // would notice if a rule were weakened or removed.
-import ./addition { Answer, Choice, Reply }
+import ./addition { Answer, Choice, Proposal, Reply }
 import ./samples { address, dollars, proposal, swan_lake }
 
 fn managed_by(manager_id: Str) -> Private<Production> {
@@ -93,4 +93,15 @@ test "nobody can remove one company's answer, or change their own percentage" {
   expect broken_by_saving(each("mia", "bo"), without_ann) is not none
   expect broken_by_saving("bo", cheaper) is not none
   expect broken_by_saving("bo", unanswered()) is not none
+}
+
+test "changing the price or the wording clears every answer" {
+  changed = each(proposal("Tutus", 7999), proposal("Tiaras", 8000), Proposal {
+    ..proposal("Tutus", 8000),
+    details: "Half as many",
+  })
+
+  expect broken_by_saving("mia", Addition { ..unanswered(), proposal: changed }) is none
+  expect broken_by_saving("mia", Addition { ..tutus(), proposal: changed })
+    == "changing the price or the wording clears every answer"
 }
