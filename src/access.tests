@@ -4,10 +4,11 @@ import server/two_worlds
 import ./account { joined, signed_in }
 import ./main { play }
 import ./people { invited }
-import ./samples { answering, dollars, partner, proposal, question, start_swan_lake, swan_lake }
+import ./samples {
+  Cast, answering, dollars, partner, proposal, question, start_swan_lake, swan_lake,
+}
 import ./terms { Terms }
 import ./productions
-import ./additions
 
 // This fails if a user can see or change what's another's, or use what's only for staff. It finds
 // each export by itself.
@@ -26,7 +27,7 @@ test "only staff can tell what a member's email address is" with scenarios {
   set_time_limit(5m)
   two_worlds.run(play, worlds => {
     (admin, (bo, _)) = (signed_in("admin"), invited("bo"))
-    _ = set_up_production(bo, "bo")
+    set_up_production(bo, joined("left-bo"), "bo")
     _ = worlds.secretly_either(
       owner: admin,
       outsiders: [bo, anonymous()],
@@ -66,7 +67,7 @@ fn set_up_users(name: Str) -> Customer {
   expect signed_out.post("/_calls/sign_out", "").status() == 204
   ((clerk, _), (leaver, leaver_id)) =
     (invited("clerk-{name}", :staff), invited("left-{name}", :staff))
-  _ = set_up_production(user, name)
+  set_up_production(user, leaver, name)
   Customer {
     people: [user],
     staff: [copy admin, copy clerk],  // They may see every user's data.
@@ -76,12 +77,19 @@ fn set_up_users(name: Str) -> Customer {
   }
 }
 
-// The user manages it, and represents one of its companies. The leaver represents the other.
-fn set_up_production(user: TestClient, name: Str) -> Text {
+// The user manages it, and represents one of its companies. The leaver represents the other. It's
+// left with an addition that's approved, and one that's ready to be.
+fn set_up_production(user: TestClient, leaver: TestClient, name: Str) {
   partners = [partner(1, "{name} north", 60, name), partner(2, "{name} south", 40, "left-{name}")]
   id = user.send(Server.productions.start(Terms { ..swan_lake(), title: "{name} lake", partners }))
-  tutus = user.send(Server.additions.propose(id, proposal("{name} tutus", 8000)))
-  user.send(answering(question(user, id, tutus), :decline))
-  user.send(answering(question(user, id, tutus), :back(dollars(9000)), "{name} loves them"))
-  id
+  cast = Cast { id, mia: copy user, ann: copy user, bo: copy leaver, cy: copy leaver }
+  (tutus, wings) = (cast.propose("{name} tutus", 8000), cast.propose("{name} wings", 500))
+  cast.withdraw(tutus)
+  cast.reopen(tutus)
+  for addition in [copy tutus, wings] {
+    cast.decline(leaver, addition)
+    user.send(answering(question(user, id, addition), :back(dollars(9000)), "{name} loves them"))
+  }
+
+  cast.approve(tutus)
 }

@@ -43,6 +43,13 @@ pub fn Addition.ask_again(edit self, terms: Terms) {
   @ballot += 1
 }
 
+// Gives the companies another week if the deadline has passed.
+pub fn Addition.allow_time_to_answer(edit self, now: Moment) {
+  if @proposal.deadline <= now {
+    @proposal.deadline = now + 24h * 7 - Duration.from_ms(now.ms().floor_mod(60_000))
+  }
+}
+
 fn blank_stakes(terms: Terms) -> List<Stake> {
   terms.partners.map(partner => Stake {
     partner_id: partner.id,
@@ -72,4 +79,23 @@ pub fn Addition.division(self) -> Division {
   if @status is :approved(agreed) { return agreed }
   offers = @stakes.map(stake => Offer { weight: stake.percent.units, limit: stake.limit() })
   division.divide(@proposal.price.cents, offers)
+}
+
+// Why this can't be approved yet, or none if it can.
+pub fn Addition.obstacle(self, now: Moment) -> Str? {
+  if now < @proposal.deadline and @stakes.any(stake => stake.answer is none) {
+    return "It can't be approved until every company has answered, or the deadline has passed."
+  }
+
+  if not @division().is_funded() {
+    return "It can't be approved while no backer can pay for it."
+  }
+
+  none
+}
+
+pub fn Addition.approve(edit self, now: Moment) {
+  @check_open()
+  if @obstacle(now) is some(reason) { fail calls.invalid(reason) }
+  @status = :approved(@division())
 }

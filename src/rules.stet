@@ -1,6 +1,7 @@
 // The tests behind `State.rules`. Each compares a row as it `was` with the row as it is `now`, and
 // none calls the code that makes the change, so that one slip can't be in both.
 import email { Email }
+import ../share/money { Cents }
 import ./addition { Addition, Stake }
 import ./state { Production }
 import ./terms { Terms }
@@ -39,6 +40,38 @@ pub fn new_question_has_no_answers(was: Addition?, now: Addition?) -> Bool {
       and earlier.proposal.title == later.proposal.title
       and earlier.proposal.details == later.proposal.details)
 }
+
+// ## Approvals
+
+// What each company pays for this addition, or none if it isn't an approved one.
+fn charges(addition: Addition?) -> List<Cents>? {
+  if addition?.status is some(:approved(division)) { division.shares } else { none }
+}
+
+pub fn only_backers_pay(now: Addition?) -> Bool {
+  (some(later), some(shares)) = (now, charges(now)) else return true
+  shares.size == later.stakes.size and every i in 0..shares.size {
+    shares[i] == 0
+      or (later.stakes[i].answer?.reply.choice is some(:back(limit)) and shares[i] <= limit.cents)
+  }
+}
+
+pub fn is_paid_in_full(now: Addition?) -> Bool {
+  (some(later), some(shares)) = (now, charges(now)) else return true
+  shares.sum() == later.proposal.price.cents
+}
+
+pub fn waits_for_answers(now: Addition?, time: Moment) -> Bool {
+  (some(later), some(_)) = (now, charges(now)) else return true
+  later.proposal.deadline <= time or later.stakes.all(stake => stake.answer is not none)
+}
+
+pub fn keeps_approval(was: Addition?, now: Addition?) -> Bool {
+  if charges(was) is none or was == now { return true }
+  now is some(later) and later.status is :open and has_no_answers(later)
+}
+
+// ## Helpers
 
 fn represents(terms: Terms, address: Email?, partner_id: Int) -> Bool {
   address is not none

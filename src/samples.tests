@@ -8,6 +8,7 @@ import ./account { joined }
 import ./addition { Choice, Proposal, Reply }
 import ./additions
 import ./answers { Question }
+import ./decisions
 import ./productions
 import ./shown { Outcome, ShownAddition }
 import ./terms { CompanyName, Partner, Percent, Terms, Title }
@@ -82,3 +83,24 @@ pub fn Cast.revising(self, id: Str, revised: Proposal) -> ExportCall<Proposal> {
 }
 
 pub fn Cast.revise(self, id: Str, revised: Proposal) { _ = @mia.send(@revising(id, revised)) }
+
+// Aurora would pay $5,000 of these and Boreal $3,000, and City Dance has declined.
+pub fn Cast.answered_tutus(self) -> Text {
+  tutus = @propose("Tutus", 8000)
+  @back(@ann, tutus, 8000)
+  @back(@bo, tutus, 3000)
+  @decline(@cy, tutus)
+  tutus
+}
+
+pub fn Cast.approve(self, id: Str) {
+  @mia.send(Server.decisions.approve(@id, Seen.of(@addition(id))))
+}
+
+pub fn Cast.withdraw(self, id: Str) {
+  @mia.send(Server.decisions.withdraw(@id, Seen.of(@addition(id))))
+}
+
+pub fn Cast.reopen(self, id: Str) {
+  @mia.send(Server.decisions.reopen(@id, Seen.of(@addition(id))))
+}

@@ -112,6 +112,26 @@ pub State is saved_state.Stored {
     })
 
     tx.guard_rule("changing the price or the wording clears every answer", clears_answers)
+
+    backers_pay =
+      additions.all_changes(before.additions, (_, _, now) => rules.only_backers_pay(opened(now)))
+    tx.guard_rule("a company only pays for what it backed, and within its limit", backers_pay)
+
+    paid_in_full =
+      additions.all_changes(before.additions, (_, _, now) => rules.is_paid_in_full(opened(now)))
+    tx.guard_rule("an approved addition is paid for in full", paid_in_full)
+
+    has_waited = additions.all_changes(
+      before.additions,
+      (_, _, now) => rules.waits_for_answers(opened(now), tx.now),
+    )
+    tx.guard_rule("an approval waits for every answer, or for the deadline", has_waited)
+
+    approval_stands = additions.all_changes(before.additions, (_, was, now) => {
+      rules.keeps_approval(opened(was), opened(now))
+    })
+
+    tx.guard_rule("an approved addition can only be reopened", approval_stands)
   }
 }
 

@@ -1,6 +1,8 @@
 // These tests break each rule in `State.rules` on purpose. The mutations never do, so nothing else
 // would notice if a rule were weakened or removed.
+import ../share/money { Cents }
 import ./addition { Answer, Choice, Proposal, Reply }
+import ./division { Division }
 import ./samples { address, dollars, proposal, swan_lake }
 
 fn managed_by(manager_id: Str) -> Private<Production> {
@@ -10,6 +12,12 @@ fn managed_by(manager_id: Str) -> Private<Production> {
 // Ann backs these, Bo has declined them, and Cy hasn't answered.
 fn tutus() -> Addition {
   answered(answered(unanswered(), 0, "ann", :back(dollars(8000))), 1, "bo", :decline)
+}
+
+fn all_answered() -> Addition { answered(tutus(), 2, "cy", :back(dollars(1000))) }
+
+fn approved(addition: Addition, shares: List<Cents>) -> Addition {
+  Addition { ..addition, status: :approved(Division { shares, rounds: [] }) }
 }
 
 fn unanswered() -> Addition { Addition(proposal("Tutus", 8000), swan_lake()) }
@@ -31,6 +39,8 @@ fn sample_state() -> State {
   for id in ["mia", "ann", "bo", "cy"] { sample.addresses.put(id, address(id)) }
   sample.productions.put("swan", managed_by("mia"))
   sample.put_addition("swan", "tutus", tutus())
+  sample.put_addition("swan", "wings", all_answered())
+  sample.put_addition("swan", "tiaras", approved(all_answered(), [8000_00, 0, 0]))
   sample
 }
 
@@ -104,4 +114,33 @@ test "changing the price or the wording clears every answer" {
   expect broken_by_saving("mia", Addition { ..unanswered(), proposal: changed }) is none
   expect broken_by_saving("mia", Addition { ..tutus(), proposal: changed })
     == "changing the price or the wording clears every answer"
+}
+
+fn broken_by_approving(shares: List<Cents>) -> Text? {
+  broken_rule("mia", db => db.put_addition("swan", "wings", approved(all_answered(), shares)))
+}
+
+test "a company only pays for what it backed, and within its limit" {
+  rule = "a company only pays for what it backed, and within its limit"
+  expect broken_by_approving([7000_00, 0, 1000_00]) is none
+  expect broken_by_approving([7999_99, 1, 0]) == rule
+  expect broken_by_approving([6999_99, 0, 1000_01]) == rule
+  expect broken_by_saving("mia", approved(tutus(), [7999_99, 0, 1])) == rule
+}
+
+test "an approved addition is paid for in full" {
+  expect broken_by_approving([each(0, 7999_99), 0, 0]) == "an approved addition is paid for in full"
+  expect broken_by_approving([8000_00, 0, 1]) == "an approved addition is paid for in full"
+}
+
+test "an approval waits for every answer, or for the deadline" {
+  expect broken_by_saving("mia", approved(tutus(), [8000_00, 0, 0]))
+    == "an approval waits for every answer, or for the deadline"
+}
+
+test "an approved addition can only be reopened" {
+  expect broken_rule("mia", db => db.put_addition("swan", "tiaras", unanswered())) is none
+  changed = each(all_answered(), approved(all_answered(), [7000_00, 0, 1000_00]))
+  expect broken_rule("mia", db => db.put_addition("swan", "tiaras", changed))
+    == "an approved addition can only be reopened"
 }
