@@ -1,7 +1,8 @@
 import server/access_test { Customer }
-import server/scenarios { TestClient, anonymous }
+import server/scenarios { TestClient, anonymous, wait }
 import server/two_worlds
 import ./account { joined, signed_in }
+import ./addition { Proposal }
 import ./main { play }
 import ./people { invited }
 import ./samples {
@@ -27,7 +28,7 @@ test "only staff can tell what a member's email address is" with scenarios {
   set_time_limit(5m)
   two_worlds.run(play, worlds => {
     (admin, (bo, _)) = (signed_in("admin"), invited("bo"))
-    set_up_production(bo, joined("left-bo"), "bo")
+    set_up_production(bo, "bo")
     _ = worlds.secretly_either(
       owner: admin,
       outsiders: [bo, anonymous()],
@@ -67,7 +68,7 @@ fn set_up_users(name: Str) -> Customer {
   expect signed_out.post("/_calls/sign_out", "").status() == 204
   ((clerk, _), (leaver, leaver_id)) =
     (invited("clerk-{name}", :staff), invited("left-{name}", :staff))
-  set_up_production(user, leaver, name)
+  set_up_production(user, name)
   Customer {
     people: [user],
     staff: [copy admin, copy clerk],  // They may see every user's data.
@@ -77,19 +78,24 @@ fn set_up_users(name: Str) -> Customer {
   }
 }
 
-// The user manages it, and represents one of its companies. The leaver represents the other. It's
-// left with an addition that's approved, and one that's ready to be.
-fn set_up_production(user: TestClient, leaver: TestClient, name: Str) {
+// The user manages it, and represents one of its companies. The leaver represents the other, and
+// lets the deadline pass. It's left with an addition that's approved, and one that's ready to be.
+fn set_up_production(user: TestClient, name: Str) {
   partners = [partner(1, "{name} north", 60, name), partner(2, "{name} south", 40, "left-{name}")]
   id = user.send(Server.productions.start(Terms { ..swan_lake(), title: "{name} lake", partners }))
-  cast = Cast { id, mia: copy user, ann: copy user, bo: copy leaver, cy: copy leaver }
+  cast = Cast { id, mia: copy user, ann: copy user, bo: copy user, cy: copy user }
   (tutus, wings) = (cast.propose("{name} tutus", 8000), cast.propose("{name} wings", 500))
+  cast.decline(user, tutus)
   cast.withdraw(tutus)
   cast.reopen(tutus)
   for addition in [copy tutus, wings] {
-    cast.decline(leaver, addition)
     user.send(answering(question(user, id, addition), :back(dollars(9000)), "{name} loves them"))
+    cast.revise(addition, Proposal {
+      ..cast.addition(addition).proposal,
+      deadline: Clock.now() + 2s,
+    })
   }
 
+  wait(3s)
   cast.approve(tutus)
 }

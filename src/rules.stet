@@ -1,83 +1,97 @@
-// The tests behind `State.rules`. Each compares a row as it `was` with the row as it is `now`, and
-// none calls the code that makes the change, so that one slip can't be in both.
-import email { Email }
-import ../share/money { Cents }
-import ./addition { Addition, Stake }
-import ./state { Production }
-import ./terms { Terms }
+// The rules that every change has to follow, whichever mutation, job or sign-up made it. If one is
+// broken, nothing is saved. Where a rule says `keeps_rule`, `stet prove` also shows that no
+// mutation breaks it.
+part of state
 
-pub fn changes_only_answers(was: Addition?, now: Addition?) -> Bool {
-  (some(earlier), some(later)) = (was, now) else return false
-  earlier.proposal == later.proposal
-    and earlier.status == later.status
-    and earlier.ballot == later.ballot
-    and earlier.stakes.size == later.stakes.size
-}
+pub State is saved_state.Stored {
+  keeps_members = true
+  keeps_jobs = true
+  staff_role = Role.staff.rank()  // The lowest rank for an export that takes `Staff`.
 
-// Either the manager has asked everyone afresh, or all that's new is the user's own answer.
-pub fn respects_answers(
-  was: Addition?,
-  now: Addition?,
-  production: Production?,
-  user_id: Str,
-  address: Email?,
-) -> Bool {
-  (some(later), some(Production { manager_id, terms })) = (now, production) else return false
-  if manager_id == user_id and has_no_answers(later) { return true }
-  earlier = was else return false
-  earlier.stakes.size == later.stakes.size and every i in 0..later.stakes.size {
-    earlier.stakes[i] == later.stakes[i]
-      or (later.stakes[i] == Stake { ..earlier.stakes[i], answer: later.stakes[i].answer }
-        and later.stakes[i].answer?.user_id == user_id
-        and represents(terms, address, later.stakes[i].partner_id))
+  fn rules(before: State, after: State, edit tx: saved_state.Tx) {
+    // A new table won't compile until it's listed here. Give it a rule.
+    State { names: _, addresses: _, productions: _, additions: _ } = after
+
+    account_rules(before, after, edit tx)
+
+    only_manager = after.productions.all_changes(before.productions, (_, was, now) => {
+      is_managed_by(was, tx.user_id) and is_managed_by(now, tx.user_id)
+    })
+
+    kept_manager = tx.keeps_rule("only its manager can change a production", only_manager)
+    proved require kept_manager
+
+    manager_decides = each_addition(before, after, (was, now, production) => {
+      production?.manager_id == tx.user_id or fair.changes_only_answers(was, now)
+    })
+
+    kept_decisions =
+      tx.keeps_rule("only the manager can propose, edit or decide on an addition", manager_decides)
+    proved require kept_decisions
+
+    own_answers = each_addition(before, after, (was, now, production) => {
+      fair.respects_answers(was, now, production, tx.user_id, after.address_of(tx.user_id))
+    })
+
+    kept_answers = tx.keeps_rule("only a company's representative can answer for it", own_answers)
+    proved require kept_answers
+
+    are_cleared = each_addition(before, after, (was, now, _) => fair.clears_old_answers(was, now))
+    kept_cleared =
+      tx.keeps_rule("changing the price or the wording clears every answer", are_cleared)
+    proved require kept_cleared
+
+    backers_pay = each_addition(before, after, (_, now, _) => fair.only_backers_pay(now))
+    kept_limits =
+      tx.keeps_rule("a company only pays for what it backed, and within its limit", backers_pay)
+    proved require kept_limits
+
+    is_paid = each_addition(before, after, (_, now, _) => fair.is_paid_in_full(now))
+    kept_paid = tx.keeps_rule("an approved addition is paid for in full", is_paid)
+    proved require kept_paid
+
+    has_waited = each_addition(before, after, (_, now, _) => fair.waits_for_answers(now, tx.now))
+    kept_wait = tx.keeps_rule("an approval waits for every answer, or for the deadline", has_waited)
+    proved require kept_wait
+
+    stands = each_addition(before, after, (was, now, _) => fair.keeps_approval(was, now))
+    kept_approvals = tx.keeps_rule("an approved addition can only be reopened", stands)
+    proved require kept_approvals
   }
 }
 
-pub fn new_question_has_no_answers(was: Addition?, now: Addition?) -> Bool {
-  (some(earlier), some(later)) = (was, now) else return true
-  has_no_answers(later)
-    or (earlier.proposal.price == later.proposal.price
-      and earlier.proposal.title == later.proposal.title
-      and earlier.proposal.details == later.proposal.details)
-}
+fn account_rules(before: State, after: State, edit tx: saved_state.Tx) {
+  only_own_name = after.names.all_changes(before.names, (id, _, _) => id == tx.user_id)
+  is_staff = tx.role >= Role.staff.rank()
+  tx.guard_rule("only staff can set someone else's name", only_own_name or is_staff)
 
-// ## Approvals
+  is_own_address = after.addresses.all_changes(before.addresses, (id, _, address) => {
+    address == Email.read(tx.members.get(id)?.name else "")
+  })
 
-// What each company pays for this addition, or none if it isn't an approved one.
-fn charges(addition: Addition?) -> List<Cents>? {
-  if addition?.status is some(:approved(division)) { division.shares } else { none }
-}
-
-pub fn only_backers_pay(now: Addition?) -> Bool {
-  (some(later), some(shares)) = (now, charges(now)) else return true
-  shares.size == later.stakes.size and every i in 0..shares.size {
-    shares[i] == 0
-      or (later.stakes[i].answer?.reply.choice is some(:back(limit)) and shares[i] <= limit.cents)
-  }
-}
-
-pub fn is_paid_in_full(now: Addition?) -> Bool {
-  (some(later), some(shares)) = (now, charges(now)) else return true
-  shares.sum() == later.proposal.price.cents
-}
-
-pub fn waits_for_answers(now: Addition?, time: Moment) -> Bool {
-  (some(later), some(_)) = (now, charges(now)) else return true
-  later.proposal.deadline <= time or later.stakes.all(stake => stake.answer is not none)
-}
-
-pub fn keeps_approval(was: Addition?, now: Addition?) -> Bool {
-  if charges(was) is none or was == now { return true }
-  now is some(later) and later.status is :open and has_no_answers(later)
+  tx.guard_rule("someone's address is the one that they sign in with", is_own_address)
 }
 
 // ## Helpers
 
-fn represents(terms: Terms, address: Email?, partner_id: Int) -> Bool {
-  address is not none
-    and terms.partners.any(
-      partner => partner.id == partner_id and partner.representative == address
-    )
+// Tests each addition that has changed, given what it was, what it is now, and its production.
+fn each_addition(
+  before: State,
+  after: State,
+  rule: fn(Addition?, Addition?, Production?) -> Bool,
+) -> Bool {
+  after.additions.all_changes(before.additions, (key, was, now) => {
+    rule(opened(was), opened(now), opened(after.productions.get(key.0)))
+  })
 }
 
-fn has_no_answers(addition: Addition) -> Bool { addition.stakes.all(stake => stake.answer is none) }
+// Only the rules may call this, as a claim in main.stet shows.
+fn opened<T: Copy>(stored: Private<T>?) -> T? {
+  row = try stored
+  row.read(private_rows.read_as(row.owner))
+}
+
+fn is_managed_by(stored: Private<Production>?, user_id: Str) -> Bool {
+  production = opened(stored) else return true
+  production.manager_id == user_id
+}

@@ -1,13 +1,15 @@
-// What the server saves, and the rules that it follows. Rows are held in memory, and each change is
-// synced to a log on disk before the reply is sent.
+// What the server saves. Rows are held in memory, and each change is synced to a log on disk before
+// the reply is sent.
+part rules
+
 import email { Email }
 import server/members
 import server/private_rows { Private }
 import server/saved_state
 import server/store
 import ./addition { Addition }
+import ./fair
 import ./roles { Role }
-import ./rules
 import ./terms { Terms }
 
 pub type UserName = Text
@@ -57,93 +59,6 @@ pub const store_options: saved_state.Options = saved_state.Options {
     // the rest, so say that in your README.
     top_role: Role.admin.rank(),
   },
-}
-
-pub State is saved_state.Stored {
-  keeps_members = true
-  keeps_jobs = true
-  staff_role = Role.staff.rank()  // The lowest rank for an export that takes `Staff`.
-
-  // This runs after every change, whichever mutation, job or sign-up made it. If a rule is broken,
-  // nothing is saved. `stet prove` shows that no mutation breaks one that says `keeps_rule`.
-  fn rules(before: State, after: State, edit tx: saved_state.Tx) {
-    State { names, addresses, productions, additions } = after
-
-    only_own_name = names.all_changes(before.names, (member_id, _, _) => member_id == tx.user_id)
-    tx.guard_rule(
-      "only staff can set someone else's name",
-      only_own_name or tx.role >= Role.staff.rank(),
-    )
-
-    is_own_address = addresses.all_changes(before.addresses, (member_id, _, address) => {
-      address == Email.read(tx.members.get(member_id)?.name else "")
-    })
-
-    tx.guard_rule("someone's address is the one that they sign in with", is_own_address)
-
-    only_manager = productions.all_changes(before.productions, (_, was, now) => {
-      is_managed_by(was, tx.user_id) and is_managed_by(now, tx.user_id)
-    })
-
-    tx.guard_rule("only its manager can change a production", only_manager)
-
-    manager_decides = additions.all_changes(before.additions, (key, was, now) => {
-      opened(productions.get(key.0))?.manager_id == tx.user_id
-        or rules.changes_only_answers(opened(was), opened(now))
-    })
-
-    tx.guard_rule("only the manager can propose, edit or decide on an addition", manager_decides)
-
-    own_answers = additions.all_changes(before.additions, (key, was, now) => {
-      production = opened(productions.get(key.0))
-      rules.respects_answers(
-        opened(was),
-        opened(now),
-        production,
-        tx.user_id,
-        addresses.get(tx.user_id),
-      )
-    })
-
-    tx.guard_rule("only a company's representative can answer for it", own_answers)
-
-    clears_answers = additions.all_changes(before.additions, (_, was, now) => {
-      rules.new_question_has_no_answers(opened(was), opened(now))
-    })
-
-    tx.guard_rule("changing the price or the wording clears every answer", clears_answers)
-
-    backers_pay =
-      additions.all_changes(before.additions, (_, _, now) => rules.only_backers_pay(opened(now)))
-    tx.guard_rule("a company only pays for what it backed, and within its limit", backers_pay)
-
-    paid_in_full =
-      additions.all_changes(before.additions, (_, _, now) => rules.is_paid_in_full(opened(now)))
-    tx.guard_rule("an approved addition is paid for in full", paid_in_full)
-
-    has_waited = additions.all_changes(
-      before.additions,
-      (_, _, now) => rules.waits_for_answers(opened(now), tx.now),
-    )
-    tx.guard_rule("an approval waits for every answer, or for the deadline", has_waited)
-
-    approval_stands = additions.all_changes(before.additions, (_, was, now) => {
-      rules.keeps_approval(opened(was), opened(now))
-    })
-
-    tx.guard_rule("an approved addition can only be reopened", approval_stands)
-  }
-}
-
-// Only the rules may call this, as a claim in main.stet shows.
-fn opened<T: Copy>(stored: Private<T>?) -> T? {
-  row = try stored
-  row.read(private_rows.read_as(row.owner))
-}
-
-fn is_managed_by(stored: Private<Production>?, user_id: Str) -> Bool {
-  production = opened(stored) else return true
-  production.manager_id == user_id
 }
 
 pub fn State.put_addition(edit self, production_id: Str, id: Str, take addition: Addition) {

@@ -1,0 +1,84 @@
+// What makes a change to an addition fair, for rules.stet. Each of these compares a row as it `was`
+// with the row as it is `now`. None calls the code that makes the change, so that one slip can't be
+// in both.
+import email { Email }
+import ../share/money { Cents }
+import ./addition { Addition, Stake }
+import ./state { Production }
+import ./terms { Terms }
+
+pub fn changes_only_answers(was: Addition?, now: Addition?) -> Bool {
+  (some(earlier), some(later)) = (was, now) else return false
+  earlier.proposal == later.proposal
+    and earlier.status == later.status
+    and earlier.ballot == later.ballot
+    and earlier.stakes.size == later.stakes.size
+}
+
+// Either the manager has asked everyone afresh, or all that's new is the user's own answer.
+pub fn respects_answers(
+  was: Addition?,
+  now: Addition?,
+  production: Production?,
+  user_id: Str,
+  address: Email?,
+) -> Bool {
+  (some(later), some(Production { manager_id, terms })) = (now, production) else return false
+  if manager_id == user_id and has_no_answers(later) { return true }
+  earlier = was else return false
+  earlier.stakes.size == later.stakes.size and every i in 0..later.stakes.size {
+    earlier.stakes[i] == later.stakes[i]
+      or (later.stakes[i] == Stake { ..earlier.stakes[i], answer: later.stakes[i].answer }
+        and later.stakes[i].answer?.user_id == user_id
+        and represents(terms, address, later.stakes[i].partner_id))
+  }
+}
+
+pub fn clears_old_answers(was: Addition?, now: Addition?) -> Bool {
+  (some(earlier), some(later)) = (was, now) else return true
+  has_no_answers(later)
+    or (earlier.proposal.price == later.proposal.price
+      and earlier.proposal.title == later.proposal.title
+      and earlier.proposal.details == later.proposal.details)
+}
+
+// ## Approvals
+
+// What each company pays for this addition, or none if it isn't an approved one.
+fn charges(addition: Addition?) -> List<Cents>? {
+  if addition?.status is some(:approved(division)) { division.shares } else { none }
+}
+
+pub fn only_backers_pay(now: Addition?) -> Bool {
+  (some(later), some(shares)) = (now, charges(now)) else return true
+  shares.size == later.stakes.size and every i in 0..shares.size {
+    shares[i] == 0
+      or (later.stakes[i].answer?.reply.choice is some(:back(limit)) and shares[i] <= limit.cents)
+  }
+}
+
+pub fn is_paid_in_full(now: Addition?) -> Bool {
+  (some(later), some(shares)) = (now, charges(now)) else return true
+  shares.sum() == later.proposal.price.cents
+}
+
+pub fn waits_for_answers(now: Addition?, time: Moment) -> Bool {
+  (some(later), some(_)) = (now, charges(now)) else return true
+  later.proposal.deadline <= time or later.stakes.all(stake => stake.answer is not none)
+}
+
+pub fn keeps_approval(was: Addition?, now: Addition?) -> Bool {
+  if charges(was) is none or was == now { return true }
+  now is some(later) and later.status is :open and has_no_answers(later)
+}
+
+// ## Helpers
+
+fn represents(terms: Terms, address: Email?, partner_id: Int) -> Bool {
+  address is not none
+    and terms.partners.any(
+      partner => partner.id == partner_id and partner.representative == address
+    )
+}
+
+fn has_no_answers(addition: Addition) -> Bool { addition.stakes.all(stake => stake.answer is none) }
