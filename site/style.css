@@ -11,6 +11,23 @@
 .form-page form { max-width: none }
 h2 { font-family: var(--font-heading); font-size: 1.3rem }
 
+.own-total dd { color: var(--primary-text) }
+
+/* A company's color, by its place among the partners. */
+.company::before { content: ""; display: inline-block; width: .65em; height: .65em; margin-inline-end: .5em; border-radius: 50%; background: var(--company) }
+.company-0 { --company: #b8336a }
+.company-1 { --company: #1f7a8c }
+.company-2 { --company: #b0701a }
+.company-3 { --company: #7353ba }
+.company-4 { --company: #3d8050 }
+.company-5 { --company: #c4522f }
+.company-6 { --company: #3a64c0 }
+.company-7 { --company: #707a1e }
+.company-8 { --company: #a345a8 }
+.company-9 { --company: #1d8273 }
+.company-10 { --company: #86604a }
+.company-11 { --company: #5f6b7c }
+
 /* Signing in */
 .sign-in { width: 100%; max-width: 24rem; margin-inline: auto }
 .signed-out { visibility: hidden }

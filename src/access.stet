@@ -100,6 +100,12 @@ pub fn Viewer.position_in(self, addition: Addition) -> Int? {
   )
 }
 
+pub fn Viewer.owes_answer(self, addition: Addition) -> Bool {
+  addition.status is :open
+    and @position_in(addition) is some(i)
+    and addition.stakes[i].answer is none
+}
+
 // A reply has a limit in it, so it's only shown to the person who gave it. If it went by company, a
 // manager could read any limit by naming themselves as that company's representative.
 pub fn Viewer.own_reply(self, stake: Stake) -> Reply? {

@@ -81,6 +81,12 @@ pub fn Addition.division(self) -> Division {
   division.divide(@proposal.price.cents, offers)
 }
 
+// A company that joined after this was decided has no stake in it, and pays nothing.
+pub fn Addition.share_of(self, partner_id: Int) -> Cents {
+  position = @stakes.find_where(stake => stake.partner_id == partner_id) else return 0
+  @division().shares[position]
+}
+
 // Why this can't be approved yet, or none if it can.
 pub fn Addition.obstacle(self, now: Moment) -> Str? {
   if now < @proposal.deadline and @stakes.any(stake => stake.answer is none) {

@@ -3,9 +3,13 @@ import server/backend { Tx, User }
 import server/private_rows { Private }
 import ../share/money { Currency }
 import ./access
+import ./access { Viewer }
+import ./account
+import ./commitments
 import ./state { Production, State }
-import ./terms { Terms }
+import ./terms { Partner, Terms }
 
+// The totals are in cents, and `unanswered` counts the additions that are waiting for this user.
 pub data Summary {
   key id: Text,
   title: Text,
@@ -13,17 +17,45 @@ pub data Summary {
   companies: List<Text>,
   is_manager: Bool,
   own_company: Text?,
+  own_total: Int?,
+  total: Int,
+  open: Int,
+  unanswered: Int,
 }
 
 export query list(user: User, db: State) -> List<Summary> {
-  access.viewers(db, user).map(viewer => Summary {
+  access.viewers(db, user).map(viewer => Summary(db, viewer))
+}
+
+fn Summary.new(db: State, viewer: Viewer) -> Summary {
+  terms = viewer.production.terms
+  additions = viewer.additions(db).map(((_, addition)) => addition)
+  totals = commitments.add_up(terms, additions)
+  open = additions.filter(addition => addition.status is :open)
+  Summary {
     id: viewer.production_id(),
-    title: viewer.production.terms.title,
-    currency: viewer.production.terms.currency,
-    companies: viewer.production.terms.partners.map(partner => Text(partner.name)),
+    title: terms.title,
+    currency: terms.currency,
+    companies: terms.partners.map(partner => Text(partner.name)),
     is_manager: viewer.is_manager(),
     own_company: viewer.company?.name,
-  })
+    own_total: totals.first_where(it => it.partner_id == viewer.company?.id)?.total,
+    total: totals.sum(it => it.total),
+    open: open.size,
+    unanswered: open.count(addition => viewer.owes_answer(addition)),
+  }
+}
+
+pub data ShownProduction { terms: Terms, manager: Text, is_manager: Bool, own_company: Partner? }
+
+export query one(user: User, db: State, id: Text) -> ShownProduction {
+  viewer = access.viewer(db, user, id)
+  ShownProduction {
+    terms: viewer.production.terms,
+    manager: account.name_of(db, viewer.production.manager_id),
+    is_manager: viewer.is_manager(),
+    own_company: viewer.company,
+  }
 }
 
 // Whoever starts a production is its manager. This returns its id.

@@ -5,6 +5,7 @@ import ./account
 import ./account_mail
 import ./additions
 import ./answers
+import ./commitments
 import ./decisions
 import ./people
 import ./productions
@@ -23,6 +24,7 @@ pub fn add(edit router: backend.Router) {
   account.add_routes(edit router)
   additions.add_routes(edit router)
   answers.add_routes(edit router)
+  commitments.add_routes(edit router)
   decisions.add_routes(edit router)
   people.add_routes(edit router)
   productions.add_routes(edit router)

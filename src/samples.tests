@@ -104,3 +104,24 @@ pub fn Cast.withdraw(self, id: Str) {
 pub fn Cast.reopen(self, id: Str) {
   @mia.send(Server.decisions.reopen(@id, Seen.of(@addition(id))))
 }
+
+// The tutus and the snow are approved, the backdrop is waiting for Ann, and the horse is withdrawn.
+pub fn start_busy_swan_lake() -> Cast {
+  cast = start_swan_lake()
+  cast.approve(cast.answered_tutus())
+
+  snow = cast.propose("Snow", 1200)
+  cast.decline(cast.ann, snow)
+  cast.back(cast.bo, snow, 700)
+  cast.back(cast.cy, snow, 1200)
+  cast.approve(snow)
+
+  backdrop = cast.propose("Backdrop", 3000)
+  cast.back(cast.bo, backdrop, 2000)
+  cast.back(cast.cy, backdrop, 2000)
+
+  horse = cast.propose("Horse", 400)
+  cast.back(cast.ann, horse, 400)
+  cast.withdraw(horse)
+  cast
+}

@@ -5,6 +5,7 @@ import site
 import ./layout { Layout, Tutu }
 import ./account_screen
 import ./home_screen
+import ./overview_screen
 import ./people_screen
 import ./reset_screens
 import ./terms_screens

@@ -3,6 +3,7 @@ import icons { Icon }
 import locale
 import ../../src/account
 import ../../src/productions { Summary }
+import ./figures { amount }
 import ./layout { Shell, Tutu }
 
 view HomeScreen() at "/" in Shell {
@@ -34,14 +35,27 @@ view HomeScreen() at "/" in Shell {
 view Playbill(summary: Summary) {
   <li class="card stack">
     <hgroup>
-      <h2>{summary.title}</h2>
+      <h2><a href="/productions/{summary.id}">{summary.title}</a></h2>
       <p>{locale.list(summary.companies)}</p>
     </hgroup>
     <p class="row">
+      if summary.unanswered > 0 {
+        <span class="badge primary">"{summary.unanswered} awaiting your answer"</span>
+      } else if summary.open > 0 {
+        <span class="badge warning">
+          {summary.open.with_noun("open addition", "open additions")}
+        </span>
+      }
       if summary.is_manager { <span class="badge">"You manage it"</span> }
       if summary.own_company is some(company) {
         <span class="badge">"You represent {company}"</span>
       }
     </p>
+    <dl>
+      if summary.own_total is some(own) {
+        <div><dt>"Your commitment"</dt><dd>{amount(own, summary.currency)}</dd></div>
+      }
+      <div><dt>"Whole production"</dt><dd>{amount(summary.total, summary.currency)}</dd></div>
+    </dl>
   </li>
 }

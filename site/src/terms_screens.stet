@@ -22,8 +22,8 @@ view StartScreen() at "/new" in Shell {
       edits={edit @draft}
       key={1}
       on.submit={
-        _ = await Server.productions.start(form)
-        router.push("/")
+        id = await Server.productions.start(form)
+        router.push("/productions/{id}")
       }
     >
       <TermsFields draft={edit @draft}/>

@@ -31,6 +31,8 @@ test "a manager starts a production, and its representatives then see it" {
     expect tab.is_visible("Adds up to 100%")
     tab.click("Start the production")
 
+    expect tab.texts(css(".commitments b")) == ["$56,250.01", "$27,000.00", "$6,750.00"]
+
     home = joined("ann").open_tab("/")
     expect home.is_visible("Aurora Ballet, Ballet Boreal, and City Dance")
     expect home.is_visible("You represent Aurora Ballet")

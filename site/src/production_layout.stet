@@ -1,0 +1,33 @@
+// The heading and the links that go around each of a production's screens.
+import router
+import ../../src/productions
+import ./layout { Shell }
+
+pub view ProductionLayout(id: Text, children: view()) at "/productions/{id}" in Shell {
+  live production = await Server.productions.one(id)
+
+  <title>{@production.terms.title}</title>
+  <main class="flow">
+    <div class="masthead">
+      <hgroup>
+        <h1>{@production.terms.title}</h1>
+        <p>
+          if @production.is_manager { "You manage it" } else { "Managed by {@production.manager}" }
+          if @production.own_company is some(company) { " · You represent {company.name}" }
+        </p>
+      </hgroup>
+      <nav aria-label="Production">
+        <SectionLink href="/productions/{id}" section="">"Overview"</SectionLink>
+      </nav>
+    </div>
+    children()
+  </main>
+}
+
+view SectionLink(section: Str, children: view(), ...a) {
+  live is_current = (router.segments().get(2) else "") == section
+
+  <a aria-current={if @is_current { "page" }} ...>
+    children()
+  </a>
+}

@@ -1,0 +1,48 @@
+// What each company has committed to pay.
+import fields
+import server/backend { User }
+import ./access
+import ./addition { Addition }
+import ./division
+import ./state { State }
+import ./terms { Partner, Terms }
+
+// The amounts are in cents. `forecast` is what the open additions would add if they were approved
+// as they stand, and isn't part of the total.
+pub data Commitment {
+  key partner_id: Int,
+  company: Text,
+  weight: Int,
+  base: Int,
+  approved: Int,
+  total: Int,
+  forecast: Int,
+}
+
+pub Commitment is fields.Fields
+
+export query list(user: User, db: State, production_id: Text) -> List<Commitment> {
+  viewer = access.viewer(db, user, production_id)
+  add_up(viewer.production.terms, viewer.additions(db).map(((_, addition)) => addition))
+}
+
+pub fn add_up(terms: Terms, additions: [Addition]) -> List<Commitment> {
+  // The shares of the base budget add up to exactly the budget.
+  claim result.sum(commitment => commitment.base) == terms.budget.cents
+
+  bases = division.split(terms.budget.cents, terms.partners.map(partner => partner.percent.units))
+  List.filled_by(terms.partners.size, i => Commitment(terms.partners[i], bases[i], additions))
+}
+
+fn Commitment.new(partner: Partner, base: Int, additions: [Addition]) -> Commitment {
+  approved = additions.filter(it => it.status is :approved(_)).sum(it => it.share_of(partner.id))
+  Commitment {
+    partner_id: partner.id,
+    company: partner.name,
+    weight: partner.percent.units,
+    base,
+    approved,
+    total: base + approved,
+    forecast: additions.filter(it => it.status is :open).sum(it => it.share_of(partner.id)),
+  }
+}
