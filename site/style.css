@@ -13,8 +13,15 @@ h2 { font-family: var(--font-heading); font-size: 1.3rem }
 
 .own-total dd { color: var(--primary-text) }
 
+/* A grid of cards, in each of which the title's link covers the whole card. */
+.cards { display: grid; grid-template-columns: repeat(auto-fill, minmax(min(100%, 21rem), 1fr)); gap: 1.25rem; padding: 0; list-style: none }
+.cards > li { position: relative; margin: 0; align-content: start; overflow-wrap: anywhere; --gap: .75rem }
+.cards > li:hover { border-color: var(--primary) }
+.cards a { color: inherit; text-decoration: none }
+.cards a::after { content: ""; position: absolute; inset: 0 }
+
 /* A company's color, by its place among the partners. */
-.company::before { content: ""; display: inline-block; width: .65em; height: .65em; margin-inline-end: .5em; border-radius: 50%; background: var(--company) }
+.company::before { content: ""; display: inline-block; width: .65em; height: .65em; margin-inline-end: .5em; border-radius: 50%; background: var(--company, var(--muted-foreground)) }
 .company-0 { --company: #b8336a }
 .company-1 { --company: #1f7a8c }
 .company-2 { --company: #b0701a }

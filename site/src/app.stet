@@ -4,6 +4,7 @@ import calls { CallError }
 import site
 import ./layout { Layout, Tutu }
 import ./account_screen
+import ./addition_screen
 import ./home_screen
 import ./overview_screen
 import ./people_screen

@@ -1,11 +1,12 @@
 // Each company's total commitment, and what it's made of.
 import extra/data_table
-import ../../share/money { Currency }
 import ../../src/commitments { Commitment }
+import ../../src/productions { ShownProduction }
 import ./company { CompanyName }
 import ./figures { amount, percent }
 
-pub view CommitmentsTable(commitments: List<Commitment>, currency: Currency, own_id: Int?) {
+pub view CommitmentsTable(production: ShownProduction, commitments: List<Commitment>) {
+  live currency = production.terms.currency
   live columns = [
     data_table.column("company", "Company", cell_class: "wrap"),
     data_table.column("weight", "Percentage"),
@@ -20,15 +21,15 @@ pub view CommitmentsTable(commitments: List<Commitment>, currency: Currency, own
     view cell(row, field) {
       match field {
         "company" => <CompanyName
+          production={production}
+          partner_id={row.partner_id}
           name={row.company}
-          position={commitments.find(row) else 0}
-          is_own={row.partner_id == own_id}
         />
         "weight" => "{percent(row.weight)}"
-        "base" => "{amount(row.base, currency)}"
-        "approved" => "{amount(row.approved, currency)}"
-        "total" => <b>{amount(row.total, currency)}</b>
-        else => <span class="muted">"+ {amount(row.forecast, currency)}"</span>
+        "base" => "{amount(row.base, @currency)}"
+        "approved" => "{amount(row.approved, @currency)}"
+        "total" => <b>{amount(row.total, @currency)}</b>
+        else => <span class="muted">"+ {amount(row.forecast, @currency)}"</span>
       }
     }
   </data_table.Table>

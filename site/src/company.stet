@@ -1,8 +1,14 @@
 // Each company has a color, which goes by its place among the partners.
+import ../../src/productions { ShownProduction }
 
-pub view CompanyName(name: Str, position: Int, is_own: Bool = false) {
-  <span class="company company-{position}">
+// A company that has left the production gets the place after the last, which has no color.
+pub fn place_of(production: ShownProduction, partner_id: Int) -> Int {
+  production.terms.partners.find_where(partner => partner.id == partner_id) else 12
+}
+
+pub view CompanyName(production: ShownProduction, partner_id: Int, name: Str) {
+  <span class="company company-{place_of(production, partner_id)}">
     {name}
-    if is_own { " " <small class="badge">"You"</small> }
+    if production.own_company?.id == partner_id { " " <small class="badge">"You"</small> }
   </span>
 }

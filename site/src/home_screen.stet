@@ -26,7 +26,7 @@ view HomeScreen() at "/" in Shell {
         }
       </div>
     }
-    <ul class="playbills">
+    <ul class="cards playbills">
       for summary in @summaries { <Playbill summary={summary}/> }
     </ul>
   </main>

@@ -1,7 +1,9 @@
-// A production's first screen, with its totals.
+// A production's first screen, with its totals and its additions.
 import ../../share/money { Currency }
+import ../../src/additions
 import ../../src/commitments { Commitment }
 import ../../src/productions
+import ./addition_cards { AdditionCards }
 import ./commitments_table { CommitmentsTable }
 import ./figures { amount }
 import ./production_layout { ProductionLayout }
@@ -9,14 +11,30 @@ import ./production_layout { ProductionLayout }
 view OverviewScreen(id: Text) at "/productions/{id}" in ProductionLayout {
   live production = await Server.productions.one(id)
   live rows = await Server.commitments.list(id)
-  live currency = @production.terms.currency
-  live own_id = @production.own_company?.id
+  live additions = await Server.additions.list(id)
+  live open = @additions.filter(it => it.stage is :open).sorted_by(it => it.proposal.deadline)
+  live decided =
+    @additions.reversed().filter(it => it.stage is not :open).sorted_by(it => Int(it.stage))
 
-  <Totals rows={@rows} currency={@currency} own_id={@own_id}/>
+  <Totals rows={@rows} currency={@production.terms.currency} own_id={@production.own_company?.id}/>
   <section>
     <h2>"Commitments"</h2>
-    <CommitmentsTable commitments={@rows} currency={@currency} own_id={@own_id}/>
+    <CommitmentsTable production={@production} commitments={@rows}/>
   </section>
+  <section>
+    <h2>"Open additions"</h2>
+    if @open.is_empty() {
+      <p class="empty">"Nothing is waiting for an answer."</p>
+    } else {
+      <AdditionCards id={id} production={@production} additions={@open}/>
+    }
+  </section>
+  if not @decided.is_empty() {
+    <section>
+      <h2>"Decided"</h2>
+      <AdditionCards id={id} production={@production} additions={@decided}/>
+    </section>
+  }
 }
 
 view Totals(rows: List<Commitment>, currency: Currency, own_id: Int?) {

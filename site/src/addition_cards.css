@@ -1,0 +1,8 @@
+.heading { display: flex; justify-content: space-between; align-items: baseline; gap: 1rem }
+h3 { font-family: var(--font-heading); font-size: 1.25rem }
+.price { white-space: nowrap }
+.withdrawn { background: none; border-style: dashed }
+.withdrawn .price { color: var(--muted-foreground); font-weight: 400; text-decoration: line-through }
+
+.answers { display: grid; gap: .3rem; padding: 0; list-style: none; font-size: .9rem }
+.answers > li { display: flex; justify-content: space-between; gap: 1rem; margin: 0 }

@@ -1,0 +1,59 @@
+// The additions, as the overview lists them.
+import locale
+import ../../src/productions { ShownProduction }
+import ../../src/shown { ShownAddition }
+import ./company { CompanyName }
+import ./division_views { Outcome, ShareBar }
+import ./figures { amount }
+
+pub view AdditionCards(id: Text, production: ShownProduction, additions: List<ShownAddition>) {
+  <ul class="cards">
+    for addition in additions {
+      <li class="card stack" class.withdrawn={addition.stage is :withdrawn}>
+        <div class="heading">
+          <h3><a href="/productions/{id}/additions/{addition.id}">{addition.proposal.title}</a></h3>
+          <b class="price">{amount(addition.proposal.price.cents, production.terms.currency)}</b>
+        </div>
+        <StageLine production={production} addition={addition}/>
+        if addition.stage is not :withdrawn {
+          <ShareBar production={production} addition={addition}/>
+          <ul class="answers">
+            for standing in addition.standings {
+              <li>
+                <CompanyName
+                  production={production}
+                  partner_id={standing.partner_id}
+                  name={standing.company}
+                />
+                <Outcome production={production} addition={addition} standing={standing}/>
+              </li>
+            }
+          </ul>
+        }
+      </li>
+    }
+  </ul>
+}
+
+pub view StageLine(production: ShownProduction, addition: ShownAddition) {
+  live waiting = addition.standings.filter(standing => standing.outcome is :waiting)
+
+  <p class="row stage">
+    match addition.stage {
+      :approved => <span class="badge success">"Approved"</span>
+      :withdrawn => <span class="badge">"Withdrawn"</span>
+      :open
+        if @waiting.any(
+          it => it.partner_id == production.own_company?.id
+        ) => <span class="badge primary">"Needs your answer"</span>
+      :open if not @waiting.is_empty() => <span class="badge warning">
+        "Waiting for {@waiting.size.with_noun("answer", "answers")}"
+      </span>
+      :open if addition.is_funded => <span class="badge success">"Ready to approve"</span>
+      :open => <span class="badge danger">"Nobody can pay"</span>
+    }
+    if addition.stage is :open {
+      <small class="muted">"Deadline: {locale.date_time(addition.proposal.deadline)}"</small>
+    }
+  </p>
+}

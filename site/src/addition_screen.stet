@@ -1,0 +1,46 @@
+// One addition, with each company's answer and share.
+import ../../src/additions
+import ../../src/productions
+import ./addition_cards { StageLine }
+import ./division_views { Rounds, ShareBar, Standings }
+import ./figures { amount }
+import ./production_layout { ProductionLayout }
+
+view AdditionScreen(
+  id: Text,
+  addition_id: Text,
+) at "/productions/{id}/additions/{addition_id}" in ProductionLayout {
+  live production = await Server.productions.one(id)
+  live addition = await Server.additions.one(id, addition_id)
+  live proposal = @addition.proposal
+  live has_dropped = @addition.standings.any(standing => standing.outcome is :dropped(_))
+
+  <title>"{@proposal.title} · {@production.terms.title}"</title>
+  <div class="addition">
+    <div class="summary stack">
+      <div class="heading">
+        <h2>{@proposal.title}</h2>
+        <b class="price">{amount(@proposal.price.cents, @production.terms.currency)}</b>
+      </div>
+      <StageLine production={@production} addition={@addition}/>
+      if not @proposal.details.is_blank() { <p class="details">{@proposal.details}</p> }
+    </div>
+    <div class="workings stack">
+      <div class="card stack">
+        <h2>
+          if @addition.stage is :approved { "Who pays" } else { "The answers" }
+        </h2>
+        if @addition.stage is not :withdrawn {
+          <ShareBar production={@production} addition={@addition}/>
+        }
+        <Standings production={@production} addition={@addition}/>
+      </div>
+      if @has_dropped and @addition.stage is not :withdrawn {
+        <div class="card stack">
+          <h2>"How it's divided"</h2>
+          <Rounds production={@production} addition={@addition}/>
+        </div>
+      }
+    </div>
+  </div>
+}
