@@ -1,7 +1,9 @@
 // One addition, with each company's answer and share.
 import ../../src/additions
+import ../../src/answers
 import ../../src/productions
 import ./addition_cards { StageLine }
+import ./answer_form { AnswerCard }
 import ./division_views { Rounds, ShareBar, Standings }
 import ./figures { amount }
 import ./production_layout { ProductionLayout }
@@ -12,6 +14,7 @@ view AdditionScreen(
 ) at "/productions/{id}/additions/{addition_id}" in ProductionLayout {
   live production = await Server.productions.one(id)
   live addition = await Server.additions.one(id, addition_id)
+  live ballot = await Server.answers.ballot(id, addition_id)
   live proposal = @addition.proposal
   live has_dropped = @addition.standings.any(standing => standing.outcome is :dropped(_))
 
@@ -24,6 +27,13 @@ view AdditionScreen(
       </div>
       <StageLine production={@production} addition={@addition}/>
       if not @proposal.details.is_blank() { <p class="details">{@proposal.details}</p> }
+    </div>
+    <div class="actions stack">
+      if @addition.stage is :open
+          and @ballot is some(own)
+          and @production.own_company is some(company) {
+        <AnswerCard ballot={own} company={company.name} currency={@production.terms.currency}/>
+      }
     </div>
     <div class="workings stack">
       <div class="card stack">
