@@ -11,6 +11,8 @@
 .form-page form { max-width: none }
 h2 { font-family: var(--font-heading); font-size: 1.3rem }
 
+.stats > div { border-top: 0 }
+.stats dd { font-size: clamp(1.25rem, 2.4vw, 2rem) }
 .own-total dd { color: var(--primary-text) }
 
 /* A grid of cards, in each of which the title's link covers the whole card. */
@@ -22,6 +24,7 @@ h2 { font-family: var(--font-heading); font-size: 1.3rem }
 
 /* A company's color, by its place among the partners. */
 .company::before { content: ""; display: inline-block; width: .65em; height: .65em; margin-inline-end: .5em; border-radius: 50%; background: var(--company, var(--muted-foreground)) }
+.company .badge { padding-block: 0; font-size: .75rem }
 .company-0 { --company: #b8336a }
 .company-1 { --company: #1f7a8c }
 .company-2 { --company: #b0701a }

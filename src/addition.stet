@@ -1,5 +1,6 @@
 // An addition to a production, with each company's answer to it.
 import calls
+import ../share/deadlines { a_week_after }
 import ../share/money { Amount, Cents }
 import ./division
 import ./division { Division, Offer }
@@ -45,9 +46,7 @@ pub fn Addition.ask_again(edit self, terms: Terms) {
 
 // Gives the companies another week if the deadline has passed.
 pub fn Addition.allow_time_to_answer(edit self, now: Moment) {
-  if @proposal.deadline <= now {
-    @proposal.deadline = now + 24h * 7 - Duration.from_ms(now.ms().floor_mod(60_000))
-  }
+  if @proposal.deadline <= now { @proposal.deadline = a_week_after(now) }
 }
 
 fn blank_stakes(terms: Terms) -> List<Stake> {

@@ -6,3 +6,4 @@ h3 { font-family: var(--font-heading); font-size: 1.25rem }
 
 .answers { display: grid; gap: .3rem; padding: 0; list-style: none; font-size: .9rem }
 .answers > li { display: flex; justify-content: space-between; gap: 1rem; margin: 0 }
+.stage { margin: 0; --gap: .25rem .6rem }

@@ -49,7 +49,7 @@ pub view StageLine(production: ShownProduction, addition: ShownAddition) {
       :open if not @waiting.is_empty() => <span class="badge warning">
         "Waiting for {@waiting.size.with_noun("answer", "answers")}"
       </span>
-      :open if addition.is_funded => <span class="badge success">"Ready to approve"</span>
+      :open if addition.is_funded => <span class="badge hue-1">"Ready to approve"</span>
       :open => <span class="badge danger">"Nobody can pay"</span>
     }
     if addition.stage is :open {

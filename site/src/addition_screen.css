@@ -1,4 +1,4 @@
-.addition { display: grid; grid-template-columns: minmax(0, 1fr) 23rem; grid-template-rows: auto 1fr; gap: 1.5rem 2rem; align-items: start }
+.addition { display: grid; grid-template-columns: minmax(0, 1fr) 23rem; grid-template-rows: auto 1fr; gap: 1.5rem 2rem; align-items: start; margin-top: 1.75rem }
 .summary, .workings { grid-column: 1 }
 .actions { grid-area: 1 / 2 / 3 }
 .heading { display: flex; flex-wrap: wrap; justify-content: space-between; align-items: baseline; gap: 0 1rem }

@@ -1,9 +1,11 @@
 // One addition, with each company's answer and share.
 import ../../src/additions
 import ../../src/answers
+import ../../src/decisions
 import ../../src/productions
 import ./addition_cards { StageLine }
 import ./answer_form { AnswerCard }
+import ./decision_card { DecisionCard }
 import ./division_views { Rounds, ShareBar, Standings }
 import ./figures { amount }
 import ./production_layout { ProductionLayout }
@@ -15,6 +17,7 @@ view AdditionScreen(
   live production = await Server.productions.one(id)
   live addition = await Server.additions.one(id, addition_id)
   live ballot = await Server.answers.ballot(id, addition_id)
+  live obstacle = await Server.decisions.obstacle(id, addition_id)
   live proposal = @addition.proposal
   live has_dropped = @addition.standings.any(standing => standing.outcome is :dropped(_))
 
@@ -34,6 +37,7 @@ view AdditionScreen(
           and @production.own_company is some(company) {
         <AnswerCard ballot={own} company={company.name} currency={@production.terms.currency}/>
       }
+      <DecisionCard id={id} production={@production} addition={@addition} obstacle={@obstacle}/>
     </div>
     <div class="workings stack">
       <div class="card stack">

@@ -13,7 +13,7 @@ pub view CommitmentsTable(production: ShownProduction, commitments: List<Commitm
     data_table.column("base", "Base budget"),
     data_table.column("approved", "Approved additions"),
     data_table.column("total", "Total commitment"),
-    data_table.column("forecast", "Forecast for open additions"),
+    data_table.column("forecast", "Open, as forecast"),
   ]
   live table = data_table.table(commitments, row => "{row.partner_id}", @columns)
 

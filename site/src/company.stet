@@ -9,6 +9,6 @@ pub fn place_of(production: ShownProduction, partner_id: Int) -> Int {
 pub view CompanyName(production: ShownProduction, partner_id: Int, name: Str) {
   <span class="company company-{place_of(production, partner_id)}">
     {name}
-    if production.own_company?.id == partner_id { " " <small class="badge">"You"</small> }
+    if production.own_company?.id == partner_id { " " <span class="badge">"You"</span> }
   </span>
 }

@@ -9,3 +9,4 @@ q { margin-top: .25rem; font-style: italic; overflow-wrap: anywhere }
 
 .rounds { display: grid; gap: 1.25rem; padding: 0; list-style: none }
 .rounds > li { display: grid; gap: .35rem; margin: 0 }
+.rounds p { margin: 0 }

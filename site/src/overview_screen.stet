@@ -1,4 +1,5 @@
 // A production's first screen, with its totals and its additions.
+import icons { Icon }
 import ../../share/money { Currency }
 import ../../src/additions
 import ../../src/commitments { Commitment }
@@ -18,16 +19,23 @@ view OverviewScreen(id: Text) at "/productions/{id}" in ProductionLayout {
 
   <Totals rows={@rows} currency={@production.terms.currency} own_id={@production.own_company?.id}/>
   <section>
-    <h2>"Commitments"</h2>
-    <CommitmentsTable production={@production} commitments={@rows}/>
-  </section>
-  <section>
-    <h2>"Open additions"</h2>
+    <header>
+      <h2>"Open additions"</h2>
+      if @production.is_manager {
+        <a class="button primary" href="/productions/{id}/propose">
+          <Icon name={icons.plus}/>"Propose an addition"
+        </a>
+      }
+    </header>
     if @open.is_empty() {
       <p class="empty">"Nothing is waiting for an answer."</p>
     } else {
       <AdditionCards id={id} production={@production} additions={@open}/>
     }
+  </section>
+  <section>
+    <h2>"Commitments"</h2>
+    <CommitmentsTable production={@production} commitments={@rows}/>
   </section>
   if not @decided.is_empty() {
     <section>

@@ -1,6 +1,6 @@
 // The heading and the links that go around each of a production's screens.
 import router
-import ../../src/productions
+import ../../src/productions { ShownProduction }
 import ./layout { Shell }
 
 pub view ProductionLayout(id: Text, children: view()) at "/productions/{id}" in Shell {
@@ -30,4 +30,13 @@ view SectionLink(section: Str, children: view(), ...a) {
   <a aria-current={if @is_current { "page" }} ...>
     children()
   </a>
+}
+
+// For someone who comes to one of the manager's forms by its address. The server refuses them too.
+pub view ManagerOnly(production: ShownProduction, children: view()) {
+  if production.is_manager {
+    children()
+  } else {
+    <p class="empty">"Only the production manager, {production.manager}, can do that."</p>
+  }
 }
