@@ -2,8 +2,10 @@
 // test the user themselves.
 import calls
 import server/backend { Tx, User }
-import server/private_rows { Reader }
+import server/private_rows { Private, Reader }
+import server/store
 import ./addition { Addition, Reply, Stake }
+import ./event { Event }
 import ./state { Production, State }
 import ./terms { Partner }
 
@@ -77,19 +79,21 @@ pub fn Viewer.production_id(self) -> Text { @reader.owner }
 
 pub fn Viewer.is_manager(self) -> Bool { @production.manager_id == @user_id }
 
+fn Viewer.open<T: Copy>(self, stored: Private<T>) -> T {
+  stored.read(@reader) else panic("a row is kept under its owner")
+}
+
 // ## Additions
 
 pub fn Viewer.addition(self, db: State, id: Str) -> Addition {
-  missing = calls.not_found("There's no such addition.")
-  stored = db.additions.get((@production_id(), id)) else fail missing
-  stored.read(@reader) else fail missing
+  @open(
+    db.additions.get((@production_id(), id)) else fail calls.not_found("There's no such addition.")
+  )
 }
 
 // Each comes with its id, and the oldest is first.
 pub fn Viewer.additions(self, db: State) -> List<(Text, Addition)> {
-  db.additions.all().under(@production_id()).map(row => {
-    (row.key().1, row.value().read(@reader) else panic("a row is kept under its owner"))
-  })
+  db.additions.all().under(@production_id()).map(row => (row.key().1, @open(row.value())))
 }
 
 // Where the viewer's company is among an addition's stakes.
@@ -113,4 +117,18 @@ pub fn Viewer.own_reply(self, stake: Stake) -> Reply? {
 
   answer = try stake.answer
   if answer.user_id == @user_id { answer.reply } else { none }
+}
+
+// ## History
+// Each event comes with its id, and the newest is first.
+
+pub fn Viewer.events(self, db: State, cursor: Str, size: Int) -> store.Page<(Text, Event)> {
+  newest_first = db.history.all().under(@production_id()).reversed()
+  newest_first.page(cursor, size, (key, stored) => some((key.1, @open(stored))))
+}
+
+pub fn Viewer.events_about(self, db: State, addition_id: Str) -> List<(Text, Event)> {
+  _ = @addition(db, addition_id)  // This refuses another production's id.
+  newest_first = db.history.all_with_key(it => it.addition, addition_id).reversed()
+  newest_first.map(row => (row.key().1, @open(row.value())))
 }

@@ -10,6 +10,10 @@ import ./samples {
 }
 import ./terms { Terms }
 import ./productions
+import ./answers
+import ./additions
+import ./decisions
+import ./history
 
 // This fails if a user can see or change what's another's, or use what's only for staff. It finds
 // each export by itself.
@@ -52,6 +56,12 @@ test "neither the manager nor another company can tell what a limit is, if it is
       () => cast.bo.post_call(answering(seen, :back(dollars(9222)))),
     )
     cast.back(cast.ann, tutus, 5000)
+    for outsider in [copy cast.mia, copy cast.ann] {
+      _ = outsider.send(Server.answers.ballot(cast.id, tutus))
+      _ = outsider.send(Server.additions.one(cast.id, tutus))
+      _ = outsider.send(Server.decisions.obstacle(cast.id, tutus))
+      _ = outsider.send(Server.history.of_addition(cast.id, tutus))
+    }
   })
 }
 

@@ -3,6 +3,7 @@ import calls { Edit }
 import server/backend { Tx, User }
 import ./access
 import ./addition { Addition, Proposal }
+import ./event { Revision }
 import ./shown { ShownAddition }
 import ./state { State }
 
@@ -26,7 +27,8 @@ export mutation propose(
   manager = access.manager(db, tx, production_id)
   check_deadline(proposal.deadline, tx.now)
   id = tx.new_id()
-  db.put_addition(production_id, id, Addition(proposal, manager.production.terms))
+  addition = Addition(proposal, manager.production.terms)
+  db.save_addition(edit tx, production_id, id, addition, :proposed(proposal.price))
   id
 }
 
@@ -48,8 +50,9 @@ export mutation revise(
     addition.ask_again(manager.production.terms)
   }
 
+  revision = Revision { was: addition.proposal, now: proposal }
   addition.proposal = proposal
-  db.put_addition(production_id, id, addition)
+  db.save_addition(edit tx, production_id, id, addition, :revised(revision))
   proposal
 }
 

@@ -6,6 +6,7 @@ import ./access
 import ./access { Viewer }
 import ./addition { Addition, Answer, Reply }
 import ./division
+import ./event { PublicAnswer }
 import ./state { State }
 
 // What a representative was asked, and what they had answered. The page sends this back with their
@@ -48,7 +49,13 @@ export mutation give(edit db: State, edit tx: Tx, seen: Seen<Question>, reply: R
   )
 
   addition.stakes[position].answer = Answer { reply, user_id: tx.user_id, at: tx.now }
-  db.put_addition(production_id, id, addition)
+  made_known = PublicAnswer {
+    company: addition.stakes[position].company,
+    is_backing: reply.choice is :back(_),
+    comment: reply.comment,
+  }
+
+  db.save_addition(edit tx, production_id, id, addition, :answered(made_known))
 }
 
 fn Question.new(viewer: Viewer, id: Str, addition: Addition, position: Int) -> Question {

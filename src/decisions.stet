@@ -5,6 +5,7 @@ import server/backend { Now, Tx, User }
 import ./access
 import ./access { Viewer }
 import ./addition { Addition }
+import ./event
 import ./shown { ShownAddition }
 import ./state { State }
 
@@ -21,7 +22,7 @@ export mutation approve(
 ) {
   var addition = as_seen(db, access.manager(db, tx, production_id), seen)
   addition.approve(tx.now)
-  db.put_addition(production_id, seen.value.id, addition)
+  db.save_addition(edit tx, production_id, seen.value.id, addition, event.approval_of(addition))
 }
 
 export mutation withdraw(
@@ -33,7 +34,7 @@ export mutation withdraw(
   var addition = as_seen(db, access.manager(db, tx, production_id), seen)
   addition.check_open()
   addition.status = :withdrawn
-  db.put_addition(production_id, seen.value.id, addition)
+  db.save_addition(edit tx, production_id, seen.value.id, addition, :withdrew)
 }
 
 export mutation reopen(
@@ -47,7 +48,7 @@ export mutation reopen(
   if addition.status is :open { fail calls.invalid("This addition is already open.") }
   addition.ask_again(manager.production.terms)
   addition.allow_time_to_answer(tx.now)
-  db.put_addition(production_id, seen.value.id, addition)
+  db.save_addition(edit tx, production_id, seen.value.id, addition, :reopened)
 }
 
 fn as_seen(db: State, manager: Viewer, seen: Seen<ShownAddition>) -> Addition {

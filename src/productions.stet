@@ -1,6 +1,5 @@
 // Starting a production, and listing the ones that someone takes part in.
 import server/backend { Tx, User }
-import server/private_rows { Private }
 import ../share/money { Currency }
 import ./access
 import ./access { Viewer }
@@ -61,6 +60,6 @@ export query one(user: User, db: State, id: Text) -> ShownProduction {
 // Whoever starts a production is its manager. This returns its id.
 export mutation start(edit db: State, edit tx: Tx, terms: Terms) -> Text {
   id = tx.new_id()
-  db.productions.insert(id, Private(id, Production { manager_id: tx.user_id, terms }))
+  db.save_production(edit tx, id, Production { manager_id: tx.user_id, terms }, :started)
   id
 }

@@ -7,6 +7,7 @@ import ./additions
 import ./answers
 import ./commitments
 import ./decisions
+import ./history
 import ./people
 import ./productions
 import ./reset
@@ -26,6 +27,7 @@ pub fn add(edit router: backend.Router) {
   answers.add_routes(edit router)
   commitments.add_routes(edit router)
   decisions.add_routes(edit router)
+  history.add_routes(edit router)
   people.add_routes(edit router)
   productions.add_routes(edit router)
   reset.add_routes(edit router)

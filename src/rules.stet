@@ -8,13 +8,13 @@ pub State is saved_state.Stored {
   keeps_jobs = true
   staff_role = Role.staff.rank()  // The lowest rank for an export that takes `Staff`.
 
-  fn rules(before: State, after: State, edit tx: saved_state.Tx) {
+  fn rules(before: State, after: State, edit tx: Tx) {
     // A new table won't compile until it's listed here. Give it a rule.
-    State { names: _, addresses: _, productions: _, additions: _ } = after
+    State { names: _, addresses: _, productions, additions, history } = after
 
     account_rules(before, after, edit tx)
 
-    only_manager = after.productions.all_changes(before.productions, (_, was, now) => {
+    only_manager = productions.all_changes(before.productions, (_, was, now) => {
       is_managed_by(was, tx.user_id) and is_managed_by(now, tx.user_id)
     })
 
@@ -57,10 +57,29 @@ pub State is saved_state.Stored {
     stands = each_addition(before, after, (was, now, _) => fair.keeps_approval(was, now))
     kept_approvals = tx.keeps_rule("an approved addition can only be reopened", stands)
     proved require kept_approvals
+
+    is_recorded = productions.all_changes(
+      before.productions,
+      (id, _, _) => has_new_event(before, after, id),
+    )
+      and additions.all_changes(
+        before.additions,
+        (key, _, _) => has_new_event(before, after, key.0),
+      )
+    kept_record = tx.keeps_rule("every change is in the history", is_recorded)
+    proved require kept_record
+
+    only_grows = history.all_changes(before.history, (_, was, now) => {
+      was is none and opened(now)?.user_id == tx.user_id
+    })
+
+    kept_history =
+      tx.keeps_rule("nobody can edit the history, or add to it in another's name", only_grows)
+    proved require kept_history
   }
 }
 
-fn account_rules(before: State, after: State, edit tx: saved_state.Tx) {
+fn account_rules(before: State, after: State, edit tx: Tx) {
   only_own_name = after.names.all_changes(before.names, (id, _, _) => id == tx.user_id)
   is_staff = tx.role >= Role.staff.rank()
   tx.guard_rule("only staff can set someone else's name", only_own_name or is_staff)
@@ -83,6 +102,10 @@ fn each_addition(
   after.additions.all_changes(before.additions, (key, was, now) => {
     rule(opened(was), opened(now), opened(after.productions.get(key.0)))
   })
+}
+
+fn has_new_event(before: State, after: State, production_id: Str) -> Bool {
+  after.history.count_under(production_id) > before.history.count_under(production_id)
 }
 
 // Only the rules may call this, as a claim in main.stet shows.

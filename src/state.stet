@@ -5,9 +5,10 @@ part rules
 import email { Email }
 import server/members
 import server/private_rows { Private }
-import server/saved_state
+import server/saved_state { Tx }
 import server/store
 import ./addition { Addition }
+import ./event { Deed, Event, Subject }
 import ./fair
 import ./roles { Role }
 import ./terms { Terms }
@@ -26,6 +27,9 @@ pub type State {
     store.Table(),
   // By production and id.
   pub additions: store.Table<(Text, Text), Private<Addition>> = store.Table(),
+  // By production and id, which sorts by time.
+  pub history: store.Table<(Text, Text), Private<Event>, store.InMemory, EventIndexes> =
+    store.Table(),
 }
 
 pub data AddressIndexes { address: store.Index<Text> }
@@ -46,6 +50,14 @@ pub ProductionIndexes is store.Indexes<Text, Private<Production>> {
   }
 }
 
+pub data EventIndexes { addition: store.Index<Text> }
+
+pub EventIndexes is store.Indexes<(Text, Text), Private<Event>> {
+  fn add_keys(edit self, _key: (Text, Text), stored: Private<Event>) {
+    if stored.read_for_index(@addition).subject is some(subject) { @addition.add(subject.id) }
+  }
+}
+
 pub State is store.Tables
 
 pub const database = saved_state.Database<State>.new()
@@ -61,8 +73,41 @@ pub const store_options: saved_state.Options = saved_state.Options {
   },
 }
 
-pub fn State.put_addition(edit self, production_id: Str, id: Str, take addition: Addition) {
+// ## Productions
+// Each save adds its deed to the history.
+
+pub fn State.save_production(
+  edit self,
+  edit tx: Tx,
+  id: Str,
+  take production: Production,
+  take deed: Deed,
+) {
+  @productions.put(id, Private(id, production))
+  @record(edit tx, id, deed, none)
+}
+
+pub fn State.save_addition(
+  edit self,
+  edit tx: Tx,
+  production_id: Str,
+  id: Str,
+  take addition: Addition,
+  take deed: Deed,
+) {
+  @record(edit tx, production_id, deed, Subject { id, title: addition.proposal.title })
   @additions.put((production_id, id), Private(production_id, addition))
+}
+
+fn State.record(
+  edit self,
+  edit tx: Tx,
+  production_id: Str,
+  take deed: Deed,
+  take subject: Subject?,
+) {
+  event = Event { at: tx.now, user_id: tx.user_id, deed, subject }
+  @history.insert((production_id, tx.new_id()), Private(production_id, event))
 }
 
 // ## People

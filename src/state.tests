@@ -20,6 +20,14 @@ fn approved(addition: Addition, shares: List<Cents>) -> Addition {
   Addition { ..addition, status: :approved(Division { shares, rounds: [] }) }
 }
 
+fn put(edit db: State, id: Str, take addition: Addition) {
+  db.additions.put(("swan", id), Private("swan", addition))
+}
+
+fn event_by(user_id: Str) -> Private<Event> {
+  Private("swan", Event { at: Moment.epoch(), user_id, deed: :started, subject: none })
+}
+
 fn unanswered() -> Addition { Addition(proposal("Tutus", 8000), swan_lake()) }
 
 fn answered(take addition: Addition, position: Int, user_id: Str, choice: Choice) -> Addition {
@@ -37,24 +45,27 @@ fn answered(take addition: Addition, position: Int, user_id: Str, choice: Choice
 fn sample_state() -> State {
   var sample = State {}
   for id in ["mia", "ann", "bo", "cy"] { sample.addresses.put(id, address(id)) }
+  sample.history.put(("swan", "1"), event_by("mia"))
   sample.productions.put("swan", managed_by("mia"))
-  sample.put_addition("swan", "tutus", tutus())
-  sample.put_addition("swan", "wings", all_answered())
-  sample.put_addition("swan", "tiaras", approved(all_answered(), [8000_00, 0, 0]))
+  put(edit sample, "tutus", tutus())
+  put(edit sample, "wings", all_answered())
+  put(edit sample, "tiaras", approved(all_answered(), [8000_00, 0, 0]))
   sample
 }
 
-// Returns the name of the first rule that this edit breaks.
+// Returns the name of the first rule that this edit breaks. It's recorded in the history, as
+// event 2.
 fn broken_rule(user_id: Str, role: Int = 0, make_edit: fn(edit State)) -> Text? {
   before = sample_state()
   var after = copy before, tx = saved_state.fake_tx(user_id, Moment.epoch(), role)
+  after.history.put(("swan", "2"), event_by(user_id))
   make_edit(edit after)
   saved_state.run_rules(before, after, edit tx)
   tx.broken_rule.map(rule => "{rule.text()}")
 }
 
 fn broken_by_saving(user_id: Str, addition: Addition) -> Text? {
-  broken_rule(user_id, db => db.put_addition("swan", "tutus", addition))
+  broken_rule(user_id, db => put(edit db, "tutus", addition))
 }
 
 test "only staff can set someone else's name" {
@@ -77,8 +88,8 @@ test "only its manager can change a production" {
 
 test "only the manager can propose, edit or decide on an addition" {
   rule = "only the manager can propose, edit or decide on an addition"
-  expect broken_rule("mia", db => db.put_addition("swan", "more", unanswered())) is none
-  expect broken_rule("ann", db => db.put_addition("swan", "more", unanswered())) == rule
+  expect broken_rule("mia", db => put(edit db, "more", unanswered())) is none
+  expect broken_rule("ann", db => put(edit db, "more", unanswered())) == rule
   changed = each(
     Addition { ..tutus(), proposal: proposal("Tiaras", 8000) },
     Addition { ..tutus(), status: :withdrawn },
@@ -117,7 +128,7 @@ test "changing the price or the wording clears every answer" {
 }
 
 fn broken_by_approving(shares: List<Cents>) -> Text? {
-  broken_rule("mia", db => db.put_addition("swan", "wings", approved(all_answered(), shares)))
+  broken_rule("mia", db => put(edit db, "wings", approved(all_answered(), shares)))
 }
 
 test "a company only pays for what it backed, and within its limit" {
@@ -139,8 +150,23 @@ test "an approval waits for every answer, or for the deadline" {
 }
 
 test "an approved addition can only be reopened" {
-  expect broken_rule("mia", db => db.put_addition("swan", "tiaras", unanswered())) is none
+  expect broken_rule("mia", db => put(edit db, "tiaras", unanswered())) is none
   changed = each(all_answered(), approved(all_answered(), [7000_00, 0, 1000_00]))
-  expect broken_rule("mia", db => db.put_addition("swan", "tiaras", changed))
+  expect broken_rule("mia", db => put(edit db, "tiaras", changed))
     == "an approved addition can only be reopened"
+}
+
+test "every change is in the history" {
+  is_addition = each(true, false)
+  expect broken_rule("mia", db => {
+    db.history.remove(("swan", "2"))
+    if is_addition { put(edit db, "more", unanswered()) } else { db.productions.remove("swan") }
+  }) == "every change is in the history"
+}
+
+test "nobody can edit the history, or add to it in another's name" {
+  rule = "nobody can edit the history, or add to it in another's name"
+  expect broken_rule("mia", db => db.history.remove(("swan", "1"))) == rule
+  expect broken_rule("ann", db => db.history.put(("swan", "1"), event_by("ann"))) == rule
+  expect broken_rule("mia", db => db.history.put(("swan", "3"), event_by("ann"))) == rule
 }

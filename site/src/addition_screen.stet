@@ -2,12 +2,14 @@
 import ../../src/additions
 import ../../src/answers
 import ../../src/decisions
+import ../../src/history
 import ../../src/productions
 import ./addition_cards { StageLine }
 import ./answer_form { AnswerCard }
 import ./decision_card { DecisionCard }
 import ./division_views { Rounds, ShareBar, Standings }
 import ./figures { amount }
+import ./history_screen { Timeline }
 import ./production_layout { ProductionLayout }
 
 view AdditionScreen(
@@ -18,6 +20,7 @@ view AdditionScreen(
   live addition = await Server.additions.one(id, addition_id)
   live ballot = await Server.answers.ballot(id, addition_id)
   live obstacle = await Server.decisions.obstacle(id, addition_id)
+  live entries = await Server.history.of_addition(id, addition_id)
   live proposal = @addition.proposal
   live has_dropped = @addition.standings.any(standing => standing.outcome is :dropped(_))
 
@@ -55,6 +58,10 @@ view AdditionScreen(
           <Rounds production={@production} addition={@addition}/>
         </div>
       }
+      <div class="card stack">
+        <h2>"History"</h2>
+        <Timeline entries={@entries} currency={@production.terms.currency}/>
+      </div>
     </div>
   </div>
 }

@@ -5,6 +5,7 @@ import site
 import ./layout { Layout, Tutu }
 import ./account_screen
 import ./addition_screen
+import ./history_screen
 import ./home_screen
 import ./overview_screen
 import ./people_screen

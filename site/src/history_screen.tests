@@ -1,0 +1,55 @@
+import test_tabs { css }
+import server/scenarios
+import /src/main { play }
+import /src/samples { proposal, start_swan_lake }
+
+with scenarios, test_tabs
+
+test "the history says who approved the tutus, and all that led to it" {
+  play(() => {
+    cast = start_swan_lake()
+    tutus = cast.propose("Tutus", 9000)
+    cast.decline(cast.ann, tutus)
+    cast.revise(tutus, proposal("Tutus", 8000))
+    for who in [copy cast.ann, copy cast.bo] { cast.back(who, tutus, 7654) }
+    cast.decline(cast.cy, tutus)
+    cast.approve(tutus)
+    cast.withdraw(cast.propose("Horse", 400))
+
+    tab = cast.cy.open_tab("/productions/{cast.id}")
+    tab.click("History")
+    expect tab.texts(css(".timeline p")) == [
+      "mia withdrew Horse",
+      "mia proposed Horse",
+      "Price: $400.00",
+      "mia approved Tutus",
+      "Aurora Ballet pays $5,000.00",
+      "Ballet Boreal pays $3,000.00",
+      "cy of City Dance declined Tutus",
+      "bo of Ballet Boreal backed Tutus",
+      "ann of Aurora Ballet backed Tutus",
+      "mia edited Tutus",
+      "Price: $9,000.00 → $8,000.00",
+      "Every answer was cleared.",
+      "ann of Aurora Ballet declined Tutus",
+      "mia proposed Tutus",
+      "Price: $9,000.00",
+      "mia started the production",
+    ]
+
+    tab.click(css(".approval a"))
+    headlines = tab.texts(css(".headline"))
+    expect headlines.size == 7 and headlines[0] == "mia approved it"
+  })
+}
+
+test "a long history's second page starts where the first one ends" {
+  play(() => {
+    cast = start_swan_lake()
+    for number in 1..=51 { _ = cast.propose("Swan {number}", 10) }
+    tab = cast.mia.open_tab("/productions/{cast.id}/history")
+    expect tab.texts(css(".headline")).last() == "mia proposed Swan 2"
+    tab.click("Older")
+    expect tab.texts(css(".headline")) == ["mia proposed Swan 1", "mia started the production"]
+  })
+}

@@ -1,0 +1,32 @@
+// An entry in a production's history. Every partner reads these, so none has a limit in it.
+import ../share/money { Amount, Cents }
+import ./addition { Addition, Proposal }
+
+pub data Revision { was: Proposal, now: Proposal }
+pub data PublicAnswer { company: Text, is_backing: Bool, comment: Text }
+pub data Charge { company: Text, cents: Cents }
+
+// What somebody did.
+pub type Deed =
+  | started
+  | proposed(Amount)
+  | revised(Revision)
+  | answered(PublicAnswer)
+  | approved(List<Charge>)
+  | withdrew
+  | reopened
+
+// The addition that a deed was done to, with the title that it had then.
+pub data Subject { id: Text, title: Text }
+
+pub data Event { at: Moment, user_id: Text, deed: Deed, subject: Subject? }
+
+pub fn approval_of(addition: Addition) -> Deed {
+  shares = addition.division().shares
+  charges = List.filled_by(shares.size, i => Charge {
+    company: addition.stakes[i].company,
+    cents: shares[i],
+  })
+
+  :approved(charges.filter(charge => charge.cents > 0))
+}

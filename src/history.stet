@@ -1,0 +1,33 @@
+// Who did what, and when. The newest entry comes first.
+import server/backend { User }
+import ./access
+import ./account
+import ./event { Deed, Event, Subject }
+import ./state { State }
+
+pub data Entry { key id: Text, at: Moment, who: Text, deed: Deed, subject: Subject? }
+
+// `next` is what to pass as `before` for the following page, if there is one.
+pub data HistoryPage { entries: List<Entry>, next: Text? }
+
+const page_size = 50
+
+export query page(user: User, db: State, production_id: Text, before: Text?) -> HistoryPage {
+  found = access.viewer(db, user, production_id).events(db, before else "", page_size)
+  HistoryPage { entries: found.items.map(((id, event)) => Entry(db, id, event)), next: found.next }
+}
+
+export query of_addition(user: User, db: State, production_id: Text, id: Text) -> List<Entry> {
+  events = access.viewer(db, user, production_id).events_about(db, id)
+  events.map(((event_id, event)) => Entry(db, event_id, event))
+}
+
+fn Entry.new(db: State, id: Str, event: Event) -> Entry {
+  Entry {
+    id,
+    at: event.at,
+    who: account.name_of(db, event.user_id),
+    deed: event.deed,
+    subject: event.subject,
+  }
+}
