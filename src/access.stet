@@ -99,9 +99,7 @@ pub fn Viewer.additions(self, db: State) -> List<(Text, Addition)> {
 // Where the viewer's company is among an addition's stakes.
 pub fn Viewer.position_in(self, addition: Addition) -> Int? {
   company = try @company
-  addition.stakes.find_where(
-    stake => stake.partner_id == company.id and stake.company == company.name
-  )
+  addition.stakes.find_where(stake => stake.belongs_to(company))
 }
 
 pub fn Viewer.owes_answer(self, addition: Addition) -> Bool {

@@ -4,7 +4,7 @@ import ../share/deadlines { a_week_after }
 import ../share/money { Amount, Cents }
 import ./division
 import ./division { Division, Offer }
-import ./terms { CompanyName, Percent, Terms, Title }
+import ./terms { CompanyName, Partner, Percent, Terms, Title }
 
 pub type Details = Text where it.char_count() <= 2000, "Keep the details to 2,000 characters."
 pub type Comment = Text where it.char_count() <= 300, "Keep the comment to 300 characters."
@@ -44,6 +44,15 @@ pub fn Addition.ask_again(edit self, terms: Terms) {
   @ballot += 1
 }
 
+pub fn Addition.is_unanswered(self) -> Bool {
+  @status is :open and @stakes.all(stake => stake.answer is none)
+}
+
+// Whether the companies were asked with these names and percentages.
+pub fn Addition.was_put_to(self, terms: Terms) -> Bool {
+  @stakes.map(stake => Stake { ..stake, answer: none }) == blank_stakes(terms)
+}
+
 // Gives the companies another week if the deadline has passed.
 pub fn Addition.allow_time_to_answer(edit self, now: Moment) {
   if @proposal.deadline <= now { @proposal.deadline = a_week_after(now) }
@@ -56,6 +65,10 @@ fn blank_stakes(terms: Terms) -> List<Stake> {
     percent: partner.percent,
     answer: none,
   })
+}
+
+pub fn Stake.belongs_to(self, partner: Partner) -> Bool {
+  @partner_id == partner.id and @company == partner.name
 }
 
 // The most that the company would pay, or none if it has declined or hasn't answered.

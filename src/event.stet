@@ -1,6 +1,10 @@
 // An entry in a production's history. Every partner reads these, so none has a limit in it.
 import ../share/money { Amount, Cents }
 import ./addition { Addition, Proposal }
+import ./terms { Terms }
+
+// `cleared` has the open additions that were put to the partners again.
+pub data Amendment { was: Terms, now: Terms, cleared: List<Subject> }
 
 pub data Revision { was: Proposal, now: Proposal }
 pub data PublicAnswer { company: Text, is_backing: Bool, comment: Text }
@@ -9,6 +13,7 @@ pub data Charge { company: Text, cents: Cents }
 // What somebody did.
 pub type Deed =
   | started
+  | amended(Amendment)
   | proposed(Amount)
   | revised(Revision)
   | answered(PublicAnswer)

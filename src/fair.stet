@@ -72,6 +72,24 @@ pub fn keeps_approval(was: Addition?, now: Addition?) -> Bool {
   now is some(later) and later.status is :open and has_no_answers(later)
 }
 
+// ## Terms
+
+// An open addition is put to today's partners, and whoever pays for an approved one is still among
+// them. Otherwise a share would be missing from the companies' totals.
+pub fn fits_terms(addition: Addition?, production: Production?) -> Bool {
+  (some(Addition { stakes, status, .. }), some(Production { terms, .. })) =
+    (addition, production) else return false
+  match status {
+    :open => stakes.map(it => (it.partner_id, it.company, it.percent))
+      == terms.partners.map(it => (it.id, it.name, it.percent))
+    :approved(division) => stakes.size == division.shares.size and every i in 0..stakes.size {
+      division.shares[i] == 0
+        or terms.partners.any(it => it.id == stakes[i].partner_id and it.name == stakes[i].company)
+    }
+    :withdrawn => true
+  }
+}
+
 // ## Helpers
 
 fn represents(terms: Terms, address: Email?, partner_id: Int) -> Bool {

@@ -60,6 +60,7 @@ export query one(user: User, db: State, id: Text) -> ShownProduction {
 // Whoever starts a production is its manager. This returns its id.
 export mutation start(edit db: State, edit tx: Tx, terms: Terms) -> Text {
   id = tx.new_id()
+  if db.productions.has(id) { panic("a new id is never in use") }
   db.save_production(edit tx, id, Production { manager_id: tx.user_id, terms }, :started)
   id
 }

@@ -4,6 +4,7 @@ import server/http
 import ./account
 import ./account_mail
 import ./additions
+import ./amendments
 import ./answers
 import ./commitments
 import ./decisions
@@ -24,6 +25,7 @@ pub fn config() -> http.Config {
 pub fn add(edit router: backend.Router) {
   account.add_routes(edit router)
   additions.add_routes(edit router)
+  amendments.add_routes(edit router)
   answers.add_routes(edit router)
   commitments.add_routes(edit router)
   decisions.add_routes(edit router)

@@ -12,8 +12,6 @@ pub State is saved_state.Stored {
     // A new table won't compile until it's listed here. Give it a rule.
     State { names: _, addresses: _, productions, additions, history } = after
 
-    account_rules(before, after, edit tx)
-
     only_manager = productions.all_changes(before.productions, (_, was, now) => {
       is_managed_by(was, tx.user_id) and is_managed_by(now, tx.user_id)
     })
@@ -76,6 +74,9 @@ pub State is saved_state.Stored {
     kept_history =
       tx.keeps_rule("nobody can edit the history, or add to it in another's name", only_grows)
     proved require kept_history
+
+    account_rules(before, after, edit tx)
+    terms_rules(before, after, edit tx)
   }
 }
 
@@ -89,6 +90,23 @@ fn account_rules(before: State, after: State, edit tx: Tx) {
   })
 
   tx.guard_rule("someone's address is the one that they sign in with", is_own_address)
+}
+
+fn terms_rules(before: State, after: State, edit tx: Tx) {
+  additions_fit =
+    each_addition(before, after, (_, now, production) => fair.fits_terms(now, production))
+  terms_fit = after.productions.all_changes(before.productions, (id, _, now) => {
+    after.additions.all().under(id).values().all(row => fair.fits_terms(opened(row), opened(now)))
+  })
+
+  tx.guard_rule("every share belongs to one of today's partners", additions_fit and terms_fit)
+
+  keeps_currency = after.productions.all_changes(before.productions, (id, was, now) => {
+    opened(was)?.terms.currency == opened(now)?.terms.currency
+      or before.additions.count_under(id) == 0
+  })
+
+  tx.guard_rule("the currency is fixed once there's an addition", keeps_currency)
 }
 
 // ## Helpers

@@ -54,7 +54,11 @@ pub data EventIndexes { addition: store.Index<Text> }
 
 pub EventIndexes is store.Indexes<(Text, Text), Private<Event>> {
   fn add_keys(edit self, _key: (Text, Text), stored: Private<Event>) {
-    if stored.read_for_index(@addition).subject is some(subject) { @addition.add(subject.id) }
+    event = stored.read_for_index(@addition)
+    if event.subject is some(subject) { @addition.add(subject.id) }
+    if event.deed is :amended(amendment) {
+      for subject in amendment.cleared { @addition.add(subject.id) }
+    }
   }
 }
 
@@ -97,6 +101,23 @@ pub fn State.save_addition(
 ) {
   @record(edit tx, production_id, deed, Subject { id, title: addition.proposal.title })
   @additions.put((production_id, id), Private(production_id, addition))
+}
+
+// Saves additions that have been put to the partners afresh. It's for an amendment, whose own entry
+// in the history lists them.
+pub fn State.save_asked_again(edit self, production_id: Str, asked: [(Text, Addition)]) {
+  require every pair in asked { pair.1.is_unanswered() }
+  claim identical(self, State { ..old self, additions: @additions })
+  claim every key: (Text, Text) {
+    identical(@additions.row(key), (old @additions).row(key))
+      or (key.0 == production_id
+        and opened(@additions.row(key)) is some(saved)
+        and saved.is_unanswered())
+  }
+
+  for (id, addition) in asked {
+    @additions.put((production_id, id), Private(production_id, addition))
+  }
 }
 
 fn State.record(

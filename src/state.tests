@@ -24,6 +24,10 @@ fn put(edit db: State, id: Str, take addition: Addition) {
   db.additions.put(("swan", id), Private("swan", addition))
 }
 
+fn amend(edit db: State, terms: Terms) {
+  db.productions.put("swan", Private("swan", Production { manager_id: "mia", terms }))
+}
+
 fn event_by(user_id: Str) -> Private<Event> {
   Private("swan", Event { at: Moment.epoch(), user_id, deed: :started, subject: none })
 }
@@ -157,10 +161,10 @@ test "an approved addition can only be reopened" {
 }
 
 test "every change is in the history" {
-  is_addition = each(true, false)
+  (is_addition, retitled) = (each(true, false), Terms { ..swan_lake(), title: "Giselle" })
   expect broken_rule("mia", db => {
     db.history.remove(("swan", "2"))
-    if is_addition { put(edit db, "more", unanswered()) } else { db.productions.remove("swan") }
+    if is_addition { put(edit db, "more", unanswered()) } else { amend(edit db, retitled) }
   }) == "every change is in the history"
 }
 
@@ -169,4 +173,24 @@ test "nobody can edit the history, or add to it in another's name" {
   expect broken_rule("mia", db => db.history.remove(("swan", "1"))) == rule
   expect broken_rule("ann", db => db.history.put(("swan", "1"), event_by("ann"))) == rule
   expect broken_rule("mia", db => db.history.put(("swan", "3"), event_by("ann"))) == rule
+}
+
+test "every share belongs to one of today's partners" {
+  rule = "every share belongs to one of today's partners"
+  var terms = swan_lake()
+  position = each(0, 2)  // Aurora pays for the tiaras, and City Dance doesn't.
+  terms.partners[position].name = "Dance Theater"
+  expect broken_rule("mia", db => amend(edit db, terms)) == rule
+
+  asked_again = Addition(proposal("Tutus", 8000), terms)
+  expect broken_by_saving("mia", asked_again) == rule
+  expect broken_rule("mia", db => {
+    amend(edit db, terms)
+    for id in ["tutus", "wings"] { put(edit db, id, asked_again) }
+  }) == if position == 0 { some(rule) } else { none }
+}
+
+test "the currency is fixed once there's an addition" {
+  expect broken_rule("mia", db => amend(edit db, Terms { ..swan_lake(), currency: :eur }))
+    == "the currency is fixed once there's an addition"
 }

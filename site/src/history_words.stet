@@ -1,13 +1,15 @@
 // The history, in words.
 import locale
 import ../../share/money { Currency }
-import ../../src/event { Deed, Revision }
-import ./figures { amount }
+import ../../src/event { Amendment, Deed, Revision }
+import ../../src/terms { Partner, Terms }
+import ./figures { amount, percent }
 
 // This follows the person's name, and comes before the addition's title if there is one.
 pub fn headline(deed: Deed) -> Text {
   match deed {
     :started => "started the production"
+    :amended(_) => "changed the terms"
     :proposed(_) => "proposed"
     :revised(_) => "edited"
     :answered(answer) if answer.is_backing => "of {answer.company} backed"
@@ -26,6 +28,7 @@ pub fn particulars(deed: Deed, currency: Currency) -> List<Text> {
     :revised(revision) => revision_in_words(revision, currency)
     :answered(answer) if not answer.comment.is_blank() => ["“{answer.comment}”"]
     :approved(charges) => charges.map(it => "{it.company} pays {amount(it.cents, currency)}")
+    :amended(amendment) => amendment_in_words(amendment)
     :reopened => [cleared]
     :started | :answered(_) | :withdrew => []
   }
@@ -42,6 +45,46 @@ fn revision_in_words(revision: Revision, currency: Currency) -> List<Text> {
   deadline = difference("Deadline", locale.date_time(was.deadline), locale.date_time(now.deadline))
   if deadline is some(line) { lines.push(line) }
   lines
+}
+
+fn amendment_in_words(amendment: Amendment) -> List<Text> {
+  Amendment { was, now, .. } = amendment
+  var lines = [
+    difference("Title", was.title, now.title),
+    difference("Base budget", budget_in_words(was), budget_in_words(now)),
+  ].filter_map(line => line)
+  for partner in was.partners {
+    if not now.partners.any(it => it.id == partner.id) { lines.push("{partner.name} left.") }
+  }
+
+  for partner in now.partners {
+    earlier = was.partners.first_where(it => it.id == partner.id)
+    lines.extend(partner_in_words(earlier, partner))
+  }
+
+  if not amendment.cleared.is_empty() {
+    titles = locale.list(amendment.cleared.map(it => "“{it.title}”"))
+    lines.push("Every answer to {titles} was cleared.")
+  }
+
+  lines
+}
+
+fn budget_in_words(terms: Terms) -> Text { amount(terms.budget.cents, terms.currency) }
+
+fn partner_in_words(earlier: Partner?, now: Partner) -> List<Text> {
+  was = earlier else return [
+    "{now.name} joined at {percent(now.percent.units)}, represented by {representative(now)}.",
+  ]
+  [
+    difference("Name", was.name, now.name),
+    difference(now.name, percent(was.percent.units), percent(now.percent.units)),
+    difference("Representative of {now.name}", representative(was), representative(now)),
+  ].filter_map(line => line)
+}
+
+fn representative(partner: Partner) -> Text {
+  if partner.representative is some(address) { "{address}" } else { "nobody" }
 }
 
 fn difference(label: Str, was: Str, now: Str) -> Text? {

@@ -1,0 +1,52 @@
+// Changing a production's terms after it has started.
+import calls { Edit }
+import server/backend { Tx }
+import ./access
+import ./addition { Addition }
+import ./event { Amendment, Subject }
+import ./state { Production, State }
+import ./terms { Terms }
+
+export mutation save(edit db: State, edit tx: Tx, id: Text, change: Edit<Terms>) -> Terms {
+  manager = access.manager(db, tx, id)
+  was = copy manager.production.terms
+  terms = change.over(was)
+  if terms == was { return terms }
+
+  additions = manager.additions(db)
+  if terms.currency != was.currency and not additions.is_empty() {
+    fail calls.invalid("The currency can't change once an addition has been proposed.")
+  }
+
+  for (_, addition) in additions { check_payers_stay(addition, terms) }
+  outdated = additions.filter(((_, it)) => it.status is :open and not it.was_put_to(terms))
+  cleared =
+    outdated.map(((addition_id, it)) => Subject { id: addition_id, title: it.proposal.title })
+  asked = outdated.map(((addition_id, it)) => (addition_id, asked_again(it, terms, tx.now)))
+  db.save_asked_again(id, asked)
+
+  production = Production { manager_id: manager.production.manager_id, terms }
+  db.save_production(edit tx, id, production, :amended(Amendment { was, now: terms, cleared }))
+  terms
+}
+
+fn asked_again(take addition: Addition, terms: Terms, now: Moment) -> Addition {
+  claim result.is_unanswered()
+
+  var asked = addition
+  asked.ask_again(terms)
+  asked.allow_time_to_answer(now)
+  asked
+}
+
+// A new name is refused too, since it would hand one company's bill to another.
+fn check_payers_stay(addition: Addition, terms: Terms) {
+  :approved(division) = addition.status else return
+  for i, stake in addition.stakes {
+    if division.shares[i] > 0 and not terms.partners.any(partner => stake.belongs_to(partner)) {
+      fail calls.invalid(
+        "{stake.company} pays for “{addition.proposal.title}”, so it can't be removed or renamed unless you reopen that."
+      )
+    }
+  }
+}

@@ -1,0 +1,111 @@
+import server/scenarios
+import ./account { joined }
+import ./main { play }
+import ./samples {
+  Cast, address, answering, dollars, partner, question, start_swan_lake, swan_lake,
+}
+import ./productions
+import ./commitments
+import ./answers
+
+with scenarios
+
+fn amend(cast: Cast, terms: Terms) {
+  saved = cast.mia.send(Server.productions.one(cast.id)).terms
+  _ = cast.mia.send(Server.amendments.save(cast.id, Edit.of(saved, terms)))
+}
+
+fn totals(cast: Cast) -> List<Int> {
+  cast.mia.send(Server.commitments.list(cast.id)).map(commitment => commitment.total)
+}
+
+// City Dance leaves, and Dance Theater joins at the head of the list.
+fn new_partnership() -> Terms {
+  partners = [
+    partner(4, "Dance Theater", 40, "di"),
+    partner(1, "Aurora Ballet", 25, "ann"),
+    partner(2, "Ballet Boreal", 35, "bo"),
+  ]
+  Terms { ..swan_lake(), partners }
+}
+
+test "new percentages move the base shares, and leave an approved addition as it was" {
+  play(() => {
+    cast = start_swan_lake()
+    tutus = cast.answered_tutus()
+    cast.approve(tutus)
+    amend(cast, new_partnership())
+    expect totals(cast) == [80_000_00, 55_000_00, 73_000_00]
+    expect cast.outcomes(tutus) == [:pays(5000_00), :pays(3000_00), :declined]
+    expect cast.cy.send(Server.productions.one(cast.id)) fails e and e.kind is :not_found
+    expect joined("di").send(Server.answers.ballot(cast.id, tutus)) is none
+  })
+}
+
+test "new percentages or a new name clear the open additions' answers, and refuse a late one" {
+  play(() => {
+    cast = start_swan_lake()
+    (tutus, snow) = (cast.answered_tutus(), cast.propose("Snow", 100))
+    late = answering(question(cast.ann, cast.id, snow), :back(dollars(100)))
+    var renamed = swan_lake()
+    renamed.partners[1].name = "Dance Theater"
+    amend(cast, each(new_partnership(), renamed))
+    expect cast.outcomes(tutus) == [:waiting, :waiting, :waiting]
+    expect cast.ann.send(late) fails e and e.message.contains("your answer wasn't saved")
+  })
+}
+
+test "a new base budget keeps the answers" {
+  play(() => {
+    cast = start_swan_lake()
+    tutus = cast.answered_tutus()
+    amend(cast, Terms { ..swan_lake(), budget: dollars(1000) })
+    expect totals(cast) == [500_00, 300_00, 200_00]
+    expect cast.outcomes(tutus) == [:pays(5000_00), :pays(3000_00), :declined]
+  })
+}
+
+test "a company that pays for an approved addition can't be removed or renamed" {
+  play(() => {
+    cast = start_swan_lake()
+    cast.approve(cast.answered_tutus())
+    var terms = swan_lake()
+    terms.partners[1] =
+      each(partner(2, "Dance Theater", 30, "di"), partner(9, "Ballet Boreal", 30, "bo"))
+    expect amend(cast, terms) fails e and e.message.contains("Ballet Boreal pays for “Tutus”")
+  })
+}
+
+test "the currency is fixed by the first addition" {
+  play(() => {
+    cast = start_swan_lake()
+    amend(cast, Terms { ..swan_lake(), currency: :sek })
+    _ = cast.propose("Tutus", 8000)
+    expect amend(cast, swan_lake()) fails e and e.message.contains("currency can't change")
+  })
+}
+
+test "a replaced representative is shut out, and their successor can't read their limit" {
+  play(() => {
+    cast = start_swan_lake()
+    tutus = cast.answered_tutus()
+    late = answering(question(cast.bo, cast.id, tutus), :decline)
+    var terms = swan_lake()
+    terms.partners[1].representative = address("mia")
+    amend(cast, terms)
+    expect cast.bo.send(late) fails e and e.kind is :not_found
+    expect cast.bo.send(Server.productions.list()).is_empty()
+    expect question(cast.mia, cast.id, tutus).reply is none
+    expect cast.outcomes(tutus)[1] == :pays(3000_00)
+  })
+}
+
+test "only the manager can change the terms, and not from a screen that's out of date" {
+  play(() => {
+    cast = start_swan_lake()
+    amending = Server.amendments.save(cast.id, Edit.of(swan_lake(), new_partnership()))
+    expect cast.ann.send(amending) fails e and e.kind is :forbidden
+    amend(cast, Terms { ..swan_lake(), budget: dollars(1000) })
+    expect cast.mia.send(amending) fails e and e.code == "changed_elsewhere"
+  })
+}
