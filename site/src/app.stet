@@ -8,6 +8,7 @@ import ./addition_screen
 import ./history_screen
 import ./home_screen
 import ./overview_screen
+import ./partners_screen
 import ./people_screen
 import ./proposal_screens
 import ./reset_screens

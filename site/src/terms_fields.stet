@@ -52,7 +52,7 @@ pub view TermsFields(edit draft: Draft<Terms>) {
   </div>
 }
 
-pub fn add_partner(edit draft: Draft<Terms>) { draft.partners.add().id.set(Random.below(1 << 50)) }
+fn add_partner(edit draft: Draft<Terms>) { draft.partners.add().id.set(Random.below(1 << 50)) }
 
 view PartnerFields(number: Int, edit partner: Draft<Partner>, is_removable: Bool, on.remove) {
   <div class="partner">

@@ -1,9 +1,11 @@
-// The form that starts a production.
+// The forms that start a production, and change its terms.
 import editing { Draft }
 import router
+import ../../src/amendments
 import ../../src/productions
 import ../../src/terms { Terms }
 import ./layout { Shell }
+import ./production_layout { ManagerOnly, ProductionLayout }
 import ./terms_fields { TermsFields }
 
 view StartScreen() at "/new" in Shell {
@@ -33,4 +35,34 @@ view StartScreen() at "/new" in Shell {
       </footer>
     </form>
   </main>
+}
+
+view AmendScreen(id: Text) at "/productions/{id}/partners/edit" in ProductionLayout {
+  live production = await Server.productions.one(id)
+  var draft = Draft.of(@production.terms)
+
+  fn close() { router.push("/productions/{id}/partners") }
+
+  <title>"Change the terms"</title>
+  <ManagerOnly production={@production}>
+    <div class="form-page">
+      <form
+        edits={edit @draft}
+        key={id}
+        on.submit={
+          await Server.amendments.save(id, form)
+          close()
+        }
+      >
+        <TermsFields draft={edit @draft}/>
+        <p class="alert warning">
+          "If you add, remove or rename a company, or change a percentage, every answer to the open additions is cleared. Approved additions stay as they are."
+        </p>
+        <footer>
+          <button class="primary">"Save the terms"</button>
+          <button type="button" class="ghost" on.click={close()}>"Cancel"</button>
+        </footer>
+      </form>
+    </div>
+  </ManagerOnly>
 }

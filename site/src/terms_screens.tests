@@ -2,6 +2,7 @@ import test_tabs { BrowserTab, css }
 import server/scenarios
 import /src/account { joined }
 import /src/main { play }
+import /src/samples { start_swan_lake }
 
 with scenarios, test_tabs
 
@@ -57,5 +58,47 @@ test "a mistake in the terms is explained, and what was typed stays" {
     tab.click("Start the production")
     expect tab.has_text(css("form"), message)
     expect tab.address() == "/new" and tab.value("Base budget") == "90,000.01"
+  })
+}
+
+test "the manager changes the terms, and the history says how" {
+  play(() => {
+    cast = start_swan_lake()
+    tutus = cast.answered_tutus()
+    tab = cast.mia.open_tab("/productions/{cast.id}/partners")
+    tab.click("Change the terms")
+    tab.type("Base budget", "210,000")
+    enter_partner(tab, 2, "Ballet Boreal", "37.25", "bea@example.com")
+    tab.click("Remove company 3")
+    tab.click("Add a partner")
+    enter_partner(tab, 3, "Dance Theater", "12.75", "")
+    tab.click("Save the terms")
+    expect tab.texts(css(".partners td")).chunks(3).map(row => row.join(" | ")) == [
+      "Aurora Ballet | ann@example.com | 50%",
+      "Ballet Boreal | bea@example.com | 37.25%",
+      "Dance Theater | Nobody yet | 12.75%",
+    ]
+
+    tab.visit("/productions/{cast.id}/additions/{tutus}")
+    expect tab.texts(css(".timeline li:first-child p")) == [
+      "mia changed the terms",
+      "Base budget: $200,000.00 → $210,000.00",
+      "City Dance left.",
+      "Ballet Boreal: 30% → 37.25%",
+      "Representative of Ballet Boreal: bo@example.com → bea@example.com",
+      "Dance Theater joined at 12.75%, represented by nobody.",
+      "Every answer to “Tutus” was cleared.",
+    ]
+  })
+}
+
+test "only the manager is offered the terms to change, and an invitation to copy" {
+  play(() => {
+    cast = start_swan_lake()
+    address: Text = "/productions/{cast.id}/partners"
+    expect not cast.ann.open_tab(address).is_visible("Change the terms")
+    tab = cast.mia.open_tab(address)
+    tab.click("Copy an invitation")
+    expect (tab.copied() else "").ends_with("/productions/{cast.id}")
   })
 }
