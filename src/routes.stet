@@ -9,6 +9,7 @@ import ./answers
 import ./commitments
 import ./decisions
 import ./history
+import ./ledger
 import ./people
 import ./productions
 import ./reset
@@ -30,6 +31,7 @@ pub fn add(edit router: backend.Router) {
   commitments.add_routes(edit router)
   decisions.add_routes(edit router)
   history.add_routes(edit router)
+  ledger.add_routes(edit router)
   people.add_routes(edit router)
   productions.add_routes(edit router)
   reset.add_routes(edit router)

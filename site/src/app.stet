@@ -7,6 +7,7 @@ import ./account_screen
 import ./addition_screen
 import ./history_screen
 import ./home_screen
+import ./ledger_screen
 import ./overview_screen
 import ./partners_screen
 import ./people_screen

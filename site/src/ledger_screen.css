@@ -1,0 +1,1 @@
+.total { font-weight: 700 }
