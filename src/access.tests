@@ -6,9 +6,10 @@ import ./addition { Proposal }
 import ./main { play }
 import ./people { invited }
 import ./samples {
-  Cast, answering, dollars, partner, proposal, question, start_swan_lake, swan_lake,
+  Cast, answering, dollars, partner, proposal, question, start_swan_lake, swan_lake, turn_of,
 }
 import ./terms { Terms }
+import ./turn { Turn }
 import ./productions
 import ./answers
 import ./additions
@@ -106,6 +107,7 @@ fn set_up_production(user: TestClient, name: Str) {
     })
   }
 
+  cast.add_turn(Turn { ..turn_of(1, "2027-10-01", "2027-10-09"), venue: "{name} opera" })
   wait(3s)
   cast.approve(tutus)
 }

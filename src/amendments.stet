@@ -18,6 +18,7 @@ export mutation save(edit db: State, edit tx: Tx, id: Text, change: Edit<Terms>)
     fail calls.invalid("The currency can't change once an addition has been proposed.")
   }
 
+  check_performers_stay(manager.production, terms)
   for (_, addition) in additions { check_payers_stay(addition, terms) }
   outdated = additions.filter(((_, it)) => it.status is :open and not it.was_put_to(terms))
   cleared =
@@ -25,7 +26,7 @@ export mutation save(edit db: State, edit tx: Tx, id: Text, change: Edit<Terms>)
   asked = outdated.map(((addition_id, it)) => (addition_id, asked_again(it, terms, tx.now)))
   db.save_asked_again(id, asked)
 
-  production = Production { manager_id: manager.production.manager_id, terms }
+  production = Production { ..manager.production, terms }
   db.save_production(edit tx, id, production, :amended(Amendment { was, now: terms, cleared }))
   terms
 }
@@ -47,6 +48,15 @@ fn check_payers_stay(addition: Addition, terms: Terms) {
       fail calls.invalid(
         "{stake.company} pays for “{addition.proposal.title}”, so it can't be removed or renamed unless you reopen that."
       )
+    }
+  }
+}
+
+fn check_performers_stay(production: Production, terms: Terms) {
+  for partner in production.terms.partners {
+    has_turn = production.turns.any(turn => turn.partner_id == partner.id)
+    if has_turn and not terms.partners.any(it => it.id == partner.id) {
+      fail calls.invalid("{partner.name} has a turn. Remove that before you remove the company.")
     }
   }
 }

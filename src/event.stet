@@ -2,18 +2,22 @@
 import ../share/money { Amount, Cents }
 import ./addition { Addition, Proposal }
 import ./terms { Terms }
+import ./turn { Turn }
 
 // `cleared` has the open additions that were put to the partners again.
 pub data Amendment { was: Terms, now: Terms, cleared: List<Subject> }
 
 pub data Revision { was: Proposal, now: Proposal }
 pub data PublicAnswer { company: Text, is_backing: Bool, comment: Text }
+pub data NamedTurn { company: Text, turn: Turn }
 pub data Charge { company: Text, cents: Cents }
 
 // What somebody did.
 pub type Deed =
   | started
   | amended(Amendment)
+  | added_turn(NamedTurn)
+  | removed_turn(NamedTurn)
   | proposed(Amount)
   | revised(Revision)
   | answered(PublicAnswer)

@@ -23,7 +23,7 @@ pub fn respects_answers(
   user_id: Str,
   address: Email?,
 ) -> Bool {
-  (some(later), some(Production { manager_id, terms })) = (now, production) else return false
+  (some(later), some(Production { manager_id, terms, .. })) = (now, production) else return false
   if manager_id == user_id and has_no_answers(later) { return true }
   earlier = was else return false
   earlier.stakes.size == later.stakes.size and every i in 0..later.stakes.size {

@@ -107,6 +107,14 @@ fn terms_rules(before: State, after: State, edit tx: Tx) {
   })
 
   tx.guard_rule("the currency is fixed once there's an addition", keeps_currency)
+
+  turns_fit = after.productions.all_changes(before.productions, (_, _, now) => {
+    Production { terms, turns, .. } = opened(now) else return true
+    turn.follow_one_another(turns)
+      and turns.all(it => terms.partners.any(partner => partner.id == it.partner_id))
+  })
+
+  tx.guard_rule("each turn is a partner's, and no two share a day", turns_fit)
 }
 
 // ## Helpers

@@ -12,6 +12,8 @@ import ./decisions
 import ./productions
 import ./shown { Outcome, ShownAddition }
 import ./terms { CompanyName, Partner, Percent, Terms, Title }
+import ./turn { Turn }
+import ./turns
 
 pub fn dollars(whole: Int) -> Amount { Amount { cents: whole * 100 } }
 
@@ -40,6 +42,12 @@ pub fn swan_lake() -> Terms {
 pub fn proposal(title: Title, price: Int) -> Proposal {
   deadline = time.parse("2027-03-08T17:00:00Z") else panic("that's a time")
   Proposal { title, details: "", price: dollars(price), deadline }
+}
+
+pub fn turn_of(partner_id: Int, first: Str, last: Str) -> Turn {
+  (some(first_day), some(last_day)) =
+    (time.Date.read(first), time.Date.read(last)) else panic("those are dates")
+  Turn { partner_id, venue: "", first_day, last_day }
 }
 
 // Mia manages Swan Lake, and the others represent the companies that share their initials.
@@ -83,6 +91,8 @@ pub fn Cast.revising(self, id: Str, revised: Proposal) -> ExportCall<Proposal> {
 }
 
 pub fn Cast.revise(self, id: Str, revised: Proposal) { _ = @mia.send(@revising(id, revised)) }
+
+pub fn Cast.add_turn(self, turn: Turn) { @mia.send(Server.turns.add(@id, turn)) }
 
 // Aurora would pay $5,000 of these and Boreal $3,000, and City Dance has declined.
 pub fn Cast.answered_tutus(self) -> Text {

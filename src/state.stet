@@ -12,11 +12,13 @@ import ./event { Deed, Event, Subject }
 import ./fair
 import ./roles { Role }
 import ./terms { Terms }
+import ./turn
+import ./turn { Turn }
 
 pub type UserName = Text
   where not it.is_blank() and it.char_count() <= 100, "Enter a name of up to 100 characters."
 
-pub data Production { manager_id: Text, terms: Terms }
+pub data Production { manager_id: Text, terms: Terms, turns: List<Turn> = [] }
 
 // A Private row's owner is the id of its production. access.stet says who may look inside one.
 pub type State {

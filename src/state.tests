@@ -3,7 +3,7 @@
 import ../share/money { Cents }
 import ./addition { Answer, Choice, Proposal, Reply }
 import ./division { Division }
-import ./samples { address, dollars, proposal, swan_lake }
+import ./samples { address, dollars, proposal, swan_lake, turn_of }
 
 fn managed_by(manager_id: Str) -> Private<Production> {
   Private("swan", Production { manager_id, terms: swan_lake() })
@@ -193,4 +193,16 @@ test "every share belongs to one of today's partners" {
 test "the currency is fixed once there's an addition" {
   expect broken_rule("mia", db => amend(edit db, Terms { ..swan_lake(), currency: :eur }))
     == "the currency is fixed once there's an addition"
+}
+
+test "each turn is a partner's, and no two share a day" {
+  first = turn_of(1, "2027-10-01", "2027-10-09")
+  (second, is_allowed) = each(
+    (turn_of(2, "2027-10-10", "2027-10-11"), true),
+    (turn_of(2, "2027-10-09", "2027-10-11"), false),
+    (turn_of(9, "2027-10-10", "2027-10-11"), false),
+  )
+  production = Production { manager_id: "mia", terms: swan_lake(), turns: [first, second] }
+  broken = broken_rule("mia", db => db.productions.put("swan", Private("swan", production)))
+  expect (broken is none) == is_allowed
 }

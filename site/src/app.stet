@@ -14,6 +14,7 @@ import ./people_screen
 import ./proposal_screens
 import ./reset_screens
 import ./terms_screens
+import ./turns_screen
 import ./welcome { Welcome }
 
 // The page's settings, which an ordinary app leaves as they are.

@@ -1,9 +1,15 @@
 // How figures are written.
 import locale
 import ../../share/money { Currency }
+import ../../src/turn { Turn }
 
 pub fn amount(cents: Int, currency: Currency) -> Text { locale.money_minor(cents, currency.code) }
 
 pub fn percent(hundredths: Int) -> Text {
   locale.percent(F64(hundredths) / 10_000.0, max_decimals: 2)
+}
+
+pub fn dates_of(turn: Turn) -> Text {
+  first = locale.date(turn.first_day)
+  if turn.first_day == turn.last_day { first } else { "{first} to {locale.date(turn.last_day)}" }
 }

@@ -3,13 +3,15 @@ import locale
 import ../../share/money { Currency }
 import ../../src/event { Amendment, Deed, Revision }
 import ../../src/terms { Partner, Terms }
-import ./figures { amount, percent }
+import ./figures { amount, dates_of, percent }
 
 // This follows the person's name, and comes before the addition's title if there is one.
 pub fn headline(deed: Deed) -> Text {
   match deed {
     :started => "started the production"
     :amended(_) => "changed the terms"
+    :added_turn(_) => "added a turn"
+    :removed_turn(_) => "removed a turn"
     :proposed(_) => "proposed"
     :revised(_) => "edited"
     :answered(answer) if answer.is_backing => "of {answer.company} backed"
@@ -29,6 +31,7 @@ pub fn particulars(deed: Deed, currency: Currency) -> List<Text> {
     :answered(answer) if not answer.comment.is_blank() => ["“{answer.comment}”"]
     :approved(charges) => charges.map(it => "{it.company} pays {amount(it.cents, currency)}")
     :amended(amendment) => amendment_in_words(amendment)
+    :added_turn(named) | :removed_turn(named) => ["{named.company}, {dates_of(named.turn)}"]
     :reopened => [cleared]
     :started | :answered(_) | :withdrew => []
   }
