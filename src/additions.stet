@@ -3,6 +3,7 @@ import calls { Edit }
 import server/backend { Tx, User }
 import ./access
 import ./addition { Addition, Proposal }
+import ./answer_mail
 import ./event { Revision }
 import ./shown { ShownAddition }
 import ./state { State }
@@ -28,6 +29,7 @@ export mutation propose(
   check_deadline(proposal.deadline, tx.now)
   id = tx.new_id()
   addition = Addition(proposal, manager.production.terms)
+  answer_mail.queue(db, edit tx, production_id, manager.production.terms, id, addition.ballot)
   db.save_addition(edit tx, production_id, id, addition, :proposed(proposal.price))
   id
 }
@@ -48,6 +50,7 @@ export mutation revise(
   check_deadline(proposal.deadline, tx.now)
   if not proposal.asks_the_same_as(addition.proposal) {
     addition.ask_again(manager.production.terms)
+    answer_mail.queue(db, edit tx, production_id, manager.production.terms, id, addition.ballot)
   }
 
   revision = Revision { was: addition.proposal, now: proposal }

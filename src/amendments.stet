@@ -3,6 +3,7 @@ import calls { Edit }
 import server/backend { Tx }
 import ./access
 import ./addition { Addition }
+import ./answer_mail
 import ./event { Amendment, Subject }
 import ./state { Production, State }
 import ./terms { Terms }
@@ -25,6 +26,9 @@ export mutation save(edit db: State, edit tx: Tx, id: Text, change: Edit<Terms>)
     outdated.map(((addition_id, it)) => Subject { id: addition_id, title: it.proposal.title })
   asked = outdated.map(((addition_id, it)) => (addition_id, asked_again(it, terms, tx.now)))
   db.save_asked_again(id, asked)
+  for (addition_id, it) in asked {
+    answer_mail.queue(db, edit tx, id, terms, addition_id, it.ballot)
+  }
 
   production = Production { ..manager.production, terms }
   db.save_production(edit tx, id, production, :amended(Amendment { was, now: terms, cleared }))

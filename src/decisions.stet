@@ -5,6 +5,7 @@ import server/backend { Now, Tx, User }
 import ./access
 import ./access { Viewer }
 import ./addition { Addition }
+import ./answer_mail
 import ./event
 import ./shown { ShownAddition }
 import ./state { State }
@@ -48,6 +49,8 @@ export mutation reopen(
   if addition.status is :open { fail calls.invalid("This addition is already open.") }
   addition.ask_again(manager.production.terms)
   addition.allow_time_to_answer(tx.now)
+  terms = manager.production.terms
+  answer_mail.queue(db, edit tx, production_id, terms, seen.value.id, addition.ballot)
   db.save_addition(edit tx, production_id, seen.value.id, addition, :reopened)
 }
 

@@ -5,6 +5,7 @@ import ./account
 import ./account_mail
 import ./additions
 import ./amendments
+import ./answer_mail
 import ./answers
 import ./commitments
 import ./decisions
@@ -40,6 +41,7 @@ pub fn add(edit router: backend.Router) {
   backend.add_sign_out(edit router, database)
   router.background(() => account_mail.send_codes(database))
   router.background(() => account_mail.send_links(database))
+  router.background(() => answer_mail.send_all())
 }
 
 // Says who sent each request.

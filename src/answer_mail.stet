@@ -1,0 +1,92 @@
+// The mail that asks a representative for their answer. It only goes to someone who has an account,
+// since anyone may start a production, and could otherwise send mail to any address from here.
+import json { Json }
+import smtp
+import server/backend { Tx }
+import server/jobs
+import server/mail
+import ./access
+import ./mail_settings { Mailer }
+import ./state { database, State }
+import ./terms { Terms }
+
+// This has only ids, so that each try can see whether the mail is still wanted and allowed.
+data Request { user_id: Text, production_id: Text, addition_id: Text, ballot: Int }
+Request is Json { is_saved = true }
+
+data Requests {}
+
+Requests is jobs.Queue {
+  name = "answer_requests"
+  Value = Request
+}
+
+// Call this in the change that puts an addition to the partners.
+pub fn queue(
+  db: State,
+  edit tx: Tx,
+  production_id: Str,
+  terms: Terms,
+  addition_id: Str,
+  ballot: Int,
+) {
+  for partner in terms.partners {
+    address = partner.representative else continue
+    user_id = db.user_with(address) else continue
+    if user_id == tx.user_id { continue }
+    Requests {}.add(edit tx, production_id, Request { user_id, production_id, addition_id, ballot })
+  }
+}
+
+// Sends them until the server stops. account_mail.stet logs what's wrong with the settings.
+pub fn send_all() {
+  (mailer, site_url) = (mail_settings.mailer(), mail_settings.site_url()) catch _ { return }
+  Requests {}.run_calls(database, :one_peer, job => send(mailer, site_url, job.value))
+}
+
+// If this fails, it's called again later.
+fn send(mailer: Mailer, site_url: Href, request: Request) {
+  member = database.members().get(request.user_id) else return
+  if member.disabled { return }
+  (subject, text) = compose(database.state(), site_url, request) else return
+  address = smtp.Address.parse(member.name) else return
+  message = smtp.Mail {
+    sender: smtp.Mailbox { name: "", address: mailer.sender },
+    to: [smtp.Mailbox { name: "", address }],
+    subject,
+    text,
+  }
+
+  with mail.Transport = mailer.relay { jobs.require_sent(mail.try_send("", message)) }
+}
+
+// Gives the subject and the text, or none if this person's answer is no longer needed.
+fn compose(db: State, site_url: Href, request: Request) -> (Text, Text)? {
+  viewer = try access.find_viewer(db, request.user_id, request.production_id)
+  addition = viewer.addition(db, request.addition_id) catch _ {
+    panic("an addition is never removed")
+  }
+
+  if addition.ballot != request.ballot or not viewer.owes_answer(addition) { return none }
+
+  (terms, proposal) = (viewer.production.terms, addition.proposal)
+  link: Href = "{site_url}/productions/{request.production_id}/additions/{request.addition_id}"
+  news = if addition.ballot == 1 {
+    "A new addition"
+  } else {
+    "The earlier answers were cleared. This addition"
+  }
+
+  text = """
+    {news} to {terms.title} needs your company's answer.
+
+    {proposal.title}: {terms.currency.code} {proposal.price}
+
+    Back it or decline it at {link}
+
+    If you don't answer, your company pays nothing for it.
+
+    """
+
+  ("An addition needs your answer", text)
+}

@@ -1,0 +1,58 @@
+import calls { Edit }
+import server/scenarios { Checkpoint, checkpoint, last_as_reply, wait }
+import ./account { joined }
+import ./addition { Proposal }
+import ./main { play }
+import ./productions
+import ./samples { proposal, start_swan_lake, swan_lake }
+import ./amendments
+import ./additions
+
+with scenarios
+
+// How many mails each of Mia, Ann, Bo and Cy has had.
+fn mail_counts(since: Checkpoint) -> List<Int> {
+  wait(30s)
+  ["mia", "ann", "bo", "cy"].map(name => since.outgoing_calls("MAIL {name}@example.com").size)
+}
+
+test "each representative is mailed about a new addition, with its price and a link" {
+  play(() => {
+    (cast, since) = (start_swan_lake(), checkpoint())
+    tutus = cast.propose("Tutus", 8000)
+    expect mail_counts(since) == [0, 1, 1, 1]
+    text = copy last_as_reply(since.outgoing_calls("MAIL bo@example.com")).body
+    expect text.contains("A new addition to Swan Lake") and text.contains("Tutus: USD 8,000")
+    expect text.contains("https://app.example/productions/{cast.id}/additions/{tutus}")
+  })
+}
+
+test "they're mailed again whenever their answers are cleared, but not for a new deadline" {
+  play(() => {
+    cast = start_swan_lake()
+    tutus = cast.answered_tutus()
+    wait(30s)
+    (since, repriced) = (checkpoint(), proposal("Tutus", 9000))
+    cast.revise(tutus, repriced)
+    expect mail_counts(since) == [0, 1, 1, 1]
+    cast.revise(tutus, Proposal { ..repriced, deadline: repriced.deadline + 24h })
+    expect mail_counts(since) == [0, 1, 1, 1]
+    cast.withdraw(tutus)
+    cast.reopen(tutus)
+    expect mail_counts(since) == [0, 2, 2, 2]
+
+    var terms = swan_lake()
+    terms.partners[0].name = "Aurora"
+    _ = cast.mia.send(Server.amendments.save(cast.id, Edit.of(swan_lake(), terms)))
+    expect mail_counts(since) == [0, 3, 3, 3]
+  })
+}
+
+test "no mail goes to an address with no account, or to the person who proposed" {
+  play(() => {
+    (ann, _) = (joined("ann"), joined("bo"))
+    (id, since) = (ann.send(Server.productions.start(swan_lake())), checkpoint())
+    _ = ann.send(Server.additions.propose(id, proposal("Tutus", 8000)))
+    expect mail_counts(since) == [0, 0, 1, 0]
+  })
+}
