@@ -11,7 +11,8 @@
 .form-page form { max-width: none }
 h2 { font-family: var(--font-heading); font-size: 1.3rem }
 
-.stats > div { border-top: 0 }
+.alert { max-width: none }
+.stats > div { padding-top: 0; border-top: 0 }
 .stats dd { font-size: clamp(1.25rem, 2.4vw, 2rem) }
 .own-total dd { color: var(--primary-text) }
 

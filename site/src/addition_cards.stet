@@ -1,5 +1,6 @@
 // The additions, as the overview lists them.
 import locale
+import widgets/relative_time { RelativeTime }
 import ../../src/productions { ShownProduction }
 import ../../src/shown { ShownAddition }
 import ./company { CompanyName }
@@ -53,7 +54,11 @@ pub view StageLine(production: ShownProduction, addition: ShownAddition) {
       :open => <span class="badge danger">"Nobody can pay"</span>
     }
     if addition.stage is :open {
-      <small class="muted">"Deadline: {locale.date_time(addition.proposal.deadline)}"</small>
+      <small class="muted deadline">
+        "Deadline: {locale.date_time(addition.proposal.deadline)} ("
+        <RelativeTime at={addition.proposal.deadline}/>
+        ")"
+      </small>
     }
   </p>
 }

@@ -22,6 +22,8 @@ view AdditionScreen(
   live obstacle = await Server.decisions.obstacle(id, addition_id)
   live entries = await Server.history.of_addition(id, addition_id)
   live proposal = @addition.proposal
+  live own_standing =
+    @addition.standings.first_where(it => it.partner_id == @production.own_company?.id)
   live has_dropped = @addition.standings.any(standing => standing.outcome is :dropped(_))
 
   <title>"{@proposal.title} · {@production.terms.title}"</title>
@@ -35,10 +37,8 @@ view AdditionScreen(
       if not @proposal.details.is_blank() { <p class="details">{@proposal.details}</p> }
     </div>
     <div class="actions stack">
-      if @addition.stage is :open
-          and @ballot is some(own)
-          and @production.own_company is some(company) {
-        <AnswerCard ballot={own} company={company.name} currency={@production.terms.currency}/>
+      if @addition.stage is :open and @ballot is some(own) and @own_standing is some(standing) {
+        <AnswerCard ballot={own} standing={standing} currency={@production.terms.currency}/>
       }
       <DecisionCard id={id} production={@production} addition={@addition} obstacle={@obstacle}/>
     </div>

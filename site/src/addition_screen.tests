@@ -18,6 +18,7 @@ test "the overview lists the open additions first, each with its answers" {
       "Declined | Dropped at $720.00 | $1,200.00",
       "$5,000.00 | $3,000.00 | Declined",
     ]
+    expect tab.texts(css(".deadline")) == ["Deadline: Mar 8, 2027, 5:00 PM (in 1 week)"]
     expect cast.ann.open_tab("/").is_visible("1 awaiting your answer")
     expect cast.bo.open_tab("/").is_visible("1 open addition")
     expect cast.bo.open_tab("/productions/{cast.id}").is_visible("Waiting for 1 answer")

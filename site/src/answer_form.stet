@@ -4,10 +4,11 @@ import editing { Draft }
 import widgets/toasts
 import ../../share/money { Amount, Cents, Currency }
 import ../../src/answers { Ballot }
+import ../../src/shown { Standing }
 import ./figures { amount }
 import ./layout { Field }
 
-pub view AnswerCard(ballot: Ballot, company: Str, currency: Currency) {
+pub view AnswerCard(ballot: Ballot, standing: Standing, currency: Currency) {
   live question = ballot.question
   live decision = calls.deciding_on(@question)
 
@@ -16,9 +17,14 @@ pub view AnswerCard(ballot: Ballot, company: Str, currency: Currency) {
 
   <div class="card stack answer">
     <hgroup>
-      <h2>"Answer for {company}"</h2>
+      <h2>"Answer for {standing.company}"</h2>
       <p role="status">{saved_in_words(ballot, currency)}</p>
     </hgroup>
+    if standing.outcome is :dropped(share) {
+      <p class="alert warning">
+        "With the answers so far, your share would be {amount(share, currency)}. That's over your limit, so you're dropped and pay nothing."
+      </p>
+    }
     // The key empties the form when the answers are cleared, so that an old limit isn't sent again.
     <form
       edits={edit @draft}

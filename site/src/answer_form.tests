@@ -35,6 +35,19 @@ test "a representative backs an addition with a suggested limit, and later decli
   })
 }
 
+test "a backer who is dropped is told why, and gets back in by raising their limit" {
+  play(() => {
+    cast = start_swan_lake()
+    tutus = cast.answered_tutus()
+    cast.back(cast.bo, tutus, 2999)
+    tab = open_addition(cast, cast.bo, tutus)
+    expect tab.has_text(css(".answer .alert"), "your share would be $3,000.00")
+    tab.type(limit_field, "3000")
+    tab.click("Save my answer")
+    expect tab.count(css(".answer .alert")) == 0 and cast.outcomes(tutus)[1] == :pays(3000_00)
+  })
+}
+
 test "a missing choice, or a limit that could be misread, is explained and not saved" {
   play(() => {
     cast = start_swan_lake()

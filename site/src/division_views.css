@@ -3,7 +3,7 @@
 .bar > .over { background: repeating-linear-gradient(-45deg, var(--company, gray) 0 2px, transparent 2px 6px) }
 
 .standings > li { align-items: baseline }
-.standings small, q { display: block; margin-inline-start: 1.1rem }
+.standings small, q { display: block; margin-inline-start: 1.1rem; white-space: normal }
 q { margin-top: .25rem; font-style: italic; overflow-wrap: anywhere }
 .outcome { font-variant-numeric: tabular-nums; white-space: nowrap }
 

@@ -28,7 +28,7 @@ pub fn particulars(deed: Deed, currency: Currency) -> List<Text> {
   match deed {
     :proposed(price) => ["Price: {amount(price.cents, currency)}"]
     :revised(revision) => revision_in_words(revision, currency)
-    :answered(answer) if not answer.comment.is_blank() => ["“{answer.comment}”"]
+    :answered(answer) if not answer.comment.is_blank() => [quoted(answer.comment)]
     :approved(charges) => charges.map(it => "{it.company} pays {amount(it.cents, currency)}")
     :amended(amendment) => amendment_in_words(amendment)
     :added_turn(named) | :removed_turn(named) => ["{named.company}, {dates_of(named.turn)}"]
@@ -42,7 +42,7 @@ fn revision_in_words(revision: Revision, currency: Currency) -> List<Text> {
   var lines = [
     difference("Price", amount(was.price.cents, currency), amount(now.price.cents, currency)),
     difference("Title", was.title, now.title),
-    difference("Details", "“{was.details}”", "“{now.details}”"),
+    difference("Details", quoted(was.details), quoted(now.details)),
   ].filter_map(line => line)
   if not lines.is_empty() { lines.push(cleared) }
   deadline = difference("Deadline", locale.date_time(was.deadline), locale.date_time(now.deadline))
@@ -66,7 +66,7 @@ fn amendment_in_words(amendment: Amendment) -> List<Text> {
   }
 
   if not amendment.cleared.is_empty() {
-    titles = locale.list(amendment.cleared.map(it => "“{it.title}”"))
+    titles = locale.list(amendment.cleared.map(it => quoted(it.title)))
     lines.push("Every answer to {titles} was cleared.")
   }
 
@@ -88,6 +88,10 @@ fn partner_in_words(earlier: Partner?, now: Partner) -> List<Text> {
 
 fn representative(partner: Partner) -> Text {
   if partner.representative is some(address) { "{address}" } else { "nobody" }
+}
+
+fn quoted(text: Str) -> Text {
+  if text.is_empty() { "none" } else { "“{text}”" }
 }
 
 fn difference(label: Str, was: Str, now: Str) -> Text? {

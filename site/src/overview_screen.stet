@@ -27,7 +27,12 @@ view OverviewScreen(id: Text) at "/productions/{id}" in ProductionLayout {
         </a>
       }
     </header>
-    if @open.is_empty() {
+    if @additions.is_empty() and @production.is_manager {
+      <div class="empty">
+        <p>"When the show needs more than the base budget covers, propose it here."</p>
+        <a href="/productions/{id}/partners">"Invite the representatives"</a>
+      </div>
+    } else if @open.is_empty() {
       <p class="empty">"Nothing is waiting for an answer."</p>
     } else {
       <AdditionCards id={id} production={@production} additions={@open}/>

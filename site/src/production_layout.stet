@@ -29,11 +29,17 @@ pub view ProductionLayout(id: Text, children: view()) at "/productions/{id}" in 
 }
 
 view SectionLink(section: Str, children: view(), ...a) {
-  live is_current = (router.segments().get(2) else "") == section
+  live is_current = current_section() == section
 
   <a aria-current={if @is_current { "page" }} ...>
     children()
   </a>
+}
+
+// The additions' screens belong to the overview.
+fn current_section() -> Text {
+  segment = router.segments().get(2) else ""
+  if segment is "additions" | "propose" { "" } else { segment }
 }
 
 // For someone who comes to one of the manager's forms by its address. The server refuses them too.
