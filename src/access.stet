@@ -23,6 +23,7 @@ pub fn find_viewer(db: State, user_id: Str, production_id: Str) -> Viewer? {
   claim if result is some(viewer) {
     viewer.reader.owner == production_id
       and viewer.user_id == user_id
+      and viewer.has_saved_production(db)
       and (viewer.production.manager_id == user_id
         or (db.address_of(user_id) is some(address)
           and viewer.production.terms.partners.any(partner => partner.representative == address)))
@@ -36,11 +37,21 @@ pub fn find_viewer(db: State, user_id: Str, production_id: Str) -> Viewer? {
   Viewer { reader, user_id, production, company }
 }
 
+spec fn Viewer.has_saved_production(self, db: State) -> Bool {
+  identical(db.productions.row(@reader.owner), some(Private(@reader.owner, @production)))
+}
+
 pub fn viewer(db: State, user: User, production_id: Str) -> Viewer {
   find_viewer(db, user.id, production_id) else fail no_production()
 }
 
 pub fn manager(db: State, tx: Tx, production_id: Str) -> Viewer {
+  claim if succeeds {
+    result.reader.owner == production_id
+      and result.has_saved_production(db)
+      and result.production.manager_id == tx.user_id
+  }
+
   found = find_viewer(db, tx.user_id, production_id) else fail no_production()
   if not found.is_manager() {
     fail calls.forbidden("Only the production manager can do that.")

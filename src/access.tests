@@ -1,20 +1,21 @@
 import server/access_test { Customer }
+import server/request_search
 import server/scenarios { TestClient, anonymous, wait }
 import server/two_worlds
 import ./account { joined, signed_in }
 import ./addition { Proposal }
+import ./additions
+import ./answers
+import ./decisions
+import ./history
 import ./main { play }
 import ./people { invited }
+import ./productions
 import ./samples {
   Cast, answering, dollars, partner, proposal, question, start_swan_lake, swan_lake, turn_of,
 }
 import ./terms { Terms }
 import ./turn { Turn }
-import ./productions
-import ./answers
-import ./additions
-import ./decisions
-import ./history
 
 // This fails if a user can see or change what's another's, or use what's only for staff. It finds
 // each export by itself.
@@ -26,9 +27,8 @@ test "each route keeps users apart" with scenarios {
   ])
 }
 
-// The test above lets a `:shared` route send anything. This one plays a scene twice, changing only
-// a secret, and fails if any route then sends an outsider something different. Copy it for each
-// thing that your app hides, such as a private title or a bid.
+// These play a scene twice, changing only a secret, and fail if any route then sends an outsider
+// something different.
 test "only staff can tell what a member's email address is" with scenarios {
   set_time_limit(5m)
   two_worlds.run(play, worlds => {
@@ -41,6 +41,24 @@ test "only staff can tell what a member's email address is" with scenarios {
       () => admin.post_call(Server.people.invite("Ann", "amy@example.com", :member)),
     )
   })
+}
+
+// Signing in is left out, since its cookie is random, and the two worlds have by then drawn
+// different amounts from the simulated random source.
+test "neither a stranger nor an admin can tell that a production exists" with scenarios {
+  set_time_limit(5m)
+  two_worlds.run(
+    play,
+    worlds => {
+      (mia, mal) = (joined("mia"), joined("mal"))
+      _ = worlds.secretly(
+        owner: mia,
+        outsiders: [mal, signed_in("admin")],
+        () => mia.post_call(Server.productions.start(swan_lake())),
+      )
+    },
+    except: ["POST /_calls/account/sign_in"],
+  )
 }
 
 test "neither the manager nor another company can tell what a limit is, if it isn't passed"
@@ -66,6 +84,12 @@ test "neither the manager nor another company can tell what a limit is, if it is
   })
 }
 
+// This looks for a mutation that lacks a refusal, and so runs into a rule or a panic instead.
+test "no request breaks a rule" (seed: request_search.Seed) with scenarios {
+  set_time_limit(5m)
+  request_search.run(play, seed, set_up_users, requests: 300)
+}
+
 // List what a lower role may use after `except`, so that a route that's added later is refused too.
 const only_for_admins = """
   /_calls/people/* except /_calls/people/list /_calls/people/invite /_calls/people/withdraw
@@ -82,7 +106,7 @@ fn set_up_users(name: Str) -> Customer {
   set_up_production(user, name)
   Customer {
     people: [user],
-    staff: [copy admin, copy clerk],  // They may see every user's data.
+    staff: [copy admin, copy clerk],  // A test above keeps them out of productions.
     staff_only: ["/_calls/people/*"],
     refused: [(signed_out, "/_calls/account/my_name"), (clerk, only_for_admins)],
     leavers: [(leaver, admin.new_call(Server.people.set_disabled(leaver_id, true)))],

@@ -1,12 +1,12 @@
 import server/scenarios
 import ./account { joined }
-import ./main { play }
-import ./samples {
-  Cast, address, answering, dollars, partner, question, start_swan_lake, swan_lake,
-}
-import ./productions
-import ./commitments
 import ./answers
+import ./commitments
+import ./main { play }
+import ./productions
+import ./samples {
+  Cast, address, answering, dollars, partner, proposal, question, start_swan_lake, swan_lake,
+}
 
 with scenarios
 
@@ -90,10 +90,12 @@ test "a replaced representative is shut out, and their successor can't read thei
     cast = start_swan_lake()
     tutus = cast.answered_tutus()
     late = answering(question(cast.bo, cast.id, tutus), :decline)
+    revising = cast.revising(tutus, proposal("Tutus", 1))
     var terms = swan_lake()
     terms.partners[1].representative = address("mia")
     amend(cast, terms)
     expect cast.bo.send(late) fails e and e.kind is :not_found
+    expect cast.bo.send(revising) fails e and e.kind is :not_found
     expect cast.bo.send(Server.productions.list()).is_empty()
     expect question(cast.mia, cast.id, tutus).reply is none
     expect cast.outcomes(tutus)[1] == :pays(3000_00)

@@ -2,11 +2,11 @@ import calls { Edit }
 import server/scenarios { Checkpoint, checkpoint, last_as_reply, wait }
 import ./account { joined }
 import ./addition { Proposal }
+import ./additions
+import ./amendments
 import ./main { play }
 import ./productions
 import ./samples { proposal, start_swan_lake, swan_lake }
-import ./amendments
-import ./additions
 
 with scenarios
 

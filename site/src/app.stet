@@ -2,11 +2,11 @@
 // import that file here.
 import calls { CallError }
 import site
-import ./layout { Layout, Tutu }
 import ./account_screen
 import ./addition_screen
 import ./history_screen
 import ./home_screen
+import ./layout { Layout, Tutu }
 import ./ledger_screen
 import ./overview_screen
 import ./partners_screen
