@@ -35,3 +35,18 @@ The brief leaves these open. Each says what the app does today.
 
 ### Turns
 - No two turns share a day, since there's only one set of scenery and costumes.
+
+## Other rules that a user would notice
+- A production has from 2 to 12 partners, with different names and different representatives. A company may have no representative yet, and then can't answer.
+- Percentages have two decimals, so three equal partners are 33.34, 33.33 and 33.33.
+- An amount is from 0.01 to ten billion, and is typed with a point for decimals. "12,50" is refused, since it could be misread.
+- Odd cents go to the shares that lost most by rounding down, and in a tie to the company that's listed first. It's the rounded share that's compared with the limit, and a share may equal it.
+- All the backers that are over their limits are dropped in the same round. A dropped backer comes back if a later answer makes room for it.
+- A representative can change their answer until the addition is approved or withdrawn, even after its deadline. Their comment is shown to every partner.
+- Proposing or editing an addition needs a deadline that's still to come. If it's reopened, or new terms clear its answers, a deadline that has passed moves to a week from then.
+- A withdrawn addition is kept, and can be reopened with no answers.
+- When a representative is replaced, the company's answers stand. The new one can replace them, but can't see their limits. The manager chooses the representatives, and the history shows each change.
+- A company that pays for an approved addition can't be renamed either, and one that has a turn can't be removed.
+- The currency can't change once an addition has been proposed.
+- A representative who has an account is mailed when an addition is proposed or its answers are cleared. Nobody else is, so the manager sends the first invitation.
+- A production can't be deleted or handed to another manager.
