@@ -30,7 +30,7 @@ That it's given each company's own percentage, and that it matches the brief's o
 
 These say what can't be saved. That a fair request succeeds, and saves what was asked for, is only tested.
 
-**Also proved:** a production's rows are only opened for its manager and its representatives, and the shares of the base budget add up to the budget.
+**Also proved:** the shares of the base budget add up to the budget, and a query can only read a production on behalf of its manager or one of its representatives. That each query asks on behalf of whoever called it is only tested.
 
 **Checked as each change is saved, but not proved:** the percentages add up to 100, a company that pays for an approved addition stays a partner, the currency is fixed by the first addition, turns don't overlap, and someone's saved address is the one that they sign in with.
 

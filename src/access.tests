@@ -1,3 +1,4 @@
+import calls { Edit }
 import server/access_test { Customer }
 import server/request_search
 import server/scenarios { TestClient, anonymous, wait }
@@ -5,6 +6,7 @@ import server/two_worlds
 import ./account { joined, signed_in }
 import ./addition { Proposal }
 import ./additions
+import ./amendments
 import ./answers
 import ./decisions
 import ./history
@@ -117,9 +119,12 @@ fn set_up_users(name: Str) -> Customer {
 // lets the deadline pass. It's left with an addition that's approved, and one that's ready to be.
 fn set_up_production(user: TestClient, name: Str) {
   partners = [partner(1, "{name} north", 60, name), partner(2, "{name} south", 40, "left-{name}")]
-  id = user.send(Server.productions.start(Terms { ..swan_lake(), title: "{name} lake", partners }))
+  terms = Terms { ..swan_lake(), title: "{name} lake", partners }
+  id = user.send(Server.productions.start(terms))
+  _ = user.send(Server.amendments.save(id, Edit.of(terms, Terms { ..terms, budget: dollars(900) })))
   cast = Cast { id, mia: copy user, ann: copy user, bo: copy user, cy: copy user }
   (tutus, wings) = (cast.propose("{name} tutus", 8000), cast.propose("{name} wings", 500))
+  cast.revise(wings, proposal("{name} wings", 600))
   cast.decline(user, tutus)
   cast.withdraw(tutus)
   cast.reopen(tutus)

@@ -67,15 +67,13 @@ test "an answer still counts after the deadline, while the addition is open" {
 
 test "three companies answer at once, and no answer is lost" {
   play(() => {
-    simulate(only: [], () => {
-      cast = start_swan_lake()
-      tutus = cast.propose("Tutus", 8000)
-      people = [copy cast.ann, copy cast.bo, copy cast.cy]
-      backings = people.map(who => answering(question(who, cast.id, tutus), :back(dollars(4000))))
-      replies = tasks.map_index(3, i => people[i].post_call(backings[i]))
-      expect replies.all(reply => reply.status() == 200)
-      expect cast.outcomes(tutus) == [:pays(4000_00), :pays(2400_00), :pays(1600_00)]
-    })
+    cast = start_swan_lake()
+    tutus = cast.propose("Tutus", 8000)
+    people = [copy cast.ann, copy cast.bo, copy cast.cy]
+    backings = people.map(who => answering(question(who, cast.id, tutus), :back(dollars(4000))))
+    replies = simulate(only: [], () => tasks.map_index(3, i => people[i].post_call(backings[i])))
+    expect replies.all(reply => reply.status() == 200)
+    expect cast.outcomes(tutus) == [:pays(4000_00), :pays(2400_00), :pays(1600_00)]
   })
 }
 

@@ -87,24 +87,18 @@ test "reopening clears every answer, and gives another week if the deadline has 
 
 test "if an approval and a decline cross, only one of them is saved" {
   play(() => {
-    simulate(only: [], () => {
-      cast = start_swan_lake()
-      tutus = cast.answered_tutus()
-      approving = Server.decisions.approve(cast.id, Seen.of(cast.addition(tutus)))
-      declining = answering(question(cast.bo, cast.id, tutus), :decline)
-      approver = each(0, 1)
-      replies = tasks.map_index(2, i => {
-        if i == approver { cast.mia.post_call(approving) } else { cast.bo.post_call(declining) }
-      })
+    cast = start_swan_lake()
+    tutus = cast.answered_tutus()
+    approving = Server.decisions.approve(cast.id, Seen.of(cast.addition(tutus)))
+    declining = answering(question(cast.bo, cast.id, tutus), :decline)
+    approver = each(0, 1)
+    replies = simulate(only: [], () => tasks.map_index(2, i => {
+      if i == approver { cast.mia.post_call(approving) } else { cast.bo.post_call(declining) }
+    }))
 
-      expect replies.count(reply => reply.status() == 200) == 1
-      shown = cast.addition(tutus)
-      expect (shown.stage, shown.standings[1].outcome)
-        == if replies[approver].status() == 200 {
-          (:approved, :pays(3000_00))
-        } else {
-          (:open, :declined)
-        }
-    })
+    expect replies.count(reply => reply.status() == 200) == 1
+    (shown, is_approved) = (cast.addition(tutus), replies[approver].status() == 200)
+    expect (shown.stage, shown.standings[1].outcome)
+      == if is_approved { (:approved, :pays(3000_00)) } else { (:open, :declined) }
   })
 }
