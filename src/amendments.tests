@@ -55,6 +55,17 @@ test "new percentages or a new name clear the open additions' answers, and refus
   })
 }
 
+test "if new terms clear the answers after the deadline, the companies get another week" {
+  play(() => {
+    cast = start_swan_lake()
+    tutus = cast.answered_tutus()
+    scenarios.wait(24h * 8)
+    amend(cast, new_partnership())
+    cast.back(cast.ann, tutus, 8000)
+    expect cast.approve(tutus) fails e and e.message.contains("every company has answered")
+  })
+}
+
 test "a new base budget keeps the answers" {
   play(() => {
     cast = start_swan_lake()

@@ -1,12 +1,13 @@
 import calls { Edit }
 import server/scenarios { Checkpoint, checkpoint, last_as_reply, wait }
-import ./account { joined }
+import ./account { joined, signed_in }
 import ./addition { Proposal }
 import ./additions
 import ./amendments
 import ./main { play }
+import ./people { invited }
 import ./productions
-import ./samples { proposal, start_swan_lake, swan_lake }
+import ./samples { answering, proposal, question, start_swan_lake, swan_lake }
 
 with scenarios
 
@@ -54,5 +55,20 @@ test "no mail goes to an address with no account, or to the person who proposed"
     (id, since) = (ann.send(Server.productions.start(swan_lake())), checkpoint())
     _ = ann.send(Server.additions.propose(id, proposal("Tutus", 8000)))
     expect mail_counts(since) == [0, 0, 1, 0]
+  })
+}
+
+test "mail that's held up isn't sent to someone who has since answered, or been disabled" {
+  play(() => {
+    (mia, ann, (_, bo_id), _) = (joined("mia"), joined("ann"), invited("bo"), joined("cy"))
+    id = mia.send(Server.productions.start(swan_lake()))
+    scenarios.set_peer("smtp", :down)
+    tutus = mia.send(Server.additions.propose(id, proposal("Tutus", 8000)))
+    ann.send(answering(question(ann, id, tutus), :decline))
+    signed_in("admin").send(Server.people.set_disabled(bo_id, true))
+    since = checkpoint()
+    scenarios.set_peer("smtp", :ok)
+    wait(10m)
+    expect mail_counts(since) == [0, 0, 0, 1]
   })
 }

@@ -35,3 +35,13 @@ test "a manager who also represents a company has the production listed once" {
     expect listed.size == 1 and listed[0].is_manager and listed[0].own_company == "Aurora Ballet"
   })
 }
+
+test "the newest production is listed first, whether it's managed or represented" {
+  play(() => {
+    cast = start_swan_lake()
+    managed = cast.ann.send(Server.productions.start(swan_lake()))
+    represented = cast.mia.send(Server.productions.start(swan_lake()))
+    expect cast.ann.send(Server.productions.list()).map(it => it.id)
+      == [represented, managed, cast.id]
+  })
+}

@@ -1,5 +1,6 @@
 import test_tabs { css }
 import server/scenarios
+import /src/addition { Proposal }
 import /src/main { play }
 import /src/samples { start_busy_swan_lake, start_swan_lake }
 
@@ -25,6 +26,17 @@ test "the overview lists the open additions first, each with its answers" {
   })
 }
 
+test "the open addition with the nearest deadline comes first" {
+  play(() => {
+    cast = start_swan_lake()
+    ids = ["Wings", "Snow", "Horse"].map(title => cast.propose(title, 10))
+    snow = cast.addition(ids[1]).proposal
+    cast.revise(ids[1], Proposal { ..snow, deadline: snow.deadline - 24h })
+    tab = cast.mia.open_tab("/productions/{cast.id}")
+    expect tab.texts(css(".cards h3")) == ["Snow", "Wings", "Horse"]
+  })
+}
+
 test "an addition's screen shows who was dropped in each round" {
   play(() => {
     cast = start_swan_lake()
@@ -47,6 +59,8 @@ test "an addition's screen shows who was dropped in each round" {
     ]
     dropped = css(".rounds li:nth-child(2) .over.company-1")
     expect (tab.attribute(dropped, "style") else "").contains("37.5%")
+    expect tab.count(css(".card > .bar span")) == 1
+    expect (tab.attribute(css(".card > .bar .company-0"), "style") else "").contains("100%")
   })
 }
 

@@ -102,3 +102,13 @@ test "only the manager is offered the terms to change, and an invitation to copy
     expect (tab.copied() else "").ends_with("/productions/{cast.id}")
   })
 }
+
+test "amounts are shown in the production's currency" {
+  play(() => {
+    tab = begin_giselle()
+    tab.type("Currency", "eur")
+    enter_partner(tab, 2, "Ballet Boreal", "37.5", "")
+    tab.click("Start the production")
+    expect tab.texts(css(".commitments b")) == ["€56,250.01", "€33,750.00"]
+  })
+}
