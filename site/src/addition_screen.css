@@ -2,7 +2,7 @@
 .summary, .workings { grid-column: 1 }
 .actions { grid-area: 1 / 2 / 3 }
 .heading { display: flex; flex-wrap: wrap; justify-content: space-between; align-items: baseline; gap: 0 1rem }
-.heading h2 { font-size: 1.8rem; overflow-wrap: anywhere }
+.heading h2 { margin: 0; font-size: 1.8rem; overflow-wrap: anywhere }
 .price { font-size: 1.5rem }
 .details { white-space: pre-line; overflow-wrap: anywhere }
 
