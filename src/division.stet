@@ -85,16 +85,42 @@ fn portion(offer: Offer, weight: Weight, share: Cents) -> Portion {
 
 pub fn Division.is_funded(self) -> Bool { @shares.any(share => share > 0) }
 
-type Money = Decimal(2)
-
-// Divides an amount in proportion to the weights. The odd cents go to the shares that lost the most
-// by rounding down, and in a tie to the earlier one.
+// Divides an amount in proportion to the weights. std's `split_by_weights` gives the same shares,
+// but doesn't claim who gets an odd cent.
 pub fn split(amount: Cents, weights: [Weight]) -> List<Cents> {
   require weights.sum() > 0
   claim is_split(result, amount, weights)
+  claim has_fair_odd_cents(result, amount, weights)
 
-  shares = Money.units(amount).split_by_weights(weights) else panic("some weight is positive")
-  shares.map(share => share.units)
+  whole = weights.sum()
+  var shares: List<Cents> = weights.map(weight => amount * weight / whole)
+
+  // How far each share is below its exact proportion, where a cent is `whole`.
+  var shortfalls = weights.map(weight => amount * weight % whole)
+  proof sum_of_shortfalls(amount, whole, weights, shares, shortfalls)
+  while shares.sum() < amount {
+    invariant shares.size == weights.size and shortfalls.size == weights.size
+    invariant shares.sum() <= amount
+    invariant every i in 0..weights.size {
+      shortfalls[i] == amount * weights[i] - shares[i] * whole and -whole < shortfalls[i] < whole
+    }
+
+    invariant every i in 0..weights.size {
+      every j in 0..weights.size {
+        if shortfalls[i] < 0 and shortfalls[j] >= 0 {
+          (shortfalls[i] + whole, j) > (shortfalls[j], i)
+        }
+      }
+    }
+
+    proof sum_of_shortfalls(amount, whole, weights, shares, shortfalls)
+    neediest = shortfalls.find_max_by(it => it) else panic("some weight is positive")
+    prove shortfalls[neediest] > 0
+    shares[neediest] += 1
+    shortfalls[neediest] -= whole
+  }
+
+  shares
 }
 
 // ## What the claims mean
@@ -104,6 +130,22 @@ spec fn is_split(shares: [Cents], amount: Int, weights: [Weight]) -> Bool {
   whole = weights.sum()
   shares.size == weights.size and shares.sum() == amount and every i in 0..weights.size {
     (shares[i] - 1) * whole < amount * weights[i] < (shares[i] + 1) * whole
+  }
+}
+
+// The odd cents go to the shares that would lose the most by rounding down, and in a tie to the
+// earlier one.
+spec fn has_fair_odd_cents(shares: [Cents], amount: Int, weights: [Weight]) -> Bool {
+  whole = weights.sum()
+  shares.size == weights.size and every up in 0..weights.size {
+    every down in 0..weights.size {
+      if shares[up] * whole > amount * weights[up]
+          and shares[down] * whole <= amount * weights[down] {
+        would_lose = amount * weights[up] - (shares[up] - 1) * whole
+        loses = amount * weights[down] - shares[down] * whole
+        would_lose > loses or (would_lose == loses and up < down)
+      }
+    }
   }
 }
 
@@ -144,4 +186,20 @@ proof fn sum_of_included(weights: [Weight], group: [Weight]) {
   claim group.sum() <= weights.sum()
 
   if group.size > 0 { sum_of_included(weights[1..], group[1..]) }
+}
+
+proof fn sum_of_shortfalls(
+  amount: Int,
+  whole: Int,
+  weights: [Weight],
+  shares: [Cents],
+  shortfalls: [Int],
+) {
+  require shares.size == weights.size and shortfalls.size == weights.size
+  require every i in 0..weights.size { shortfalls[i] == amount * weights[i] - shares[i] * whole }
+  claim shortfalls.sum() == amount * weights.sum() - shares.sum() * whole
+
+  if weights.size > 0 {
+    sum_of_shortfalls(amount, whole, weights[1..], shares[1..], shortfalls[1..])
+  }
 }

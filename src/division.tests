@@ -1,3 +1,5 @@
+import decimal
+
 fn backs(percent: Int, limit: Cents) -> Offer { Offer { weight: percent * 100, limit } }
 fn declines(percent: Int) -> Offer { Offer { weight: percent * 100, limit: none } }
 
@@ -32,6 +34,19 @@ test "nobody pays if nobody remains, even when the limits add up to the price" {
 test "the odd cent goes to the earlier company, and counts against its limit" {
   expect divide(100, [backs(25, 34), backs(25, 33), backs(25, 33)]).shares == [34, 33, 33]
   expect divide(100, [backs(25, 33), backs(25, 50), backs(25, 50)]).shares == [0, 50, 50]
+}
+
+test "an odd cent goes to the share that lost most by rounding, wherever it's listed" {
+  expect split(100, [5000, 3000, 1000]) == [56, 33, 11]
+  expect split(100, [1000, 3000, 5000]) == [11, 33, 56]
+  expect split(2, [0, 3333, 3333, 3334]) == [0, 1, 0, 1]
+  expect split(1_000_000_000_000, [1, 9998]) == [100_010_001, 999_899_989_999]
+}
+
+test "a split agrees with std's" (amount: Cents, weights: List<Weight>) {
+  if weights.sum() == 0 { return }
+  expect decimal.split_by_weights(amount, weights.map(weight => Int(weight)))
+    == split(amount, weights).map(share => Int(share))
 }
 
 type SmallWeight = Int where 1 <= it <= 4
