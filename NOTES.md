@@ -8,6 +8,7 @@ The brief leaves these open. Each says what the app does today.
 3. **Who may see a limit?** Only the person who entered it. A manager who knew the limits could price right up to them. The partners do see who was dropped and at what share, which tells them something about that limit.
 4. **Does anything but the price clear the answers?** Yes, whatever changes the question: the addition's wording, or the partners and their percentages. Otherwise backing for 24 tutus could be spent on 12. A new deadline doesn't.
 5. **Do the partners have to sign off the base budget?** No. The brief calls it agreed, so the manager enters it and can correct it, and every change is in the history.
+6. **If several backers are over their limits, are they dropped together or one at a time?** Together, since the brief doesn't say which would go first. It only matters to a backer that's over by an odd cent. Say that 25.39 is divided 1, 49, 1 and 49, and the small partners' limits are 0.25 and 0.01. They're asked for 0.26 and 0.25, and both are dropped. If the second went first, the odd cent would move, and the first could stay at 0.25.
 
 ## Rules that must always hold
 

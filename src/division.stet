@@ -17,8 +17,9 @@ pub type Portion =
 // `shares` is what each company pays. They're all zero if nobody remains.
 pub data Division { shares: List<Cents>, rounds: List<List<Portion>> }
 
-// Every backer that's over its limit is dropped in the same round, since dropping one of them would
-// only raise the others' shares.
+// Every backer that's over its limit is dropped in the same round, so that none is picked to go
+// first. Dropping one of them would only raise the others' shares, though it could move an odd
+// cent.
 pub fn divide(price: Cents, offers: [Offer]) -> Division {
   claim result.shares.size == offers.size
 

@@ -49,32 +49,107 @@ test "a split agrees with std's" (amount: Cents, weights: List<Weight>) {
     == split(amount, weights).map(share => Int(share))
 }
 
-type SmallWeight = Int where 1 <= it <= 4
-type Tenths = Int where 0 <= it <= 10
-data SmallOffer { weight: SmallWeight, tenths_of_price: Tenths? }
-
-// Any sum of four small weights divides this, so no share is rounded.
-const even_price = 7_207_200
-
-// The brief's rule, word for word: it drops one backer at a time, here always the last that's over.
-fn divide_slowly(offers: [Offer]) -> List<Int> {
-  var backers = range_of(offers.size).filter(i => offers[i].limit is not none)
-  loop {
-    whole = backers.sum(i => offers[i].weight)
-    shares = range_of(offers.size)
-      .map(i => if backers.has(i) { even_price * offers[i].weight / whole } else { 0 })
-    dropped = backers.last_where(i => shares[i] > (offers[i].limit else 0)) else return shares
-    backers = backers.filter(i => i != dropped)
-  }
+// NOTES.md asks the owner about this. If the third company went first, the odd cent would move off
+// the first one, which could then stay.
+test "a backer that's only over its limit by an odd cent is dropped along with the others" {
+  (first, large) = (backs(1, 25), backs(49, 2539))
+  expect divide(2539, [first, large, backs(1, 1), large]).rounds
+    == [[:over(26), :fits(1244), :over(25), :fits(1244)], [:out, :fits(1270), :out, :fits(1269)]]
+  expect divide(2539, [first, large, declines(1), large]).shares == [25, 1257, 0, 1257]
 }
+
+// ## Slow models
 
 fn range_of(size: Size) -> List<Int> { List.filled_by(size, i => i) }
 
-test "it agrees with dropping one backer at a time" (drawn: [SmallOffer; 4]) {
+// Rounds each backer's share down, and queues them for the odd cents.
+fn split_slowly(price: Int, offers: [Offer], backers: [Int]) -> List<Int> {
+  var shares: List<Int> = List.filled(offers.size, 0)
+  if backers.is_empty() { return shares }
+  whole = backers.sum(i => offers[i].weight)
+  for i in backers { shares[i] = price * offers[i].weight / whole }
+  queue = backers.sorted_by(i => (-(price * offers[i].weight % whole), i))
+  for i in queue[..price - shares.sum()] { shares[i] += 1 }
+  shares
+}
+
+// The brief drops one backer at a time, here always the last that's over. NOTES.md drops together
+// all that are over.
+type Dropping = one_at_a_time | together
+
+fn divide_slowly(price: Int, offers: [Offer], dropping: Dropping) -> List<Int> {
+  var backers = range_of(offers.size).filter(i => offers[i].limit is not none)
+  loop {
+    shares = split_slowly(price, offers, backers)
+    over = backers.filter(i => shares[i] > (offers[i].limit else 0))
+    last = over.last() else return shares
+    backers = backers.filter(i => if dropping is :together { not over.has(i) } else { i != last })
+  }
+}
+
+type SmallWeight = Int where 1 <= it <= 4
+type Tenths = Int where 0 <= it <= 10
+data SmallOffer { weight: SmallWeight, tenths_of_price: Tenths? }
+type SmallOffers = List<SmallOffer> where it.size <= 6
+
+// Any sum of up to six small weights divides this, so no share is rounded.
+const even_price = 5_354_228_880
+
+test "if no share is rounded, it agrees with dropping one backer at a time" (drawn: SmallOffers) {
   offers = drawn.map(offer => Offer {
     weight: offer.weight,
     limit: offer.tenths_of_price.map(tenths => even_price / 10 * tenths),
   })
 
-  expect divide(even_price, offers).shares == divide_slowly(offers)
+  expect divide(even_price, offers).shares == divide_slowly(even_price, offers, :one_at_a_time)
+}
+
+type Companies = Int where 2 <= it <= 12
+type Nudge = Int where -1 <= it <= 1
+type RealWeight = Int where 1 <= it <= 10_000
+
+// Rounding only decides who's dropped if a limit is within a cent of a share. So `near` is the
+// company's share if it split the price with the first few, give or take a cent.
+type DrawnLimit = declines | any_price | near(sharers: Companies, nudge: Nudge)
+data DrawnOffer { weight: RealWeight, limit: DrawnLimit }
+
+test "it agrees with the model for any price, and from 2 to 12 companies" (
+  price: Cents,
+  companies: Companies,
+  twelve: [DrawnOffer; 12],
+) {
+  drawn = twelve[..companies]
+  offers = List.filled_by(companies, i => Offer {
+    weight: drawn[i].weight,
+    limit: match drawn[i].limit {
+      :declines => none
+      :any_price => price
+      :near(sharers, nudge) => {
+        backers = range_of(companies)
+          .filter(j => j == i or (j < sharers and drawn[j].limit is not :declines))
+        share = price * drawn[i].weight / backers.sum(j => drawn[j].weight)
+        (share + nudge).clamp(0, price)
+      }
+    },
+  })
+
+  expect divide(price, offers).shares == divide_slowly(price, offers, :together)
+}
+
+test "it agrees with the model on every way for three companies to divide a few cents" {
+  var choices = List<Offer>()
+  for percent in 1..=3 {
+    choices.push(declines(percent))
+    for limit in 1..=3 { choices.push(backs(percent, limit)) }
+  }
+
+  price = each(1..=8)
+  for first in choices {
+    for second in choices {
+      for third in choices {
+        offers = [first, second, third]
+        expect divide(price, offers).shares == divide_slowly(price, offers, :together)
+      }
+    }
+  }
 }
