@@ -1,6 +1,10 @@
 // How a price is divided among the companies that back it. These are plain functions of numbers,
 // and every list has an item for each company, in the order of the production's partners.
+part division_proofs
+
 import ../share/money { Cents }
+import ./fair_division { are_fair_rounds, has_fair_odd_cents, is_backer, is_fair, is_split }
+import ./fair_division
 
 // A percentage, in hundredths of a percent.
 pub type Weight = Int where 0 <= it <= 10_000
@@ -21,6 +25,7 @@ pub data Division { shares: List<Cents>, rounds: List<List<Portion>> }
 // first. Dropping one of them would only raise the others' shares, though it could move an odd
 // cent.
 pub fn divide(price: Cents, offers: [Offer]) -> Division {
+  claim is_fair(result, price, offers)
   claim result.shares.size == offers.size
 
   // Only a backer pays, and never more than its limit.
@@ -44,7 +49,11 @@ pub fn divide(price: Cents, offers: [Offer]) -> Division {
   var rounds = List<List<Portion>>()
   while weights.sum() > 0 {
     invariant weights.size == offers.size
-    invariant every i in 0..offers.size { weights[i] == 0 or weights[i] == offers[i].weight }
+    invariant every i in 0..offers.size {
+      weights[i] == 0 or (weights[i] == offers[i].weight and is_backer(offers[i]))
+    }
+
+    invariant are_fair_rounds(rounds, price, offers) and are_left(weights, rounds, offers)
     invariant if rounds.last() is some(last) { weights == kept_weights(offers, last) }
     invariant every group: List<Weight> {
       if can_pay_together(price, offers, group) { includes(weights, group) }
@@ -52,6 +61,8 @@ pub fn divide(price: Cents, offers: [Offer]) -> Division {
 
     shares = split(price, weights)
     round = List.filled_by(offers.size, i => portion(offers[i], weights[i], shares[i]))
+    proof round_is_fair(price, offers, weights, shares, round)
+    proof next_round_is_fair(price, offers, weights, rounds, round)
     rounds.push(round)
     prove every group: List<Weight> {
       if can_pay_together(price, offers, group) { includes(kept_weights(offers, round), group) }
@@ -63,6 +74,7 @@ pub fn divide(price: Cents, offers: [Offer]) -> Division {
     weights = kept_weights(offers, round)
   }
 
+  prove weights.all(weight => weight == 0)
   Division { shares: List.filled(offers.size, 0), rounds }
 }
 
@@ -126,30 +138,6 @@ pub fn split(amount: Cents, weights: [Weight]) -> List<Cents> {
 
 // ## What the claims mean
 
-// The shares add up to the amount, and each is less than a cent from its exact proportion.
-spec fn is_split(shares: [Cents], amount: Int, weights: [Weight]) -> Bool {
-  whole = weights.sum()
-  shares.size == weights.size and shares.sum() == amount and every i in 0..weights.size {
-    (shares[i] - 1) * whole < amount * weights[i] < (shares[i] + 1) * whole
-  }
-}
-
-// The odd cents go to the shares that would lose the most by rounding down, and in a tie to the
-// earlier one.
-spec fn has_fair_odd_cents(shares: [Cents], amount: Int, weights: [Weight]) -> Bool {
-  whole = weights.sum()
-  shares.size == weights.size and every up in 0..weights.size {
-    every down in 0..weights.size {
-      if shares[up] * whole > amount * weights[up]
-          and shares[down] * whole <= amount * weights[down] {
-        would_lose = amount * weights[up] - (shares[up] - 1) * whole
-        loses = amount * weights[down] - shares[down] * whole
-        would_lose > loses or (would_lose == loses and up < down)
-      }
-    }
-  }
-}
-
 // A group is given by its members' weights, with zero for every other company. This says that they
 // are backers, and that each one's exact part of the price is within its limit.
 spec fn can_pay_together(price: Int, offers: [Offer], group: [Weight]) -> Bool {
@@ -164,43 +152,4 @@ spec fn can_pay_together(price: Int, offers: [Offer], group: [Weight]) -> Bool {
 spec fn includes(weights: [Weight], group: [Weight]) -> Bool {
   weights.size == group.size
     and every i in 0..group.size { group[i] == 0 or weights[i] == group[i] }
-}
-
-// A share can only be smaller when more companies split the price.
-proof fn group_is_kept(
-  price: Cents,
-  offers: [Offer],
-  group: [Weight],
-  weights: [Weight],
-  shares: [Cents],
-) {
-  require is_split(shares, price, weights)
-  claim if can_pay_together(price, offers, group) and includes(weights, group) {
-    every i in 0..offers.size { group[i] == 0 or shares[i] <= (offers[i].limit else 0) }
-  }
-
-  if includes(weights, group) { sum_of_included(weights, group) }
-}
-
-proof fn sum_of_included(weights: [Weight], group: [Weight]) {
-  require includes(weights, group)
-  claim group.sum() <= weights.sum()
-
-  if group.size > 0 { sum_of_included(weights[1..], group[1..]) }
-}
-
-proof fn sum_of_shortfalls(
-  amount: Int,
-  whole: Int,
-  weights: [Weight],
-  shares: [Cents],
-  shortfalls: [Int],
-) {
-  require shares.size == weights.size and shortfalls.size == weights.size
-  require every i in 0..weights.size { shortfalls[i] == amount * weights[i] - shares[i] * whole }
-  claim shortfalls.sum() == amount * weights.sum() - shares.sum() * whole
-
-  if weights.size > 0 {
-    sum_of_shortfalls(amount, whole, weights[1..], shares[1..], shortfalls[1..])
-  }
 }
