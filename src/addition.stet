@@ -4,6 +4,7 @@ import ../share/deadlines { a_week_after }
 import ../share/money { Amount, Cents }
 import ./division
 import ./division { Division, Offer }
+import ./fair
 import ./terms { CompanyName, Partner, Percent, Terms, Title }
 
 pub type Details = Text where it.char_count() <= 2000, "Keep the details to 2,000 characters."
@@ -88,8 +89,15 @@ pub fn Addition.check_open(self) {
 
 // Who pays what. Until it's approved, that's only a forecast from the answers so far.
 pub fn Addition.division(self) -> Division {
+  claim if @status is :approved(agreed) {
+    identical(result, agreed)
+  } else {
+    identical(result, division.divide(@proposal.price.cents, fair.offers_in(@stakes)))
+  }
+
   if @status is :approved(agreed) { return agreed }
   offers = @stakes.map(stake => Offer { weight: stake.percent.units, limit: stake.limit() })
+  prove identical(offers, fair.offers_in(@stakes))
   division.divide(@proposal.price.cents, offers)
 }
 

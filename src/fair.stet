@@ -1,9 +1,10 @@
 // What makes a change to an addition fair, for rules.stet. Each of these compares a row as it `was`
 // with the row as it is `now`. None calls the code that makes the change, so that one slip can't be
-// in both.
+// in both. The exception is `divide`, which is proved against fair_division.stet.
 import email { Email }
 import ../share/money { Cents }
 import ./addition { Addition, Stake }
+import ./division { Offer, divide }
 import ./state { Production }
 import ./terms { Terms }
 
@@ -60,6 +61,22 @@ pub fn only_backers_pay(now: Addition?) -> Bool {
 pub fn is_paid_in_full(now: Addition?) -> Bool {
   (some(later), some(shares)) = (now, charges(now)) else return true
   shares.sum() == later.proposal.price.cents
+}
+
+pub fn follows_percentages(now: Addition?) -> Bool {
+  some(Addition { proposal, stakes, status: :approved(agreed), .. }) = now else return true
+  agreed == divide(proposal.price.cents, offers_in(stakes))
+}
+
+// Each company's own percentage, with its own limit if it's a backer.
+pub fn offers_in(stakes: [Stake]) -> List<Offer> {
+  stakes.map(stake => Offer {
+    weight: stake.percent.units,
+    limit: match stake.answer?.reply.choice {
+      some(:back(limit)) => limit.cents
+      some(:decline) | none => none
+    },
+  })
 }
 
 pub fn waits_for_answers(now: Addition?, time: Moment) -> Bool {

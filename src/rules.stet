@@ -56,6 +56,11 @@ pub State is saved_state.Stored {
     kept_approvals = tx.keeps_rule("an approved addition can only be reopened", stands)
     proved require kept_approvals
 
+    is_divided = each_addition(before, after, (_, now, _) => fair.follows_percentages(now))
+    kept_division =
+      tx.keeps_rule("an approved addition is divided by its backers' percentages", is_divided)
+    proved require kept_division
+
     is_recorded = productions.all_changes(
       before.productions,
       (id, _, _) => has_new_event(before, after, id),

@@ -2,7 +2,7 @@
 // would notice if a rule were weakened or removed.
 import ../share/money { Cents }
 import ./addition { Answer, Choice, Proposal, Reply }
-import ./division { Division }
+import ./division { Division, Portion }
 import ./samples { address, dollars, proposal, swan_lake, turn_of }
 
 fn managed_by(manager_id: Str) -> Private<Production> {
@@ -60,7 +60,15 @@ fn sample_state() -> State {
 // Returns the name of the first rule that this edit breaks. It's recorded in the history, as
 // event 2.
 fn broken_rule(user_id: Str, role: Int = 0, make_edit: fn(edit State)) -> Text? {
-  before = sample_state()
+  broken_rule_from(sample_state(), user_id, role, make_edit)
+}
+
+fn broken_rule_from(
+  before: State,
+  user_id: Str,
+  role: Int = 0,
+  make_edit: fn(edit State),
+) -> Text? {
   var after = copy before, tx = saved_state.fake_tx(user_id, Moment.epoch(), role)
   after.history.put(("swan", "2"), event_by(user_id))
   make_edit(edit after)
@@ -135,9 +143,11 @@ fn broken_by_approving(shares: List<Cents>) -> Text? {
   broken_rule("mia", db => put(edit db, "wings", approved(all_answered(), shares)))
 }
 
+const divided_by_percentages = "an approved addition is divided by its backers' percentages"
+
 test "a company only pays for what it backed, and within its limit" {
   rule = "a company only pays for what it backed, and within its limit"
-  expect broken_by_approving([7000_00, 0, 1000_00]) is none
+  expect broken_by_approving([7000_00, 0, 1000_00]) == divided_by_percentages
   expect broken_by_approving([7999_99, 1, 0]) == rule
   expect broken_by_approving([6999_99, 0, 1000_01]) == rule
   expect broken_by_saving("mia", approved(tutus(), [7999_99, 0, 1])) == rule
@@ -146,6 +156,39 @@ test "a company only pays for what it backed, and within its limit" {
 test "an approved addition is paid for in full" {
   expect broken_by_approving([each(0, 7999_99), 0, 0]) == "an approved addition is paid for in full"
   expect broken_by_approving([8000_00, 0, 1]) == "an approved addition is paid for in full"
+}
+
+// All three back the same $8,000, and City Dance has this limit.
+fn all_backing(limit: Int) -> Addition {
+  answered(answered(tutus(), 1, "bo", :back(dollars(8000))), 2, "cy", :back(dollars(limit)))
+}
+
+fn broken_by_dividing(
+  addition: Addition,
+  shares: List<Cents>,
+  rounds: List<List<Portion>>,
+) -> Text? {
+  var before = sample_state()
+  put(edit before, "tutus", addition)
+  decided = Addition { ..addition, status: :approved(Division { shares, rounds }) }
+  broken_rule_from(before, "mia", db => put(edit db, "tutus", decided))
+}
+
+test "an approved addition is divided by its backers' percentages" {
+  (roomy, tight) = (all_backing(1600), all_backing(1599))
+  all_fit: List<Portion> = [:fits(4000_00), :fits(2400_00), :fits(1600_00)]
+  cy_over: List<Portion> = [:fits(4000_00), :fits(2400_00), :over(1600_00)]
+  without_cy: List<Portion> = [:fits(5000_00), :fits(3000_00), :out]
+  expect broken_by_dividing(roomy, [4000_00, 2400_00, 1600_00], [all_fit]) is none
+  expect broken_by_dividing(tight, [5000_00, 3000_00, 0], [cy_over, without_cy]) is none
+
+  // Each of these is within the limits, and adds up to the price.
+  a_cent_off: List<Portion> = [:fits(4000_01), :fits(2399_99), :fits(1600_00)]
+  rule = divided_by_percentages
+  expect broken_by_dividing(roomy, [4000_01, 2399_99, 1600_00], [a_cent_off]) == rule
+  expect broken_by_dividing(roomy, [2400_00, 4000_00, 1600_00], [all_fit]) == rule
+  expect broken_by_dividing(roomy, [5000_00, 3000_00, 0], [cy_over, without_cy]) == rule
+  expect broken_by_dividing(tight, [5000_00, 3000_00, 0], [without_cy]) == rule
 }
 
 test "an approval waits for every answer, or for the deadline" {
