@@ -31,6 +31,7 @@ The brief leaves these open. Each says what the app does today.
 - An answer only counts for the wording and the price that its giver was shown, and an approval only for the shares that the manager was shown.
 - An addition can't be approved until every company has answered, or its deadline has passed.
 - Nothing about an approved addition changes, even if the percentages do. The manager can only reopen it, which clears every answer.
+- A withdrawn addition is kept, and can only be reopened, with no answers.
 - A company that pays for an approved addition can't be removed.
 - Every change to a production or an addition is in its history, which nobody can edit.
 
@@ -45,7 +46,6 @@ The brief leaves these open. Each says what the app does today.
 - All the backers that are over their limits are dropped in the same round. A dropped backer comes back if a later answer makes room for it.
 - A representative can change their answer until the addition is approved or withdrawn, even after its deadline. Their comment is shown to every partner.
 - Proposing or editing an addition needs a deadline that's still to come. If it's reopened, or new terms clear its answers, a deadline that has passed moves to a week from then.
-- A withdrawn addition is kept, and can be reopened with no answers.
 - When a representative is replaced, the company's answers stand. The new one can replace them, but can't see their limits. The manager chooses the representatives, and the history shows each change.
 - A company that pays for an approved addition can't be renamed either, and one that has a turn can't be removed.
 - The currency can't change once an addition has been proposed.

@@ -89,6 +89,12 @@ pub fn keeps_approval(was: Addition?, now: Addition?) -> Bool {
   now is some(later) and later.status is :open and has_no_answers(later)
 }
 
+// A withdrawn addition isn't put to new partners or percentages, so its stakes may be out of date.
+pub fn keeps_withdrawal(was: Addition?, now: Addition?) -> Bool {
+  if was?.status is not some(:withdrawn) or was == now { return true }
+  now is some(later) and later.status is :open and has_no_answers(later)
+}
+
 // ## Terms
 
 // An open addition is put to today's partners, and whoever pays for an approved one is still among

@@ -56,6 +56,10 @@ pub State is saved_state.Stored {
     kept_approvals = tx.keeps_rule("an approved addition can only be reopened", stands)
     proved require kept_approvals
 
+    stays_out = each_addition(before, after, (was, now, _) => fair.keeps_withdrawal(was, now))
+    kept_withdrawals = tx.keeps_rule("a withdrawn addition can only be reopened", stays_out)
+    proved require kept_withdrawals
+
     is_divided = each_addition(before, after, (_, now, _) => fair.follows_percentages(now))
     kept_division =
       tx.keeps_rule("an approved addition is divided by its backers' percentages", is_divided)

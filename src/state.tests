@@ -203,6 +203,18 @@ test "an approved addition can only be reopened" {
     == "an approved addition can only be reopened"
 }
 
+test "a withdrawn addition can only be reopened" {
+  var before = sample_state(), approval = all_answered()
+  put(edit before, "wings", Addition { ..all_answered(), status: :withdrawn })
+  approval.approve(Moment.epoch())
+  expect broken_rule("mia", db => put(edit db, "wings", approval)) is none
+  expect broken_rule_from(before, "mia", db => put(edit db, "wings", unanswered())) is none
+
+  changed = each(all_answered(), approval)
+  expect broken_rule_from(before, "mia", db => put(edit db, "wings", changed))
+    == "a withdrawn addition can only be reopened"
+}
+
 test "every change is in the history" {
   (is_addition, retitled) = (each(true, false), Terms { ..swan_lake(), title: "Giselle" })
   expect broken_rule("mia", db => {
