@@ -5,6 +5,7 @@ import ../share/money { Amount, Cents }
 import ./division
 import ./division { Division, Offer }
 import ./fair
+import ./fair_totals
 import ./terms { CompanyName, Partner, Percent, Terms, Title }
 
 pub type Details = Text where it.char_count() <= 2000, "Keep the details to 2,000 characters."
@@ -102,9 +103,20 @@ pub fn Addition.division(self) -> Division {
 }
 
 // A company that joined after this was decided has no stake in it, and pays nothing.
-pub fn Addition.share_of(self, partner_id: Int) -> Cents {
-  position = @stakes.find_where(stake => stake.partner_id == partner_id) else return 0
-  @division().shares[position]
+pub fn Addition.share_of(self, partner_id: Int) -> Int {
+  claim if @status is :approved(_) { result == fair_totals.charge(self, partner_id) }
+
+  shares = @division().shares
+  var share = 0
+  for i, stake in @stakes {
+    invariant if @status is :approved(_) {
+      share == range_list(0, i).sum(k => fair_totals.charge_at(self, k, partner_id))
+    }
+
+    if stake.partner_id == partner_id { share += shares[i] }
+  }
+
+  share
 }
 
 // Why this can't be approved yet, or none if it can.

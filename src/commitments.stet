@@ -1,9 +1,12 @@
 // What each company has committed to pay.
 import fields
 import server/backend { User }
+import ../share/money { Cents }
 import ./access
 import ./addition { Addition }
 import ./division
+import ./fair_totals
+import ./fair_totals { are_own_shares, are_within_limits, charge, cover_the_cost, is_sound }
 import ./state { State }
 import ./terms { Partner, Terms }
 
@@ -13,7 +16,7 @@ pub data Commitment {
   key partner_id: Int,
   company: Text,
   weight: Int,
-  base: Int,
+  base: Cents,
   approved: Int,
   total: Int,
   forecast: Int,
@@ -29,12 +32,25 @@ export query list(user: User, db: State, production_id: Text) -> List<Commitment
 pub fn add_up(terms: Terms, additions: [Addition]) -> List<Commitment> {
   // The shares of the base budget add up to exactly the budget.
   claim result.sum(commitment => commitment.base) == terms.budget.cents
+  claim are_own_shares(result, terms, additions)
+  claim if every addition in additions { is_sound(addition, terms) } {
+    cover_the_cost(result, terms, additions) and are_within_limits(result, additions)
+  }
 
   bases = division.split(terms.budget.cents, terms.partners.map(partner => partner.percent.units))
-  List.filled_by(terms.partners.size, i => Commitment(terms.partners[i], bases[i], additions))
+  commitments =
+    List.filled_by(terms.partners.size, i => Commitment(terms.partners[i], bases[i], additions))
+  prove identical(commitments.map(it => it.base), bases)
+  prove are_own_shares(commitments, terms, additions)
+  proof fair_totals.own_shares_are_fair(commitments, terms, additions)
+  commitments
 }
 
-fn Commitment.new(partner: Partner, base: Int, additions: [Addition]) -> Commitment {
+fn Commitment.new(partner: Partner, base: Cents, additions: [Addition]) -> Commitment {
+  claim result.partner_id == partner.id and result.company == partner.name and result.base == base
+  claim result.approved == additions.sum(addition => charge(addition, partner.id))
+  claim result.total == base + result.approved
+
   approved = additions.filter(it => it.status is :approved(_)).sum(it => it.share_of(partner.id))
   Commitment {
     partner_id: partner.id,

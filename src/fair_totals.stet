@@ -1,0 +1,73 @@
+// What it means for the companies' totals to be right, for the claims in commitments.stet. This
+// calls none of the code that adds them up, so that one slip can't be in both.
+part fair_totals_proofs
+
+import ./addition { Addition, Stake }
+import ./commitments { Commitment }
+import ./fair_division { has_fair_odd_cents, is_split }
+import ./terms { Terms }
+
+// Each partner's total is its percentage of the base budget, plus its own shares of the approved
+// additions.
+pub spec fn are_own_shares(totals: [Commitment], terms: Terms, additions: [Addition]) -> Bool {
+  (bases, weights) = (totals.map(it => it.base), terms.partners.map(it => it.percent.units))
+  totals.size == terms.partners.size
+    and is_split(bases, terms.budget.cents, weights)
+    and has_fair_odd_cents(bases, terms.budget.cents, weights)
+    and every i, partner in terms.partners {
+      totals[i].partner_id == partner.id
+        and totals[i].company == partner.name
+        and totals[i].approved == additions.sum(addition => charge(addition, partner.id))
+        and totals[i].total == totals[i].base + totals[i].approved
+    }
+}
+
+// No cent is lost, and none is charged twice.
+pub spec fn cover_the_cost(totals: [Commitment], terms: Terms, additions: [Addition]) -> Bool {
+  totals.sum(it => it.total) == terms.budget.cents + additions.sum(it => approved_price(it))
+}
+
+// On top of the base budget, no company owes more than it offered for the approved additions.
+pub spec fn are_within_limits(totals: [Commitment], additions: [Addition]) -> Bool {
+  every it in totals {
+    it.base <= it.total <= it.base + additions.sum(addition => offer(addition, it.partner_id))
+  }
+}
+
+// If it's approved, it's paid in full, by backers who are within their limits and still partners.
+pub spec fn is_sound(addition: Addition, terms: Terms) -> Bool {
+  :approved(division) = addition.status else return true
+  division.shares.size == addition.stakes.size
+    and division.shares.sum() == addition.proposal.price.cents
+    and every i, stake in addition.stakes {
+      division.shares[i] <= limit_of(stake)
+        and (division.shares[i] == 0 or terms.partners.any(it => it.id == stake.partner_id))
+    }
+}
+
+// ## Helpers
+
+// What an addition adds to a company's total, which is nothing unless it's approved.
+pub spec fn charge(addition: Addition, partner_id: Int) -> Int {
+  range_list(0, addition.stakes.size).sum(i => charge_at(addition, i, partner_id))
+}
+
+pub spec fn charge_at(addition: Addition, position: Int, partner_id: Int) -> Int {
+  :approved(division) = addition.status else return 0
+  is_own = addition.stakes.get(position)?.partner_id == partner_id
+  if is_own { division.shares.get(position) else 0 } else { 0 }
+}
+
+// The most that a company said it would pay for an approved addition.
+spec fn offer(addition: Addition, partner_id: Int) -> Int {
+  if addition.status is not :approved(_) { return 0 }
+  addition.stakes.sum(stake => if stake.partner_id == partner_id { limit_of(stake) } else { 0 })
+}
+
+spec fn limit_of(stake: Stake) -> Int {
+  if stake.answer?.reply.choice is some(:back(limit)) { limit.cents } else { 0 }
+}
+
+spec fn approved_price(addition: Addition) -> Int {
+  if addition.status is :approved(_) { addition.proposal.price.cents } else { 0 }
+}
