@@ -6,6 +6,7 @@ import server/private_rows { Private, Reader }
 import server/store
 import ./addition { Addition, Reply, Stake }
 import ./event { Event }
+import ./fair
 import ./state { Production, State }
 import ./terms { Partner }
 
@@ -61,6 +62,13 @@ pub fn manager(db: State, tx: Tx, production_id: Str) -> Viewer {
 }
 
 pub fn representative(db: State, tx: Tx, production_id: Str) -> Viewer {
+  claim if succeeds {
+    result.reader.owner == production_id
+      and result.has_saved_production(db)
+      and result.company is some(company)
+      and fair.represents(result.production.terms, db.address_of(tx.user_id), company.id)
+  }
+
   found = find_viewer(db, tx.user_id, production_id) else fail no_production()
   if found.company is none {
     fail calls.forbidden("Only a company's representative can answer for it.")
@@ -104,11 +112,26 @@ pub fn Viewer.addition(self, db: State, id: Str) -> Addition {
 
 // Each comes with its id, and the oldest is first.
 pub fn Viewer.additions(self, db: State) -> List<(Text, Addition)> {
-  db.additions.all().under(@production_id()).map(row => (row.key().1, @open(row.value())))
+  claim every pair in result {
+    identical(db.addition_at((@reader.owner, pair.0)), some(pair.1))
+  }
+
+  claim every id: Text {
+    if db.addition_at((@reader.owner, id)) is not none {
+      any pair in result { pair.0 == id }
+    }
+  }
+
+  rows = db.additions.all().under(@production_id()).to_list()
+  rows.map(((key, stored)) => (key.1, @open(stored)))
 }
 
 // Where the viewer's company is among an addition's stakes.
 pub fn Viewer.position_in(self, addition: Addition) -> Int? {
+  claim if result is some(i) {
+    0 <= i < addition.stakes.size and addition.stakes[i].partner_id == @company?.id
+  }
+
   company = try @company
   addition.stakes.find_where(stake => stake.belongs_to(company))
 }

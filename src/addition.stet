@@ -52,6 +52,8 @@ pub fn Addition.is_unanswered(self) -> Bool {
 
 // Whether the companies were asked with these names and percentages.
 pub fn Addition.was_put_to(self, terms: Terms) -> Bool {
+  claim if @status is :open { result == fair.fits_partners(self, terms.partners) }
+
   @stakes.map(stake => Stake { ..stake, answer: none }) == blank_stakes(terms)
 }
 
@@ -133,6 +135,11 @@ pub fn Addition.obstacle(self, now: Moment) -> Str? {
 }
 
 pub fn Addition.approve(edit self, now: Moment) {
+  claim if succeeds { fair.only_backers_pay(self) }
+  claim every terms: Terms {
+    if fair.fits_partners(old self, terms.partners) { fair.fits_partners(self, terms.partners) }
+  }
+
   @check_open()
   if @obstacle(now) is some(reason) { fail calls.invalid(reason) }
   @status = :approved(@division())

@@ -5,6 +5,7 @@ import ./access
 import ./addition { Addition }
 import ./answer_mail
 import ./event { Amendment, Subject }
+import ./fair
 import ./state { Production, State }
 import ./terms { Terms }
 
@@ -20,12 +21,18 @@ export mutation save(edit db: State, edit tx: Tx, id: Text, change: Edit<Terms>)
   }
 
   check_performers_stay(manager.production, terms)
-  for (_, addition) in additions { check_payers_stay(addition, terms) }
-  outdated = additions.filter(((_, it)) => it.status is :open and not it.was_put_to(terms))
-  cleared =
-    outdated.map(((addition_id, it)) => Subject { id: addition_id, title: it.proposal.title })
-  asked = outdated.map(((addition_id, it)) => (addition_id, asked_again(it, terms, tx.now)))
+  asked = put_to_partners(additions, terms, tx.now)
+  cleared = asked.map(((addition_id, it)) => Subject { id: addition_id, title: it.proposal.title })
   db.save_asked_again(id, asked)
+
+  // Each addition now fits the new partners, so the state is valid once they're saved.
+  prove every addition_id: Text {
+    if db.addition_at((id, addition_id)) is some(addition) {
+      fair.fits_partners(addition, terms.partners)
+    }
+  }
+
+  prove if (old db).is_valid() { db.would_fit(id, terms) }
   for (addition_id, it) in asked {
     answer_mail.queue(db, edit tx, id, terms, addition_id, it.ballot)
   }
@@ -35,8 +42,33 @@ export mutation save(edit db: State, edit tx: Tx, id: Text, change: Edit<Terms>)
   terms
 }
 
+// Gives the additions that have to be put to these partners afresh. The others fit them already.
+fn put_to_partners(
+  additions: [(Text, Addition)],
+  terms: Terms,
+  now: Moment,
+) -> List<(Text, Addition)> {
+  claim if succeeds {
+    every pair in result {
+      pair.1.is_unanswered()
+        and fair.fits_partners(pair.1, terms.partners)
+        and any earlier in additions { earlier.0 == pair.0 and earlier.1.status is :open }
+    }
+  }
+
+  claim if succeeds {
+    every earlier in additions {
+      fair.fits_partners(earlier.1, terms.partners) or any pair in result { pair.0 == earlier.0 }
+    }
+  }
+
+  for (_, addition) in additions { check_payers_stay(addition, terms) }
+  outdated = additions.filter(((_, it)) => it.status is :open and not it.was_put_to(terms))
+  outdated.map(((id, it)) => (id, asked_again(it, terms, now)))
+}
+
 fn asked_again(take addition: Addition, terms: Terms, now: Moment) -> Addition {
-  claim result.is_unanswered()
+  claim result.is_unanswered() and fair.fits_partners(result, terms.partners)
 
   var asked = addition
   asked.ask_again(terms)
@@ -46,7 +78,12 @@ fn asked_again(take addition: Addition, terms: Terms, now: Moment) -> Addition {
 
 // A new name is refused too, since it would hand one company's bill to another.
 fn check_payers_stay(addition: Addition, terms: Terms) {
+  claim if succeeds and addition.status is :approved(_) {
+    fair.fits_partners(addition, terms.partners)
+  }
+
   :approved(division) = addition.status else return
+  if division.shares.size != addition.stakes.size { panic("every stake has a share") }
   for i, stake in addition.stakes {
     if division.shares[i] > 0 and not terms.partners.any(partner => stake.belongs_to(partner)) {
       fail calls.invalid(

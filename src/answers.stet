@@ -7,6 +7,7 @@ import ./access { Viewer }
 import ./addition { Addition, Answer, Reply }
 import ./division
 import ./event { PublicAnswer }
+import ./fair
 import ./state { State }
 
 // What a representative was asked, and what they had answered. The page sends this back with their
@@ -48,7 +49,15 @@ export mutation give(edit db: State, edit tx: Tx, seen: Seen<Question>, reply: R
     message: "This has changed since you saw it, so your answer wasn't saved. Check it, and answer again.",
   )
 
+  spec was = addition
   addition.stakes[position].answer = Answer { reply, user_id: tx.user_id, at: tx.now }
+  prove fair.respects_answers(
+    was,
+    addition,
+    viewer.production,
+    tx.user_id,
+    db.address_of(tx.user_id),
+  )
   made_known = PublicAnswer {
     company: addition.stakes[position].company,
     is_backing: reply.choice is :back(_),

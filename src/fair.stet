@@ -6,7 +6,7 @@ import ../share/money { Cents }
 import ./addition { Addition, Stake }
 import ./division { Offer, divide }
 import ./state { Production }
-import ./terms { Terms }
+import ./terms { Partner, Terms }
 
 pub fn changes_only_answers(was: Addition?, now: Addition?) -> Bool {
   (some(earlier), some(later)) = (was, now) else return false
@@ -100,14 +100,23 @@ pub fn keeps_withdrawal(was: Addition?, now: Addition?) -> Bool {
 // An open addition is put to today's partners, and whoever pays for an approved one is still among
 // them. Otherwise a share would be missing from the companies' totals.
 pub fn fits_terms(addition: Addition?, production: Production?) -> Bool {
-  (some(Addition { stakes, status, .. }), some(Production { terms, .. })) =
-    (addition, production) else return false
-  match status {
-    :open => stakes.map(it => (it.partner_id, it.company, it.percent))
-      == terms.partners.map(it => (it.id, it.name, it.percent))
+  (some(saved), some(Production { terms, .. })) = (addition, production) else return false
+  fits_partners(saved, terms.partners)
+}
+
+pub fn fits_partners(addition: Addition, partners: [Partner]) -> Bool {
+  claim never panics
+
+  stakes = addition.stakes
+  match addition.status {
+    :open => stakes.size == partners.size and every i, partner in partners {
+      stakes[i].partner_id == partner.id
+        and stakes[i].company == partner.name
+        and stakes[i].percent == partner.percent
+    }
     :approved(division) => stakes.size == division.shares.size and every i in 0..stakes.size {
       division.shares[i] == 0
-        or terms.partners.any(it => it.id == stakes[i].partner_id and it.name == stakes[i].company)
+        or partners.any(it => it.id == stakes[i].partner_id and it.name == stakes[i].company)
     }
     :withdrawn => true
   }
@@ -115,7 +124,7 @@ pub fn fits_terms(addition: Addition?, production: Production?) -> Bool {
 
 // ## Helpers
 
-fn represents(terms: Terms, address: Email?, partner_id: Int) -> Bool {
+pub fn represents(terms: Terms, address: Email?, partner_id: Int) -> Bool {
   address is not none
     and terms.partners.any(
       partner => partner.id == partner_id and partner.representative == address

@@ -10,29 +10,35 @@ pub spec fn is_fair(division: Division, price: Int, offers: [Offer]) -> Bool {
   Division { shares, rounds } = division
   is_unpaid = shares.size == offers.size and shares.all(share => share == 0)
   last = rounds.last() else return is_unpaid and not offers.any(offer => is_backer(offer))
-  are_fair_rounds(rounds, price, offers) and if drops_someone(last) {
-    is_unpaid and not last.any(it => it is :fits(_))
-  } else {
-    shares == amounts_asked(last)
-  }
+  are_fair_rounds(rounds, price, offers)
+    and if drops_someone(last) {
+      is_unpaid and not last.any(it => it is :fits(_))
+    } else {
+      shares == amounts_asked(last)
+    }
 }
 
 // The first round has every backer. Each later one follows a drop, and has those who were left.
 pub spec fn are_fair_rounds(rounds: [List<Portion>], price: Int, offers: [Offer]) -> Bool {
   every k in 0..rounds.size {
     is_fair_round(rounds[k], price, offers)
-      and if k == 0 { has_every_backer(rounds[k], offers) } else { follows(rounds[k], rounds[k - 1]) }
+      and if k == 0 {
+        has_every_backer(rounds[k], offers)
+      } else {
+        follows(rounds[k], rounds[k - 1])
+      }
   }
 }
 
 pub spec fn has_every_backer(round: [Portion], offers: [Offer]) -> Bool {
-  round.size == offers.size and every i in 0..round.size { (round[i] is not :out) == is_backer(offers[i]) }
+  round.size == offers.size
+    and every i in 0..round.size { (round[i] is not :out) == is_backer(offers[i]) }
 }
 
 pub spec fn follows(round: [Portion], previous: [Portion]) -> Bool {
-  drops_someone(previous) and round.size == previous.size and every i in 0..round.size {
-    (round[i] is not :out) == (previous[i] is :fits(_))
-  }
+  drops_someone(previous)
+    and round.size == previous.size
+    and every i in 0..round.size { (round[i] is not :out) == (previous[i] is :fits(_)) }
 }
 
 // Those in a round split the price by their percentages, and just those over their limits drop out.
@@ -81,7 +87,9 @@ pub spec fn has_fair_odd_cents(shares: [Cents], amount: Int, weights: [Weight]) 
 
 pub spec fn is_backer(offer: Offer) -> Bool { offer.limit is not none and offer.weight > 0 }
 
-pub spec fn drops_someone(round: [Portion]) -> Bool { any portion in round { portion is :over(_) } }
+pub spec fn drops_someone(round: [Portion]) -> Bool {
+  any portion in round { portion is :over(_) }
+}
 
 pub spec fn amounts_asked(round: [Portion]) -> [Cents] {
   round.map(portion => match portion {

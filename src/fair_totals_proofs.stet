@@ -10,7 +10,9 @@ pub proof fn own_shares_are_fair(totals: [Commitment], terms: Terms, additions: 
   if every addition in additions { is_sound(addition, terms) } {
     totals_cover_the_cost(totals, terms, additions)
     prove every it in totals {
-      0 <= additions.sum(addition => charge(addition, it.partner_id)) <= additions.sum(addition => offer(addition, it.partner_id))
+      0
+        <= additions.sum(addition => charge(addition, it.partner_id))
+        <= additions.sum(addition => offer(addition, it.partner_id))
     } by {
       charges_are_offered(additions, terms, it.partner_id)
     }
@@ -69,6 +71,7 @@ proof fn charges_make_the_price(totals: [Commitment], terms: Terms, addition: Ad
 
 proof fn share_is_charged_once(totals: [Commitment], addition: Addition, position: Int) {
   require totals.all_distinct(it => it.partner_id) and 0 <= position < addition.stakes.size
+
   spec id = addition.stakes[position].partner_id
   claim totals.sum(it => charge_at(addition, position, it.partner_id))
     == if totals.any(it => it.partner_id == id) { charge_at(addition, position, id) } else { 0 }
@@ -78,18 +81,30 @@ proof fn share_is_charged_once(totals: [Commitment], addition: Addition, positio
 
 proof fn charges_are_offered(additions: [Addition], terms: Terms, partner_id: Int) {
   require every addition in additions { is_sound(addition, terms) }
-  claim 0 <= additions.sum(addition => charge(addition, partner_id)) <= additions.sum(addition => offer(addition, partner_id))
+  claim 0
+    <= additions.sum(addition => charge(addition, partner_id))
+    <= additions.sum(addition => offer(addition, partner_id))
 
-  prove every addition in additions { 0 <= charge(addition, partner_id) <= offer(addition, partner_id) } by {
+  prove every addition in additions {
+    0 <= charge(addition, partner_id) <= offer(addition, partner_id)
+  } by {
     charge_is_offered(addition, terms, partner_id, addition.stakes.size)
   }
 }
 
 proof fn charge_is_offered(addition: Addition, terms: Terms, partner_id: Int, count: Int) {
   require is_sound(addition, terms) and 0 <= count <= addition.stakes.size
-  claim 0 <= range_list(0, count).sum(i => charge_at(addition, i, partner_id)) <= if addition.status is :approved(_) {
-    addition.stakes[..count].sum(stake => if stake.partner_id == partner_id { limit_of(stake) } else { 0 })
-  } else { 0 }
+  claim 0
+    <= range_list(0, count).sum(i => charge_at(addition, i, partner_id))
+    <= if addition.status is :approved(_) {
+      addition.stakes[..count].sum(stake => if stake.partner_id == partner_id {
+        limit_of(stake)
+      } else {
+        0
+      })
+    } else {
+      0
+    }
 
   if count > 0 { charge_is_offered(addition, terms, partner_id, count - 1) }
 }

@@ -17,8 +17,12 @@ import ./people
 import ./routes
 import ./state { database }
 
-// Only a Viewer, or the rules, can look inside a production's saved rows.
-claim never uses private_rows.read_as except [access.find_viewer, state.State.rules]
+// Only a Viewer, or the rules and invariants, can look inside a production's saved rows.
+claim never uses private_rows.read_as except [
+  access.find_viewer,
+  state.State.rules,
+  state.State.invariants,
+]
 
 fn main() {
   system.private_file_modes()  // so that this machine's other users can't read what it saves

@@ -86,6 +86,18 @@ pub State is saved_state.Stored {
 
     account_rules(before, after, edit tx)
     terms_rules(before, after, edit tx)
+
+    // Among other things, this shows that no mutation drops a company that pays for an approved
+    // addition.
+    if not tx.skips_proof {
+      proved require if before.is_valid() { after.is_valid() }
+    }
+  }
+
+  // A release runs this on the rows that it starts with, and gives it an empty `before`.
+  fn invariants(before: State, after: State, edit checks: saved_state.Checks) {
+    starts_valid = before.additions.size() > 0 or after.has_valid_rows()
+    checks.guard_rule("the saved additions are valid", starts_valid)
   }
 }
 
@@ -145,6 +157,8 @@ fn has_new_event(before: State, after: State, production_id: Str) -> Bool {
 
 // Only the rules may call this, as a claim in main.stet shows.
 fn opened<T: Copy>(stored: Private<T>?) -> T? {
+  claim identical(result, contents(stored))
+
   row = try stored
   row.read(private_rows.read_as(row.owner))
 }

@@ -1,6 +1,7 @@
 // What the server saves. Rows are held in memory, and each change is synced to a log on disk before
 // the reply is sent.
 part rules
+part valid
 
 import email { Email }
 import server/members
@@ -89,8 +90,10 @@ pub fn State.save_production(
   take production: Production,
   take deed: Deed,
 ) {
+  spec saved = production
   @productions.put(id, Private(id, production))
   @record(edit tx, id, deed, none)
+  proof stays_valid(old self, self, id, saved)
 }
 
 pub fn State.save_addition(
@@ -117,8 +120,30 @@ pub fn State.save_asked_again(edit self, production_id: Str, asked: [(Text, Addi
         and saved.is_unanswered())
   }
 
-  for (id, addition) in asked {
+  claim @has_replaced(old self, production_id, asked)
+
+  for done, (id, addition) in asked {
+    invariant @has_replaced(old self, production_id, asked[..done])
+
     @additions.put((production_id, id), Private(production_id, addition))
+  }
+}
+
+// Each of these additions is saved under its id, and the other rows are as they were.
+pub spec fn State.has_replaced(
+  self,
+  before: State,
+  production_id: Str,
+  saved: [(Text, Addition)],
+) -> Bool {
+  every key: (Text, Text) {
+    if key.0 == production_id and any pair in saved { pair.0 == key.1 } {
+      any pair in saved {
+        identical(@additions.row(key), some(Private(production_id, pair.1)))
+      }
+    } else {
+      identical(@additions.row(key), before.additions.row(key))
+    }
   }
 }
 

@@ -245,6 +245,16 @@ test "every share belongs to one of today's partners" {
   }) == if position == 0 { some(rule) } else { none }
 }
 
+test "a release's first test of its rows finds an addition whose payer or production has gone" {
+  var terms = swan_lake(), rows = sample_state()
+  terms.partners[0].id = 9
+  for id in ["tutus", "wings"] { rows.additions.remove(("swan", id)) }
+  expect rows.has_valid_rows()
+
+  if each(true, false) { amend(edit rows, terms) } else { rows.productions.remove("swan") }
+  expect not rows.has_valid_rows()
+}
+
 test "the currency is fixed once there's an addition" {
   expect broken_rule("mia", db => amend(edit db, Terms { ..swan_lake(), currency: :eur }))
     == "the currency is fixed once there's an addition"

@@ -1,0 +1,63 @@
+// What's always true of the saved rows. A release tests it as it starts, and rules.stet proves that
+// every mutation keeps it.
+part of state
+
+// Every addition has a production, and is in step with its partners.
+pub spec fn State.is_valid(self) -> Bool {
+  every key: (Text, Text) {
+    if @addition_at(key) is some(addition) {
+      @production_at(key.0) is some(production)
+        and fair.fits_partners(addition, production.terms.partners)
+    }
+  }
+}
+
+pub proof fn new_state_is_valid() { claim State {}.is_valid() }
+
+fn State.has_valid_rows(self) -> Bool {
+  claim if result { @is_valid() }
+
+  @additions.all()
+    .to_list()
+    .all(((key, row)) => fair.fits_terms(opened(row), opened(@productions.get(key.0))))
+}
+
+// ## For proofs
+
+pub spec fn State.addition_at(self, key: (Text, Text)) -> Addition? {
+  contents(@additions.row(key))
+}
+
+pub spec fn State.production_at(self, id: Text) -> Production? { contents(@productions.row(id)) }
+
+spec fn contents<T: Copy>(stored: Private<T>?) -> T? {
+  row = try stored
+  row.read(private_rows.read_as(row.owner))
+}
+
+// Whether the state would be valid if this production had these terms.
+pub spec fn State.would_fit(self, production_id: Text, terms: Terms) -> Bool {
+  every key: (Text, Text) {
+    if @addition_at(key) is some(addition) {
+      if key.0 == production_id {
+        fair.fits_partners(addition, terms.partners)
+      } else {
+        @production_at(key.0) is some(production)
+          and fair.fits_partners(addition, production.terms.partners)
+      }
+    }
+  }
+}
+
+// Saving a production keeps the state valid, if its terms are the same or fit its additions.
+proof fn stays_valid(before: State, after: State, id: Text, production: Production) {
+  require identical(after.additions, before.additions)
+  require identical(after.productions.row(id), some(Private(id, production)))
+  require after.productions.differs_only_at(before.productions, id)
+  claim if before.would_fit(id, production.terms) { after.is_valid() }
+  claim if before.is_valid()
+      and before.production_at(id) is some(was)
+      and identical(was.terms, production.terms) {
+    after.is_valid()
+  }
+}
