@@ -112,15 +112,7 @@ pub fn Viewer.addition(self, db: State, id: Str) -> Addition {
 
 // Each comes with its id, and the oldest is first.
 pub fn Viewer.additions(self, db: State) -> List<(Text, Addition)> {
-  claim every pair in result {
-    identical(db.addition_at((@reader.owner, pair.0)), some(pair.1))
-  }
-
-  claim every id: Text {
-    if db.addition_at((@reader.owner, id)) is not none {
-      any pair in result { pair.0 == id }
-    }
-  }
+  claim db.has_just(@reader.owner, result)
 
   rows = db.additions.all().under(@production_id()).to_list()
   rows.map(((key, stored)) => (key.1, @open(stored)))

@@ -135,7 +135,10 @@ pub fn Addition.obstacle(self, now: Moment) -> Str? {
 }
 
 pub fn Addition.approve(edit self, now: Moment) {
-  claim if succeeds { fair.only_backers_pay(self) }
+  claim if succeeds {
+    fair.only_backers_pay(self) and fair_totals.is_paid_by_backers(self)
+  }
+
   claim every terms: Terms {
     if fair.fits_partners(old self, terms.partners) { fair.fits_partners(self, terms.partners) }
   }

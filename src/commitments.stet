@@ -6,7 +6,7 @@ import ./access
 import ./addition { Addition }
 import ./division
 import ./fair_totals
-import ./fair_totals { are_own_shares, are_within_limits, charge, cover_the_cost, is_sound }
+import ./fair_totals { are_fair, are_own_shares, charge, is_sound }
 import ./state { State }
 import ./terms { Partner, Terms }
 
@@ -25,8 +25,21 @@ pub data Commitment {
 pub Commitment is fields.Fields
 
 export query list(user: User, db: State, production_id: Text) -> List<Commitment> {
+  claim if succeeds and db.is_valid() and db.is_paid_for() {
+    db.production_at(production_id) is some(production) and any saved: List<(Text, Addition)> {
+      db.has_just(production_id, saved)
+        and are_fair(result, production.terms, saved.map(it => it.1))
+    }
+  }
+
   viewer = access.viewer(db, user, production_id)
-  add_up(viewer.production.terms, viewer.additions(db).map(((_, addition)) => addition))
+  saved = viewer.additions(db)
+  additions = saved.map(it => it.1)
+  prove if db.is_valid() and db.is_paid_for() {
+    every addition in additions { is_sound(addition, viewer.production.terms) }
+  }
+
+  add_up(viewer.production.terms, additions)
 }
 
 pub fn add_up(terms: Terms, additions: [Addition]) -> List<Commitment> {
@@ -34,7 +47,7 @@ pub fn add_up(terms: Terms, additions: [Addition]) -> List<Commitment> {
   claim result.sum(commitment => commitment.base) == terms.budget.cents
   claim are_own_shares(result, terms, additions)
   claim if every addition in additions { is_sound(addition, terms) } {
-    cover_the_cost(result, terms, additions) and are_within_limits(result, additions)
+    are_fair(result, terms, additions)
   }
 
   bases = division.split(terms.budget.cents, terms.partners.map(partner => partner.percent.units))

@@ -4,8 +4,17 @@ part fair_totals_proofs
 
 import ./addition { Addition, Stake }
 import ./commitments { Commitment }
+import ./fair
 import ./fair_division { has_fair_odd_cents, is_split }
 import ./terms { Terms }
+
+pub spec fn are_fair(totals: [Commitment], terms: Terms, additions: [Addition]) -> Bool {
+  opaque
+
+  are_own_shares(totals, terms, additions)
+    and cover_the_cost(totals, terms, additions)
+    and are_within_limits(totals, additions)
+}
 
 // Each partner's total is its percentage of the base budget, plus its own shares of the approved
 // additions.
@@ -23,26 +32,30 @@ pub spec fn are_own_shares(totals: [Commitment], terms: Terms, additions: [Addit
 }
 
 // No cent is lost, and none is charged twice.
-pub spec fn cover_the_cost(totals: [Commitment], terms: Terms, additions: [Addition]) -> Bool {
+spec fn cover_the_cost(totals: [Commitment], terms: Terms, additions: [Addition]) -> Bool {
   totals.sum(it => it.total) == terms.budget.cents + additions.sum(it => approved_price(it))
 }
 
 // On top of the base budget, no company owes more than it offered for the approved additions.
-pub spec fn are_within_limits(totals: [Commitment], additions: [Addition]) -> Bool {
+spec fn are_within_limits(totals: [Commitment], additions: [Addition]) -> Bool {
   every it in totals {
     it.base <= it.total <= it.base + additions.sum(addition => offer(addition, it.partner_id))
   }
 }
 
-// If it's approved, it's paid in full, by backers who are within their limits and still partners.
+// What the totals depend on. valid.stet says that it's true of every saved addition.
 pub spec fn is_sound(addition: Addition, terms: Terms) -> Bool {
+  is_paid_by_backers(addition) and fair.fits_partners(addition, terms.partners)
+}
+
+// If it's approved, it's paid in full, by backers who are within their limits.
+pub spec fn is_paid_by_backers(addition: Addition) -> Bool {
+  opaque
+
   :approved(division) = addition.status else return true
   division.shares.size == addition.stakes.size
     and division.shares.sum() == addition.proposal.price.cents
-    and every i, stake in addition.stakes {
-      division.shares[i] <= limit_of(stake)
-        and (division.shares[i] == 0 or terms.partners.any(it => it.id == stake.partner_id))
-    }
+    and every i, stake in addition.stakes { division.shares[i] <= limit_of(stake) }
 }
 
 // ## Helpers

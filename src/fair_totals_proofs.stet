@@ -4,7 +4,7 @@ part of fair_totals
 pub proof fn own_shares_are_fair(totals: [Commitment], terms: Terms, additions: [Addition]) {
   require are_own_shares(totals, terms, additions)
   claim if every addition in additions { is_sound(addition, terms) } {
-    cover_the_cost(totals, terms, additions) and are_within_limits(totals, additions)
+    are_fair(totals, terms, additions)
   }
 
   if every addition in additions { is_sound(addition, terms) } {

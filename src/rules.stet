@@ -91,6 +91,7 @@ pub State is saved_state.Stored {
     // addition.
     if not tx.skips_proof {
       proved require if before.is_valid() { after.is_valid() }
+      proved require if before.is_paid_for() { after.is_paid_for() }
     }
   }
 

@@ -11,6 +11,7 @@ import server/store
 import ./addition { Addition }
 import ./event { Deed, Event, Subject }
 import ./fair
+import ./fair_totals { is_paid_by_backers }
 import ./roles { Role }
 import ./terms { Terms }
 import ./turn

@@ -255,6 +255,12 @@ test "a release's first test of its rows finds an addition whose payer or produc
   expect not rows.has_valid_rows()
 }
 
+test "a release's first test of its rows finds an approval that's underpaid, or over a limit" {
+  var rows = sample_state()
+  put(edit rows, "tiaras", approved(all_answered(), each([7999_99, 0, 0], [6999_99, 0, 1000_01])))
+  expect not rows.has_valid_rows()
+}
+
 test "the currency is fixed once there's an addition" {
   expect broken_rule("mia", db => amend(edit db, Terms { ..swan_lake(), currency: :eur }))
     == "the currency is fixed once there's an addition"

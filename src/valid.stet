@@ -12,20 +12,46 @@ pub spec fn State.is_valid(self) -> Bool {
   }
 }
 
-pub proof fn new_state_is_valid() { claim State {}.is_valid() }
+// Every approved addition is paid in full, by backers who are within their limits.
+pub spec fn State.is_paid_for(self) -> Bool {
+  every key: (Text, Text) {
+    if @addition_at(key) is some(addition) { is_paid_by_backers(addition) }
+  }
+}
+
+pub proof fn new_state_is_valid() { claim State {}.is_valid() and State {}.is_paid_for() }
 
 fn State.has_valid_rows(self) -> Bool {
-  claim if result { @is_valid() }
+  claim if result { @is_valid() and @is_paid_for() }
 
-  @additions.all()
-    .to_list()
-    .all(((key, row)) => fair.fits_terms(opened(row), opened(@productions.get(key.0))))
+  rows = @additions.all().to_list()
+  rows.all(((key, row)) => fair.fits_terms(opened(row), opened(@productions.get(key.0))))
+    and rows.all(((_, row)) => has_valid_shares(opened(row)))
+}
+
+fn has_valid_shares(addition: Addition?) -> Bool {
+  claim if result and addition is some(it) { is_paid_by_backers(it) }
+
+  fair.only_backers_pay(addition) and fair.is_paid_in_full(addition)
 }
 
 // ## For proofs
 
 pub spec fn State.addition_at(self, key: (Text, Text)) -> Addition? {
   contents(@additions.row(key))
+}
+
+// Whether these are the production's saved additions, with none left out or listed twice.
+pub spec fn State.has_just(self, production_id: Text, listed: [(Text, Addition)]) -> Bool {
+  listed.all_distinct(pair => pair.0)
+    and every pair in listed {
+      identical(@addition_at((production_id, pair.0)), some(pair.1))
+    }
+    and every id: Text {
+      if @addition_at((production_id, id)) is not none {
+        any pair in listed { pair.0 == id }
+      }
+    }
 }
 
 pub spec fn State.production_at(self, id: Text) -> Production? { contents(@productions.row(id)) }
