@@ -7,14 +7,11 @@ import ./account { joined, signed_in }
 import ./addition { Proposal }
 import ./additions
 import ./amendments
-import ./answers
-import ./decisions
-import ./history
 import ./main { play }
 import ./people { invited }
 import ./productions
 import ./samples {
-  Cast, answering, dollars, partner, proposal, question, start_swan_lake, swan_lake, turn_of,
+  Cast, answering, dollars, partner, proposal, question, swan_lake, turn_of,
 }
 import ./terms { Terms }
 import ./turn { Turn }
@@ -29,8 +26,7 @@ test "each route keeps users apart" with scenarios {
   ])
 }
 
-// These play a scene twice, changing only a secret, and fail if any route then sends an outsider
-// something different.
+// secrets.tests has more tests of this kind, for productions and limits.
 test "only staff can tell what a member's email address is" with scenarios {
   set_time_limit(5m)
   two_worlds.run(play, worlds => {
@@ -42,47 +38,6 @@ test "only staff can tell what a member's email address is" with scenarios {
       () => admin.post_call(Server.people.invite("Ann", "ann@example.com", :member)),
       () => admin.post_call(Server.people.invite("Ann", "amy@example.com", :member)),
     )
-  })
-}
-
-// Signing in is left out, since its cookie is random, and the two worlds have by then drawn
-// different amounts from the simulated random source.
-test "neither a stranger nor an admin can tell that a production exists" with scenarios {
-  set_time_limit(5m)
-  two_worlds.run(
-    play,
-    worlds => {
-      (mia, mal) = (joined("mia"), joined("mal"))
-      _ = worlds.secretly(
-        owner: mia,
-        outsiders: [mal, signed_in("admin")],
-        () => mia.post_call(Server.productions.start(swan_lake())),
-      )
-    },
-    except: ["POST /_calls/account/sign_in"],
-  )
-}
-
-test "neither the manager nor another company can tell what a limit is, if it isn't passed"
-    with scenarios {
-  set_time_limit(5m)
-  two_worlds.run(play, worlds => {
-    cast = start_swan_lake()
-    tutus = cast.propose("Tutus", 8000)
-    seen = question(cast.bo, cast.id, tutus)
-    _ = worlds.secretly_either(
-      owner: cast.bo,
-      outsiders: [copy cast.mia, copy cast.ann],
-      () => cast.bo.post_call(answering(seen, :back(dollars(8111)))),
-      () => cast.bo.post_call(answering(seen, :back(dollars(9222)))),
-    )
-    cast.back(cast.ann, tutus, 5000)
-    for outsider in [copy cast.mia, copy cast.ann] {
-      _ = outsider.send(Server.answers.ballot(cast.id, tutus))
-      _ = outsider.send(Server.additions.one(cast.id, tutus))
-      _ = outsider.send(Server.decisions.obstacle(cast.id, tutus))
-      _ = outsider.send(Server.history.of_addition(cast.id, tutus))
-    }
   })
 }
 
