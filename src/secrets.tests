@@ -3,7 +3,9 @@
 import calls { Edit, Seen }
 import server/scenarios { Reply, TestClient }
 import server/two_worlds
+import server/two_worlds { Worlds }
 import ./account { joined, signed_in }
+import ./addition
 import ./additions
 import ./amendments
 import ./answers
@@ -15,7 +17,8 @@ import ./ledger
 import ./main { play }
 import ./productions
 import ./samples {
-  answering, dollars, partner, proposal, question, start_swan_lake, swan_lake, turn_of,
+  Cast, address, answering, dollars, partner, proposal, question, start_swan_lake, swan_lake,
+  turn_of,
 }
 import ./shown { ShownAddition }
 import ./terms { Terms }
@@ -23,6 +26,8 @@ import ./turn { Turn }
 import ./turns
 
 with scenarios
+
+// ## Productions
 
 // Signing in is left out, since its cookie is random, and the two worlds have by then drawn
 // different amounts from the simulated random source.
@@ -123,24 +128,127 @@ fn read_everything(who: TestClient, id: Text, addition_id: Text) -> List<Reply> 
   ]
 }
 
+// ## Limits
+// Boreal's share of the tutus is $2,400 if everyone backs them, and $3,000 without City Dance.
+
+// Bo backs the tutus up to `limit` in one world, and a dollar more in the other. He looks at his
+// answer, so that there's something to see.
+fn back_in_secret(
+  edit worlds: Worlds,
+  cast: Cast,
+  tutus: Text,
+  limit: Int,
+  outsiders: [TestClient],
+) {
+  seen = question(cast.bo, cast.id, tutus)
+  _ = worlds.secretly_either(
+    owner: cast.bo,
+    outsiders,
+    () => cast.bo.post_call(answering(seen, :back(dollars(limit)))),
+    () => cast.bo.post_call(answering(seen, :back(dollars(limit + 1)))),
+  )
+  _ = question(cast.bo, cast.id, tutus)
+}
+
+fn look(outsiders: [TestClient], cast: Cast, tutus: Text) {
+  for outsider in outsiders {
+    expect read_everything(outsider, cast.id, tutus).all(reply => reply.status() == 200)
+  }
+}
+
 test "neither the manager nor another company can tell what a limit is, if it isn't passed" {
   set_time_limit(5m)
   two_worlds.run(play, worlds => {
     cast = start_swan_lake()
-    tutus = cast.propose("Tutus", 8000)
-    seen = question(cast.bo, cast.id, tutus)
-    _ = worlds.secretly_either(
-      owner: cast.bo,
-      outsiders: [copy cast.mia, copy cast.ann],
-      () => cast.bo.post_call(answering(seen, :back(dollars(8111)))),
-      () => cast.bo.post_call(answering(seen, :back(dollars(9222)))),
-    )
+    (tutus, outsiders) = (cast.propose("Tutus", 8000), [copy cast.mia, copy cast.ann])
+    back_in_secret(edit worlds, cast, tutus, 8111, outsiders)
     cast.back(cast.ann, tutus, 5000)
-    for outsider in [copy cast.mia, copy cast.ann] {
-      _ = outsider.send(Server.answers.ballot(cast.id, tutus))
-      _ = outsider.send(Server.additions.one(cast.id, tutus))
-      _ = outsider.send(Server.decisions.obstacle(cast.id, tutus))
-      _ = outsider.send(Server.history.of_addition(cast.id, tutus))
+    look(outsiders, cast, tutus)
+  })
+}
+
+// They see that it's dropped and at what share, and that's the same for both limits.
+test "nobody learns more of a dropped backer's limit, even once the addition is approved" {
+  set_time_limit(5m)
+  two_worlds.run(play, worlds => {
+    cast = start_swan_lake()
+    (tutus, outsiders) = (cast.propose("Tutus", 8000), [copy cast.mia, copy cast.ann])
+    back_in_secret(edit worlds, cast, tutus, 2511, outsiders)
+    expect cast.outcomes(tutus) == [:waiting, :dropped(8000_00), :waiting]
+    look(outsiders, cast, tutus)
+
+    // Boreal comes back, and is then dropped in a second round.
+    cast.back(cast.ann, tutus, 8000)
+    cast.back(cast.cy, tutus, 1600)
+    expect cast.outcomes(tutus)[1] == :pays(2400_00)
+    look(outsiders, cast, tutus)
+    cast.back(cast.cy, tutus, 1000)
+    expect cast.outcomes(tutus) == [:pays(8000_00), :dropped(3000_00), :dropped(1600_00)]
+    look(outsiders, cast, tutus)
+
+    cast.approve(tutus)
+    look(outsiders, cast, tutus)
+  })
+}
+
+test "the limit of a company that pays stays hidden once the addition is approved" {
+  set_time_limit(5m)
+  two_worlds.run(play, worlds => {
+    cast = start_swan_lake()
+    (tutus, outsiders) = (cast.propose("Tutus", 8000), [copy cast.mia, copy cast.cy])
+    back_in_secret(edit worlds, cast, tutus, 3111, outsiders)
+    cast.back(cast.ann, tutus, 8000)
+    cast.decline(cast.cy, tutus)
+    cast.approve(tutus)
+    expect cast.outcomes(tutus) == [:pays(5000_00), :pays(3000_00), :declined]
+    look(outsiders, cast, tutus)
+  })
+}
+
+fn name_representative(cast: Cast, name: Str) {
+  saved = cast.mia.send(Server.productions.one(cast.id)).terms
+  var terms = copy saved
+  terms.partners[1].representative = address(name)
+  _ = cast.mia.send(Server.amendments.save(cast.id, Edit.of(saved, terms)))
+}
+
+test "a representative's successor can't read or guess their limit, even if it's the manager" {
+  set_time_limit(5m)
+  two_worlds.run(play, worlds => {
+    (cast, di) = (start_swan_lake(), joined("di"))
+    tutus = cast.propose("Tutus", 8000)
+    back_in_secret(edit worlds, cast, tutus, 3111, [copy di, copy cast.mia])
+    cast.back(cast.ann, tutus, 8000)
+    for (name, successor) in [("di", di), ("mia", copy cast.mia)] {
+      name_representative(cast, name)
+      look([copy successor], cast, tutus)
+
+      // An answer says which reply it replaces. This guess at that is right in one world.
+      guess = Question {
+        ..question(successor, cast.id, tutus),
+        reply: addition.Reply { choice: :back(dollars(3111)), comment: "" },
+      }
+
+      expect successor.send(answering(guess, :decline)) fails e and e.code == "changed_elsewhere"
     }
+
+    expect cast.outcomes(tutus)[1] == :pays(3000_00)
+  })
+}
+
+test "a representative who has been replaced can't tell what their successor answers" {
+  set_time_limit(5m)
+  two_worlds.run(play, worlds => {
+    (cast, di) = (start_swan_lake(), joined("di"))
+    tutus = cast.answered_tutus()
+    name_representative(cast, "di")
+    seen = question(di, cast.id, tutus)
+    _ = worlds.secretly_either(
+      owner: di,
+      outsiders: [copy cast.bo],
+      () => di.post_call(answering(seen, :back(dollars(3111)))),
+      () => di.post_call(answering(seen, :decline)),
+    )
+    expect try_everything(cast.bo, cast.id, tutus).all(reply => reply.status() == 404)
   })
 }
