@@ -5,14 +5,11 @@ import server/scenarios { TestClient, anonymous, wait }
 import server/two_worlds
 import ./account { joined, signed_in }
 import ./addition { Proposal }
-import ./additions
 import ./amendments
 import ./main { play }
 import ./people { invited }
 import ./productions
-import ./samples {
-  Cast, answering, dollars, partner, proposal, question, swan_lake, turn_of,
-}
+import ./samples { Cast, answering, dollars, partner, proposal, question, swan_lake, turn_of }
 import ./terms { Terms }
 import ./turn { Turn }
 
