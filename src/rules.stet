@@ -95,7 +95,8 @@ pub State is saved_state.Stored {
     }
   }
 
-  // A release runs this on the rows that it starts with, and gives it an empty `before`.
+  // A new release runs this on the rows that it starts with, and gives it an empty `before`. Other
+  // changes needn't walk the table, since they're proved to keep it valid.
   fn invariants(before: State, after: State, edit checks: saved_state.Checks) {
     starts_valid = before.additions.size() > 0 or after.has_valid_rows()
     checks.guard_rule("the saved additions are valid", starts_valid)
