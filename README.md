@@ -13,31 +13,44 @@ The production manager enters the budget and the percentages, and proposes addit
 It needs no settings. Create an account, with the code that `stet run` prints in place of a mail, and start a production. Give your own address for one of the companies to try both sides.
 
 ## What's proved, and what's only tested
-**Proved of the division,** for any price, weights and limits (src/division.stet):
-- Only a backer pays, and never more than its limit.
-- Those who remain pay the whole price, each within a cent of its exact proportion. If nobody remains, nobody pays.
-- If some group of backers could pay the price between them, none of them is dropped.
+The proofs cover calls that finish without a panic, and take Stet's store on trust.
 
-That it's given each company's own percentage, and that it matches the brief's one-at-a-time rule, is only tested.
+**Proved of the division,** for any price, percentages and limits (src/division.stet):
+- The first round has every backer. Each round splits the whole price by percentage, and drops just those whose shares pass their limits. That goes on until everyone left can pay, or nobody remains and nobody pays.
+- Each share is within a cent of its exact proportion. Odd cents go to the shares that lost most by rounding down, and in a tie to the company that's listed first.
+- Only a backer pays, and never more than its limit.
+- If some group of backers could pay their exact parts of the price, none of them is dropped.
+
+That it matches dropping one backer at a time is only tested, and only where no share is rounded. With rounding the two can differ, as question 6 in NOTES.md shows.
 
 **Proved of every mutation,** and checked again as each change is saved (src/rules.stet):
-- An approved addition charges only companies that backed it, within their limits, and the charges add up to its price.
+- An approved addition has exactly that division, from each company's own percentage and limit. So it charges only companies that backed it, within their limits, and the charges add up to its price.
+- An open addition is put to today's partners, at today's percentages. A company that pays for an approved one stays a partner, under the same name.
 - Changing an addition's price or wording clears every answer.
 - Only a company's representative can give its answer. The manager can only clear all the answers at once.
 - Only the manager can change a production, or propose, edit or decide on an addition.
-- An addition isn't approved until every company has answered or its deadline has passed. After that it can only be reopened, with no answers.
+- An addition isn't approved until every company has answered or its deadline has passed. Once it's approved or withdrawn, it can only be reopened, with no answers.
 - Every change to a production or an addition adds to that production's history, whose entries are never changed or removed. What an entry says is only tested.
 
-These say what can't be saved. That a fair request succeeds, and saves what was asked for, is only tested.
+These say what can't be saved. That a fair request succeeds, and saves what was asked for, is only tested, partly against a model of the whole server (src/model.tests).
 
-**Also proved:** the shares of the base budget add up to the budget, and a query can only read a production on behalf of its manager or one of its representatives. That each query asks on behalf of whoever called it is only tested.
+**Proved of the totals** that the server sends for a production's overview (src/commitments.stet):
+- A company's total is its percentage of the base budget, plus just its own shares of the approved additions.
+- The totals add up to the budget plus the approved prices.
+- Beyond the base budget, no company owes more than the limits that it gave for the approved additions.
 
-**Checked as each change is saved, but not proved:** the percentages add up to 100, a company that pays for an approved addition stays a partner, the currency is fixed by the first addition, turns don't overlap, and someone's saved address is the one that they sign in with.
+The totals and the rule about partners rest on the saved rows being valid (src/valid.stet). Every mutation is proved to keep them so. Rows that an earlier release saved are checked as a new one starts, and it won't start if they aren't. The ledger and the list of productions use the same totals, but what they make of them is only tested, and so is the forecast.
 
-**Only tested:** the totals and the ledger, that nobody is sent another person's limit, that an answer or an approval from an out-of-date screen is refused, the mail, and everything that the page shows.
+**Proved of what's private** (src/privacy.stet):
+- Each query that takes a production's id refuses anyone but its manager and its representatives, in the same words as if it didn't exist. The proof lists those queries, so a new one has to be added. For mutations and the list of productions, that a stranger learns nothing is only tested.
+- The view of an addition that all the partners get depends on a limit only through the division. That no other reply or refusal gives a limit away is only tested, for a backer that pays, is dropped or has a new representative (src/secrets.tests).
+
+**Checked as each change is saved, but not proved:** the percentages add up to 100, the currency is fixed by the first addition, each turn is a partner's and none overlap, only staff can set someone else's name, and someone's saved address is the one that they sign in with.
+
+**Only tested:** that an answer or an approval from an out-of-date screen is refused, the accounts, the mail, and everything that the page shows.
 
 ## Reading the code
-- src/ is the server. Start with terms.stet, addition.stet and division.stet, which are the idea. state.stet is what's saved, rules.stet and fair.stet say how it may change, and access.stet says who may see what. The files that routes.stet lists have the queries and mutations.
+- src/ is the server. Start with terms.stet, addition.stet and division.stet, which are the idea. state.stet is what's saved, rules.stet and fair.stet say how it may change, and access.stet says who may see what. fair_division.stet and fair_totals.stet define the words that the claims use. The files that routes.stet lists have the queries and mutations.
 - site/ is the page, which starts in site/src/app.stet. share/ is what both sides use.
 - The .tests files are the tests, and most start from the production in src/samples.tests. `stet test --scripts` also starts the built server, and opens its page in Chromium.
 - The page uses Stet's look, data tables, dialogs, menus, toasts and icons. It leaves widgets/tabs, since each of a production's sections has its own address and so is a link, and widgets/combobox, since its two selects have a dozen options at most.
