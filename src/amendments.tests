@@ -10,11 +10,6 @@ import ./samples {
 
 with scenarios
 
-fn amend(cast: Cast, terms: Terms) {
-  saved = cast.mia.send(Server.productions.one(cast.id)).terms
-  _ = cast.mia.send(Server.amendments.save(cast.id, Edit.of(saved, terms)))
-}
-
 fn totals(cast: Cast) -> List<Int> {
   cast.mia.send(Server.commitments.list(cast.id)).map(commitment => commitment.total)
 }
@@ -34,7 +29,7 @@ test "new percentages move the base shares, and leave an approved addition as it
     cast = start_swan_lake()
     tutus = cast.answered_tutus()
     cast.approve(tutus)
-    amend(cast, new_partnership())
+    cast.amend(new_partnership())
     expect totals(cast) == [80_000_00, 55_000_00, 73_000_00]
     expect cast.outcomes(tutus) == [:pays(5000_00), :pays(3000_00), :declined]
     expect cast.cy.send(Server.productions.one(cast.id)) fails e and e.kind is :not_found
@@ -49,7 +44,7 @@ test "new percentages or a new name clear the open additions' answers, and refus
     late = answering(question(cast.ann, cast.id, snow), :back(dollars(100)))
     var renamed = swan_lake()
     renamed.partners[1].name = "Dance Theater"
-    amend(cast, each(new_partnership(), renamed))
+    cast.amend(each(new_partnership(), renamed))
     expect cast.outcomes(tutus) == [:waiting, :waiting, :waiting]
     expect cast.ann.send(late) fails e and e.message.contains("your answer wasn't saved")
   })
@@ -60,7 +55,7 @@ test "if new terms clear the answers after the deadline, the companies get anoth
     cast = start_swan_lake()
     tutus = cast.answered_tutus()
     scenarios.wait(24h * 8)
-    amend(cast, new_partnership())
+    cast.amend(new_partnership())
     cast.back(cast.ann, tutus, 8000)
     expect cast.approve(tutus) fails e and e.message.contains("every company has answered")
   })
@@ -70,7 +65,7 @@ test "a new base budget keeps the answers" {
   play(() => {
     cast = start_swan_lake()
     tutus = cast.answered_tutus()
-    amend(cast, Terms { ..swan_lake(), budget: dollars(1000) })
+    cast.amend(Terms { ..swan_lake(), budget: dollars(1000) })
     expect totals(cast) == [500_00, 300_00, 200_00]
     expect cast.outcomes(tutus) == [:pays(5000_00), :pays(3000_00), :declined]
   })
@@ -83,16 +78,16 @@ test "a company that pays for an approved addition can't be removed or renamed" 
     var terms = swan_lake()
     terms.partners[1] =
       each(partner(2, "Dance Theater", 30, "di"), partner(9, "Ballet Boreal", 30, "bo"))
-    expect amend(cast, terms) fails e and e.message.contains("Ballet Boreal pays for “Tutus”")
+    expect cast.amend(terms) fails e and e.message.contains("Ballet Boreal pays for “Tutus”")
   })
 }
 
 test "the currency is fixed by the first addition" {
   play(() => {
     cast = start_swan_lake()
-    amend(cast, Terms { ..swan_lake(), currency: :sek })
+    cast.amend(Terms { ..swan_lake(), currency: :sek })
     _ = cast.propose("Tutus", 8000)
-    expect amend(cast, swan_lake()) fails e and e.message.contains("currency can't change")
+    expect cast.amend(swan_lake()) fails e and e.message.contains("currency can't change")
   })
 }
 
@@ -104,7 +99,7 @@ test "a replaced representative is shut out, and their successor can't read thei
     revising = cast.revising(tutus, proposal("Tutus", 1))
     var terms = swan_lake()
     terms.partners[1].representative = address("mia")
-    amend(cast, terms)
+    cast.amend(terms)
     expect cast.bo.send(late) fails e and e.kind is :not_found
     expect cast.bo.send(revising) fails e and e.kind is :not_found
     expect cast.bo.send(Server.productions.list()).is_empty()
@@ -118,7 +113,7 @@ test "only the manager can change the terms, and not from a screen that's out of
     cast = start_swan_lake()
     amending = Server.amendments.save(cast.id, Edit.of(swan_lake(), new_partnership()))
     expect cast.ann.send(amending) fails e and e.kind is :forbidden
-    amend(cast, Terms { ..swan_lake(), budget: dollars(1000) })
+    cast.amend(Terms { ..swan_lake(), budget: dollars(1000) })
     expect cast.mia.send(amending) fails e and e.code == "changed_elsewhere"
   })
 }

@@ -7,6 +7,7 @@ import ../share/money { Amount }
 import ./account { joined }
 import ./addition { Choice, Proposal, Reply }
 import ./additions
+import ./amendments
 import ./answers { Question }
 import ./decisions
 import ./productions
@@ -91,6 +92,23 @@ pub fn Cast.revising(self, id: Str, revised: Proposal) -> ExportCall<Proposal> {
 }
 
 pub fn Cast.revise(self, id: Str, revised: Proposal) { _ = @mia.send(@revising(id, revised)) }
+
+pub fn Cast.terms(self) -> Terms { @mia.send(Server.productions.one(@id)).terms }
+
+pub fn Cast.amend(self, terms: Terms) {
+  _ = @mia.send(Server.amendments.save(@id, Edit.of(@terms(), terms)))
+}
+
+// Names the companies' representatives, in order.
+pub fn Cast.appoint(self, names: [Str]) {
+  terms = @terms()
+  partners = List.filled_by(names.size, i => Partner {
+    ..terms.partners[i],
+    representative: address(names[i]),
+  })
+
+  @amend(Terms { ..terms, partners })
+}
 
 pub fn Cast.add_turn(self, turn: Turn) { @mia.send(Server.turns.add(@id, turn)) }
 

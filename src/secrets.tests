@@ -205,13 +205,6 @@ test "the limit of a company that pays stays hidden once the addition is approve
   })
 }
 
-fn name_representative(cast: Cast, name: Str) {
-  saved = cast.mia.send(Server.productions.one(cast.id)).terms
-  var terms = copy saved
-  terms.partners[1].representative = address(name)
-  _ = cast.mia.send(Server.amendments.save(cast.id, Edit.of(saved, terms)))
-}
-
 test "a representative's successor can't read or guess their limit, even if it's the manager" {
   set_time_limit(5m)
   two_worlds.run(play, worlds => {
@@ -220,7 +213,7 @@ test "a representative's successor can't read or guess their limit, even if it's
     back_in_secret(edit worlds, cast, tutus, 3111, [copy di, copy cast.mia])
     cast.back(cast.ann, tutus, 8000)
     for (name, successor) in [("di", di), ("mia", copy cast.mia)] {
-      name_representative(cast, name)
+      cast.appoint(["ann", name, "cy"])
       look([copy successor], cast, tutus)
 
       // An answer says which reply it replaces. This guess at that is right in one world.
@@ -241,7 +234,7 @@ test "a representative who has been replaced can't tell what their successor ans
   two_worlds.run(play, worlds => {
     (cast, di) = (start_swan_lake(), joined("di"))
     tutus = cast.answered_tutus()
-    name_representative(cast, "di")
+    cast.appoint(["ann", "di", "cy"])
     seen = question(di, cast.id, tutus)
     _ = worlds.secretly_either(
       owner: di,
