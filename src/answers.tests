@@ -88,3 +88,14 @@ test "an answer is saved once, even if the server crashes or its disk fails" {
     expect cast.outcomes(tutus) == [:pays(8000_00), :waiting, :waiting]
   })
 }
+
+test "an answer for one company isn't saved for another that its giver has been moved to" {
+  play(() => {
+    cast = start_swan_lake()
+    tutus = cast.propose("Tutus", 8000)
+    for_city = answering(question(cast.cy, cast.id, tutus), :back(dollars(8000)))
+    cast.appoint(["cy", "bo", "ann"])
+    expect cast.cy.send(for_city) fails e and e.message.contains("your answer wasn't saved")
+    expect cast.outcomes(tutus) == [:waiting, :waiting, :waiting]
+  })
+}

@@ -76,6 +76,18 @@ test "a new price empties the form of someone who had answered" {
   })
 }
 
+test "what's typed for one company doesn't stay in the form for another" {
+  play(() => {
+    cast = start_swan_lake()
+    tab = open_addition(cast, cast.cy, cast.propose("Tutus", 8000))
+    tab.click("Back it")
+    tab.type(limit_field, "8000")
+    cast.appoint(["cy", "bo", "ann"])
+    expect becomes_true(3s, () => tab.is_visible("Answer for Aurora Ballet"))
+    expect not tab.is_checked("Back it")
+  })
+}
+
 test "an answer that a new price overtakes isn't saved, and its giver is told" {
   play(() => {
     cast = start_swan_lake()
