@@ -1,8 +1,10 @@
 import tasks
 import server/scenarios { wait }
+import ../share/money { Amount }
 import ./account { joined }
+import ./addition { Proposal }
 import ./main { play }
-import ./samples { answering, dollars, question, start_swan_lake }
+import ./samples { Cast, address, answering, dollars, question, start_swan_lake }
 
 with scenarios
 
@@ -97,5 +99,83 @@ test "an answer for one company isn't saved for another that its giver has been 
     cast.appoint(["cy", "bo", "ann"])
     expect cast.cy.send(for_city) fails e and e.message.contains("your answer wasn't saved")
     expect cast.outcomes(tutus) == [:waiting, :waiting, :waiting]
+  })
+}
+
+// ## Late answers
+
+type Seats = as_agreed | cy_at_aurora | cy_at_boreal | others_swapped | cy_replaced
+
+table representatives(seats: Seats) -> List<Text> {
+  :as_agreed      => ["ann", "bo", "cy"]
+  :cy_at_aurora   => ["cy", "bo", "ann"]
+  :cy_at_boreal   => ["ann", "cy", "bo"]
+  :others_swapped => ["bo", "ann", "cy"]
+  :cy_replaced    => ["ann", "bo", "di"]
+}
+
+// What the manager can change while an answer is on its way.
+type Change =
+  | appoint(Seats)
+  | price
+  | title
+  | details
+  | deadline
+  | budget
+  | company_name
+  | percentages
+  | reopening
+
+type Changes = List<Change> where it.size <= 3
+
+fn make(cast: Cast, id: Str, change: Change) {
+  var terms = cast.terms(), proposal = cast.addition(id).proposal
+  match change {
+    :appoint(seats) => return cast.appoint(representatives(seats).map(name => name[..]))
+    :price => proposal.price = Amount { cents: proposal.price.cents + 1 }
+    :title => proposal.title = "More {proposal.title}"
+    :details => proposal.details = "{proposal.details}!"
+    :deadline => proposal.deadline += 1h
+    :budget => terms.budget = Amount { cents: terms.budget.cents + 1 }
+    :company_name => terms.partners[2].name = "New {terms.partners[2].name}"
+    :percentages => {
+      var partners = copy terms.partners
+      partners[0].percent -= 1
+      partners[1].percent += 1
+      terms.partners = partners
+    }
+    :reopening => {
+      cast.withdraw(id)
+      cast.reopen(id)
+    }
+  }
+
+  cast.revise(id, proposal)
+  cast.amend(terms)
+}
+
+// What Cy's screen says that an answer is for. This doesn't use a Question, which is what's tested.
+fn shown_to_cy(cast: Cast, id: Str) -> Text {
+  partners = cast.terms().partners
+  addition = cast.addition(id)
+  Proposal { title, details, price, .. } = addition.proposal
+  company = partners.first_where(it => it.representative == address("cy"))?.name else "nobody"
+  among = partners.map(it => "{it.name} at {it.percent}").join(", ")
+  "For {company}, among {among}: ballot {addition.ballot} on {title} ({details}) at {price}"
+}
+
+test "a late answer is saved just if it's for all that its giver was shown" (changes: Changes) {
+  set_time_limit(5m)
+  play(() => {
+    cast = start_swan_lake()
+    tutus = cast.propose("Tutus", 8000)
+    shown = shown_to_cy(cast, tutus)
+    late = answering(question(cast.cy, cast.id, tutus), :back(dollars(9000)))
+    for change in changes { make(cast, tutus, change) }
+
+    is_saved = cast.cy.post_call(late).status() == 200
+    expect is_saved == (shown_to_cy(cast, tutus) == shown)
+    expect cast.addition(tutus).standings.map(it => it.answered_by is not none)
+      == [false, false, is_saved]
   })
 }
