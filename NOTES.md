@@ -28,7 +28,7 @@ The brief leaves these open. Each says what the app does today.
 
 ### Answers and approvals
 - Changing the price clears every answer. So does changing the wording.
-- An answer only counts for the wording and the price that its giver was shown, and an approval only for the shares that the manager was shown.
+- An answer only counts for the company, the wording and the price that its giver was shown, and an approval only for the shares that the manager was shown.
 - An addition can't be approved until every company has answered, or its deadline has passed.
 - Nothing about an approved addition changes, even if the percentages do. The manager can only reopen it, which clears every answer.
 - A withdrawn addition is kept, and can only be reopened, with no answers.

@@ -11,10 +11,12 @@ import ./fair
 import ./state { State }
 
 // What a representative was asked, and what they had answered. The page sends this back with their
-// reply, so that a reply to an old price, or a slow one that they've since replaced, doesn't count.
+// reply, so that a reply to an old price, one for a company that they no longer represent, or a
+// slow one that they've since replaced, doesn't count.
 pub data Question {
   production_id: Text,
   addition_id: Text,
+  partner_id: Int,
   ballot: Int,
   title: Text,
   details: Text,
@@ -72,6 +74,7 @@ fn Question.new(viewer: Viewer, id: Str, addition: Addition, position: Int) -> Q
   Question {
     production_id: viewer.production_id(),
     addition_id: id,
+    partner_id: stake.partner_id,
     ballot: addition.ballot,
     title: addition.proposal.title,
     details: addition.proposal.details,

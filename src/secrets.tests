@@ -89,6 +89,7 @@ fn try_everything(who: TestClient, id: Text, tutus: Text) -> List<Reply> {
   ballot = Question {
     production_id: id,
     addition_id: tutus,
+    partner_id: 1,
     ballot: 1,
     title: "Tutus",
     details: "",

@@ -25,10 +25,11 @@ pub view AnswerCard(ballot: Ballot, standing: Standing, currency: Currency) {
         "With the answers so far, your share would be {amount(share, currency)}. That's over your limit, so you're dropped and pay nothing."
       </p>
     }
-    // The key empties the form when the answers are cleared, so that an old limit isn't sent again.
+    // The key empties the form when the answers are cleared or its company changes, so that a limit
+    // isn't sent for something that it wasn't meant for.
     <form
       edits={edit @draft}
-      key={@question.ballot}
+      key="{@question.ballot} {@question.partner_id}"
       on.submit={
         await Server.answers.give(@decision.seen, form)
         form.reset()
