@@ -102,6 +102,22 @@ test "an answer for one company isn't saved for another that its giver has been 
   })
 }
 
+test "the manager can't take back a company's decline by naming a new representative" {
+  play(() => {
+    (cast, di) = (start_swan_lake(), joined("di"))
+    tutus = cast.answered_tutus()
+    (name, successor) = if each(true, false) { ("mia", copy cast.mia) } else { ("di", di) }
+    cast.appoint(["ann", "bo", name])
+    expect cast.back(successor, tutus, 8000) fails e and e.kind is :forbidden
+
+    // Nor by first making the decline their own.
+    expect cast.decline(successor, tutus) fails e and e.kind is :forbidden
+    cast.appoint(["ann", "bo", "cy"])
+    cast.approve(tutus)
+    expect cast.outcomes(tutus) == [:pays(5000_00), :pays(3000_00), :declined]
+  })
+}
+
 // ## Late answers
 
 type Seats = as_agreed | cy_at_aurora | cy_at_boreal | others_swapped | cy_replaced
