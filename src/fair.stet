@@ -35,6 +35,16 @@ pub fn respects_answers(
   }
 }
 
+// The manager chooses the representatives. If a new one could take back a decline, so could they.
+pub fn keeps_declines(was: Addition?, now: Addition?, user_id: Str) -> Bool {
+  (some(earlier), some(later)) = (was, now) else return true
+  has_no_answers(later) or every i, stake in earlier.stakes {
+    stake.answer?.reply.choice is not some(:decline)
+      or stake.answer?.user_id == user_id
+      or later.stakes.get(i) == stake
+  }
+}
+
 pub fn clears_old_answers(was: Addition?, now: Addition?) -> Bool {
   (some(earlier), some(later)) = (was, now) else return true
   has_no_answers(later)

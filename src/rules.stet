@@ -65,6 +65,11 @@ pub State is saved_state.Stored {
       tx.keeps_rule("an approved addition is divided by its backers' percentages", is_divided)
     proved require kept_division
 
+    declines_stand =
+      each_addition(before, after, (was, now, _) => fair.keeps_declines(was, now, tx.user_id))
+    kept_declines = tx.keeps_rule("only its giver can take back a decline", declines_stand)
+    proved require kept_declines
+
     is_recorded = productions.all_changes(
       before.productions,
       (id, _, _) => has_new_event(before, after, id),

@@ -128,6 +128,17 @@ test "nobody can remove one company's answer, or change their own percentage" {
   expect broken_by_saving("bo", unanswered()) is not none
 }
 
+test "only its giver can take back a decline" {
+  // Di declined for Boreal, and Bo has since taken over.
+  var before = sample_state()
+  put(edit before, "tutus", answered(tutus(), 1, "di", :decline))
+  replaced = answered(tutus(), 1, "bo", each(Choice.back(dollars(5000)), :decline))
+  expect broken_by_saving("bo", replaced) is none
+  expect broken_rule_from(before, "bo", db => put(edit db, "tutus", replaced))
+    == "only its giver can take back a decline"
+  expect broken_rule_from(before, "mia", db => put(edit db, "tutus", unanswered())) is none
+}
+
 test "changing the price or the wording clears every answer" {
   changed = each(proposal("Tutus", 7999), proposal("Tiaras", 8000), Proposal {
     ..proposal("Tutus", 8000),
