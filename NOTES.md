@@ -21,7 +21,7 @@ The brief leaves these open. Each says what the app does today.
 ### Money
 - The partners' percentages add up to exactly 100, and their shares of the base budget add up to exactly the budget.
 - An addition is divided among its backers by their percentages. A backer whose share would pass their limit is dropped and the rest are recalculated, until everyone left can pay or nobody remains.
-- A company never pays for an addition that it declined, or didn't answer.
+- A company never pays for an addition that it declined, or didn't answer. A decline stands until the person who gave it changes it, or every answer is cleared.
 - A company never pays more than its limit.
 - An approved addition is paid for in full, to the cent. One that nobody is left to pay for can't be approved.
 - A company's total commitment is its share of the base budget, plus its shares of the approved additions.
@@ -46,7 +46,7 @@ The brief leaves these open. Each says what the app does today.
 - All the backers that are over their limits are dropped in the same round. A dropped backer comes back if a later answer makes room for it.
 - A representative can change their answer until the addition is approved or withdrawn, even after its deadline. Their comment is shown to every partner.
 - Proposing or editing an addition needs a deadline that's still to come. If it's reopened, or new terms clear its answers, a deadline that has passed moves to a week from then.
-- When a representative is replaced, the company's answers stand. The new one can replace them, but can't see their limits. The manager chooses the representatives, and the history shows each change.
+- When a representative is replaced, the company's answers stand. The new one can replace a backing, but can't see its limit, and can't replace a decline. The manager chooses the representatives, and the history shows each change.
 - A company that pays for an approved addition can't be renamed either, and one that has a turn can't be removed.
 - The currency can't change once an addition has been proposed.
 - A representative who has an account is mailed when an addition is proposed or its answers are cleared. Nobody else is, so the manager sends the first invitation.

@@ -28,6 +28,7 @@ That it matches dropping one backer at a time is only tested, and only where no 
 - An open addition is put to today's partners, at today's percentages. A company that pays for an approved one stays a partner, under the same name.
 - Changing an addition's price or wording clears every answer.
 - Only a company's representative can give its answer. The manager can only clear all the answers at once.
+- Short of that, only the person who gave a decline can change it.
 - Only the manager can change a production, or propose, edit or decide on an addition.
 - An addition isn't approved until every company has answered or its deadline has passed. Once it's approved or withdrawn, it can only be reopened, with no answers.
 - Every change to a production or an addition adds to that production's history, whose entries are never changed or removed. What an entry says is only tested.

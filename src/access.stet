@@ -134,6 +134,11 @@ pub fn Viewer.owes_answer(self, addition: Addition) -> Bool {
     and addition.stakes[i].answer is none
 }
 
+// The manager chooses the representatives, so a new one can't take back the company's decline.
+pub fn Viewer.may_replace(self, stake: Stake) -> Bool {
+  not stake.has_declined() or stake.answer?.user_id == @user_id
+}
+
 // A reply has a limit in it, so it's only shown to the person who gave it. If it went by company, a
 // manager could read any limit by naming themselves as that company's representative.
 pub fn Viewer.own_reply(self, stake: Stake) -> Reply? {

@@ -26,7 +26,12 @@ pub data Question {
 }
 
 // The shares help them to choose a limit. The second leaves out the companies that have declined.
-pub data Ballot { question: Question, share_among_all: Cents, share_among_willing: Cents }
+pub data Ballot {
+  question: Question,
+  may_answer: Bool,
+  share_among_all: Cents,
+  share_among_willing: Cents,
+}
 
 // This is none for someone who has no company to answer for.
 export query ballot(user: User, db: State, production_id: Text, id: Text) -> Ballot? {
@@ -35,6 +40,7 @@ export query ballot(user: User, db: State, production_id: Text, id: Text) -> Bal
   position = try viewer.position_in(addition)
   Ballot {
     question: Question(viewer, id, addition, position),
+    may_answer: viewer.may_replace(addition.stakes[position]),
     share_among_all: share_if_backing(addition, position, counts_decliners: true),
     share_among_willing: share_if_backing(addition, position, counts_decliners: false),
   }
@@ -50,6 +56,10 @@ export mutation give(edit db: State, edit tx: Tx, seen: Seen<Question>, reply: R
     Question(viewer, id, addition, position),
     message: "This has changed since you saw it, so your answer wasn't saved. Check it, and answer again.",
   )
+
+  if not viewer.may_replace(addition.stakes[position]) {
+    fail calls.forbidden("Your company has declined this, and only whoever did so can change that.")
+  }
 
   spec was = addition
   addition.stakes[position].answer = Answer { reply, user_id: tx.user_id, at: tx.now }

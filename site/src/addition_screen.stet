@@ -5,7 +5,7 @@ import ../../src/decisions
 import ../../src/history
 import ../../src/productions
 import ./addition_cards { StageLine }
-import ./answer_form { AnswerCard }
+import ./answer_form { AnswerCard, InheritedDecline }
 import ./decision_card { DecisionCard }
 import ./division_views { Rounds, ShareBar, Standings }
 import ./figures { amount }
@@ -38,7 +38,11 @@ view AdditionScreen(
     </div>
     <div class="actions stack">
       if @addition.stage is :open and @ballot is some(own) and @own_standing is some(standing) {
-        <AnswerCard ballot={own} standing={standing} currency={@production.terms.currency}/>
+        if own.may_answer {
+          <AnswerCard ballot={own} standing={standing} currency={@production.terms.currency}/>
+        } else {
+          <InheritedDecline standing={standing}/>
+        }
       }
       <DecisionCard id={id} production={@production} addition={@addition} obstacle={@obstacle}/>
     </div>

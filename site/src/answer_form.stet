@@ -59,6 +59,15 @@ pub view AnswerCard(ballot: Ballot, standing: Standing, currency: Currency) {
   </div>
 }
 
+pub view InheritedDecline(standing: Standing) {
+  <div class="card stack answer">
+    <h2>"Answer for {standing.company}"</h2>
+    <p>
+      "Your company declined this before you took over. That stands unless the production manager asks everyone again, by withdrawing and reopening it."
+    </p>
+  </div>
+}
+
 fn saved_in_words(ballot: Ballot, currency: Currency) -> Text {
   match ballot.question.reply?.choice {
     some(:back(limit)) => "You back this, up to {amount(limit.cents, currency)}."

@@ -1,5 +1,6 @@
 import test_tabs { BrowserTab, css }
 import server/scenarios { TestClient, becomes_true, wait }
+import /src/account { joined }
 import /src/main { play }
 import /src/samples { Cast, proposal, start_swan_lake }
 
@@ -124,5 +125,22 @@ test "there's no form for the manager, or once the addition is approved" {
     expect not open_addition(cast, cast.mia, tutus).is_visible("Save my answer")
     cast.approve(tutus)
     expect not open_addition(cast, cast.bo, tutus).is_visible("Save my answer")
+  })
+}
+
+test "a successor is told that the company's decline stands, until everyone is asked again" {
+  play(() => {
+    (cast, di) = (start_swan_lake(), joined("di"))
+    tutus = cast.answered_tutus()
+    cast.appoint(["ann", "bo", "di"])
+    tab = open_addition(cast, di, tutus)
+    expect tab.has_text(css(".answer"), "declined this before you took over")
+    expect not tab.is_visible("Save my answer")
+
+    cast.withdraw(tutus)
+    cast.reopen(tutus)
+    expect becomes_true(3s, () => tab.is_visible("Save my answer"))
+    cast.back(di, tutus, 8000)
+    expect cast.outcomes(tutus) == [:waiting, :waiting, :pays(8000_00)]
   })
 }
