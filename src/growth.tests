@@ -1,12 +1,13 @@
 // Anyone can join, start a production and name anyone in it, and nothing is ever deleted. So no
 // screen may grow for as long as someone keeps sending requests.
+import time
 import server/scenarios
 import ./account { joined }
-import ./additions
 import ./history
 import ./main { play }
 import ./productions
-import ./samples { start_swan_lake, swan_lake }
+import ./samples { Cast, partner, proposal, read_everything, start_swan_lake, swan_lake }
+import ./turn { Turn }
 
 with scenarios
 
@@ -34,5 +35,55 @@ test "one company can't swamp an addition's screen by answering over and over" {
     tutus = cast.propose("Tutus", 8000)
     for _ in 0..100 { cast.decline(cast.cy, tutus) }
     expect cast.ann.post_call(Server.history.of_addition(cast.id, tutus)).body.size < 15_000
+  })
+}
+
+// Add a case for each new mutation that can be sent again and again.
+type Write = start | propose | revise | answer | reopen | amend | add_turn
+
+fn send(cast: Cast, tutus: Str, write: Write, number: Int) {
+  match write {
+    :start => _ = cast.mia.send(Server.productions.start(swan_lake()))
+    :propose => _ = cast.propose("Snow", 100)
+    :revise => cast.revise(tutus, proposal("Tutus", 1000 + number))
+    :answer => cast.decline(cast.cy, tutus)
+    :reopen => {
+      cast.withdraw(tutus)
+      cast.reopen(tutus)
+    }
+    :amend => {
+      var terms = swan_lake()
+      terms.partners[0].name = "Aurora {1000 + number}"
+      cast.amend(terms)
+    }
+    :add_turn => {
+      day = time.date(Moment.epoch() + 24h * number)
+      cast.add_turn(Turn { partner_id: 1, venue: "", first_day: day, last_day: day })
+    }
+  }
+}
+
+// The bytes in all that Ann's screens ask for.
+fn size_of_screens(cast: Cast, tutus: Text) -> Int {
+  replies =
+    read_everything(cast.ann, cast.id, tutus) + [cast.ann.post_call(Server.productions.list())]
+  expect replies.all(reply => reply.status() == 200)
+  replies.sum(reply => reply.body.size)
+}
+
+test "whichever request is repeated, every screen stops growing" {
+  set_time_limit(5m)
+  write = Write.all[each(0..Write.all.size)]
+  play(() => {
+    cast = start_swan_lake()
+    tutus = cast.propose("Tutus", 8000)
+    var sizes = List<Int>()
+    for number in 1..=600 {
+      send(cast, tutus, write, number) catch refusal { expect refusal.kind is :invalid }
+      if number is 500 | 600 { sizes.push(size_of_screens(cast, tutus)) }
+    }
+
+    // The last hundred requests added less than a byte each.
+    expect sizes[1] < sizes[0] + 100
   })
 }

@@ -9,7 +9,10 @@ import ./addition { Choice, Proposal, Reply }
 import ./additions
 import ./amendments
 import ./answers { Question }
+import ./commitments
 import ./decisions
+import ./history
+import ./ledger
 import ./productions
 import ./shown { Outcome, ShownAddition }
 import ./terms { CompanyName, Partner, Percent, Terms, Title }
@@ -152,4 +155,20 @@ pub fn start_busy_swan_lake() -> Cast {
   cast.back(cast.ann, horse, 400)
   cast.withdraw(horse)
   cast
+}
+
+// Calls each query that takes a production's id.
+pub fn read_everything(who: TestClient, id: Text, addition_id: Text) -> List<scenarios.Reply> {
+  [
+    who.post_call(Server.productions.one(id)),
+    who.post_call(Server.additions.list(id)),
+    who.post_call(Server.additions.one(id, addition_id)),
+    who.post_call(Server.answers.ballot(id, addition_id)),
+    who.post_call(Server.decisions.obstacle(id, addition_id)),
+    who.post_call(Server.commitments.list(id)),
+    who.post_call(Server.ledger.read(id)),
+    who.post_call(Server.history.page(id, none)),
+    who.post_call(Server.history.of_addition(id, addition_id)),
+    who.post_call(Server.turns.list(id)),
+  ]
 }

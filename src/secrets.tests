@@ -10,15 +10,12 @@ import ./additions
 import ./amendments
 import ./answers
 import ./answers { Question }
-import ./commitments
 import ./decisions
-import ./history
-import ./ledger
 import ./main { play }
 import ./productions
 import ./samples {
-  Cast, address, answering, dollars, partner, proposal, question, start_swan_lake, swan_lake,
-  turn_of,
+  Cast, address, answering, dollars, partner, proposal, question, read_everything, start_swan_lake,
+  swan_lake, turn_of,
 }
 import ./shown { ShownAddition }
 import ./terms { Terms }
@@ -111,21 +108,6 @@ fn try_everything(who: TestClient, id: Text, tutus: Text) -> List<Reply> {
     }))),
     who.post_call(Server.turns.add(id, first_turn())),
     who.post_call(Server.turns.remove(id, first_turn())),
-  ]
-}
-
-fn read_everything(who: TestClient, id: Text, addition_id: Text) -> List<Reply> {
-  [
-    who.post_call(Server.productions.one(id)),
-    who.post_call(Server.additions.list(id)),
-    who.post_call(Server.additions.one(id, addition_id)),
-    who.post_call(Server.answers.ballot(id, addition_id)),
-    who.post_call(Server.decisions.obstacle(id, addition_id)),
-    who.post_call(Server.commitments.list(id)),
-    who.post_call(Server.ledger.read(id)),
-    who.post_call(Server.history.page(id, none)),
-    who.post_call(Server.history.of_addition(id, addition_id)),
-    who.post_call(Server.turns.list(id)),
   ]
 }
 
