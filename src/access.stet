@@ -82,16 +82,20 @@ fn no_production() -> calls.CallError {
   calls.not_found("There's no such production, or you aren't part of it.")
 }
 
-// The productions that someone takes part in, newest first.
-pub fn viewers(db: State, user: User) -> List<Viewer> {
-  var ids = db.productions.all_with_key(it => it.manager, user.id).keys()
+// The newest productions that someone takes part in, of those whose ids are below `before`.
+pub fn viewers(db: State, user: User, before: Text?, count: Size) -> List<Viewer> {
+  managed = db.productions.all_with_key(it => it.manager, user.id)
+  var ids = managed.before(before).reversed().limit(count).keys()
   if db.address_of(user.id) is some(address) {
-    for id in db.productions.all_with_key(it => it.representative, "{address}").keys() {
+    represented = db.productions.all_with_key(it => it.representative, "{address}")
+    for id in represented.before(before).reversed().limit(count).keys() {
       if not ids.has(id) { ids.push(id) }
     }
   }
 
-  ids.sorted().reversed().filter_map(id => find_viewer(db, user.id, id))
+  ids = ids.sorted().reversed()
+  ids.truncate(count)
+  ids.filter_map(id => find_viewer(db, user.id, id))
 }
 
 pub fn Viewer.production_id(self) -> Text { @reader.owner }
@@ -156,8 +160,14 @@ pub fn Viewer.events(self, db: State, cursor: Str, size: Int) -> store.Page<(Tex
   newest_first.page(cursor, size, (key, stored) => some((key.1, @open(stored))))
 }
 
-pub fn Viewer.events_about(self, db: State, addition_id: Str) -> List<(Text, Event)> {
+pub fn Viewer.events_about(
+  self,
+  db: State,
+  addition_id: Str,
+  cursor: Str,
+  size: Int,
+) -> store.Page<(Text, Event)> {
   _ = @addition(db, addition_id)  // This refuses another production's id.
   newest_first = db.history.all_with_key(it => it.addition, addition_id).reversed()
-  newest_first.map(row => (row.key().1, @open(row.value())))
+  newest_first.page(cursor, size, (key, stored) => some((key.1, @open(stored))))
 }

@@ -102,7 +102,7 @@ test "a replaced representative is shut out, and their successor can't read thei
     cast.amend(terms)
     expect cast.bo.send(late) fails e and e.kind is :not_found
     expect cast.bo.send(revising) fails e and e.kind is :not_found
-    expect cast.bo.send(Server.productions.list()).is_empty()
+    expect cast.bo.send(Server.productions.list(none)).summaries.is_empty()
     expect question(cast.mia, cast.id, tutus).reply is none
     expect cast.outcomes(tutus)[1] == :pays(3000_00)
   })

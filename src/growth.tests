@@ -15,7 +15,7 @@ test "a stranger can't pile productions onto someone's first screen" {
   play(() => {
     (cast, mal) = (start_swan_lake(), joined("mal"))
     for _ in 0..100 { _ = mal.send(Server.productions.start(swan_lake())) }
-    expect cast.ann.post_call(Server.productions.list()).body.size < 10_000
+    expect cast.ann.post_call(Server.productions.list(none)).body.size < 10_000
   })
 }
 
@@ -34,7 +34,7 @@ test "one company can't swamp an addition's screen by answering over and over" {
     cast = start_swan_lake()
     tutus = cast.propose("Tutus", 8000)
     for _ in 0..100 { cast.decline(cast.cy, tutus) }
-    expect cast.ann.post_call(Server.history.of_addition(cast.id, tutus)).body.size < 15_000
+    expect cast.ann.post_call(Server.history.of_addition(cast.id, tutus, none)).body.size < 15_000
   })
 }
 
@@ -66,7 +66,7 @@ fn send(cast: Cast, tutus: Str, write: Write, number: Int) {
 // The bytes in all that Ann's screens ask for.
 fn size_of_screens(cast: Cast, tutus: Text) -> Int {
   replies =
-    read_everything(cast.ann, cast.id, tutus) + [cast.ann.post_call(Server.productions.list())]
+    read_everything(cast.ann, cast.id, tutus) + [cast.ann.post_call(Server.productions.list(none))]
   expect replies.all(reply => reply.status() == 200)
   replies.sum(reply => reply.body.size)
 }

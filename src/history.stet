@@ -1,5 +1,6 @@
 // Who did what, and when. The newest entry comes first.
 import server/backend { User }
+import server/store
 import ./access
 import ./account
 import ./event { Deed, Event, Subject }
@@ -13,13 +14,22 @@ pub data HistoryPage { entries: List<Entry>, next: Text? }
 const page_size = 50
 
 export query page(user: User, db: State, production_id: Text, before: Text?) -> HistoryPage {
-  found = access.viewer(db, user, production_id).events(db, before else "", page_size)
-  HistoryPage { entries: found.items.map(((id, event)) => Entry(db, id, event)), next: found.next }
+  HistoryPage(db, access.viewer(db, user, production_id).events(db, before else "", page_size))
 }
 
-export query of_addition(user: User, db: State, production_id: Text, id: Text) -> List<Entry> {
-  events = access.viewer(db, user, production_id).events_about(db, id)
-  events.map(((event_id, event)) => Entry(db, event_id, event))
+export query of_addition(
+  user: User,
+  db: State,
+  production_id: Text,
+  id: Text,
+  before: Text?,
+) -> HistoryPage {
+  viewer = access.viewer(db, user, production_id)
+  HistoryPage(db, viewer.events_about(db, id, before else "", page_size))
+}
+
+fn HistoryPage.new(db: State, found: store.Page<(Text, Event)>) -> HistoryPage {
+  HistoryPage { entries: found.items.map(((id, event)) => Entry(db, id, event)), next: found.next }
 }
 
 fn Entry.new(db: State, id: Str, event: Event) -> Entry {

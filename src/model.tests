@@ -212,7 +212,7 @@ fn expect_same(cast: Cast, ids: [Text], model: Model) {
   expect ledger.lines.map(it => it.shares) == [bases] + lines + [totals]
   expect ledger.lines.last()?.cents == model.terms.budget.cents + approved.sum(it => it.price)
 
-  summary = cast.bo.send(Server.productions.list())[0]
+  summary = cast.bo.send(Server.productions.list(none)).summaries[0]
   expect summary.total == totals.sum()
     and summary.own_total == partners.find_where(it => it.id == 2).map(i => totals[i])
   expect ids.map(id => cast.addition(id).stage) == model.items.map(it => it.stage)

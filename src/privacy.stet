@@ -24,7 +24,7 @@ pub type Query =
   | commitments
   | ledger
   | history(before: Text?)
-  | addition_history(id: Text)
+  | addition_history(id: Text, before: Text?)
   | turns
 
 fn ask(query: Query, user: User, db: State, now: Now, production_id: Text) {
@@ -37,7 +37,7 @@ fn ask(query: Query, user: User, db: State, now: Now, production_id: Text) {
     :commitments => _ = commitments.list(user, db, production_id)
     :ledger => _ = ledger.read(user, db, production_id)
     :history(before) => _ = history.page(user, db, production_id, before)
-    :addition_history(id) => _ = history.of_addition(user, db, production_id, id)
+    :addition_history(id, before) => _ = history.of_addition(user, db, production_id, id, before)
     :turns => _ = turns.list(user, db, production_id)
   }
 }

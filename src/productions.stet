@@ -22,8 +22,19 @@ pub data Summary {
   unanswered: Int,
 }
 
-export query list(user: User, db: State) -> List<Summary> {
-  access.viewers(db, user).map(viewer => Summary(db, viewer))
+// `next` is what to pass as `before` for the following page, if there is one.
+pub data SummaryPage { summaries: List<Summary>, next: Text? }
+
+// Anyone can name someone in a production, so there may be any number of them.
+const page_size = 24
+
+// The newest comes first.
+export query list(user: User, db: State, before: Text?) -> SummaryPage {
+  viewers = access.viewers(db, user, before, page_size + 1)
+  SummaryPage {
+    summaries: viewers[..min(viewers.size, page_size)].map(viewer => Summary(db, viewer)),
+    next: if viewers.size > page_size { viewers[page_size - 1].production_id() } else { none },
+  }
 }
 
 fn Summary.new(db: State, viewer: Viewer) -> Summary {

@@ -168,7 +168,7 @@ pub fn read_everything(who: TestClient, id: Text, addition_id: Text) -> List<sce
     who.post_call(Server.commitments.list(id)),
     who.post_call(Server.ledger.read(id)),
     who.post_call(Server.history.page(id, none)),
-    who.post_call(Server.history.of_addition(id, addition_id)),
+    who.post_call(Server.history.of_addition(id, addition_id, none)),
     who.post_call(Server.turns.list(id)),
   ]
 }

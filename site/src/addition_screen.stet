@@ -10,17 +10,19 @@ import ./decision_card { DecisionCard }
 import ./division_views { Rounds, ShareBar, Standings }
 import ./figures { amount }
 import ./history_screen { Timeline }
+import ./page_links { PageLinks }
 import ./production_layout { ProductionLayout }
 
 view AdditionScreen(
   id: Text,
   addition_id: Text,
+  before: Text? = none,
 ) at "/productions/{id}/additions/{addition_id}" in ProductionLayout {
   live production = await Server.productions.one(id)
   live addition = await Server.additions.one(id, addition_id)
   live ballot = await Server.answers.ballot(id, addition_id)
   live obstacle = await Server.decisions.obstacle(id, addition_id)
-  live entries = await Server.history.of_addition(id, addition_id)
+  live events = await Server.history.of_addition(id, addition_id, before)
   live proposal = @addition.proposal
   live own_standing =
     @addition.standings.first_where(it => it.partner_id == @production.own_company?.id)
@@ -64,7 +66,8 @@ view AdditionScreen(
       }
       <div class="card stack">
         <h2>"History"</h2>
-        <Timeline entries={@entries} currency={@production.terms.currency}/>
+        <Timeline entries={@events.entries} currency={@production.terms.currency}/>
+        <PageLinks address="/productions/{id}/additions/{addition_id}" before={before} next={@events.next}/>
       </div>
     </div>
   </div>

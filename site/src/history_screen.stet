@@ -4,6 +4,7 @@ import ../../share/money { Currency }
 import ../../src/history { Entry }
 import ../../src/productions
 import ./history_words { headline, particulars }
+import ./page_links { PageLinks }
 import ./production_layout { ProductionLayout }
 
 view HistoryScreen(
@@ -15,12 +16,7 @@ view HistoryScreen(
 
   <title>"History · {@production.terms.title}"</title>
   <Timeline entries={@page.entries} currency={@production.terms.currency} production_id={id}/>
-  <nav class="row" aria-label="Pages">
-    if before is not none { <a href="/productions/{id}/history">"Newest"</a> }
-    if @page.next is some(next) {
-      <a href="/productions/{id}/history?before={next}">"Older"</a>
-    }
-  </nav>
+  <PageLinks address="/productions/{id}/history" before={before} next={@page.next}/>
 }
 
 // With a `production_id`, each entry names its addition and links to it.

@@ -53,3 +53,17 @@ test "a long history's second page starts where the first one ends" {
     expect tab.texts(css(".headline")) == ["mia proposed Swan 1", "mia started the production"]
   })
 }
+
+test "an addition's own history has pages too, and its answer form is on each" {
+  play(() => {
+    cast = start_swan_lake()
+    tutus = cast.propose("Tutus", 8000)
+    for _ in 0..50 { cast.decline(cast.cy, tutus) }
+    tab = cast.ann.open_tab("/productions/{cast.id}/additions/{tutus}")
+    expect tab.count(css(".headline")) == 50
+    tab.click("Older")
+    expect tab.texts(css(".headline")) == ["mia proposed it"] and tab.is_visible("Save my answer")
+    tab.click("Newest")
+    expect tab.count(css(".headline")) == 50
+  })
+}

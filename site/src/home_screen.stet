@@ -5,9 +5,10 @@ import ../../src/account
 import ../../src/productions { Summary }
 import ./figures { amount }
 import ./layout { Shell, Tutu }
+import ./page_links { PageLinks }
 
-view HomeScreen() at "/" in Shell {
-  live summaries = await Server.productions.list()
+view HomeScreen(before: Text? = none) at "/" in Shell {
+  live page = await Server.productions.list(before)
   live address = await Server.account.my_address()
 
   <title>"Your productions"</title>
@@ -16,7 +17,7 @@ view HomeScreen() at "/" in Shell {
       <h1>"Your productions"</h1>
       <a class="button primary" href="/new"><Icon name={icons.plus}/>"Start a production"</a>
     </header>
-    if @summaries.is_empty() {
+    if @page.summaries.is_empty() {
       <div class="empty">
         <Tutu/>
         <h2>"The stage is empty"</h2>
@@ -27,8 +28,9 @@ view HomeScreen() at "/" in Shell {
       </div>
     }
     <ul class="cards playbills">
-      for summary in @summaries { <Playbill summary={summary}/> }
+      for summary in @page.summaries { <Playbill summary={summary}/> }
     </ul>
+    <PageLinks address="/" before={before} next={@page.next}/>
   </main>
 }
 
