@@ -50,4 +50,5 @@ The brief leaves these open. Each says what the app does today.
 - A company that pays for an approved addition can't be renamed either, and one that has a turn can't be removed.
 - The currency can't change once an addition has been proposed.
 - A representative who has an account is mailed when an addition is proposed or its answers are cleared. Nobody else is, so the manager sends the first invitation.
+- A manager can start up to 200 productions, and each can have 500 additions, counting withdrawn ones, and 500 turns. Someone's productions are listed 24 at a time, and a history's entries 50 at a time.
 - A production can't be deleted or handed to another manager.

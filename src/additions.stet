@@ -5,6 +5,7 @@ import ./access
 import ./addition { Addition, Proposal }
 import ./answer_mail
 import ./event { Revision }
+import ./quotas { Quota }
 import ./shown { ShownAddition }
 import ./state { State }
 
@@ -26,6 +27,7 @@ export mutation propose(
   proposal: Proposal,
 ) -> Text {
   manager = access.manager(db, tx, production_id)
+  Quota.additions.check_room(db.additions.count_under(production_id))
   check_deadline(proposal.deadline, tx.now)
   id = tx.new_id()
   addition = Addition(proposal, manager.production.terms)

@@ -7,7 +7,9 @@ import ./history
 import ./main { play }
 import ./productions
 import ./samples { Cast, partner, proposal, read_everything, start_swan_lake, swan_lake }
+import ./terms { Terms }
 import ./turn { Turn }
+import ./turns
 
 with scenarios
 
@@ -27,6 +29,47 @@ test "a production can't be given additions without end" {
     for _ in 0..500 { _ = cast.propose("Tutus", 8000) }
     expect cast.propose("Tutus", 8000) fails e and e.kind is :invalid
   })
+}
+
+test "a full production's additions can still be decided, and its manager can start another" {
+  set_time_limit(5m)
+  play(() => {
+    cast = start_swan_lake()
+    for _ in 1..500 { _ = cast.propose("Snow", 100) }
+    tutus = cast.answered_tutus()
+    cast.approve(tutus)
+    cast.reopen(tutus)
+    cast.revise(tutus, proposal("Tutus", 9000))
+    cast.amend(Terms { ..swan_lake(), title: "Le Lac des cygnes" })
+    another = Cast { ..cast, id: cast.mia.send(Server.productions.start(swan_lake())) }
+    expect another.propose("Tutus", 8000) succeeds
+  })
+}
+
+test "a manager can start 200 productions, which takes nothing from those who are named in them" {
+  set_time_limit(5m)
+  play(() => {
+    (mia, ann, starting) = (joined("mia"), joined("ann"), Server.productions.start(swan_lake()))
+    for _ in 0..200 { _ = mia.send(starting) }
+    expect mia.send(starting) fails e and e.message == "A manager can have at most 200 productions."
+    expect ann.send(starting) succeeds
+  })
+}
+
+test "a production can have 500 turns, and removing one makes room for another" {
+  set_time_limit(5m)
+  play(() => {
+    cast = start_swan_lake()
+    for number in 0..500 { cast.add_turn(one_day_turn(number)) }
+    expect cast.add_turn(one_day_turn(500)) fails e and e.message.contains("at most 500 turns")
+    cast.mia.send(Server.turns.remove(cast.id, one_day_turn(0)))
+    cast.add_turn(one_day_turn(500))
+  })
+}
+
+fn one_day_turn(number: Int) -> Turn {
+  day = time.date(Moment.epoch() + 24h * number)
+  Turn { partner_id: 1, venue: "", first_day: day, last_day: day }
 }
 
 test "one company can't swamp an addition's screen by answering over and over" {
@@ -56,10 +99,7 @@ fn send(cast: Cast, tutus: Str, write: Write, number: Int) {
       terms.partners[0].name = "Aurora {1000 + number}"
       cast.amend(terms)
     }
-    :add_turn => {
-      day = time.date(Moment.epoch() + 24h * number)
-      cast.add_turn(Turn { partner_id: 1, venue: "", first_day: day, last_day: day })
-    }
+    :add_turn => cast.add_turn(one_day_turn(number))
   }
 }
 

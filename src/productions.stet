@@ -5,6 +5,7 @@ import ./access
 import ./access { Viewer }
 import ./account
 import ./commitments
+import ./quotas { Quota }
 import ./state { Production, State }
 import ./terms { Partner, Terms }
 
@@ -70,6 +71,7 @@ export query one(user: User, db: State, id: Text) -> ShownProduction {
 
 // Whoever starts a production is its manager. This returns its id.
 export mutation start(edit db: State, edit tx: Tx, terms: Terms) -> Text {
+  Quota.productions.check_room(db.productions.count_by(it => it.manager, tx.user_id))
   id = tx.new_id()
   if db.productions.has(id) { panic("a new id is never in use") }
   db.save_production(edit tx, id, Production { manager_id: tx.user_id, terms }, :started)

@@ -3,6 +3,7 @@ import calls
 import server/backend { Tx, User }
 import ./access
 import ./event { NamedTurn }
+import ./quotas { Quota }
 import ./state { State }
 import ./terms { Terms }
 import ./turn { Turn }
@@ -15,6 +16,7 @@ export query list(user: User, db: State, production_id: Text) -> List<NamedTurn>
 
 export mutation add(edit db: State, edit tx: Tx, production_id: Text, turn: Turn) {
   var production = copy access.manager(db, tx, production_id).production
+  Quota.turns.check_room(production.turns.size)
   if not production.terms.partners.any(partner => partner.id == turn.partner_id) {
     fail calls.invalid("That company is no longer a partner.")
   }
