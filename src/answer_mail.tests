@@ -72,3 +72,17 @@ test "mail that's held up isn't sent to someone who has since answered, or been 
     expect mail_counts(since) == [0, 0, 0, 1]
   })
 }
+
+test "a stranger can't flood someone with mail, or use up what their real manager may send" {
+  play(() => {
+    (cast, mal) = (start_swan_lake(), joined("mal"))
+    (own_id, since) = (mal.send(Server.productions.start(swan_lake())), checkpoint())
+    for _ in 0..80 {
+      _ = mal.send(Server.additions.propose(own_id, proposal("Cheap pills", 1)))
+    }
+
+    expect mail_counts(since) == [0, 50, 50, 50]
+    _ = cast.propose("Tutus", 8000)
+    expect mail_counts(since) == [0, 51, 51, 51]
+  })
+}
