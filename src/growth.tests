@@ -1,7 +1,7 @@
 // Anyone can join, start a production and name anyone in it, and nothing is ever deleted. So no
 // screen may grow for as long as someone keeps sending requests.
 import time
-import server/scenarios
+import server/scenarios { checkpoint, wait }
 import ./account { joined }
 import ./history
 import ./main { play }
@@ -125,5 +125,20 @@ test "whichever request is repeated, every screen stops growing" {
 
     // The last hundred requests added less than a byte each.
     expect sizes[1] < sizes[0] + 100
+  })
+}
+
+test "whichever request is repeated, nobody gets more than 50 mails at once" {
+  set_time_limit(5m)
+  write = Write.all[each(0..Write.all.size)]
+  play(() => {
+    (cast, since) = (start_swan_lake(), checkpoint())
+    tutus = cast.propose("Tutus", 8000)
+    for number in 1..=60 {
+      send(cast, tutus, write, number)
+      wait(5s)  // A mail that's overtaken by the next change isn't sent anyway.
+    }
+
+    expect since.outgoing_calls("MAIL ann@example.com").size <= 50
   })
 }
