@@ -49,6 +49,6 @@ The brief leaves these open. Each says what the app does today.
 - When a representative is replaced, the company's answers stand. The new one can replace a backing, but can't see its limit, and can't replace a decline. The manager chooses the representatives, and the history shows each change.
 - A company that pays for an approved addition can't be renamed either, and one that has a turn can't be removed.
 - The currency can't change once an addition has been proposed.
-- A representative who has an account is mailed when an addition is proposed or its answers are cleared. Nobody else is, so the manager sends the first invitation.
+- A representative who has an account is mailed when an addition is proposed or its answers are cleared. Nobody else is, so the manager sends the first invitation. One manager's additions mail one person at most 50 times at once, and then about twice an hour. The rest aren't mailed.
 - A manager can start up to 200 productions, and each can have 500 additions, counting withdrawn ones, and 500 turns. Someone's productions are listed 24 at a time, and a history's entries 50 at a time.
 - A production can't be deleted or handed to another manager.

@@ -5,7 +5,9 @@ import smtp
 import server/backend { Tx }
 import server/jobs
 import server/mail
+import server/rate
 import ./access
+import ./access { Viewer }
 import ./mail_settings { Mailer }
 import ./state { database, State }
 import ./terms { Terms }
@@ -44,11 +46,17 @@ pub fn send_all() {
   Requests {}.run_calls(database, :one_peer, job => send(mailer, site_url, job.value))
 }
 
+// What one manager can have mailed to one person. The rest isn't sent, since that person's screens
+// still show what's waiting for them.
+const allowance = rate.Rate { name: "answer_requests", n: 50, per: 24h, burst: 50 }
+
 // If this fails, it's called again later.
 fn send(mailer: Mailer, site_url: Href, request: Request) {
   member = database.members().get(request.user_id) else return
   if member.disabled { return }
-  (subject, text) = compose(database.state(), site_url, request) else return
+  db = database.state()
+  viewer = access.find_viewer(db, request.user_id, request.production_id) else return
+  (subject, text) = compose(db, viewer, site_url, request) else return
   address = smtp.Address.parse(member.name) else return
   message = smtp.Mail {
     sender: smtp.Mailbox { name: "", address: mailer.sender },
@@ -57,12 +65,17 @@ fn send(mailer: Mailer, site_url: Href, request: Request) {
     text,
   }
 
-  with mail.Transport = mailer.relay { jobs.require_sent(mail.try_send("", message)) }
+  pair = "{viewer.production.manager_id} {request.user_id}"
+  receipt = rate.try_charge(allowance, pair, 1) else return
+  verdict = with mail.Transport = mailer.relay { mail.try_send("", message) }
+
+  // Otherwise the tries during an outage would use it up.
+  if verdict is :done(_) { rate.commit(take receipt) } else { rate.refund(allowance, take receipt) }
+  jobs.require_sent(verdict)
 }
 
 // Gives the subject and the text, or none if this person's answer is no longer needed.
-fn compose(db: State, site_url: Href, request: Request) -> (Text, Text)? {
-  viewer = try access.find_viewer(db, request.user_id, request.production_id)
+fn compose(db: State, viewer: Viewer, site_url: Href, request: Request) -> (Text, Text)? {
   addition = viewer.addition(db, request.addition_id) catch _ {
     panic("an addition is never removed")
   }

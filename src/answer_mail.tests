@@ -86,3 +86,19 @@ test "a stranger can't flood someone with mail, or use up what their real manage
     expect mail_counts(since) == [0, 51, 51, 51]
   })
 }
+
+test "a day's allowance isn't used up by an outage, and comes back the next day" {
+  set_time_limit(2m)
+  play(() => {
+    cast = start_swan_lake()
+    scenarios.set_peer("smtp", :down)
+    for _ in 0..50 { _ = cast.propose("Tutus", 8000) }
+    wait(2h)
+    since = checkpoint()
+    scenarios.set_peer("smtp", :ok)
+    wait(24h)
+    expect mail_counts(since) == [0, 50, 50, 50]
+    _ = cast.propose("Snow", 100)
+    expect mail_counts(since) == [0, 51, 51, 51]
+  })
+}
