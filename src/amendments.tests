@@ -2,6 +2,7 @@ import server/scenarios
 import ./account { joined }
 import ./answers
 import ./commitments
+import ./history
 import ./main { play }
 import ./productions
 import ./samples {
@@ -115,5 +116,16 @@ test "only the manager can change the terms, and not from a screen that's out of
     expect cast.ann.send(amending) fails e and e.kind is :forbidden
     cast.amend(Terms { ..swan_lake(), budget: dollars(1000) })
     expect cast.mia.send(amending) fails e and e.code == "changed_elsewhere"
+  })
+}
+
+test "the history only says that an addition's answers were cleared if it had some" {
+  play(() => {
+    cast = start_swan_lake()
+    (snow, tutus) = (cast.propose("Snow", 100), cast.answered_tutus())
+    cast.amend(new_partnership())
+    newest = copy cast.ann.send(Server.history.page(cast.id, none)).entries[0]
+    expect newest.deed is :amended(amendment) and amendment.cleared.map(it => it.id) == [tutus]
+    expect cast.addition(snow).standings[0].company == "Dance Theater"
   })
 }

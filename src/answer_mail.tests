@@ -1,4 +1,5 @@
 import calls { Edit }
+import server/saved_state
 import server/scenarios { Checkpoint, checkpoint, last_as_reply, wait }
 import ./account { joined, signed_in }
 import ./addition { Proposal }
@@ -8,6 +9,7 @@ import ./main { play }
 import ./people { invited }
 import ./productions
 import ./samples { answering, proposal, question, start_swan_lake, swan_lake }
+import ./state { sample_state }
 
 with scenarios
 
@@ -101,4 +103,15 @@ test "a day's allowance isn't used up by an outage, and comes back the next day"
     _ = cast.propose("Snow", 100)
     expect mail_counts(since) == [0, 51, 51, 51]
   })
+}
+
+// New terms put every open addition to the partners again, far faster than the mail can be sent.
+test "one manager can't fill the queue, however many productions they use" {
+  db = sample_state()
+  var tx = saved_state.fake_tx("mal", Moment.epoch())
+  for ballot in 1..=1500 {
+    for id in ["first", "second"] { queue(db, edit tx, id, swan_lake(), "tutus", ballot) }
+  }
+
+  expect ["mal", "first", "second"].sum(owner => Requests {}.count_for(tx, owner)) == 6000
 }

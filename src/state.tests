@@ -46,7 +46,7 @@ fn answered(take addition: Addition, position: Int, user_id: Str, choice: Choice
 }
 
 // Mia manages Swan Lake. Each user's id is their name.
-fn sample_state() -> State {
+pub fn sample_state() -> State {
   var sample = State {}
   for id in ["mia", "ann", "bo", "cy"] { sample.addresses.put(id, address(id)) }
   sample.history.put(("swan", "1"), event_by("mia"))
