@@ -142,3 +142,21 @@ test "whichever request is repeated, nobody gets more than 50 mails at once" {
     expect since.outgoing_calls("MAIL ann@example.com").size <= 50
   })
 }
+
+// Otherwise a few small requests could fill the server's memory.
+test "what a request adds to an addition's history doesn't grow with the other additions" {
+  write = Write.all[each(0..Write.all.size)]
+  play(() => {
+    first = start_swan_lake()
+    var sizes = List<Int>()
+    for others in [0, 30] {
+      cast = Cast { ..first, id: first.mia.send(Server.productions.start(swan_lake())) }
+      for _ in 0..others { _ = cast.propose("Snow", 100) }
+      tutus = cast.answered_tutus()
+      send(cast, tutus, write, 1)
+      sizes.push(cast.ann.post_call(Server.history.of_addition(cast.id, tutus, none)).body.size)
+    }
+
+    expect sizes[1] < sizes[0] + 30
+  })
+}
