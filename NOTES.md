@@ -46,9 +46,10 @@ The brief leaves these open. Each says what the app does today.
 - All the backers that are over their limits are dropped in the same round. A dropped backer comes back if a later answer makes room for it.
 - A representative can change their answer until the addition is approved or withdrawn, even after its deadline. Their comment is shown to every partner.
 - Proposing or editing an addition needs a deadline that's still to come. If it's reopened, or new terms clear its answers, a deadline that has passed moves to a week from then.
+- New terms are in an addition's own history only if they cleared answers to it. They're always in the production's.
 - When a representative is replaced, the company's answers stand. The new one can replace a backing, but can't see its limit, and can't replace a decline. The manager chooses the representatives, and the history shows each change.
 - A company that pays for an approved addition can't be renamed either, and one that has a turn can't be removed.
 - The currency can't change once an addition has been proposed.
-- A representative who has an account is mailed when an addition is proposed or its answers are cleared. Nobody else is, so the manager sends the first invitation. One manager's additions mail one person at most 50 times at once, and then about twice an hour. The rest aren't mailed.
+- A representative who has an account is mailed when an addition is proposed or its answers are cleared. Nobody else is, so the manager sends the first invitation. One manager's additions mail one person at most 50 times at once, and then about twice an hour. The rest aren't mailed, and nor is anything while 6,000 of that manager's mails are waiting.
 - A manager can start up to 200 productions, and each can have 500 additions, counting withdrawn ones, and 500 turns. Someone's productions are listed 24 at a time, and a history's entries 50 at a time.
 - A production can't be deleted or handed to another manager.

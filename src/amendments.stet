@@ -22,7 +22,7 @@ export mutation save(edit db: State, edit tx: Tx, id: Text, change: Edit<Terms>)
 
   check_performers_stay(manager.production, terms)
   asked = put_to_partners(additions, terms, tx.now)
-  cleared = asked.map(((addition_id, it)) => Subject { id: addition_id, title: it.proposal.title })
+  cleared = had_answers(asked, additions)
   db.save_asked_again(id, asked)
 
   // Each addition now fits the new partners, so the state is valid once they're saved.
@@ -74,6 +74,18 @@ fn asked_again(take addition: Addition, terms: Terms, now: Moment) -> Addition {
   asked.ask_again(terms)
   asked.allow_time_to_answer(now)
   asked
+}
+
+// The history leaves out the rest, or each change of the terms would save every open title again.
+fn had_answers(asked: [(Text, Addition)], earlier: [(Text, Addition)]) -> List<Subject> {
+  var answered = Set<Text>()
+  for (id, addition) in earlier {
+    if not addition.is_unanswered() { answered.add(id) }
+  }
+
+  asked
+    .filter(((id, _)) => answered.has(id))
+    .map(((id, it)) => Subject { id, title: it.proposal.title })
 }
 
 // A new name is refused too, since it would hand one company's bill to another.

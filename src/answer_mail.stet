@@ -9,6 +9,7 @@ import server/rate
 import ./access
 import ./access { Viewer }
 import ./mail_settings { Mailer }
+import ./quotas { Quota }
 import ./state { database, State }
 import ./terms { Terms }
 
@@ -23,7 +24,11 @@ Requests is jobs.Queue {
   Value = Request
 }
 
-// Call this in the change that puts an addition to the partners.
+// Enough to put every addition of a full production to 12 representatives.
+const max_waiting = Quota.additions.most * 12
+
+// Call this in the manager's change that puts an addition to the partners. The jobs are theirs, so
+// that however many productions they have, they only hold up their own mail.
 pub fn queue(
   db: State,
   edit tx: Tx,
@@ -32,11 +37,13 @@ pub fn queue(
   addition_id: Str,
   ballot: Int,
 ) {
+  manager_id = copy tx.user_id
   for partner in terms.partners {
     address = partner.representative else continue
     user_id = db.user_with(address) else continue
-    if user_id == tx.user_id { continue }
-    Requests {}.add(edit tx, production_id, Request { user_id, production_id, addition_id, ballot })
+    if user_id == manager_id { continue }
+    if Requests {}.count_for(tx, manager_id) >= max_waiting { return }
+    Requests {}.add(edit tx, manager_id, Request { user_id, production_id, addition_id, ballot })
   }
 }
 

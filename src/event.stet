@@ -4,7 +4,7 @@ import ./addition { Addition, Proposal }
 import ./terms { Terms }
 import ./turn { Turn }
 
-// `cleared` has the open additions that were put to the partners again.
+// `cleared` has the open additions that lost their answers.
 pub data Amendment { was: Terms, now: Terms, cleared: List<Subject> }
 
 pub data Revision { was: Proposal, now: Proposal }

@@ -109,8 +109,8 @@ pub fn State.save_addition(
   @additions.put((production_id, id), Private(production_id, addition))
 }
 
-// Saves additions that have been put to the partners afresh. It's for an amendment, whose own entry
-// in the history lists them.
+// Saves additions that have been put to the partners afresh. It's for an amendment, which has its
+// own entry in the history.
 pub fn State.save_asked_again(edit self, production_id: Str, asked: [(Text, Addition)]) {
   require every pair in asked { pair.1.is_unanswered() }
   claim identical(self, State { ..old self, additions: @additions })
