@@ -1,5 +1,6 @@
 // These tests break each rule in `State.rules` on purpose. The mutations never do, so nothing else
 // would notice if a rule were weakened or removed.
+import tasks
 import ../share/money { Cents }
 import ./addition { Answer, Choice, Proposal, Reply }
 import ./division { Division, Portion }
@@ -270,6 +271,13 @@ test "a release's first test of its rows finds an approval that's underpaid, or 
   var rows = sample_state()
   put(edit rows, "tiaras", approved(all_answered(), each([7999_99, 0, 0], [6999_99, 0, 1000_01])))
   expect not rows.has_valid_rows()
+}
+
+test "a release's first test of its rows doesn't need memory for a second copy of them" {
+  var rows = sample_state(), long = tutus()
+  long.proposal.details = "x".repeat(2000)
+  for number in 0..2000 { put(edit rows, "{number}", long) }
+  expect tasks.isolated(limits: tasks.Limits { memory: 1 << 20 }, () => rows.has_valid_rows())
 }
 
 test "the currency is fixed once there's an addition" {
