@@ -24,9 +24,10 @@ pub proof fn new_state_is_valid() { claim State {}.is_valid() and State {}.is_pa
 fn State.has_valid_rows(self) -> Bool {
   claim if result { @is_valid() and @is_paid_for() }
 
-  rows = @additions.all().to_list()
-  rows.all(((key, row)) => fair.fits_terms(opened(row), opened(@productions.get(key.0))))
-    and rows.all(((_, row)) => has_valid_shares(opened(row)))
+  // There may not be room for a copy of every row, so this gets one at a time.
+  keys = @additions.all().keys()
+  keys.all(key => fair.fits_terms(opened(@additions.get(key)), opened(@productions.get(key.0))))
+    and keys.all(key => has_valid_shares(opened(@additions.get(key))))
 }
 
 fn has_valid_shares(addition: Addition?) -> Bool {
