@@ -1,14 +1,17 @@
 # Notes
 
 ## Open questions
-The brief leaves these open. Each says what the app does today.
+The brief leaves these open. Each says what the app does today. **Settle 2, 5 and 7 before a release,** since together they mean that the partners have to trust the manager.
 
 1. **When does an addition become a commitment?** When the production manager approves it. Until then its shares are only a forecast, and are shown apart from the totals, since any answer can still change them.
-2. **What if a company doesn't answer?** It pays nothing. Each addition has a deadline, and after that the manager may approve it without the missing answers.
+2. **What if a company doesn't answer?** It pays nothing. Each addition has a deadline, and after that the manager may approve it without the missing answers. The manager can also bring the deadline forward to a second from now, which keeps the answers and mails nobody. That shuts out those who were still deciding, and leaves an early backer with a larger share, though within its limit. Instead, a deadline could need a few days' notice, and only ever move later.
 3. **Who may see a limit?** Only the person who entered it. A manager who knew the limits could price right up to them. The partners do see who was dropped and at what share, which tells them something about that limit.
 4. **Does anything but the price clear the answers?** Yes, whatever changes the question: the addition's wording, or the partners and their percentages. Otherwise backing for 24 tutus could be spent on 12. A new deadline doesn't.
-5. **Do the partners have to sign off the base budget?** No. The brief calls it agreed, so the manager enters it and can correct it, and every change is in the history.
-6. **If several backers are over their limits, are they dropped together or one at a time?** Together, since the brief doesn't say which would go first. It only matters to a backer that's over by an odd cent. Say that 25.39 is divided 1, 49, 1 and 49, and the small partners' limits are 0.25 and 0.01. They're asked for 0.26 and 0.25, and both are dropped. If the second went first, the odd cent would move, and the first could stay at 0.25.
+5. **Do the partners have to sign off the base budget?** No. The brief calls it agreed, so the manager enters it and can correct it, and every change is in the history. So the manager can add a declined addition's price to the base budget, or change a percentage, and a company then owes more with no say and no mail. Instead, new terms could wait for each representative to accept them.
+6. **If several backers are over their limits, are they dropped together or one at a time?** Together, since the brief doesn't say which would go first. It only matters to a backer that's over by an odd cent. Say that 25.39 is divided 1, 49, 1 and 49, and the small partners' limits are 0.25 and 0.01. They're asked for 0.26 and 0.25, and both are dropped. If the second went first, the odd cent would move, and the first could stay at 0.25. With some figures, dropping either one first would keep the other.
+7. **Who chooses a company's representative?** The manager, at any time, and the company isn't told. A new representative can't take back a decline, but can raise a limit, or back an addition once its answers are cleared. So a manager who names themselves or a second address, reopens a declined addition and backs it can make that company pay the whole price. Each step is in the production's history, and nothing stops it. Instead, a representative could have to hand over, with the site's staff stepping in if they've gone.
+8. **May anyone join, and name anyone in a production?** Yes, and nobody can leave one. The limits below keep each screen working, but a stranger can still push someone's productions onto a later page, and mail them 50 times. One account can also save over 1 GB a day, and once memory is full nobody can answer or approve. Instead, joining could be by invitation (share/joining.stet), or a representative could have to accept.
+9. **What if the manager leaves, or staff disable them?** Nothing in their productions can be proposed or decided again, since a production can't be handed over.
 
 ## Rules that must always hold
 
@@ -39,7 +42,7 @@ The brief leaves these open. Each says what the app does today.
 - No two turns share a day, since there's only one set of scenery and costumes.
 
 ## Other rules that a user would notice
-- A production has from 2 to 12 partners, with different names and different representatives. A company may have no representative yet, and then can't answer.
+- A production has from 2 to 12 partners, with different names and different representatives. A company may have no representative yet, and then can't answer. A representative's address has to be plain ASCII.
 - Percentages have two decimals, so three equal partners are 33.34, 33.33 and 33.33.
 - An amount is from 0.01 to ten billion, and is typed with a point for decimals. "12,50" is refused, since it could be misread.
 - Odd cents go to the shares that lost most by rounding down, and in a tie to the company that's listed first. It's the rounded share that's compared with the limit, and a share may equal it.

@@ -28,12 +28,14 @@ That it matches dropping one backer at a time is only tested, and only where no 
 - An open addition is put to today's partners, at today's percentages. A company that pays for an approved one stays a partner, under the same name.
 - Changing an addition's price or wording clears every answer.
 - Only a company's representative can give its answer. The manager can only clear all the answers at once.
-- Short of that, only the person who gave a decline can change it.
+- Until all the answers are cleared, only the person who gave a decline can change it.
 - Only the manager can change a production, or propose, edit or decide on an addition.
 - An addition isn't approved until every company has answered or its deadline has passed. Once it's approved or withdrawn, it can only be reopened, with no answers.
 - Every change to a production or an addition adds to that production's history, whose entries are never changed or removed. What an entry says is only tested.
 
-These say what can't be saved. That a fair request succeeds, and saves what was asked for, is only tested, partly against a model of the whole server (src/model.tests).
+These don't protect a company from the manager, who chooses the representatives, the deadlines and the base budget, and can change them at any time (questions 2, 5 and 7 in NOTES.md). A deadline here is the one that's saved with the approval, and that approving doesn't move it is only tested.
+
+They say what can't be saved. That a fair request succeeds, and saves what was asked for, is only tested, partly against a model of the whole server (src/model.tests).
 
 **Proved of the totals** that the server sends for a production's overview (src/commitments.stet):
 - A company's total is its percentage of the base budget, plus just its own shares of the approved additions.
@@ -48,10 +50,10 @@ The totals and the rule about partners rest on the saved rows being valid (src/v
 
 **Checked as each change is saved, but not proved:** the percentages add up to 100, the currency is fixed by the first addition, each turn is a partner's and none overlap, only staff can set someone else's name, and someone's saved address is the one that they sign in with.
 
-**Only tested:** that an answer or an approval from an out-of-date screen is refused, the accounts, the mail, and everything that the page shows.
+**Only tested:** that an answer or an approval from an out-of-date screen is refused, that every screen stops growing however many requests someone sends (src/growth.tests), the accounts, the mail and its limits, and everything that the page shows.
 
 ## Reading the code
-- src/ is the server. Start with terms.stet, addition.stet and division.stet, which are the idea. state.stet is what's saved, rules.stet and fair.stet say how it may change, and access.stet says who may see what. fair_division.stet and fair_totals.stet define the words that the claims use. The files that routes.stet lists have the queries and mutations.
+- src/ is the server. Start with terms.stet, addition.stet and division.stet, which are the idea. state.stet is what's saved, rules.stet and fair.stet say how it may change, access.stet says who may see what, and quotas.stet how much they may add. fair_division.stet and fair_totals.stet define the words that the claims use. The files that routes.stet lists have the queries and mutations.
 - site/ is the page, which starts in site/src/app.stet. share/ is what both sides use.
 - The .tests files are the tests, and most start from the production in src/samples.tests. `stet test --scripts` also starts the built server, and opens its page in Chromium.
 - The page uses Stet's look, data tables, dialogs, menus, toasts and icons. It leaves widgets/tabs, since each of a production's sections has its own address and so is a link, and widgets/combobox, since its two selects have a dozen options at most.

@@ -33,6 +33,7 @@ test "a missing answer holds up an approval until the deadline, and then that co
     wait(5m)
     cast.approve(tutus)
     expect cast.outcomes(tutus) == [:pays(8000_00), :declined, :waiting]
+    expect cast.addition(tutus).proposal == proposal("Tutus", 8000)
   })
 }
 

@@ -10,5 +10,7 @@ pub table Quota | most: Int | holder: Str {
 
 // Refuses to add another, if there are this many already.
 pub fn Quota.check_room(self, count: Int) {
-  if count >= @most { fail calls.invalid("A {@holder} can have at most {@most} {@name}.") }
+  if count >= @most {
+    fail calls.invalid("A {@holder} can have at most {@most} {@name}.")
+  }
 }

@@ -67,7 +67,11 @@ view AdditionScreen(
       <div class="card stack">
         <h2>"History"</h2>
         <Timeline entries={@events.entries} currency={@production.terms.currency}/>
-        <PageLinks address="/productions/{id}/additions/{addition_id}" before={before} next={@events.next}/>
+        <PageLinks
+          address="/productions/{id}/additions/{addition_id}"
+          before={before}
+          next={@events.next}
+        />
       </div>
     </div>
   </div>
