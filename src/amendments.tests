@@ -1,7 +1,9 @@
+import calls { Seen }
 import server/scenarios
 import ./account { joined }
-import ./answers
+import ./answers { Question }
 import ./commitments
+import ./decisions
 import ./history
 import ./main { play }
 import ./productions
@@ -127,5 +129,25 @@ test "the history only says that an addition's answers were cleared if it had so
     newest = copy cast.ann.send(Server.history.page(cast.id, none)).entries[0]
     expect newest.deed is :amended(amendment) and amendment.cleared.map(it => it.id) == [tutus]
     expect cast.addition(snow).standings[0].company == "Dance Theater"
+  })
+}
+
+// ## Charging a company without its say
+
+test "the manager can't back what a company declined by taking its representative's place" {
+  play(() => {
+    cast = start_swan_lake()
+    tutus = cast.propose("Tutus", 8000)
+    cast.decline(cast.cy, tutus)
+    var terms = swan_lake()
+    terms.partners[2].representative = address("mia")
+    _ = cast.mia.send(Server.amendments.save(cast.id, Edit.of(swan_lake(), terms)))
+    cast.withdraw(tutus)
+    cast.reopen(tutus)
+    for_city = question(cast.ann, cast.id, tutus)
+    _ = cast.mia.post_call(answering(Question { ..for_city, partner_id: 3 }, :back(dollars(8000))))
+    scenarios.wait(24h * 8)
+    _ = cast.mia.post_call(Server.decisions.approve(cast.id, Seen.of(cast.addition(tutus))))
+    expect totals(cast) == [100_000_00, 60_000_00, 40_000_00]
   })
 }
