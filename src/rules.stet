@@ -10,7 +10,7 @@ pub State is saved_state.Stored {
 
   fn rules(before: State, after: State, edit tx: Tx) {
     // A new table won't compile until it's listed here. Give it a rule.
-    State { names: _, addresses: _, productions, additions, history } = after
+    State { names: _, addresses: _, productions, changes, additions, history } = after
 
     only_manager = productions.all_changes(before.productions, (_, was, now) => {
       is_managed_by(was, tx.user_id) and is_managed_by(now, tx.user_id)
@@ -70,10 +70,41 @@ pub State is saved_state.Stored {
     kept_declines = tx.keeps_rule("only its giver can take back a decline", declines_stand)
     proved require kept_declines
 
+    places_stand = each_amendment(before, after, (was, now, waiting) => {
+      fair_terms.keeps_places(before, was, now, waiting, tx.now)
+    })
+
+    kept_places = tx.keeps_rule(
+      "a representative only loses their place by consent, or by 30 days' silence",
+      places_stand,
+    )
+    proved require kept_places
+
+    own_acceptances = changes.all_changes(before.changes, (id, was, now) => {
+      is_manager = opened(productions.get(id))?.manager_id == tx.user_id
+      address = after.address_of(tx.user_id)
+      fair_terms.respects_acceptances(opened(was), opened(now), is_manager, address, tx.now)
+    })
+
+    kept_acceptances = tx.keeps_rule(
+      "only the manager asks for a change, and each person accepts it for themselves",
+      own_acceptances,
+    )
+    proved require kept_acceptances
+
+    // Otherwise it would undo them, with acceptances that were given to something else.
+    is_ended = productions.all_changes(before.productions, (id, was, now) => {
+      opened(was)?.terms == opened(now)?.terms or was is none or not changes.has(id)
+    })
+
+    kept_current = tx.keeps_rule("new terms end the change that was waiting", is_ended)
+    proved require kept_current
+
     is_recorded = productions.all_changes(
       before.productions,
       (id, _, _) => has_new_event(before, after, id),
     )
+      and changes.all_changes(before.changes, (id, _, _) => has_new_event(before, after, id))
       and additions.all_changes(
         before.additions,
         (key, _, _) => has_new_event(before, after, key.0),
@@ -155,6 +186,18 @@ fn each_addition(
 ) -> Bool {
   after.additions.all_changes(before.additions, (key, was, now) => {
     rule(opened(was), opened(now), opened(after.productions.get(key.0)))
+  })
+}
+
+// Tests each change of terms that comes after a production's first addition, given what they were,
+// what they are now, and the change that was waiting.
+fn each_amendment(before: State, after: State, rule: fn(Terms, Terms, Change?) -> Bool) -> Bool {
+  after.productions.all_changes(before.productions, (id, was, now) => {
+    earlier = opened(was) else return true
+    later = opened(now) else return false
+    earlier.terms == later.terms
+      or before.additions.count_under(id) == 0
+      or rule(earlier.terms, later.terms, opened(before.changes.get(id)))
   })
 }
 

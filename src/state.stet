@@ -9,8 +9,10 @@ import server/private_rows { Private }
 import server/saved_state { Tx }
 import server/store
 import ./addition { Addition }
+import ./change { Change }
 import ./event { Deed, Event, Subject }
 import ./fair
+import ./fair_terms
 import ./fair_totals { is_paid_by_backers }
 import ./roles { Role }
 import ./terms { Terms }
@@ -29,6 +31,8 @@ pub type State {
   addresses: store.Table<Text, Email, store.InMemory, AddressIndexes> = store.Table(),
   pub productions: store.Table<Text, Private<Production>, store.InMemory, ProductionIndexes> =
     store.Table(),
+  // By production, which has at most one change of its terms waiting.
+  pub changes: store.Table<Text, Private<Change>> = store.Table(),
   // By production and id.
   pub additions: store.Table<(Text, Text), Private<Addition>> = store.Table(),
   // By production and id, which sorts by time.
@@ -174,6 +178,10 @@ pub fn State.remove_person(edit self, id: Str) {
 }
 
 pub fn State.address_of(self, user_id: Str) -> Email? { @addresses.get(user_id) }
+
+pub fn State.has_account(self, address: Email) -> Bool {
+  @addresses.count_by(it => it.address, "{address}") > 0
+}
 
 pub fn State.user_with(self, address: Email) -> Text? {
   @addresses.all_with_key(it => it.address, "{address}").keys().first()

@@ -296,3 +296,88 @@ test "each turn is a partner's, and no two share a day" {
   broken = broken_rule("mia", db => db.productions.put("swan", Private("swan", production)))
   expect (broken is none) == is_allowed
 }
+
+// ## Consent
+
+fn change_to(terms: Terms, accepted_by: [Str], age: Duration = 0s) -> Change {
+  Change { id: "1", terms, asked_at: Moment.epoch() - age, accepted_by: accepted_by.map(address) }
+}
+
+fn with_waiting(change: Change) -> State {
+  var sample = sample_state()
+  sample.changes.put("swan", Private("swan", change))
+  sample
+}
+
+// Mia saves these terms, and ends the change that was waiting.
+fn broken_by_adopting(terms: Terms, waiting: Change) -> Text? {
+  broken_rule_from(with_waiting(waiting), "mia", db => {
+    amend(edit db, terms)
+    db.changes.remove("swan")
+  })
+}
+
+fn with_city_for(representative: Email?) -> Terms {
+  var terms = swan_lake()
+  terms.partners[2].representative = representative
+  terms
+}
+
+const loses_place = "a representative only loses their place by consent, or by 30 days' silence"
+
+test "a representative only loses their place by consent, or by 30 days' silence" {
+  terms = with_city_for(each(some(address("mia")), none))
+  expect broken_rule("mia", db => amend(edit db, terms)) == loses_place
+  expect broken_by_adopting(terms, change_to(terms, ["cy"])) is none
+  expect broken_by_adopting(terms, change_to(terms, [], 24h * 30)) is none
+  expect broken_by_adopting(terms, change_to(terms, ["ann", "mia"], 24h * 30 - 1s)) == loses_place
+
+  another = change_to(with_city_for(address("di")), ["cy"], 24h * 30)
+  expect broken_by_adopting(terms, another) == loses_place
+}
+
+test "silence only passes a change of representatives alone" {
+  seated = with_city_for(address("di"))
+  terms = each(Terms { ..seated, title: "Giselle" }, Terms { ..seated, budget: dollars(900) })
+  expect broken_by_adopting(terms, change_to(terms, ["ann", "bo"], 24h * 30)) == loses_place
+}
+
+test "nobody's consent is needed before the first addition, or for an address with no account" {
+  var before = sample_state()
+  if each(true, false) {
+    before.addresses.remove("cy")
+  } else {
+    for id in ["tutus", "wings", "tiaras"] { before.additions.remove(("swan", id)) }
+  }
+
+  expect broken_rule_from(before, "mia", db => amend(edit db, with_city_for(none))) is none
+}
+
+fn broken_by_waiting(user_id: Str, was: Change, now: Change) -> Text? {
+  broken_rule_from(with_waiting(was), user_id, db => db.changes.put("swan", Private("swan", now)))
+}
+
+test "only the manager asks for a change, and each person accepts it for themselves" {
+  rule = "only the manager asks for a change, and each person accepts it for themselves"
+  (terms, other) = (with_city_for(none), with_city_for(address("mia")))
+  asked = change_to(terms, ["ann"])
+  expect broken_by_waiting("cy", asked, change_to(terms, ["ann", "cy"])) is none
+  expect broken_by_waiting("mia", asked, change_to(other, [])) is none
+  expect broken_by_waiting(each("mia", "bo"), asked, change_to(terms, ["ann", "cy"])) == rule
+  expect broken_by_waiting("cy", asked, change_to(other, [])) == rule
+  expect broken_by_waiting("mia", asked, change_to(other, ["ann"])) == rule
+  expect broken_by_waiting("mia", asked, change_to(terms, [], 24h * 30)) == rule
+}
+
+test "new terms end the change that was waiting" {
+  before = with_waiting(change_to(with_city_for(none), ["cy"]))
+  expect broken_rule_from(before, "mia", db => amend(edit db, with_city_for(none)))
+    == "new terms end the change that was waiting"
+}
+
+test "each step of a change is in the history" {
+  expect broken_rule_from(with_waiting(change_to(with_city_for(none), [])), "mia", db => {
+    db.history.remove(("swan", "2"))
+    db.changes.remove("swan")
+  }) == "every change is in the history"
+}

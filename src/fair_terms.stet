@@ -1,0 +1,62 @@
+// What makes a change to a production's terms fair, for rules.stet. As in fair.stet, none of these
+// calls the code that makes the change. `waiting` is the change that was waiting for consent.
+import email { Email }
+import ./change { Change }
+import ./fair
+import ./state { State }
+import ./terms { Terms }
+
+// Each representative keeps their place, or agreed to these terms, or has had 30 days to refuse.
+pub fn keeps_places(db: State, was: Terms, now: Terms, waiting: Change?, time: Moment) -> Bool {
+  was.partners.all(partner => {
+    address = partner.representative else return true
+    not db.has_account(address)
+      or fair.represents(now, address, partner.id)
+      or has_accepted(address, now, waiting)
+      or passes_by_silence(was, now, waiting, time)
+  })
+}
+
+fn has_accepted(address: Email, terms: Terms, waiting: Change?) -> Bool {
+  waiting is some(change) and change.terms == terms and change.accepted_by.has(address)
+}
+
+fn passes_by_silence(was: Terms, now: Terms, waiting: Change?, time: Moment) -> Bool {
+  waiting is some(change)
+    and change.terms == now
+    and change.asked_at + 24h * 30 <= time
+    and was.title == now.title
+    and has_same_shares(was, now)
+}
+
+// The order counts, since it decides who gets an odd cent.
+fn has_same_shares(was: Terms, now: Terms) -> Bool {
+  was.budget == now.budget
+    and was.currency == now.currency
+    and was.partners.size == now.partners.size
+    and every i, partner in was.partners {
+      now.partners[i].id == partner.id
+        and now.partners[i].name == partner.name
+        and now.partners[i].percent == partner.percent
+    }
+}
+
+// ## The change that's waiting
+
+// The manager asks for a change, which nobody has accepted yet. After that, all that can be added
+// is the user's own acceptance.
+pub fn respects_acceptances(
+  was: Change?,
+  now: Change?,
+  is_manager: Bool,
+  address: Email?,
+  time: Moment,
+) -> Bool {
+  later = now else return true
+  if is_manager and later.asked_at == time and later.accepted_by.is_empty() { return true }
+  earlier = was else return false
+  earlier.id == later.id
+    and earlier.terms == later.terms
+    and earlier.asked_at == later.asked_at
+    and later.accepted_by.all(it => earlier.accepted_by.has(it) or it == address)
+}
