@@ -5,10 +5,11 @@ import server/backend { Tx, User }
 import server/private_rows { Private, Reader }
 import server/store
 import ./addition { Addition, Reply, Stake }
+import ./change { Change }
 import ./event { Event }
 import ./fair
 import ./state { Production, State }
-import ./terms { Partner }
+import ./terms { Partner, Terms }
 
 // Someone who takes part in a production. Only this module can make one, and nothing else can read
 // the production's rows.
@@ -104,6 +105,28 @@ pub fn Viewer.is_manager(self) -> Bool { @production.manager_id == @user_id }
 
 fn Viewer.open<T: Copy>(self, stored: Private<T>) -> T {
   stored.read(@reader) else panic("a row is kept under its owner")
+}
+
+// ## Changes of terms
+
+pub fn Viewer.waiting_change(self, db: State) -> Change? {
+  @open(try db.changes.get(@production_id()))
+}
+
+// The companies whose representatives have a say in changing to these terms. It's worked out afresh
+// each time, since an address may get an account while a change waits.
+pub fn Viewer.asked_about(self, db: State, terms: Terms) -> List<Partner> {
+  if db.additions.count_under(@production_id()) == 0 { return [] }
+  @production.terms.partners.filter(partner => {
+    address = partner.representative else return false
+    db.has_account(address) and terms.represented_by(address)?.id != partner.id
+  })
+}
+
+// The viewer's company, if they have a say in this change.
+pub fn Viewer.asked_for(self, db: State, change: Change) -> Partner? {
+  company = try @company
+  if @asked_about(db, change.terms).has(company) { company } else { none }
 }
 
 // ## Additions

@@ -9,7 +9,9 @@ import ./amendments
 import ./main { play }
 import ./people { invited }
 import ./productions
-import ./samples { Cast, answering, dollars, partner, proposal, question, swan_lake, turn_of }
+import ./samples {
+  Cast, answering, dollars, partner, proposal, question, swan_lake, turn_of, with_representative,
+}
 import ./terms { Terms }
 import ./turn { Turn }
 
@@ -68,7 +70,8 @@ fn set_up_users(name: Str) -> Customer {
 }
 
 // The user manages it, and represents one of its companies. The leaver represents the other, and
-// lets the deadline pass. It's left with an addition that's approved, and one that's ready to be.
+// lets the deadline pass. It's left with an addition that's approved, one that's ready to be, and a
+// change of terms that's ready to be put into effect.
 fn set_up_production(user: TestClient, name: Str) {
   partners = [partner(1, "{name} north", 60, name), partner(2, "{name} south", 40, "left-{name}")]
   terms = Terms { ..swan_lake(), title: "{name} lake", partners }
@@ -88,6 +91,17 @@ fn set_up_production(user: TestClient, name: Str) {
     })
   }
 
+  (seated, reseated) = (cast.terms(), with_representative(cast.terms(), 0, "next-{name}"))
+  cast.ask(reseated)
+  cast.accept(user)
+  cast.put_into_effect()
+  cast.ask(seated)
+  cast.ask(reseated)
+  cast.refuse(user)
+  cast.ask(reseated)
+  cast.cancel()
+  cast.ask(reseated)
+  cast.accept(user)
   cast.add_turn(Turn { ..turn_of(1, "2027-10-01", "2027-10-09"), venue: "{name} opera" })
   wait(3s)
   cast.approve(tutus)

@@ -1,26 +1,58 @@
-// Changing a production's terms after it has started.
-import calls { Edit }
+// The manager's side of changing a production's terms. consents.stet has the representatives'.
+import calls { Edit, Seen }
 import server/backend { Tx }
 import ./access
+import ./access { Viewer }
 import ./addition { Addition }
 import ./answer_mail
-import ./event { Amendment, Subject }
+import ./change { Change }
+import ./consents
+import ./event { Amendment, AskedChange, Subject }
 import ./fair
 import ./state { Production, State }
 import ./terms { Terms }
 
+// Returns the terms that are in force afterward, which are the old ones if the change has to wait.
 export mutation save(edit db: State, edit tx: Tx, id: Text, change: Edit<Terms>) -> Terms {
   manager = access.manager(db, tx, id)
   was = copy manager.production.terms
   terms = change.over(was)
   if terms == was { return terms }
 
-  additions = manager.additions(db)
-  if terms.currency != was.currency and not additions.is_empty() {
-    fail calls.invalid("The currency can't change once an addition has been proposed.")
+  needs_nobody = manager.asked_about(db, terms).is_empty()
+  if db.changes.has(id) { db.end_change(edit tx, id, :replaced_change) }
+  if needs_nobody {
+    adopt(edit db, edit tx, manager, terms, [])
+    return terms
   }
 
-  check_performers_stay(manager.production, terms)
+  check_possible(manager.production, manager.additions(db), terms)
+  waiting = Change { id: tx.new_id(), terms, asked_at: tx.now, accepted_by: [] }
+  db.save_change(edit tx, id, waiting, :asked_for_change(AskedChange { was, now: terms }))
+  was
+}
+
+export mutation put_into_effect(edit db: State, edit tx: Tx, id: Text, seen: Seen<Text>) {
+  manager = access.manager(db, tx, id)
+  change = consents.as_seen(db, manager, seen)
+  asked = manager.asked_about(db, change.terms)
+  if change.obstacle(manager.production.terms, asked, tx.now) is some(reason) {
+    fail calls.invalid(reason)
+  }
+
+  silent = asked.filter(partner => not change.is_accepted_for(partner))
+  db.changes.remove(id)
+  adopt(edit db, edit tx, manager, change.terms, silent.map(partner => Text(partner.name)))
+}
+
+export mutation cancel(edit db: State, edit tx: Tx, id: Text, seen: Seen<Text>) {
+  _ = consents.as_seen(db, access.manager(db, tx, id), seen)
+  db.end_change(edit tx, id, :canceled_change)
+}
+
+fn adopt(edit db: State, edit tx: Tx, manager: Viewer, terms: Terms, take silent: List<Text>) {
+  (id, additions) = (manager.production_id(), manager.additions(db))
+  check_possible(manager.production, additions, terms)
   asked = put_to_partners(additions, terms, tx.now)
   cleared = had_answers(asked, additions)
   db.save_asked_again(id, asked)
@@ -37,9 +69,26 @@ export mutation save(edit db: State, edit tx: Tx, id: Text, change: Edit<Terms>)
     answer_mail.queue(db, edit tx, id, terms, addition_id, it.ballot)
   }
 
-  production = Production { ..manager.production, terms }
-  db.save_production(edit tx, id, production, :amended(Amendment { was, now: terms, cleared }))
-  terms
+  amendment = Amendment { was: manager.production.terms, now: terms, cleared, silent }
+  db.save_production(edit tx, id, Production { ..manager.production, terms }, :amended(amendment))
+}
+
+// Refuses terms that nobody's consent would allow.
+fn check_possible(production: Production, additions: [(Text, Addition)], terms: Terms) {
+  claim if succeeds { keep_their_payers(additions, terms) }
+
+  if terms.currency != production.terms.currency and not additions.is_empty() {
+    fail calls.invalid("The currency can't change once an addition has been proposed.")
+  }
+
+  check_performers_stay(production, terms)
+  for (_, addition) in additions { check_payers_stay(addition, terms) }
+}
+
+spec fn keep_their_payers(additions: [(Text, Addition)], terms: Terms) -> Bool {
+  every pair in additions {
+    if pair.1.status is :approved(_) { fair.fits_partners(pair.1, terms.partners) }
+  }
 }
 
 // Gives the additions that have to be put to these partners afresh. The others fit them already.
@@ -48,21 +97,17 @@ fn put_to_partners(
   terms: Terms,
   now: Moment,
 ) -> List<(Text, Addition)> {
-  claim if succeeds {
-    every pair in result {
-      pair.1.is_unanswered()
-        and fair.fits_partners(pair.1, terms.partners)
-        and any earlier in additions { earlier.0 == pair.0 and earlier.1.status is :open }
-    }
+  proved require keep_their_payers(additions, terms)
+  claim every pair in result {
+    pair.1.is_unanswered()
+      and fair.fits_partners(pair.1, terms.partners)
+      and any earlier in additions { earlier.0 == pair.0 and earlier.1.status is :open }
   }
 
-  claim if succeeds {
-    every earlier in additions {
-      fair.fits_partners(earlier.1, terms.partners) or any pair in result { pair.0 == earlier.0 }
-    }
+  claim every earlier in additions {
+    fair.fits_partners(earlier.1, terms.partners) or any pair in result { pair.0 == earlier.0 }
   }
 
-  for (_, addition) in additions { check_payers_stay(addition, terms) }
   outdated = additions.filter(((_, it)) => it.status is :open and not it.was_put_to(terms))
   outdated.map(((id, it)) => (id, asked_again(it, terms, now)))
 }

@@ -2,20 +2,15 @@ import calls { Seen }
 import server/scenarios
 import ./account { joined }
 import ./answers { Question }
-import ./commitments
 import ./decisions
 import ./history
 import ./main { play }
 import ./productions
 import ./samples {
-  Cast, address, answering, dollars, partner, proposal, question, start_swan_lake, swan_lake,
+  address, answering, dollars, partner, proposal, question, start_swan_lake, swan_lake,
 }
 
 with scenarios
-
-fn totals(cast: Cast) -> List<Int> {
-  cast.mia.send(Server.commitments.list(cast.id)).map(commitment => commitment.total)
-}
 
 // City Dance leaves, and Dance Theater joins at the head of the list.
 fn new_partnership() -> Terms {
@@ -33,7 +28,7 @@ test "new percentages move the base shares, and leave an approved addition as it
     tutus = cast.answered_tutus()
     cast.approve(tutus)
     cast.amend(new_partnership())
-    expect totals(cast) == [80_000_00, 55_000_00, 73_000_00]
+    expect cast.totals() == [80_000_00, 55_000_00, 73_000_00]
     expect cast.outcomes(tutus) == [:pays(5000_00), :pays(3000_00), :declined]
     expect cast.cy.send(Server.productions.one(cast.id)) fails e and e.kind is :not_found
     expect joined("di").send(Server.answers.ballot(cast.id, tutus)) is none
@@ -69,7 +64,7 @@ test "a new base budget keeps the answers" {
     cast = start_swan_lake()
     tutus = cast.answered_tutus()
     cast.amend(Terms { ..swan_lake(), budget: dollars(1000) })
-    expect totals(cast) == [500_00, 300_00, 200_00]
+    expect cast.totals() == [500_00, 300_00, 200_00]
     expect cast.outcomes(tutus) == [:pays(5000_00), :pays(3000_00), :declined]
   })
 }
@@ -148,6 +143,6 @@ test "the manager can't back what a company declined by taking its representativ
     _ = cast.mia.post_call(answering(Question { ..for_city, partner_id: 3 }, :back(dollars(8000))))
     scenarios.wait(24h * 8)
     _ = cast.mia.post_call(Server.decisions.approve(cast.id, Seen.of(cast.addition(tutus))))
-    expect totals(cast) == [100_000_00, 60_000_00, 40_000_00]
+    expect cast.totals() == [100_000_00, 60_000_00, 40_000_00]
   })
 }

@@ -4,8 +4,11 @@ import ./addition { Addition, Proposal }
 import ./terms { Terms }
 import ./turn { Turn }
 
-// `cleared` has the open additions that lost their answers.
-pub data Amendment { was: Terms, now: Terms, cleared: List<Subject> }
+// `cleared` has the open additions that lost their answers, and `silent` the companies whose
+// representatives were replaced without having answered.
+pub data Amendment { was: Terms, now: Terms, cleared: List<Subject>, silent: List<Text> = [] }
+
+pub data AskedChange { was: Terms, now: Terms }
 
 pub data Revision { was: Proposal, now: Proposal }
 pub data PublicAnswer { company: Text, is_backing: Bool, comment: Text }
@@ -24,6 +27,11 @@ pub type Deed =
   | approved(List<Charge>)
   | withdrew
   | reopened
+  | asked_for_change(AskedChange)
+  | accepted_change(company: Text)
+  | refused_change(company: Text)
+  | canceled_change
+  | replaced_change  // by saving another
 
 // The addition that a deed was done to, with the title that it had then.
 pub data Subject { id: Text, title: Text }

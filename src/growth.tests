@@ -6,7 +6,9 @@ import ./account { joined }
 import ./history
 import ./main { play }
 import ./productions
-import ./samples { Cast, partner, proposal, read_everything, start_swan_lake, swan_lake }
+import ./samples {
+  Cast, partner, proposal, read_everything, start_swan_lake, swan_lake, with_representative,
+}
 import ./terms { Terms }
 import ./turn { Turn }
 import ./turns
@@ -82,7 +84,7 @@ test "one company can't swamp an addition's screen by answering over and over" {
 }
 
 // Add a case for each new mutation that can be sent again and again.
-type Write = start | propose | revise | answer | reopen | amend | add_turn
+type Write = start | propose | revise | answer | reopen | amend | drop_change | add_turn
 
 fn send(cast: Cast, tutus: Str, write: Write, number: Int) {
   match write {
@@ -98,6 +100,13 @@ fn send(cast: Cast, tutus: Str, write: Write, number: Int) {
       var terms = swan_lake()
       terms.partners[0].name = "Aurora {1000 + number}"
       cast.amend(terms)
+    }
+    :drop_change => {
+      for _ in 0..2 {
+        cast.ask(with_representative(swan_lake(), 0, "ann{1000 + number}"))
+      }
+
+      if number % 2 == 0 { cast.cancel() } else { cast.refuse(cast.ann) }
     }
     :add_turn => cast.add_turn(one_day_turn(number))
   }

@@ -1,12 +1,11 @@
 // Runs the server beside a plain model of NOTES.md. The rules only say what can't be saved, so this
 // shows that each fair request succeeds, and saves what was asked for. The model borrows `divide`
 // and `split`, which have proofs and a model of their own.
-import calls { Edit }
+import calls
 import server/scenarios { kill, start, wait }
 import ../share/money { Amount, Cents }
 import ./account { joined, signed_in }
 import ./addition { Choice, Proposal }
-import ./amendments
 import ./commitments
 import ./division { Offer, divide, split }
 import ./ledger
@@ -178,10 +177,7 @@ fn send(cast: Cast, people: [scenarios.TestClient], ids: [Text], action: Action)
     :approve(which) => cast.approve(ids[Int(which)])
     :withdraw(which) => cast.withdraw(ids[Int(which)])
     :reopen(which) => cast.reopen(ids[Int(which)])
-    :amend(partnership) => {
-      saved = cast.mia.send(Server.productions.one(cast.id)).terms
-      _ = cast.mia.send(Server.amendments.save(cast.id, Edit.of(saved, terms_of(partnership))))
-    }
+    :amend(partnership) => cast.amend(terms_of(partnership))
     :let_deadlines_pass => wait(24h * 8)
     :restart => {
       kill()
@@ -239,14 +235,7 @@ fn compare(actions: [Action]) {
 
       // A few such waits outlast a session.
       if action is :let_deadlines_pass {
-        cast = Cast {
-          ..cast,
-          mia: signed_in("mia"),
-          ann: signed_in("ann"),
-          bo: signed_in("bo"),
-          cy: signed_in("cy"),
-        }
-
+        cast = cast.signed_in_again()
         di = signed_in("di")
       }
 

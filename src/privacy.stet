@@ -6,6 +6,7 @@ import ./addition { Addition, Answer, Reply }
 import ./additions
 import ./answers
 import ./commitments
+import ./consents
 import ./decisions
 import ./history
 import ./ledger
@@ -17,6 +18,7 @@ import ./turns
 // Every query that takes a production's id. Add a case for each new one.
 pub type Query =
   | production
+  | waiting_change
   | additions
   | addition(id: Text)
   | ballot(id: Text)
@@ -30,6 +32,7 @@ pub type Query =
 fn ask(query: Query, user: User, db: State, now: Now, production_id: Text) {
   match query {
     :production => _ = productions.one(user, db, production_id)
+    :waiting_change => _ = consents.waiting(user, db, now, production_id)
     :additions => _ = additions.list(user, db, production_id)
     :addition(id) => _ = additions.one(user, db, production_id, id)
     :ballot(id) => _ = answers.ballot(user, db, production_id, id)

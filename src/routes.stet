@@ -8,6 +8,7 @@ import ./amendments
 import ./answer_mail
 import ./answers
 import ./commitments
+import ./consents
 import ./decisions
 import ./history
 import ./ledger
@@ -31,6 +32,7 @@ pub fn add(edit router: backend.Router) {
   amendments.add_routes(edit router)
   answers.add_routes(edit router)
   commitments.add_routes(edit router)
+  consents.add_routes(edit router)
   decisions.add_routes(edit router)
   history.add_routes(edit router)
   ledger.add_routes(edit router)

@@ -4,12 +4,13 @@ import email { Email }
 import time
 import server/scenarios { TestClient }
 import ../share/money { Amount }
-import ./account { joined }
+import ./account { joined, signed_in }
 import ./addition { Choice, Proposal, Reply }
 import ./additions
 import ./amendments
 import ./answers { Question }
 import ./commitments
+import ./consents { ShownChange }
 import ./decisions
 import ./history
 import ./ledger
@@ -98,8 +99,68 @@ pub fn Cast.revise(self, id: Str, revised: Proposal) { _ = @mia.send(@revising(i
 
 pub fn Cast.terms(self) -> Terms { @mia.send(Server.productions.one(@id)).terms }
 
-pub fn Cast.amend(self, terms: Terms) {
+pub fn Cast.totals(self) -> List<Int> {
+  @mia.send(Server.commitments.list(@id)).map(commitment => commitment.total)
+}
+
+// Saves these terms, which may then have to wait.
+pub fn Cast.ask(self, terms: Terms) {
   _ = @mia.send(Server.amendments.save(@id, Edit.of(@terms(), terms)))
+}
+
+pub fn Cast.waiting(self) -> ShownChange? { @mia.send(Server.consents.waiting(@id)) }
+
+pub fn Cast.seen_change(self) -> Seen<Text> {
+  Seen.of((@waiting() else panic("no change is waiting")).id)
+}
+
+pub fn Cast.accept(self, who: TestClient) { who.send(Server.consents.accept(@id, @seen_change())) }
+pub fn Cast.refuse(self, who: TestClient) { who.send(Server.consents.refuse(@id, @seen_change())) }
+pub fn Cast.cancel(self) { @mia.send(Server.amendments.cancel(@id, @seen_change())) }
+
+pub fn Cast.put_into_effect(self) {
+  @mia.send(Server.amendments.put_into_effect(@id, @seen_change()))
+}
+
+// Changes the terms, with the acceptance of everyone who is asked.
+pub fn Cast.amend(self, terms: Terms) {
+  @ask(terms)
+  change = @waiting() else return
+  for partner in change.was.partners {
+    if partner.representative is some(email)
+        and change.consents.any(it => it.partner_id == partner.id) {
+      @client(email.local_part).send(Server.consents.accept(@id, Seen.of(change.id)))
+    }
+  }
+
+  @put_into_effect()
+}
+
+fn Cast.client(self, name: Str) -> TestClient {
+  match name {
+    "mia" => @mia
+    "ann" => @ann
+    "bo" => @bo
+    "cy" => @cy
+    else => signed_in(name)
+  }
+}
+
+// A long wait outlasts a session.
+pub fn Cast.signed_in_again(self) -> Cast {
+  Cast {
+    id: @id,
+    mia: signed_in("mia"),
+    ann: signed_in("ann"),
+    bo: signed_in("bo"),
+    cy: signed_in("cy"),
+  }
+}
+
+pub fn with_representative(terms: Terms, position: Int, name: Str) -> Terms {
+  var changed = copy terms
+  changed.partners[position].representative = address(name)
+  changed
 }
 
 // Names the companies' representatives, in order.
@@ -161,6 +222,7 @@ pub fn start_busy_swan_lake() -> Cast {
 pub fn read_everything(who: TestClient, id: Text, addition_id: Text) -> List<scenarios.Reply> {
   [
     who.post_call(Server.productions.one(id)),
+    who.post_call(Server.consents.waiting(id)),
     who.post_call(Server.additions.list(id)),
     who.post_call(Server.additions.one(id, addition_id)),
     who.post_call(Server.answers.ballot(id, addition_id)),

@@ -10,12 +10,13 @@ import ./additions
 import ./amendments
 import ./answers
 import ./answers { Question }
+import ./consents
 import ./decisions
 import ./main { play }
 import ./productions
 import ./samples {
   Cast, address, answering, dollars, partner, proposal, question, read_everything, start_swan_lake,
-  swan_lake, turn_of,
+  swan_lake, turn_of, with_representative,
 }
 import ./shown { ShownAddition }
 import ./terms { Terms }
@@ -62,11 +63,14 @@ fn own_terms() -> Terms {
 
 fn first_turn() -> Turn { turn_of(1, "2027-10-01", "2027-10-09") }
 
-// Mia manages this one and represents a company. It returns her ballot on its one addition.
+// Mia manages this one and represents a company, and a change of its terms waits for her. It
+// returns her ballot on its one addition.
 fn start_own_production(mia: TestClient) -> Reply {
   id = mia.send(Server.productions.start(own_terms()))
   mia.send(Server.turns.add(id, first_turn()))
   tutus = mia.send(Server.additions.propose(id, proposal("Tutus", 8000)))
+  reseating = Edit.of(own_terms(), with_representative(own_terms(), 0, "di"))
+  _ = mia.send(Server.amendments.save(id, reseating))
   mia.post_call(Server.answers.ballot(id, tutus))
 }
 
@@ -95,7 +99,12 @@ fn try_everything(who: TestClient, id: Text, tutus: Text) -> List<Reply> {
     answered_at: none,
   }
 
+  seen_change = Seen.of(Text("another change"))
   read_everything(who, id, tutus) + [
+    who.post_call(Server.consents.accept(id, seen_change)),
+    who.post_call(Server.consents.refuse(id, seen_change)),
+    who.post_call(Server.amendments.put_into_effect(id, seen_change)),
+    who.post_call(Server.amendments.cancel(id, seen_change)),
     who.post_call(answering(ballot, :decline)),
     who.post_call(Server.decisions.approve(id, seen)),
     who.post_call(Server.decisions.withdraw(id, seen)),

@@ -101,6 +101,17 @@ pub fn State.save_production(
   proof stays_valid(old self, self, id, saved)
 }
 
+pub fn State.save_change(edit self, edit tx: Tx, id: Str, take change: Change, take deed: Deed) {
+  @changes.put(id, Private(id, change))
+  @record(edit tx, id, deed, none)
+}
+
+// Ends the production's waiting change, and leaves its terms as they are.
+pub fn State.end_change(edit self, edit tx: Tx, id: Str, take deed: Deed) {
+  @changes.remove(id)
+  @record(edit tx, id, deed, none)
+}
+
 pub fn State.save_addition(
   edit self,
   edit tx: Tx,

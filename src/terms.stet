@@ -27,6 +27,17 @@ pub data Terms { title: Title, currency: Currency, budget: Amount, partners: Lis
     not has_repeats(partners.filter_map(partner => partner.representative)),
     "Each company needs a different representative."
 
+// Whether these differ in nothing but their titles and their representatives.
+pub fn Terms.costs_the_same_as(self, other: Terms) -> Bool {
+  @currency == other.currency
+    and @budget == other.budget
+    and @partners.map(without_representative) == other.partners.map(without_representative)
+}
+
+fn without_representative(partner: Partner) -> Partner {
+  Partner { ..partner, representative: none }
+}
+
 // The company that the person with this address answers for.
 pub fn Terms.represented_by(self, address: Email?) -> Partner? {
   claim if result is some(partner) { address is not none and partner.representative == address }

@@ -1,7 +1,7 @@
 import test_tabs { css }
 import server/scenarios
 import /src/main { play }
-import /src/samples { proposal, start_swan_lake }
+import /src/samples { proposal, start_swan_lake, swan_lake, with_representative }
 
 with scenarios, test_tabs
 
@@ -65,5 +65,43 @@ test "an addition's own history has pages too, and its answer form is on each" {
     expect tab.texts(css(".headline")) == ["mia proposed it"] and tab.is_visible("Save my answer")
     tab.click("Newest")
     expect tab.count(css(".headline")) == 50
+  })
+}
+
+test "the history has every step of a change of terms" {
+  play(() => {
+    cast = start_swan_lake()
+    _ = cast.propose("Tutus", 8000)
+    reseated = with_representative(swan_lake(), 1, "di")
+    cast.ask(reseated)
+    for _ in 0..2 { cast.accept(cast.bo) }
+    cast.refuse(cast.bo)
+    cast.ask(reseated)
+    cast.cancel()
+    for _ in 0..2 { cast.ask(reseated) }
+    scenarios.move_clock(24h * 30)
+    later = cast.signed_in_again()
+    later.put_into_effect()
+
+    tab = later.ann.open_tab("/productions/{cast.id}/history")
+    expect tab.texts(css(".headline")) == [
+      "mia changed the terms",
+      "mia asked to change the terms",
+      "mia ended the waiting change of terms, by saving another",
+      "mia asked to change the terms",
+      "mia canceled the change of terms",
+      "mia asked to change the terms",
+      "bo of Ballet Boreal refused the change of terms",
+      "bo of Ballet Boreal accepted the change of terms",
+      "mia asked to change the terms",
+      "mia proposed Tutus",
+      "mia started the production",
+    ]
+
+    expect tab.texts(css(".particular"))[..3] == [
+      "Representative of Ballet Boreal: bo@example.com → di@example.com",
+      "No answer came from Ballet Boreal in 30 days.",
+      "Representative of Ballet Boreal: bo@example.com → di@example.com",
+    ]
   })
 }

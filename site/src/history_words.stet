@@ -19,6 +19,11 @@ pub fn headline(deed: Deed) -> Text {
     :approved(_) => "approved"
     :withdrew => "withdrew"
     :reopened => "reopened"
+    :asked_for_change(_) => "asked to change the terms"
+    :accepted_change(company) => "of {company} accepted the change of terms"
+    :refused_change(company) => "of {company} refused the change of terms"
+    :canceled_change => "canceled the change of terms"
+    :replaced_change => "ended the waiting change of terms, by saving another"
   }
 }
 
@@ -33,7 +38,9 @@ pub fn particulars(deed: Deed, currency: Currency) -> List<Text> {
     :amended(amendment) => amendment_in_words(amendment)
     :added_turn(named) | :removed_turn(named) => ["{named.company}, {dates_of(named.turn)}"]
     :reopened => [cleared]
+    :asked_for_change(asked) => differences(asked.was, asked.now)
     :started | :answered(_) | :withdrew => []
+    :accepted_change(_) | :refused_change(_) | :canceled_change | :replaced_change => []
   }
 }
 
@@ -51,7 +58,20 @@ fn revision_in_words(revision: Revision, currency: Currency) -> List<Text> {
 }
 
 fn amendment_in_words(amendment: Amendment) -> List<Text> {
-  Amendment { was, now, .. } = amendment
+  var lines = differences(amendment.was, amendment.now)
+  if not amendment.silent.is_empty() {
+    lines.push("No answer came from {locale.list(amendment.silent)} in 30 days.")
+  }
+
+  if not amendment.cleared.is_empty() {
+    titles = locale.list(amendment.cleared.map(it => quoted(it.title)))
+    lines.push("Every answer to {titles} was cleared.")
+  }
+
+  lines
+}
+
+fn differences(was: Terms, now: Terms) -> List<Text> {
   var lines = [
     difference("Title", was.title, now.title),
     difference("Base budget", budget_in_words(was), budget_in_words(now)),
@@ -63,11 +83,6 @@ fn amendment_in_words(amendment: Amendment) -> List<Text> {
   for partner in now.partners {
     earlier = was.partners.first_where(it => it.id == partner.id)
     lines.extend(partner_in_words(earlier, partner))
-  }
-
-  if not amendment.cleared.is_empty() {
-    titles = locale.list(amendment.cleared.map(it => quoted(it.title)))
-    lines.push("Every answer to {titles} was cleared.")
   }
 
   lines

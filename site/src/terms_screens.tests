@@ -73,6 +73,9 @@ test "the manager changes the terms, and the history says how" {
     tab.click("Add a partner")
     enter_partner(tab, 3, "Dance Theater", "12.75", "")
     tab.click("Save the terms")
+    for who in [copy cast.bo, copy cast.cy] { cast.accept(who) }
+    cast.put_into_effect()
+    tab.reload()
     expect tab.texts(css(".partners td")).chunks(3).map(row => row.join(" | ")) == [
       "Aurora Ballet | ann@example.com | 50%",
       "Ballet Boreal | bea@example.com | 37.25%",

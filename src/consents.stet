@@ -1,0 +1,72 @@
+// The change of terms that's waiting, and a representative's answer to it.
+import calls { Seen }
+import server/backend { Now, Tx, User }
+import ./access
+import ./access { Viewer }
+import ./change { Change }
+import ./state { State }
+import ./terms { Partner, Terms }
+
+pub data Consent { key partner_id: Int, company: Text, has_accepted: Bool }
+
+// `consents` has each company whose representative has a say. `obstacle` is why it can't be put
+// into effect yet, and `passes_at` is when silence would pass it, if ever.
+pub data ShownChange {
+  id: Text,
+  was: Terms,
+  now: Terms,
+  asked_at: Moment,
+  consents: List<Consent>,
+  passes_at: Moment?,
+  obstacle: Text?,
+}
+
+export query waiting(user: User, db: State, now: Now, production_id: Text) -> ShownChange? {
+  viewer = access.viewer(db, user, production_id)
+  change = try viewer.waiting_change(db)
+  (was, asked) = (viewer.production.terms, viewer.asked_about(db, change.terms))
+  ShownChange {
+    id: change.id,
+    was,
+    now: change.terms,
+    asked_at: change.asked_at,
+    consents: asked.map(partner => Consent {
+      partner_id: partner.id,
+      company: partner.name,
+      has_accepted: change.is_accepted_for(partner),
+    }),
+    passes_at: change.passes_at(was),
+    obstacle: change.obstacle(was, asked, now).map(reason => Text(reason)),
+  }
+}
+
+export mutation accept(edit db: State, edit tx: Tx, production_id: Text, seen: Seen<Text>) {
+  viewer = access.representative(db, tx, production_id)
+  var change = as_seen(db, viewer, seen)
+  company = asked_company(db, viewer, change)
+  if change.is_accepted_for(company) { return }
+  change.accepted_by.push(db.address_of(tx.user_id) else panic("a representative has an address"))
+  db.save_change(edit tx, production_id, change, :accepted_change(company.name))
+}
+
+// Someone who has accepted can still refuse, until the change is put into effect.
+export mutation refuse(edit db: State, edit tx: Tx, production_id: Text, seen: Seen<Text>) {
+  viewer = access.representative(db, tx, production_id)
+  company = asked_company(db, viewer, as_seen(db, viewer, seen))
+  db.end_change(edit tx, production_id, :refused_change(company.name))
+}
+
+// The waiting change, if it's the one that the viewer was shown. Its id is enough to tell, since
+// only its acceptances ever change, and one person's shouldn't hold up another's.
+pub fn as_seen(db: State, viewer: Viewer, seen: Seen<Text>) -> Change {
+  change = viewer.waiting_change(db) else fail calls.invalid("That change is no longer waiting.")
+  seen.check_unchanged(
+    change.id,
+    message: "Another change has replaced the one that you saw, so nothing was saved. Check it, and decide again.",
+  )
+  change
+}
+
+fn asked_company(db: State, viewer: Viewer, change: Change) -> Partner {
+  viewer.asked_for(db, change) else fail calls.forbidden("This change doesn't need your consent.")
+}
