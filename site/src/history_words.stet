@@ -71,7 +71,7 @@ fn amendment_in_words(amendment: Amendment) -> List<Text> {
   lines
 }
 
-fn differences(was: Terms, now: Terms) -> List<Text> {
+pub fn differences(was: Terms, now: Terms) -> List<Text> {
   var lines = [
     difference("Title", was.title, now.title),
     difference("Base budget", budget_in_words(was), budget_in_words(now)),

@@ -3,8 +3,10 @@ import icons { Icon }
 import ../../share/money { Currency }
 import ../../src/additions
 import ../../src/commitments { Commitment }
+import ../../src/consents
 import ../../src/productions
 import ./addition_cards { AdditionCards }
+import ./change_card { ChangeNotice }
 import ./commitments_table { CommitmentsTable }
 import ./figures { amount }
 import ./production_layout { ProductionLayout }
@@ -13,10 +15,12 @@ view OverviewScreen(id: Text) at "/productions/{id}" in ProductionLayout {
   live production = await Server.productions.one(id)
   live rows = await Server.commitments.list(id)
   live additions = await Server.additions.list(id)
+  live waiting = await Server.consents.waiting(id)
   live open = @additions.filter(it => it.stage is :open).sorted_by(it => it.proposal.deadline)
   live decided =
     @additions.reversed().filter(it => it.stage is not :open).sorted_by(it => Int(it.stage))
 
+  if @waiting is not none { <ChangeNotice id={id}/> }
   <Totals rows={@rows} currency={@production.terms.currency} own_id={@production.own_company?.id}/>
   <section>
     <header>

@@ -4,7 +4,9 @@ import fields
 import icons { Icon }
 import extra/data_table
 import widgets/toasts
+import ../../src/consents
 import ../../src/productions
+import ./change_card { ChangeCard }
 import ./company { CompanyName }
 import ./figures { amount, percent }
 import ./production_layout { ProductionLayout }
@@ -14,6 +16,7 @@ PartnerRow is fields.Fields
 
 view PartnersScreen(id: Text) at "/productions/{id}/partners" in ProductionLayout {
   live production = await Server.productions.one(id)
+  live waiting = await Server.consents.waiting(id)
   live terms = @production.terms
   live rows = @terms.partners.map(partner => PartnerRow {
     id: partner.id,
@@ -30,6 +33,7 @@ view PartnersScreen(id: Text) at "/productions/{id}/partners" in ProductionLayou
   live table = data_table.table(@rows, row => "{row.id}", @columns)
 
   <title>"Partners · {@terms.title}"</title>
+  if @waiting is some(change) { <ChangeCard id={id} production={@production} change={change}/> }
   <header>
     <hgroup>
       <h2>"Partners"</h2>

@@ -2,6 +2,7 @@
 import editing { Draft }
 import router
 import ../../src/amendments
+import ../../src/consents
 import ../../src/productions
 import ../../src/terms { Terms }
 import ./layout { Shell }
@@ -39,6 +40,7 @@ view StartScreen() at "/new" in Shell {
 
 view AmendScreen(id: Text) at "/productions/{id}/partners/edit" in ProductionLayout {
   live production = await Server.productions.one(id)
+  live waiting = await Server.consents.waiting(id)
   var draft = Draft.of(@production.terms)
 
   fn close() { router.push("/productions/{id}/partners") }
@@ -55,9 +57,17 @@ view AmendScreen(id: Text) at "/productions/{id}/partners/edit" in ProductionLay
         }
       >
         <TermsFields draft={edit @draft}/>
+        <p class="alert">
+          "Once an addition has been proposed, replacing a representative waits for their consent."
+        </p>
         <p class="alert warning">
           "If you add, remove or rename a company, or change a percentage, every answer to the open additions is cleared. Approved additions stay as they are."
         </p>
+        if @waiting is not none {
+          <p class="alert warning">
+            "Another change is waiting. Saving this one ends it, with its acceptances."
+          </p>
+        }
         <footer>
           <button class="primary">"Save the terms"</button>
           <button type="button" class="ghost" on.click={close()}>"Cancel"</button>

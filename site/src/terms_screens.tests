@@ -1,5 +1,5 @@
 import test_tabs { BrowserTab, css }
-import server/scenarios
+import server/scenarios { becomes_true }
 import /src/account { joined }
 import /src/main { play }
 import /src/samples { start_swan_lake }
@@ -74,8 +74,8 @@ test "the manager changes the terms, and the history says how" {
     enter_partner(tab, 3, "Dance Theater", "12.75", "")
     tab.click("Save the terms")
     for who in [copy cast.bo, copy cast.cy] { cast.accept(who) }
-    cast.put_into_effect()
-    tab.reload()
+    expect becomes_true(3s, () => tab.is_enabled("Put it into effect"))
+    tab.click("Put it into effect")
     expect tab.texts(css(".partners td")).chunks(3).map(row => row.join(" | ")) == [
       "Aurora Ballet | ann@example.com | 50%",
       "Ballet Boreal | bea@example.com | 37.25%",

@@ -1,0 +1,84 @@
+import test_tabs { BrowserTab, css }
+import server/scenarios { TestClient, becomes_true }
+import /src/main { play }
+import /src/samples { Cast, start_swan_lake, swan_lake, with_representative }
+
+with scenarios, test_tabs
+
+fn open_partners(cast: Cast, who: TestClient) -> BrowserTab {
+  who.open_tab("/productions/{cast.id}/partners")
+}
+
+fn buttons(tab: BrowserTab) -> List<Text> { tab.texts(css(".change .row > button")) }
+
+// Mia has asked for Di to take Bo's place.
+fn start_replacing_bo() -> Cast {
+  cast = start_swan_lake()
+  _ = cast.propose("Tutus", 8000)
+  cast.ask(with_representative(swan_lake(), 1, "di"))
+  cast
+}
+
+test "everyone sees a waiting change, and only the one who is replaced is asked to accept it" {
+  play(() => {
+    cast = start_replacing_bo()
+    ann = cast.ann.open_tab("/productions/{cast.id}")
+    ann.click("See what would change")
+    expect ann.texts(css(".differences li"))
+      == ["Representative of Ballet Boreal: bo@example.com → di@example.com"]
+    expect ann.texts(css(".consents span")) == ["Ballet Boreal", "No answer yet"]
+    expect buttons(ann).is_empty()
+
+    (bo, mia) = (open_partners(cast, cast.bo), open_partners(cast, cast.mia))
+    expect bo.has_text(css(".change"), "mia can put it into effect from Mar 31, 2027")
+    expect buttons(bo) == ["Accept", "Refuse"] and mia.is_disabled("Put it into effect")
+    bo.click("Accept")
+    expect buttons(bo) == ["Refuse"] and bo.is_visible("It's ready for mia to put into effect.")
+    expect becomes_true(3s, () => ann.is_visible("Accepted"))
+    expect becomes_true(3s, () => mia.is_enabled("Put it into effect"))
+    mia.click("Put it into effect")
+    expect mia.count(css(".change")) == 0 and mia.is_visible("di@example.com")
+  })
+}
+
+test "a refusal ends the change, and so does canceling it" {
+  play(() => {
+    cast = start_replacing_bo()
+    is_refused = each(true, false)
+    tab = open_partners(cast, if is_refused { cast.bo } else { cast.mia })
+    tab.click(if is_refused { "Refuse" } else { "Cancel the change" })
+    tab.click(if is_refused { "Refuse it" } else { "Yes, cancel it" })
+    expect tab.count(css(".change")) == 0 and cast.waiting() is none and cast.terms() == swan_lake()
+    tab.click("Overview")
+    expect not tab.is_visible("See what would change")
+  })
+}
+
+test "a change that's swapped under someone's eyes isn't accepted by their next press" {
+  play(() => {
+    cast = start_replacing_bo()
+    tab = open_partners(cast, cast.bo)
+    cast.ask(with_representative(swan_lake(), 1, "mia"))
+    expect becomes_true(3s, () => tab.has_text(css(".differences"), "mia@example.com"))
+    tab.click("Accept")
+    expect cast.waiting()?.obstacle is not none
+    tab.click("Accept")
+    expect cast.waiting() is some(change) and change.obstacle is none
+  })
+}
+
+test "the form for the terms shows today's, and warns that saving ends the waiting change" {
+  play(() => {
+    cast = start_swan_lake()
+    _ = cast.propose("Tutus", 8000)
+    tab = open_partners(cast, cast.mia)
+    tab.click("Change the terms")
+    expect not tab.has_text(css("form"), "Another change is waiting")
+    tab.type("Representative's email 2", "di@example.com")
+    tab.click("Save the terms")
+    expect tab.is_visible("A change of terms is waiting")
+    tab.click("Change the terms")
+    expect tab.has_text(css("form"), "Another change is waiting")
+    expect tab.value("Representative's email 2") == "bo@example.com"
+  })
+}
