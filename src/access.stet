@@ -129,6 +129,10 @@ pub fn Viewer.asked_for(self, db: State, change: Change) -> Partner? {
   if @asked_about(db, change.terms).has(company) { company } else { none }
 }
 
+pub fn Viewer.owes_consent(self, db: State, change: Change) -> Bool {
+  @asked_for(db, change) is some(company) and not change.is_accepted_for(company)
+}
+
 // ## Additions
 
 pub fn Viewer.addition(self, db: State, id: Str) -> Addition {

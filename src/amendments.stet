@@ -19,15 +19,16 @@ export mutation save(edit db: State, edit tx: Tx, id: Text, change: Edit<Terms>)
   terms = change.over(was)
   if terms == was { return terms }
 
-  needs_nobody = manager.asked_about(db, terms).is_empty()
+  asked = manager.asked_about(db, terms)
   if db.changes.has(id) { db.end_change(edit tx, id, :replaced_change) }
-  if needs_nobody {
+  if asked.is_empty() {
     adopt(edit db, edit tx, manager, terms, [])
     return terms
   }
 
   check_possible(manager.production, manager.additions(db), terms)
   waiting = Change { id: tx.new_id(), terms, asked_at: tx.now, accepted_by: [] }
+  answer_mail.queue_consent(db, edit tx, id, asked, waiting.id)
   db.save_change(edit tx, id, waiting, :asked_for_change(AskedChange { was, now: terms }))
   was
 }

@@ -1,7 +1,9 @@
-// The mail that asks a representative for their answer. It only goes to someone who has an account,
-// since anyone may start a production, and could otherwise send mail to any address from here.
+// The mail that asks a representative for their answer, to an addition or to a change of terms. It
+// only goes to someone who has an account, since anyone may start a production, and could otherwise
+// send mail to any address from here.
 import json { Json }
 import smtp
+import time
 import server/backend { Tx }
 import server/jobs
 import server/mail
@@ -11,11 +13,14 @@ import ./access { Viewer }
 import ./mail_settings { Mailer }
 import ./quotas { Quota }
 import ./state { database, State }
-import ./terms { Terms }
+import ./terms { Partner, Terms }
 
-// This has only ids, so that each try can see whether the mail is still wanted and allowed.
+// These have only ids, so that each try can see whether the mail is still wanted and allowed.
 data Request { user_id: Text, production_id: Text, addition_id: Text, ballot: Int }
 Request is Json { is_saved = true }
+
+data ConsentRequest { user_id: Text, production_id: Text, change_id: Text }
+ConsentRequest is Json { is_saved = true }
 
 data Requests {}
 
@@ -24,8 +29,20 @@ Requests is jobs.Queue {
   Value = Request
 }
 
+data ConsentRequests {}
+
+ConsentRequests is jobs.Queue {
+  name = "consent_requests"
+  Value = ConsentRequest
+}
+
 // Enough to put every addition of a full production to 12 representatives.
 const max_waiting = Quota.additions.most * 12
+
+fn is_full(tx: Tx, manager_id: Str) -> Bool {
+  Requests {}.count_for(tx, manager_id) + ConsentRequests {}.count_for(tx, manager_id)
+    >= max_waiting
+}
 
 // Call this in the manager's change that puts an addition to the partners. The jobs are theirs, so
 // that however many productions they have, they only hold up their own mail.
@@ -42,28 +59,59 @@ pub fn queue(
     address = partner.representative else continue
     user_id = db.user_with(address) else continue
     if user_id == manager_id { continue }
-    if Requests {}.count_for(tx, manager_id) >= max_waiting { return }
+    if is_full(tx, manager_id) { return }
     Requests {}.add(edit tx, manager_id, Request { user_id, production_id, addition_id, ballot })
   }
 }
 
-// Sends them until the server stops. account_mail.stet logs what's wrong with the settings.
-pub fn send_all() {
+// Call this in the manager's change that asks these companies' representatives for their consent.
+pub fn queue_consent(db: State, edit tx: Tx, production_id: Str, asked: [Partner], change_id: Str) {
+  manager_id = copy tx.user_id
+  for partner in asked {
+    address = partner.representative else continue
+    user_id = db.user_with(address) else continue
+    if is_full(tx, manager_id) { return }
+    request = ConsentRequest { user_id, production_id, change_id }
+    ConsentRequests {}.add(edit tx, manager_id, request)
+  }
+}
+
+// These send until the server stops. account_mail.stet logs what's wrong with the settings.
+pub fn send_requests() {
   (mailer, site_url) = (mail_settings.mailer(), mail_settings.site_url()) catch _ { return }
-  Requests {}.run_calls(database, :one_peer, job => send(mailer, site_url, job.value))
+  Requests {}.run_calls(database, :one_peer, job => {
+    send(mailer, job.value.user_id, job.value.production_id, (db, viewer) => {
+      compose_request(db, viewer, site_url, job.value)
+    })
+  })
+}
+
+pub fn send_consent_requests() {
+  (mailer, site_url) = (mail_settings.mailer(), mail_settings.site_url()) catch _ { return }
+  ConsentRequests {}.run_calls(database, :one_peer, job => {
+    send(mailer, job.value.user_id, job.value.production_id, (db, viewer) => {
+      compose_consent_request(db, viewer, site_url, job.value)
+    })
+  })
 }
 
 // What one manager can have mailed to one person. The rest isn't sent, since that person's screens
 // still show what's waiting for them.
 const allowance = rate.Rate { name: "answer_requests", n: 50, per: 24h, burst: 50 }
 
-// If this fails, it's called again later.
-fn send(mailer: Mailer, site_url: Href, request: Request) {
-  member = database.members().get(request.user_id) else return
+// `compose` gives the subject and the text, or none if this person's answer is no longer needed. If
+// this fails, it's called again later.
+fn send(
+  mailer: Mailer,
+  user_id: Str,
+  production_id: Str,
+  compose: fn(State, Viewer) -> (Text, Text)?,
+) {
+  member = database.members().get(user_id) else return
   if member.disabled { return }
   db = database.state()
-  viewer = access.find_viewer(db, request.user_id, request.production_id) else return
-  (subject, text) = compose(db, viewer, site_url, request) else return
+  viewer = access.find_viewer(db, user_id, production_id) else return
+  (subject, text) = compose(db, viewer) else return
   address = smtp.Address.parse(member.name) else return
   message = smtp.Mail {
     sender: smtp.Mailbox { name: "", address: mailer.sender },
@@ -72,7 +120,7 @@ fn send(mailer: Mailer, site_url: Href, request: Request) {
     text,
   }
 
-  pair = "{viewer.production.manager_id} {request.user_id}"
+  pair = "{viewer.production.manager_id} {user_id}"
   receipt = rate.try_charge(allowance, pair, 1) else return
   verdict = with mail.Transport = mailer.relay { mail.try_send("", message) }
 
@@ -81,8 +129,7 @@ fn send(mailer: Mailer, site_url: Href, request: Request) {
   jobs.require_sent(verdict)
 }
 
-// Gives the subject and the text, or none if this person's answer is no longer needed.
-fn compose(db: State, viewer: Viewer, site_url: Href, request: Request) -> (Text, Text)? {
+fn compose_request(db: State, viewer: Viewer, site_url: Href, request: Request) -> (Text, Text)? {
   addition = viewer.addition(db, request.addition_id) catch _ {
     panic("an addition is never removed")
   }
@@ -109,4 +156,39 @@ fn compose(db: State, viewer: Viewer, site_url: Href, request: Request) -> (Text
     """
 
   ("An addition needs your answer", text)
+}
+
+fn compose_consent_request(
+  db: State,
+  viewer: Viewer,
+  site_url: Href,
+  request: ConsentRequest,
+) -> (Text, Text)? {
+  change = try viewer.waiting_change(db)
+  if change.id != request.change_id or not viewer.owes_consent(db, change) { return none }
+
+  terms = viewer.production.terms
+  link: Href = "{site_url}/productions/{request.production_id}/partners"
+  if_silent = if change.passes_at(terms) is some(moment) {
+    "If you don't answer, you can be replaced as your company's representative from {in_words(moment)}."
+  } else {
+    "If you don't answer, the terms stay as they are."
+  }
+
+  text = """
+    A change to the terms of {terms.title} needs your consent.
+
+    See what would change, and accept it or refuse it, at {link}
+
+    {if_silent}
+
+    """
+
+  ("A change of terms needs your consent", text)
+}
+
+// The server doesn't know the reader's time zone.
+fn in_words(moment: Moment) -> Text {
+  clock = time.time_of_day(moment)
+  "{time.date(moment)} at {clock.hour.zero_pad(2)}:{clock.minute.zero_pad(2)} UTC"
 }

@@ -84,7 +84,7 @@ test "one company can't swamp an addition's screen by answering over and over" {
 }
 
 // Add a case for each new mutation that can be sent again and again.
-type Write = start | propose | revise | answer | reopen | amend | drop_change | add_turn
+type Write = start | propose | revise | answer | reopen | amend | ask | drop_change | add_turn
 
 fn send(cast: Cast, tutus: Str, write: Write, number: Int) {
   match write {
@@ -101,11 +101,9 @@ fn send(cast: Cast, tutus: Str, write: Write, number: Int) {
       terms.partners[0].name = "Aurora {1000 + number}"
       cast.amend(terms)
     }
+    :ask => cast.ask(with_representative(swan_lake(), 0, "ann{1000 + number}"))
     :drop_change => {
-      for _ in 0..2 {
-        cast.ask(with_representative(swan_lake(), 0, "ann{1000 + number}"))
-      }
-
+      cast.ask(with_representative(swan_lake(), 0, "di"))
       if number % 2 == 0 { cast.cancel() } else { cast.refuse(cast.ann) }
     }
     :add_turn => cast.add_turn(one_day_turn(number))

@@ -21,6 +21,7 @@ pub data Summary {
   total: Int,
   open: Int,
   unanswered: Int,
+  awaits_consent: Bool,
 }
 
 // `next` is what to pass as `before` for the following page, if there is one.
@@ -54,6 +55,7 @@ fn Summary.new(db: State, viewer: Viewer) -> Summary {
     total: totals.sum(it => it.total),
     open: open.size,
     unanswered: open.count(addition => viewer.owes_answer(addition)),
+    awaits_consent: viewer.waiting_change(db) is some(change) and viewer.owes_consent(db, change),
   }
 }
 

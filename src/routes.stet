@@ -43,7 +43,8 @@ pub fn add(edit router: backend.Router) {
   backend.add_sign_out(edit router, database)
   router.background(() => account_mail.send_codes(database))
   router.background(() => account_mail.send_links(database))
-  router.background(() => answer_mail.send_all())
+  router.background(() => answer_mail.send_requests())
+  router.background(() => answer_mail.send_consent_requests())
 }
 
 // Says who sent each request.

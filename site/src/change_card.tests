@@ -82,3 +82,14 @@ test "the form for the terms shows today's, and warns that saving ends the waiti
     expect tab.value("Representative's email 2") == "bo@example.com"
   })
 }
+
+test "the list of productions shows a change to just those whom it still awaits" {
+  play(() => {
+    cast = start_replacing_bo()
+    badge = "New terms await your consent"
+    tabs = [copy cast.mia, copy cast.ann, copy cast.bo].map(who => who.open_tab("/"))
+    expect tabs.map(tab => tab.is_visible(badge)) == [false, false, true]
+    cast.accept(cast.bo)
+    expect becomes_true(3s, () => not tabs[2].is_visible(badge))
+  })
+}

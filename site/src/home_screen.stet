@@ -41,6 +41,9 @@ view Playbill(summary: Summary) {
       <p>{locale.list(summary.companies)}</p>
     </hgroup>
     <p class="row">
+      if summary.awaits_consent {
+        <span class="badge primary">"New terms await your consent"</span>
+      }
       if summary.unanswered > 0 {
         <span class="badge primary">"{summary.unanswered} awaiting your answer"</span>
       } else if summary.open > 0 {
