@@ -146,3 +146,12 @@ test "the manager can't back what a company declined by taking its representativ
     expect cast.totals() == [100_000_00, 60_000_00, 40_000_00]
   })
 }
+
+test "the manager can't move what a company declined into the base budget" {
+  play(() => {
+    cast = start_swan_lake()
+    cast.decline(cast.cy, cast.propose("Tutus", 8000))
+    cast.ask(Terms { ..swan_lake(), budget: dollars(208_000) })
+    expect cast.totals() == [100_000_00, 60_000_00, 40_000_00]
+  })
+}
