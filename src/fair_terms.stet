@@ -17,6 +17,14 @@ pub fn keeps_places(db: State, was: Terms, now: Terms, waiting: Change?, time: M
   })
 }
 
+// All that a base share depends on is as it was, or every representative agreed to these terms.
+pub fn keeps_shares(db: State, was: Terms, now: Terms, waiting: Change?) -> Bool {
+  has_same_shares(was, now) or was.partners.all(partner => {
+    address = partner.representative else return true
+    not db.has_account(address) or has_accepted(address, now, waiting)
+  })
+}
+
 fn has_accepted(address: Email, terms: Terms, waiting: Change?) -> Bool {
   waiting is some(change) and change.terms == terms and change.accepted_by.has(address)
 }

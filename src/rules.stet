@@ -80,6 +80,16 @@ pub State is saved_state.Stored {
     )
     proved require kept_places
 
+    shares_stand = each_amendment(before, after, (was, now, waiting) => {
+      fair_terms.keeps_shares(before, was, now, waiting)
+    })
+
+    kept_shares = tx.keeps_rule(
+      "the base shares only change if every representative accepted that very change",
+      shares_stand,
+    )
+    proved require kept_shares
+
     own_acceptances = changes.all_changes(before.changes, (id, was, now) => {
       is_manager = opened(productions.get(id))?.manager_id == tx.user_id
       address = after.address_of(tx.user_id)

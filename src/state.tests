@@ -247,12 +247,12 @@ test "every share belongs to one of today's partners" {
   var terms = swan_lake()
   position = each(0, 2)  // Aurora pays for the tiaras, and City Dance doesn't.
   terms.partners[position].name = "Dance Theater"
-  expect broken_rule("mia", db => amend(edit db, terms)) == rule
+  expect broken_rule_from(agreed_to(terms), "mia", db => adopt(edit db, terms)) == rule
 
   asked_again = Addition(proposal("Tutus", 8000), terms)
   expect broken_by_saving("mia", asked_again) == rule
-  expect broken_rule("mia", db => {
-    amend(edit db, terms)
+  expect broken_rule_from(agreed_to(terms), "mia", db => {
+    adopt(edit db, terms)
     for id in ["tutus", "wings"] { put(edit db, id, asked_again) }
   }) == if position == 0 { some(rule) } else { none }
 }
@@ -281,7 +281,8 @@ test "a release's first test of its rows doesn't need memory for a second copy o
 }
 
 test "the currency is fixed once there's an addition" {
-  expect broken_rule("mia", db => amend(edit db, Terms { ..swan_lake(), currency: :eur }))
+  in_euros = Terms { ..swan_lake(), currency: :eur }
+  expect broken_rule_from(agreed_to(in_euros), "mia", db => adopt(edit db, in_euros))
     == "the currency is fixed once there's an addition"
 }
 
@@ -309,11 +310,19 @@ fn with_waiting(change: Change) -> State {
   sample
 }
 
-// Mia saves these terms, and ends the change that was waiting.
+// Every representative has accepted these terms.
+fn agreed_to(terms: Terms) -> State { with_waiting(change_to(terms, ["ann", "bo", "cy"])) }
+
+fn adopt(edit db: State, terms: Terms) {
+  amend(edit db, terms)
+  db.changes.remove("swan")
+}
+
+// Mia saves these terms, and puts the open additions to their partners.
 fn broken_by_adopting(terms: Terms, waiting: Change) -> Text? {
   broken_rule_from(with_waiting(waiting), "mia", db => {
-    amend(edit db, terms)
-    db.changes.remove("swan")
+    adopt(edit db, terms)
+    for id in ["tutus", "wings"] { put(edit db, id, Addition(proposal("Tutus", 8000), terms)) }
   })
 }
 
@@ -334,6 +343,23 @@ test "a representative only loses their place by consent, or by 30 days' silence
 
   another = change_to(with_city_for(address("di")), ["cy"], 24h * 30)
   expect broken_by_adopting(terms, another) == loses_place
+}
+
+test "the base shares only change if every representative accepted that very change" {
+  rule = "the base shares only change if every representative accepted that very change"
+  var terms = swan_lake(), partners = swan_lake().partners
+  match each(0, 1, 2, 3) {
+    0 => terms.budget = dollars(208_000)
+    1 => (partners[0].percent, partners[2].percent) = (40, 30)
+    2 => partners[2].name = "Dance Theater"
+    else => partners.swap(1, 2)
+  }
+
+  terms.partners = partners
+  other = Terms { ..terms, budget: dollars(1) }
+  expect broken_by_adopting(terms, change_to(terms, ["cy", "ann", "bo"])) is none
+  expect broken_by_adopting(terms, change_to(terms, ["mia", "ann", "bo"], 24h * 31)) == rule
+  expect broken_by_adopting(terms, change_to(other, ["ann", "bo", "cy"])) == rule
 }
 
 test "silence only passes a change of representatives alone" {
