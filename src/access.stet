@@ -117,9 +117,10 @@ pub fn Viewer.waiting_change(self, db: State) -> Change? {
 // each time, since an address may get an account while a change waits.
 pub fn Viewer.asked_about(self, db: State, terms: Terms) -> List<Partner> {
   if db.additions.count_under(@production_id()) == 0 { return [] }
+  needs_everyone = not terms.costs_the_same_as(@production.terms)
   @production.terms.partners.filter(partner => {
     address = partner.representative else return false
-    db.has_account(address) and terms.represented_by(address)?.id != partner.id
+    db.has_account(address) and (needs_everyone or terms.represented_by(address)?.id != partner.id)
   })
 }
 

@@ -1,14 +1,14 @@
-import calls { Edit }
 import server/saved_state
 import server/scenarios { Checkpoint, checkpoint, last_as_reply, wait }
 import ./account { joined, signed_in }
 import ./addition { Proposal }
 import ./additions
-import ./amendments
 import ./main { play }
 import ./people { invited }
 import ./productions
-import ./samples { answering, proposal, question, start_swan_lake, swan_lake, with_representative }
+import ./samples {
+  answering, proposal, question, start_swan_lake, swan_lake, with_percentages, with_representative,
+}
 import ./state { sample_state }
 
 with scenarios
@@ -46,8 +46,11 @@ test "they're mailed again whenever their answers are cleared, but not for a new
 
     var terms = swan_lake()
     terms.partners[0].name = "Aurora"
-    _ = cast.mia.send(Server.amendments.save(cast.id, Edit.of(swan_lake(), terms)))
-    expect mail_counts(since) == [0, 3, 3, 3]
+    cast.ask(terms)
+    expect mail_counts(since) == [0, 3, 3, 3]  // These ask for their consent.
+    cast.accept_all()
+    cast.put_into_effect()
+    expect mail_counts(since) == [0, 4, 4, 4]
   })
 }
 
@@ -129,6 +132,20 @@ test "a representative is mailed if their consent is needed, and told what silen
     text = copy last_as_reply(since.outgoing_calls("MAIL bo@example.com")).body
     expect text.contains("https://app.example/productions/{cast.id}/partners")
     expect text.contains("you can be replaced") and text.contains("2027-03-31 at 09:00 UTC")
+  })
+}
+
+test "every representative is mailed about new percentages, even the manager" {
+  play(() => {
+    cast = start_swan_lake()
+    cast.appoint(["mia", "bo", "cy"])
+    _ = cast.propose("Tutus", 8000)
+    wait(30s)
+    since = checkpoint()
+    cast.ask(with_representative(with_percentages([40, 30, 30]), 0, "mia"))
+    expect mail_counts(since) == [1, 0, 1, 1]
+    expect last_as_reply(since.outgoing_calls("MAIL bo@example.com")).body
+      .contains("If you don't answer, the terms stay as they are.")
   })
 }
 

@@ -5,7 +5,10 @@ import ./amendments
 import ./answers
 import ./main { play }
 import ./productions
-import ./samples { Cast, dollars, start_swan_lake, swan_lake, with_representative }
+import ./samples {
+  Cast, address, dollars, partner, start_swan_lake, swan_lake, turn_of, with_percentages,
+  with_representative,
+}
 
 with scenarios
 
@@ -97,9 +100,107 @@ test "silence doesn't pass a new representative that comes with anything else" {
   play(() => {
     (cast, _) = start_with_tutus()
     reseated = with_representative(swan_lake(), 1, "di")
-    cast.ask(Terms { ..reseated, title: "Giselle" })
+    cast.ask(
+      each(Terms { ..reseated, title: "Giselle" }, Terms { ..reseated, budget: dollars(208_000) })
+    )
+    for who in [copy cast.ann, copy cast.cy] {
+      _ = who.post_call(Server.consents.accept(cast.id, cast.seen_change()))
+    }
+
     later = after(cast, 24h * 31)
     expect later.put_into_effect() fails e and e.message.ends_with("has accepted.")
+  })
+}
+
+// ## Money
+
+test "a new budget waits for every representative, however long, and then for the manager" {
+  play(() => {
+    (first, tutus) = start_with_tutus()
+    first.decline(first.cy, tutus)
+    first.ask(Terms { ..swan_lake(), budget: dollars(208_000) })
+    for who in [copy first.ann, copy first.bo] { first.accept(who) }
+    expect first.put_into_effect() fails e and e.message.ends_with("has accepted.")
+    cast = after(first, 24h * 31)
+    expect cast.put_into_effect() fails e and e.message.ends_with("has accepted.")
+    cast.accept(cast.cy)
+    expect cast.totals() == as_agreed
+    cast.put_into_effect()
+    expect cast.totals() == [104_000_00, 62_400_00, 41_600_00]
+    expect cast.outcomes(tutus) == [:waiting, :waiting, :declined]
+  })
+}
+
+test "an acceptance only counts for the percentages that were shown" {
+  play(() => {
+    (cast, tutus) = start_with_tutus()
+    cast.back(cast.ann, tutus, 8000)
+    cast.ask(with_percentages([40, 30, 30]))
+    for who in [copy cast.ann, copy cast.bo] { cast.accept(who) }
+    expect cast.outcomes(tutus) == [:pays(8000_00), :waiting, :waiting]
+    from_old_screen = Server.consents.accept(cast.id, cast.seen_change())
+    cast.ask(with_percentages([40, 20, 40]))
+    expect cast.cy.send(from_old_screen) fails e and e.code == "changed_elsewhere"
+    expect consents(cast).map(it => it.1) == [false, false, false]
+
+    cast.accept_all()
+    cast.put_into_effect()
+    expect cast.totals() == [80_000_00, 40_000_00, 80_000_00]
+    expect cast.outcomes(tutus) == [:waiting, :waiting, :waiting]
+  })
+}
+
+test "a manager who represents a company has to accept too, and an empty place has no say" {
+  play(() => {
+    cast = start_swan_lake()
+    var terms = with_representative(swan_lake(), 0, "mia")
+    terms.partners[1].representative = each(none, some(address("nobody")))
+    cast.ask(terms)
+    _ = cast.propose("Tutus", 8000)
+    cast.ask(Terms { ..terms, budget: dollars(1000) })
+    cast.accept(cast.cy)
+    expect consents(cast) == [("Aurora Ballet", false), ("City Dance", true)]
+    expect cast.put_into_effect() fails e and e.message.contains("has accepted")
+    cast.accept(cast.mia)
+    cast.put_into_effect()
+    expect cast.totals() == [500_00, 300_00, 200_00]
+  })
+}
+
+test "a company that has come to pay, or to have a turn, can't be removed even if it accepted" {
+  play(() => {
+    (cast, tutus) = start_with_tutus()
+    var terms = swan_lake()
+    terms.partners[2] = partner(4, "Dance Theater", 20, "di")
+    cast.ask(terms)
+    expect consents(cast).map(it => it.0) == ["Aurora Ballet", "Ballet Boreal", "City Dance"]
+    cast.accept_all()
+    reason = each("City Dance pays for “Tutus”", "City Dance has a turn")
+    if reason.contains("pays") {
+      for who in [copy cast.ann, copy cast.bo, copy cast.cy] { cast.back(who, tutus, 8000) }
+      cast.approve(tutus)
+      expect cast.outcomes(tutus) == [:pays(4000_00), :pays(2400_00), :pays(1600_00)]
+    } else {
+      cast.add_turn(turn_of(3, "2027-10-01", "2027-10-09"))
+    }
+
+    expect cast.put_into_effect() fails e and e.message.contains(reason)
+
+    // Asking again is refused too, which leaves the first change waiting.
+    expect cast.ask(terms) fails e and e.message.contains(reason)
+    expect cast.terms() == swan_lake() and consents(cast).map(it => it.1) == [true, true, true]
+  })
+}
+
+test "three representatives accept at once, and no acceptance is lost" {
+  play(() => {
+    (cast, _) = start_with_tutus()
+    cast.ask(with_percentages([40, 30, 30]))
+    people = [copy cast.ann, copy cast.bo, copy cast.cy]
+    accepting = Server.consents.accept(cast.id, cast.seen_change())
+    replies = simulate(only: [], () => tasks.map_index(3, i => people[i].post_call(accepting)))
+    expect replies.all(reply => reply.status() == 200)
+    cast.put_into_effect()
   })
 }
 

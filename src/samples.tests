@@ -125,15 +125,19 @@ pub fn Cast.put_into_effect(self) {
 // Changes the terms, with the acceptance of everyone who is asked.
 pub fn Cast.amend(self, terms: Terms) {
   @ask(terms)
-  change = @waiting() else return
+  if @waiting() is none { return }
+  @accept_all()
+  @put_into_effect()
+}
+
+pub fn Cast.accept_all(self) {
+  change = @waiting() else panic("no change is waiting")
   for partner in change.was.partners {
     if partner.representative is some(email)
         and change.consents.any(it => it.partner_id == partner.id) {
       @client(email.local_part).send(Server.consents.accept(@id, Seen.of(change.id)))
     }
   }
-
-  @put_into_effect()
 }
 
 fn Cast.client(self, name: Str) -> TestClient {
@@ -155,6 +159,12 @@ pub fn Cast.signed_in_again(self) -> Cast {
     bo: signed_in("bo"),
     cy: signed_in("cy"),
   }
+}
+
+pub fn with_percentages(percents: [Percent]) -> Terms {
+  terms = swan_lake()
+  partners = List.filled_by(3, i => Partner { ..terms.partners[i], percent: percents[i] })
+  Terms { ..terms, partners }
 }
 
 pub fn with_representative(terms: Terms, position: Int, name: Str) -> Terms {

@@ -73,7 +73,7 @@ test "the manager changes the terms, and the history says how" {
     tab.click("Add a partner")
     enter_partner(tab, 3, "Dance Theater", "12.75", "")
     tab.click("Save the terms")
-    for who in [copy cast.bo, copy cast.cy] { cast.accept(who) }
+    cast.accept_all()
     expect becomes_true(3s, () => tab.is_enabled("Put it into effect"))
     tab.click("Put it into effect")
     expect tab.texts(css(".partners td")).chunks(3).map(row => row.join(" | ")) == [
