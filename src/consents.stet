@@ -1,11 +1,18 @@
 // The change of terms that's waiting, and a representative's answer to it.
 import calls { Seen }
+import fields
 import server/backend { Now, Tx, User }
+import ../share/money { Cents }
 import ./access
 import ./access { Viewer }
 import ./change { Change }
+import ./commitments
 import ./state { State }
 import ./terms { Partner, Terms }
+
+// A company's share of the base budget. It's none before it joins, and after it leaves.
+pub data BaseShare { key partner_id: Int, company: Text, before: Cents?, after: Cents? }
+pub BaseShare is fields.Fields
 
 pub data Consent { key partner_id: Int, company: Text, has_accepted: Bool }
 
@@ -16,6 +23,7 @@ pub data ShownChange {
   was: Terms,
   now: Terms,
   asked_at: Moment,
+  shares: List<BaseShare>,
   consents: List<Consent>,
   passes_at: Moment?,
   obstacle: Text?,
@@ -30,6 +38,7 @@ export query waiting(user: User, db: State, now: Now, production_id: Text) -> Sh
     was,
     now: change.terms,
     asked_at: change.asked_at,
+    shares: base_shares(was, change.terms),
     consents: asked.map(partner => Consent {
       partner_id: partner.id,
       company: partner.name,
@@ -38,6 +47,18 @@ export query waiting(user: User, db: State, now: Now, production_id: Text) -> Sh
     passes_at: change.passes_at(was),
     obstacle: change.obstacle(was, asked, now).map(reason => Text(reason)),
   }
+}
+
+// Today's partners come first, and then those that would join.
+fn base_shares(was: Terms, now: Terms) -> List<BaseShare> {
+  (before, after) = (commitments.add_up(was, []), commitments.add_up(now, []))
+  joining = now.partners.filter(partner => not was.partners.any(it => it.id == partner.id))
+  (was.partners + joining).map(partner => BaseShare {
+    partner_id: partner.id,
+    company: partner.name,
+    before: before.first_where(it => it.partner_id == partner.id)?.base,
+    after: after.first_where(it => it.partner_id == partner.id)?.base,
+  })
 }
 
 export mutation accept(edit db: State, edit tx: Tx, production_id: Text, seen: Seen<Text>) {

@@ -1,11 +1,13 @@
 // The change of terms that's waiting, with the buttons for answering it and deciding on it.
 import calls
 import locale
+import extra/data_table
 import widgets/dialog
 import ../../src/amendments
-import ../../src/consents { ShownChange }
+import ../../src/consents { BaseShare, ShownChange }
 import ../../src/productions { ShownProduction }
 import ./company { CompanyName }
+import ./figures { amount }
 import ./history_words { differences }
 
 pub view ChangeCard(id: Text, production: ShownProduction, change: ShownChange) {
@@ -48,6 +50,7 @@ pub view ChangeCard(id: Text, production: ShownProduction, change: ShownChange) 
     <ul class="differences">
       for i, line in differences(change.was, change.now) key i { <li>{line}</li> }
     </ul>
+    <BaseShares production={production} shares={change.shares}/>
     <h3>"Who is asked"</h3>
     <ul class="list consents">
       for consent in change.consents {
@@ -85,6 +88,30 @@ pub view ChangeCard(id: Text, production: ShownProduction, change: ShownChange) 
       }
     </div>
   </div>
+}
+
+view BaseShares(production: ShownProduction, shares: List<BaseShare>) {
+  live columns = [
+    data_table.column("company", "Company", cell_class: "wrap"),
+    data_table.column("before", "Base share today"),
+    data_table.column("after", "After the change"),
+  ]
+  live table = data_table.table(shares, row => "{row.partner_id}", @columns)
+
+  <data_table.Table table={@table} label="Base shares" class="base-shares">
+    view cell(row, field) {
+      match field {
+        "company" => <CompanyName
+          production={production}
+          partner_id={row.partner_id}
+          name={row.company}
+        />
+        "before" if row.before is some(cents) => "{amount(cents, production.terms.currency)}"
+        "after" if row.after is some(cents) => <b>{amount(cents, production.terms.currency)}</b>
+        else => <span class="muted">"Not a partner"</span>
+      }
+    }
+  </data_table.Table>
 }
 
 fn next_step(production: ShownProduction, change: ShownChange) -> Text {

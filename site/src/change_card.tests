@@ -1,7 +1,8 @@
 import test_tabs { BrowserTab, css }
 import server/scenarios { TestClient, becomes_true }
 import /src/main { play }
-import /src/samples { Cast, start_swan_lake, swan_lake, with_representative }
+import /src/samples { Cast, dollars, partner, start_swan_lake, swan_lake, with_representative }
+import /src/terms { Terms }
 
 with scenarios, test_tabs
 
@@ -91,5 +92,53 @@ test "the list of productions shows a change to just those whom it still awaits"
     expect tabs.map(tab => tab.is_visible(badge)) == [false, false, true]
     cast.accept(cast.bo)
     expect becomes_true(3s, () => not tabs[2].is_visible(badge))
+  })
+}
+
+// This leaves out the badge on the reader's own company.
+fn base_shares(tab: BrowserTab) -> List<Text> {
+  tab.texts(css(".base-shares td")).chunks(3).map(row => row.join(" | ").replace(" You", ""))
+}
+
+test "everyone sees each company's base share before and after a new budget" {
+  play(() => {
+    cast = start_swan_lake()
+    cast.approve(cast.answered_tutus())
+    cast.ask(Terms { ..swan_lake(), budget: dollars(208_000) })
+    cast.accept(cast.ann)
+    tab = open_partners(cast, [copy cast.mia, copy cast.ann, copy cast.cy][each(0..3)])
+    expect base_shares(tab) == [
+      "Aurora Ballet | $100,000.00 | $104,000.00",
+      "Ballet Boreal | $60,000.00 | $62,400.00",
+      "City Dance | $40,000.00 | $41,600.00",
+    ]
+    expect tab.texts(css(".consents .status")) == ["Accepted", "No answer yet", "No answer yet"]
+    expect tab.is_visible("It can't be put into effect until everyone who is asked has accepted.")
+  })
+}
+
+test "a change shows who would join and leave, and a new order" {
+  play(() => {
+    cast = start_swan_lake()
+    _ = cast.propose("Tutus", 8000)
+    partners = [
+      partner(4, "Dance Theater", 15, "di"),
+      partner(2, "Ballet Boreal", 35, "bo"),
+      partner(1, "Aurora Ballet", 50, "ann"),
+    ]
+    cast.ask(Terms { ..swan_lake(), partners })
+    tab = open_partners(cast, cast.mia)
+    expect base_shares(tab) == [
+      "Aurora Ballet | $100,000.00 | $100,000.00",
+      "Ballet Boreal | $60,000.00 | $70,000.00",
+      "City Dance | $40,000.00 | Not a partner",
+      "Dance Theater | Not a partner | $30,000.00",
+    ]
+    expect tab.texts(css(".differences li")) == [
+      "City Dance would leave.",
+      "Dance Theater would join at 15%, represented by di@example.com.",
+      "Ballet Boreal: 30% → 35%",
+      "New order: Dance Theater, Ballet Boreal, Aurora Ballet",
+    ]
   })
 }

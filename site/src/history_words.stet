@@ -58,7 +58,7 @@ fn revision_in_words(revision: Revision, currency: Currency) -> List<Text> {
 }
 
 fn amendment_in_words(amendment: Amendment) -> List<Text> {
-  var lines = differences(amendment.was, amendment.now)
+  var lines = differences(amendment.was, amendment.now, is_done: true)
   if not amendment.silent.is_empty() {
     lines.push("No answer came from {locale.list(amendment.silent)} in 30 days.")
   }
@@ -71,28 +71,39 @@ fn amendment_in_words(amendment: Amendment) -> List<Text> {
   lines
 }
 
-pub fn differences(was: Terms, now: Terms) -> List<Text> {
+pub fn differences(was: Terms, now: Terms, is_done: Bool = false) -> List<Text> {
+  (left, joined) = if is_done { ("left", "joined") } else { ("would leave", "would join") }
   var lines = [
     difference("Title", was.title, now.title),
     difference("Base budget", budget_in_words(was), budget_in_words(now)),
   ].filter_map(line => line)
   for partner in was.partners {
-    if not now.partners.any(it => it.id == partner.id) { lines.push("{partner.name} left.") }
+    if not now.partners.any(it => it.id == partner.id) { lines.push("{partner.name} {left}.") }
   }
 
   for partner in now.partners {
     earlier = was.partners.first_where(it => it.id == partner.id)
-    lines.extend(partner_in_words(earlier, partner))
+    lines.extend(partner_in_words(earlier, partner, joined))
+  }
+
+  // The order decides who gets an odd cent, and a new one clears the answers.
+  if order_of(was, now) != order_of(now, was) {
+    lines.push("New order: {now.partners.map(it => Text(it.name)).join(", ")}")
   }
 
   lines
 }
 
+// The ids of the partners that are in both.
+fn order_of(terms: Terms, among: Terms) -> List<Int> {
+  terms.partners.map(it => it.id).filter(id => among.partners.any(it => it.id == id))
+}
+
 fn budget_in_words(terms: Terms) -> Text { amount(terms.budget.cents, terms.currency) }
 
-fn partner_in_words(earlier: Partner?, now: Partner) -> List<Text> {
+fn partner_in_words(earlier: Partner?, now: Partner, joined: Str) -> List<Text> {
   was = earlier else return [
-    "{now.name} joined at {percent(now.percent.units)}, represented by {representative(now)}.",
+    "{now.name} {joined} at {percent(now.percent.units)}, represented by {representative(now)}.",
   ]
   [
     difference("Name", was.name, now.name),
