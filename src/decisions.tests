@@ -1,6 +1,7 @@
 import tasks
 import server/scenarios { kill, start, wait }
 import ./account { joined }
+import ./addition { Proposal }
 import ./main { play }
 import ./samples { answering, dollars, proposal, question, start_swan_lake }
 
@@ -101,5 +102,18 @@ test "if an approval and a decline cross, only one of them is saved" {
     (shown, is_approved) = (cast.addition(tutus), replies[approver].status() == 200)
     expect (shown.stage, shown.standings[1].outcome)
       == if is_approved { (:approved, :pays(3000_00)) } else { (:open, :declined) }
+  })
+}
+
+test "the manager can't shut the other companies out by bringing the deadline forward" {
+  play(() => {
+    cast = start_swan_lake()
+    tutus = cast.propose("Tutus", 8000)
+    cast.back(cast.ann, tutus, 8000)
+    hurried = Proposal { ..proposal("Tutus", 8000), deadline: Clock.now() + 1s }
+    _ = cast.mia.post_call(cast.revising(tutus, hurried))
+    wait(2s)
+    _ = cast.mia.post_call(Server.decisions.approve(cast.id, Seen.of(cast.addition(tutus))))
+    expect cast.totals() == [100_000_00, 60_000_00, 40_000_00]
   })
 }
