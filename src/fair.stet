@@ -53,6 +53,31 @@ pub fn clears_old_answers(was: Addition?, now: Addition?) -> Bool {
       and earlier.proposal.details == later.proposal.details)
 }
 
+// The companies have 72 hours from now, or else they're asked nothing new and lose no time. With
+// `waits_for_answers`, none is passed over less than 72 hours after it was asked.
+pub fn gives_notice(was: Addition?, now: Addition?, time: Moment) -> Bool {
+  later = now else return true
+  time + 72h <= later.proposal.deadline
+    or (was is some(earlier)
+      and earlier.proposal.deadline <= later.proposal.deadline
+      and asks_nothing_new(earlier, later))
+}
+
+// Nobody can answer an addition that isn't open, so reopening one asks afresh.
+fn asks_nothing_new(earlier: Addition, later: Addition) -> Bool {
+  (earlier.status is :open or earlier.status == later.status)
+    and earlier.proposal.price == later.proposal.price
+    and earlier.proposal.title == later.proposal.title
+    and earlier.proposal.details == later.proposal.details
+    and earlier.stakes.size == later.stakes.size
+    and every i, stake in earlier.stakes {
+      stake.partner_id == later.stakes[i].partner_id
+        and stake.company == later.stakes[i].company
+        and stake.percent == later.stakes[i].percent
+        and (stake.answer is none or later.stakes[i].answer is not none)
+    }
+}
+
 // ## Approvals
 
 // What each company pays for this addition, or none if it isn't an approved one.

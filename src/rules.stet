@@ -52,6 +52,10 @@ pub State is saved_state.Stored {
     kept_wait = tx.keeps_rule("an approval waits for every answer, or for the deadline", has_waited)
     proved require kept_wait
 
+    has_notice = each_addition(before, after, (was, now, _) => fair.gives_notice(was, now, tx.now))
+    kept_notice = tx.keeps_rule("a company has at least 72 hours to answer", has_notice)
+    proved require kept_notice
+
     stands = each_addition(before, after, (was, now, _) => fair.keeps_approval(was, now))
     kept_approvals = tx.keeps_rule("an approved addition can only be reopened", stands)
     proved require kept_approvals

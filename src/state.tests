@@ -4,7 +4,7 @@ import tasks
 import ../share/money { Cents }
 import ./addition { Answer, Choice, Proposal, Reply }
 import ./division { Division, Portion }
-import ./samples { address, dollars, proposal, swan_lake, turn_of }
+import ./samples { address, dollars, proposal, swan_lake, turn_of, with_percentages }
 
 fn managed_by(manager_id: Str) -> Private<Production> {
   Private("swan", Production { manager_id, terms: swan_lake() })
@@ -206,6 +206,40 @@ test "an approved addition is divided by its backers' percentages" {
 test "an approval waits for every answer, or for the deadline" {
   expect broken_by_saving("mia", approved(tutus(), [8000_00, 0, 0]))
     == "an approval waits for every answer, or for the deadline"
+}
+
+fn due_in(time: Duration, addition: Addition) -> Addition {
+  Addition {
+    ..addition,
+    proposal: Proposal { ..addition.proposal, deadline: Moment.epoch() + time },
+  }
+}
+
+fn broken_by_replacing(was: Addition, now: Addition) -> Text? {
+  var before = sample_state()
+  put(edit before, "tutus", was)
+  broken_rule_from(before, "mia", db => put(edit db, "tutus", now))
+}
+
+const has_72_hours = "a company has at least 72 hours to answer"
+
+test "a new addition, or a deadline that's brought forward, leaves 72 hours" {
+  (time, broken) = each<(Duration, Str?)>((72h, none), (72h - 1us, some(has_72_hours)))
+  expect broken_rule("mia", db => put(edit db, "more", due_in(time, unanswered()))) == broken
+  expect broken_by_saving("mia", due_in(time, tutus())) == broken
+  expect broken_by_replacing(due_in(1h, tutus()), due_in(2h, tutus())) is none
+}
+
+test "whatever asks the companies afresh leaves them 72 hours" {
+  earlier = each(
+    tutus(),
+    Addition { ..unanswered(), status: :withdrawn },
+    Addition(proposal("Tutus", 9000), swan_lake()),
+    Addition(proposal("Tiaras", 8000), swan_lake()),
+    Addition(proposal("Tutus", 8000), with_percentages([40, 30, 30])),
+  )
+  expect broken_by_replacing(due_in(1h, earlier), due_in(72h, unanswered())) is none
+  expect broken_by_replacing(due_in(1h, earlier), due_in(71h, unanswered())) == has_72_hours
 }
 
 test "an approved addition can only be reopened" {
