@@ -1,4 +1,5 @@
 // The usual deadline for answering. It's on the hour, which is easier to read and to edit.
-pub fn a_week_after(now: Moment) -> Moment {
-  now + 24h * 7 - Duration.from_ms(now.ms().floor_mod(1h.ms()))
-}
+pub fn a_week_after(now: Moment) -> Moment { now.round_down(1h) + 24h * 7 }
+
+// Whether companies that are asked now would have long enough to answer.
+pub fn is_fair_notice(deadline: Moment, now: Moment) -> Bool { now + 72h <= deadline }

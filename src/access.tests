@@ -1,10 +1,9 @@
 import calls { Edit }
 import server/access_test { Customer }
 import server/request_search
-import server/scenarios { TestClient, anonymous, wait }
+import server/scenarios { TestClient, anonymous }
 import server/two_worlds
 import ./account { joined, signed_in }
-import ./addition { Proposal }
 import ./amendments
 import ./main { play }
 import ./people { invited }
@@ -30,7 +29,7 @@ test "only staff can tell what a member's email address is" with scenarios {
   set_time_limit(5m)
   two_worlds.run(play, worlds => {
     (admin, (bo, _)) = (signed_in("admin"), invited("bo"))
-    set_up_production(bo, "bo")
+    set_up_production(bo, joined("left-bo"), "bo")
     _ = worlds.secretly_either(
       owner: admin,
       outsiders: [bo, anonymous()],
@@ -59,7 +58,7 @@ fn set_up_users(name: Str) -> Customer {
   expect signed_out.post("/_calls/sign_out", "").status() == 204
   ((clerk, _), (leaver, leaver_id)) =
     (invited("clerk-{name}", :staff), invited("left-{name}", :staff))
-  set_up_production(user, name)
+  set_up_production(user, leaver, name)
   Customer {
     people: [user],
     staff: [copy admin, copy clerk],  // A test above keeps them out of productions.
@@ -70,9 +69,9 @@ fn set_up_users(name: Str) -> Customer {
 }
 
 // The user manages it, and represents one of its companies. The leaver represents the other, and
-// lets the deadline pass. It's left with an addition that's approved, one that's ready to be, and a
+// declines. It's left with an addition that's approved, one that's ready to be, and a
 // change of terms that's ready to be put into effect.
-fn set_up_production(user: TestClient, name: Str) {
+fn set_up_production(user: TestClient, leaver: TestClient, name: Str) {
   partners = [partner(1, "{name} north", 60, name), partner(2, "{name} south", 40, "left-{name}")]
   terms = Terms { ..swan_lake(), title: "{name} lake", partners }
   id = user.send(Server.productions.start(terms))
@@ -85,10 +84,7 @@ fn set_up_production(user: TestClient, name: Str) {
   cast.reopen(tutus)
   for addition in [copy tutus, wings] {
     user.send(answering(question(user, id, addition), :back(dollars(9000)), "{name} loves them"))
-    cast.revise(addition, Proposal {
-      ..cast.addition(addition).proposal,
-      deadline: Clock.now() + 2s,
-    })
+    cast.decline(leaver, addition)
   }
 
   (seated, reseated) = (cast.terms(), with_representative(cast.terms(), 0, "next-{name}"))
@@ -103,6 +99,5 @@ fn set_up_production(user: TestClient, name: Str) {
   cast.ask(reseated)
   cast.accept(user)
   cast.add_turn(Turn { ..turn_of(1, "2027-10-01", "2027-10-09"), venue: "{name} opera" })
-  wait(3s)
   cast.approve(tutus)
 }

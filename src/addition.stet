@@ -1,6 +1,6 @@
 // An addition to a production, with each company's answer to it.
 import calls
-import ../share/deadlines { a_week_after }
+import ../share/deadlines { a_week_after, is_fair_notice }
 import ../share/money { Amount, Cents }
 import ./division
 import ./division { Division, Offer }
@@ -57,9 +57,9 @@ pub fn Addition.was_put_to(self, terms: Terms) -> Bool {
   @stakes.map(stake => Stake { ..stake, answer: none }) == blank_stakes(terms)
 }
 
-// Gives the companies another week if the deadline has passed.
+// Gives the companies another week if the deadline is too near, or has passed.
 pub fn Addition.allow_time_to_answer(edit self, now: Moment) {
-  if @proposal.deadline <= now { @proposal.deadline = a_week_after(now) }
+  if not is_fair_notice(@proposal.deadline, now) { @proposal.deadline = a_week_after(now) }
 }
 
 fn blank_stakes(terms: Terms) -> List<Stake> {

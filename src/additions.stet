@@ -1,6 +1,7 @@
 // Proposing additions, editing them and reading them.
 import calls { Edit }
 import server/backend { Tx, User }
+import ../share/deadlines { is_fair_notice }
 import ./access
 import ./addition { Addition, Proposal }
 import ./answer_mail
@@ -28,7 +29,7 @@ export mutation propose(
 ) -> Text {
   manager = access.manager(db, tx, production_id)
   Quota.additions.check_room(db.additions.count_under(production_id))
-  check_deadline(proposal.deadline, tx.now)
+  check_deadline(proposal.deadline, tx.now, needs_notice: true)
   id = tx.new_id()
   addition = Addition(proposal, manager.production.terms)
   answer_mail.queue(db, edit tx, production_id, manager.production.terms, id, addition.ballot)
@@ -49,8 +50,10 @@ export mutation revise(
   proposal = change.over(addition.proposal)
   if proposal == addition.proposal { return proposal }
 
-  check_deadline(proposal.deadline, tx.now)
-  if not proposal.asks_the_same_as(addition.proposal) {
+  is_new_question = not proposal.asks_the_same_as(addition.proposal)
+  is_sooner = proposal.deadline < addition.proposal.deadline
+  check_deadline(proposal.deadline, tx.now, needs_notice: is_new_question or is_sooner)
+  if is_new_question {
     addition.ask_again(manager.production.terms)
     answer_mail.queue(db, edit tx, production_id, manager.production.terms, id, addition.ballot)
   }
@@ -61,8 +64,15 @@ export mutation revise(
   proposal
 }
 
-fn check_deadline(deadline: Moment, now: Moment) {
+fn check_deadline(deadline: Moment, now: Moment, needs_notice: Bool) {
   if deadline <= now {
     fail calls.invalid("That time has already passed. Choose a later one.", field: "deadline")
+  }
+
+  if needs_notice and not is_fair_notice(deadline, now) {
+    fail calls.invalid(
+      "The companies need at least 72 hours to answer. Choose a later deadline.",
+      field: "deadline",
+    )
   }
 }

@@ -172,7 +172,7 @@ fn send(cast: Cast, people: [scenarios.TestClient], ids: [Text], action: Action)
     :reprice(which, price) => cast.revise(ids[Int(which)], Proposal {
       ..cast.addition(ids[Int(which)]).proposal,
       price: Amount { cents: price_in_cents(price) },
-      deadline: Clock.now() + 24h,
+      deadline: Clock.now() + 24h * 4,
     })
     :approve(which) => cast.approve(ids[Int(which)])
     :withdraw(which) => cast.withdraw(ids[Int(which)])

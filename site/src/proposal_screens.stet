@@ -89,7 +89,7 @@ view ProposalFields(edit draft: Draft<Proposal>, currency: Currency) {
   <Field label="Price, in {currency.code}" value={edit @draft.price} inputmode="decimal" required/>
   <Field
     label="Deadline"
-    hint="In your own time zone. After this, you can approve it without those who haven't answered."
+    hint="In your own time zone. The companies need at least 72 hours. After this, you can approve it without those who haven't answered."
     type="datetime-local"
     value={edit @draft.deadline}
     required

@@ -21,6 +21,12 @@ test "the manager proposes an addition, with a deadline in their own time zone" 
     tab.click("Propose it")
     expect tab.is_visible("That time has already passed. Choose a later one.")
 
+    tab.type("Deadline", "2027-03-04T04:00")
+    tab.click("Propose it")
+    expect tab.is_visible(
+      "The companies need at least 72 hours to answer. Choose a later deadline."
+    )
+
     tab.type("Deadline", "2027-03-05T18:00")
     tab.click("Propose it")
     expect tab.is_visible("$12,500.50") and tab.is_visible("Waiting for 3 answers")
