@@ -53,9 +53,17 @@ export mutation revise(
   is_new_question = not proposal.asks_the_same_as(addition.proposal)
   is_sooner = proposal.deadline < addition.proposal.deadline
   check_deadline(proposal.deadline, tx.now, needs_notice: is_new_question or is_sooner)
-  if is_new_question {
-    addition.ask_again(manager.production.terms)
-    answer_mail.queue(db, edit tx, production_id, manager.production.terms, id, addition.ballot)
+  if is_new_question { addition.ask_again(manager.production.terms) }
+  if is_new_question or is_sooner {
+    answer_mail.queue(
+      db,
+      edit tx,
+      production_id,
+      manager.production.terms,
+      id,
+      addition.ballot,
+      is_brought_forward: not is_new_question,
+    )
   }
 
   revision = Revision { was: addition.proposal, now: proposal }

@@ -16,7 +16,14 @@ import ./state { database, State }
 import ./terms { Partner, Terms }
 
 // These have only ids, so that each try can see whether the mail is still wanted and allowed.
-data Request { user_id: Text, production_id: Text, addition_id: Text, ballot: Int }
+data Request {
+  user_id: Text,
+  production_id: Text,
+  addition_id: Text,
+  ballot: Int,
+  is_brought_forward: Bool = false,
+}
+
 Request is Json { is_saved = true }
 
 data ConsentRequest { user_id: Text, production_id: Text, change_id: Text }
@@ -44,8 +51,9 @@ fn is_full(tx: Tx, manager_id: Str) -> Bool {
     >= max_waiting
 }
 
-// Call this in the manager's change that puts an addition to the partners. The jobs are theirs, so
-// that however many productions they have, they only hold up their own mail.
+// Call this in the manager's change that puts an addition to the partners, or brings its deadline
+// forward. The jobs are theirs, so that however many productions they have, they only hold up their
+// own mail.
 pub fn queue(
   db: State,
   edit tx: Tx,
@@ -53,6 +61,7 @@ pub fn queue(
   terms: Terms,
   addition_id: Str,
   ballot: Int,
+  is_brought_forward: Bool = false,
 ) {
   manager_id = copy tx.user_id
   for partner in terms.partners {
@@ -60,7 +69,8 @@ pub fn queue(
     user_id = db.user_with(address) else continue
     if user_id == manager_id { continue }
     if is_full(tx, manager_id) { return }
-    Requests {}.add(edit tx, manager_id, Request { user_id, production_id, addition_id, ballot })
+    request = Request { user_id, production_id, addition_id, ballot, is_brought_forward }
+    Requests {}.add(edit tx, manager_id, request)
   }
 }
 
@@ -138,7 +148,9 @@ fn compose_request(db: State, viewer: Viewer, site_url: Href, request: Request) 
 
   (terms, proposal) = (viewer.production.terms, addition.proposal)
   link: Href = "{site_url}/productions/{request.production_id}/additions/{request.addition_id}"
-  news = if addition.ballot == 1 {
+  news = if request.is_brought_forward {
+    "The deadline was brought forward, and is now {in_words(proposal.deadline)}. This addition"
+  } else if addition.ballot == 1 {
     "A new addition"
   } else {
     "The earlier answers were cleared. This addition"

@@ -30,7 +30,7 @@ test "each representative is mailed about a new addition, with its price and a l
   })
 }
 
-test "they're mailed again whenever their answers are cleared, but not for a new deadline" {
+test "they're mailed again whenever their answers are cleared, but not for a later deadline" {
   play(() => {
     cast = start_swan_lake()
     tutus = cast.answered_tutus()
@@ -51,6 +51,21 @@ test "they're mailed again whenever their answers are cleared, but not for a new
     cast.accept_all()
     cast.put_into_effect()
     expect mail_counts(since) == [0, 4, 4, 4]
+  })
+}
+
+test "those who haven't answered are mailed once if the deadline is brought forward" {
+  play(() => {
+    cast = start_swan_lake()
+    tutus = cast.propose("Tutus", 8000)
+    cast.back(cast.ann, tutus, 8000)
+    wait(30s)
+    (since, is_repriced) = (checkpoint(), each(false, true))
+    revised = proposal("Tutus", if is_repriced { 9000 } else { 8000 })
+    cast.revise(tutus, Proposal { ..revised, deadline: revised.deadline - 77h })
+    expect mail_counts(since) == [0, if is_repriced { 1 } else { 0 }, 1, 1]
+    expect last_as_reply(since.outgoing_calls("MAIL cy@example.com")).body
+      .contains(if is_repriced { "answers were cleared" } else { "is now 2027-03-05 at 12:00 UTC" })
   })
 }
 

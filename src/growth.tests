@@ -3,6 +3,7 @@
 import time
 import server/scenarios { checkpoint, wait }
 import ./account { joined }
+import ./addition { Proposal }
 import ./history
 import ./main { play }
 import ./productions
@@ -84,13 +85,27 @@ test "one company can't swamp an addition's screen by answering over and over" {
 }
 
 // Add a case for each new mutation that can be sent again and again.
-type Write = start | propose | revise | answer | reopen | amend | ask | drop_change | add_turn
+type Write =
+  | start
+  | propose
+  | revise
+  | hurry
+  | answer
+  | reopen
+  | amend
+  | ask
+  | drop_change
+  | add_turn
 
 fn send(cast: Cast, tutus: Str, write: Write, number: Int) {
   match write {
     :start => _ = cast.mia.send(Server.productions.start(swan_lake()))
     :propose => _ = cast.propose("Snow", 100)
     :revise => cast.revise(tutus, proposal("Tutus", 1000 + number))
+    :hurry => {
+      first = proposal("Tutus", 8000)
+      cast.revise(tutus, Proposal { ..first, deadline: first.deadline - 1m * number })
+    }
     :answer => cast.decline(cast.cy, tutus)
     :reopen => {
       cast.withdraw(tutus)
