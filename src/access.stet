@@ -8,6 +8,7 @@ import ./addition { Addition, Reply, Stake }
 import ./change { Change }
 import ./event { Event }
 import ./fair
+import ./fair_terms
 import ./state { Production, State }
 import ./terms { Partner, Terms }
 
@@ -53,6 +54,8 @@ pub fn manager(db: State, tx: Tx, production_id: Str) -> Viewer {
       and result.has_saved_production(db)
       and result.production.manager_id == tx.user_id
   }
+
+  claim if succeeds and db.is_valid() { db.would_fit(production_id, result.production.terms) }
 
   found = find_viewer(db, tx.user_id, production_id) else fail no_production()
   if not found.is_manager() {
@@ -110,12 +113,25 @@ fn Viewer.open<T: Copy>(self, stored: Private<T>) -> T {
 // ## Changes of terms
 
 pub fn Viewer.waiting_change(self, db: State) -> Change? {
+  claim identical(result, db.change_at(@reader.owner))
+
   @open(try db.changes.get(@production_id()))
 }
 
 // The companies whose representatives have a say in changing to these terms. It's worked out afresh
 // each time, since an address may get an account while a change waits.
 pub fn Viewer.asked_about(self, db: State, terms: Terms) -> List<Partner> {
+  // Someone who isn't asked has no account, or keeps both their place and their company's share.
+  claim if db.additions.count_under(@reader.owner) > 0 {
+    every partner in @production.terms.partners {
+      if partner.representative is some(address) and db.has_account(address) {
+        result.has(partner)
+          or (fair_terms.has_same_shares(@production.terms, terms)
+            and fair.represents(terms, address, partner.id))
+      }
+    }
+  }
+
   if db.additions.count_under(@production_id()) == 0 { return [] }
   needs_everyone = not terms.costs_the_same_as(@production.terms)
   @production.terms.partners.filter(partner => {

@@ -135,7 +135,7 @@ pub fn Addition.obstacle(self, now: Moment) -> Str? {
 }
 
 pub fn Addition.approve(edit self, now: Moment) {
-  claim if succeeds { fair.follows_percentages(self) }
+  claim if succeeds { fair.is_divided(self) }
   claim if succeeds {
     fair.only_backers_pay(self) and fair_totals.is_paid_by_backers(self)
   }

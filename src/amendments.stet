@@ -19,16 +19,16 @@ export mutation save(edit db: State, edit tx: Tx, id: Text, change: Edit<Terms>)
   terms = change.over(was)
   if terms == was { return terms }
 
-  asked = manager.asked_about(db, terms)
+  is_immediate = needs_nobody(db, manager, terms)
   if db.changes.has(id) { db.end_change(edit tx, id, :replaced_change) }
-  if asked.is_empty() {
+  if is_immediate {
     adopt(edit db, edit tx, manager, terms, [])
     return terms
   }
 
   check_possible(manager.production, manager.additions(db), terms)
   waiting = Change { id: tx.new_id(), terms, asked_at: tx.now, accepted_by: [] }
-  answer_mail.queue_consent(db, edit tx, id, asked, waiting.id)
+  answer_mail.queue_consent(db, edit tx, id, manager.asked_about(db, terms), waiting.id)
   db.save_change(edit tx, id, waiting, :asked_for_change(AskedChange { was, now: terms }))
   was
 }
@@ -36,14 +36,9 @@ export mutation save(edit db: State, edit tx: Tx, id: Text, change: Edit<Terms>)
 export mutation put_into_effect(edit db: State, edit tx: Tx, id: Text, seen: Seen<Text>) {
   manager = access.manager(db, tx, id)
   change = consents.as_seen(db, manager, seen)
-  asked = manager.asked_about(db, change.terms)
-  if change.obstacle(manager.production.terms, asked, tx.now) is some(reason) {
-    fail calls.invalid(reason)
-  }
-
-  silent = asked.filter(partner => not change.is_accepted_for(partner))
+  silent = check_consent(db, manager, change, tx.now)
   db.changes.remove(id)
-  adopt(edit db, edit tx, manager, change.terms, silent.map(partner => Text(partner.name)))
+  adopt(edit db, edit tx, manager, change.terms, silent)
 }
 
 export mutation cancel(edit db: State, edit tx: Tx, id: Text, seen: Seen<Text>) {
@@ -51,27 +46,69 @@ export mutation cancel(edit db: State, edit tx: Tx, id: Text, seen: Seen<Text>) 
   db.end_change(edit tx, id, :canceled_change)
 }
 
-fn adopt(edit db: State, edit tx: Tx, manager: Viewer, terms: Terms, take silent: List<Text>) {
-  (id, additions) = (manager.production_id(), manager.additions(db))
-  check_possible(manager.production, additions, terms)
-  asked = put_to_partners(additions, terms, tx.now)
-  cleared = had_answers(asked, additions)
-  db.save_asked_again(id, asked)
+// Refuses a change that lacks consent, and gives the companies whose silence has passed it.
+fn check_consent(db: State, manager: Viewer, change: Change, now: Moment) -> List<Text> {
+  proved require identical(db.change_at(manager.production_id()), some(change))
+  claim if succeeds {
+    db.may_adopt(manager.production_id(), manager.production.terms, change.terms, now)
+  }
 
-  // Each addition now fits the new partners, so the state is valid once they're saved.
-  prove every addition_id: Text {
-    if db.addition_at((id, addition_id)) is some(addition) {
-      fair.fits_partners(addition, terms.partners)
+  asked = manager.asked_about(db, change.terms)
+  if change.obstacle(manager.production.terms, asked, now) is some(reason) {
+    fail calls.invalid(reason)
+  }
+
+  asked.filter(partner => not change.is_accepted_for(partner)).map(partner => Text(partner.name))
+}
+
+fn needs_nobody(db: State, manager: Viewer, terms: Terms) -> Bool {
+  claim every time: Moment {
+    if result {
+      db.may_adopt(manager.production_id(), manager.production.terms, terms, time)
     }
   }
 
-  prove if (old db).is_valid() { db.would_fit(id, terms) }
+  manager.asked_about(db, terms).is_empty()
+}
+
+fn adopt(edit db: State, edit tx: Tx, manager: Viewer, terms: Terms, take silent: List<Text>) {
+  id = manager.production_id()
+  (asked, cleared) = refit(edit db, manager, terms, tx.now)
   for (addition_id, it) in asked {
     answer_mail.queue(db, edit tx, id, terms, addition_id, it.ballot)
   }
 
   amendment = Amendment { was: manager.production.terms, now: terms, cleared, silent }
   db.save_production(edit tx, id, Production { ..manager.production, terms }, :amended(amendment))
+}
+
+// Saves the additions that have to be put to these partners afresh. It gives those, and then the
+// ones among them that had answers.
+fn refit(
+  edit db: State,
+  manager: Viewer,
+  terms: Terms,
+  now: Moment,
+) -> (List<(Text, Addition)>, List<Subject>) {
+  claim if succeeds {
+    db.has_only_asked_again(old db, manager.production_id(), now)
+  }
+
+  // Each addition then fits the new partners, so the state is valid once they're saved.
+  claim if succeeds and (old db).is_valid() { db.would_fit(manager.production_id(), terms) }
+
+  (id, additions) = (manager.production_id(), manager.additions(db))
+  check_possible(manager.production, additions, terms)
+  asked = put_to_partners(additions, terms, now)
+  db.save_asked_again(id, asked, now)
+  prove every addition_id: Text {
+    if db.addition_at((id, addition_id)) is some(addition) {
+      fair.fits_partners(addition, terms.partners)
+    }
+  }
+
+  cleared = had_answers(asked, additions)
+  (asked, cleared)
 }
 
 // Refuses terms that nobody's consent would allow.
@@ -101,6 +138,7 @@ fn put_to_partners(
   proved require keep_their_payers(additions, terms)
   claim every pair in result {
     pair.1.is_unanswered()
+      and now + 72h <= pair.1.proposal.deadline
       and fair.fits_partners(pair.1, terms.partners)
       and any earlier in additions { earlier.0 == pair.0 and earlier.1.status is :open }
   }
@@ -115,6 +153,7 @@ fn put_to_partners(
 
 fn asked_again(take addition: Addition, terms: Terms, now: Moment) -> Addition {
   claim result.is_unanswered() and fair.fits_partners(result, terms.partners)
+  claim now + 72h <= result.proposal.deadline
 
   var asked = addition
   asked.ask_again(terms)

@@ -70,6 +70,7 @@ export mutation give(edit db: State, edit tx: Tx, seen: Seen<Question>, reply: R
     tx.user_id,
     db.address_of(tx.user_id),
   )
+  prove fair.gives_notice(was, addition, tx.now)
   made_known = PublicAnswer {
     company: addition.stakes[position].company,
     is_backing: reply.choice is :back(_),

@@ -1,5 +1,6 @@
 // A change of a production's terms that's waiting for consent.
 import email { Email }
+import ./fair_terms
 import ./terms { Partner, Terms }
 
 // `terms` is what they would become. Each change has its own id, even if it repeats an earlier one.
@@ -22,6 +23,12 @@ pub fn Change.passes_at(self, was: Terms) -> Moment? {
 // Why this can't be put into effect yet, or none if it can. `asked` has the companies whose
 // representatives have a say in it.
 pub fn Change.obstacle(self, was: Terms, asked: [Partner], now: Moment) -> Str? {
+  claim if result is none {
+    fair_terms.passes_by_silence(was, @terms, self, now) or every partner in asked {
+      partner.representative is some(address) and @accepted_by.has(address)
+    }
+  }
+
   if asked.all(partner => @is_accepted_for(partner)) { return none }
   time = @passes_at(was)
     else return "It can't be put into effect until everyone who is asked has accepted."

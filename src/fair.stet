@@ -99,8 +99,18 @@ pub fn is_paid_in_full(now: Addition?) -> Bool {
 }
 
 pub fn follows_percentages(now: Addition?) -> Bool {
+  claim if now?.status is not some(:approved(_)) or is_divided(now) { result }
+
   some(Addition { proposal, stakes, status: :approved(agreed), .. }) = now else return true
   agreed == divide(proposal.price.cents, offers_in(stakes))
+}
+
+// The same for proofs, which can then pass it along without going through the division.
+pub spec fn is_divided(now: Addition?) -> Bool {
+  opaque
+
+  some(Addition { proposal, stakes, status: :approved(agreed), .. }) = now else return true
+  identical(agreed, divide(proposal.price.cents, offers_in(stakes)))
 }
 
 // Each company's own percentage, with its own limit if it's a backer.

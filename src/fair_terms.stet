@@ -25,11 +25,11 @@ pub fn keeps_shares(db: State, was: Terms, now: Terms, waiting: Change?) -> Bool
   })
 }
 
-fn has_accepted(address: Email, terms: Terms, waiting: Change?) -> Bool {
+pub fn has_accepted(address: Email, terms: Terms, waiting: Change?) -> Bool {
   waiting is some(change) and change.terms == terms and change.accepted_by.has(address)
 }
 
-fn passes_by_silence(was: Terms, now: Terms, waiting: Change?, time: Moment) -> Bool {
+pub fn passes_by_silence(was: Terms, now: Terms, waiting: Change?, time: Moment) -> Bool {
   waiting is some(change)
     and change.terms == now
     and change.asked_at + 24h * 30 <= time
@@ -38,7 +38,7 @@ fn passes_by_silence(was: Terms, now: Terms, waiting: Change?, time: Moment) -> 
 }
 
 // The order counts, since it decides who gets an odd cent.
-fn has_same_shares(was: Terms, now: Terms) -> Bool {
+pub fn has_same_shares(was: Terms, now: Terms) -> Bool {
   was.budget == now.budget
     and was.currency == now.currency
     and was.partners.size == now.partners.size

@@ -52,10 +52,6 @@ pub State is saved_state.Stored {
     kept_wait = tx.keeps_rule("an approval waits for every answer, or for the deadline", has_waited)
     proved require kept_wait
 
-    has_notice = each_addition(before, after, (was, now, _) => fair.gives_notice(was, now, tx.now))
-    kept_notice = tx.keeps_rule("a company has at least 72 hours to answer", has_notice)
-    proved require kept_notice
-
     stands = each_addition(before, after, (was, now, _) => fair.keeps_approval(was, now))
     kept_approvals = tx.keeps_rule("an approved addition can only be reopened", stands)
     proved require kept_approvals
@@ -73,46 +69,6 @@ pub State is saved_state.Stored {
       each_addition(before, after, (was, now, _) => fair.keeps_declines(was, now, tx.user_id))
     kept_declines = tx.keeps_rule("only its giver can take back a decline", declines_stand)
     proved require kept_declines
-
-    places_stand = each_amendment(before, after, (was, now, waiting) => {
-      fair_terms.keeps_places(before, was, now, waiting, tx.now)
-    })
-
-    kept_places = tx.keeps_rule(
-      "a representative only loses their place by consent, or by 30 days' silence",
-      places_stand,
-    )
-    proved require kept_places
-
-    shares_stand = each_amendment(before, after, (was, now, waiting) => {
-      fair_terms.keeps_shares(before, was, now, waiting)
-    })
-
-    kept_shares = tx.keeps_rule(
-      "the base shares only change if every representative accepted that very change",
-      shares_stand,
-    )
-    proved require kept_shares
-
-    own_acceptances = changes.all_changes(before.changes, (id, was, now) => {
-      is_manager = opened(productions.get(id))?.manager_id == tx.user_id
-      address = after.address_of(tx.user_id)
-      fair_terms.respects_acceptances(opened(was), opened(now), is_manager, address, tx.now)
-    })
-
-    kept_acceptances = tx.keeps_rule(
-      "only the manager asks for a change, and each person accepts it for themselves",
-      own_acceptances,
-    )
-    proved require kept_acceptances
-
-    // Otherwise it would undo them, with acceptances that were given to something else.
-    is_ended = productions.all_changes(before.productions, (id, was, now) => {
-      opened(was)?.terms == opened(now)?.terms or was is none or not changes.has(id)
-    })
-
-    kept_current = tx.keeps_rule("new terms end the change that was waiting", is_ended)
-    proved require kept_current
 
     is_recorded = productions.all_changes(
       before.productions,
@@ -134,6 +90,23 @@ pub State is saved_state.Stored {
       tx.keeps_rule("nobody can edit the history, or add to it in another's name", only_grows)
     proved require kept_history
 
+    has_notice = each_addition(before, after, (was, now, _) => fair.gives_notice(was, now, tx.now))
+    kept_notice = tx.keeps_rule("a company has at least 72 hours to answer", has_notice)
+    proved require kept_notice
+
+    own_acceptances = changes.all_changes(before.changes, (id, was, now) => {
+      is_manager = opened(productions.get(id))?.manager_id == tx.user_id
+      address = after.address_of(tx.user_id)
+      fair_terms.respects_acceptances(opened(was), opened(now), is_manager, address, tx.now)
+    })
+
+    kept_acceptances = tx.keeps_rule(
+      "only the manager asks for a change, and each person accepts it for themselves",
+      own_acceptances,
+    )
+    proved require kept_acceptances
+
+    consent_rules(before, after, edit tx)
     account_rules(before, after, edit tx)
     terms_rules(before, after, edit tx)
 
@@ -151,6 +124,35 @@ pub State is saved_state.Stored {
     starts_valid = before.additions.size() > 0 or after.has_valid_rows()
     checks.guard_rule("the saved additions are valid", starts_valid)
   }
+}
+
+// The proofs of these are on `needs_nobody` and `check_consent` in amendments.stet, and so don't
+// cover every mutation.
+fn consent_rules(before: State, after: State, edit tx: Tx) {
+  places_stand = each_amendment(before, after, (was, now, waiting) => {
+    fair_terms.keeps_places(before, was, now, waiting, tx.now)
+  })
+
+  tx.guard_rule(
+    "a representative only loses their place by consent, or by 30 days' silence",
+    places_stand,
+  )
+
+  shares_stand = each_amendment(before, after, (was, now, waiting) => {
+    fair_terms.keeps_shares(before, was, now, waiting)
+  })
+
+  tx.guard_rule(
+    "the base shares only change if every representative accepted that very change",
+    shares_stand,
+  )
+
+  // Otherwise it would undo them, with acceptances that were given to something else.
+  is_ended = after.productions.all_changes(before.productions, (id, was, now) => {
+    opened(was)?.terms == opened(now)?.terms or was is none or not after.changes.has(id)
+  })
+
+  tx.guard_rule("new terms end the change that was waiting", is_ended)
 }
 
 fn account_rules(before: State, after: State, edit tx: Tx) {

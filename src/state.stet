@@ -126,22 +126,39 @@ pub fn State.save_addition(
 
 // Saves additions that have been put to the partners afresh. It's for an amendment, which has its
 // own entry in the history.
-pub fn State.save_asked_again(edit self, production_id: Str, asked: [(Text, Addition)]) {
-  require every pair in asked { pair.1.is_unanswered() }
-  claim identical(self, State { ..old self, additions: @additions })
-  claim every key: (Text, Text) {
-    identical(@additions.row(key), (old @additions).row(key))
-      or (key.0 == production_id
-        and opened(@additions.row(key)) is some(saved)
-        and saved.is_unanswered())
+pub fn State.save_asked_again(
+  edit self,
+  production_id: Str,
+  asked: [(Text, Addition)],
+  now: Moment,
+) {
+  require every pair in asked {
+    pair.1.is_unanswered() and now + 72h <= pair.1.proposal.deadline
   }
 
+  claim @has_only_asked_again(old self, production_id, now)
   claim @has_replaced(old self, production_id, asked)
 
   for done, (id, addition) in asked {
     invariant @has_replaced(old self, production_id, asked[..done])
 
     @additions.put((production_id, id), Private(production_id, addition))
+  }
+}
+
+// All that's new is that some of this production's additions have no answers, and time for them.
+pub spec fn State.has_only_asked_again(
+  self,
+  before: State,
+  production_id: Str,
+  now: Moment,
+) -> Bool {
+  identical(self, State { ..before, additions: @additions }) and every key: (Text, Text) {
+    identical(@additions.row(key), before.additions.row(key))
+      or (key.0 == production_id
+        and @addition_at(key) is some(saved)
+        and saved.is_unanswered()
+        and now + 72h <= saved.proposal.deadline)
   }
 }
 

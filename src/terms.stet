@@ -4,6 +4,7 @@ import email { Email }
 import unicode
 import ../share/lists { has_repeats }
 import ../share/money { Amount, Currency }
+import ./fair_terms
 
 pub type Title = Text
   where not it.is_blank() and it.char_count() <= 100, "Enter a title of up to 100 characters."
@@ -29,6 +30,8 @@ pub data Terms { title: Title, currency: Currency, budget: Amount, partners: Lis
 
 // Whether these differ in nothing but their titles and their representatives.
 pub fn Terms.costs_the_same_as(self, other: Terms) -> Bool {
+  claim if result { fair_terms.has_same_shares(self, other) }
+
   @currency == other.currency
     and @budget == other.budget
     and @partners.map(without_representative) == other.partners.map(without_representative)

@@ -4,6 +4,8 @@ part of state
 
 // Every addition has a production, and is in step with its partners.
 pub spec fn State.is_valid(self) -> Bool {
+  opaque
+
   every key: (Text, Text) {
     if @addition_at(key) is some(addition) {
       @production_at(key.0) is some(production)
@@ -57,6 +59,8 @@ pub spec fn State.has_just(self, production_id: Text, listed: [(Text, Addition)]
 
 pub spec fn State.production_at(self, id: Text) -> Production? { contents(@productions.row(id)) }
 
+pub spec fn State.change_at(self, id: Text) -> Change? { contents(@changes.row(id)) }
+
 spec fn contents<T: Copy>(stored: Private<T>?) -> T? {
   row = try stored
   row.read(private_rows.read_as(row.owner))
@@ -64,6 +68,8 @@ spec fn contents<T: Copy>(stored: Private<T>?) -> T? {
 
 // Whether the state would be valid if this production had these terms.
 pub spec fn State.would_fit(self, production_id: Text, terms: Terms) -> Bool {
+  opaque
+
   every key: (Text, Text) {
     if @addition_at(key) is some(addition) {
       if key.0 == production_id {
@@ -76,15 +82,24 @@ pub spec fn State.would_fit(self, production_id: Text, terms: Terms) -> Bool {
   }
 }
 
-// Saving a production keeps the state valid, if its terms are the same or fit its additions.
+// Whether the production's terms may change from `was` to `now`. After its first addition, each
+// representative keeps their place and their company's share, or has accepted, or has been silent.
+pub spec fn State.may_adopt(self, id: Text, was: Terms, now: Terms, time: Moment) -> Bool {
+  opaque
+
+  @additions.count_under(id) == 0 or every partner in was.partners {
+    if partner.representative is some(address) and @has_account(address) {
+      (fair_terms.has_same_shares(was, now) and fair.represents(now, address, partner.id))
+        or fair_terms.has_accepted(address, now, @change_at(id))
+        or fair_terms.passes_by_silence(was, now, @change_at(id), time)
+    }
+  }
+}
+
+// Saving a production keeps the state valid, if its terms fit its additions.
 proof fn stays_valid(before: State, after: State, id: Text, production: Production) {
   require identical(after.additions, before.additions)
   require identical(after.productions.row(id), some(Private(id, production)))
   require after.productions.differs_only_at(before.productions, id)
   claim if before.would_fit(id, production.terms) { after.is_valid() }
-  claim if before.is_valid()
-      and before.production_at(id) is some(was)
-      and identical(was.terms, production.terms) {
-    after.is_valid()
-  }
 }

@@ -33,7 +33,9 @@ view PartnersScreen(id: Text) at "/productions/{id}/partners" in ProductionLayou
   live table = data_table.table(@rows, row => "{row.id}", @columns)
 
   <title>"Partners · {@terms.title}"</title>
-  if @waiting is some(change) { <ChangeCard id={id} production={@production} change={change}/> }
+  if @waiting is some(change) {
+    <ChangeCard id={id} production={@production} change={change}/>
+  }
   <header>
     <hgroup>
       <h2>"Partners"</h2>
