@@ -12,28 +12,46 @@ import ./ledger
 import ./main { play }
 import ./productions
 import ./samples {
-  Cast, answering, dollars, partner, proposal, question, start_swan_lake, swan_lake,
+  Cast, address, answering, dollars, partner, proposal, question, start_swan_lake, swan_lake,
+  with_representative,
 }
 import ./shown { Stage }
 import ./terms { Terms }
 import ./answers
 
-// A company's id is its place here, from 1. It has the same representative under any terms.
-type Company = aurora | boreal | city | dance_theater
+type Person = ann | bo | cy | di
 type Which = tutus | snow
-type Partnership = first | new_budget | reordered | without_city
+type Partnership = first | new_budget | reordered | without_city | retitled | di_for_city
 type Limit = declines | low | middling | high
 type Price = small | large
 
+// No sum of these comes within an hour of a limit, so the time that requests take doesn't matter.
+table Notice | hours: Int {
+  short      | 10
+  fair       | 80
+}
+
+table Span   | hours: Int {
+  two_days   | 50
+  eight_days | 192
+  a_month    | 744
+}
+
 type Action =
-  | answer(Which, Company, Limit)
+  | answer(Which, Person, Limit)
   | all_answer(Which, [Limit; 4])
   | reprice(Which, Price)
   | approve(Which)
   | withdraw(Which)
   | reopen(Which)
-  | amend(Partnership)
-  | let_deadlines_pass
+  | move_deadline(Which, Notice)
+  | amend(Partnership)  // It's asked for, accepted by all, and put into effect.
+  | ask(Partnership)
+  | accept(Person)
+  | refuse(Person)
+  | cancel
+  | put_into_effect
+  | let_pass(Span)
   | restart
 
 type Actions = List<Action> where it.size <= 12
@@ -54,6 +72,8 @@ fn terms_of(partnership: Partnership) -> Terms {
   match partnership {
     :first => swan_lake()
     :new_budget => Terms { ..swan_lake(), budget: Amount { cents: 999_99 } }
+    :retitled => Terms { ..swan_lake(), title: "Le Lac des cygnes" }
+    :di_for_city => with_representative(swan_lake(), 2, "di")
     :reordered => Terms {
       ..swan_lake(),
       partners: [
@@ -75,16 +95,55 @@ fn terms_of(partnership: Partnership) -> Terms {
 
 // ## The model
 
-// `answers` and `charges` are by company id, and only an approved addition has charges.
+// `answers`, `decliners` and `charges` are by company id, and only an approved addition has
+// charges.
 data Item {
   price: Cents,
+  hours_left: Int,
   stage: Stage = :open,
   answers: Map<Int, Limit> = Map(),
+  decliners: Map<Int, Person> = Map(),
   charges: Map<Int, Int> = Map(),
-  is_late: Bool = false,
 }
 
-data Model { terms: Terms, items: List<Item> }
+fn Item.afresh(self) -> Item {
+  Item { price: @price, hours_left: if @hours_left < 72 { 168 } else { @hours_left } }
+}
+
+data Waiting { terms: Terms, hours_old: Int = 0, accepted: List<Person> = [] }
+data Model { terms: Terms, items: List<Item>, waiting: Waiting? = none }
+
+fn company_of(terms: Terms, person: Person) -> Int? {
+  terms.partners.first_where(it => it.representative == address(person.name))?.id
+}
+
+// All of the terms but the title and the representatives.
+fn deal(terms: Terms) -> Text { "{terms.budget} for {lineup(terms)}" }
+
+fn lineup(terms: Terms) -> Text {
+  terms.partners.map(it => "{it.id} {it.name} {it.percent}").join(", ")
+}
+
+fn Model.must_consent(self, terms: Terms) -> List<Person> {
+  Person.all.filter(person => {
+    company_of(@terms, person) is some(id)
+      and (deal(terms) != deal(@terms) or company_of(terms, person) != id)
+  })
+}
+
+fn Model.loses_a_payer(self, terms: Terms) -> Bool {
+  @items.any(item => {
+    item.charges.any((id, cents) => cents > 0 and not terms.partners.any(it => it.id == id))
+  })
+}
+
+fn Model.adopt(edit self, terms: Terms) {
+  for edit item in @items {
+    if item.stage is :open and lineup(terms) != lineup(@terms) { item = item.afresh() }
+  }
+
+  (@terms, @waiting) = (terms, none)
+}
 
 fn Model.shares(self, item: Item) -> List<Cents> {
   offers = @terms.partners.map(it => Offer {
@@ -98,24 +157,32 @@ fn Model.shares(self, item: Item) -> List<Cents> {
 // Returns whether the step is allowed.
 fn Model.take_step(edit self, action: Action) -> Bool {
   match action {
-    :answer(which, company, limit) => {
-      (id, at) = (Int(company) + 1, Int(which))
-      if @items[at].stage is not :open or not @terms.partners.any(it => it.id == id) {
-        return false
+    :answer(which, person, limit) => {
+      id = company_of(@terms, person) else return false
+      edit item = @items[Int(which)]
+      if item.stage is not :open or (item.decliners.get(id) else person) != person { return false }
+      item.answers[id] = limit
+      if limit is :declines {
+        item.decliners[id] = person
+      } else {
+        _ = item.decliners.swap_remove(id)
       }
-
-      @items[at].answers[id] = limit
     }
     :reprice(which, price) => {
       edit item = @items[Int(which)]
       if item.stage is not :open { return false }
-      if item.price != price_in_cents(price) { item.answers.clear() }
-      (item.price, item.is_late) = (price_in_cents(price), false)
+      if item.price != price_in_cents(price) { item = item.afresh() }
+      (item.price, item.hours_left) = (price_in_cents(price), 96)
+    }
+    :move_deadline(which, notice) => {
+      edit item = @items[Int(which)]
+      if item.stage is not :open or notice.hours < min(item.hours_left, 72) { return false }
+      item.hours_left = notice.hours
     }
     :approve(which) => {
       shares = @shares(@items[Int(which)])
       edit item = @items[Int(which)]
-      has_waited = item.is_late or item.answers.size == @terms.partners.size
+      has_waited = item.hours_left <= 0 or item.answers.size == @terms.partners.size
       if item.stage is not :open or not has_waited or shares.sum() == 0 { return false }
       item.stage = :approved
       for i, it in @terms.partners { item.charges[it.id] = shares[i] }
@@ -126,28 +193,36 @@ fn Model.take_step(edit self, action: Action) -> Bool {
     }
     :reopen(which) => {
       if @items[Int(which)].stage is :open { return false }
-      @items[Int(which)] = Item { price: @items[Int(which)].price }
+      @items[Int(which)] = @items[Int(which)].afresh()
     }
-    :amend(partnership) => {
+    :ask(partnership) => {
       terms = terms_of(partnership)
-      for item in @items {
-        if item.charges.any(
-          (id, cents) => cents > 0 and not terms.partners.any(it => it.id == id)
-        ) {
-          return false
-        }
-      }
-
-      for edit item in @items {
-        if item.stage is :open and terms.partners != @terms.partners {
-          item = Item { price: item.price }
-        }
-      }
-
-      @terms = terms
+      if terms == @terms { return true }
+      if @loses_a_payer(terms) { return false }
+      if @must_consent(terms).is_empty() { @adopt(terms) } else { @waiting = Waiting { terms } }
     }
-    :let_deadlines_pass => for edit item in @items { item.is_late = true }
-    :all_answer(_, _) | :restart => {}
+    :accept(person) | :refuse(person) => {
+      waiting = copy @waiting else return false
+      if not @must_consent(waiting.terms).has(person) { return false }
+      accepted = waiting.accepted + [person]
+      @waiting = if action is :accept(_) { Waiting { ..waiting, accepted } } else { none }
+    }
+    :cancel => return @waiting.take() is not none
+    :put_into_effect => {
+      Waiting { terms, hours_old, accepted } = copy @waiting else return false
+      is_accepted = @must_consent(terms).all(person => accepted.has(person))
+      only_replaces = deal(terms) == deal(@terms) and terms.title == @terms.title
+      if not (is_accepted or (only_replaces and hours_old >= 24 * 30)) or @loses_a_payer(terms) {
+        return false
+      }
+
+      @adopt(terms)
+    }
+    :let_pass(span) => {
+      for edit item in @items { item.hours_left -= span.hours }
+      if edit @waiting is some(waiting) { waiting.hours_old += span.hours }
+    }
+    :all_answer(_, _) | :amend(_) | :restart => {}
   }
 
   true
@@ -157,10 +232,11 @@ fn Model.take_step(edit self, action: Action) -> Bool {
 
 fn send(cast: Cast, people: [scenarios.TestClient], ids: [Text], action: Action) {
   match action {
-    :answer(which, company, limit) => {
-      who = people[Int(company)]
+    :answer(which, person, limit) => {
+      who = people[Int(person)]
       ballot = who.send(Server.answers.ballot(cast.id, ids[Int(which)]))
         else fail calls.invalid("The page has no form for them.")
+      if not ballot.may_answer { fail calls.invalid("The page has no form for them.") }
       choice: Choice = if limit_in_cents(limit) is some(cents) {
         :back(Amount { cents })
       } else {
@@ -177,13 +253,23 @@ fn send(cast: Cast, people: [scenarios.TestClient], ids: [Text], action: Action)
     :approve(which) => cast.approve(ids[Int(which)])
     :withdraw(which) => cast.withdraw(ids[Int(which)])
     :reopen(which) => cast.reopen(ids[Int(which)])
-    :amend(partnership) => cast.amend(terms_of(partnership))
-    :let_deadlines_pass => wait(24h * 8)
+    :move_deadline(which, notice) => cast.revise(ids[Int(which)], Proposal {
+      ..cast.addition(ids[Int(which)]).proposal,
+      deadline: Clock.now() + 1h * notice.hours,
+    })
+    :ask(partnership) => cast.ask(terms_of(partnership))
+    :accept(_) | :refuse(_) | :cancel | :put_into_effect if cast.waiting() is none =>
+      fail calls.invalid("The page has no change to show.")
+    :accept(person) => cast.accept(people[Int(person)])
+    :refuse(person) => cast.refuse(people[Int(person)])
+    :cancel => cast.cancel()
+    :put_into_effect => cast.put_into_effect()
+    :let_pass(span) => wait(1h * span.hours)
     :restart => {
       kill()
       start([])
     }
-    :all_answer(_, _) => {}
+    :all_answer(_, _) | :amend(_) => {}
   }
 }
 
@@ -211,7 +297,17 @@ fn expect_same(cast: Cast, ids: [Text], model: Model) {
   summary = cast.bo.send(Server.productions.list(none)).summaries[0]
   expect summary.total == totals.sum()
     and summary.own_total == partners.find_where(it => it.id == 2).map(i => totals[i])
-  expect ids.map(id => cast.addition(id).stage) == model.items.map(it => it.stage)
+  for i, item in model.items {
+    shown = cast.addition(ids[i])
+    expect shown.stage == item.stage
+    expect (shown.proposal.deadline - Clock.now() - 1h * item.hours_left).abs() < 1h
+  }
+
+  expect cast.terms() == model.terms and cast.waiting()?.now == model.waiting?.terms
+  expect summary.awaits_consent
+    == (model.waiting is some(waiting)
+      and model.must_consent(waiting.terms).has(:bo)
+      and not waiting.accepted.has(:bo))
 }
 
 fn compare(actions: [Action]) {
@@ -220,7 +316,7 @@ fn compare(actions: [Action]) {
     ids = [cast.propose("Tutus", 1000), cast.propose("Snow", 100)]
     var model = Model {
       terms: swan_lake(),
-      items: [Item { price: 1000_00 }, Item { price: 100_00 }],
+      items: [1000_00, 100_00].map(price => Item { price, hours_left: 176 }),
     }
 
     for action in actions.flat_map(single_steps) {
@@ -230,11 +326,12 @@ fn compare(actions: [Action]) {
         true
       } catch refusal {
         expect refusal.kind is :invalid | :not_found
+          or (refusal.kind is :forbidden and action is :accept(_) | :refuse(_))
         false
       }
 
       // A few such waits outlast a session.
-      if action is :let_deadlines_pass {
+      if action is :let_pass(_) {
         cast = cast.signed_in_again()
         di = signed_in("di")
       }
@@ -246,8 +343,12 @@ fn compare(actions: [Action]) {
 }
 
 fn single_steps(action: Action) -> List<Action> {
-  :all_answer(which, limits) = action else return [action]
-  Company.all.map(company => Action.answer(which, company, limits[Int(company)]))
+  match action {
+    :all_answer(which, limits) => Person.all.map(it => Action.answer(which, it, limits[Int(it)]))
+    :amend(partnership) =>
+      [Action.ask(partnership)] + Person.all.map(it => Action.accept(it)) + [Action.put_into_effect]
+    else => [action]
+  }
 }
 
 // Random steps seldom reach an approval, so each run starts with one that's made and one that's
@@ -274,10 +375,10 @@ test "the server agrees with the model as a payer is freed to leave, and another
     :withdraw(:tutus),
     :amend(:without_city),
     :reopen(:tutus),
-    :answer(:tutus, :dance_theater, :high),
-    :answer(:tutus, :boreal, :high),
+    :answer(:tutus, :di, :high),
+    :answer(:tutus, :bo, :high),
     :approve(:tutus),
-    :let_deadlines_pass,
+    :let_pass(:eight_days),
     :approve(:tutus),
     :restart,
     :amend(:first),
@@ -286,7 +387,35 @@ test "the server agrees with the model as a payer is freed to leave, and another
 
 test "the server agrees with the model after a month with no decision" with scenarios {
   compare(
-    List.filled(4, Action.let_deadlines_pass)
-      + [Action.answer(:snow, :city, :high), :approve(:snow)]
+    List.filled(4, Action.let_pass(:eight_days))
+      + [Action.answer(:snow, :cy, :high), :approve(:snow)]
   )
+}
+
+test "the server agrees with the model as changes wait, and deadlines move" with scenarios {
+  compare([
+    :answer(:snow, :cy, :declines),
+    :ask(:di_for_city),
+    :accept(:ann),
+    :move_deadline(:snow, :short),
+    :move_deadline(:snow, :fair),
+    :let_pass(:two_days),
+    :amend(:reordered),
+    :amend(:first),
+    :answer(:snow, :cy, :declines),
+    :ask(:di_for_city),
+    :let_pass(:eight_days),
+    :put_into_effect,
+    :move_deadline(:snow, :short),
+    :let_pass(:a_month),
+    :put_into_effect,
+    :answer(:snow, :di, :high),
+    :ask(:new_budget),
+    :accept(:cy),
+    :refuse(:di),
+    :ask(:retitled),
+    :let_pass(:a_month),
+    :put_into_effect,
+    :cancel,
+  ])
 }
