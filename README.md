@@ -2,7 +2,7 @@
 
 A web app for ballet companies that produce a show together. They share its agreed budget, and a later addition is paid for only by the partners who back it.
 
-The production manager enters the budget and the percentages, and proposes additions. Each company's representative declines an addition, or backs it up to a private limit. The app divides the price, shows who was dropped and why, and adds it to the companies' commitments once the manager approves it. There's also a ledger to download, a calendar of the companies' turns, and a history of who did what. NOTES.md has the rules, and the decisions that the brief left open.
+The production manager enters the budget and the percentages, and proposes additions. Each company's representative declines an addition, or backs it up to a private limit. The app divides the price, shows who was dropped and why, and adds it to the companies' commitments once the manager approves it. After the first addition, changes to the terms wait for the representatives' consent. There's also a ledger to download, a calendar of the companies' turns, and a history of who did what. NOTES.md has the rules, and the decisions that the brief left open.
 
     stet run --watch    # serves it at http://127.0.0.1:8081, and needs Node 22.15 or later
     stet test           # checks the code and runs its tests
@@ -11,6 +11,12 @@ The production manager enters the budget and the percentages, and proposes addit
     stet release        # writes a release of the server, with the page in it, to out/
 
 It needs no settings. Create an account, with the code that `stet run` prints in place of a mail, and start a production. Give your own address for one of the companies to try both sides.
+
+## What the partners still take on trust
+- **The terms at the first addition are the manager's word.** Until then the manager can change anything, and nobody is asked to accept the result. So check them when the first addition arrives.
+- **A company without a representative has no say.** That includes one whose address has no account. The manager can name anyone for it, even themselves, and its share can change without it.
+- **30 days' silence can lose a representative their place.** Their successor, who may be the manager, then answers and accepts for the company.
+- **A site that's open to the public should require invitations** (share/joining.stet). Otherwise a stranger can name anyone in a production, mail them 50 times, and save over 1 GB a day until memory is full.
 
 ## What's proved, and what's only tested
 The proofs cover calls that finish without a panic, and take Stet's store on trust.
@@ -21,7 +27,7 @@ The proofs cover calls that finish without a panic, and take Stet's store on tru
 - Only a backer pays, and never more than its limit.
 - If some group of backers could pay their exact parts of the price, none of them is dropped.
 
-That it matches dropping one backer at a time is only tested, and only where no share is rounded. With rounding the two can differ, as question 6 in NOTES.md shows.
+That it matches dropping one backer at a time is only tested, and only where no share is rounded. With rounding the two can differ, by where an odd cent goes.
 
 **Proved of every mutation,** and checked again as each change is saved (src/rules.stet):
 - An approved addition has exactly that division, from each company's own percentage and limit. So it charges only companies that backed it, within their limits, and the charges add up to its price.
@@ -31,11 +37,17 @@ That it matches dropping one backer at a time is only tested, and only where no 
 - Until all the answers are cleared, only the person who gave a decline can change it.
 - Only the manager can change a production, or propose, edit or decide on an addition.
 - An addition isn't approved until every company has answered or its deadline has passed. Once it's approved or withdrawn, it can only be reopened, with no answers.
-- Every change to a production or an addition adds to that production's history, whose entries are never changed or removed. What an entry says is only tested.
-
-These don't protect a company from the manager, who chooses the representatives, the deadlines and the base budget, and can change them at any time (questions 2, 5 and 7 in NOTES.md). A deadline here is the one that's saved with the approval, and that approving doesn't move it is only tested.
+- Whatever asks the companies afresh, or brings a deadline forward, leaves at least 72 hours until the deadline. So none is passed over sooner, unless an earlier release saved the deadline.
+- Only the manager can ask for a change of terms, and it starts with no acceptances. While it waits, all that can be added to it is someone's own acceptance.
+- Every change to a production, its waiting change or an addition adds to that production's history, whose entries are never changed or removed. What an entry says is only tested.
 
 They say what can't be saved. That a fair request succeeds, and saves what was asked for, is only tested, partly against a model of the whole server (src/model.tests).
+
+**Proved of the two checks that let new terms through,** once there's an addition (`needs_nobody` and `check_consent` in src/amendments.stet):
+- The budget, the currency and the partners' names, percentages and order stay as they are, unless every representative has accepted those very terms.
+- A representative keeps their place, unless they've accepted, or it's a change of representatives alone that has waited 30 days.
+
+That the terms change in no other way is checked as each change is saved, but isn't proved. Finding which addresses have accounts, and that a refusal ends a change, are only tested.
 
 **Proved of the totals** that the server sends for a production's overview (src/commitments.stet):
 - A company's total is its percentage of the base budget, plus just its own shares of the approved additions.
@@ -48,12 +60,12 @@ The totals and the rule about partners rest on the saved rows being valid (src/v
 - Each query that takes a production's id refuses anyone but its manager and its representatives, in the same words as if it didn't exist. The proof lists those queries, so a new one has to be added. For mutations and the list of productions, that a stranger learns nothing is only tested.
 - The view of an addition that all the partners get depends on a limit only through the division. That no other reply or refusal gives a limit away is only tested, for a backer that pays, is dropped or has a new representative (src/secrets.tests).
 
-**Checked as each change is saved, but not proved:** the percentages add up to 100, the currency is fixed by the first addition, each turn is a partner's and none overlap, only staff can set someone else's name, and someone's saved address is the one that they sign in with.
+**Checked as each change is saved, but not proved:** those two rules about consent hold whichever mutation saves the terms, new terms end the change that was waiting, the percentages add up to 100, the currency is fixed by the first addition, each turn is a partner's and none overlap, only staff can set someone else's name, and someone's saved address is the one that they sign in with.
 
-**Only tested:** that an answer or an approval from an out-of-date screen is refused, that every screen stops growing however many requests someone sends (src/growth.tests), the accounts, the mail and its limits, and everything that the page shows.
+**Only tested:** that an answer, an acceptance or an approval from an out-of-date screen is refused, that every screen stops growing however many requests someone sends (src/growth.tests), the accounts, the mail and its limits, and everything that the page shows.
 
 ## Reading the code
-- src/ is the server. Start with terms.stet, addition.stet and division.stet, which are the idea. state.stet is what's saved, rules.stet and fair.stet say how it may change, access.stet says who may see what, and quotas.stet how much they may add. fair_division.stet and fair_totals.stet define the words that the claims use. The files that routes.stet lists have the queries and mutations.
+- src/ is the server. Start with terms.stet, change.stet, addition.stet and division.stet, which are the idea. state.stet is what's saved, rules.stet, fair.stet and fair_terms.stet say how it may change, access.stet says who may see what, and quotas.stet how much they may add. fair_division.stet and fair_totals.stet define the words that the claims use. The files that routes.stet lists have the queries and mutations.
 - site/ is the page, which starts in site/src/app.stet. share/ is what both sides use.
 - The .tests files are the tests, and most start from the production in src/samples.tests. `stet test --scripts` also starts the built server, and opens its page in Chromium.
 - The page uses Stet's look, data tables, dialogs, menus, toasts and icons. It leaves widgets/tabs, since each of a production's sections has its own address and so is a link, and widgets/combobox, since its two selects have a dozen options at most.
