@@ -3,22 +3,22 @@
 ## Open questions
 Each says what the app does today.
 
-1. **Does silence pass a new representative that comes with a new title?** No, since that isn't a change of representatives alone. The manager can save the title first.
-2. **Does someone who has only just become a representative get their own 30 days, or 72 hours?** No. An address that gets an account while a change waits has a say from then on, but isn't mailed, and the 30 days still run from the asking. Nor does a new representative move a deadline, so a company whose address was mended late may have had little time to answer.
-3. **Should the mail that starts 30 days' silence be outside the mail limits?** It's within them. So a manager who first uses up someone's allowance can ask to replace them with no mail sent. Their list of productions still shows it.
+1. **Is a renamed company still the same company?** No, since typing over a name is also how one company is replaced by another. So its entries stay under the old name, and it has no amount in the call that stands. Changing the name back brings both back.
+2. **What happens to a company whose 200 entries are used up?** Nothing more can count for it, not even the opposite of a mistake. If what it has paid isn't zero, it can then never be removed or renamed.
+3. **Should the manager stand in for a representative whose account is disabled?** They don't, since that still counts as an account. The refund waits until the representative is replaced.
 
 ## Rules that must always hold
 
 ### Who may see and do what
-- Anyone with an account can start a production, and is then its **production manager**. Only they can change its terms, with the consent below, and its turns, and propose, edit, approve, withdraw or reopen its additions.
+- Anyone with an account can start a production, and is then its **production manager**. Only they can change its terms, with the consent below, and its turns, propose, edit, approve, withdraw or reopen its additions, and make or cancel a call for payment.
 - A company's **representative** is whoever has confirmed the email address that the manager gave for it. Only they can answer for that company. The manager can't, unless they're its representative too.
 - The manager and the representatives see the whole production, apart from limits. Only the person who entered a limit sees it, though everyone sees who was dropped and at what share.
 - Nobody else can see a production, or tell that it exists. That includes a representative who has been replaced, and the site's staff and admins, who only look after accounts.
 
 ### Changes of terms
-- Until a production's first addition is proposed, the manager changes its terms at once. After that, a new title needs nobody's consent, changing or blanking a representative needs that person's, and anything else needs every present representative's. An address with no account has no say until it gets one.
-- So after the first addition, no company's base share or percentage changes unless every representative accepted that very change.
-- After it, a representative loses their place only by consent, or by 30 days' silence. Silence only passes a change of representatives alone.
+- A production is **under way** once an addition has been proposed, or an entry counts. Until then, the manager changes its terms at once. After that, a new title needs nobody's consent, changing or blanking a representative needs that person's, and anything else needs every present representative's. An address with no account has no say until it gets one.
+- So once it's under way, no company's base share or percentage changes unless every representative accepted that very change.
+- From then on, a representative loses their place only by consent, or by 30 days' silence. Silence only passes a change of representatives alone.
 - A change that needs someone's consent waits, whole, and the old terms govern until the manager puts it into effect. One waits at a time. A refusal, canceling it or saving another change ends it, with its acceptances.
 - Each person accepts for themselves, even the manager, and only the change that they were shown.
 
@@ -39,7 +39,22 @@ Each says what the app does today.
 - Nothing about an approved addition changes, even if the percentages do. The manager can only reopen it, which clears every answer.
 - A withdrawn addition is kept, and can only be reopened, with no answers.
 - A company that pays for an approved addition can't be removed.
-- Every change to a production or an addition, and every step of a change of terms, is in its history, which nobody can edit.
+- Every change to a production or an addition, and every step of a change of terms, an entry or a call, is in its history, which nobody can edit.
+
+### Payments
+- An **entry** is a payment from a company or a refund to it. The manager can make one for any company, and a representative for their own.
+- It counts once its **receiver** confirms it, or at once if they made it. That's the manager for a payment, and the company's present representative for a refund. If the company has none with an account, the manager stands in.
+- Until then it waits, outside every total, and the manager or the company's representative can cancel it. Silence never confirms it.
+- An entry that counts is never changed or removed.
+- A company has **paid** its payments less its refunds. That rises only on the manager's word, and falls only on its representative's, if it has one. It's never below zero.
+- Every **balance** is exactly the total commitment less what was paid, and may be in credit.
+- A company can't be removed or renamed while it has an entry waiting, or what it has paid isn't zero. Its entries then stay under its name, and pass to no other.
+- The currency can't change once the production is under way, or while an entry waits.
+
+### Calls for payment
+- A **call** asks every company to have paid a percentage of its commitment, by a time at least 72 hours away. A new one replaces the last.
+- Each company's amount is fixed when the call is made, and is rounded down to the cent. A company that joins later has none.
+- What's **left to pay** is the lesser of that amount and the present commitment, less what was paid, and never below zero. So a call never asks a company for more than it owes.
 
 ### Turns
 - No two turns share a day, since there's only one set of scenery and costumes.
@@ -59,7 +74,15 @@ Each says what the app does today.
 - New terms are in an addition's own history only if they cleared answers to it. They're always in the production's.
 - When a representative is replaced, the company's answers stand. The new one can replace a backing, but can't see its limit, and can't replace a decline.
 - A company that pays for an approved addition can't be renamed either, and one that has a turn can't be removed.
-- The currency can't change once an addition has been proposed.
-- A representative who has an account is mailed when an addition is proposed or its answers are cleared, when its deadline is brought forward and they haven't answered, and when their consent is needed. Only that last goes to the manager too. Nobody else is mailed, so the manager sends the first invitation. One manager mails one person at most 50 times at once, and then about twice an hour. The rest aren't mailed, and nor is anything while 6,000 of that manager's mails are waiting.
-- A manager can start up to 200 productions, and each can have 500 additions, counting withdrawn ones, and 500 turns. Someone's productions are listed 24 at a time, and a history's entries 50 at a time.
+- Silence doesn't pass a new representative that comes with a new title. The manager can save the title first.
+- Someone who has only just become a representative gets no fresh 30 days or 72 hours, and no mail about what was already waiting.
+- An entry's date is no later than tomorrow in UTC, and its note has up to 300 characters, as a comment does. Entries are listed by when they were made, whatever their dates. A canceled one is only in the history.
+- A refund is checked against what counts, both on making and on confirming it. One that's refused on confirming goes on waiting. Confirming an entry that already counts does nothing.
+- An entry is refused if its company has been renamed, or the currency has changed, since its form was drawn.
+- A company can have 200 entries that count, and ten waiting. Ten waiting don't hold up one that counts at once.
+- What's left to pay is overdue from the moment that the call is due. A call doesn't put a production under way, so the currency can still change, and its amounts then keep their numbers, as the budget does.
+- A representative who has an account is mailed when an addition is proposed or its answers are cleared, and when its deadline is brought forward and they haven't answered, unless they're the manager. They're mailed in any case when their consent is needed, and when a call leaves them something to pay. The receiver of an entry that waits is mailed too. Nobody else is, so the manager sends the first invitation.
+- One person mails another at most 50 times at once, and then about twice an hour. The rest aren't mailed, and nor is anything while 6,000 of that person's mails are waiting.
+- The mail that starts 30 days' silence has the same two limits, but counted apart from all other mail. Past the first, it waits its turn, and isn't dropped.
+- A manager can start up to 200 productions, and each can have 500 additions, counting withdrawn ones, and 500 turns. Someone's productions are listed 24 at a time, and a history, or the entries that count, 50 at a time.
 - A production can't be deleted or handed to another manager, and nobody can leave one by themselves. If its manager goes, nothing in it can be proposed or decided again.
