@@ -28,7 +28,8 @@ export mutation save(edit db: State, edit tx: Tx, id: Text, change: Edit<Terms>)
 
   check_possible(manager.production, manager.additions(db), terms)
   waiting = Change { id: tx.new_id(), terms, asked_at: tx.now, accepted_by: [] }
-  answer_mail.queue_consent(db, edit tx, id, manager.asked_about(db, terms), waiting.id)
+  (asked, starts_silence) = (manager.asked_about(db, terms), waiting.passes_at(was) is not none)
+  answer_mail.queue_consent(db, edit tx, id, asked, waiting.id, starts_silence: starts_silence)
   db.save_change(edit tx, id, waiting, :asked_for_change(AskedChange { was, now: terms }))
   was
 }

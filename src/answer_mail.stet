@@ -43,6 +43,15 @@ ConsentRequests is jobs.Queue {
   Value = ConsentRequest
 }
 
+// The requests for consent that start 30 days' silence. They have limits of their own, or a manager
+// could use other mail to crowd one out, and replace someone who was never told.
+data SilenceWarnings {}
+
+SilenceWarnings is jobs.Queue {
+  name = "silence_warnings"
+  Value = ConsentRequest
+}
+
 // Enough to put every addition of a full production to 12 representatives.
 const max_waiting = Quota.additions.most * 12
 
@@ -75,14 +84,26 @@ pub fn queue(
 }
 
 // Call this in the manager's change that asks these companies' representatives for their consent.
-pub fn queue_consent(db: State, edit tx: Tx, production_id: Str, asked: [Partner], change_id: Str) {
+pub fn queue_consent(
+  db: State,
+  edit tx: Tx,
+  production_id: Str,
+  asked: [Partner],
+  change_id: Str,
+  starts_silence: Bool = false,
+) {
   manager_id = copy tx.user_id
   for partner in asked {
     address = partner.representative else continue
     user_id = db.user_with(address) else continue
-    if is_full(tx, manager_id) { return }
     request = ConsentRequest { user_id, production_id, change_id }
-    ConsentRequests {}.add(edit tx, manager_id, request)
+    if starts_silence {
+      if SilenceWarnings {}.count_for(tx, manager_id) >= max_waiting { return }
+      SilenceWarnings {}.add(edit tx, manager_id, request)
+    } else {
+      if is_full(tx, manager_id) { return }
+      ConsentRequests {}.add(edit tx, manager_id, request)
+    }
   }
 }
 
@@ -105,9 +126,21 @@ pub fn send_consent_requests() {
   })
 }
 
+pub fn send_silence_warnings() {
+  (mailer, site_url) = (mail_settings.mailer(), mail_settings.site_url()) catch _ { return }
+  SilenceWarnings {}.run_calls(database, :one_peer, job => {
+    send(mailer, job.value.user_id, job.value.production_id, starts_silence: true, (db, viewer) => {
+      compose_consent_request(db, viewer, site_url, job.value)
+    })
+  })
+}
+
 // What one manager can have mailed to one person. The rest isn't sent, since that person's screens
 // still show what's waiting for them.
-const allowance = rate.Rate { name: "answer_requests", n: 50, per: 24h, burst: 50 }
+const usual_allowance = rate.Rate { name: "answer_requests", n: 50, per: 24h, burst: 50 }
+
+// The rest of these wait their turn, so that warnings about one production can't hide another's.
+const warning_allowance = rate.Rate { ..usual_allowance, name: "silence_warnings" }
 
 // `compose` gives the subject and the text, or none if this person's answer is no longer needed. If
 // this fails, it's called again later.
@@ -115,6 +148,7 @@ fn send(
   mailer: Mailer,
   user_id: Str,
   production_id: Str,
+  starts_silence: Bool = false,
   compose: fn(State, Viewer) -> (Text, Text)?,
 ) {
   member = database.members().get(user_id) else return
@@ -131,7 +165,12 @@ fn send(
   }
 
   pair = "{viewer.production.manager_id} {user_id}"
-  receipt = rate.try_charge(allowance, pair, 1) else return
+  allowance = if starts_silence { warning_allowance } else { usual_allowance }
+  receipt = rate.try_charge(allowance, pair, 1) else {
+    if starts_silence { fail jobs.again_in(10m) }
+    return
+  }
+
   verdict = with mail.Transport = mailer.relay { mail.try_send("", message) }
 
   // Otherwise the tries during an outage would use it up.

@@ -192,3 +192,56 @@ test "requests for consent share the queue's limit with those for answers" {
 
   expect (Requests {}.count_for(tx, "mal"), ConsentRequests {}.count_for(tx, "mal")) == (3000, 3000)
 }
+
+// ## The mail that starts 30 days' silence
+
+test "once other mail is used up, someone is still told that they'd be replaced, and nothing else" {
+  play(() => {
+    (cast, since) = (start_swan_lake(), checkpoint())
+    for _ in 0..51 { _ = cast.propose("Tutus", 8000) }
+    expect mail_counts(since) == [0, 50, 50, 50]
+    cast.ask(with_percentages([40, 30, 30]))
+    expect mail_counts(since) == [0, 50, 50, 50]
+    cast.ask(with_representative(swan_lake(), 1, "di"))
+    expect mail_counts(since) == [0, 50, 51, 50]
+    expect last_as_reply(since.outgoing_calls("MAIL bo@example.com")).body
+      .contains("you can be replaced")
+  })
+}
+
+test "past its own limit, the warning about the change that's waiting comes late" {
+  play(() => {
+    cast = start_swan_lake()
+    _ = cast.propose("Tutus", 8000)
+    wait(30s)
+    since = checkpoint()
+    for _ in 0..55 {
+      cast.ask(with_representative(swan_lake(), 1, "di"))
+      wait(5s)
+    }
+
+    expect mail_counts(since) == [0, 0, 50, 0]
+    wait(3h)
+    expect mail_counts(since) == [0, 0, 51, 0]
+  })
+}
+
+test "warnings have a queue of their own, with its own limit" {
+  db = sample_state()
+  var tx = saved_state.fake_tx("mal", Moment.epoch())
+  for starts_silence in [false, true] {
+    for number in 1..=2001 {
+      queue_consent(
+        db,
+        edit tx,
+        "swan",
+        swan_lake().partners,
+        "{number}",
+        starts_silence: starts_silence,
+      )
+    }
+  }
+
+  expect (ConsentRequests {}.count_for(tx, "mal"), SilenceWarnings {}.count_for(tx, "mal"))
+    == (6000, 6000)
+}

@@ -150,7 +150,7 @@ test "whichever request is repeated, every screen stops growing" {
   })
 }
 
-test "whichever request is repeated, nobody gets more than 50 mails at once" {
+test "whichever request is repeated, nobody gets more than 50 mails of a kind at once" {
   set_time_limit(5m)
   write = Write.all[each(0..Write.all.size)]
   play(() => {
@@ -161,7 +161,9 @@ test "whichever request is repeated, nobody gets more than 50 mails at once" {
       wait(5s)  // A mail that's overtaken by the next change isn't sent anyway.
     }
 
-    expect since.outgoing_calls("MAIL ann@example.com").size <= 50
+    mails = since.outgoing_calls("MAIL ann@example.com")
+    warnings = mails.count(mail => mail.contains("you can be replaced"))
+    expect warnings <= 50 and mails.size - warnings <= 50
   })
 }
 

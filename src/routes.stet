@@ -45,6 +45,7 @@ pub fn add(edit router: backend.Router) {
   router.background(() => account_mail.send_links(database))
   router.background(() => answer_mail.send_requests())
   router.background(() => answer_mail.send_consent_requests())
+  router.background(() => answer_mail.send_silence_warnings())
 }
 
 // Says who sent each request.
