@@ -77,7 +77,7 @@ Each says what the app does today.
 - Silence doesn't pass a new representative that comes with a new title. The manager can save the title first.
 - Someone who has only just become a representative gets no fresh 30 days or 72 hours, and no mail about what was already waiting.
 - An entry's date is no later than tomorrow in UTC, and its note has up to 300 characters, as a comment does. Entries are listed by when they were made, whatever their dates. A canceled one is only in the history.
-- A refund is checked against what counts, both on making and on confirming it. One that's refused on confirming goes on waiting. Confirming an entry that already counts does nothing.
+- A refund is checked against what counts, both on making and on confirming it. One that's refused on confirming goes on waiting.
 - An entry is refused if its company has been renamed, or the currency has changed, since its form was drawn.
 - A company can have 200 entries that count, and ten waiting. Ten waiting don't hold up one that counts at once.
 - What's left to pay is overdue from the moment that the call is due. A call doesn't put a production under way, so the currency can still change, and its amounts then keep their numbers, as the budget does.

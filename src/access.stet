@@ -1,16 +1,18 @@
 // Who may see and do what. Queries and mutations get their rows from these functions, and don't
 // test the user themselves.
 import calls
+import email { Email }
 import server/backend { Tx, User }
 import server/private_rows { Private, Reader }
 import server/store
 import ./addition { Addition, Reply, Stake }
 import ./change { Change }
+import ./entry { CountedEntry, Entry, Transfer }
 import ./event { Event }
 import ./fair
 import ./fair_terms
 import ./state { Production, State }
-import ./terms { Partner, Terms }
+import ./terms { Company, Partner, Terms }
 
 // Someone who takes part in a production. Only this module can make one, and nothing else can read
 // the production's rows.
@@ -79,6 +81,11 @@ pub fn representative(db: State, tx: Tx, production_id: Str) -> Viewer {
   }
 
   found
+}
+
+// For a mutation that both the manager and the representatives may call.
+pub fn participant(db: State, tx: Tx, production_id: Str) -> Viewer {
+  find_viewer(db, tx.user_id, production_id) else fail no_production()
 }
 
 // A stranger gets the same answer whether or not the production exists.
@@ -194,6 +201,86 @@ pub fn Viewer.own_reply(self, stake: Stake) -> Reply? {
 
   answer = try stake.answer
   if answer.user_id == @user_id { answer.reply } else { none }
+}
+
+// ## Entries
+
+// Whether the viewer is on either side of this company's entries, and so may make and cancel them.
+pub fn Viewer.deals_with(self, company: Company) -> Bool { @is_manager() or @represents(company) }
+
+fn Viewer.represents(self, company: Company) -> Bool {
+  @company is some(own) and own.company() == company
+}
+
+// Whether it's the viewer's word that makes this count.
+pub fn Viewer.receives(self, db: State, transfer: Transfer) -> Bool {
+  if @representative_receiving(db, transfer) is none {
+    @is_manager()
+  } else {
+    @represents(transfer.company)
+  }
+}
+
+// That person's user id.
+pub fn Viewer.receiver_of(self, db: State, transfer: Transfer) -> Text {
+  address = @representative_receiving(db, transfer) else return @production.manager_id
+  db.user_with(address) else panic("that address has an account")
+}
+
+// This is none if the manager receives it, or stands in. It's worked out afresh each time, since a
+// company may get another representative while a refund waits.
+fn Viewer.representative_receiving(self, db: State, transfer: Transfer) -> Email? {
+  if transfer.kind is :payment { return none }
+  partner = @production.terms.partner_for(transfer.company)
+    else panic("a company can't leave while it has an entry waiting")
+  address = try partner.representative
+  if db.has_account(address) { address } else { none }
+}
+
+pub fn Viewer.waiting_entry(self, db: State, id: Str) -> Entry {
+  if db.counted_entries.has((@production_id(), id)) {
+    fail calls.invalid("That entry already counts.")
+  }
+
+  @open(
+    db.waiting_entries.get((@production_id(), id))
+      else fail calls.invalid("That entry is no longer waiting.")
+  )
+}
+
+// Each comes with its id, and the oldest is first.
+pub fn Viewer.waiting_entries(self, db: State) -> List<(Text, Entry)> {
+  rows = db.waiting_entries.all().under(@production_id()).to_list()
+  rows.map(((key, stored)) => (key.1, @open(stored)))
+}
+
+// How many of this company's entries are waiting.
+pub fn Viewer.waiting_for(self, db: State, company: Company) -> Int {
+  @waiting_entries(db).count(((_, it)) => it.transfer.company == company)
+}
+
+// Each comes with its id, and the newest is first.
+pub fn Viewer.counted_entries(
+  self,
+  db: State,
+  cursor: Str,
+  size: Int,
+) -> store.Page<(Text, CountedEntry)> {
+  newest_first = db.counted_entries.all().under(@production_id()).reversed()
+  newest_first.page(cursor, size, (key, stored) => some((key.1, @open(stored))))
+}
+
+pub fn Viewer.counted_for(self, db: State, company: Company) -> List<CountedEntry> {
+  own = db.counted_entries.all_with_key(
+    it => it.company,
+    (@production_id(), company.id, company.name),
+  )
+  own.values().map(stored => @open(stored))
+}
+
+// In cents. It's added up afresh each time, so that there's no saved total to fall out of step.
+pub fn Viewer.paid_by(self, db: State, company: Company) -> Int {
+  @counted_for(db, company).sum(it => it.entry.transfer.signed_cents())
 }
 
 // ## History

@@ -5,11 +5,13 @@ import server/scenarios { TestClient, anonymous }
 import server/two_worlds
 import ./account { joined, signed_in }
 import ./amendments
+import ./entry { Transfer }
 import ./main { play }
 import ./people { invited }
 import ./productions
 import ./samples {
-  Cast, answering, dollars, partner, proposal, question, swan_lake, turn_of, with_representative,
+  Cast, answering, dollars, partner, payment, proposal, question, swan_lake, turn_of,
+  with_representative,
 }
 import ./terms { Terms }
 import ./turn { Turn }
@@ -69,8 +71,8 @@ fn set_up_users(name: Str) -> Customer {
 }
 
 // The user manages it, and represents one of its companies. The leaver represents the other, and
-// declines. It's left with an addition that's approved, one that's ready to be, and a
-// change of terms that's ready to be put into effect.
+// declines. It's left with an addition that's approved, one that's ready to be, a change of
+// terms that's ready to be put into effect, and entries that count and wait.
 fn set_up_production(user: TestClient, leaver: TestClient, name: Str) {
   partners = [partner(1, "{name} north", 60, name), partner(2, "{name} south", 40, "left-{name}")]
   terms = Terms { ..swan_lake(), title: "{name} lake", partners }
@@ -100,4 +102,10 @@ fn set_up_production(user: TestClient, leaver: TestClient, name: Str) {
   cast.accept(user)
   cast.add_turn(Turn { ..turn_of(1, "2027-10-01", "2027-10-09"), venue: "{name} opera" })
   cast.approve(tutus)
+
+  installment = Transfer { ..payment(partners[1].company(), 100), note: "{name} installment" }
+  _ = cast.enter(user, installment)
+  cast.confirm(user, cast.enter(leaver, installment))
+  cast.cancel_entry(user, cast.enter(leaver, installment))
+  for _ in 0..2 { _ = cast.enter(leaver, installment) }
 }

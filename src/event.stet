@@ -1,6 +1,7 @@
 // An entry in a production's history. Every partner reads these, so none has a limit in it.
 import ../share/money { Amount, Cents }
 import ./addition { Addition, Proposal }
+import ./entry { Transfer }
 import ./terms { Terms }
 import ./turn { Turn }
 
@@ -32,6 +33,9 @@ pub type Deed =
   | refused_change(company: Text)
   | canceled_change
   | replaced_change  // by saving another
+  | entered(transfer: Transfer, counts_at_once: Bool)
+  | confirmed_entry(Transfer)
+  | canceled_entry(Transfer)
 
 // The addition that a deed was done to, with the title that it had then.
 pub data Subject { id: Text, title: Text }

@@ -10,6 +10,7 @@ import ./consents
 import ./decisions
 import ./history
 import ./ledger
+import ./payments
 import ./productions
 import ./shown { ShownAddition }
 import ./state { State }
@@ -28,6 +29,8 @@ pub type Query =
   | history(before: Text?)
   | addition_history(id: Text, before: Text?)
   | turns
+  | waiting_entries
+  | counted_entries(before: Text?)
 
 fn ask(query: Query, user: User, db: State, now: Now, production_id: Text) {
   match query {
@@ -42,6 +45,8 @@ fn ask(query: Query, user: User, db: State, now: Now, production_id: Text) {
     :history(before) => _ = history.page(user, db, production_id, before)
     :addition_history(id, before) => _ = history.of_addition(user, db, production_id, id, before)
     :turns => _ = turns.list(user, db, production_id)
+    :waiting_entries => _ = payments.waiting(user, db, production_id)
+    :counted_entries(before) => _ = payments.counted(user, db, production_id, before)
   }
 }
 

@@ -12,6 +12,7 @@ import ./consents
 import ./decisions
 import ./history
 import ./ledger
+import ./payments
 import ./people
 import ./productions
 import ./reset
@@ -36,6 +37,7 @@ pub fn add(edit router: backend.Router) {
   decisions.add_routes(edit router)
   history.add_routes(edit router)
   ledger.add_routes(edit router)
+  payments.add_routes(edit router)
   people.add_routes(edit router)
   productions.add_routes(edit router)
   reset.add_routes(edit router)

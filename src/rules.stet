@@ -10,7 +10,16 @@ pub State is saved_state.Stored {
 
   fn rules(before: State, after: State, edit tx: Tx) {
     // A new table won't compile until it's listed here. Give it a rule.
-    State { names: _, addresses: _, productions, changes, additions, history } = after
+    State {
+      names: _,
+      addresses: _,
+      productions,
+      changes,
+      additions,
+      waiting_entries: _,
+      counted_entries: _,
+      history,
+    } = after
 
     only_manager = productions.all_changes(before.productions, (_, was, now) => {
       is_managed_by(was, tx.user_id) and is_managed_by(now, tx.user_id)

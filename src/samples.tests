@@ -12,11 +12,13 @@ import ./answers { Question }
 import ./commitments
 import ./consents { ShownChange }
 import ./decisions
+import ./entry { Kind, Transfer }
 import ./history
 import ./ledger
+import ./payments
 import ./productions
 import ./shown { Outcome, ShownAddition }
-import ./terms { CompanyName, Partner, Percent, Terms, Title }
+import ./terms { Company, CompanyName, Partner, Percent, Terms, Title }
 import ./turn { Turn }
 import ./turns
 
@@ -228,6 +230,61 @@ pub fn start_busy_swan_lake() -> Cast {
   cast
 }
 
+// ## Payments
+
+pub const aurora = Company { id: 1, name: "Aurora Ballet" }
+pub const boreal = Company { id: 2, name: "Ballet Boreal" }
+pub const city = Company { id: 3, name: "City Dance" }
+
+pub fn day_in_march(day: Int) -> time.Date {
+  time.Date.read("2027-03-{day.zero_pad(2)}") else panic("that's a date")
+}
+
+pub fn transfer_of(kind: Kind, company: Company, amount: Amount) -> Transfer {
+  Transfer { company, kind, amount, currency: :usd, date: day_in_march(1), note: "" }
+}
+
+pub fn payment(company: Company, whole: Int) -> Transfer {
+  transfer_of(:payment, company, dollars(whole))
+}
+
+pub fn refund(company: Company, whole: Int) -> Transfer {
+  transfer_of(:refund, company, dollars(whole))
+}
+
+// Returns the entry's id.
+pub fn Cast.enter(self, who: TestClient, transfer: Transfer) -> Text {
+  who.send(Server.payments.enter(@id, transfer))
+}
+
+// Mia enters it, so it counts at once.
+pub fn Cast.pay(self, company: Company, whole: Int) { _ = @enter(@mia, payment(company, whole)) }
+
+pub fn Cast.confirm(self, who: TestClient, id: Str) { who.send(Server.payments.confirm(@id, id)) }
+
+pub fn Cast.cancel_entry(self, who: TestClient, id: Str) {
+  who.send(Server.payments.cancel(@id, id))
+}
+
+pub fn Cast.waiting_ids(self) -> List<Text> {
+  @mia.send(Server.payments.waiting(@id)).map(it => it.id)
+}
+
+// The first page of the entries that count, in words.
+pub fn Cast.counted(self) -> List<Text> {
+  @mia.send(Server.payments.counted(@id, none)).rows.map(it => {
+    "{it.company} {it.kind.name} {Amount { cents: it.cents }} by {it.made_by}, {it.confirmed_by}"
+  })
+}
+
+// The commitments are $105,000, $63,000 and $40,000. This also gives the id of the tutus.
+pub fn start_with_tutus() -> (Cast, Text) {
+  cast = start_swan_lake()
+  tutus = cast.answered_tutus()
+  cast.approve(tutus)
+  (cast, tutus)
+}
+
 // Calls each query that takes a production's id.
 pub fn read_everything(who: TestClient, id: Text, addition_id: Text) -> List<scenarios.Reply> {
   [
@@ -242,5 +299,7 @@ pub fn read_everything(who: TestClient, id: Text, addition_id: Text) -> List<sce
     who.post_call(Server.history.page(id, none)),
     who.post_call(Server.history.of_addition(id, addition_id, none)),
     who.post_call(Server.turns.list(id)),
+    who.post_call(Server.payments.waiting(id)),
+    who.post_call(Server.payments.counted(id, none)),
   ]
 }

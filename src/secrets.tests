@@ -13,13 +13,14 @@ import ./answers { Question }
 import ./consents
 import ./decisions
 import ./main { play }
+import ./payments
 import ./productions
 import ./samples {
-  Cast, address, answering, dollars, partner, proposal, question, read_everything, start_swan_lake,
-  swan_lake, turn_of, with_representative,
+  Cast, address, answering, dollars, partner, payment, proposal, question, read_everything,
+  start_swan_lake, swan_lake, turn_of, with_representative,
 }
 import ./shown { ShownAddition }
-import ./terms { Terms }
+import ./terms { Company, Terms }
 import ./turn { Turn }
 import ./turns
 
@@ -117,6 +118,9 @@ fn try_everything(who: TestClient, id: Text, tutus: Text) -> List<Reply> {
     }))),
     who.post_call(Server.turns.add(id, first_turn())),
     who.post_call(Server.turns.remove(id, first_turn())),
+    who.post_call(Server.payments.enter(id, payment(Company { id: 1, name: "North" }, 10))),
+    who.post_call(Server.payments.confirm(id, "an entry")),
+    who.post_call(Server.payments.cancel(id, "an entry")),
   ]
 }
 

@@ -10,6 +10,7 @@ import server/saved_state { Tx }
 import server/store
 import ./addition { Addition }
 import ./change { Change }
+import ./entry { CountedEntry, Entry }
 import ./event { Deed, Event, Subject }
 import ./fair
 import ./fair_terms
@@ -35,6 +36,13 @@ pub type State {
   pub changes: store.Table<Text, Private<Change>> = store.Table(),
   // By production and id.
   pub additions: store.Table<(Text, Text), Private<Addition>> = store.Table(),
+  // Both are by production and id. An entry keeps its id when it moves from the first to the
+  // second.
+  pub waiting_entries: store.Table<(Text, Text), Private<Entry>> = store.Table(),
+  pub counted_entries: store.Table<(
+    Text,
+    Text,
+  ), Private<CountedEntry>, store.InMemory, EntryIndexes> = store.Table(),
   // By production and id, which sorts by time.
   pub history: store.Table<(Text, Text), Private<Event>, store.InMemory, EventIndexes> =
     store.Table(),
@@ -55,6 +63,16 @@ pub ProductionIndexes is store.Indexes<Text, Private<Production>> {
     for partner in production.terms.partners {
       if partner.representative is some(address) { @representative.add("{address}") }
     }
+  }
+}
+
+// By production, and the company's id and name.
+pub data EntryIndexes { company: store.Index<(Text, Int, Text)> }
+
+pub EntryIndexes is store.Indexes<(Text, Text), Private<CountedEntry>> {
+  fn add_keys(edit self, key: (Text, Text), stored: Private<CountedEntry>) {
+    company = stored.read_for_index(@company).entry.transfer.company
+    @company.add((key.0, company.id, company.name))
   }
 }
 
@@ -178,6 +196,38 @@ pub spec fn State.has_replaced(
       identical(@additions.row(key), before.additions.row(key))
     }
   }
+}
+
+pub fn State.save_waiting_entry(
+  edit self,
+  edit tx: Tx,
+  production_id: Str,
+  id: Str,
+  take entry: Entry,
+  take deed: Deed,
+) {
+  @waiting_entries.insert((production_id, id), Private(production_id, entry))
+  @record(edit tx, production_id, deed, none)
+}
+
+// Makes an entry count, on this user's word, whether or not it was waiting.
+pub fn State.count_entry(
+  edit self,
+  edit tx: Tx,
+  production_id: Str,
+  id: Str,
+  take entry: Entry,
+  take deed: Deed,
+) {
+  counted = CountedEntry { entry, confirmed_by: tx.user_id }
+  @waiting_entries.remove((production_id, id))
+  @counted_entries.insert((production_id, id), Private(production_id, counted))
+  @record(edit tx, production_id, deed, none)
+}
+
+pub fn State.cancel_entry(edit self, edit tx: Tx, production_id: Str, id: Str, take deed: Deed) {
+  @waiting_entries.remove((production_id, id))
+  @record(edit tx, production_id, deed, none)
 }
 
 fn State.record(

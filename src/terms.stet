@@ -18,6 +18,12 @@ pub type Percent = Hundredths where 0 < it <= 100, "Enter a percentage from 0.01
 // The page makes up a partner's id, which only has to differ from the others in its production.
 pub data Partner { key id: Int, name: CompanyName, percent: Percent, representative: Email? }
 
+// Whose money an entry is. Typing over a name is one way to replace a company, so a partner with a
+// new name is another company, even if it keeps its id.
+pub data Company { id: Int, name: CompanyName }
+
+pub fn Partner.company(self) -> Company { Company { id: @id, name: @name } }
+
 pub data Terms { title: Title, currency: Currency, budget: Amount, partners: List<Partner> }
   where 2 <= partners.size <= 12, "A production needs from 2 to 12 partners.",
     partners.sum(partner => partner.percent.units) == 10_000,
@@ -47,4 +53,9 @@ pub fn Terms.represented_by(self, address: Email?) -> Partner? {
 
   if address is none { return none }
   @partners.first_where(partner => partner.representative == address)
+}
+
+// This is none if the company has been removed or renamed.
+pub fn Terms.partner_for(self, company: Company) -> Partner? {
+  @partners.first_where(partner => partner.company() == company)
 }

@@ -1,6 +1,7 @@
 // How figures are written.
 import locale
 import ../../share/money { Currency }
+import ../../src/entry { Transfer }
 import ../../src/turn { Turn }
 
 pub fn amount(cents: Int, currency: Currency) -> Text { locale.money_minor(cents, currency.code) }
@@ -12,4 +13,12 @@ pub fn percent(hundredths: Int) -> Text {
 pub fn dates_of(turn: Turn) -> Text {
   first = locale.date(turn.first_day)
   if turn.first_day == turn.last_day { first } else { "{first} to {locale.date(turn.last_day)}" }
+}
+
+pub fn transfer_in_words(transfer: Transfer) -> Text {
+  sum = amount(transfer.amount.cents, transfer.currency)
+  match transfer.kind {
+    :payment => "a payment of {sum} from {transfer.company.name}"
+    :refund => "a refund of {sum} to {transfer.company.name}"
+  }
 }

@@ -1,9 +1,10 @@
 // The history, in words.
 import locale
 import ../../share/money { Currency }
+import ../../src/entry { Transfer }
 import ../../src/event { Amendment, Deed, Revision }
 import ../../src/terms { Partner, Terms }
-import ./figures { amount, dates_of, percent }
+import ./figures { amount, dates_of, percent, transfer_in_words }
 
 // This follows the person's name, and comes before the addition's title if there is one.
 pub fn headline(deed: Deed) -> Text {
@@ -24,6 +25,9 @@ pub fn headline(deed: Deed) -> Text {
     :refused_change(company) => "of {company} refused the change of terms"
     :canceled_change => "canceled the change of terms"
     :replaced_change => "ended the waiting change of terms, by saving another"
+    :entered(transfer, _) => "entered {transfer_in_words(transfer)}"
+    :confirmed_entry(transfer) => "confirmed {transfer_in_words(transfer)}"
+    :canceled_entry(transfer) => "canceled {transfer_in_words(transfer)}"
   }
 }
 
@@ -39,9 +43,17 @@ pub fn particulars(deed: Deed, currency: Currency) -> List<Text> {
     :added_turn(named) | :removed_turn(named) => ["{named.company}, {dates_of(named.turn)}"]
     :reopened => [cleared]
     :asked_for_change(asked) => differences(asked.was, asked.now)
+    :entered(transfer, true) => date_and_note(transfer) + ["It counted at once."]
+    :entered(transfer, false) | :confirmed_entry(transfer) | :canceled_entry(transfer) =>
+      date_and_note(transfer)
     :started | :answered(_) | :withdrew => []
     :accepted_change(_) | :refused_change(_) | :canceled_change | :replaced_change => []
   }
+}
+
+fn date_and_note(transfer: Transfer) -> List<Text> {
+  date = "Dated {locale.date(transfer.date)}"
+  if transfer.note.is_blank() { [date] } else { [date, quoted(transfer.note)] }
 }
 
 fn revision_in_words(revision: Revision, currency: Currency) -> List<Text> {
