@@ -16,8 +16,8 @@ pub State is saved_state.Stored {
       productions,
       changes,
       additions,
-      waiting_entries: _,
-      counted_entries: _,
+      waiting_entries,
+      counted_entries,
       history,
     } = after
 
@@ -115,6 +115,40 @@ pub State is saved_state.Stored {
     )
     proved require kept_acceptances
 
+    entries_stand = counted_entries.all_old_rows(before.counted_entries, _ => false)
+    kept_entries = tx.keeps_rule("an entry that counts is never changed or removed", entries_stand)
+    proved require kept_entries
+
+    is_received = counted_entries.all_changes(before.counted_entries, (key, _, now) => {
+      production = opened(before.productions.get(key.0))
+      waiting = opened(before.waiting_entries.get(key))
+      fair_payments.counts_on_receivers_word(before, production, waiting, opened(now), tx.user_id)
+        and not waiting_entries.has(key)
+    })
+
+    kept_receipts = tx.keeps_rule("an entry only counts on its receiver's word", is_received)
+    proved require kept_receipts
+
+    own_entries = waiting_entries.all_changes(before.waiting_entries, (key, was, now) => {
+      production = opened(before.productions.get(key.0))
+      fair_payments.respects_waiting(before, production, opened(was), opened(now), tx.user_id)
+    })
+
+    kept_waiting = tx.keeps_rule("only its two sides can make or end a waiting entry", own_entries)
+    proved require kept_waiting
+
+    are_entries_recorded = waiting_entries.all_changes(
+      before.waiting_entries,
+      (key, _, _) => has_new_event(before, after, key.0),
+    )
+      and counted_entries.all_changes(
+        before.counted_entries,
+        (key, _, _) => has_new_event(before, after, key.0),
+      )
+    kept_steps = tx.keeps_rule("every step of a payment is in the history", are_entries_recorded)
+    proved require kept_steps
+
+    paid_rules(before, after, edit tx)
     consent_rules(before, after, edit tx)
     account_rules(before, after, edit tx)
     terms_rules(before, after, edit tx)
@@ -133,6 +167,22 @@ pub State is saved_state.Stored {
     starts_valid = before.additions.size() > 0 or after.has_valid_rows()
     checks.guard_rule("the saved additions are valid", starts_valid)
   }
+}
+
+// These go by what a company has paid in all, where the rules above go by each entry.
+fn paid_rules(before: State, after: State, edit tx: Tx) {
+  is_on_their_word = after.counted_entries.all_changes(before.counted_entries, (key, was, now) => {
+    company = (opened(now) else opened(was) else return true).entry.transfer.company
+    (earlier, later) = (paid(before, key.0, company), paid(after, key.0, company))
+    production = opened(before.productions.get(key.0))
+    fair_payments.moves_paid_fairly(before, production, company, earlier, later, tx.user_id)
+      and later >= 0
+  })
+
+  tx.guard_rule(
+    "what's paid only rises by the manager, only falls by the company, and is never below zero",
+    is_on_their_word,
+  )
 }
 
 // The proofs of these are on `needs_nobody` and `check_consent` in amendments.stet, and so don't
@@ -224,6 +274,11 @@ fn each_amendment(before: State, after: State, rule: fn(Terms, Terms, Change?) -
       or before.additions.count_under(id) == 0
       or rule(earlier.terms, later.terms, opened(before.changes.get(id)))
   })
+}
+
+fn paid(db: State, production_id: Str, company: Company) -> Int {
+  own = db.counted_entries.all_with_key(it => it.company, (production_id, company.id, company.name))
+  fair_payments.paid_in(own.values().filter_map(row => opened(row)))
 }
 
 fn has_new_event(before: State, after: State, production_id: Str) -> Bool {

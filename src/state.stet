@@ -13,10 +13,11 @@ import ./change { Change }
 import ./entry { CountedEntry, Entry }
 import ./event { Deed, Event, Subject }
 import ./fair
+import ./fair_payments
 import ./fair_terms
 import ./fair_totals { is_paid_by_backers }
 import ./roles { Role }
-import ./terms { Terms }
+import ./terms { Company, Terms }
 import ./turn
 import ./turn { Turn }
 

@@ -4,7 +4,10 @@ import tasks
 import ../share/money { Cents }
 import ./addition { Answer, Choice, Proposal, Reply }
 import ./division { Division, Portion }
-import ./samples { address, dollars, proposal, swan_lake, turn_of, with_percentages }
+import ./entry { Transfer }
+import ./samples {
+  address, boreal, dollars, payment, proposal, refund, swan_lake, turn_of, with_percentages,
+}
 
 fn managed_by(manager_id: Str) -> Private<Production> {
   Private("swan", Production { manager_id, terms: swan_lake() })
@@ -440,4 +443,107 @@ test "each step of a change is in the history" {
     db.history.remove(("swan", "2"))
     db.changes.remove("swan")
   }) == "every change is in the history"
+}
+
+// ## Payments
+
+fn put_waiting(edit db: State, id: Str, transfer: Transfer, made_by: Str) {
+  db.waiting_entries.put(("swan", id), Private("swan", Entry { transfer, made_by }))
+}
+
+fn put_counted(edit db: State, id: Str, transfer: Transfer, made_by: Str, confirmed_by: Str) {
+  counted = CountedEntry { entry: Entry { transfer, made_by }, confirmed_by }
+  db.counted_entries.put(("swan", id), Private("swan", counted))
+}
+
+// Boreal has paid $100, and another $5 that Bo entered is waiting.
+fn with_entries() -> State {
+  var sample = sample_state()
+  put_counted(edit sample, "first", payment(boreal, 100), "mia", "mia")
+  put_waiting(edit sample, "second", payment(boreal, 5), "bo")
+  sample
+}
+
+fn broken_by_counting(user_id: Str, transfer: Transfer, before: State = with_entries()) -> Text? {
+  broken_rule_from(before, user_id, db => put_counted(edit db, "third", transfer, user_id, user_id))
+}
+
+const on_receivers_word = "an entry only counts on its receiver's word"
+
+test "an entry that counts is never changed or removed" {
+  is_removed = each(true, false)
+  expect broken_rule_from(with_entries(), "mia", db => {
+    db.counted_entries.remove(("swan", "first"))
+    if not is_removed {
+      put_counted(edit db, "first", payment(boreal, 101), "mia", "mia")
+    }
+  }) == "an entry that counts is never changed or removed"
+}
+
+test "an entry only counts on its receiver's word" {
+  expect broken_by_counting("mia", payment(boreal, 1)) is none
+  expect broken_by_counting("bo", refund(boreal, 1)) is none
+  expect broken_by_counting(each("bo", "ann"), payment(boreal, 1)) == on_receivers_word
+  expect broken_by_counting(each("mia", "ann"), refund(boreal, 1)) == on_receivers_word
+  expect broken_by_counting("mia", payment(Company { id: 2, name: "Delta" }, 1))
+    == on_receivers_word
+
+  var without_bo = with_entries()
+  without_bo.addresses.remove("bo")
+  expect broken_by_counting("mia", refund(boreal, 1), without_bo) is none
+  expect broken_by_counting("ann", refund(boreal, 1), without_bo) == on_receivers_word
+}
+
+test "a waiting entry counts as it was made, in its confirmer's name, and then no longer waits" {
+  (whole, confirmed_by, is_ended) =
+    each((5, "mia", true), (4, "mia", true), (5, "bo", true), (5, "mia", false))
+  is_fair = whole == 5 and confirmed_by == "mia" and is_ended
+  expect broken_rule_from(with_entries(), "mia", db => {
+    if is_ended { db.waiting_entries.remove(("swan", "second")) }
+    put_counted(edit db, "second", payment(boreal, whole), "bo", confirmed_by)
+  }) == if is_fair { none } else { some(on_receivers_word) }
+}
+
+test "only its two sides can make or end a waiting entry" {
+  (rule, before) = ("only its two sides can make or end a waiting entry", with_entries())
+  (user_id, broken) = each<(Str, Str?)>(("mia", none), ("bo", none), ("ann", some(rule)))
+  five = payment(boreal, 5)
+  expect broken_rule_from(before, user_id, db => db.waiting_entries.remove(("swan", "second")))
+    == broken
+  expect broken_rule_from(before, user_id, db => put_waiting(edit db, "third", five, user_id))
+    == broken
+  expect broken_rule_from(before, user_id, db => put_waiting(edit db, "third", five, "cy")) == rule
+  expect broken_rule_from(
+    before,
+    user_id,
+    db => put_waiting(edit db, "second", payment(boreal, 6), "bo"),
+  ) == rule
+}
+
+test "every step of a payment is in the history" {
+  is_counted = each(true, false)
+  expect broken_rule_from(with_entries(), "mia", db => {
+    db.history.remove(("swan", "2"))
+    if is_counted {
+      put_counted(edit db, "third", payment(boreal, 1), "mia", "mia")
+    } else {
+      db.waiting_entries.remove(("swan", "second"))
+    }
+  }) == "every step of a payment is in the history"
+}
+
+// The rules about single entries would stop most of these first, so this runs the one about totals.
+test "what's paid only rises by the manager, only falls by the company, and is never below zero" {
+  (user_id, transfer, is_fair) = each(
+    ("mia", payment(boreal, 1), true),
+    ("bo", payment(boreal, 1), false),
+    ("bo", refund(boreal, 100), true),
+    ("mia", refund(boreal, 1), false),
+    ("bo", refund(boreal, 101), false),
+  )
+  var after = with_entries(), tx = saved_state.fake_tx(user_id, Moment.epoch())
+  put_counted(edit after, "third", transfer, user_id, user_id)
+  paid_rules(with_entries(), after, edit tx)
+  expect (tx.broken_rule is none) == is_fair
+  expect (broken_by_counting(user_id, transfer) is none) == is_fair
 }
