@@ -125,11 +125,17 @@ pub fn Viewer.waiting_change(self, db: State) -> Change? {
   @open(try db.changes.get(@production_id()))
 }
 
+// Until then, the manager changes the terms alone.
+pub fn Viewer.is_under_way(self, db: State) -> Bool {
+  db.additions.count_under(@production_id()) > 0
+    or db.counted_entries.count_under(@production_id()) > 0
+}
+
 // The companies whose representatives have a say in changing to these terms. It's worked out afresh
 // each time, since an address may get an account while a change waits.
 pub fn Viewer.asked_about(self, db: State, terms: Terms) -> List<Partner> {
   // Someone who isn't asked has no account, or keeps both their place and their company's share.
-  claim if db.additions.count_under(@reader.owner) > 0 {
+  claim if fair_terms.is_under_way(db, @reader.owner) {
     every partner in @production.terms.partners {
       if partner.representative is some(address) and db.has_account(address) {
         result.has(partner)
@@ -139,7 +145,7 @@ pub fn Viewer.asked_about(self, db: State, terms: Terms) -> List<Partner> {
     }
   }
 
-  if db.additions.count_under(@production_id()) == 0 { return [] }
+  if not @is_under_way(db) { return [] }
   needs_everyone = not terms.costs_the_same_as(@production.terms)
   @production.terms.partners.filter(partner => {
     address = partner.representative else return false
@@ -235,6 +241,11 @@ fn Viewer.representative_receiving(self, db: State, transfer: Transfer) -> Email
     else panic("a company can't leave while it has an entry waiting")
   address = try partner.representative
   if db.has_account(address) { address } else { none }
+}
+
+pub fn Viewer.has_entries(self, db: State) -> Bool {
+  db.waiting_entries.count_under(@production_id()) > 0
+    or db.counted_entries.count_under(@production_id()) > 0
 }
 
 pub fn Viewer.waiting_entry(self, db: State, id: Str) -> Entry {

@@ -26,7 +26,7 @@ export mutation save(edit db: State, edit tx: Tx, id: Text, change: Edit<Terms>)
     return terms
   }
 
-  check_possible(manager.production, manager.additions(db), terms)
+  check_possible(db, manager, manager.additions(db), terms)
   waiting = Change { id: tx.new_id(), terms, asked_at: tx.now, accepted_by: [] }
   (asked, starts_silence) = (manager.asked_about(db, terms), waiting.passes_at(was) is not none)
   answer_mail.queue_consent(db, edit tx, id, asked, waiting.id, starts_silence: starts_silence)
@@ -99,7 +99,7 @@ fn refit(
   claim if succeeds and (old db).is_valid() { db.would_fit(manager.production_id(), terms) }
 
   (id, additions) = (manager.production_id(), manager.additions(db))
-  check_possible(manager.production, additions, terms)
+  check_possible(db, manager, additions, terms)
   asked = put_to_partners(additions, terms, now)
   db.save_asked_again(id, asked, now)
   prove every addition_id: Text {
@@ -113,13 +113,15 @@ fn refit(
 }
 
 // Refuses terms that nobody's consent would allow.
-fn check_possible(production: Production, additions: [(Text, Addition)], terms: Terms) {
+fn check_possible(db: State, manager: Viewer, additions: [(Text, Addition)], terms: Terms) {
   claim if succeeds { keep_their_payers(additions, terms) }
 
+  production = manager.production
   if terms.currency != production.terms.currency and not additions.is_empty() {
     fail calls.invalid("The currency can't change once an addition has been proposed.")
   }
 
+  check_entries_allow(db, manager, terms)
   check_performers_stay(production, terms)
   for (_, addition) in additions { check_payers_stay(addition, terms) }
 }
@@ -186,6 +188,29 @@ fn check_payers_stay(addition: Addition, terms: Terms) {
     if division.shares[i] > 0 and not terms.partners.any(partner => stake.belongs_to(partner)) {
       fail calls.invalid(
         "{stake.company} pays for “{addition.proposal.title}”, so it can't be removed or renamed unless you reopen that."
+      )
+    }
+  }
+}
+
+fn check_entries_allow(db: State, manager: Viewer, terms: Terms) {
+  was = manager.production.terms
+  if terms.currency != was.currency and manager.has_entries(db) {
+    fail calls.invalid(
+      "The currency can't change while a payment or a refund counts, or is waiting."
+    )
+  }
+
+  for partner in was.partners {
+    company = partner.company()
+    if terms.partner_for(company) is not none { continue }
+    if manager.waiting_for(db, company) > 0 {
+      fail calls.invalid("{company.name} has an entry waiting, so it can't be removed or renamed.")
+    }
+
+    if manager.paid_by(db, company) != 0 {
+      fail calls.invalid(
+        "{company.name} has paid something, so it can't be removed or renamed until that's refunded."
       )
     }
   }

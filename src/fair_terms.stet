@@ -6,6 +6,11 @@ import ./fair
 import ./state { State }
 import ./terms { Terms }
 
+// The terms need consent once an addition has been proposed, or an entry counts.
+pub fn is_under_way(db: State, production_id: Str) -> Bool {
+  db.additions.count_under(production_id) > 0 or db.counted_entries.count_under(production_id) > 0
+}
+
 // Each representative keeps their place, or agreed to these terms, or has had 30 days to refuse.
 pub fn keeps_places(db: State, was: Terms, now: Terms, waiting: Change?, time: Moment) -> Bool {
   was.partners.all(partner => {

@@ -2,10 +2,11 @@
 import fields
 import server/backend { User }
 import ./access
+import ./balances
 import ./commitments
 import ./state { State }
 
-pub type LineKind = base | addition | total
+pub type LineKind = base | addition | total | paid | balance
 
 // `shares` is in cents, in the order of the ledger's companies. An addition's line has its id.
 pub data Line { key id: Text, kind: LineKind, title: Text, cents: Int, shares: List<Int> }
@@ -14,7 +15,8 @@ pub Line is fields.Fields
 
 pub data Ledger { companies: List<Text>, lines: List<Line> }
 
-// The base budget comes first, then the approved additions, and then the total.
+// The base budget comes first, then the approved additions, the total, what was paid and the
+// balance.
 export query read(user: User, db: State, production_id: Text) -> Ledger {
   viewer = access.viewer(db, user, production_id)
   (terms, additions) = (viewer.production.terms, viewer.additions(db))
@@ -28,6 +30,9 @@ export query read(user: User, db: State, production_id: Text) -> Ledger {
   }
 
   lines.push(Line("total", :total, "Total commitment", totals.map(it => it.total)))
+  accounts = balances.work_out(db, viewer, totals)
+  lines.push(Line("paid", :paid, "Paid", accounts.map(it => it.paid)))
+  lines.push(Line("balance", :balance, "Balance", accounts.map(it => it.balance)))
   Ledger { companies: totals.map(it => it.company), lines }
 }
 

@@ -291,8 +291,9 @@ fn expect_same(cast: Cast, ids: [Text], model: Model) {
   approved = model.items.filter(it => it.stage is :approved)
   lines = approved.map(item => partners.map(it => item.charges.get(it.id) else 0))
   ledger = cast.bo.send(Server.ledger.read(cast.id))
-  expect ledger.lines.map(it => it.shares) == [bases] + lines + [totals]
-  expect ledger.lines.last()?.cents == model.terms.budget.cents + approved.sum(it => it.price)
+  expect ledger.lines.map(it => it.shares) == [bases] + lines + [totals, totals.map(_ => 0), totals]
+  expect ledger.lines[lines.size + 1].cents
+    == model.terms.budget.cents + approved.sum(it => it.price)
 
   summary = cast.bo.send(Server.productions.list(none)).summaries[0]
   expect summary.total == totals.sum()

@@ -5,10 +5,10 @@ import ./account { joined }
 import ./main { play }
 import ./productions
 import ./samples {
-  Cast, aurora, boreal, city, day_in_march, payment, refund, start_swan_lake, start_with_tutus,
-  swan_lake, transfer_of, with_representative,
+  Cast, aurora, boreal, city, day_in_march, dollars, payment, refund, start_swan_lake,
+  start_with_tutus, swan_lake, transfer_of, with_representative,
 }
-import ./terms { Company }
+import ./terms { Company, Terms }
 
 with scenarios
 
@@ -161,4 +161,96 @@ test "of confirmations and a canceling that are sent together, only what's cover
     expect cast.counted().size == 2
     expect cast.waiting_ids().size == if replies[4].status() < 300 { 0 } else { 1 }
   }))
+}
+
+// ## The terms
+
+// The form can replace a company by typing over its name, or with a new row, which has a new id.
+fn with_delta(id: Int) -> Terms {
+  var terms = swan_lake()
+  (terms.partners[2].id, terms.partners[2].name) = (id, "Delta Dance")
+  terms
+}
+
+test "an entry that waits holds the currency and its company, and one that counts holds the terms" {
+  play(() => {
+    cast = start_swan_lake()
+    id = cast.enter(cast.cy, payment(city, 1000))
+    expect cast.ask(Terms { ..swan_lake(), currency: :eur }) fails e
+      and e.message.contains("currency")
+    expect cast.ask(with_delta(each(3, 4))) fails e
+      and e.message.contains("City Dance has an entry waiting")
+    cast.ask(Terms { ..swan_lake(), budget: dollars(210_000) })
+    expect cast.waiting() is none
+
+    cast.confirm(cast.mia, id)
+    expect cast.balances()[2] == 41_000_00
+    cast.ask(Terms { ..swan_lake(), budget: dollars(220_000) })
+    expect cast.waiting()?.consents.map(it => it.partner_id) == [1, 2, 3]
+    expect cast.balances()[2] == 41_000_00
+
+    cast.accept_all()
+    cast.put_into_effect()
+    expect (cast.paid()[2], cast.balances()[2]) == (1000_00, 43_000_00)
+  })
+}
+
+test "a canceled entry frees the currency, but a refunded one doesn't" {
+  play(() => {
+    cast = start_swan_lake()
+    cast.cancel_entry(cast.cy, cast.enter(cast.cy, payment(city, 5)))
+    cast.ask(Terms { ..swan_lake(), currency: :eur })
+    expect cast.terms().currency is :eur
+    cast.ask(swan_lake())
+    cast.pay(city, 5)
+    _ = cast.enter(cast.cy, refund(city, 5))
+    expect cast.ask(Terms { ..swan_lake(), currency: :eur }) fails e
+      and e.message.contains("currency")
+  })
+}
+
+test "a company is only replaced once it's refunded, and its entries pass to no other" {
+  play(() => {
+    ((cast, _), delta_id) = (start_with_tutus(), each(3, 4))
+    cast.ask(with_delta(delta_id))
+    cast.accept_all()
+    cast.pay(city, 1000)
+    expect cast.put_into_effect() fails e and e.message.contains("City Dance has paid")
+    expect cast.ask(with_delta(5)) fails e and e.message.contains("City Dance has paid")
+    cast.confirm(cast.cy, cast.enter(cast.mia, refund(city, 1000)))
+
+    id = cast.enter(cast.cy, payment(city, 5))
+    expect cast.put_into_effect() fails e and e.message.contains("has an entry waiting")
+    cast.cancel_entry(cast.mia, id)
+    cast.put_into_effect()
+    expect (cast.paid()[2], cast.balances()[2]) == (0, 40_000_00)
+    expect cast.counted()
+      == ["City Dance refund 1,000 by mia, cy", "City Dance payment 1,000 by mia, mia"]
+  })
+}
+
+test "a refund that waits is for the present representative to confirm" {
+  play(() => {
+    ((cast, _), di) = (start_with_tutus(), joined("di"))
+    cast.pay(boreal, 20_000)
+    id = cast.enter(cast.mia, refund(boreal, 1000))
+    cast.ask(with_representative(swan_lake(), 1, "di"))
+    expect cast.confirm(di, id) fails e and e.kind is :not_found
+    cast.accept(cast.bo)
+    cast.put_into_effect()
+    expect cast.confirm(cast.bo, id) fails e and e.kind is :not_found
+    cast.confirm(di, id)
+    expect cast.paid()[1] == 19_000_00
+  })
+}
+
+test "the manager can't take a paid-up representative's place to confirm a refund herself" {
+  play(() => {
+    cast = start_swan_lake()
+    cast.pay(boreal, 20_000)
+    id = cast.enter(cast.mia, refund(boreal, 20_000))
+    cast.ask(with_representative(swan_lake(), 1, each("mia", "nobody")))
+    expect cast.put_into_effect() fails e and e.kind is :invalid
+    expect cast.confirm(cast.mia, id) fails e and e.kind is :forbidden
+  })
 }

@@ -5,6 +5,7 @@ import ../share/money { Amount }
 import ./addition { Addition, Answer, Reply }
 import ./additions
 import ./answers
+import ./balances
 import ./commitments
 import ./consents
 import ./decisions
@@ -29,6 +30,7 @@ pub type Query =
   | history(before: Text?)
   | addition_history(id: Text, before: Text?)
   | turns
+  | balances
   | waiting_entries
   | counted_entries(before: Text?)
 
@@ -45,6 +47,7 @@ fn ask(query: Query, user: User, db: State, now: Now, production_id: Text) {
     :history(before) => _ = history.page(user, db, production_id, before)
     :addition_history(id, before) => _ = history.of_addition(user, db, production_id, id, before)
     :turns => _ = turns.list(user, db, production_id)
+    :balances => _ = balances.list(user, db, production_id)
     :waiting_entries => _ = payments.waiting(user, db, production_id)
     :counted_entries(before) => _ = payments.counted(user, db, production_id, before)
   }

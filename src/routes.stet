@@ -7,6 +7,7 @@ import ./additions
 import ./amendments
 import ./answer_mail
 import ./answers
+import ./balances
 import ./commitments
 import ./consents
 import ./decisions
@@ -32,6 +33,7 @@ pub fn add(edit router: backend.Router) {
   additions.add_routes(edit router)
   amendments.add_routes(edit router)
   answers.add_routes(edit router)
+  balances.add_routes(edit router)
   commitments.add_routes(edit router)
   consents.add_routes(edit router)
   decisions.add_routes(edit router)

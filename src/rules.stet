@@ -237,10 +237,20 @@ fn terms_rules(before: State, after: State, edit tx: Tx) {
 
   keeps_currency = after.productions.all_changes(before.productions, (id, was, now) => {
     opened(was)?.terms.currency == opened(now)?.terms.currency
-      or before.additions.count_under(id) == 0
+      or not (fair_terms.is_under_way(before, id) or before.waiting_entries.count_under(id) > 0)
   })
 
-  tx.guard_rule("the currency is fixed once there's an addition", keeps_currency)
+  tx.guard_rule("the currency is fixed while there's an addition or an entry", keeps_currency)
+
+  leavers_are_settled = after.productions.all_changes(before.productions, (id, was, now) => {
+    (some(earlier), some(later)) = (opened(was), opened(now)) else return true
+    earlier.terms.partners.all(partner => {
+      company = Company { id: partner.id, name: partner.name }
+      fair_payments.is_partner(later.terms, company) or is_settled(after, id, company)
+    })
+  })
+
+  tx.guard_rule("a company only leaves with nothing paid and no entry waiting", leavers_are_settled)
 
   turns_fit = after.productions.all_changes(before.productions, (_, _, now) => {
     Production { terms, turns, .. } = opened(now) else return true
@@ -264,14 +274,14 @@ fn each_addition(
   })
 }
 
-// Tests each change of terms that comes after a production's first addition, given what they were,
+// Tests each change of terms that comes once a production is under way, given what they were,
 // what they are now, and the change that was waiting.
 fn each_amendment(before: State, after: State, rule: fn(Terms, Terms, Change?) -> Bool) -> Bool {
   after.productions.all_changes(before.productions, (id, was, now) => {
     earlier = opened(was) else return true
     later = opened(now) else return false
     earlier.terms == later.terms
-      or before.additions.count_under(id) == 0
+      or not fair_terms.is_under_way(before, id)
       or rule(earlier.terms, later.terms, opened(before.changes.get(id)))
   })
 }
@@ -279,6 +289,12 @@ fn each_amendment(before: State, after: State, rule: fn(Terms, Terms, Change?) -
 fn paid(db: State, production_id: Str, company: Company) -> Int {
   own = db.counted_entries.all_with_key(it => it.company, (production_id, company.id, company.name))
   fair_payments.paid_in(own.values().filter_map(row => opened(row)))
+}
+
+fn is_settled(db: State, production_id: Str, company: Company) -> Bool {
+  waiting = db.waiting_entries.all().under(production_id).values()
+  paid(db, production_id, company) == 0
+    and waiting.all(row => opened(row)?.transfer.company != company)
 }
 
 fn has_new_event(before: State, after: State, production_id: Str) -> Bool {

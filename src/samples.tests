@@ -9,6 +9,7 @@ import ./addition { Choice, Proposal, Reply }
 import ./additions
 import ./amendments
 import ./answers { Question }
+import ./balances
 import ./commitments
 import ./consents { ShownChange }
 import ./decisions
@@ -270,6 +271,12 @@ pub fn Cast.waiting_ids(self) -> List<Text> {
   @mia.send(Server.payments.waiting(@id)).map(it => it.id)
 }
 
+pub fn Cast.paid(self) -> List<Int> { @mia.send(Server.balances.list(@id)).map(it => it.paid) }
+
+pub fn Cast.balances(self) -> List<Int> {
+  @mia.send(Server.balances.list(@id)).map(it => it.balance)
+}
+
 // The first page of the entries that count, in words.
 pub fn Cast.counted(self) -> List<Text> {
   @mia.send(Server.payments.counted(@id, none)).rows.map(it => {
@@ -299,6 +306,7 @@ pub fn read_everything(who: TestClient, id: Text, addition_id: Text) -> List<sce
     who.post_call(Server.history.page(id, none)),
     who.post_call(Server.history.of_addition(id, addition_id, none)),
     who.post_call(Server.turns.list(id)),
+    who.post_call(Server.balances.list(id)),
     who.post_call(Server.payments.waiting(id)),
     who.post_call(Server.payments.counted(id, none)),
   ]

@@ -6,7 +6,7 @@ import ./addition { Answer, Choice, Proposal, Reply }
 import ./division { Division, Portion }
 import ./entry { Transfer }
 import ./samples {
-  address, boreal, dollars, payment, proposal, refund, swan_lake, turn_of, with_percentages,
+  address, boreal, city, dollars, payment, proposal, refund, swan_lake, turn_of, with_percentages,
 }
 
 fn managed_by(manager_id: Str) -> Private<Production> {
@@ -317,10 +317,12 @@ test "a release's first test of its rows doesn't need memory for a second copy o
   expect tasks.isolated(limits: tasks.Limits { memory: 1 << 20 }, () => rows.has_valid_rows())
 }
 
+const fixes_currency = "the currency is fixed while there's an addition or an entry"
+
 test "the currency is fixed once there's an addition" {
   in_euros = Terms { ..swan_lake(), currency: :eur }
   expect broken_rule_from(agreed_to(in_euros), "mia", db => adopt(edit db, in_euros))
-    == "the currency is fixed once there's an addition"
+    == fixes_currency
 }
 
 test "each turn is a partner's, and no two share a day" {
@@ -546,4 +548,40 @@ test "what's paid only rises by the manager, only falls by the company, and is n
   paid_rules(with_entries(), after, edit tx)
   expect (tx.broken_rule is none) == is_fair
   expect (broken_by_counting(user_id, transfer) is none) == is_fair
+}
+
+fn without_additions() -> State {
+  var sample = sample_state()
+  for id in ["tutus", "wings", "tiaras"] { sample.additions.remove(("swan", id)) }
+  sample
+}
+
+test "an entry that waits fixes the currency, and one that counts makes new terms need consent" {
+  (in_euros, dearer) =
+    (Terms { ..swan_lake(), currency: :eur }, Terms { ..swan_lake(), budget: dollars(900) })
+  var before = without_additions()
+  expect broken_rule_from(before, "mia", db => amend(edit db, in_euros)) is none
+  put_waiting(edit before, "first", payment(city, 5), "cy")
+  expect broken_rule_from(before, "mia", db => amend(edit db, in_euros)) == fixes_currency
+  expect broken_rule_from(before, "mia", db => amend(edit db, dearer)) is none
+
+  before = without_additions()
+  put_counted(edit before, "first", payment(city, 5), "mia", "mia")
+  expect broken_rule_from(before, "mia", db => amend(edit db, with_city_for(none))) == loses_place
+  expect broken_rule_from(before, "mia", db => amend(edit db, dearer)) is not none
+  before.changes.put("swan", Private("swan", change_to(in_euros, ["ann", "bo", "cy"])))
+  expect broken_rule_from(before, "mia", db => adopt(edit db, in_euros)) == fixes_currency
+}
+
+test "a company only leaves with nothing paid and no entry waiting" {
+  rule = "a company only leaves with nothing paid and no entry waiting"
+  var terms = swan_lake(), before = without_additions()
+  if each(true, false) { terms.partners[2].name = "Delta Dance" } else { terms.partners[2].id = 4 }
+  before.changes.put("swan", Private("swan", change_to(terms, ["ann", "bo", "cy"])))
+  put_counted(edit before, "first", payment(city, 5), "mia", "mia")
+  expect broken_rule_from(before, "mia", db => adopt(edit db, terms)) == rule
+  put_counted(edit before, "second", refund(city, 5), "cy", "cy")
+  expect broken_rule_from(before, "mia", db => adopt(edit db, terms)) is none
+  put_waiting(edit before, "third", payment(city, 5), "cy")
+  expect broken_rule_from(before, "mia", db => adopt(edit db, terms)) == rule
 }

@@ -82,12 +82,12 @@ pub spec fn State.would_fit(self, production_id: Text, terms: Terms) -> Bool {
   }
 }
 
-// Whether the production's terms may change from `was` to `now`. After its first addition, each
+// Whether the production's terms may change from `was` to `now`. Once it's under way, each
 // representative keeps their place and their company's share, or has accepted, or has been silent.
 pub spec fn State.may_adopt(self, id: Text, was: Terms, now: Terms, time: Moment) -> Bool {
   opaque
 
-  @additions.count_under(id) == 0 or every partner in was.partners {
+  not fair_terms.is_under_way(self, id) or every partner in was.partners {
     if partner.representative is some(address) and @has_account(address) {
       (fair_terms.has_same_shares(was, now) and fair.represents(now, address, partner.id))
         or fair_terms.has_accepted(address, now, @change_at(id))

@@ -6,6 +6,11 @@ import ../../src/turn { Turn }
 
 pub fn amount(cents: Int, currency: Currency) -> Text { locale.money_minor(cents, currency.code) }
 
+pub fn balance_in_words(cents: Int, currency: Currency) -> Text {
+  if cents == 0 { return "Nothing owing" }
+  "{amount(cents.abs(), currency)} {if cents > 0 { "owing" } else { "in credit" }}"
+}
+
 pub fn percent(hundredths: Int) -> Text {
   locale.percent(F64(hundredths) / 10_000.0, max_decimals: 2)
 }

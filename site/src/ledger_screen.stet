@@ -19,7 +19,9 @@ view LedgerScreen(id: Text) at "/productions/{id}/ledger" in ProductionLayout {
   <header>
     <hgroup>
       <h2>"Ledger"</h2>
-      <p>"The base budget and every approved addition, with what each company pays."</p>
+      <p>
+        "The base budget and every approved addition, with what each company pays and has paid. A balance below zero is in credit."
+      </p>
     </hgroup>
     <button
       on.click={Files.download(
@@ -32,7 +34,7 @@ view LedgerScreen(id: Text) at "/productions/{id}/ledger" in ProductionLayout {
   </header>
   <data_table.Table table={@table} label="Ledger" class="ledger pin-first">
     view cell(line, field) {
-      <span class.total={line.kind is :total}>
+      <span class.total={line.kind is :total | :balance}>
         match field {
           "title" if line.kind is :addition => <a href="/productions/{id}/additions/{line.id}">
             {line.title}

@@ -2,13 +2,14 @@
 import icons { Icon }
 import ../../share/money { Currency }
 import ../../src/additions
+import ../../src/balances
 import ../../src/commitments { Commitment }
 import ../../src/consents
 import ../../src/productions
 import ./addition_cards { AdditionCards }
 import ./change_card { ChangeNotice }
 import ./commitments_table { CommitmentsTable }
-import ./figures { amount }
+import ./figures { amount, balance_in_words }
 import ./production_layout { ProductionLayout }
 
 view OverviewScreen(id: Text) at "/productions/{id}" in ProductionLayout {
@@ -16,12 +17,20 @@ view OverviewScreen(id: Text) at "/productions/{id}" in ProductionLayout {
   live rows = await Server.commitments.list(id)
   live additions = await Server.additions.list(id)
   live waiting = await Server.consents.waiting(id)
+  live accounts = await Server.balances.list(id)
+  live own_balance =
+    @accounts.first_where(it => it.partner_id == @production.own_company?.id)?.balance
   live open = @additions.filter(it => it.stage is :open).sorted_by(it => it.proposal.deadline)
   live decided =
     @additions.reversed().filter(it => it.stage is not :open).sorted_by(it => Int(it.stage))
 
   if @waiting is not none { <ChangeNotice id={id}/> }
-  <Totals rows={@rows} currency={@production.terms.currency} own_id={@production.own_company?.id}/>
+  <Totals
+    rows={@rows}
+    currency={@production.terms.currency}
+    own_id={@production.own_company?.id}
+    own_balance={@own_balance}
+  />
   <section>
     <header>
       <h2>"Open additions"</h2>
@@ -54,10 +63,15 @@ view OverviewScreen(id: Text) at "/productions/{id}" in ProductionLayout {
   }
 }
 
-view Totals(rows: List<Commitment>, currency: Currency, own_id: Int?) {
+view Totals(rows: List<Commitment>, currency: Currency, own_id: Int?, own_balance: Int?) {
   <dl class="stats">
     if rows.first_where(row => row.partner_id == own_id) is some(own) {
       <Total label="Your commitment" cents={own.total} currency={currency} class="own-total"/>
+    }
+    if own_balance is some(cents) {
+      <div class="own-balance">
+        <dt>"Your balance"</dt><dd>{balance_in_words(cents, currency)}</dd>
+      </div>
     }
     <Total label="Base budget" cents={rows.sum(row => row.base)} currency={currency}/>
     <Total label="Approved additions" cents={rows.sum(row => row.approved)} currency={currency}/>

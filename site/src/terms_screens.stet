@@ -58,7 +58,7 @@ view AmendScreen(id: Text) at "/productions/{id}/partners/edit" in ProductionLay
       >
         <TermsFields draft={edit @draft}/>
         <p class="alert">
-          "Once an addition has been proposed, a change waits for consent. Replacing a representative needs theirs, a new title needs nobody's, and anything else needs every representative's."
+          "Once an addition has been proposed or a payment counts, a change waits for consent. Replacing a representative needs theirs, a new title needs nobody's, and anything else needs every representative's."
         </p>
         <p class="alert warning">
           "If you add, remove or rename a company, or change a percentage, every answer to the open additions is cleared. Approved additions stay as they are."
