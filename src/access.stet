@@ -6,6 +6,7 @@ import server/backend { Tx, User }
 import server/private_rows { Private, Reader }
 import server/store
 import ./addition { Addition, Reply, Stake }
+import ./call { Call }
 import ./change { Change }
 import ./entry { CountedEntry, Entry, Transfer }
 import ./event { Event }
@@ -209,7 +210,7 @@ pub fn Viewer.own_reply(self, stake: Stake) -> Reply? {
   if answer.user_id == @user_id { answer.reply } else { none }
 }
 
-// ## Entries
+// ## Payments
 
 // Whether the viewer is on either side of this company's entries, and so may make and cancel them.
 pub fn Viewer.deals_with(self, company: Company) -> Bool { @is_manager() or @represents(company) }
@@ -293,6 +294,8 @@ pub fn Viewer.counted_for(self, db: State, company: Company) -> List<CountedEntr
 pub fn Viewer.paid_by(self, db: State, company: Company) -> Int {
   @counted_for(db, company).sum(it => it.entry.transfer.signed_cents())
 }
+
+pub fn Viewer.call(self, db: State) -> Call? { @open(try db.calls.get(@production_id())) }
 
 // ## History
 // Each event comes with its id, and the newest is first.

@@ -8,6 +8,7 @@ import ./amendments
 import ./entry { Transfer }
 import ./main { play }
 import ./people { invited }
+import ./payment_calls
 import ./productions
 import ./samples {
   Cast, answering, dollars, partner, payment, proposal, question, swan_lake, turn_of,
@@ -72,7 +73,7 @@ fn set_up_users(name: Str) -> Customer {
 
 // The user manages it, and represents one of its companies. The leaver represents the other, and
 // declines. It's left with an addition that's approved, one that's ready to be, a change of
-// terms that's ready to be put into effect, and entries that count and wait.
+// terms that's ready to be put into effect, entries that count and wait, and a call.
 fn set_up_production(user: TestClient, leaver: TestClient, name: Str) {
   partners = [partner(1, "{name} north", 60, name), partner(2, "{name} south", 40, "left-{name}")]
   terms = Terms { ..swan_lake(), title: "{name} lake", partners }
@@ -108,4 +109,7 @@ fn set_up_production(user: TestClient, leaver: TestClient, name: Str) {
   cast.confirm(user, cast.enter(leaver, installment))
   cast.cancel_entry(user, cast.enter(leaver, installment))
   for _ in 0..2 { _ = cast.enter(leaver, installment) }
+  cast.call_for(25)
+  user.send(Server.payment_calls.cancel(id, cast.seen_call()))
+  cast.call_for(50)
 }

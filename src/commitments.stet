@@ -3,6 +3,7 @@ import fields
 import server/backend { User }
 import ../share/money { Cents }
 import ./access
+import ./access { Viewer }
 import ./addition { Addition }
 import ./division
 import ./fair_totals
@@ -40,6 +41,11 @@ export query list(user: User, db: State, production_id: Text) -> List<Commitment
   }
 
   add_up(viewer.production.terms, additions)
+}
+
+// The same, for code that already has a viewer.
+pub fn seen_by(db: State, viewer: Viewer) -> List<Commitment> {
+  add_up(viewer.production.terms, viewer.additions(db).map(it => it.1))
 }
 
 pub fn add_up(terms: Terms, additions: [Addition]) -> List<Commitment> {

@@ -1,6 +1,5 @@
 // A scene's clock moves with each request, so these call the mutations directly, at exact times.
 import calls { CallError, Edit, Seen }
-import time
 import server/saved_state { Tx }
 import ./access
 import ./addition { Addition, Proposal, Reply }
@@ -10,14 +9,10 @@ import ./answers { Question }
 import ./consents
 import ./decisions
 import ./productions
-import ./samples { dollars, proposal, swan_lake, with_percentages, with_representative }
+import ./samples { dollars, march, proposal, swan_lake, with_percentages, with_representative }
 import ./shown { ShownAddition }
 import ./state { State, sample_state }
 import ./terms { Terms }
-
-fn march(day: Int, clock: Str = "12:00:00") -> Moment {
-  time.parse("2027-03-{day.zero_pad(2)}T{clock}Z") else panic("that's a time")
-}
 
 fn tutus_due(deadline: Moment, price: Int = 8000) -> Proposal {
   Proposal { ..proposal("Tutus", price), deadline }

@@ -2,7 +2,7 @@
 import ../share/money { Amount, Cents }
 import ./addition { Addition, Proposal }
 import ./entry { Transfer }
-import ./terms { Terms }
+import ./terms { Percent, Terms }
 import ./turn { Turn }
 
 // `cleared` has the open additions that lost their answers, and `silent` the companies whose
@@ -36,6 +36,8 @@ pub type Deed =
   | entered(transfer: Transfer, counts_at_once: Bool)
   | confirmed_entry(Transfer)
   | canceled_entry(Transfer)
+  | called(percent: Percent, due: Moment)
+  | canceled_call
 
 // The addition that a deed was done to, with the title that it had then.
 pub data Subject { id: Text, title: Text }

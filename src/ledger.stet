@@ -1,6 +1,6 @@
 // Every line that the companies pay for, for their finance offices.
 import fields
-import server/backend { User }
+import server/backend { Now, User }
 import ./access
 import ./balances
 import ./commitments
@@ -17,7 +17,7 @@ pub data Ledger { companies: List<Text>, lines: List<Line> }
 
 // The base budget comes first, then the approved additions, the total, what was paid and the
 // balance.
-export query read(user: User, db: State, production_id: Text) -> Ledger {
+export query read(user: User, db: State, now: Now, production_id: Text) -> Ledger {
   viewer = access.viewer(db, user, production_id)
   (terms, additions) = (viewer.production.terms, viewer.additions(db))
   totals = commitments.add_up(terms, additions.map(((_, addition)) => addition))
@@ -30,7 +30,7 @@ export query read(user: User, db: State, production_id: Text) -> Ledger {
   }
 
   lines.push(Line("total", :total, "Total commitment", totals.map(it => it.total)))
-  accounts = balances.work_out(db, viewer, totals)
+  accounts = balances.work_out(db, viewer, totals, now)
   lines.push(Line("paid", :paid, "Paid", accounts.map(it => it.paid)))
   lines.push(Line("balance", :balance, "Balance", accounts.map(it => it.balance)))
   Ledger { companies: totals.map(it => it.company), lines }

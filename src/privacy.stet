@@ -11,6 +11,7 @@ import ./consents
 import ./decisions
 import ./history
 import ./ledger
+import ./payment_calls
 import ./payments
 import ./productions
 import ./shown { ShownAddition }
@@ -31,6 +32,7 @@ pub type Query =
   | addition_history(id: Text, before: Text?)
   | turns
   | balances
+  | payment_call
   | waiting_entries
   | counted_entries(before: Text?)
 
@@ -43,11 +45,12 @@ fn ask(query: Query, user: User, db: State, now: Now, production_id: Text) {
     :ballot(id) => _ = answers.ballot(user, db, production_id, id)
     :obstacle(id) => _ = decisions.obstacle(user, db, now, production_id, id)
     :commitments => _ = commitments.list(user, db, production_id)
-    :ledger => _ = ledger.read(user, db, production_id)
+    :ledger => _ = ledger.read(user, db, now, production_id)
     :history(before) => _ = history.page(user, db, production_id, before)
     :addition_history(id, before) => _ = history.of_addition(user, db, production_id, id, before)
     :turns => _ = turns.list(user, db, production_id)
-    :balances => _ = balances.list(user, db, production_id)
+    :balances => _ = balances.list(user, db, now, production_id)
+    :payment_call => _ = payment_calls.current(user, db, production_id)
     :waiting_entries => _ = payments.waiting(user, db, production_id)
     :counted_entries(before) => _ = payments.counted(user, db, production_id, before)
   }

@@ -13,6 +13,7 @@ import ./consents
 import ./decisions
 import ./history
 import ./ledger
+import ./payment_calls
 import ./payments
 import ./people
 import ./productions
@@ -39,6 +40,7 @@ pub fn add(edit router: backend.Router) {
   decisions.add_routes(edit router)
   history.add_routes(edit router)
   ledger.add_routes(edit router)
+  payment_calls.add_routes(edit router)
   payments.add_routes(edit router)
   people.add_routes(edit router)
   productions.add_routes(edit router)

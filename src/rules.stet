@@ -18,6 +18,7 @@ pub State is saved_state.Stored {
       additions,
       waiting_entries,
       counted_entries,
+      calls,
       history,
     } = after
 
@@ -137,7 +138,7 @@ pub State is saved_state.Stored {
     kept_waiting = tx.keeps_rule("only its two sides can make or end a waiting entry", own_entries)
     proved require kept_waiting
 
-    are_entries_recorded = waiting_entries.all_changes(
+    are_steps_recorded = waiting_entries.all_changes(
       before.waiting_entries,
       (key, _, _) => has_new_event(before, after, key.0),
     )
@@ -145,8 +146,20 @@ pub State is saved_state.Stored {
         before.counted_entries,
         (key, _, _) => has_new_event(before, after, key.0),
       )
-    kept_steps = tx.keeps_rule("every step of a payment is in the history", are_entries_recorded)
+      and calls.all_changes(before.calls, (id, _, _) => has_new_event(before, after, id))
+    kept_steps = tx.keeps_rule("every step of a payment is in the history", are_steps_recorded)
     proved require kept_steps
+
+    manager_calls = calls.all_changes(before.calls, (id, _, now) => {
+      opened(productions.get(id))?.manager_id == tx.user_id
+        and (if opened(now) is some(call) { tx.now + 72h <= call.due } else { true })
+    })
+
+    kept_calls = tx.keeps_rule(
+      "only the manager makes or cancels a call, and it gives 72 hours",
+      manager_calls,
+    )
+    proved require kept_calls
 
     paid_rules(before, after, edit tx)
     consent_rules(before, after, edit tx)

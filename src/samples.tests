@@ -16,6 +16,7 @@ import ./decisions
 import ./entry { Kind, Transfer }
 import ./history
 import ./ledger
+import ./payment_calls
 import ./payments
 import ./productions
 import ./shown { Outcome, ShownAddition }
@@ -50,6 +51,10 @@ pub fn swan_lake() -> Terms {
 pub fn proposal(title: Title, price: Int) -> Proposal {
   deadline = time.parse("2027-03-08T17:00:00Z") else panic("that's a time")
   Proposal { title, details: "", price: dollars(price), deadline }
+}
+
+pub fn march(day: Int, clock: Str = "12:00:00") -> Moment {
+  time.parse("2027-03-{day.zero_pad(2)}T{clock}Z") else panic("that's a time")
 }
 
 pub fn turn_of(partner_id: Int, first: Str, last: Str) -> Turn {
@@ -237,9 +242,7 @@ pub const aurora = Company { id: 1, name: "Aurora Ballet" }
 pub const boreal = Company { id: 2, name: "Ballet Boreal" }
 pub const city = Company { id: 3, name: "City Dance" }
 
-pub fn day_in_march(day: Int) -> time.Date {
-  time.Date.read("2027-03-{day.zero_pad(2)}") else panic("that's a date")
-}
+pub fn day_in_march(day: Int) -> time.Date { time.date(march(day)) }
 
 pub fn transfer_of(kind: Kind, company: Company, amount: Amount) -> Transfer {
   Transfer { company, kind, amount, currency: :usd, date: day_in_march(1), note: "" }
@@ -277,6 +280,19 @@ pub fn Cast.balances(self) -> List<Int> {
   @mia.send(Server.balances.list(@id)).map(it => it.balance)
 }
 
+// It's due at noon on March 8.
+pub fn Cast.call_for(self, percent: Percent) {
+  @mia.send(Server.payment_calls.make(@id, percent, march(8)))
+}
+
+pub fn Cast.seen_call(self) -> Seen<Text> {
+  Seen.of((@mia.send(Server.payment_calls.current(@id)) else panic("there's no call")).id)
+}
+
+pub fn Cast.left_to_pay(self) -> List<Int> {
+  @mia.send(Server.balances.list(@id)).map(it => it.left_to_pay)
+}
+
 // The first page of the entries that count, in words.
 pub fn Cast.counted(self) -> List<Text> {
   @mia.send(Server.payments.counted(@id, none)).rows.map(it => {
@@ -307,6 +323,7 @@ pub fn read_everything(who: TestClient, id: Text, addition_id: Text) -> List<sce
     who.post_call(Server.history.of_addition(id, addition_id, none)),
     who.post_call(Server.turns.list(id)),
     who.post_call(Server.balances.list(id)),
+    who.post_call(Server.payment_calls.current(id)),
     who.post_call(Server.payments.waiting(id)),
     who.post_call(Server.payments.counted(id, none)),
   ]

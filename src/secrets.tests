@@ -13,10 +13,11 @@ import ./answers { Question }
 import ./consents
 import ./decisions
 import ./main { play }
+import ./payment_calls
 import ./payments
 import ./productions
 import ./samples {
-  Cast, address, answering, dollars, partner, payment, proposal, question, read_everything,
+  Cast, address, answering, dollars, march, partner, payment, proposal, question, read_everything,
   start_swan_lake, swan_lake, turn_of, with_representative,
 }
 import ./shown { ShownAddition }
@@ -121,6 +122,8 @@ fn try_everything(who: TestClient, id: Text, tutus: Text) -> List<Reply> {
     who.post_call(Server.payments.enter(id, payment(Company { id: 1, name: "North" }, 10))),
     who.post_call(Server.payments.confirm(id, "an entry")),
     who.post_call(Server.payments.cancel(id, "an entry")),
+    who.post_call(Server.payment_calls.make(id, 50, march(8))),
+    who.post_call(Server.payment_calls.cancel(id, Seen.of(Text("another call")))),
   ]
 }
 

@@ -9,6 +9,7 @@ import server/private_rows { Private }
 import server/saved_state { Tx }
 import server/store
 import ./addition { Addition }
+import ./call { Call }
 import ./change { Change }
 import ./entry { CountedEntry, Entry }
 import ./event { Deed, Event, Subject }
@@ -44,6 +45,8 @@ pub type State {
     Text,
     Text,
   ), Private<CountedEntry>, store.InMemory, EntryIndexes> = store.Table(),
+  // By production, which has at most one call for payment.
+  pub calls: store.Table<Text, Private<Call>> = store.Table(),
   // By production and id, which sorts by time.
   pub history: store.Table<(Text, Text), Private<Event>, store.InMemory, EventIndexes> =
     store.Table(),
@@ -229,6 +232,16 @@ pub fn State.count_entry(
 pub fn State.cancel_entry(edit self, edit tx: Tx, production_id: Str, id: Str, take deed: Deed) {
   @waiting_entries.remove((production_id, id))
   @record(edit tx, production_id, deed, none)
+}
+
+pub fn State.save_call(edit self, edit tx: Tx, production_id: Str, take call: Call) {
+  @record(edit tx, production_id, :called(call.percent, call.due), none)
+  @calls.put(production_id, Private(production_id, call))
+}
+
+pub fn State.cancel_call(edit self, edit tx: Tx, production_id: Str) {
+  @calls.remove(production_id)
+  @record(edit tx, production_id, :canceled_call, none)
 }
 
 fn State.record(

@@ -522,14 +522,35 @@ test "only its two sides can make or end a waiting entry" {
   ) == rule
 }
 
+fn put_call(edit db: State, notice: Duration) {
+  db.calls.put("swan", Private("swan", Call {
+    id: "1",
+    percent: 50,
+    due: Moment.epoch() + notice,
+    demands: [],
+  }))
+}
+
+test "only the manager makes or cancels a call, and it gives 72 hours" {
+  rule = "only the manager makes or cancels a call, and it gives 72 hours"
+  expect broken_rule("mia", db => put_call(edit db, 72h)) is none
+  expect broken_rule("mia", db => put_call(edit db, 72h - 1us)) == rule
+  expect broken_rule("ann", db => put_call(edit db, 72h)) == rule
+
+  var before = sample_state()
+  put_call(edit before, 1h)
+  expect broken_rule_from(before, "mia", db => db.calls.remove("swan")) is none
+  expect broken_rule_from(before, "ann", db => db.calls.remove("swan")) == rule
+}
+
 test "every step of a payment is in the history" {
-  is_counted = each(true, false)
+  step = each(0, 1, 2)
   expect broken_rule_from(with_entries(), "mia", db => {
     db.history.remove(("swan", "2"))
-    if is_counted {
-      put_counted(edit db, "third", payment(boreal, 1), "mia", "mia")
-    } else {
-      db.waiting_entries.remove(("swan", "second"))
+    match step {
+      0 => put_counted(edit db, "third", payment(boreal, 1), "mia", "mia")
+      1 => db.waiting_entries.remove(("swan", "second"))
+      else => put_call(edit db, 72h)
     }
   }) == "every step of a payment is in the history"
 }

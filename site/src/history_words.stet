@@ -28,6 +28,8 @@ pub fn headline(deed: Deed) -> Text {
     :entered(transfer, _) => "entered {transfer_in_words(transfer)}"
     :confirmed_entry(transfer) => "confirmed {transfer_in_words(transfer)}"
     :canceled_entry(transfer) => "canceled {transfer_in_words(transfer)}"
+    :called(_, _) => "called for payment"
+    :canceled_call => "canceled the call for payment"
   }
 }
 
@@ -46,7 +48,8 @@ pub fn particulars(deed: Deed, currency: Currency) -> List<Text> {
     :entered(transfer, true) => date_and_note(transfer) + ["It counted at once."]
     :entered(transfer, false) | :confirmed_entry(transfer) | :canceled_entry(transfer) =>
       date_and_note(transfer)
-    :started | :answered(_) | :withdrew => []
+    :called(part, due) => ["{percent(part.units)} of each commitment, by {locale.date_time(due)}"]
+    :started | :answered(_) | :withdrew | :canceled_call => []
     :accepted_change(_) | :refused_change(_) | :canceled_change | :replaced_change => []
   }
 }
