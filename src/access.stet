@@ -266,6 +266,10 @@ pub fn Viewer.waiting_entries(self, db: State) -> List<(Text, Entry)> {
   rows.map(((key, stored)) => (key.1, @open(stored)))
 }
 
+pub fn Viewer.entries_to_confirm(self, db: State) -> List<(Text, Entry)> {
+  @waiting_entries(db).filter(((_, it)) => @receives(db, it.transfer))
+}
+
 // How many of this company's entries are waiting.
 pub fn Viewer.waiting_for(self, db: State, company: Company) -> Int {
   @waiting_entries(db).count(((_, it)) => it.transfer.company == company)

@@ -11,6 +11,7 @@ import server/rate
 import ./access
 import ./access { Viewer }
 import ./mail_settings { Mailer }
+import ./payment_mail
 import ./quotas { Quota }
 import ./state { database, State }
 import ./terms { Partner, Terms }
@@ -55,9 +56,9 @@ SilenceWarnings is jobs.Queue {
 // Enough to put every addition of a full production to 12 representatives.
 const max_waiting = Quota.additions.most * 12
 
-fn is_full(tx: Tx, manager_id: Str) -> Bool {
-  Requests {}.count_for(tx, manager_id) + ConsentRequests {}.count_for(tx, manager_id)
-    >= max_waiting
+pub fn is_full(tx: Tx, sender_id: Str) -> Bool {
+  requests = Requests {}.count_for(tx, sender_id) + ConsentRequests {}.count_for(tx, sender_id)
+  requests + payment_mail.count_waiting(tx, sender_id) >= max_waiting
 }
 
 // Call this in the manager's change that puts an addition to the partners, or brings its deadline
@@ -135,19 +136,20 @@ pub fn send_silence_warnings() {
   })
 }
 
-// What one manager can have mailed to one person. The rest isn't sent, since that person's screens
+// What one person can have mailed to another. The rest isn't sent, since the other's screens
 // still show what's waiting for them.
 const usual_allowance = rate.Rate { name: "answer_requests", n: 50, per: 24h, burst: 50 }
 
 // The rest of these wait their turn, so that warnings about one production can't hide another's.
 const warning_allowance = rate.Rate { ..usual_allowance, name: "silence_warnings" }
 
-// `compose` gives the subject and the text, or none if this person's answer is no longer needed. If
-// this fails, it's called again later.
-fn send(
+// `compose` gives the subject and the text, or none if this person's answer is no longer needed.
+// The sender is the manager, unless one is given. If this fails, it's called again later.
+pub fn send(
   mailer: Mailer,
   user_id: Str,
   production_id: Str,
+  sender_id: Str? = none,
   starts_silence: Bool = false,
   compose: fn(State, Viewer) -> (Text, Text)?,
 ) {
@@ -164,7 +166,7 @@ fn send(
     text,
   }
 
-  pair = "{viewer.production.manager_id} {user_id}"
+  pair = "{sender_id else viewer.production.manager_id} {user_id}"
   allowance = if starts_silence { warning_allowance } else { usual_allowance }
   receipt = rate.try_charge(allowance, pair, 1) else {
     if starts_silence { fail jobs.again_in(10m) }
@@ -239,7 +241,7 @@ fn compose_consent_request(
 }
 
 // The server doesn't know the reader's time zone.
-fn in_words(moment: Moment) -> Text {
+pub fn in_words(moment: Moment) -> Text {
   clock = time.time_of_day(moment)
   "{time.date(moment)} at {clock.hour.zero_pad(2)}:{clock.minute.zero_pad(2)} UTC"
 }

@@ -14,7 +14,7 @@ import ./state { sample_state }
 with scenarios
 
 // How many mails each of Mia, Ann, Bo and Cy has had.
-fn mail_counts(since: Checkpoint) -> List<Int> {
+pub fn mail_counts(since: Checkpoint) -> List<Int> {
   wait(30s)
   ["mia", "ann", "bo", "cy"].map(name => since.outgoing_calls("MAIL {name}@example.com").size)
 }

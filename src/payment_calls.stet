@@ -3,8 +3,11 @@ import calls { Seen }
 import server/backend { Tx, User }
 import ../share/deadlines { is_fair_notice }
 import ./access
+import ./access { Viewer }
 import ./call { Call, Demand }
 import ./commitments
+import ./commitments { Commitment }
+import ./payment_mail
 import ./state { State }
 import ./terms { Percent }
 
@@ -35,7 +38,26 @@ export mutation make(
   totals = commitments.seen_by(db, manager)
   demands =
     List.filled_by(partners.size, i => Demand(partners[i].company(), totals[i].total, percent))
-  db.save_call(edit tx, production_id, Call { id: tx.new_id(), percent, due, demands })
+  call = Call { id: tx.new_id(), percent, due, demands }
+  for user_id in those_to_pay(db, manager, totals, call) {
+    payment_mail.queue(edit tx, user_id, production_id, :call(call.id))
+  }
+
+  db.save_call(edit tx, production_id, call)
+}
+
+// The user ids of the representatives whom this call leaves something to pay.
+fn those_to_pay(db: State, manager: Viewer, totals: [Commitment], call: Call) -> List<Text> {
+  var user_ids = List<Text>()
+  for i, partner in manager.production.terms.partners {
+    user_id = db.user_with(partner.representative else continue) else continue
+    company = partner.company()
+    if call.left_to_pay(company, totals[i].total, manager.paid_by(db, company)) > 0 {
+      user_ids.push(user_id)
+    }
+  }
+
+  user_ids
 }
 
 export mutation cancel(edit db: State, edit tx: Tx, production_id: Text, seen: Seen<Text>) {

@@ -8,6 +8,7 @@ import ./access
 import ./access { Viewer }
 import ./account
 import ./entry { CountedEntry, Entry, Kind, Transfer }
+import ./payment_mail
 import ./quotas { Quota }
 import ./state { State }
 import ./terms { Terms }
@@ -95,6 +96,7 @@ export mutation enter(
     db.count_entry(edit tx, production_id, id, entry, :entered(transfer, true))
   } else {
     Quota.waiting.check_room(viewer.waiting_for(db, transfer.company))
+    payment_mail.queue(edit tx, viewer.receiver_of(db, transfer), production_id, :entry(id))
     db.save_waiting_entry(edit tx, production_id, id, entry, :entered(transfer, false))
   }
 

@@ -9,7 +9,8 @@ import ./quotas { Quota }
 import ./state { Production, State }
 import ./terms { Partner, Terms }
 
-// The totals are in cents, and `unanswered` counts the additions that are waiting for this user.
+// The totals are in cents. `unanswered` counts the additions that are waiting for this user, and
+// `unconfirmed` the entries.
 pub data Summary {
   key id: Text,
   title: Text,
@@ -21,6 +22,7 @@ pub data Summary {
   total: Int,
   open: Int,
   unanswered: Int,
+  unconfirmed: Int,
   awaits_consent: Bool,
 }
 
@@ -55,6 +57,7 @@ fn Summary.new(db: State, viewer: Viewer) -> Summary {
     total: totals.sum(it => it.total),
     open: open.size,
     unanswered: open.count(addition => viewer.owes_answer(addition)),
+    unconfirmed: viewer.entries_to_confirm(db).size,
     awaits_consent: viewer.waiting_change(db) is some(change) and viewer.owes_consent(db, change),
   }
 }

@@ -14,6 +14,7 @@ import ./decisions
 import ./history
 import ./ledger
 import ./payment_calls
+import ./payment_mail
 import ./payments
 import ./people
 import ./productions
@@ -52,6 +53,7 @@ pub fn add(edit router: backend.Router) {
   router.background(() => answer_mail.send_requests())
   router.background(() => answer_mail.send_consent_requests())
   router.background(() => answer_mail.send_silence_warnings())
+  router.background(() => payment_mail.send_notices())
 }
 
 // Says who sent each request.

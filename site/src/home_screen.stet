@@ -44,6 +44,11 @@ view Playbill(summary: Summary) {
       if summary.awaits_consent {
         <span class="badge primary">"New terms await your consent"</span>
       }
+      if summary.unconfirmed > 0 {
+        <span class="badge primary">
+          "{summary.unconfirmed.with_noun("entry", "entries")} for you to confirm"
+        </span>
+      }
       if summary.unanswered > 0 {
         <span class="badge primary">"{summary.unanswered} awaiting your answer"</span>
       } else if summary.open > 0 {
