@@ -10,6 +10,7 @@ import ./layout { Layout, Tutu }
 import ./ledger_screen
 import ./overview_screen
 import ./partners_screen
+import ./payments_screen
 import ./people_screen
 import ./proposal_screens
 import ./reset_screens

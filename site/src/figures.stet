@@ -6,6 +6,11 @@ import ../../src/turn { Turn }
 
 pub fn amount(cents: Int, currency: Currency) -> Text { locale.money_minor(cents, currency.code) }
 
+type Plain = Decimal(2)
+
+// For a spreadsheet, which can then add it up.
+pub fn plain_amount(cents: Int) -> Text { "{Plain.units(cents)}" }
+
 pub fn balance_in_words(cents: Int, currency: Currency) -> Text {
   if cents == 0 { return "Nothing owing" }
   "{amount(cents.abs(), currency)} {if cents > 0 { "owing" } else { "in credit" }}"

@@ -6,7 +6,7 @@ import extra/data_table
 import ../../share/money { Currency }
 import ../../src/ledger { Ledger, Line }
 import ../../src/productions
-import ./figures { amount }
+import ./figures { amount, plain_amount }
 import ./production_layout { ProductionLayout }
 
 view LedgerScreen(id: Text) at "/productions/{id}/ledger" in ProductionLayout {
@@ -66,14 +66,12 @@ fn share_in_words(line: Line, column: Str, currency: Currency) -> Text {
   if share == 0 { "–" } else { amount(share, currency) }
 }
 
-type Plain = Decimal(2)
-
 fn as_csv(book: Ledger, currency: Currency) -> Text {
   var sheet = csv.Writer.for_people(',', [:words])
   sheet.write_row(["Item ({currency.code})"] + book.companies + ["All partners"])
   for line in book.lines {
     sheet.write_cell(line.title)
-    for cents in line.shares + [line.cents] { sheet.write_cell("{Plain.units(cents)}") }
+    for cents in line.shares + [line.cents] { sheet.write_cell(plain_amount(cents)) }
     sheet.end_row()
   }
 

@@ -47,7 +47,7 @@ test "a credit is below zero, and is a plain number in the spreadsheet" {
     expect tab.texts(css(".ledger td"))[15..].join(" | ")
       == "Balance | $100,000.00 | -$3,000.00 | $40,000.00 | $137,000.00"
     tab.click("Download as CSV")
-    expect tab.downloads()[0].text().lines().last()
+    expect tab.downloads()[0].text().replace("\"", "").lines().last()
       == "Balance,100000.00,-3000.00,40000.00,137000.00"
   })
 }

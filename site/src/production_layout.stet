@@ -19,6 +19,7 @@ pub view ProductionLayout(id: Text, children: view()) at "/productions/{id}" in 
       <nav aria-label="Production">
         <SectionLink href="/productions/{id}" section="">"Overview"</SectionLink>
         <SectionLink href="/productions/{id}/ledger" section="ledger">"Ledger"</SectionLink>
+        <SectionLink href="/productions/{id}/payments" section="payments">"Payments"</SectionLink>
         <SectionLink href="/productions/{id}/turns" section="turns">"Turns"</SectionLink>
         <SectionLink href="/productions/{id}/partners" section="partners">"Partners"</SectionLink>
         <SectionLink href="/productions/{id}/history" section="history">"History"</SectionLink>

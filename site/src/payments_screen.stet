@@ -1,0 +1,63 @@
+// What each company has paid and still owes, with the entries behind that.
+import extra/data_table
+import ../../src/balances { Balance }
+import ../../src/payments
+import ../../src/productions { ShownProduction }
+import ./company { CompanyName }
+import ./counted_entries { CountedEntries }
+import ./entry_form { EntryForm }
+import ./figures { amount, balance_in_words }
+import ./production_layout { ProductionLayout }
+import ./waiting_entries { WaitingEntries }
+
+view PaymentsScreen(
+  id: Text,
+  before: Text? = none,
+) at "/productions/{id}/payments" in ProductionLayout {
+  live production = await Server.productions.one(id)
+  live accounts = await Server.balances.list(id)
+  live waiting = await Server.payments.waiting(id)
+  live page = await Server.payments.counted(id, before)
+
+  <title>"Payments · {@production.terms.title}"</title>
+  <hgroup>
+    <h2>"Payments"</h2>
+    <p>"A payment or a refund counts once whoever receives it has confirmed it."</p>
+  </hgroup>
+  <Balances production={@production} accounts={@accounts}/>
+  if not @waiting.is_empty() { <WaitingEntries id={id} rows={@waiting}/> }
+  <EntryForm id={id} production={@production}/>
+  <CountedEntries id={id} production={@production} page={@page} before={before}/>
+}
+
+view Balances(production: ShownProduction, accounts: List<Balance>) {
+  live currency = production.terms.currency
+  live columns = [
+    data_table.column("company", "Company", cell_class: "wrap"),
+    data_table.column("commitment", "Commitment"),
+    data_table.column("paid", "Paid"),
+    data_table.column("balance", "Balance"),
+    data_table.column("left_to_pay", "Left to pay"),
+  ]
+  live table = data_table.table(accounts, row => "{row.partner_id}", @columns)
+
+  <data_table.Table table={@table} label="Balances" class="balances">
+    view cell(row, field) {
+      match field {
+        "company" => <CompanyName
+          production={production}
+          partner_id={row.partner_id}
+          name={row.company}
+        />
+        "commitment" => "{amount(row.commitment, @currency)}"
+        "paid" => "{amount(row.paid, @currency)}"
+        "balance" => <b>{balance_in_words(row.balance, @currency)}</b>
+        _ if row.left_to_pay == 0 => "–"
+        else => <span>
+          if row.is_overdue { <span class="badge danger">"Overdue"</span> " " }
+          {amount(row.left_to_pay, @currency)}
+        </span>
+      }
+    }
+  </data_table.Table>
+}
