@@ -15,6 +15,7 @@ h2 { font-family: var(--font-heading); font-size: 1.3rem }
 .stats > div { padding-top: 0; border-top: 0 }
 .stats dd { font-size: clamp(1.25rem, 2.4vw, 2rem) }
 .own-total dd { color: var(--primary-text) }
+.balance small { color: var(--muted-foreground); font-family: var(--font-sans); font-size: .875rem; font-weight: 400; letter-spacing: normal; white-space: nowrap }
 
 /* A grid of cards, in each of which the title's link covers the whole card. */
 .cards { display: grid; grid-template-columns: repeat(auto-fill, minmax(min(100%, 21rem), 1fr)); gap: 1.25rem; padding: 0; list-style: none }

@@ -18,7 +18,7 @@ pub view CountedEntries(id: Text, production: ShownProduction, page: CountedPage
     data_table.column("company", "Company", sortable: false, cell_class: "wrap"),
     data_table.column("kind", "Kind", sortable: false),
     data_table.column("cents", "Amount", sortable: false),
-    data_table.column("note", "Note", sortable: false, cell_class: "wrap"),
+    data_table.column("note", "Note", sortable: false, width: 300, cell_class: "wrap"),
     data_table.column("made_by", "Entered by", sortable: false, cell_class: "wrap"),
     data_table.column("confirmed_by", "Confirmed by", sortable: false, cell_class: "wrap"),
   ]

@@ -11,9 +11,13 @@ type Plain = Decimal(2)
 // For a spreadsheet, which can then add it up.
 pub fn plain_amount(cents: Int) -> Text { "{Plain.units(cents)}" }
 
-pub fn balance_in_words(cents: Int, currency: Currency) -> Text {
-  if cents == 0 { return "Nothing owing" }
-  "{amount(cents.abs(), currency)} {if cents > 0 { "owing" } else { "in credit" }}"
+pub view OwingOrCredit(cents: Int, currency: Currency) {
+  <span class="balance">
+    "{amount(cents.abs(), currency)} "
+    <small>
+      if cents < 0 { "in credit" } else { "owing" }
+    </small>
+  </span>
 }
 
 pub fn percent(hundredths: Int) -> Text {

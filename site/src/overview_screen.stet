@@ -9,7 +9,7 @@ import ../../src/productions
 import ./addition_cards { AdditionCards }
 import ./change_card { ChangeNotice }
 import ./commitments_table { CommitmentsTable }
-import ./figures { amount, balance_in_words }
+import ./figures { OwingOrCredit, amount }
 import ./production_layout { ProductionLayout }
 
 view OverviewScreen(id: Text) at "/productions/{id}" in ProductionLayout {
@@ -70,7 +70,7 @@ view Totals(rows: List<Commitment>, currency: Currency, own_id: Int?, own_balanc
     }
     if own_balance is some(cents) {
       <div class="own-balance">
-        <dt>"Your balance"</dt><dd>{balance_in_words(cents, currency)}</dd>
+        <dt>"Your balance"</dt><dd><OwingOrCredit cents={cents} currency={currency}/></dd>
       </div>
     }
     <Total label="Base budget" cents={rows.sum(row => row.base)} currency={currency}/>

@@ -40,7 +40,7 @@ test "a representative sees their own balance, and the manager has none" {
     cast.pay(aurora, 50_000)
     cast.pay(boreal, 63_000)
     tab = cast.bo.open_tab("/productions/{cast.id}")
-    expect tab.texts(css(".own-balance dd")) == ["Nothing owing"]
+    expect tab.texts(css(".own-balance dd")) == ["$0.00 owing"]
     cast.reopen(tutus)
     expect becomes_true(3s, () => tab.texts(css(".own-balance dd")) == ["$3,000.00 in credit"])
     expect cast.mia.open_tab("/productions/{cast.id}").count(css(".own-balance")) == 0

@@ -1,12 +1,14 @@
 // What each company has paid and still owes, with the entries behind that.
 import extra/data_table
 import ../../src/balances { Balance }
+import ../../src/payment_calls
 import ../../src/payments
 import ../../src/productions { ShownProduction }
+import ./call_card { CallForm, CallNotice }
 import ./company { CompanyName }
 import ./counted_entries { CountedEntries }
 import ./entry_form { EntryForm }
-import ./figures { amount, balance_in_words }
+import ./figures { OwingOrCredit, amount }
 import ./production_layout { ProductionLayout }
 import ./waiting_entries { WaitingEntries }
 
@@ -16,6 +18,7 @@ view PaymentsScreen(
 ) at "/productions/{id}/payments" in ProductionLayout {
   live production = await Server.productions.one(id)
   live accounts = await Server.balances.list(id)
+  live call = await Server.payment_calls.current(id)
   live waiting = await Server.payments.waiting(id)
   live page = await Server.payments.counted(id, before)
 
@@ -24,9 +27,13 @@ view PaymentsScreen(
     <h2>"Payments"</h2>
     <p>"A payment or a refund counts once whoever receives it has confirmed it."</p>
   </hgroup>
+  if @call is some(call) {
+    <CallNotice id={id} call={call} is_manager={@production.is_manager}/>
+  }
   <Balances production={@production} accounts={@accounts}/>
   if not @waiting.is_empty() { <WaitingEntries id={id} rows={@waiting}/> }
   <EntryForm id={id} production={@production}/>
+  if @production.is_manager { <CallForm id={id} has_call={@call is not none}/> }
   <CountedEntries id={id} production={@production} page={@page} before={before}/>
 }
 
@@ -51,7 +58,7 @@ view Balances(production: ShownProduction, accounts: List<Balance>) {
         />
         "commitment" => "{amount(row.commitment, @currency)}"
         "paid" => "{amount(row.paid, @currency)}"
-        "balance" => <b>{balance_in_words(row.balance, @currency)}</b>
+        "balance" => <b><OwingOrCredit cents={row.balance} currency={@currency}/></b>
         _ if row.left_to_pay == 0 => "–"
         else => <span>
           if row.is_overdue { <span class="badge danger">"Overdue"</span> " " }

@@ -5,4 +5,5 @@ nav a { padding-block: .5rem; border-bottom: 2px solid transparent; color: var(-
 nav a:hover { color: var(--foreground) }
 nav a[aria-current] { border-color: var(--primary); color: var(--primary-text) }
 
+@media (max-width: 28rem) { nav { gap: .75rem; font-size: .85rem } }
 @media print { nav { display: none } }
