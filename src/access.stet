@@ -11,6 +11,7 @@ import ./change { Change }
 import ./entry { CountedEntry, Entry, Transfer }
 import ./event { Event }
 import ./fair
+import ./fair_payments
 import ./fair_terms
 import ./state { Production, State }
 import ./terms { Company, Partner, Terms }
@@ -30,6 +31,7 @@ pub fn find_viewer(db: State, user_id: Str, production_id: Str) -> Viewer? {
     viewer.reader.owner == production_id
       and viewer.user_id == user_id
       and viewer.has_saved_production(db)
+      and viewer.has_own_company(db)
       and (viewer.production.manager_id == user_id
         or (db.address_of(user_id) is some(address)
           and viewer.production.terms.partners.any(partner => partner.representative == address)))
@@ -45,6 +47,15 @@ pub fn find_viewer(db: State, user_id: Str, production_id: Str) -> Viewer? {
 
 spec fn Viewer.has_saved_production(self, db: State) -> Bool {
   identical(db.productions.row(@reader.owner), some(Private(@reader.owner, @production)))
+}
+
+spec fn Viewer.has_own_company(self, db: State) -> Bool {
+  opaque
+
+  own = @company else return true
+  db.address_of(@user_id) is some(address)
+    and own.representative == address
+    and @production.terms.partners.has(own)
 }
 
 pub fn viewer(db: State, user: User, production_id: Str) -> Viewer {
@@ -86,6 +97,13 @@ pub fn representative(db: State, tx: Tx, production_id: Str) -> Viewer {
 
 // For a mutation that both the manager and the representatives may call.
 pub fn participant(db: State, tx: Tx, production_id: Str) -> Viewer {
+  claim if succeeds {
+    result.reader.owner == production_id
+      and result.user_id == tx.user_id
+      and result.has_saved_production(db)
+      and result.has_own_company(db)
+  }
+
   find_viewer(db, tx.user_id, production_id) else fail no_production()
 }
 
@@ -221,6 +239,10 @@ fn Viewer.represents(self, company: Company) -> Bool {
 
 // Whether it's the viewer's word that makes this count.
 pub fn Viewer.receives(self, db: State, transfer: Transfer) -> Bool {
+  claim if result and @has_own_company(db) {
+    fair_payments.is_receiver(db, @production, transfer, @user_id)
+  }
+
   if @representative_receiving(db, transfer) is none {
     @is_manager()
   } else {
@@ -237,9 +259,9 @@ pub fn Viewer.receiver_of(self, db: State, transfer: Transfer) -> Text {
 // This is none if the manager receives it, or stands in. It's worked out afresh each time, since a
 // company may get another representative while a refund waits.
 fn Viewer.representative_receiving(self, db: State, transfer: Transfer) -> Email? {
-  if transfer.kind is :payment { return none }
   partner = @production.terms.partner_for(transfer.company)
     else panic("a company can't leave while it has an entry waiting")
+  if transfer.kind is :payment { return none }
   address = try partner.representative
   if db.has_account(address) { address } else { none }
 }
@@ -250,7 +272,7 @@ pub fn Viewer.has_entries(self, db: State) -> Bool {
 }
 
 pub fn Viewer.waiting_entry(self, db: State, id: Str) -> Entry {
-  if db.counted_entries.has((@production_id(), id)) {
+  if db.counted_entries.count_by(it => it.id, (@production_id(), id)) > 0 {
     fail calls.invalid("That entry already counts.")
   }
 
@@ -282,21 +304,35 @@ pub fn Viewer.counted_entries(
   cursor: Str,
   size: Int,
 ) -> store.Page<(Text, CountedEntry)> {
-  newest_first = db.counted_entries.all().under(@production_id()).reversed()
-  newest_first.page(cursor, size, (key, stored) => some((key.1, @open(stored))))
+  newest_first = db.counted_entries.all_by(it => it.id).under(@production_id()).reversed()
+  newest_first.page(cursor, size, (key, stored) => some((key.3, @open(stored))))
 }
 
-pub fn Viewer.counted_for(self, db: State, company: Company) -> List<CountedEntry> {
-  own = db.counted_entries.all_with_key(
-    it => it.company,
-    (@production_id(), company.id, company.name),
-  )
-  own.values().map(stored => @open(stored))
+// How many of this company's entries count.
+pub fn Viewer.counted_for(self, db: State, company: Company) -> Int {
+  db.counted_entries.count_under((@production_id(), company.id, company.name))
 }
 
 // In cents. It's added up afresh each time, so that there's no saved total to fall out of step.
 pub fn Viewer.paid_by(self, db: State, company: Company) -> Int {
-  @counted_for(db, company).sum(it => it.entry.transfer.signed_cents())
+  claim db.has_paid(@reader.owner, company, result)
+
+  own = @counted_of(db, company)
+  cents = own.sum(pair => pair.1.entry.transfer.signed_cents())
+  prove cents == own.sum(pair => fair_payments.worth(pair.1))
+  cents
+}
+
+fn Viewer.counted_of(self, db: State, company: Company) -> List<(Text, CountedEntry)> {
+  claim db.has_just_counted(@reader.owner, company, result)
+
+  rows = db.counted_entries.all().under((@production_id(), company.id, company.name)).to_list()
+  prove rows.all_distinct(row => row.0)
+  prove every row in rows {
+    row.0.0 == @reader.owner and row.0.1 == company.id and row.0.2 == company.name
+  }
+
+  rows.map(((key, stored)) => (key.3, @open(stored)))
 }
 
 pub fn Viewer.call(self, db: State) -> Call? { @open(try db.calls.get(@production_id())) }

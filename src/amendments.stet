@@ -9,6 +9,7 @@ import ./change { Change }
 import ./consents
 import ./event { Amendment, AskedChange, Subject }
 import ./fair
+import ./fair_payments
 import ./state { Production, State }
 import ./terms { Terms }
 
@@ -26,10 +27,7 @@ export mutation save(edit db: State, edit tx: Tx, id: Text, change: Edit<Terms>)
     return terms
   }
 
-  check_possible(db, manager, manager.additions(db), terms)
-  waiting = Change { id: tx.new_id(), terms, asked_at: tx.now, accepted_by: [] }
-  (asked, starts_silence) = (manager.asked_about(db, terms), waiting.passes_at(was) is not none)
-  answer_mail.queue_consent(db, edit tx, id, asked, waiting.id, starts_silence: starts_silence)
+  waiting = ask_for(db, edit tx, manager, terms)
   db.save_change(edit tx, id, waiting, :asked_for_change(AskedChange { was, now: terms }))
   was
 }
@@ -45,6 +43,24 @@ export mutation put_into_effect(edit db: State, edit tx: Tx, id: Text, seen: See
 export mutation cancel(edit db: State, edit tx: Tx, id: Text, seen: Seen<Text>) {
   _ = consents.as_seen(db, access.manager(db, tx, id), seen)
   db.end_change(edit tx, id, :canceled_change)
+}
+
+// Gives the change that has to wait, and mails those who have a say in it.
+fn ask_for(db: State, edit tx: Tx, manager: Viewer, terms: Terms) -> Change {
+  claim tx.user_id == old tx.user_id and tx.now == old tx.now  // for the rules' proofs
+  claim if succeeds { result.asked_at == tx.now and result.accepted_by.is_empty() }
+
+  check_possible(db, manager, manager.additions(db), terms)
+  waiting = Change { id: tx.new_id(), terms, asked_at: tx.now, accepted_by: [] }
+  answer_mail.queue_consent(
+    db,
+    edit tx,
+    manager.production_id(),
+    manager.asked_about(db, terms),
+    waiting.id,
+    starts_silence: waiting.passes_at(manager.production.terms) is not none,
+  )
+  waiting
 }
 
 // Refuses a change that lacks consent, and gives the companies whose silence has passed it.
@@ -194,6 +210,14 @@ fn check_payers_stay(addition: Addition, terms: Terms) {
 }
 
 fn check_entries_allow(db: State, manager: Viewer, terms: Terms) {
+  // A company that leaves, or gets a new name, has paid nothing on balance.
+  claim if succeeds {
+    every partner in manager.production.terms.partners {
+      fair_payments.is_partner(terms, partner.company())
+        or db.has_paid(manager.production_id(), partner.company(), 0)
+    }
+  }
+
   was = manager.production.terms
   if terms.currency != was.currency and manager.has_entries(db) {
     fail calls.invalid(

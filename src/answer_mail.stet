@@ -73,6 +73,8 @@ pub fn queue(
   ballot: Int,
   is_brought_forward: Bool = false,
 ) {
+  claim tx.user_id == old tx.user_id and tx.now == old tx.now  // for the rules' proofs
+
   manager_id = copy tx.user_id
   for partner in terms.partners {
     address = partner.representative else continue

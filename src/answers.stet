@@ -71,6 +71,10 @@ export mutation give(edit db: State, edit tx: Tx, seen: Seen<Question>, reply: R
     db.address_of(tx.user_id),
   )
   prove fair.gives_notice(was, addition, tx.now)
+  prove if fair.fits_partners(was, viewer.production.terms.partners) {
+    fair.fits_partners(addition, viewer.production.terms.partners)
+  }
+
   made_known = PublicAnswer {
     company: addition.stakes[position].company,
     is_backing: reply.choice is :back(_),

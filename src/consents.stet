@@ -7,6 +7,7 @@ import ./access
 import ./access { Viewer }
 import ./change { Change }
 import ./commitments
+import ./fair_terms
 import ./state { State }
 import ./terms { Partner, Terms }
 
@@ -66,7 +67,12 @@ export mutation accept(edit db: State, edit tx: Tx, production_id: Text, seen: S
   var change = as_seen(db, viewer, seen)
   company = asked_company(db, viewer, change)
   if change.is_accepted_for(company) { return }
+  spec was = change
   change.accepted_by.push(db.address_of(tx.user_id) else panic("a representative has an address"))
+  prove every is_manager: Bool {
+    fair_terms.respects_acceptances(was, change, is_manager, db.address_of(tx.user_id), tx.now)
+  }
+
   db.save_change(edit tx, production_id, change, :accepted_change(company.name))
 }
 
@@ -89,5 +95,7 @@ pub fn as_seen(db: State, viewer: Viewer, seen: Seen<Text>) -> Change {
 }
 
 fn asked_company(db: State, viewer: Viewer, change: Change) -> Partner {
+  claim if succeeds { viewer.company == result }
+
   viewer.asked_for(db, change) else fail calls.forbidden("This change doesn't need your consent.")
 }

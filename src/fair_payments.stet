@@ -17,11 +17,19 @@ pub fn counts_on_receivers_word(
   transfer = counted.entry.transfer
   counted.confirmed_by == user_id
     and (counted.entry.made_by == user_id or waiting == counted.entry)
-    and is_partner(saved.terms, transfer.company)
-    and match transfer.kind {
-      :payment => saved.manager_id == user_id
-      :refund => speaks_for(db, saved, transfer.company, user_id)
-    }
+    and is_receiver(db, saved, transfer, user_id)
+}
+
+pub fn is_receiver(db: State, production: Production, transfer: Transfer, user_id: Str) -> Bool {
+  match transfer.kind {
+    :payment => production.manager_id == user_id and is_partner(production.terms, transfer.company)
+    :refund => speaks_for(db, production, transfer.company, user_id)
+  }
+}
+
+pub fn is_for(counted: CountedEntry?, partner_id: Int, name: Str) -> Bool {
+  company = counted?.entry.transfer.company else return false
+  company.id == partner_id and company.name == name
 }
 
 // One of its two sides makes a waiting entry, in their own name, or ends it. Nobody edits it.
@@ -35,8 +43,8 @@ pub fn respects_waiting(
   saved = production else return false
   match (was, now) {
     (none, some(entry)) =>
-      entry.made_by == user_id and is_a_side(db, saved, entry.transfer, user_id)
-    (some(entry), none) => is_a_side(db, saved, entry.transfer, user_id)
+      entry.made_by == user_id and is_a_side(db, saved, entry.transfer.company, user_id)
+    (some(entry), none) => is_a_side(db, saved, entry.transfer.company, user_id)
     else => was == now
   }
 }
@@ -55,12 +63,10 @@ pub fn moves_paid_fairly(
     and (now >= was or speaks_for(db, saved, company, user_id))
 }
 
-// What these entries add up to.
-pub fn paid_in(entries: [CountedEntry]) -> Int {
-  entries.sum(it => match it.entry.transfer.kind {
-    :payment => it.entry.transfer.amount.cents
-    :refund => -it.entry.transfer.amount.cents
-  })
+// What an entry adds to what its company has paid.
+pub fn worth(counted: CountedEntry) -> Int {
+  transfer = counted.entry.transfer
+  if transfer.kind is :refund { -transfer.amount.cents } else { transfer.amount.cents }
 }
 
 // ## Helpers
@@ -81,11 +87,11 @@ fn speaks_for(db: State, production: Production, company: Company, user_id: Str)
   })
 }
 
-fn is_a_side(db: State, production: Production, transfer: Transfer, user_id: Str) -> Bool {
+pub fn is_a_side(db: State, production: Production, company: Company, user_id: Str) -> Bool {
   production.manager_id == user_id
     or (db.address_of(user_id) is some(address) and production.terms.partners.any(partner => {
-      partner.id == transfer.company.id
-        and partner.name == transfer.company.name
+      partner.id == company.id
+        and partner.name == company.name
         and partner.representative == address
     }))
 }

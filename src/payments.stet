@@ -91,8 +91,9 @@ export mutation enter(
 
   check_covered(db, viewer, transfer)
   (id, entry) = (tx.new_id(), Entry { transfer, made_by: tx.user_id })
+  if db.waiting_entries.has((production_id, id)) { panic("a new id is never in use") }
   if viewer.receives(db, transfer) {
-    Quota.counted.check_room(viewer.counted_for(db, transfer.company).size)
+    Quota.counted.check_room(viewer.counted_for(db, transfer.company))
     db.count_entry(edit tx, production_id, id, entry, :entered(transfer, true))
   } else {
     Quota.waiting.check_room(viewer.waiting_for(db, transfer.company))
@@ -112,7 +113,7 @@ export mutation confirm(edit db: State, edit tx: Tx, production_id: Text, id: Te
   }
 
   check_covered(db, viewer, entry.transfer)
-  Quota.counted.check_room(viewer.counted_for(db, entry.transfer.company).size)
+  Quota.counted.check_room(viewer.counted_for(db, entry.transfer.company))
   db.count_entry(edit tx, production_id, id, entry, :confirmed_entry(entry.transfer))
 }
 

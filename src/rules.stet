@@ -122,9 +122,10 @@ pub State is saved_state.Stored {
 
     is_received = counted_entries.all_changes(before.counted_entries, (key, _, now) => {
       production = opened(before.productions.get(key.0))
-      waiting = opened(before.waiting_entries.get(key))
+      waiting = opened(before.waiting_entries.get((key.0, key.3)))
       fair_payments.counts_on_receivers_word(before, production, waiting, opened(now), tx.user_id)
-        and not waiting_entries.has(key)
+        and fair_payments.is_for(opened(now), key.1, key.2)
+        and not waiting_entries.has((key.0, key.3))
     })
 
     kept_receipts = tx.keeps_rule("an entry only counts on its receiver's word", is_received)
@@ -300,8 +301,8 @@ fn each_amendment(before: State, after: State, rule: fn(Terms, Terms, Change?) -
 }
 
 fn paid(db: State, production_id: Str, company: Company) -> Int {
-  own = db.counted_entries.all_with_key(it => it.company, (production_id, company.id, company.name))
-  fair_payments.paid_in(own.values().filter_map(row => opened(row)))
+  own = db.counted_entries.all().under((production_id, company.id, company.name))
+  own.values().filter_map(row => opened(row)).sum(fair_payments.worth)
 }
 
 fn is_settled(db: State, production_id: Str, company: Company) -> Bool {

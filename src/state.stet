@@ -38,13 +38,10 @@ pub type State {
   pub changes: store.Table<Text, Private<Change>> = store.Table(),
   // By production and id.
   pub additions: store.Table<(Text, Text), Private<Addition>> = store.Table(),
-  // Both are by production and id. An entry keeps its id when it moves from the first to the
-  // second.
+  // By production and id. An entry keeps its id when it comes to count.
   pub waiting_entries: store.Table<(Text, Text), Private<Entry>> = store.Table(),
-  pub counted_entries: store.Table<(
-    Text,
-    Text,
-  ), Private<CountedEntry>, store.InMemory, EntryIndexes> = store.Table(),
+  pub counted_entries: store.Table<CountedKey, Private<CountedEntry>, store.InMemory, EntryIndexes> =
+    store.Table(),
   // By production, which has at most one call for payment.
   pub calls: store.Table<Text, Private<Call>> = store.Table(),
   // By production and id, which sorts by time.
@@ -70,13 +67,16 @@ pub ProductionIndexes is store.Indexes<Text, Private<Production>> {
   }
 }
 
-// By production, and the company's id and name.
-pub data EntryIndexes { company: store.Index<(Text, Int, Text)> }
+// The production, the company's id and name, and the entry's id. So one company's rows are
+// together.
+pub type CountedKey = (Text, Int, Text, Text)
 
-pub EntryIndexes is store.Indexes<(Text, Text), Private<CountedEntry>> {
-  fn add_keys(edit self, key: (Text, Text), stored: Private<CountedEntry>) {
-    company = stored.read_for_index(@company).entry.transfer.company
-    @company.add((key.0, company.id, company.name))
+// By production and id, which sorts by time.
+pub data EntryIndexes { id: store.Index<(Text, Text)> }
+
+pub EntryIndexes is store.Indexes<CountedKey, Private<CountedEntry>> {
+  fn add_keys(edit self, key: CountedKey, _stored: Private<CountedEntry>) {
+    @id.add((key.0, key.3))
   }
 }
 
@@ -121,9 +121,11 @@ pub fn State.save_production(
   @productions.put(id, Private(id, production))
   @record(edit tx, id, deed, none)
   proof stays_valid(old self, self, id, saved)
+  proof reads_back(id, saved)
 }
 
 pub fn State.save_change(edit self, edit tx: Tx, id: Str, take change: Change, take deed: Deed) {
+  proof reads_back(id, change)
   @changes.put(id, Private(id, change))
   @record(edit tx, id, deed, none)
 }
@@ -223,9 +225,10 @@ pub fn State.count_entry(
   take entry: Entry,
   take deed: Deed,
 ) {
+  key: CountedKey = (production_id, entry.transfer.company.id, entry.transfer.company.name, id)
   counted = CountedEntry { entry, confirmed_by: tx.user_id }
   @waiting_entries.remove((production_id, id))
-  @counted_entries.insert((production_id, id), Private(production_id, counted))
+  @counted_entries.insert(key, Private(production_id, counted))
   @record(edit tx, production_id, deed, none)
 }
 

@@ -455,7 +455,10 @@ fn put_waiting(edit db: State, id: Str, transfer: Transfer, made_by: Str) {
 
 fn put_counted(edit db: State, id: Str, transfer: Transfer, made_by: Str, confirmed_by: Str) {
   counted = CountedEntry { entry: Entry { transfer, made_by }, confirmed_by }
-  db.counted_entries.put(("swan", id), Private("swan", counted))
+  db.counted_entries.put(
+    ("swan", transfer.company.id, transfer.company.name, id),
+    Private("swan", counted),
+  )
 }
 
 // Boreal has paid $100, and another $5 that Bo entered is waiting.
@@ -475,7 +478,7 @@ const on_receivers_word = "an entry only counts on its receiver's word"
 test "an entry that counts is never changed or removed" {
   is_removed = each(true, false)
   expect broken_rule_from(with_entries(), "mia", db => {
-    db.counted_entries.remove(("swan", "first"))
+    db.counted_entries.remove(("swan", 2, "Ballet Boreal", "first"))
     if not is_removed {
       put_counted(edit db, "first", payment(boreal, 101), "mia", "mia")
     }
@@ -494,6 +497,17 @@ test "an entry only counts on its receiver's word" {
   without_bo.addresses.remove("bo")
   expect broken_by_counting("mia", refund(boreal, 1), without_bo) is none
   expect broken_by_counting("ann", refund(boreal, 1), without_bo) == on_receivers_word
+}
+
+test "an entry counts for its own company" {
+  counted = CountedEntry {
+    entry: Entry { transfer: payment(boreal, 1), made_by: "mia" },
+    confirmed_by: "mia",
+  }
+
+  key = each<CountedKey>(("swan", 3, "Ballet Boreal", "1"), ("swan", 2, "City Dance", "1"))
+  expect broken_rule("mia", db => db.counted_entries.put(key, Private("swan", counted)))
+    == on_receivers_word
 }
 
 test "a waiting entry counts as it was made, in its confirmer's name, and then no longer waits" {

@@ -61,6 +61,37 @@ pub spec fn State.production_at(self, id: Text) -> Production? { contents(@produ
 
 pub spec fn State.change_at(self, id: Text) -> Change? { contents(@changes.row(id)) }
 
+// Whether these are the company's entries that count, with none left out or listed twice.
+pub spec fn State.has_just_counted(
+  self,
+  production_id: Text,
+  company: Company,
+  listed: [(Text, CountedEntry)],
+) -> Bool {
+  listed.all_distinct(pair => pair.0)
+    and every pair in listed {
+      identical(
+        contents(@counted_entries.row((production_id, company.id, company.name, pair.0))),
+        some(pair.1),
+      )
+    }
+    and every id: Text {
+      if @counted_entries.row((production_id, company.id, company.name, id)) is not none {
+        any pair in listed { pair.0 == id }
+      }
+    }
+}
+
+// Whether this is the company's payments less its refunds.
+pub spec fn State.has_paid(self, production_id: Text, company: Company, cents: Int) -> Bool {
+  opaque
+
+  any listed: List<(Text, CountedEntry)> {
+    @has_just_counted(production_id, company, listed)
+      and cents == listed.sum(pair => fair_payments.worth(pair.1))
+  }
+}
+
 spec fn contents<T: Copy>(stored: Private<T>?) -> T? {
   row = try stored
   row.read(private_rows.read_as(row.owner))
@@ -102,4 +133,10 @@ proof fn stays_valid(before: State, after: State, id: Text, production: Producti
   require identical(after.productions.row(id), some(Private(id, production)))
   require after.productions.differs_only_at(before.productions, id)
   claim if before.would_fit(id, production.terms) { after.is_valid() }
+}
+
+// Without this, the rules' proofs spend their search on finding what a row that was just saved
+// holds.
+proof fn reads_back<T: Copy>(owner: Text, row: T) {
+  claim identical(contents(some(Private(owner, row))), some(row))
 }
