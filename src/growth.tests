@@ -6,11 +6,13 @@ import ./account { joined }
 import ./addition { Proposal }
 import ./history
 import ./main { play }
+import ./payment_calls
 import ./productions
 import ./samples {
-  Cast, partner, proposal, read_everything, start_swan_lake, swan_lake, with_representative,
+  Cast, aurora, city, partner, payment, proposal, read_everything, refund, start_swan_lake,
+  swan_lake, with_representative,
 }
-import ./terms { Terms }
+import ./terms { Company, Terms }
 import ./turn { Turn }
 import ./turns
 
@@ -96,6 +98,10 @@ type Write =
   | ask
   | drop_change
   | add_turn
+  | pay
+  | drop_entry
+  | replace_payer
+  | call
 
 fn send(cast: Cast, tutus: Str, write: Write, number: Int) {
   match write {
@@ -122,6 +128,26 @@ fn send(cast: Cast, tutus: Str, write: Write, number: Int) {
       if number % 2 == 0 { cast.cancel() } else { cast.refuse(cast.ann) }
     }
     :add_turn => cast.add_turn(one_day_turn(number))
+    :pay => cast.pay(aurora, 1)
+    :drop_entry => {
+      if number == 1 { cast.pay(aurora, 1) }
+      _ = cast.enter(cast.mia, refund(aurora, 1))
+      if number >= 10 { cast.cancel_entry(cast.ann, cast.waiting_ids()[0]) }
+    }
+    // Each new name is another company, with 200 entries of its own.
+    :replace_payer => {
+      var terms = swan_lake()
+      terms.partners[2].name = "City {1000 + number}"
+      cast.amend(terms)
+      cast.pay(terms.partners[2].company(), 1)
+      _ = cast.enter(cast.cy, refund(terms.partners[2].company(), 1))
+    }
+    :call => {
+      cast.call_for(50)
+      if number % 2 == 0 {
+        cast.mia.send(Server.payment_calls.cancel(cast.id, cast.seen_call()))
+      }
+    }
   }
 }
 

@@ -6,17 +6,21 @@ import server/scenarios { kill, start, wait }
 import ../share/money { Amount, Cents }
 import ./account { joined, signed_in }
 import ./addition { Choice, Proposal }
+import ./balances
 import ./commitments
 import ./division { Offer, divide, split }
+import ./entry { Kind }
 import ./ledger
 import ./main { play }
+import ./payment_calls
+import ./payments
 import ./productions
 import ./samples {
   Cast, address, answering, dollars, partner, proposal, question, start_swan_lake, swan_lake,
-  with_representative,
+  transfer_of, with_representative,
 }
 import ./shown { Stage }
-import ./terms { Terms }
+import ./terms { Company, Percent, Terms }
 import ./answers
 
 type Person = ann | bo | cy | di
@@ -53,8 +57,39 @@ type Action =
   | put_into_effect
   | let_pass(Span)
   | restart
+  | money(Step)
 
 type Actions = List<Action> where it.size <= 12
+
+table Firm | id: Int | title: Str {
+  boreal   | 2       | "Ballet Boreal"
+  city     | 3       | "City Dance"
+  theater  | 4       | "Dance Theater"
+}
+
+table Sum | cents: Cents {
+  token   | 1
+  part    | 150_00
+  most    | 39_999_99
+}
+
+table Part | percent: Percent {
+  a_third  | 33.33
+  whole    | 100
+}
+
+// None is the manager. An entry is picked by its age among those that wait.
+type Actor = Person?
+type Age = oldest | newest
+
+type Step =
+  | enter(Actor, Firm, Kind, Sum)
+  | confirm(Actor, Age)
+  | cancel(Actor, Age)
+  | call(Part, Notice)
+  | cancel_call
+
+type Steps = List<Step> where it.size <= 8
 
 table limit_in_cents(limit: Limit) -> Cents? {
   :declines => none
@@ -111,7 +146,18 @@ fn Item.afresh(self) -> Item {
 }
 
 data Waiting { terms: Terms, hours_old: Int = 0, accepted: List<Person> = [] }
-data Model { terms: Terms, items: List<Item>, waiting: Waiting? = none }
+data Pending { company: Int, kind: Kind, cents: Int }
+data Called { amounts: Map<Int, Int>, hours_left: Int }
+
+// `paid` is a running total for each company id, which the server doesn't keep.
+data Model {
+  terms: Terms,
+  items: List<Item>,
+  waiting: Waiting? = none,
+  paid: Map<Int, Int> = Map(),
+  pending: List<Pending> = [],
+  call: Called? = none,
+}
 
 fn company_of(terms: Terms, person: Person) -> Int? {
   terms.partners.first_where(it => it.representative == address(person.name))?.id
@@ -132,6 +178,11 @@ fn Model.must_consent(self, terms: Terms) -> List<Person> {
 }
 
 fn Model.loses_a_payer(self, terms: Terms) -> Bool {
+  for firm in Firm.all {
+    is_involved = @paid_by(firm.id) != 0 or @pending.any(it => it.company == firm.id)
+    if is_involved and not terms.partners.any(it => it.id == firm.id) { return true }
+  }
+
   @items.any(item => {
     item.charges.any((id, cents) => cents > 0 and not terms.partners.any(it => it.id == id))
   })
@@ -152,6 +203,77 @@ fn Model.shares(self, item: Item) -> List<Cents> {
   })
 
   divide(item.price, offers).shares
+}
+
+fn Model.bases(self) -> List<Int> {
+  split(@terms.budget.cents, @terms.partners.map(it => it.percent.units)).map(it => Int(it))
+}
+
+fn Model.totals(self) -> List<Int> {
+  List.filled_by(
+    @terms.partners.size,
+    i => @bases()[i] + @items.sum(it => it.charges.get(@terms.partners[i].id) else 0),
+  )
+}
+
+fn Model.paid_by(self, company: Int) -> Int { @paid.get(company) else 0 }
+
+fn Model.is_a_side(self, actor: Actor, pending: Pending) -> Bool {
+  person = actor else return true
+  company_of(@terms, person) == pending.company
+}
+
+// Every company here has a representative with an account.
+fn Model.receives(self, actor: Actor, pending: Pending) -> Bool {
+  @is_a_side(actor, pending) and (actor is none) == (pending.kind is :payment)
+}
+
+fn Model.paid_after(self, pending: Pending) -> Int {
+  @paid_by(pending.company) + if pending.kind is :payment { pending.cents } else { -pending.cents }
+}
+
+fn Model.take_money_step(edit self, step: Step) -> Bool {
+  match step {
+    :enter(actor, firm, kind, sum) => {
+      pending = Pending { company: firm.id, kind, cents: sum.cents }
+      if not @terms.partners.any(it => it.id == firm.id)
+          or not @is_a_side(actor, pending)
+          or @paid_after(pending) < 0 {
+        return false
+      }
+
+      if @receives(actor, pending) {
+        @paid[firm.id] = @paid_after(pending)
+      } else {
+        if @pending.count(it => it.company == firm.id) == 10 { return false }
+        @pending.push(pending)
+      }
+    }
+    :confirm(actor, age) | :cancel(actor, age) => {
+      if @pending.is_empty() { return false }
+      position = if age is :oldest { 0 } else { @pending.size - 1 }
+      pending = copy @pending[position]
+      if not @is_a_side(actor, pending) { return false }
+      if step is :confirm(_, _) {
+        if not @receives(actor, pending) or @paid_after(pending) < 0 { return false }
+        @paid[pending.company] = @paid_after(pending)
+      }
+
+      _ = @pending.remove(position)
+    }
+    :call(part, notice) => {
+      if notice.hours < 72 { return false }
+      var amounts = Map<Int, Int>()
+      for i, total in @totals() {
+        amounts[@terms.partners[i].id] = (total * part.percent.units).floor_div(100_00)
+      }
+
+      @call = Called { amounts, hours_left: notice.hours }
+    }
+    :cancel_call => return @call.take() is not none
+  }
+
+  true
 }
 
 // Returns whether the step is allowed.
@@ -221,7 +343,9 @@ fn Model.take_step(edit self, action: Action) -> Bool {
     :let_pass(span) => {
       for edit item in @items { item.hours_left -= span.hours }
       if edit @waiting is some(waiting) { waiting.hours_old += span.hours }
+      if edit @call is some(call) { call.hours_left -= span.hours }
     }
+    :money(step) => return @take_money_step(step)
     :all_answer(_, _) | :amend(_) | :restart => {}
   }
 
@@ -269,18 +393,64 @@ fn send(cast: Cast, people: [scenarios.TestClient], ids: [Text], action: Action)
       kill()
       start([])
     }
+    :money(step) => send_money_step(cast, people, step)
     :all_answer(_, _) | :amend(_) => {}
   }
 }
 
+fn send_money_step(cast: Cast, people: [scenarios.TestClient], step: Step) {
+  match step {
+    :enter(actor, firm, kind, sum) => {
+      company = Company { id: firm.id, name: firm.title }
+      _ = cast.enter(
+        client_of(cast, people, actor),
+        transfer_of(kind, company, Amount { cents: sum.cents }),
+      )
+    }
+    :confirm(actor, age) => cast.confirm(client_of(cast, people, actor), waiting_id(cast, age))
+    :cancel(actor, age) => cast.cancel_entry(client_of(cast, people, actor), waiting_id(cast, age))
+    :call(part, notice) => cast.mia.send(
+      Server.payment_calls.make(cast.id, part.percent, Clock.now() + 1h * notice.hours)
+    )
+    :cancel_call if cast.mia.send(Server.payment_calls.current(cast.id)) is none =>
+      fail calls.invalid("The page has no call to show.")
+    :cancel_call => cast.mia.send(Server.payment_calls.cancel(cast.id, cast.seen_call()))
+  }
+}
+
+fn client_of(cast: Cast, people: [scenarios.TestClient], actor: Actor) -> scenarios.TestClient {
+  if actor is some(person) { people[Int(person)] } else { cast.mia }
+}
+
+fn waiting_id(cast: Cast, age: Age) -> Text {
+  ids = cast.waiting_ids()
+  (if age is :newest { ids.first() } else { ids.last() })
+    else fail calls.invalid("The page has no entry to show.")
+}
+
+fn expect_same_payments(cast: Cast, model: Model) {
+  (totals, shown) = (model.totals(), cast.ann.send(Server.balances.list(cast.id)))
+  expect shown.size == totals.size
+  for i, it in model.terms.partners {
+    paid = model.paid_by(it.id)
+    left = max(0, min(model.call?.amounts.get(it.id) else 0, totals[i]) - paid)
+    expect (shown[i].paid, shown[i].balance, shown[i].left_to_pay) == (paid, totals[i] - paid, left)
+    expect shown[i].is_overdue == (left > 0 and model.call is some(call) and call.hours_left < 0)
+  }
+
+  waiting = cast.bo.send(Server.payments.waiting(cast.id)).reversed()
+  expect model.pending == waiting.map(it => Pending {
+    company: it.transfer.company.id,
+    kind: it.transfer.kind,
+    cents: it.transfer.amount.cents,
+  })
+
+  expect waiting.map(it => it.may_confirm) == model.pending.map(it => model.receives(:bo, it))
+}
+
 fn expect_same(cast: Cast, ids: [Text], model: Model) {
   partners = model.terms.partners
-  bases: List<Int> =
-    split(model.terms.budget.cents, partners.map(it => it.percent.units)).map(it => Int(it))
-  totals = List.filled_by(
-    partners.size,
-    i => bases[i] + model.items.sum(it => it.charges.get(partners[i].id) else 0),
-  )
+  (bases, totals) = (model.bases(), model.totals())
   forecasts = List.filled_by(
     partners.size,
     i => model.items.filter(it => it.stage is :open).sum(it => model.shares(it)[i]),
@@ -290,14 +460,17 @@ fn expect_same(cast: Cast, ids: [Text], model: Model) {
 
   approved = model.items.filter(it => it.stage is :approved)
   lines = approved.map(item => partners.map(it => item.charges.get(it.id) else 0))
+  paid = partners.map(it => model.paid_by(it.id))
+  owed = List.filled_by(partners.size, i => totals[i] - paid[i])
   ledger = cast.bo.send(Server.ledger.read(cast.id))
-  expect ledger.lines.map(it => it.shares) == [bases] + lines + [totals, totals.map(_ => 0), totals]
+  expect ledger.lines.map(it => it.shares) == [bases] + lines + [totals, paid, owed]
   expect ledger.lines[lines.size + 1].cents
     == model.terms.budget.cents + approved.sum(it => it.price)
 
   summary = cast.bo.send(Server.productions.list(none)).summaries[0]
   expect summary.total == totals.sum()
     and summary.own_total == partners.find_where(it => it.id == 2).map(i => totals[i])
+  expect summary.unconfirmed == model.pending.count(it => model.receives(:bo, it))
   for i, item in model.items {
     shown = cast.addition(ids[i])
     expect shown.stage == item.stage
@@ -327,7 +500,7 @@ fn compare(actions: [Action]) {
         true
       } catch refusal {
         expect refusal.kind is :invalid | :not_found
-          or (refusal.kind is :forbidden and action is :accept(_) | :refuse(_))
+          or (refusal.kind is :forbidden and action is :accept(_) | :refuse(_) | :money(_))
         false
       }
 
@@ -339,6 +512,7 @@ fn compare(actions: [Action]) {
 
       expect is_accepted == model.take_step(action)
       expect_same(cast, ids, model)
+      expect_same_payments(cast, model)
     }
   })
 }
@@ -418,5 +592,53 @@ test "the server agrees with the model as changes wait, and deadlines move" with
     :let_pass(:a_month),
     :put_into_effect,
     :cancel,
+  ])
+}
+
+// Each run starts with something paid, an entry of each kind waiting, and a call.
+test "the server agrees with the model about payments" (
+  before: Steps,
+  between: [Action; 2],
+  after: Steps,
+) with scenarios {
+  set_time_limit(5m)
+  opening: List<Action> = [
+    :all_answer(:tutus, [:high, :high, :low, :declines]),
+    :approve(:tutus),
+    :money(:enter(none, :boreal, :payment, :most)),
+    :money(:enter(none, :boreal, :refund, :most)),
+    :money(:enter(:cy, :city, :payment, :part)),
+    :money(:call(:whole, :fair)),
+  ]
+  compare(
+    opening + before.map(it => Action.money(it)) + between + after.map(it => Action.money(it))
+  )
+}
+
+test "the server agrees with the model as a company that has paid is refunded and replaced"
+    with scenarios {
+  compare([
+    :money(:enter(:cy, :city, :payment, :most)),
+    :amend(:without_city),
+    :money(:confirm(none, :oldest)),
+    :money(:call(:whole, :fair)),
+    :amend(:new_budget),
+    :money(:enter(none, :city, :refund, :most)),
+    :money(:enter(none, :city, :refund, :token)),
+    :amend(:di_for_city),
+    :money(:confirm(:cy, :oldest)),
+    :money(:confirm(:di, :oldest)),
+    :money(:confirm(:di, :oldest)),
+    :amend(:without_city),
+    :money(:cancel(:di, :newest)),
+    :amend(:without_city),
+    :let_pass(:eight_days),
+    :money(:enter(:di, :theater, :payment, :part)),
+    :money(:enter(none, :city, :payment, :part)),
+    :restart,
+    :money(:call(:a_third, :short)),
+    :money(:call(:a_third, :fair)),
+    :money(:confirm(none, :newest)),
+    :money(:cancel_call),
   ])
 }
