@@ -13,11 +13,13 @@ import ./quotas { Quota }
 import ./state { State }
 import ./terms { Terms }
 
+// This doesn't name the receiver, or anyone could learn the name on an account by giving its
+// address for a company.
 pub data WaitingRow {
   key id: Text,
   transfer: Transfer,
   made_by: Text,
-  receiver: Text,
+  awaits_manager: Bool,
   may_confirm: Bool,
   may_cancel: Bool,
 }
@@ -29,7 +31,7 @@ export query waiting(user: User, db: State, production_id: Text) -> List<Waiting
     id,
     transfer: it.transfer,
     made_by: account.name_of(db, it.made_by),
-    receiver: account.name_of(db, viewer.receiver_of(db, it.transfer)),
+    awaits_manager: viewer.receiver_of(db, it.transfer) == viewer.production.manager_id,
     may_confirm: viewer.receives(db, it.transfer),
     may_cancel: viewer.deals_with(it.transfer.company),
   })

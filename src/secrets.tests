@@ -17,8 +17,8 @@ import ./payment_calls
 import ./payments
 import ./productions
 import ./samples {
-  Cast, address, answering, dollars, march, partner, payment, proposal, question, read_everything,
-  start_swan_lake, swan_lake, turn_of, with_representative,
+  Cast, address, answering, city, dollars, march, partner, payment, proposal, question,
+  read_everything, refund, start_swan_lake, swan_lake, turn_of, with_representative,
 }
 import ./shown { ShownAddition }
 import ./terms { Company, Terms }
@@ -125,6 +125,17 @@ fn try_everything(who: TestClient, id: Text, tutus: Text) -> List<Reply> {
     who.post_call(Server.payment_calls.make(id, 50, march(8))),
     who.post_call(Server.payment_calls.cancel(id, Seen.of(Text("another call")))),
   ]
+}
+
+test "a refund that waits doesn't give away the name of someone who has done nothing" {
+  play(() => {
+    cast = start_swan_lake()
+    tutus = cast.propose("Tutus", 8000)
+    cast.pay(city, 5)
+    _ = cast.enter(cast.mia, refund(city, 5))
+    expect read_everything(cast.mia, cast.id, tutus)
+      .all(reply => reply.status() == 200 and not reply.contains(`"cy"`))
+  })
 }
 
 // ## Limits

@@ -40,7 +40,7 @@ test "a representative enters a payment, and the manager confirms it from two sc
     bo.type("Note (optional)", "First installment")
     enter(bo, "20,000")
     expect bo.texts(css(".waiting small"))
-      == ["First installment", "Mar 1, 2027 · Entered by bo · Waiting for mia"]
+      == ["First installment", "Mar 1, 2027 · Entered by bo · Waiting for the manager"]
     expect bo.texts(css(".waiting button")) == ["Cancel"] and bo.value("Amount, in USD") == ""
     expect balance_rows(bo)[1] == "Ballet Boreal You | $63,000.00 | $0.00 | $63,000.00 owing | –"
     ann = open_payments(cast, cast.ann)
@@ -88,6 +88,7 @@ test "a refund is refused twice, then waits and is canceled, and each step is in
     tab.type(css("[name=date]"), "2027-03-02")
     enter(tab, "1,000")
     expect tab.texts(css(".waiting button")) == ["Cancel"]
+    expect tab.has_text(css(".waiting"), "Waiting for its representative")
     tab.click("Cancel a refund of $1,000.00 to City Dance")
     tab.click("Yes, cancel it")
     expect tab.count(css(".waiting")) == 0

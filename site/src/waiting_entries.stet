@@ -16,6 +16,7 @@ pub view WaitingEntries(id: Text, rows: List<WaitingRow>) {
 view WaitingEntry(id: Text, row: WaitingRow) {
   live transfer = row.transfer
   live words = transfer_in_words(@transfer)
+  live receiver = if row.awaits_manager { "the manager" } else { "its representative" }
 
   action confirm() {
     skip if running
@@ -47,7 +48,7 @@ view WaitingEntry(id: Text, row: WaitingRow) {
       {@transfer.company.name}
       if not @transfer.note.is_blank() { <small>{@transfer.note}</small> }
       <small>
-        "{locale.date(@transfer.date)} · Entered by {row.made_by} · Waiting for {row.receiver}"
+        "{locale.date(@transfer.date)} · Entered by {row.made_by} · Waiting for {@receiver}"
       </small>
     </div>
     <span class="row">
