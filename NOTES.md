@@ -67,7 +67,7 @@ Each says what the app does today.
 - All the backers that are over their limits are dropped in the same round, even if dropping one first would move an odd cent and keep another. A dropped backer comes back if a later answer makes room for it.
 - A representative can change their answer until the addition is approved or withdrawn, even after its deadline. Their comment is shown to every partner.
 - Proposing, a new price or wording, and bringing a deadline forward need a deadline at least 72 hours away. A later deadline only has to be still to come. If reopening or new terms ask the partners afresh with under 72 hours left, the deadline moves to a week from then, rounded down to the hour.
-- Everyone in a production sees the waiting change, each company's base share before and after, and who has accepted. So they can tell which addresses have accounts. An invited or a disabled account counts as one.
+- Everyone in a production sees the waiting change, each company's base share before and after, and who has accepted. So they can tell which addresses have accounts, as they can from whether a refund waits. An invited or a disabled account counts as one.
 - Only someone whose consent is needed can refuse, and they still can after accepting. Naming a representative for a company that has none needs nobody. Renaming or reordering the companies needs everyone.
 - Saving the waiting change again starts it afresh. Saving the terms that are in force does nothing.
 - Terms that can't be saved, such as those that remove a company that pays, are refused both on asking and on putting them into effect. The second leaves the change waiting.
@@ -76,9 +76,9 @@ Each says what the app does today.
 - A company that pays for an approved addition can't be renamed either, and one that has a turn can't be removed.
 - Silence doesn't pass a new representative that comes with a new title. The manager can save the title first.
 - Someone who has only just become a representative gets no fresh 30 days or 72 hours, and no mail about what was already waiting.
-- An entry's date is no later than tomorrow in UTC, and its note has up to 300 characters, as a comment does. Entries are listed by when they were made, whatever their dates. A canceled one is only in the history.
+- An entry's date is no later than tomorrow in UTC, and its note has up to 300 characters, as a comment does. Entries are listed by when they were made, whatever their dates. A canceled one is only in the history. In the list and its CSV, a refund's amount is below zero.
 - A refund is checked against what counts, both on making and on confirming it. One that's refused on confirming goes on waiting.
-- An entry is refused if its company has been renamed, or the currency has changed, since its form was drawn.
+- An entry is refused if its company has been renamed, or the currency has changed, since its maker last saw them.
 - A company can have 200 entries that count, and ten waiting. Ten waiting don't hold up one that counts at once.
 - What's left to pay is overdue from the moment that the call is due. A call doesn't put a production under way, so the currency can still change, and its amounts then keep their numbers, as the budget does.
 - A representative who has an account is mailed when an addition is proposed or its answers are cleared, and when its deadline is brought forward and they haven't answered, unless they're the manager. They're mailed in any case when their consent is needed, and when a call leaves them something to pay. The receiver of an entry that waits is mailed too. Nobody else is, so the manager sends the first invitation.

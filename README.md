@@ -2,7 +2,7 @@
 
 A web app for ballet companies that produce a show together. They share its agreed budget, and a later addition is paid for only by the partners who back it.
 
-The production manager enters the budget and the percentages, and proposes additions. Each company's representative declines an addition, or backs it up to a private limit. The app divides the price, shows who was dropped and why, and adds it to the companies' commitments once the manager approves it. After the first addition, changes to the terms wait for the representatives' consent. There's also a ledger to download, a calendar of the companies' turns, and a history of who did what. NOTES.md has the rules, and the decisions that the brief left open.
+The production manager enters the budget and the percentages, and proposes additions. Each company's representative declines an addition, or backs it up to a private limit. The app divides the price, shows who was dropped and why, and adds it to the companies' commitments once the manager approves it. Payments and refunds count once their receiver confirms them, which gives each company a balance, and the manager can call for a percentage to be paid by a date. After the first addition, or the first payment that counts, changes to the terms wait for the representatives' consent. There's also a ledger to download, a calendar of the companies' turns, and a history of who did what. NOTES.md has the rules, and the decisions that the brief left open.
 
     stet run --watch    # serves it at http://127.0.0.1:8081, and needs Node 22.15 or later
     stet test           # checks the code and runs its tests
@@ -13,9 +13,10 @@ The production manager enters the budget and the percentages, and proposes addit
 It needs no settings. Create an account, with the code that `stet run` prints in place of a mail, and start a production. Give your own address for one of the companies to try both sides.
 
 ## What the partners still take on trust
-- **The terms at the first addition are the manager's word.** Until then the manager can change anything, and nobody is asked to accept the result. So check them when the first addition arrives.
-- **A company without a representative has no say.** That includes one whose address has no account. The manager can name anyone for it, even themselves, and its share can change without it.
-- **30 days' silence can lose a representative their place.** Their successor, who may be the manager, then answers and accepts for the company.
+- **The terms at the first addition or payment are the manager's word.** Until then the manager can change nearly anything, even a representative whose payment is waiting, and nobody is asked to accept the result. So check them when the first addition arrives, and before paying.
+- **A company without a representative has no say.** That includes one whose address has no account. The manager can name anyone for it, even themselves, its share can change without it, and the manager confirms its refunds.
+- **30 days' silence can lose a representative their place.** Their successor, who may be the manager, then answers, accepts and confirms refunds for the company.
+- **No money moves through the app.** An entry is its receiver's word that it arrived, and nothing makes them confirm it.
 - **A site that's open to the public should require invitations** (share/joining.stet). Otherwise a stranger can name anyone in a production, mail them 50 times, and save over 1 GB a day until memory is full.
 
 ## What's proved, and what's only tested
@@ -39,11 +40,14 @@ That it matches dropping one backer at a time is only tested, and only where no 
 - An addition isn't approved until every company has answered or its deadline has passed. Once it's approved or withdrawn, it can only be reopened, with no answers.
 - Whatever asks the companies afresh, or brings a deadline forward, leaves at least 72 hours until the deadline. So none is passed over sooner, unless an earlier release saved the deadline.
 - Only the manager can ask for a change of terms, and it starts with no acceptances. While it waits, all that can be added to it is someone's own acceptance.
-- Every change to a production, its waiting change or an addition adds to that production's history, whose entries are never changed or removed. What an entry says is only tested.
+- An entry only comes to count on its receiver's word: the manager's for a payment, and for a refund the company's representative's, or the manager's if it has none with an account. It counts for its own company, and is never changed or removed afterward. So what a company has paid rises only on the manager's word, and falls only on its representative's, if it has one. Finding which addresses have accounts is only tested.
+- Only the manager or the company's representative can make or end a waiting entry, and nobody can edit one.
+- Only the manager can make or cancel a call for payment, and it's due at least 72 hours later.
+- Every change to a production, its waiting change, an addition, an entry or the call adds to that production's history, whose entries are never changed or removed. What an entry says is only tested.
 
 They say what can't be saved. That a fair request succeeds, and saves what was asked for, is only tested, partly against a model of the whole server (src/model.tests).
 
-**Proved of the two checks that let new terms through,** once there's an addition (`needs_nobody` and `check_consent` in src/amendments.stet):
+**Proved of the two checks that let new terms through,** once there's an addition or an entry that counts (`needs_nobody` and `check_consent` in src/amendments.stet):
 - The budget, the currency and the partners' names, percentages and order stay as they are, unless every representative has accepted those very terms.
 - A representative keeps their place, unless they've accepted, or it's a change of representatives alone that has waited 30 days.
 
@@ -56,19 +60,26 @@ That the terms change in no other way is checked as each change is saved, but is
 
 The totals and the rule about partners rest on the saved rows being valid (src/valid.stet). Every mutation is proved to keep them so. Rows that an earlier release saved are checked as a new one starts, and it won't start if they aren't. The ledger and the list of productions use the same totals, but what they make of them is only tested, and so is the forecast.
 
+**Proved of the balances** that the server sends for the Payments screen and the overview (src/balances.stet and src/call.stet):
+- What a company has paid is its payments less its refunds, among just its own entries that count.
+- Its balance is exactly the total above, less that.
+- What's left to pay is never below zero, or more than the company owes.
+
+The two sums behind a call are proved too: a percentage of a commitment, rounded down to the cent, and what that leaves to pay. That a call saves those amounts and the screen uses them is only tested, and so are what's overdue and the ledger's Paid and Balance lines.
+
 **Proved of what's private** (src/privacy.stet):
 - Each query that takes a production's id refuses anyone but its manager and its representatives, in the same words as if it didn't exist. The proof lists those queries, so a new one has to be added. For mutations and the list of productions, that a stranger learns nothing is only tested.
 - The view of an addition that all the partners get depends on a limit only through the division. That no other reply or refusal gives a limit away is only tested, for a backer that pays, is dropped or has a new representative (src/secrets.tests).
 
-**Checked as each change is saved, but not proved:** those two rules about consent hold whichever mutation saves the terms, new terms end the change that was waiting, the percentages add up to 100, the currency is fixed by the first addition, each turn is a partner's and none overlap, only staff can set someone else's name, and someone's saved address is the one that they sign in with.
+**Checked as each change is saved, but not proved:** those two rules about consent hold whichever mutation saves the terms, new terms end the change that was waiting, the percentages add up to 100, the currency is fixed while there's an addition or an entry, what a company has paid is never below zero, a company only leaves or is renamed with nothing paid and no entry waiting, each turn is a partner's and none overlap, only staff can set someone else's name, and someone's saved address is the one that they sign in with.
 
-**Only tested:** that an answer, an acceptance or an approval from an out-of-date screen is refused, that every screen stops growing however many requests someone sends (src/growth.tests), the accounts, the mail and its limits, and everything that the page shows.
+**Only tested:** that an answer, an acceptance or an approval from an out-of-date screen is refused, the limits on an entry's date and on how many there are, that every screen stops growing however many requests someone sends (src/growth.tests), the accounts, the mail and its limits, and everything that the page shows.
 
 ## Reading the code
-- src/ is the server. Start with terms.stet, change.stet, addition.stet and division.stet, which are the idea. state.stet is what's saved, rules.stet, fair.stet and fair_terms.stet say how it may change, access.stet says who may see what, and quotas.stet how much they may add. fair_division.stet and fair_totals.stet define the words that the claims use. The files that routes.stet lists have the queries and mutations.
+- src/ is the server. Start with terms.stet, change.stet, addition.stet, division.stet, entry.stet and call.stet, which are the idea. state.stet is what's saved, rules.stet, fair.stet, fair_terms.stet and fair_payments.stet say how it may change, access.stet says who may see what, and quotas.stet how much they may add. fair_division.stet and fair_totals.stet define the words that the claims use. The files that routes.stet lists have the queries and mutations.
 - site/ is the page, which starts in site/src/app.stet. share/ is what both sides use.
 - The .tests files are the tests, and most start from the production in src/samples.tests. `stet test --scripts` also starts the built server, and opens its page in Chromium.
-- The page uses Stet's look, data tables, dialogs, menus, toasts and icons. It leaves widgets/tabs, since each of a production's sections has its own address and so is a link, and widgets/combobox, since its two selects have a dozen options at most.
+- The page uses Stet's look, data tables, dialogs, menus, toasts and icons. It leaves widgets/tabs, since each of a production's sections has its own address and so is a link, and widgets/combobox, since its selects have a dozen options at most. The entries that wait are a plain list, since each is a sentence with its buttons.
 
 ## Accounts
 - Anyone can join, with a code that's mailed to their address, unless share/joining.stet says otherwise. Invitations and forgotten passwords go by mail too, so nobody learns another's password.
