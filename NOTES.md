@@ -3,9 +3,7 @@
 ## Open questions
 Each says what the app does today.
 
-1. **Is a renamed company still the same company?** No, since typing over a name is also how one company is replaced by another. So its entries stay under the old name, and it has no amount in the call that stands. Changing the name back brings both back.
-2. **What happens to a company whose 200 entries are used up?** Nothing more can count for it, not even the opposite of a mistake. If what it has paid isn't zero, it can then never be removed or renamed.
-3. **Should the manager stand in for a representative whose account is disabled?** They don't, since that still counts as an account. The refund waits until the representative is replaced.
+1. **How should an invoice above the price be recorded?** The ticket lets a final cost be any amount, but the app refuses one that would raise any company's share, and so every one above the price. The manager then reopens the addition at the new price, as before. Two standing rules outrank the ticket here. A company never pays more than its limit, and only the person who entered a limit sees it. Refusing just the amounts that pass a limit would keep the first and break the second, since the manager could find a limit to the cent by trying amounts. You could accept that, or have the paying companies accept a higher cost before it counts.
 
 ## Rules that must always hold
 
@@ -29,14 +27,19 @@ Each says what the app does today.
 - A company never pays for an addition that it declined, or didn't answer. A decline stands until the person who gave it changes it, or every answer is cleared.
 - A company never pays more than its limit.
 - An approved addition is paid for in full, to the cent. One that nobody is left to pay for can't be approved.
-- A company's total commitment is its share of the base budget, plus its shares of the approved additions.
+- A company's total commitment is its share of the base budget, plus its shares of the approved additions. So the commitments add up to the budget plus each approved addition's final cost, or its price if it has none.
+
+### Final costs
+- Only the manager can enter a **final cost**, only for an approved addition, and not from an out-of-date screen. It takes effect at once, and replaces the last. Entering the price removes it, and so does reopening the addition.
+- It's divided among the companies that were charged at the approval, by the percentages that they had then. Its shares add up to it, to the cent, and take the place of the approved ones.
+- It never raises a company's share above the approved one. So whether it's accepted says nothing about a limit.
 
 ### Answers and approvals
 - Changing the price clears every answer. So does changing the wording, or the partners or their percentages. A new deadline, budget or representative doesn't.
 - An answer only counts for the company, the wording and the price that its giver was shown, and an approval only for the shares that the manager was shown.
 - An addition can't be approved until every company has answered, or its deadline has passed.
 - A company has at least 72 hours to answer before it can be passed over. A deadline that an earlier release saved stays as it was.
-- Nothing about an approved addition changes, even if the percentages do. The manager can only reopen it, which clears every answer.
+- Nothing about an approved addition changes but its final cost, even if the percentages do. Otherwise the manager can only reopen it, which clears every answer.
 - A withdrawn addition is kept, and can only be reopened, with no answers.
 - A company that pays for an approved addition can't be removed.
 - Every change to a production or an addition, and every step of a change of terms, an entry or a call, is in its history, which nobody can edit.
@@ -65,6 +68,9 @@ Each says what the app does today.
 - An amount is from 0.01 to ten billion, and is typed with a point for decimals. "12,50" is refused, since it could be misread.
 - Odd cents go to the shares that lost most by rounding down, and in a tie to the company that's listed first. It's the rounded share that's compared with the limit, and a share may equal it.
 - All the backers that are over their limits are dropped in the same round, even if dropping one first would move an odd cent and keep another. A dropped backer comes back if a later answer makes room for it.
+- A final cost just under the price is refused too, in the rare case that it would move an odd cent onto a company and so raise its share.
+- Entering the cost that's already in force does nothing. A final cost mails nobody, and the history gives the amounts before and after.
+- A company that was charged at the approval still counts as paying for the addition if its share of the final cost is zero, since the approved shares can come back.
 - A representative can change their answer until the addition is approved or withdrawn, even after its deadline. Their comment is shown to every partner.
 - Proposing, a new price or wording, and bringing a deadline forward need a deadline at least 72 hours away. A later deadline only has to be still to come. If reopening or new terms ask the partners afresh with under 72 hours left, the deadline moves to a week from then, rounded down to the hour.
 - Everyone in a production sees the waiting change, each company's base share before and after, and who has accepted. So they can tell which addresses have accounts, as they can from whether a refund waits. An invited or a disabled account counts as one.
@@ -74,12 +80,14 @@ Each says what the app does today.
 - New terms are in an addition's own history only if they cleared answers to it. They're always in the production's.
 - When a representative is replaced, the company's answers stand. The new one can replace a backing, but can't see its limit, and can't replace a decline.
 - A company that pays for an approved addition can't be renamed either, and one that has a turn can't be removed.
+- A renamed company is another company, since typing over a name is also how one is replaced. So its entries stay under the old name, and it has no amount in the call that stands. Changing the name back brings both back.
 - Silence doesn't pass a new representative that comes with a new title. The manager can save the title first.
 - Someone who has only just become a representative gets no fresh 30 days or 72 hours, and no mail about what was already waiting.
 - An entry's date is no later than tomorrow in UTC, and its note has up to 300 characters, as a comment does. Entries are listed by when they were made, whatever their dates. A canceled one is only in the history. In the list and its CSV, a refund's amount is below zero.
 - A refund is checked against what counts, both on making and on confirming it. One that's refused on confirming goes on waiting.
 - An entry is refused if its company has been renamed, or the currency has changed, since its maker last saw them.
-- A company can have 200 entries that count, and ten waiting. Ten waiting don't hold up one that counts at once.
+- A company can have 200 entries that count, and ten waiting. Ten waiting don't hold up one that counts at once. Once the 200 are used up, nothing more can count for it, not even the opposite of a mistake. If what it has paid isn't zero, it can then never be removed or renamed.
+- The manager doesn't stand in for a representative whose account is disabled. The refund waits until the representative is replaced.
 - What's left to pay is overdue from the moment that the call is due. A call doesn't put a production under way, so the currency can still change, and its amounts then keep their numbers, as the budget does.
 - A representative who has an account is mailed when an addition is proposed or its answers are cleared, and when its deadline is brought forward and they haven't answered, unless they're the manager. They're mailed in any case when their consent is needed, and when a call leaves them something to pay. The receiver of an entry that waits is mailed too. Nobody else is, so the manager sends the first invitation.
 - One person mails another at most 50 times at once, and then about twice an hour. The rest aren't mailed, and nor is anything while 6,000 of that person's mails are waiting.
