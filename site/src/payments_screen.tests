@@ -114,6 +114,27 @@ test "a refund is refused twice, then waits and is canceled, and each step is in
   })
 }
 
+test "a waiting entry's note, and who it's waiting for, are shown in full" {
+  play(() => {
+    (cast, _) = start_with_tutus()
+    note = each("Wire 12345 ".repeat(27) + "REF", "1234567890".repeat(30))
+    _ = cast.enter(cast.cy, Transfer { ..payment(city, 1000), note })
+    cast.pay(aurora, 50_000)
+    _ = cast.enter(cast.mia, refund(aurora, 1000))
+    tab = open_payments(cast, cast.mia)
+    expect tab.texts(css(".waiting small")) == [
+      "Mar 1, 2027 · Entered by mia · Waiting for its representative",
+      note,
+      "Mar 1, 2027 · Entered by cy · Waiting for the manager",
+    ]
+
+    for width in [1280, 390] {
+      tab.resize(width, 800)
+      expect not tab.overflows_horizontally(css(".waiting small, html"))
+    }
+  })
+}
+
 test "a replaced company's entries stay under its name, and aren't shown as its successor's" {
   play(() => {
     cast = start_swan_lake()
