@@ -72,7 +72,7 @@ fn set_up_users(name: Str) -> Customer {
 }
 
 // The user manages it, and represents one of its companies. The leaver represents the other, and
-// declines. It's left with an addition that's approved, one that's ready to be, a change of
+// declines. It's left with an addition that has a final cost, one that's ready to be, a change of
 // terms that's ready to be put into effect, entries that count and wait, and a call.
 fn set_up_production(user: TestClient, leaver: TestClient, name: Str) {
   partners = [partner(1, "{name} north", 60, name), partner(2, "{name} south", 40, "left-{name}")]
@@ -103,6 +103,7 @@ fn set_up_production(user: TestClient, leaver: TestClient, name: Str) {
   cast.accept(user)
   cast.add_turn(Turn { ..turn_of(1, "2027-10-01", "2027-10-09"), venue: "{name} opera" })
   cast.approve(tutus)
+  cast.set_cost(tutus, dollars(7200))
 
   installment = Transfer { ..payment(partners[1].company(), 100), note: "{name} installment" }
   _ = cast.enter(user, installment)

@@ -3,7 +3,7 @@ import calls
 import ../share/deadlines { a_week_after, is_fair_notice }
 import ../share/money { Amount, Cents }
 import ./division
-import ./division { Division, Offer }
+import ./division { Division, Offer, Weight }
 import ./fair
 import ./fair_totals
 import ./terms { CompanyName, Partner, Percent, Terms, Title }
@@ -32,17 +32,29 @@ pub data Stake { partner_id: Int, company: CompanyName, percent: Percent, answer
 // An approved addition keeps its division, so that not even a new release can change who pays what.
 pub type Status = open | approved(Division) | withdrawn
 
-// `ballot` goes up each time that the companies are asked afresh.
-pub data Addition { proposal: Proposal, stakes: List<Stake>, status: Status, ballot: Int }
+// What an approved addition really cost. It keeps its shares too, in the order of the stakes.
+pub data FinalCost { amount: Amount, shares: List<Cents> }
+
+// `ballot` goes up each time that the companies are asked afresh, and `cost_changes` each time that
+// the manager enters or removes a final cost.
+pub data Addition {
+  proposal: Proposal,
+  stakes: List<Stake>,
+  status: Status,
+  ballot: Int,
+  final_cost: FinalCost? = none,
+  cost_changes: Int = 0,
+}
 
 pub fn Addition.new(proposal: Proposal, terms: Terms) -> Addition {
   Addition { proposal, stakes: blank_stakes(terms), status: :open, ballot: 1 }
 }
 
-// Clears every answer, and puts the addition to the partners as they are now.
+// Clears every answer and any final cost, and puts the addition to the partners as they are now.
 pub fn Addition.ask_again(edit self, terms: Terms) {
   @stakes = blank_stakes(terms)
   @status = :open
+  @final_cost = none
   @ballot += 1
 }
 
@@ -90,7 +102,7 @@ pub fn Addition.check_open(self) {
   }
 }
 
-// Who pays what. Until it's approved, that's only a forecast from the answers so far.
+// How the price is divided. Until it's approved, that's only a forecast from the answers so far.
 pub fn Addition.division(self) -> Division {
   claim if @status is :approved(agreed) {
     identical(result, agreed)
@@ -108,7 +120,7 @@ pub fn Addition.division(self) -> Division {
 pub fn Addition.share_of(self, partner_id: Int) -> Int {
   claim if @status is :approved(_) { result == fair_totals.charge(self, partner_id) }
 
-  shares = @division().shares
+  shares = @final_cost?.shares else @division().shares
   var share = 0
   for i, stake in @stakes {
     invariant if @status is :approved(_) {
@@ -147,4 +159,41 @@ pub fn Addition.approve(edit self, now: Moment) {
   @check_open()
   if @obstacle(now) is some(reason) { fail calls.invalid(reason) }
   @status = :approved(@division())
+}
+
+// ## Final costs
+
+pub fn Addition.cost(self) -> Amount { @final_cost?.amount else @proposal.price }
+
+// Gives an approved addition this final cost, or none if it's the price.
+pub fn Addition.set_cost(edit self, amount: Amount) {
+  :approved(agreed) = @status
+    else fail calls.invalid("Only an approved addition can have a final cost.")
+  @final_cost = if amount == @proposal.price { none } else { FinalCost(amount, @stakes, agreed) }
+  @cost_changes += 1
+}
+
+// No share may rise, even within its limit. If the limits decided what's refused, the manager could
+// find one by trying amounts.
+fn FinalCost.new(amount: Amount, stakes: [Stake], agreed: Division) -> FinalCost {
+  if amount.cents > agreed.shares.sum() {
+    fail calls.invalid(
+      "A final cost can't be above the price, since that could pass a company's private limit. To ask for more, reopen the addition and change its price.",
+      field: "amount",
+    )
+  }
+
+  weights: List<Weight> =
+    List.filled_by(stakes.size, i => if agreed.shares[i] > 0 { stakes[i].percent.units } else { 0 })
+  shares = division.split(amount.cents, weights)
+  for i, stake in stakes {
+    if shares[i] > agreed.shares[i] {
+      fail calls.invalid(
+        "At that amount, {stake.company} would get an odd cent on top of its approved share, which could pass its private limit. Enter a slightly different amount.",
+        field: "amount",
+      )
+    }
+  }
+
+  FinalCost { amount, shares }
 }

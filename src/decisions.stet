@@ -2,6 +2,7 @@
 // refuses if an answer has come in or anything else has changed since.
 import calls { Seen }
 import server/backend { Now, Tx, User }
+import ../share/money { Amount }
 import ./access
 import ./access { Viewer }
 import ./addition { Addition }
@@ -52,6 +53,21 @@ export mutation reopen(
   terms = manager.production.terms
   answer_mail.queue(db, edit tx, production_id, terms, seen.value.id, addition.ballot)
   db.save_addition(edit tx, production_id, seen.value.id, addition, :reopened)
+}
+
+// The price removes the final cost.
+export mutation set_final_cost(
+  edit db: State,
+  edit tx: Tx,
+  production_id: Text,
+  seen: Seen<ShownAddition>,
+  amount: Amount,
+) {
+  var addition = as_seen(db, access.manager(db, tx, production_id), seen)
+  was = addition.cost()
+  addition.set_cost(amount)
+  if amount == was { return }
+  db.save_addition(edit tx, production_id, seen.value.id, addition, event.costing_of(addition, was))
 }
 
 fn as_seen(db: State, manager: Viewer, seen: Seen<ShownAddition>) -> Addition {

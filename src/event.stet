@@ -38,6 +38,8 @@ pub type Deed =
   | canceled_entry(Transfer)
   | called(percent: Percent, due: Moment)
   | canceled_call
+  | set_final_cost(was: Amount, now: Amount)
+  | removed_final_cost(was: Amount, price: Amount)
 
 // The addition that a deed was done to, with the title that it had then.
 pub data Subject { id: Text, title: Text }
@@ -52,4 +54,9 @@ pub fn approval_of(addition: Addition) -> Deed {
   })
 
   :approved(charges.filter(charge => charge.cents > 0))
+}
+
+pub fn costing_of(addition: Addition, was: Amount) -> Deed {
+  final_cost = addition.final_cost else return :removed_final_cost(was, addition.proposal.price)
+  :set_final_cost(was, final_cost.amount)
 }

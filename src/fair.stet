@@ -13,6 +13,8 @@ pub fn changes_only_answers(was: Addition?, now: Addition?) -> Bool {
   earlier.proposal == later.proposal
     and earlier.status == later.status
     and earlier.ballot == later.ballot
+    and earlier.final_cost == later.final_cost
+    and earlier.cost_changes == later.cost_changes
     and earlier.stakes.size == later.stakes.size
 }
 
@@ -130,8 +132,11 @@ pub fn waits_for_answers(now: Addition?, time: Moment) -> Bool {
 }
 
 pub fn keeps_approval(was: Addition?, now: Addition?) -> Bool {
-  if charges(was) is none or was == now { return true }
-  now is some(later) and later.status is :open and has_no_answers(later)
+  (some(earlier), some(_)) = (was, charges(was)) else return true
+  later = now else return false
+  earlier
+    == Addition { ..later, final_cost: earlier.final_cost, cost_changes: earlier.cost_changes }
+    or (later.status is :open and has_no_answers(later))
 }
 
 // A withdrawn addition isn't put to new partners or percentages, so its stakes may be out of date.

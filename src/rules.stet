@@ -63,7 +63,10 @@ pub State is saved_state.Stored {
     proved require kept_wait
 
     stands = each_addition(before, after, (was, now, _) => fair.keeps_approval(was, now))
-    kept_approvals = tx.keeps_rule("an approved addition can only be reopened", stands)
+    kept_approvals = tx.keeps_rule(
+      "an approved addition can only be reopened, or have its final cost changed",
+      stands,
+    )
     proved require kept_approvals
 
     stays_out = each_addition(before, after, (was, now, _) => fair.keeps_withdrawal(was, now))

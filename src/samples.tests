@@ -215,6 +215,12 @@ pub fn Cast.reopen(self, id: Str) {
   @mia.send(Server.decisions.reopen(@id, Seen.of(@addition(id))))
 }
 
+pub fn Cast.costing(self, id: Str, amount: Amount) -> ExportCall<()> {
+  Server.decisions.set_final_cost(@id, Seen.of(@addition(id)), amount)
+}
+
+pub fn Cast.set_cost(self, id: Str, amount: Amount) { @mia.send(@costing(id, amount)) }
+
 // The tutus and the snow are approved, the backdrop is waiting for Ann, and the horse is withdrawn.
 pub fn start_busy_swan_lake() -> Cast {
   cast = start_swan_lake()

@@ -87,6 +87,8 @@ fn try_everything(who: TestClient, id: Text, tutus: Text) -> List<Reply> {
     standings: [],
     rounds: [],
     is_funded: false,
+    final_cost: none,
+    cost_changes: 0,
   })
 
   ballot = Question {
@@ -111,6 +113,7 @@ fn try_everything(who: TestClient, id: Text, tutus: Text) -> List<Reply> {
     who.post_call(Server.decisions.approve(id, seen)),
     who.post_call(Server.decisions.withdraw(id, seen)),
     who.post_call(Server.decisions.reopen(id, seen)),
+    who.post_call(Server.decisions.set_final_cost(id, seen, dollars(7200))),
     who.post_call(Server.additions.propose(id, proposal("Snow", 100))),
     who.post_call(Server.additions.revise(id, tutus, Edit.of(asked, proposal("Tutus", 9000)))),
     who.post_call(Server.amendments.save(id, Edit.of(terms, Terms {

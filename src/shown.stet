@@ -1,7 +1,7 @@
 // An addition as every partner may see it. None of these types has room for a limit.
 import ../share/money { Cents }
 import ./account
-import ./addition { Addition, Proposal, Stake }
+import ./addition { Addition, FinalCost, Proposal, Stake }
 import ./division { Division, Portion }
 import ./state { State }
 
@@ -19,6 +19,7 @@ pub data Standing {
   comment: Text,
 }
 
+// With `cost_changes`, a screen is out of date even if the cost has changed and then changed back.
 pub data ShownAddition {
   key id: Text,
   ballot: Int,
@@ -27,6 +28,8 @@ pub data ShownAddition {
   standings: List<Standing>,
   rounds: List<List<Portion>>,
   is_funded: Bool,
+  final_cost: FinalCost?,
+  cost_changes: Int,
 }
 
 pub fn ShownAddition.new(db: State, id: Str, addition: Addition) -> ShownAddition {
@@ -42,6 +45,8 @@ pub fn ShownAddition.new(db: State, id: Str, addition: Addition) -> ShownAdditio
     ),
     rounds: division.rounds,
     is_funded: division.is_funded(),
+    final_cost: addition.final_cost,
+    cost_changes: addition.cost_changes,
   }
 }
 

@@ -245,11 +245,11 @@ test "whatever asks the companies afresh leaves them 72 hours" {
   expect broken_by_replacing(due_in(1h, earlier), due_in(71h, unanswered())) == has_72_hours
 }
 
-test "an approved addition can only be reopened" {
+test "an approved addition can only be reopened, or have its final cost changed" {
   expect broken_rule("mia", db => put(edit db, "tiaras", unanswered())) is none
   changed = each(all_answered(), approved(all_answered(), [7000_00, 0, 1000_00]))
   expect broken_rule("mia", db => put(edit db, "tiaras", changed))
-    == "an approved addition can only be reopened"
+    == "an approved addition can only be reopened, or have its final cost changed"
 }
 
 test "a withdrawn addition can only be reopened" {
