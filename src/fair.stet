@@ -1,10 +1,10 @@
 // What makes a change to an addition fair, for rules.stet. Each of these compares a row as it `was`
 // with the row as it is `now`. None calls the code that makes the change, so that one slip can't be
-// in both. The exception is `divide`, which is proved against fair_division.stet.
+// in both. The exceptions are `divide` and `split`, which are proved against fair_division.stet.
 import email { Email }
 import ../share/money { Cents }
 import ./addition { Addition, Stake }
-import ./division { Offer, divide }
+import ./division { Offer, Weight, divide, split }
 import ./state { Production }
 import ./terms { Partner, Terms }
 
@@ -143,6 +143,31 @@ pub fn keeps_approval(was: Addition?, now: Addition?) -> Bool {
 pub fn keeps_withdrawal(was: Addition?, now: Addition?) -> Bool {
   if was?.status is not some(:withdrawn) or was == now { return true }
   now is some(later) and later.status is :open and has_no_answers(later)
+}
+
+// ## Final costs
+
+// With `only_backers_pay`, this keeps a final cost's shares within the limits too.
+pub fn final_cost_fits(now: Addition?) -> Bool {
+  some(Addition { final_cost: some(cost), .. }) = now else return true
+  approved = charges(now) else return false
+  cost.shares.sum() == cost.amount.cents
+    and cost.shares.size == approved.size
+    and every i in 0..approved.size { cost.shares[i] <= approved[i] }
+}
+
+pub fn final_cost_follows_percentages(now: Addition?) -> Bool {
+  some(Addition { stakes, final_cost: some(cost), .. }) = now else return true
+  weights = payers_weights(stakes, charges(now) else return false)
+  weights.sum() > 0 and cost.shares == split(cost.amount.cents, weights)
+}
+
+// Each company's percentage at the approval if it was charged then, and otherwise zero.
+pub fn payers_weights(stakes: [Stake], approved: [Cents]) -> List<Weight> {
+  List.filled_by(stakes.size, i => match approved.get(i) {
+    some(0) | none => 0
+    some(_) => stakes[i].percent.units
+  })
 }
 
 // ## Terms

@@ -165,6 +165,19 @@ pub State is saved_state.Stored {
     )
     proved require kept_calls
 
+    costs_fit = each_addition(before, after, (_, now, _) => fair.final_cost_fits(now))
+    kept_costs =
+      tx.keeps_rule("a final cost is paid for in full, and raises no approved share", costs_fit)
+    proved require kept_costs
+
+    are_costs_divided =
+      each_addition(before, after, (_, now, _) => fair.final_cost_follows_percentages(now))
+    kept_cost_division = tx.keeps_rule(
+      "a final cost is divided by the percentages of those who were charged",
+      are_costs_divided,
+    )
+    proved require kept_cost_division
+
     paid_rules(before, after, edit tx)
     consent_rules(before, after, edit tx)
     account_rules(before, after, edit tx)

@@ -1,8 +1,8 @@
 // These tests break each rule in `State.rules` on purpose. The mutations never do, so nothing else
 // would notice if a rule were weakened or removed.
 import tasks
-import ../share/money { Cents }
-import ./addition { Answer, Choice, Proposal, Reply }
+import ../share/money { Amount, Cents }
+import ./addition { Answer, Choice, FinalCost, Proposal, Reply }
 import ./division { Division, Portion }
 import ./entry { Transfer }
 import ./samples {
@@ -335,6 +335,67 @@ test "each turn is a partner's, and no two share a day" {
   production = Production { manager_id: "mia", terms: swan_lake(), turns: [first, second] }
   broken = broken_rule("mia", db => db.productions.put("swan", Private("swan", production)))
   expect (broken is none) == is_allowed
+}
+
+// ## Final costs
+
+// Aurora was charged $5,000 for these and Boreal $3,000, and City Dance was dropped.
+fn bought() -> Addition {
+  var addition = all_backing(1599)
+  addition.approve(Moment.epoch())
+  addition
+}
+
+fn at_cost(addition: Addition, cents: Cents, shares: List<Cents>) -> Addition {
+  Addition { ..addition, final_cost: FinalCost { amount: Amount { cents }, shares } }
+}
+
+fn cheaper() -> Addition { at_cost(bought(), 7200_00, [4500_00, 2700_00, 0]) }
+
+test "only the manager can enter or remove a final cost" {
+  (was, now) = each((bought(), cheaper()), (cheaper(), bought()))
+  var before = sample_state()
+  put(edit before, "tutus", was)
+  expect broken_rule_from(before, "mia", db => put(edit db, "tutus", now)) is none
+  expect broken_rule_from(before, "ann", db => put(edit db, "tutus", now))
+    == "only the manager can propose, edit or decide on an addition"
+}
+
+test "nothing else about an approved addition changes along with its final cost" {
+  changed = each(Addition { ..cheaper(), ballot: 2 }, due_in(100h, cheaper()))
+  expect broken_by_replacing(bought(), changed)
+    == "an approved addition can only be reopened, or have its final cost changed"
+}
+
+test "a final cost is paid for in full, and raises no approved share" {
+  changed = each(
+    at_cost(bought(), 7200_00, [4500_00, 2699_99, 0]),
+    at_cost(bought(), 7200_00, [4500_01, 2700_00, 0]),
+    at_cost(bought(), 7200_00, [4500_00, 2700_00]),
+    at_cost(bought(), 7200_00, [3600_00, 2160_00, 1440_00]),
+    at_cost(bought(), 8000_01, [5000_01, 3000_00, 0]),
+    at_cost(unanswered(), 7200_00, [4500_00, 2700_00, 0]),
+  )
+  expect broken_by_replacing(bought(), changed)
+    == "a final cost is paid for in full, and raises no approved share"
+}
+
+test "a final cost is divided by the percentages of those who were charged" {
+  changed = each(
+    at_cost(bought(), 7200_00, [4500_01, 2699_99, 0]),
+    at_cost(bought(), 6000_01, [3750_00, 2250_01, 0]),
+    at_cost(bought(), 5000_00, [5000_00, 0, 0]),
+  )
+  expect broken_by_replacing(bought(), changed)
+    == "a final cost is divided by the percentages of those who were charged"
+}
+
+test "a release's first test of its rows finds a final cost that's underpaid, or raises a share" {
+  var rows = sample_state()
+  put(edit rows, "tutus", cheaper())
+  expect rows.has_valid_rows()
+  put(edit rows, "tutus", at_cost(bought(), 7200_00, each([4500_00, 0, 0], [7200_00, 0, 0])))
+  expect not rows.has_valid_rows()
 }
 
 // ## Consent

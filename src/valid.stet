@@ -35,7 +35,9 @@ fn State.has_valid_rows(self) -> Bool {
 fn has_valid_shares(addition: Addition?) -> Bool {
   claim if result and addition is some(it) { is_paid_by_backers(it) }
 
-  fair.only_backers_pay(addition) and fair.is_paid_in_full(addition)
+  fair.only_backers_pay(addition)
+    and fair.is_paid_in_full(addition)
+    and fair.final_cost_fits(addition)
 }
 
 // ## For proofs
