@@ -73,7 +73,7 @@ test "a new final cost replaces the last, the price removes it, and a repeat doe
 test "nobody who was dropped comes back" {
   play(() => {
     cast = start_busy_swan_lake()
-    snow = cast.mia.send(Server.additions.list(cast.id))[1].id
+    snow = cast.addition_ids()[1]
     cast.set_cost(snow, dollars(1000))
     expect cast.outcomes(snow)[1] == :dropped(720_00)
     expect cast.totals() == [105_000_00, 63_000_00, 41_000_00]

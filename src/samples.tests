@@ -79,6 +79,11 @@ pub fn Cast.propose(self, title: Title, price: Int) -> Text {
 
 pub fn Cast.addition(self, id: Str) -> ShownAddition { @mia.send(Server.additions.one(@id, id)) }
 
+// The oldest comes first.
+pub fn Cast.addition_ids(self) -> List<Text> {
+  @mia.send(Server.additions.list(@id)).map(it => it.id)
+}
+
 pub fn question(who: TestClient, production_id: Str, id: Str) -> Question {
   (who.send(Server.answers.ballot(production_id, id)) else panic("they have no company")).question
 }

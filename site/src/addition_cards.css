@@ -1,6 +1,7 @@
 .heading { display: flex; justify-content: space-between; align-items: baseline; gap: 1rem }
 h3 { font-family: var(--font-heading); font-size: 1.25rem }
 .price { white-space: nowrap }
+.cost-label { font-size: .875rem; font-weight: 400 }
 .withdrawn { background: none; border-style: dashed }
 .withdrawn .price { color: var(--muted-foreground); font-weight: 400; text-decoration: line-through }
 

@@ -1,6 +1,7 @@
 // The additions, as the overview lists them.
 import locale
 import widgets/relative_time { RelativeTime }
+import ../../share/money { Currency }
 import ../../src/productions { ShownProduction }
 import ../../src/shown { ShownAddition }
 import ./company { CompanyName }
@@ -13,7 +14,7 @@ pub view AdditionCards(id: Text, production: ShownProduction, additions: List<Sh
       <li class="card stack" class.withdrawn={addition.stage is :withdrawn}>
         <div class="heading">
           <h3><a href="/productions/{id}/additions/{addition.id}">{addition.proposal.title}</a></h3>
-          <b class="price">{amount(addition.proposal.price.cents, production.terms.currency)}</b>
+          <b class="price"><Cost addition={addition} currency={production.terms.currency}/></b>
         </div>
         <StageLine production={production} addition={addition}/>
         if addition.stage is not :withdrawn {
@@ -34,6 +35,16 @@ pub view AdditionCards(id: Text, production: ShownProduction, additions: List<Sh
       </li>
     }
   </ul>
+}
+
+// Its final cost, or its price if it has none.
+pub view Cost(addition: ShownAddition, currency: Currency) {
+  if addition.final_cost is some(cost) {
+    <small class="muted cost-label">"Final cost"</small>
+    " {amount(cost.amount.cents, currency)}"
+  } else {
+    {amount(addition.proposal.price.cents, currency)}
+  }
 }
 
 pub view StageLine(production: ShownProduction, addition: ShownAddition) {

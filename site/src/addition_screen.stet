@@ -4,11 +4,12 @@ import ../../src/answers
 import ../../src/decisions
 import ../../src/history
 import ../../src/productions
-import ./addition_cards { StageLine }
+import ./addition_cards { Cost, StageLine }
 import ./answer_form { AnswerCard, InheritedDecline }
 import ./decision_card { DecisionCard }
 import ./division_views { Rounds, ShareBar, Standings }
 import ./figures { amount }
+import ./final_cost_form { FinalCostForm }
 import ./history_screen { Timeline }
 import ./page_links { PageLinks }
 import ./production_layout { ProductionLayout }
@@ -33,9 +34,14 @@ view AdditionScreen(
     <div class="summary stack">
       <div class="heading">
         <h2>{@proposal.title}</h2>
-        <b class="price">{amount(@proposal.price.cents, @production.terms.currency)}</b>
+        <b class="price"><Cost addition={@addition} currency={@production.terms.currency}/></b>
       </div>
       <StageLine production={@production} addition={@addition}/>
+      if @addition.final_cost is not none {
+        <p class="approved-price">
+          "Its price was {amount(@proposal.price.cents, @production.terms.currency)}."
+        </p>
+      }
       if not @proposal.details.is_blank() { <p class="details">{@proposal.details}</p> }
     </div>
     <div class="actions stack">
@@ -47,6 +53,9 @@ view AdditionScreen(
         }
       }
       <DecisionCard id={id} production={@production} addition={@addition} obstacle={@obstacle}/>
+      if @production.is_manager and @addition.stage is :approved {
+        <FinalCostForm id={id} addition={@addition} currency={@production.terms.currency}/>
+      }
     </div>
     <div class="workings stack">
       <div class="card stack">
@@ -60,7 +69,13 @@ view AdditionScreen(
       </div>
       if @has_dropped and @addition.stage is not :withdrawn {
         <div class="card stack">
-          <h2>"How it's divided"</h2>
+          <h2>
+            if @addition.final_cost is none {
+              "How it's divided"
+            } else {
+              "How the price was divided"
+            }
+          </h2>
           <Rounds production={@production} addition={@addition}/>
         </div>
       }

@@ -5,6 +5,8 @@
 .standings > li { align-items: baseline }
 .standings small, q { display: block; margin-inline-start: 1.1rem; white-space: normal }
 q { margin-top: .25rem; font-style: italic; overflow-wrap: anywhere }
+.shares { text-align: end }
+.shares .approved-share { margin: 0; color: var(--muted-foreground); font-variant-numeric: tabular-nums; white-space: nowrap }
 .outcome { font-variant-numeric: tabular-nums; white-space: nowrap }
 
 .rounds { display: grid; gap: 1.25rem; padding: 0; list-style: none }

@@ -6,26 +6,30 @@ import ../../src/shown { ShownAddition, Standing }
 import ./company { CompanyName, place_of }
 import ./figures { amount, percent }
 
-// Each payer's part of the price, as a bar. It's empty if nobody can pay.
+// Each payer's part of the cost, as a bar. It's empty if nobody can pay.
 pub view ShareBar(production: ShownProduction, addition: ShownAddition) {
-  live last_round: List<Portion> = if addition.is_funded {
+  live parts: List<Portion> = if addition.final_cost is some(cost) {
+    cost.shares.map(share => if share > 0 { Portion.fits(share) } else { :out })
+  } else if addition.is_funded {
     addition.rounds.last() else []
   } else {
     []
   }
 
-  <RoundBar production={production} addition={addition} round={@last_round}/>
+  <RoundBar production={production} addition={addition} round={@parts}/>
 }
 
 // The figures are always written beside it, so screen readers can skip it.
 view RoundBar(production: ShownProduction, addition: ShownAddition, round: List<Portion>) {
+  live whole = round.filter_map(share_in).sum()
+
   <div class="bar" aria-hidden="true">
     for i, portion in round key i {
       share = share_in(portion) else continue
       <span
         class="company-{place_of(production, addition.standings[i].partner_id)}"
         class.over={portion is :over(_)}
-        style.width="{(100.0 * F64(share) / F64(addition.proposal.price.cents)).round_to(1)}%"
+        style.width="{(100.0 * F64(share) / F64(@whole)).round_to(1)}%"
       ></span>
     }
   </div>
@@ -54,7 +58,12 @@ pub view Standings(production: ShownProduction, addition: ShownAddition) {
           </small>
           if not standing.comment.is_blank() { <q>{standing.comment}</q> }
         </div>
-        <Outcome production={production} addition={addition} standing={standing}/>
+        <span class="shares">
+          <Outcome production={production} addition={addition} standing={standing}/>
+          if addition.final_cost is not none and standing.outcome is :pays(share) {
+            <small class="approved-share">"{amount(share, production.terms.currency)} of the price"</small>
+          }
+        </span>
       </li>
     }
   </ul>
@@ -64,7 +73,9 @@ pub view Outcome(production: ShownProduction, addition: ShownAddition, standing:
   live currency = production.terms.currency
 
   match standing.outcome {
-    :pays(share) if addition.stage is :approved => <b class="outcome">{amount(share, @currency)}</b>
+    :pays(share) if addition.stage is :approved => <b class="outcome">
+      {amount(final_share(addition, standing) else share, @currency)}
+    </b>
     :pays(share) if addition.stage is :open => <span class="outcome">
       "Would pay " <b>{amount(share, @currency)}</b>
     </span>
@@ -74,6 +85,12 @@ pub view Outcome(production: ShownProduction, addition: ShownAddition, standing:
     :waiting if addition.stage is :open => <span class="outcome muted">"No answer yet"</span>
     :waiting => <span class="outcome muted">"Didn't answer"</span>
   }
+}
+
+// This is none if the addition has no final cost.
+fn final_share(addition: ShownAddition, standing: Standing) -> Int? {
+  cost = try addition.final_cost
+  cost.shares[addition.standings.find(standing) else panic("it's one of this addition's")]
 }
 
 pub view Rounds(production: ShownProduction, addition: ShownAddition) {
