@@ -9,7 +9,7 @@ import ./main { play }
 import ./payment_calls
 import ./productions
 import ./samples {
-  Cast, aurora, city, partner, payment, proposal, read_everything, refund, start_swan_lake,
+  Cast, aurora, city, dollars, partner, payment, proposal, read_everything, refund, start_swan_lake,
   swan_lake, with_representative,
 }
 import ./terms { Company, Terms }
@@ -94,6 +94,7 @@ type Write =
   | hurry
   | answer
   | reopen
+  | set_cost
   | amend
   | ask
   | drop_change
@@ -116,6 +117,14 @@ fn send(cast: Cast, tutus: Str, write: Write, number: Int) {
     :reopen => {
       cast.withdraw(tutus)
       cast.reopen(tutus)
+    }
+    :set_cost => {
+      if number == 1 {
+        for who in [copy cast.ann, copy cast.bo, copy cast.cy] { cast.back(who, tutus, 8000) }
+        cast.approve(tutus)
+      }
+
+      cast.set_cost(tutus, dollars(1000 + number))
     }
     :amend => {
       var terms = swan_lake()

@@ -8,7 +8,7 @@ import ./account { joined, signed_in }
 import ./addition { Choice, Proposal }
 import ./balances
 import ./commitments
-import ./division { Offer, divide, split }
+import ./division { Offer, Weight, divide, split }
 import ./entry { Kind }
 import ./ledger
 import ./main { play }
@@ -29,6 +29,17 @@ type Partnership = first | new_budget | reordered | without_city | retitled | di
 type Limit = declines | low | middling | high
 type Price = small | large
 
+// Some of these are the prices, and some are just under or over one.
+table Invoice | cents: Cents {
+  a_cent      | 1
+  under_small | 100_00
+  small       | 100_01
+  between     | 777_77
+  round       | 1000_00
+  large       | 1000_01
+  over_large  | 1200_00
+}
+
 // No sum of these comes within an hour of a limit, so the time that requests take doesn't matter.
 table Notice | hours: Int {
   short      | 10
@@ -46,6 +57,7 @@ type Action =
   | all_answer(Which, [Limit; 4])
   | reprice(Which, Price)
   | approve(Which)
+  | set_cost(Which, Invoice)
   | withdraw(Which)
   | reopen(Which)
   | move_deadline(Which, Notice)
@@ -130,15 +142,20 @@ fn terms_of(partnership: Partnership) -> Terms {
 
 // ## The model
 
-// `answers`, `decliners` and `charges` are by company id, and only an approved addition has
-// charges.
+// What a company was charged at an approval, and its percentage then.
+data Payer { id: Int, weight: Weight, cents: Int }
+
+// `answers`, `decliners` and `charges` are by company id, and only an approved addition has payers
+// and charges.
 data Item {
   price: Cents,
   hours_left: Int,
   stage: Stage = :open,
   answers: Map<Int, Limit> = Map(),
   decliners: Map<Int, Person> = Map(),
+  payers: List<Payer> = [],
   charges: Map<Int, Int> = Map(),
+  final_cost: Cents? = none,
 }
 
 fn Item.afresh(self) -> Item {
@@ -183,9 +200,7 @@ fn Model.loses_a_payer(self, terms: Terms) -> Bool {
     if is_involved and not terms.partners.any(it => it.id == firm.id) { return true }
   }
 
-  @items.any(item => {
-    item.charges.any((id, cents) => cents > 0 and not terms.partners.any(it => it.id == id))
-  })
+  @items.any(item => item.payers.any(payer => not terms.partners.any(it => it.id == payer.id)))
 }
 
 fn Model.adopt(edit self, terms: Terms) {
@@ -307,7 +322,26 @@ fn Model.take_step(edit self, action: Action) -> Bool {
       has_waited = item.hours_left <= 0 or item.answers.size == @terms.partners.size
       if item.stage is not :open or not has_waited or shares.sum() == 0 { return false }
       item.stage = :approved
-      for i, it in @terms.partners { item.charges[it.id] = shares[i] }
+      for i, it in @terms.partners {
+        item.charges[it.id] = shares[i]
+        if shares[i] > 0 {
+          item.payers.push(Payer { id: it.id, weight: it.percent.units, cents: shares[i] })
+        }
+      }
+    }
+    :set_cost(which, invoice) => {
+      edit item = @items[Int(which)]
+      if item.stage is not :approved { return false }
+      is_price = invoice.cents == item.price
+      shares = split(invoice.cents, item.payers.map(it => it.weight))
+      var charges = Map<Int, Int>()
+      for i, payer in item.payers {
+        charges[payer.id] = if is_price { payer.cents } else { shares[i] }
+      }
+
+      if item.payers.any(it => (charges.get(it.id) else 0) > it.cents) { return false }
+      item.charges = charges
+      item.final_cost = if is_price { none } else { invoice.cents }
     }
     :withdraw(which) => {
       if @items[Int(which)].stage is not :open { return false }
@@ -375,6 +409,7 @@ fn send(cast: Cast, people: [scenarios.TestClient], ids: [Text], action: Action)
       deadline: Clock.now() + 24h * 4,
     })
     :approve(which) => cast.approve(ids[Int(which)])
+    :set_cost(which, invoice) => cast.set_cost(ids[Int(which)], Amount { cents: invoice.cents })
     :withdraw(which) => cast.withdraw(ids[Int(which)])
     :reopen(which) => cast.reopen(ids[Int(which)])
     :move_deadline(which, notice) => cast.revise(ids[Int(which)], Proposal {
@@ -465,7 +500,7 @@ fn expect_same(cast: Cast, ids: [Text], model: Model) {
   ledger = cast.bo.send(Server.ledger.read(cast.id))
   expect ledger.lines.map(it => it.shares) == [bases] + lines + [totals, paid, owed]
   expect ledger.lines[lines.size + 1].cents
-    == model.terms.budget.cents + approved.sum(it => it.price)
+    == model.terms.budget.cents + approved.sum(it => it.final_cost else it.price)
 
   summary = cast.bo.send(Server.productions.list(none)).summaries[0]
   expect summary.total == totals.sum()
@@ -473,7 +508,7 @@ fn expect_same(cast: Cast, ids: [Text], model: Model) {
   expect summary.unconfirmed == model.pending.count(it => model.receives(:bo, it))
   for i, item in model.items {
     shown = cast.addition(ids[i])
-    expect shown.stage == item.stage
+    expect shown.stage == item.stage and shown.final_cost?.amount.cents == item.final_cost
     expect (shown.proposal.deadline - Clock.now() - 1h * item.hours_left).abs() < 1h
   }
 
@@ -592,6 +627,28 @@ test "the server agrees with the model as changes wait, and deadlines move" with
     :let_pass(:a_month),
     :put_into_effect,
     :cancel,
+  ])
+}
+
+test "the server agrees with the model as final costs are entered, refused and removed"
+    with scenarios {
+  compare([
+    :set_cost(:tutus, :between),
+    :all_answer(:tutus, [:high, :high, :high, :declines]),
+    :approve(:tutus),
+    :money(:enter(none, :boreal, :payment, :part)),
+    :money(:call(:whole, :fair)),
+    :amend(:reordered),
+    :set_cost(:tutus, :between),
+    :set_cost(:tutus, :large),
+    :restart,
+    :set_cost(:tutus, :a_cent),
+    :amend(:without_city),
+    :money(:call(:whole, :fair)),
+    :set_cost(:tutus, :round),
+    :set_cost(:tutus, :small),
+    :reopen(:tutus),
+    :amend(:without_city),
   ])
 }
 

@@ -218,6 +218,24 @@ test "the limit of a company that pays stays hidden once the addition is approve
   })
 }
 
+// Boreal's share of $8,297 would be between its two limits, and its share of $8,100 under both.
+test "the manager can't find a limit by trying final costs" {
+  set_time_limit(5m)
+  two_worlds.run(play, worlds => {
+    cast = start_swan_lake()
+    (tutus, outsiders) = (cast.propose("Tutus", 8000), [copy cast.mia, copy cast.cy])
+    back_in_secret(edit worlds, cast, tutus, 3111, outsiders)
+    cast.back(cast.ann, tutus, 8000)
+    cast.decline(cast.cy, tutus)
+    cast.approve(tutus)
+    statuses = [9000, 8297, 8100, 7200].map(
+      cost => cast.mia.post_call(cast.costing(tutus, dollars(cost))).status()
+    )
+    expect statuses.map(status => status == 200) == [false, false, false, true]
+    look(outsiders, cast, tutus)
+  })
+}
+
 test "a representative's successor can't read or guess their limit, even if it's the manager" {
   set_time_limit(5m)
   two_worlds.run(play, worlds => {
