@@ -44,7 +44,7 @@ pub data Addition {
   ballot: Int,
   final_cost: FinalCost? = none,
   cost_changes: Int = 0,
-}
+} where final_cost is none or status is :approved(_)
 
 pub fn Addition.new(proposal: Proposal, terms: Terms) -> Addition {
   Addition { proposal, stakes: blank_stakes(terms), status: :open, ballot: 1 }
@@ -53,8 +53,8 @@ pub fn Addition.new(proposal: Proposal, terms: Terms) -> Addition {
 // Clears every answer and any final cost, and puts the addition to the partners as they are now.
 pub fn Addition.ask_again(edit self, terms: Terms) {
   @stakes = blank_stakes(terms)
-  @status = :open
   @final_cost = none
+  @status = :open
   @ballot += 1
 }
 
@@ -147,7 +147,7 @@ pub fn Addition.obstacle(self, now: Moment) -> Str? {
 }
 
 pub fn Addition.approve(edit self, now: Moment) {
-  claim if succeeds { fair.is_divided(self) }
+  claim if succeeds { fair.is_divided(self) and fair.has_fair_cost(self) }
   claim if succeeds {
     fair.only_backers_pay(self) and fair_totals.is_paid_by_backers(self)
   }
@@ -167,32 +167,46 @@ pub fn Addition.cost(self) -> Amount { @final_cost?.amount else @proposal.price 
 
 // Gives an approved addition this final cost, or none if it's the price.
 pub fn Addition.set_cost(edit self, amount: Amount) {
-  :approved(agreed) = @status
-    else fail calls.invalid("Only an approved addition can have a final cost.")
-  @final_cost = if amount == @proposal.price { none } else { FinalCost(amount, @stakes, agreed) }
+  claim if succeeds {
+    @cost() == amount and (@final_cost is none) == (amount == @proposal.price)
+  }
+
+  claim if succeeds { fair.has_fair_cost(self) }
+
+  :approved(agreed) =
+    @status else fail calls.invalid("Only an approved addition can have a final cost.")
+  @final_cost = if amount == @proposal.price {
+    none
+  } else {
+    FinalCost(amount, weights_of_charged(@stakes, agreed.shares), agreed.shares)
+  }
+
   @cost_changes += 1
+}
+
+fn weights_of_charged(stakes: [Stake], approved: [Cents]) -> List<Weight> {
+  claim identical(result, fair.payers_weights(stakes, approved))
+
+  if approved.size != stakes.size { panic("every stake has a share") }
+  List.filled_by(stakes.size, i => if approved[i] > 0 { stakes[i].percent.units } else { 0 })
 }
 
 // No share may rise, even within its limit. If the limits decided what's refused, the manager could
 // find one by trying amounts.
-fn FinalCost.new(amount: Amount, stakes: [Stake], agreed: Division) -> FinalCost {
-  if amount.cents > agreed.shares.sum() {
+fn FinalCost.new(amount: Amount, weights: [Weight], approved: [Cents]) -> FinalCost {
+  if amount.cents > approved.sum() {
     fail calls.invalid(
       "A final cost can't be above the price, since that could pass a company's private limit. To ask for more, reopen the addition and change its price.",
       field: "amount",
     )
   }
 
-  weights: List<Weight> =
-    List.filled_by(stakes.size, i => if agreed.shares[i] > 0 { stakes[i].percent.units } else { 0 })
   shares = division.split(amount.cents, weights)
-  for i, stake in stakes {
-    if shares[i] > agreed.shares[i] {
-      fail calls.invalid(
-        "At that amount, {stake.company} would get an odd cent on top of its approved share, which could pass its private limit. Enter a slightly different amount.",
-        field: "amount",
-      )
-    }
+  if any i in 0..shares.size { shares[i] > approved[i] } {
+    fail calls.invalid(
+      "At that amount, a company would get an odd cent on top of its approved share, which could pass its private limit. Enter a slightly different amount.",
+      field: "amount",
+    )
   }
 
   FinalCost { amount, shares }

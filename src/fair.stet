@@ -132,11 +132,8 @@ pub fn waits_for_answers(now: Addition?, time: Moment) -> Bool {
 }
 
 pub fn keeps_approval(was: Addition?, now: Addition?) -> Bool {
-  (some(earlier), some(_)) = (was, charges(was)) else return true
-  later = now else return false
-  earlier
-    == Addition { ..later, final_cost: earlier.final_cost, cost_changes: earlier.cost_changes }
-    or (later.status is :open and has_no_answers(later))
+  if charges(was) is none or changes_only_cost(was, now) { return true }
+  now is some(later) and later.status is :open and has_no_answers(later)
 }
 
 // A withdrawn addition isn't put to new partners or percentages, so its stakes may be out of date.
@@ -147,8 +144,20 @@ pub fn keeps_withdrawal(was: Addition?, now: Addition?) -> Bool {
 
 // ## Final costs
 
+// It was approved already, and is the same but for its final cost.
+pub fn changes_only_cost(was: Addition?, now: Addition?) -> Bool {
+  (some(earlier), some(later)) = (was, now) else return false
+  earlier.status is :approved(_)
+    and earlier.status == later.status
+    and earlier.proposal == later.proposal
+    and earlier.stakes == later.stakes
+    and earlier.ballot == later.ballot
+}
+
 // With `only_backers_pay`, this keeps a final cost's shares within the limits too.
 pub fn final_cost_fits(now: Addition?) -> Bool {
+  claim if now?.final_cost is none or has_fair_cost(now) { result }
+
   some(Addition { final_cost: some(cost), .. }) = now else return true
   approved = charges(now) else return false
   cost.shares.sum() == cost.amount.cents
@@ -157,9 +166,25 @@ pub fn final_cost_fits(now: Addition?) -> Bool {
 }
 
 pub fn final_cost_follows_percentages(now: Addition?) -> Bool {
+  claim if now?.final_cost is none or has_fair_cost(now) { result }
+
   some(Addition { stakes, final_cost: some(cost), .. }) = now else return true
   weights = payers_weights(stakes, charges(now) else return false)
   weights.sum() > 0 and cost.shares == split(cost.amount.cents, weights)
+}
+
+// Those two for proofs, which can then pass them along without going through the division.
+pub spec fn has_fair_cost(now: Addition?) -> Bool {
+  opaque
+
+  some(Addition { stakes, status, final_cost: some(cost), .. }) = now else return true
+  :approved(agreed) = status else return false
+  weights = payers_weights(stakes, agreed.shares)
+  weights.sum() > 0
+    and identical(cost.shares, split(cost.amount.cents, weights))
+    and cost.shares.sum() == cost.amount.cents
+    and cost.shares.size == agreed.shares.size
+    and every i, share in cost.shares { share <= agreed.shares[i] }
 }
 
 // Each company's percentage at the approval if it was charged then, and otherwise zero.

@@ -2,6 +2,7 @@
 // calls none of the code that adds them up, so that one slip can't be in both.
 part fair_totals_proofs
 
+import ../share/money { Cents }
 import ./addition { Addition, Stake }
 import ./commitments { Commitment }
 import ./fair
@@ -33,7 +34,7 @@ pub spec fn are_own_shares(totals: [Commitment], terms: Terms, additions: [Addit
 
 // No cent is lost, and none is charged twice.
 spec fn cover_the_cost(totals: [Commitment], terms: Terms, additions: [Addition]) -> Bool {
-  totals.sum(it => it.total) == terms.budget.cents + additions.sum(it => approved_price(it))
+  totals.sum(it => it.total) == terms.budget.cents + additions.sum(it => approved_cost(it))
 }
 
 // On top of the base budget, no company owes more than it offered for the approved additions.
@@ -48,7 +49,8 @@ pub spec fn is_sound(addition: Addition, terms: Terms) -> Bool {
   is_paid_by_backers(addition) and fair.fits_partners(addition, terms.partners)
 }
 
-// If it's approved, it's paid in full, by backers who are within their limits.
+// If it's approved, it's paid in full, by backers who are within their limits. So is any final
+// cost.
 pub spec fn is_paid_by_backers(addition: Addition) -> Bool {
   opaque
 
@@ -56,6 +58,11 @@ pub spec fn is_paid_by_backers(addition: Addition) -> Bool {
   division.shares.size == addition.stakes.size
     and division.shares.sum() == addition.proposal.price.cents
     and every i, stake in addition.stakes { division.shares[i] <= limit_of(stake) }
+    and if addition.final_cost is some(cost) {
+      cost.shares.size == division.shares.size
+        and cost.shares.sum() == cost.amount.cents
+        and every i, share in cost.shares { share <= division.shares[i] }
+    }
 }
 
 // ## Helpers
@@ -66,9 +73,14 @@ pub spec fn charge(addition: Addition, partner_id: Int) -> Int {
 }
 
 pub spec fn charge_at(addition: Addition, position: Int, partner_id: Int) -> Int {
-  :approved(division) = addition.status else return 0
   is_own = addition.stakes.get(position)?.partner_id == partner_id
-  if is_own { division.shares.get(position) else 0 } else { 0 }
+  if is_own { shares_in_force(addition).get(position) else 0 } else { 0 }
+}
+
+// A final cost's shares take the place of the approved ones.
+spec fn shares_in_force(addition: Addition) -> [Cents] {
+  :approved(division) = addition.status else return []
+  if addition.final_cost is some(cost) { cost.shares } else { division.shares }
 }
 
 // The most that a company said it would pay for an approved addition.
@@ -81,6 +93,8 @@ spec fn limit_of(stake: Stake) -> Int {
   if stake.answer?.reply.choice is some(:back(limit)) { limit.cents } else { 0 }
 }
 
-spec fn approved_price(addition: Addition) -> Int {
-  if addition.status is :approved(_) { addition.proposal.price.cents } else { 0 }
+// An approved addition's final cost, or its price if it has none.
+spec fn approved_cost(addition: Addition) -> Int {
+  if addition.status is not :approved(_) { return 0 }
+  if addition.final_cost is some(cost) { cost.amount.cents } else { addition.proposal.price.cents }
 }

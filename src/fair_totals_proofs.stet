@@ -27,9 +27,9 @@ proof fn totals_cover_the_cost(totals: [Commitment], terms: Terms, additions: [A
   prove terms.partners.map(it => it.id).size == totals.size
   prove totals.all_distinct(it => it.partner_id)
   prove every addition in additions {
-    approved_price(addition) == totals.sum(it => charge(addition, it.partner_id))
+    approved_cost(addition) == totals.sum(it => charge(addition, it.partner_id))
   } by {
-    charges_make_the_price(totals, terms, addition)
+    charges_make_the_cost(totals, terms, addition)
   }
 
   sum_by_rows_or_columns(
@@ -37,21 +37,22 @@ proof fn totals_cover_the_cost(totals: [Commitment], terms: Terms, additions: [A
     additions,
     (it, addition) => charge(addition, it.partner_id),
     it => it.approved,
-    addition => approved_price(addition),
+    addition => approved_cost(addition),
   )
   prove totals.sum(it => it.total) == totals.sum(it => it.base) + totals.sum(it => it.approved)
 }
 
-proof fn charges_make_the_price(totals: [Commitment], terms: Terms, addition: Addition) {
+proof fn charges_make_the_cost(totals: [Commitment], terms: Terms, addition: Addition) {
   require is_sound(addition, terms) and totals.all_distinct(it => it.partner_id)
   require totals.size == terms.partners.size
   require every i, partner in terms.partners { totals[i].partner_id == partner.id }
-  claim approved_price(addition) == totals.sum(it => charge(addition, it.partner_id))
+  claim approved_cost(addition) == totals.sum(it => charge(addition, it.partner_id))
 
-  if addition.status is :approved(division) {
+  if addition.status is :approved(_) {
+    shares = shares_in_force(addition)
     positions = range_list(0, addition.stakes.size)
     prove every i in positions {
-      (division.shares.get(i) else 0) == totals.sum(it => charge_at(addition, i, it.partner_id))
+      (shares.get(i) else 0) == totals.sum(it => charge_at(addition, i, it.partner_id))
     } by {
       share_is_charged_once(totals, addition, i)
     }
@@ -61,9 +62,9 @@ proof fn charges_make_the_price(totals: [Commitment], terms: Terms, addition: Ad
       positions,
       (it, i) => charge_at(addition, i, it.partner_id),
       it => charge(addition, it.partner_id),
-      i => division.shares.get(i) else 0,
+      i => shares.get(i) else 0,
     )
-    prove positions.sum(i => division.shares.get(i) else 0) == division.shares.sum()
+    prove positions.sum(i => shares.get(i) else 0) == shares.sum()
   } else {
     prove every it in totals { charge(addition, it.partner_id) == 0 }
   }

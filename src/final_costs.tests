@@ -224,7 +224,7 @@ test "a lower cost can't move an odd cent onto a company, and so take it past it
 
     // That would be $450.02, $450.02 and $100.01.
     expect cast.set_cost(snow, Amount { cents: 1000_05 }) fails e
-      and e.message.contains("City Dance would get an odd cent")
+      and e.message.contains("would get an odd cent")
     cast.set_cost(snow, Amount { cents: 1000_04 })
     expect in_ledger(cast, snow) == [450_02, 450_02, 100_00]
   })

@@ -2,13 +2,14 @@
 // each of its public functions returns true. `fails nothing` makes them compare refusals too.
 import server/backend { Now, User }
 import ../share/money { Amount }
-import ./addition { Addition, Answer, Reply }
+import ./addition { Addition, Answer, FinalCost, Reply }
 import ./additions
 import ./answers
 import ./balances
 import ./commitments
 import ./consents
 import ./decisions
+import ./fair
 import ./history
 import ./ledger
 import ./payment_calls
@@ -101,6 +102,37 @@ pub fn limit_is_not_shown(
 
   (before, after) = (ShownAddition(db, id, saved), ShownAddition(db, id, changed))
   proof_only(not identical(changed.division(), saved.division()) or before == after)
+}
+
+// Whether a final cost is refused, in what words, and how it's divided don't depend on any answer,
+// and so on any limit, once the addition is approved.
+pub fn final_cost_ignores_limits(
+  saved: Addition,
+  position: Size,
+  other_answer: Answer,
+  amount: Amount,
+) -> ProofOnly<Bool> fails nothing {
+  claim result
+
+  if position >= saved.stakes.size { return proof_only(true) }
+  var changed = copy saved
+  changed.stakes[position].answer = other_answer
+  prove if saved.status is :approved(agreed) {
+    identical(
+      fair.payers_weights(saved.stakes, agreed.shares),
+      fair.payers_weights(changed.stakes, agreed.shares),
+    )
+  }
+
+  before = outcome(() => final_cost_at(saved, amount))
+  after = outcome(() => final_cost_at(changed, amount))
+  proof_only(identical(before, after))
+}
+
+fn final_cost_at(take saved: Addition, amount: Amount) -> FinalCost? {
+  var addition = saved
+  addition.set_cost(amount)
+  addition.final_cost
 }
 
 type Outcome<T, E> = replied(T) | refused(E)

@@ -49,16 +49,16 @@ pub State is saved_state.Stored {
       tx.keeps_rule("changing the price or the wording clears every answer", are_cleared)
     proved require kept_cleared
 
-    backers_pay = each_addition(before, after, (_, now, _) => fair.only_backers_pay(now))
+    backers_pay = each_decision(before, after, now => fair.only_backers_pay(now))
     kept_limits =
       tx.keeps_rule("a company only pays for what it backed, and within its limit", backers_pay)
     proved require kept_limits
 
-    is_paid = each_addition(before, after, (_, now, _) => fair.is_paid_in_full(now))
+    is_paid = each_decision(before, after, now => fair.is_paid_in_full(now))
     kept_paid = tx.keeps_rule("an approved addition is paid for in full", is_paid)
     proved require kept_paid
 
-    has_waited = each_addition(before, after, (_, now, _) => fair.waits_for_answers(now, tx.now))
+    has_waited = each_decision(before, after, now => fair.waits_for_answers(now, tx.now))
     kept_wait = tx.keeps_rule("an approval waits for every answer, or for the deadline", has_waited)
     proved require kept_wait
 
@@ -73,7 +73,7 @@ pub State is saved_state.Stored {
     kept_withdrawals = tx.keeps_rule("a withdrawn addition can only be reopened", stays_out)
     proved require kept_withdrawals
 
-    is_divided = each_addition(before, after, (_, now, _) => fair.follows_percentages(now))
+    is_divided = each_decision(before, after, now => fair.follows_percentages(now))
     kept_division =
       tx.keeps_rule("an approved addition is divided by its backers' percentages", is_divided)
     proved require kept_division
@@ -302,6 +302,12 @@ fn each_addition(
   after.additions.all_changes(before.additions, (key, was, now) => {
     rule(opened(was), opened(now), opened(after.productions.get(key.0)))
   })
+}
+
+// Tests each addition that has changed in more than its final cost. An approval is judged once, as
+// it's made.
+fn each_decision(before: State, after: State, rule: fn(Addition?) -> Bool) -> Bool {
+  each_addition(before, after, (was, now, _) => fair.changes_only_cost(was, now) or rule(now))
 }
 
 // Tests each change of terms that comes once a production is under way, given what they were,

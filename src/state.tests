@@ -374,7 +374,6 @@ test "a final cost is paid for in full, and raises no approved share" {
     at_cost(bought(), 7200_00, [4500_00, 2700_00]),
     at_cost(bought(), 7200_00, [3600_00, 2160_00, 1440_00]),
     at_cost(bought(), 8000_01, [5000_01, 3000_00, 0]),
-    at_cost(unanswered(), 7200_00, [4500_00, 2700_00, 0]),
   )
   expect broken_by_replacing(bought(), changed)
     == "a final cost is paid for in full, and raises no approved share"

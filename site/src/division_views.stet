@@ -61,7 +61,9 @@ pub view Standings(production: ShownProduction, addition: ShownAddition) {
         <span class="shares">
           <Outcome production={production} addition={addition} standing={standing}/>
           if addition.final_cost is not none and standing.outcome is :pays(share) {
-            <small class="approved-share">"{amount(share, production.terms.currency)} of the price"</small>
+            <small class="approved-share">
+              "{amount(share, production.terms.currency)} of the price"
+            </small>
           }
         </span>
       </li>

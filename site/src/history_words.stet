@@ -51,8 +51,9 @@ pub fn particulars(deed: Deed, currency: Currency) -> List<Text> {
     :entered(transfer, false) | :confirmed_entry(transfer) | :canceled_entry(transfer) =>
       date_and_note(transfer)
     :called(part, due) => ["{percent(part.units)} of each commitment, by {locale.date_time(due)}"]
-    :set_final_cost(was, now) | :removed_final_cost(was, now) =>
-      ["Cost: {amount(was.cents, currency)} → {amount(now.cents, currency)}"]
+    :set_final_cost(was, now) | :removed_final_cost(was, now) => [
+      "Cost: {amount(was.cents, currency)} → {amount(now.cents, currency)}",
+    ]
     :started | :answered(_) | :withdrew | :canceled_call => []
     :accepted_change(_) | :refused_change(_) | :canceled_change | :replaced_change => []
   }
