@@ -2,7 +2,7 @@
 
 A web app for ballet companies that produce a show together. They share its agreed budget, and a later addition is paid for only by the partners who back it.
 
-The production manager enters the budget and the percentages, and proposes additions. Each company's representative declines an addition, or backs it up to a private limit. The app divides the price, shows who was dropped and why, and adds it to the companies' commitments once the manager approves it. Payments and refunds count once their receiver confirms them, which gives each company a balance, and the manager can call for a percentage to be paid by a date. After the first addition, or the first payment that counts, changes to the terms wait for the representatives' consent. There's also a ledger to download, a calendar of the companies' turns, and a history of who did what. NOTES.md has the rules, and the decisions that the brief left open.
+The production manager enters the budget and the percentages, and proposes additions. Each company's representative declines an addition, or backs it up to a private limit. The app divides the price, shows who was dropped and why, and adds it to the companies' commitments once the manager approves it. If it then costs less, the manager enters its final cost, whose shares replace the approved ones. A cost above the price is refused, for the reason at the top of NOTES.md. Payments and refunds count once their receiver confirms them, which gives each company a balance, and the manager can call for a percentage to be paid by a date. After the first addition, or the first payment that counts, changes to the terms wait for the representatives' consent. There's also a ledger to download, a calendar of the companies' turns, and a history of who did what. NOTES.md has the rules, and the decisions that the brief left open.
 
     stet run --watch    # serves it at http://127.0.0.1:8081, and needs Node 22.15 or later
     stet test           # checks the code and runs its tests
@@ -16,6 +16,7 @@ It needs no settings. Create an account, with the code that `stet run` prints in
 - **The terms at the first addition or payment are the manager's word.** Until then the manager can change nearly anything, even a representative whose payment is waiting, and nobody is asked to accept the result. So check them when the first addition arrives, and before paying.
 - **A company without a representative has no say.** That includes one whose address has no account. The manager can name anyone for it, even themselves, its share can change without it, and the manager confirms its refunds.
 - **30 days' silence can lose a representative their place.** Their successor, who may be the manager, then answers, accepts and confirms refunds for the company.
+- **A final cost is the manager's word.** Nobody confirms it or is mailed, and nothing makes them enter one. It can't take a share above the approved one.
 - **No money moves through the app.** An entry is its receiver's word that it arrived, and nothing makes them confirm it.
 - **A site that's open to the public should require invitations** (share/joining.stet). Otherwise a stranger can name anyone in a production, mail them 50 times, and save over 1 GB a day until memory is full.
 
@@ -31,13 +32,14 @@ The proofs cover calls that finish without a panic, and take Stet's store on tru
 That it matches dropping one backer at a time is only tested, and only where no share is rounded. With rounding the two can differ, by where an odd cent goes.
 
 **Proved of every mutation,** and checked again as each change is saved (src/rules.stet):
-- An approved addition has exactly that division, from each company's own percentage and limit. So it charges only companies that backed it, within their limits, and the charges add up to its price.
+- An addition is approved with exactly that division, from each company's own percentage and limit. So it charges only companies that backed it, within their limits, and the charges add up to its price.
+- A final cost is divided among just the companies that were charged at the approval, by their percentages then, with odd cents as above. Its shares add up to it, and none is above the approved one, or so above a limit.
 - An open addition is put to today's partners, at today's percentages. A company that pays for an approved one stays a partner, under the same name.
 - Changing an addition's price or wording clears every answer.
 - Only a company's representative can give its answer. The manager can only clear all the answers at once.
 - Until all the answers are cleared, only the person who gave a decline can change it.
-- Only the manager can change a production, or propose, edit or decide on an addition.
-- An addition isn't approved until every company has answered or its deadline has passed. Once it's approved or withdrawn, it can only be reopened, with no answers.
+- Only the manager can change a production, propose, edit or decide on an addition, or change its final cost.
+- An addition isn't approved until every company has answered or its deadline has passed. Once it's approved or withdrawn, it can only be reopened, with no answers and no final cost. Until then nothing about it changes but an approved one's final cost.
 - Whatever asks the companies afresh, or brings a deadline forward, leaves at least 72 hours until the deadline. So none is passed over sooner, unless an earlier release saved the deadline.
 - Only the manager can ask for a change of terms, and it starts with no acceptances. While it waits, all that can be added to it is someone's own acceptance.
 - An entry only comes to count on its receiver's word: the manager's for a payment, and for a refund the company's representative's, or the manager's if it has none with an account. It counts for its own company, and is never changed or removed afterward. So what a company has paid rises only on the manager's word, and falls only on its representative's, if it has one. Finding which addresses have accounts is only tested.
@@ -54,8 +56,8 @@ They say what can't be saved. That a fair request succeeds, and saves what was a
 That the terms change in no other way is checked as each change is saved, but isn't proved. Finding which addresses have accounts, and that a refusal ends a change, are only tested.
 
 **Proved of the totals** that the server sends for a production's overview (src/commitments.stet):
-- A company's total is its percentage of the base budget, plus just its own shares of the approved additions.
-- The totals add up to the budget plus the approved prices.
+- A company's total is its percentage of the base budget, plus just its own shares of the approved additions, which are those of the final cost if there is one.
+- The totals add up to the budget plus each approved addition's final cost, or its price if it has none.
 - Beyond the base budget, no company owes more than the limits that it gave for the approved additions.
 
 The totals and the rule about partners rest on the saved rows being valid (src/valid.stet). Every mutation is proved to keep them so. Rows that an earlier release saved are checked as a new one starts, and it won't start if they aren't. The ledger and the list of productions use the same totals, but what they make of them is only tested, and so is the forecast.
@@ -69,11 +71,12 @@ The two sums behind a call are proved too: a percentage of a commitment, rounded
 
 **Proved of what's private** (src/privacy.stet):
 - Each query that takes a production's id refuses anyone but its manager and its representatives, in the same words as if it didn't exist. The proof lists those queries, so a new one has to be added. For mutations and the list of productions, that a stranger learns nothing is only tested.
-- The view of an addition that all the partners get depends on a limit only through the division. That no other reply or refusal gives a limit away is only tested, for a backer that pays, is dropped or has a new representative (src/secrets.tests).
+- The view of an addition that all the partners get depends on a limit only through the division.
+- Dividing or refusing a final cost depends on a limit only through the approved shares. That no other reply or refusal gives a limit away is only tested, for a backer that pays, is dropped or has a new representative (src/secrets.tests).
 
 **Checked as each change is saved, but not proved:** those two rules about consent hold whichever mutation saves the terms, new terms end the change that was waiting, the percentages add up to 100, the currency is fixed while there's an addition or an entry, what a company has paid is never below zero, a company only leaves or is renamed with nothing paid and no entry waiting, each turn is a partner's and none overlap, only staff can set someone else's name, and someone's saved address is the one that they sign in with.
 
-**Only tested:** that an answer, an acceptance or an approval from an out-of-date screen is refused, the limits on an entry's date and on how many there are, that every screen stops growing however many requests someone sends (src/growth.tests), the accounts, the mail and its limits, and everything that the page shows.
+**Only tested:** that an answer, an acceptance, an approval or a final cost from an out-of-date screen is refused, the limits on an entry's date and on how many there are, that every screen stops growing however many requests someone sends (src/growth.tests), the accounts, the mail and its limits, and everything that the page shows.
 
 ## Reading the code
 - src/ is the server. Start with terms.stet, change.stet, addition.stet, division.stet, entry.stet and call.stet, which are the idea. state.stet is what's saved, rules.stet, fair.stet, fair_terms.stet and fair_payments.stet say how it may change, access.stet says who may see what, and quotas.stet how much they may add. fair_division.stet and fair_totals.stet define the words that the claims use. The files that routes.stet lists have the queries and mutations.
