@@ -16,6 +16,7 @@ import ./samples {
 }
 import ./terms { Terms }
 import ./turn { Turn }
+import ./turns
 
 // This fails if a user can see or change what's another's, or use what's only for staff. It finds
 // each export by itself.
@@ -101,7 +102,10 @@ fn set_up_production(user: TestClient, leaver: TestClient, name: Str) {
   cast.cancel()
   cast.ask(reseated)
   cast.accept(user)
-  cast.add_turn(Turn { ..turn_of(1, "2027-10-01", "2027-10-09"), venue: "{name} opera" })
+  turn = Turn { ..turn_of(1, "2027-10-01", "2027-10-09"), venue: "{name} opera" }
+  cast.add_turn(turn)
+  user.send(Server.turns.remove(id, turn))
+  cast.add_turn(turn)
   cast.approve(tutus)
   cast.set_cost(tutus, dollars(7200))
 
