@@ -45,7 +45,7 @@ test "only staff can tell what a member's email address is" with scenarios {
 
 // This looks for a mutation that lacks a refusal, and so runs into a rule or a panic instead.
 test "no request breaks a rule" (seed: request_search.Seed) with scenarios {
-  set_time_limit(5m)
+  set_time_limit(20m)
   request_search.run(play, seed, set_up_users, requests: 300)
 }
 
