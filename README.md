@@ -21,62 +21,72 @@ It needs no settings. Create an account, with the code that `stet run` prints in
 - **A site that's open to the public should require invitations** (share/joining.stet). Otherwise a stranger can name anyone in a production, mail them 50 times, and save over 1 GB a day until memory is full.
 
 ## What's proved, and what's only tested
-The proofs cover calls that finish without a panic, and take Stet's store on trust.
+The proofs cover the server, for calls that finish without a panic. They take Stet's store and its sign-in on trust. Below, a *representative* is one whose address has an account, and finding which addresses have accounts is only tested.
 
 **Proved of the division,** for any price, percentages and limits (src/division.stet):
 - The first round has every backer. Each round splits the whole price by percentage, and drops just those whose shares pass their limits. That goes on until everyone left can pay, or nobody remains and nobody pays.
 - Each share is within a cent of its exact proportion. Odd cents go to the shares that lost most by rounding down, and in a tie to the company that's listed first.
 - Only a backer pays, and never more than its limit.
-- If some group of backers could pay their exact parts of the price, none of them is dropped.
+- If some group of backers could share the whole price by their percentages, within their limits before rounding, none of them is dropped.
 
 That it matches dropping one backer at a time is only tested, and only where no share is rounded. With rounding the two can differ, by where an odd cent goes.
 
-**Proved of every mutation,** and checked again as each change is saved (src/rules.stet):
+**Proved of every request that saves something,** and checked again as it's saved (src/rules.stet):
 - An addition is approved with exactly that division, from each company's own percentage and limit. So it charges only companies that backed it, within their limits, and the charges add up to its price.
-- A final cost is divided among just the companies that were charged at the approval, by their percentages then, with odd cents as above. Its shares add up to it, and none is above the approved one, or so above a limit.
+- A final cost is divided among just the companies that were charged at the approval, by their percentages then, with odd cents as above. Its shares add up to it, and none is above the approved one. So none passes a limit.
 - An open addition is put to today's partners, at today's percentages. A company that pays for an approved one stays a partner, under the same name.
 - Changing an addition's price or wording clears every answer.
 - Only a company's representative can give its answer. The manager can only clear all the answers at once.
 - Until all the answers are cleared, only the person who gave a decline can change it.
 - Only the manager can change a production, propose, edit or decide on an addition, or change its final cost.
 - An addition isn't approved until every company has answered or its deadline has passed. Once it's approved or withdrawn, it can only be reopened, with no answers and no final cost. Until then nothing about it changes but an approved one's final cost.
-- Whatever asks the companies afresh, or brings a deadline forward, leaves at least 72 hours until the deadline. So none is passed over sooner, unless an earlier release saved the deadline.
-- Only the manager can ask for a change of terms, and it starts with no acceptances. While it waits, all that can be added to it is someone's own acceptance.
-- An entry only comes to count on its receiver's word: the manager's for a payment, and for a refund the company's representative's, or the manager's if it has none with an account. It counts for its own company, and is never changed or removed afterward. So what a company has paid rises only on the manager's word, and falls only on its representative's, if it has one. Finding which addresses have accounts is only tested.
+- Proposing an addition, clearing its answers or bringing its deadline forward leaves at least 72 hours to answer. A new representative gets no fresh 72 hours, and a deadline that an earlier release saved may be shorter.
+- Only the manager can ask for a change of terms, and it starts with no acceptances. While it waits, all that can be added to it is someone's own acceptance. Who can end it, by refusing or canceling, is only tested.
+- A payment only counts on the manager's word. A refund only counts on the word of the company's representative, or of the manager if it has none.
+- An entry counts for its own company, and is then never changed or removed.
 - Only the manager or the company's representative can make or end a waiting entry, and nobody can edit one.
 - Only the manager can make or cancel a call for payment, and it's due at least 72 hours later.
-- Every change to a production, its waiting change, an addition, an entry or the call adds to that production's history, whose entries are never changed or removed. What an entry says is only tested.
+- Every change to a production, its waiting change of terms, an addition, an entry or the call adds a line to its history, in the name of whoever made it. No line is ever changed or removed. What a line says was done is only tested.
 
-They say what can't be saved. That a fair request succeeds, and saves what was asked for, is only tested, partly against a model of the whole server (src/model.tests).
+These rules say what can't be saved. That a fair request succeeds, and saves what was asked for, is only tested, partly against a model of the whole server (src/model.tests).
 
-**Proved of the two checks that let new terms through,** once there's an addition or an entry that counts (`needs_nobody` and `check_consent` in src/amendments.stet):
+**Proved of the checks for consent,** once there's an addition or an entry that counts (`needs_nobody` and `check_consent` in src/amendments.stet):
 - The budget, the currency and the partners' names, percentages and order stay as they are, unless every representative has accepted those very terms.
 - A representative keeps their place, unless they've accepted, or it's a change of representatives alone that has waited 30 days.
 
-That the terms change in no other way is checked as each change is saved, but isn't proved. Finding which addresses have accounts, and that a refusal ends a change, are only tested.
+That no request gets around these checks isn't proved, but is checked as each change is saved. The 30 days run even if the representative's warning is never mailed, which can happen (REVIEWS.md).
 
 **Proved of the totals** that the server sends for a production's overview (src/commitments.stet):
 - A company's total is its percentage of the base budget, plus just its own shares of the approved additions, which are those of the final cost if there is one.
 - The totals add up to the budget plus each approved addition's final cost, or its price if it has none.
 - Beyond the base budget, no company owes more than the limits that it gave for the approved additions.
 
-The totals and the rule about partners rest on the saved rows being valid (src/valid.stet). Every mutation is proved to keep them so. Rows that an earlier release saved are checked as a new one starts, and it won't start if they aren't. The ledger and the list of productions use the same totals, but what they make of them is only tested, and so is the forecast.
+The ledger, the list of productions and the forecast for open additions are only tested.
+
+The totals, and the rule that a paying company stays a partner, assume that the saved data is valid (src/valid.stet). Every request is proved to keep it so. A new release checks the data that it starts with, and won't start if that's invalid.
 
 **Proved of the balances** that the server sends for the Payments screen and the overview (src/balances.stet and src/call.stet):
 - What a company has paid is its payments less its refunds, among just its own entries that count.
 - Its balance is exactly the total above, less that.
-- What's left to pay is never below zero, or more than the company owes.
+- What's left to pay is never below zero, and never more than the company owes.
 
-The two sums behind a call are proved too: a percentage of a commitment, rounded down to the cent, and what that leaves to pay. That a call saves those amounts and the screen uses them is only tested, and so are what's overdue and the ledger's Paid and Balance lines.
+The arithmetic of a call is proved too: a percentage of a commitment, rounded down to the cent, and what that leaves to pay. That a call saves those amounts and the screen uses them is only tested, and so is what's overdue.
 
 **Proved of what's private** (src/privacy.stet):
-- Each query that takes a production's id refuses anyone but its manager and its representatives, in the same words as if it didn't exist. The proof lists those queries, so a new one has to be added. For mutations and the list of productions, that a stranger learns nothing is only tested.
-- The view of an addition that all the partners get depends on a limit only through the division.
-- Dividing or refusing a final cost depends on a limit only through the approved shares. That no other reply or refusal gives a limit away is only tested, for a backer that pays, is dropped or has a new representative (src/secrets.tests).
+- Each request to read a production refuses anyone but its manager and its representatives, in the same words as if it didn't exist. The proof lists those requests, so a new one has to be added.
+- An addition's answers and shares, as all the partners get them, say no more about a limit than the division does. The division shows whether each share fitted within it, so a limit can be narrowed down as the other answers change.
+- How a final cost is divided, and whether it's refused, say no more about a limit than the approved shares do.
 
-**Checked as each change is saved, but not proved:** those two rules about consent hold whichever mutation saves the terms, new terms end the change that was waiting, the percentages add up to 100, the currency is fixed while there's an addition or an entry, what a company has paid is never below zero, a company only leaves or is renamed with nothing paid and no entry waiting, each turn is a partner's and none overlap, only staff can set someone else's name, and someone's saved address is the one that they sign in with.
+The rest is only tested (src/secrets.tests): that a limit is sent only to the person who entered it, that no other reply or refusal gives one away, and that a stranger learns nothing from the list of productions or by trying to save something.
 
-**Only tested:** that an answer, an acceptance, an approval or a final cost from an out-of-date screen is refused, the limits on an entry's date and on how many there are, that every screen stops growing however many requests someone sends (src/growth.tests), the accounts, the mail and its limits, and everything that the page shows.
+**Checked as each change is saved, but not proved:**
+- The percentages add up to 100, and new terms end the change that was waiting.
+- The currency is fixed while there's an addition or an entry.
+- What a company has paid is never below zero. It only leaves or is renamed with nothing paid and no entry waiting.
+- Each turn is a partner's, and none overlap.
+- Only staff can set someone else's name, and the address that makes someone a representative is the one that they sign in with.
+
+**Also only tested:** that an answer, an acceptance, an approval or a final cost from an out-of-date screen is refused, the limits on an entry's date and on how many there are, that every screen stops growing however many requests someone sends (src/growth.tests), the accounts, the mail and its limits, and everything that the page shows.
 
 ## Reading the code
 - src/ is the server. Start with terms.stet, change.stet, addition.stet, division.stet, entry.stet and call.stet, which are the idea. state.stet is what's saved, rules.stet, fair.stet, fair_terms.stet and fair_payments.stet say how it may change, access.stet says who may see what, and quotas.stet how much they may add. fair_division.stet and fair_totals.stet define the words that the claims use. The files that routes.stet lists have the queries and mutations.
