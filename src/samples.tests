@@ -116,6 +116,11 @@ pub fn Cast.totals(self) -> List<Int> {
   @mia.send(Server.commitments.list(@id)).map(commitment => commitment.total)
 }
 
+// Each company's name, and its total commitment.
+pub fn Cast.owed(self) -> List<(Text, Int)> {
+  @mia.send(Server.commitments.list(@id)).map(it => (it.company, it.total))
+}
+
 // Saves these terms, which may then have to wait.
 pub fn Cast.ask(self, terms: Terms) {
   _ = @mia.send(Server.amendments.save(@id, Edit.of(@terms(), terms)))
@@ -184,6 +189,22 @@ pub fn with_representative(terms: Terms, position: Int, name: Str) -> Terms {
   var changed = copy terms
   changed.partners[position].representative = address(name)
   changed
+}
+
+// City Dance is typed over the form's first row, and Aurora Ballet over its third.
+pub fn with_ends_swapped(first: Percent, third: Percent) -> Terms {
+  partners = [
+    partner(1, "City Dance", first, "cy"),
+    partner(2, "Ballet Boreal", 30, "bo"),
+    partner(3, "Aurora Ballet", third, "ann"),
+  ]
+  Terms { ..swan_lake(), partners }
+}
+
+pub fn with_delta_over_city() -> Terms {
+  var terms = swan_lake()
+  terms.partners[2] = partner(3, "Delta Dance", 20, "di")
+  terms
 }
 
 // Names the companies' representatives, in order.

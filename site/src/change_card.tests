@@ -1,7 +1,11 @@
 import test_tabs { BrowserTab, css }
 import server/scenarios { TestClient, becomes_true }
+import /src/account { joined }
 import /src/main { play }
-import /src/samples { Cast, dollars, partner, start_swan_lake, swan_lake, with_representative }
+import /src/samples {
+  Cast, dollars, partner, start_swan_lake, swan_lake, with_delta_over_city, with_ends_swapped,
+  with_representative,
+}
 import /src/terms { Terms }
 
 with scenarios, test_tabs
@@ -140,5 +144,98 @@ test "a change shows who would join and leave, and a new order" {
       "Ballet Boreal: 30% → 35%",
       "New order: Dance Theater, Ballet Boreal, Aurora Ballet",
     ]
+  })
+}
+
+// ## Companies that are typed over
+
+// The companies in this part of the screen that are marked as the reader's.
+fn marked(tab: BrowserTab, part: Literal) -> List<Text> {
+  tab.texts(css("{part} .company"))
+    .filter_map(it => it.strip_suffix(" You").map(name => Text(name)))
+}
+
+test "companies that swap rows in the form are each shown their own share, and then owe it" {
+  play(() => {
+    cast = start_swan_lake()
+    _ = cast.propose("Tutus", 8000)
+    mia = open_partners(cast, cast.mia)
+    mia.click("Change the terms")
+    for (row, company, name) in [(1, "City Dance", "cy"), (3, "Aurora Ballet", "ann")] {
+      mia.type("Company {row}", company)
+      mia.type("Representative's email {row}", "{name}@example.com")
+    }
+
+    mia.click("Save the terms")
+    tab = open_partners(cast, cast.cy)
+    expect base_shares(tab) == [
+      "Aurora Ballet | $100,000.00 | $40,000.00",
+      "Ballet Boreal | $60,000.00 | $60,000.00",
+      "City Dance | $40,000.00 | $100,000.00",
+    ]
+    expect marked(tab, ".base-shares") == ["City Dance"]
+    lines: List<Text> = [
+      "City Dance: 20% → 50%",
+      "Aurora Ballet: 50% → 20%",
+      "New order: City Dance, Ballet Boreal, Aurora Ballet",
+    ]
+    expect tab.texts(css(".differences li")) == lines
+
+    cast.accept_all()
+    cast.put_into_effect()
+    expect cast.owed()
+      == [("City Dance", 100_000_00), ("Ballet Boreal", 60_000_00), ("Aurora Ballet", 40_000_00)]
+    tab.click("History")
+    expect tab.texts(css(".timeline > li:first-child .particular")) == lines
+  })
+}
+
+test "companies that are retyped in another order, with their percentages, keep their shares" {
+  play(() => {
+    cast = start_swan_lake()
+    _ = cast.propose("Tutus", 8000)
+    cast.ask(with_ends_swapped(20, 50))
+    tab = open_partners(cast, cast.cy)
+    expect base_shares(tab) == [
+      "Aurora Ballet | $100,000.00 | $100,000.00",
+      "Ballet Boreal | $60,000.00 | $60,000.00",
+      "City Dance | $40,000.00 | $40,000.00",
+    ]
+    expect tab.texts(css(".differences li"))
+      == ["New order: City Dance, Ballet Boreal, Aurora Ballet"]
+  })
+}
+
+test "a company that's typed over is shown leaving, and the new one joining" {
+  play(() => {
+    cast = start_swan_lake()
+    _ = cast.propose("Tutus", 8000)
+    cast.ask(with_delta_over_city())
+    tab = open_partners(cast, cast.cy)
+    expect base_shares(tab) == [
+      "Aurora Ballet | $100,000.00 | $100,000.00",
+      "Ballet Boreal | $60,000.00 | $60,000.00",
+      "City Dance | $40,000.00 | Not a partner",
+      "Delta Dance | Not a partner | $40,000.00",
+    ]
+    expect marked(tab, ".base-shares") == ["City Dance"]
+    expect tab.texts(css(".differences li")) == [
+      "City Dance would leave.",
+      "Delta Dance would join at 20%, represented by di@example.com.",
+    ]
+  })
+}
+
+test "an old answer is marked for its own company's representative, and not for its row's" {
+  play(() => {
+    (cast, di) = (start_swan_lake(), joined("di"))
+    tutus = cast.answered_tutus()
+    cast.withdraw(tutus)
+    is_swapped = each(true, false)
+    cast.amend(if is_swapped { with_ends_swapped(20, 50) } else { with_delta_over_city() })
+    reader = if is_swapped { cast.cy } else { di }
+    tab = reader.open_tab("/productions/{cast.id}/additions/{tutus}")
+    expect tab.count(css(".standings .company")) == 3
+    expect marked(tab, ".standings").join(", ") == if is_swapped { "City Dance" } else { "" }
   })
 }
