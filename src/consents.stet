@@ -8,6 +8,7 @@ import ./access { Viewer }
 import ./change { Change }
 import ./commitments
 import ./fair_terms
+import ./fair_totals { are_base_shares }
 import ./state { State }
 import ./terms { Partner, Terms }
 
@@ -31,6 +32,12 @@ pub data ShownChange {
 }
 
 export query waiting(user: User, db: State, now: Now, production_id: Text) -> ShownChange? {
+  claim if succeeds and result is some(shown) {
+    db.production_at(production_id) is some(production)
+      and db.change_at(production_id) is some(saved)
+      and are_base_shares(shown.shares, production.terms, saved.terms)
+  }
+
   viewer = access.viewer(db, user, production_id)
   change = try viewer.waiting_change(db)
   (was, asked) = (viewer.production.terms, viewer.asked_about(db, change.terms))
@@ -52,6 +59,8 @@ export query waiting(user: User, db: State, now: Now, production_id: Text) -> Sh
 
 // Today's partners come first, and then those that would join.
 fn base_shares(was: Terms, now: Terms) -> List<BaseShare> {
+  claim are_base_shares(result, was, now)
+
   (before, after) = (commitments.add_up(was, []), commitments.add_up(now, []))
   joining = now.partners.filter(partner => not was.partners.any(it => it.id == partner.id))
   (was.partners + joining).map(partner => BaseShare {

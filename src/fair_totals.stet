@@ -1,10 +1,11 @@
-// What it means for the companies' totals to be right, for the claims in commitments.stet. This
-// calls none of the code that adds them up, so that one slip can't be in both.
+// What it means for the companies' totals to be right, for the claims in commitments.stet and
+// consents.stet. This calls none of the code that adds them up, so that one slip can't be in both.
 part fair_totals_proofs
 
 import ../share/money { Cents }
 import ./addition { Addition, Stake }
 import ./commitments { Commitment }
+import ./consents { BaseShare }
 import ./fair
 import ./fair_division { has_fair_odd_cents, is_split }
 import ./terms { Terms }
@@ -63,6 +64,26 @@ pub spec fn is_paid_by_backers(addition: Addition) -> Bool {
         and cost.shares.sum() == cost.amount.cents
         and every i, share in cost.shares { share <= division.shares[i] }
     }
+}
+
+// The table for a change of terms has one row for each company's name, with that company's own base
+// share under the old terms and under the new.
+pub spec fn are_base_shares(rows: [BaseShare], was: Terms, now: Terms) -> Bool {
+  opaque
+
+  rows.all_distinct(row => row.company)
+    and every row in rows { row.before is not none or row.after is not none }
+    and is_column(rows.map(row => (row.company, row.before)), was)
+    and is_column(rows.map(row => (row.company, row.after)), now)
+}
+
+// Each partner's name has its base share, as its total would, and no other name has one.
+spec fn is_column(cells: [(Text, Cents?)], terms: Terms) -> Bool {
+  any totals: List<Commitment> {
+    are_own_shares(totals, terms, [])
+      and every it in totals { cells.has((it.company, some(it.base))) }
+      and every cell in cells { cell.1 is none or any it in totals { it.company == cell.0 } }
+  }
 }
 
 // ## Helpers

@@ -20,7 +20,7 @@ import ./payment_calls
 import ./payments
 import ./productions
 import ./shown { Outcome, ShownAddition }
-import ./terms { Company, CompanyName, Partner, Percent, Terms, Title }
+import ./terms { Company, CompanyName, Hundredths, Partner, Percent, Terms, Title }
 import ./turn { Turn }
 import ./turns
 
@@ -121,6 +121,10 @@ pub fn Cast.owed(self) -> List<(Text, Int)> {
   @mia.send(Server.commitments.list(@id)).map(it => (it.company, it.total))
 }
 
+pub fn Cast.base_share_of(self, company: Str) -> Int? {
+  Int(try @mia.send(Server.commitments.list(@id)).first_where(it => it.company == company)?.base)
+}
+
 // Saves these terms, which may then have to wait.
 pub fn Cast.ask(self, terms: Terms) {
   _ = @mia.send(Server.amendments.save(@id, Edit.of(@terms(), terms)))
@@ -205,6 +209,32 @@ pub fn with_delta_over_city() -> Terms {
   var terms = swan_lake()
   terms.partners[2] = partner(3, "Delta Dance", 20, "di")
   terms
+}
+
+pub table Troupe | title: CompanyName | representative: Str {
+  aurora | "Aurora Ballet" | "ann"
+  boreal | "Ballet Boreal" | "bo"
+  city   | "City Dance"    | "cy"
+  delta  | "Delta Dance"   | "di"
+}
+
+pub type RowId = Int where 1 <= it <= 4
+pub type SmallPercent = Percent where it <= 33.33
+
+// The form for the terms, with any company typed into any row, whether that's new or was another's.
+pub data Retyping { rows: [(RowId, Troupe, SmallPercent); 6], budget: Amount }
+
+// A row that repeats an id or a name is left out, and the first takes what the others leave.
+pub fn Retyping.terms(self) -> Terms {
+  var partners = List<Partner>()
+  for (id, troupe, percent) in @rows {
+    if partners.any(it => it.id == id or it.name == troupe.title) { continue }
+    partners.push(partner(id, troupe.title, percent, troupe.representative))
+  }
+
+  if partners.size == 1 { partners.push(partner(5, "Etoile", 10, "eve")) }
+  partners[0].percent = Hundredths.units(100_00 - partners[1..].sum(it => it.percent.units))
+  Terms { ..swan_lake(), budget: @budget, partners }
 }
 
 // Names the companies' representatives, in order.

@@ -3,8 +3,8 @@ import server/scenarios { TestClient, becomes_true }
 import /src/account { joined }
 import /src/main { play }
 import /src/samples {
-  Cast, dollars, partner, start_swan_lake, swan_lake, with_delta_over_city, with_ends_swapped,
-  with_representative,
+  Cast, Retyping, dollars, partner, start_swan_lake, swan_lake, with_delta_over_city,
+  with_ends_swapped, with_representative,
 }
 import /src/terms { Terms }
 
@@ -238,4 +238,51 @@ test "an old answer is marked for its own company's representative, and not for 
     expect tab.count(css(".standings .company")) == 3
     expect marked(tab, ".standings").join(", ") == if is_swapped { "City Dance" } else { "" }
   })
+}
+
+fn in_dollars(cents: Int?) -> Text {
+  sum = cents else return "Not a partner"
+  "${(sum / 100).with_commas()}.{(sum % 100).zero_pad(2)}"
+}
+
+// The figures in the lines that begin with this company's name.
+fn percentages_of(company: Str, lines: [Text]) -> List<Text> {
+  own = lines.filter(line => line.starts_with(company)).join(" ").replace(",", "")
+  own.split(' ').list().filter(word => word.ends_with("%")).map(word => Text(word))
+}
+
+test "whatever is typed where, each company is shown what it has, and what it then gets" (
+  typed: Retyping,
+) {
+  set_time_limit(2m)
+  (was, now) = (swan_lake(), typed.terms())
+  if was == now { return }
+  joining = now.partners.filter(partner => not was.partners.any(it => it.name == partner.name))
+  names = (was.partners + joining).map(it => Text(it.name))
+  play(() => {
+    cast = start_swan_lake()
+    _ = cast.propose("Tutus", 8000)
+    cast.ask(now)
+    tab = open_partners(cast, cast.cy)
+    (table, lines) = (base_shares(tab), tab.texts(css(".differences li")))
+    expect marked(tab, ".base-shares") == ["City Dance"]
+    expect not lines.any(line => line.starts_with("Representative"))
+    for name in names {
+      (from, to) = (percent_in(was, name), percent_in(now, name))
+      is_unchanged = to is none or to == from
+      expect percentages_of(name, lines)
+        == [from, to].filter_map(it => if is_unchanged { none } else { it })
+    }
+
+    today = names.map(name => "{name} | {in_dollars(cast.base_share_of(name))}")
+    cast.accept_all()
+    cast.put_into_effect()
+    expect table
+      == List.filled_by(names.size, i => "{today[i]} | {in_dollars(cast.base_share_of(names[i]))}")
+  })
+}
+
+fn percent_in(terms: Terms, company: Str) -> Text? {
+  found = try terms.partners.first_where(it => it.name == company)
+  "{F64(found.percent.units) / 100.0}%".replace(".0%", "%")
 }
