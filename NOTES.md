@@ -17,6 +17,7 @@ Each says what the app does today.
 - A production is **under way** once an addition has been proposed, or an entry counts. Until then, the manager changes its terms at once. After that, a new title needs nobody's consent, changing or blanking a representative needs that person's, and anything else needs every present representative's. An address with no account has no say until it gets one.
 - So once it's under way, no company's base share or percentage changes unless every representative accepted that very change.
 - From then on, a representative loses their place only by consent, or by 30 days' silence. Silence only passes a change of representatives alone.
+- The base shares shown for a waiting change are exactly those that each company has once it's put into effect.
 - A change that needs someone's consent waits, whole, and the old terms govern until the manager puts it into effect. One waits at a time. A refusal, canceling it or saving another change ends it, with its acceptances.
 - Each person accepts for themselves, even the manager, and only the change that they were shown.
 
@@ -74,6 +75,7 @@ Each says what the app does today.
 - A representative can change their answer until the addition is approved or withdrawn, even after its deadline. Their comment is shown to every partner.
 - Proposing, a new price or wording, and bringing a deadline forward need a deadline at least 72 hours away. A later deadline only has to be still to come. If reopening or new terms ask the partners afresh with under 72 hours left, the deadline moves to a week from then, rounded down to the hour.
 - Everyone in a production sees the waiting change, each company's base share before and after, and who has accepted. So they can tell which addresses have accounts, as they can from whether a refund waits. An invited or a disabled account counts as one.
+- A change's table, its lines and the history go by each company's exact name, whichever row of the form it's in. So a renamed company is shown as one leaving and another joining. "You" marks only the name of the company that the reader represents today, on every screen.
 - Only someone whose consent is needed can refuse, and they still can after accepting. Naming a representative for a company that has none needs nobody. Renaming or reordering the companies needs everyone.
 - Saving the waiting change again starts it afresh. Saving the terms that are in force does nothing.
 - Terms that can't be saved, such as those that remove a company that pays, are refused both on asking and on putting them into effect. The second leaves the change waiting.

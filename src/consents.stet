@@ -7,13 +7,14 @@ import ./access
 import ./access { Viewer }
 import ./change { Change }
 import ./commitments
+import ./commitments { Commitment }
 import ./fair_terms
 import ./fair_totals { are_base_shares }
 import ./state { State }
 import ./terms { Partner, Terms }
 
 // A company's share of the base budget. It's none before it joins, and after it leaves.
-pub data BaseShare { key partner_id: Int, company: Text, before: Cents?, after: Cents? }
+pub data BaseShare { key company: Text, before: Cents?, after: Cents? }
 pub BaseShare is fields.Fields
 
 pub data Consent { key partner_id: Int, company: Text, has_accepted: Bool }
@@ -57,18 +58,29 @@ export query waiting(user: User, db: State, now: Now, production_id: Text) -> Sh
   }
 }
 
-// Today's partners come first, and then those that would join.
+// Today's partners come first, and then those that would join. This goes by name, since a row of
+// the form keeps its id when another company is typed over it.
 fn base_shares(was: Terms, now: Terms) -> List<BaseShare> {
   claim are_base_shares(result, was, now)
 
   (before, after) = (commitments.add_up(was, []), commitments.add_up(now, []))
-  joining = now.partners.filter(partner => not was.partners.any(it => it.id == partner.id))
-  (was.partners + joining).map(partner => BaseShare {
-    partner_id: partner.id,
-    company: partner.name,
-    before: before.first_where(it => it.partner_id == partner.id)?.base,
-    after: after.first_where(it => it.partner_id == partner.id)?.base,
+  prove before.all_distinct(it => it.company)
+  prove after.all_distinct(it => it.company)
+  joining = after.filter(it => base_of(before, it.company) is none)
+  rows = (before + joining).map(it => BaseShare {
+    company: it.company,
+    before: base_of(before, it.company),
+    after: base_of(after, it.company),
   })
+
+  prove rows.all_distinct(row => row.company)
+  prove every it in before { rows.map(row => (row.company, row.before)).has((it.company, some(it.base))) }
+  prove every it in after { rows.map(row => (row.company, row.after)).has((it.company, some(it.base))) }
+  rows
+}
+
+fn base_of(totals: [Commitment], company: Str) -> Cents? {
+  totals.first_where(it => it.company == company)?.base
 }
 
 export mutation accept(edit db: State, edit tx: Tx, production_id: Text, seen: Seen<Text>) {

@@ -22,11 +22,7 @@ pub view AdditionCards(id: Text, production: ShownProduction, additions: List<Sh
           <ul class="answers">
             for standing in addition.standings {
               <li>
-                <CompanyName
-                  production={production}
-                  partner_id={standing.partner_id}
-                  name={standing.company}
-                />
+                <CompanyName production={production} name={standing.company}/>
                 <Outcome production={production} addition={addition} standing={standing}/>
               </li>
             }

@@ -55,11 +55,7 @@ pub view ChangeCard(id: Text, production: ShownProduction, change: ShownChange) 
     <ul class="list consents">
       for consent in change.consents {
         <li>
-          <CompanyName
-            production={production}
-            partner_id={consent.partner_id}
-            name={consent.company}
-          />
+          <CompanyName production={production} name={consent.company}/>
           <span class="status end" class.success={consent.has_accepted}>
             if consent.has_accepted { "Accepted" } else { "No answer yet" }
           </span>
@@ -96,16 +92,12 @@ view BaseShares(production: ShownProduction, shares: List<BaseShare>) {
     data_table.column("before", "Base share today"),
     data_table.column("after", "After the change"),
   ]
-  live table = data_table.table(shares, row => "{row.partner_id}", @columns)
+  live table = data_table.table(shares, row => row.company, @columns)
 
   <data_table.Table table={@table} label="Base shares" class="base-shares">
     view cell(row, field) {
       match field {
-        "company" => <CompanyName
-          production={production}
-          partner_id={row.partner_id}
-          name={row.company}
-        />
+        "company" => <CompanyName production={production} name={row.company}/>
         "before" if row.before is some(cents) => "{amount(cents, production.terms.currency)}"
         "after" if row.after is some(cents) => <b>{amount(cents, production.terms.currency)}</b>
         else => <span class="muted">"Not a partner"</span>

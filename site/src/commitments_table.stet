@@ -20,11 +20,7 @@ pub view CommitmentsTable(production: ShownProduction, commitments: List<Commitm
   <data_table.Table table={@table} label="Commitments" class="commitments">
     view cell(row, field) {
       match field {
-        "company" => <CompanyName
-          production={production}
-          partner_id={row.partner_id}
-          name={row.company}
-        />
+        "company" => <CompanyName production={production} name={row.company}/>
         "weight" => "{percent(row.weight)}"
         "base" => "{amount(row.base, @currency)}"
         "approved" => "{amount(row.approved, @currency)}"

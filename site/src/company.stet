@@ -2,13 +2,14 @@
 import ../../src/productions { ShownProduction }
 
 // A company that has left the production gets the place after the last, which has no color.
-pub fn place_of(production: ShownProduction, partner_id: Int) -> Int {
-  production.terms.partners.find_where(partner => partner.id == partner_id) else 12
+pub fn place_of(production: ShownProduction, name: Str) -> Int {
+  production.terms.partners.find_where(partner => partner.name == name) else 12
 }
 
-pub view CompanyName(production: ShownProduction, partner_id: Int, name: Str) {
-  <span class="company company-{place_of(production, partner_id)}">
+// This goes by name, since another company may have been typed over the row that this one was in.
+pub view CompanyName(production: ShownProduction, name: Str) {
+  <span class="company company-{place_of(production, name)}">
     {name}
-    if production.own_company?.id == partner_id { " " <span class="badge">"You"</span> }
+    if production.own_company?.name == name { " " <span class="badge">"You"</span> }
   </span>
 }

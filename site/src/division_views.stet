@@ -27,7 +27,7 @@ view RoundBar(production: ShownProduction, addition: ShownAddition, round: List<
     for i, portion in round key i {
       share = share_in(portion) else continue
       <span
-        class="company-{place_of(production, addition.standings[i].partner_id)}"
+        class="company-{place_of(production, addition.standings[i].company)}"
         class.over={portion is :over(_)}
         style.width="{(100.0 * F64(share) / F64(@whole)).round_to(1)}%"
       ></span>
@@ -47,11 +47,7 @@ pub view Standings(production: ShownProduction, addition: ShownAddition) {
     for standing in addition.standings {
       <li>
         <div>
-          <CompanyName
-            production={production}
-            partner_id={standing.partner_id}
-            name={standing.company}
-          />
+          <CompanyName production={production} name={standing.company}/>
           <small>
             {percent(standing.weight)}
             if standing.answered_by is some(name) { " · answered by {name}" }

@@ -91,6 +91,7 @@ fn amendment_in_words(amendment: Amendment) -> List<Text> {
   lines
 }
 
+// This goes by name, so a renamed company is one that leaves and another that joins.
 pub fn differences(was: Terms, now: Terms, is_done: Bool = false) -> List<Text> {
   (left, joined) = if is_done { ("left", "joined") } else { ("would leave", "would join") }
   var lines = [
@@ -98,12 +99,11 @@ pub fn differences(was: Terms, now: Terms, is_done: Bool = false) -> List<Text> 
     difference("Base budget", budget_in_words(was), budget_in_words(now)),
   ].filter_map(line => line)
   for partner in was.partners {
-    if not now.partners.any(it => it.id == partner.id) { lines.push("{partner.name} {left}.") }
+    if partner_named(now, partner.name) is none { lines.push("{partner.name} {left}.") }
   }
 
   for partner in now.partners {
-    earlier = was.partners.first_where(it => it.id == partner.id)
-    lines.extend(partner_in_words(earlier, partner, joined))
+    lines.extend(partner_in_words(partner_named(was, partner.name), partner, joined))
   }
 
   // The order decides who gets an odd cent, and a new one clears the answers.
@@ -114,9 +114,11 @@ pub fn differences(was: Terms, now: Terms, is_done: Bool = false) -> List<Text> 
   lines
 }
 
-// The ids of the partners that are in both.
-fn order_of(terms: Terms, among: Terms) -> List<Int> {
-  terms.partners.map(it => it.id).filter(id => among.partners.any(it => it.id == id))
+fn partner_named(terms: Terms, name: Str) -> Partner? { terms.partners.first_where(it => it.name == name) }
+
+// The names that are in both.
+fn order_of(terms: Terms, among: Terms) -> List<Text> {
+  terms.partners.map(it => Text(it.name)).filter(name => partner_named(among, name) is not none)
 }
 
 fn budget_in_words(terms: Terms) -> Text { amount(terms.budget.cents, terms.currency) }
@@ -126,7 +128,6 @@ fn partner_in_words(earlier: Partner?, now: Partner, joined: Str) -> List<Text> 
     "{now.name} {joined} at {percent(now.percent.units)}, represented by {representative(now)}.",
   ]
   [
-    difference("Name", was.name, now.name),
     difference(now.name, percent(was.percent.units), percent(now.percent.units)),
     difference("Representative of {now.name}", representative(was), representative(now)),
   ].filter_map(line => line)

@@ -50,7 +50,7 @@ view PartnersScreen(id: Text) at "/productions/{id}/partners" in ProductionLayou
   <data_table.Table table={@table} label="Partners" class="partners">
     view cell(row, field) {
       match field {
-        "company" => <CompanyName production={@production} partner_id={row.id} name={row.company}/>
+        "company" => <CompanyName production={@production} name={row.company}/>
         "weight" => "{percent(row.weight)}"
         _ if row.representative is some(address) => "{address}"
         else => <span class="warning">"Nobody yet"</span>

@@ -51,11 +51,7 @@ view Balances(production: ShownProduction, accounts: List<Balance>) {
   <data_table.Table table={@table} label="Balances" class="balances">
     view cell(row, field) {
       match field {
-        "company" => <CompanyName
-          production={production}
-          partner_id={row.partner_id}
-          name={row.company}
-        />
+        "company" => <CompanyName production={production} name={row.company}/>
         "commitment" => "{amount(row.commitment, @currency)}"
         "paid" => "{amount(row.paid, @currency)}"
         "balance" => <b><OwingOrCredit cents={row.balance} currency={@currency}/></b>

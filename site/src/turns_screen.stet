@@ -43,7 +43,7 @@ view Calendar(production: ShownProduction, schedule: List<NamedTurn>) {
     <div class="days">
       for named in schedule key named.turn.first_day {
         <span
-          class="company-{place_of(production, named.turn.partner_id)}"
+          class="company-{place_of(production, named.company)}"
           style.left="{(F64(time.days_between(start, named.turn.first_day)) * day_width).round_to(1)}%"
           style.width="{(F64(days_in(named)) * day_width).round_to(1)}%"
         >
@@ -65,7 +65,7 @@ view TurnRow(id: Text, production: ShownProduction, named: NamedTurn) {
 
   <li>
     <div>
-      <CompanyName production={production} partner_id={@turn.partner_id} name={named.company}/>
+      <CompanyName production={production} name={named.company}/>
       if not @turn.venue.is_blank() { <small>{@turn.venue}</small> }
     </div>
     <span class="dates">"{dates_of(@turn)} · {days_in(named).with_noun("day", "days")}"</span>
