@@ -3,7 +3,9 @@ import tasks
 import server/scenarios
 import ./amendments
 import ./main { play }
-import ./samples { partner, start_swan_lake, swan_lake, turn_of }
+import ./samples {
+  Cast, partner, start_swan_lake, swan_lake, turn_of, with_delta_over_city, with_ends_swapped,
+}
 
 with scenarios
 
@@ -58,5 +60,38 @@ test "of three turns that are added at once for the same days, one is saved" {
     })
 
     expect replies.map(reply => reply.status()).sorted() == [200, 400, 400]
+  })
+}
+
+// ## A turn stays with its company
+
+fn performers(cast: Cast) -> List<Text> {
+  cast.mia.send(Server.turns.list(cast.id)).map(it => it.company)
+}
+
+test "a company that has a turn can't be renamed or typed over, even before it's under way" {
+  play(() => {
+    cast = start_swan_lake()
+    if each(true, false) { _ = cast.propose("Tutus", 8000) }
+    cast.add_turn(turn_of(3, "2027-05-01", "2027-05-20"))
+    for terms in [with_ends_swapped(50, 20), with_delta_over_city()] {
+      expect cast.ask(terms) fails e and e.message.contains("City Dance has a turn")
+    }
+
+    expect cast.waiting() is none and cast.terms() == swan_lake()
+  })
+}
+
+test "a change that types over a company goes on waiting if that has since been given a turn" {
+  play(() => {
+    (cast, may) = (start_swan_lake(), turn_of(3, "2027-05-01", "2027-05-20"))
+    _ = cast.propose("Tutus", 8000)
+    cast.add_turn(may)
+    cast.mia.send(Server.turns.remove(cast.id, may))
+    cast.ask(with_delta_over_city())
+    cast.accept_all()
+    cast.add_turn(may)
+    expect cast.put_into_effect() fails e and e.message.contains("City Dance has a turn")
+    expect cast.waiting()?.now == with_delta_over_city() and performers(cast) == ["City Dance"]
   })
 }
