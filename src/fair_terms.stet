@@ -3,7 +3,7 @@
 import email { Email }
 import ./change { Change }
 import ./fair
-import ./state { State }
+import ./state { Production, State }
 import ./terms { Terms }
 
 // The terms need consent once an addition has been proposed, or an entry counts.
@@ -52,6 +52,20 @@ pub fn has_same_shares(was: Terms, now: Terms) -> Bool {
         and now.partners[i].name == partner.name
         and now.partners[i].percent == partner.percent
     }
+}
+
+// Each turn that stays belongs to a company of the same name as before.
+pub fn keeps_turns(was: Production?, now: Production?) -> Bool {
+  (some(earlier), some(later)) = (was, now) else return true
+  earlier.terms == later.terms or later.turns.all(turn => {
+    not earlier.turns.has(turn) or keeps_name(earlier.terms, later.terms, turn.partner_id)
+  })
+}
+
+pub fn keeps_name(was: Terms, now: Terms, partner_id: Int) -> Bool {
+  was.partners.all(partner => {
+    partner.id != partner_id or now.partners.any(it => it.id == partner_id and it.name == partner.name)
+  })
 }
 
 // ## The change that's waiting

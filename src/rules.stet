@@ -178,6 +178,13 @@ pub State is saved_state.Stored {
     )
     proved require kept_cost_division
 
+    turns_stay = productions.all_changes(before.productions, (_, was, now) => {
+      fair_terms.keeps_turns(opened(was), opened(now))
+    })
+
+    kept_turns = tx.keeps_rule("a turn never passes to another company", turns_stay)
+    proved require kept_turns
+
     paid_rules(before, after, edit tx)
     consent_rules(before, after, edit tx)
     account_rules(before, after, edit tx)

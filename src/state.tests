@@ -337,6 +337,17 @@ test "each turn is a partner's, and no two share a day" {
   expect (broken is none) == is_allowed
 }
 
+test "a turn never passes to another company" {
+  var before = without_additions(), terms = swan_lake()
+  was = Production { manager_id: "mia", terms, turns: [turn_of(3, "2027-05-01", "2027-05-20")] }
+  before.productions.put("swan", Private("swan", was))
+  position = each(1, 2)
+  terms.partners[position].name = "Delta Dance"
+  now = Private("swan", Production { ..was, terms })
+  expect broken_rule_from(before, "mia", db => db.productions.put("swan", now))
+    == if position == 2 { some("a turn never passes to another company") } else { none }
+}
+
 // ## Final costs
 
 // Aurora was charged $5,000 for these and Boreal $3,000, and City Dance was dropped.

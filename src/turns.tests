@@ -4,7 +4,8 @@ import server/scenarios
 import ./amendments
 import ./main { play }
 import ./samples {
-  Cast, partner, start_swan_lake, swan_lake, turn_of, with_delta_over_city, with_ends_swapped,
+  Cast, Retyping, partner, start_swan_lake, swan_lake, turn_of, with_delta_over_city,
+  with_ends_swapped,
 }
 
 with scenarios
@@ -93,5 +94,24 @@ test "a change that types over a company goes on waiting if that has since been 
     cast.add_turn(may)
     expect cast.put_into_effect() fails e and e.message.contains("City Dance has a turn")
     expect cast.waiting()?.now == with_delta_over_city() and performers(cast) == ["City Dance"]
+  })
+}
+
+test "whatever is typed where, the terms are saved just if the turn's company keeps its row" (
+  typed: Retyping,
+) {
+  set_time_limit(2m)
+  (terms, performer) = (typed.terms(), copy swan_lake().partners[each(0..3)])
+  play(() => {
+    cast = start_swan_lake()
+    cast.add_turn(turn_of(performer.id, "2027-05-01", "2027-05-20"))
+    if terms.partners.any(it => it.id == performer.id and it.name == performer.name) {
+      cast.ask(terms)
+      expect cast.terms() == terms
+    } else {
+      expect cast.ask(terms) fails e and e.message.contains("{performer.name} has a turn")
+    }
+
+    expect performers(cast) == [Text(performer.name)]
   })
 }
