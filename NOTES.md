@@ -62,6 +62,7 @@ Each says what the app does today.
 
 ### Turns
 - No two turns share a day, since there's only one set of scenery and costumes.
+- A turn never passes to another company. So a company that has one can't be removed, renamed or typed over.
 
 ## Other rules that a user would notice
 - A production has from 2 to 12 partners, with different names and different representatives. A company may have no representative yet, and then can't answer. A representative's address has to be plain ASCII.
@@ -81,8 +82,8 @@ Each says what the app does today.
 - Terms that can't be saved, such as those that remove a company that pays, are refused both on asking and on putting them into effect. The second leaves the change waiting.
 - New terms are in an addition's own history only if they cleared answers to it. They're always in the production's.
 - When a representative is replaced, the company's answers stand. The new one can replace a backing, but can't see its limit, and can't replace a decline.
-- A company that pays for an approved addition can't be renamed either, and one that has a turn can't be removed.
-- A renamed company is another company, since typing over a name is also how one is replaced. So its entries stay under the old name, and it has no amount in the call that stands. Changing the name back brings both back.
+- A company that pays for an approved addition can't be renamed either.
+- A renamed company is another company, since typing over a name is also how one is replaced. So its entries stay under the old name, and it has no amount in the call that stands. Changing the name back brings both back. Retyping a company in another row of the form counts as renaming it here, though the change is shown as just a new order. So that's refused too if it has a turn, pays for an approved addition or has paid something.
 - Silence doesn't pass a new representative that comes with a new title. The manager can save the title first.
 - Someone who has only just become a representative gets no fresh 30 days or 72 hours, and no mail about what was already waiting.
 - An entry's date is no later than tomorrow in UTC, and its note has up to 300 characters, as a comment does. Entries are listed by when they were made, whatever their dates. A canceled one is only in the history. In the list and its CSV, a refund's amount is below zero.

@@ -10,6 +10,7 @@ import ./consents
 import ./event { Amendment, AskedChange, Subject }
 import ./fair
 import ./fair_payments
+import ./fair_terms
 import ./state { Production, State }
 import ./terms { Terms }
 
@@ -113,6 +114,7 @@ fn refit(
 
   // Each addition then fits the new partners, so the state is valid once they're saved.
   claim if succeeds and (old db).is_valid() { db.would_fit(manager.production_id(), terms) }
+  claim if succeeds { keep_their_performers(manager.production, terms) }
 
   (id, additions) = (manager.production_id(), manager.additions(db))
   check_possible(db, manager, additions, terms)
@@ -131,6 +133,7 @@ fn refit(
 // Refuses terms that nobody's consent would allow.
 fn check_possible(db: State, manager: Viewer, additions: [(Text, Addition)], terms: Terms) {
   claim if succeeds { keep_their_payers(additions, terms) }
+  claim if succeeds { keep_their_performers(manager.production, terms) }
 
   production = manager.production
   if terms.currency != production.terms.currency and not additions.is_empty() {
@@ -240,11 +243,22 @@ fn check_entries_allow(db: State, manager: Viewer, terms: Terms) {
   }
 }
 
+// A turn is saved under its row's id, so a new name in that row would hand it to another company.
 fn check_performers_stay(production: Production, terms: Terms) {
+  claim if succeeds { keep_their_performers(production, terms) }
+
   for partner in production.terms.partners {
     has_turn = production.turns.any(turn => turn.partner_id == partner.id)
-    if has_turn and not terms.partners.any(it => it.id == partner.id) {
-      fail calls.invalid("{partner.name} has a turn. Remove that before you remove the company.")
+    if has_turn and terms.partner_for(partner.company()) is none {
+      fail calls.invalid(
+        "{partner.name} has a turn, so it can't be removed, renamed or typed over unless you remove that."
+      )
     }
   }
+}
+
+spec fn keep_their_performers(production: Production, terms: Terms) -> Bool {
+  opaque
+
+  fair_terms.keeps_turns(production, Production { ..production, terms })
 }

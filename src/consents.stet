@@ -74,8 +74,14 @@ fn base_shares(was: Terms, now: Terms) -> List<BaseShare> {
   })
 
   prove rows.all_distinct(row => row.company)
-  prove every it in before { rows.map(row => (row.company, row.before)).has((it.company, some(it.base))) }
-  prove every it in after { rows.map(row => (row.company, row.after)).has((it.company, some(it.base))) }
+  prove every it in before {
+    rows.map(row => (row.company, row.before)).has((it.company, some(it.base)))
+  }
+
+  prove every it in after {
+    rows.map(row => (row.company, row.after)).has((it.company, some(it.base)))
+  }
+
   rows
 }
 
