@@ -1,5 +1,5 @@
 import test_tabs { BrowserTab, css }
-import server/scenarios { TestClient, becomes_true }
+import server/scenarios { TestClient, becomes_true, checkpoint, last_as_reply, set_peer, wait }
 import /src/account { joined }
 import /src/main { play }
 import /src/samples {
@@ -43,6 +43,28 @@ test "everyone sees a waiting change, and only the one who is replaced is asked 
     expect becomes_true(3s, () => mia.is_enabled("Put it into effect"))
     mia.click("Put it into effect")
     expect mia.count(css(".change")) == 0 and mia.is_visible("di@example.com")
+  })
+}
+
+test "there's no date until the warning is sent, and then it's the one in the mail" {
+  play(() => {
+    cast = start_swan_lake()
+    _ = cast.propose("Tutus", 8000)
+    wait(30s)
+    set_peer("smtp", :down)
+    cast.ask(with_representative(swan_lake(), 1, "mia"))
+    wait(48h)
+    (tab, status) = (open_partners(cast, cast.mia), css(".change [role=status]"))
+    expect tab.texts(status) == [
+      "The warning to the representative of Ballet Boreal hasn't been sent yet. Their 30 days start when it is, though they can accept or refuse now.",
+    ]
+
+    since = checkpoint()
+    set_peer("smtp", :ok)
+    expect becomes_true(20m, () => tab.has_text(status, "from Apr 2, 2027, 9:"))
+    minute = (tab.texts(status)[0].cut_text(" 9:").1 else "").first_bytes(2)
+    expect last_as_reply(since.outgoing_calls("MAIL bo@example.com")).body
+      .contains("2027-04-02 at 09:{minute} UTC")
   })
 }
 
