@@ -1,7 +1,7 @@
 // The warning that starts a representative's 30 days.
 import calls { Edit }
 import server/scenarios {
-  Checkpoint, OutgoingCall, checkpoint, kill, move_clock, set_peer, start, wait,
+  Checkpoint, OutgoingCall, PeerResponse, checkpoint, kill, move_clock, set_peer, start, wait,
 }
 import ./account { joined, signed_in }
 import ./amendments
@@ -9,7 +9,7 @@ import ./answer_mail { in_words }
 import ./main { play }
 import ./people { invited }
 import ./productions
-import ./samples { Cast, dollars, march, start_swan_lake, swan_lake, with_representative }
+import ./samples { Cast, aurora, dollars, march, start_swan_lake, swan_lake, with_representative }
 import ./terms { Terms }
 
 with scenarios
@@ -34,13 +34,22 @@ fn mail_to(name: Str, since: Checkpoint) -> List<OutgoingCall> {
   since.outgoing_calls("MAIL {name}@example.com")
 }
 
-fn sent_at(mail: OutgoingCall) -> Moment { Moment.epoch() + Duration.from_ms(mail.at) }
+// When the relay took it, so long as the clock hasn't been moved since.
+fn sent_at(mail: OutgoingCall) -> Moment {
+  Clock.now() - Duration.from_ms(scenarios.now() - mail.at)
+}
+
+// It's written just before the relay takes it, which may be in the minute before.
+fn gives_its_own_date(mail: OutgoingCall) -> Bool {
+  [0s, 1s].any(lead => mail.body.contains(in_words(sent_at(mail) - lead + thirty_days)))
+}
 
 fn april(day: Int) -> Moment { march(31) + 24h * day }
 
+// Mia comes back at this time.
 fn at(cast: Cast, moment: Moment) -> Cast {
   move_clock(moment - Clock.now())
-  cast.signed_in_again()
+  Cast { ..cast, mia: signed_in("mia") }
 }
 
 fn expect_passes_at(cast: Cast, moment: Moment) {
@@ -60,9 +69,10 @@ test "a warning outlasts four days' outage and a restart, and the 30 days run fr
     set_peer("smtp", :ok)
     wait(24h)
     mails = mail_to("bo", since)
-    expect mails.size == 1 and mails[0].body.contains(in_words(sent_at(mails[0]) + thirty_days))
+    expect mails.size == 1 and gives_its_own_date(mails[0])
+    passes_at = sent_at(mails[0]) + thirty_days
     expect at(cast, april(1)).put_into_effect() fails e and e.message.contains("30 days")
-    expect_passes_at(cast, sent_at(mails[0]) + thirty_days)
+    expect_passes_at(cast, passes_at)
   })
 }
 
@@ -115,8 +125,7 @@ test "a disabled account is warned, though it gets no other mail" {
     mails = mail_to("bo", since)
     expect mails.size == 1 and mails[0].body.contains("you can be replaced")
     expect mail_to("cy", since).size == 1
-    move_clock(april(1) - Clock.now())
-    Cast { ..cast, mia: signed_in("mia") }.put_into_effect()
+    at(cast, april(1)).put_into_effect()
   })
 }
 
@@ -135,5 +144,101 @@ test "a warning that the relay refuses for good counts as sent, but not one that
     }
 
     expect mail_to("bo", since).is_empty()
+  })
+}
+
+// ## Whatever befalls the mail
+
+table Relay | response: PeerResponse {
+  up        | :ok
+  down      | :down
+  deferring | :status(450)
+  at_quota  | :status(554)
+}
+
+table Span | length: Duration {
+  a_minute | 1m
+  days     | 24h * 4
+  a_month  | 24h * 31
+}
+
+type Mishap =
+  | relay(Relay)
+  | let_pass(Span)
+  | restart
+  | set_bo_disabled(Bool)
+  | flood_bo  // with warnings about another production
+  | ask_again
+  | cy_accepts
+
+type Mishaps = List<Mishap> where it.size <= 6
+
+// Mia is asking to replace both Bo and Cy. `since` is when she last asked.
+data Story { cast: Cast, bo_id: Text, since: Checkpoint, has_cy_accepted: Bool = false }
+
+fn Story.undergo(edit self, mishap: Mishap) {
+  match mishap {
+    :relay(relay) => set_peer("smtp", relay.response, optional: true)
+    :let_pass(span) => {
+      wait(span.length)
+      @cast = Cast { ..@cast, mia: signed_in("mia"), cy: signed_in("cy") }
+    }
+    :restart => {
+      kill()
+      start([])
+    }
+    :set_bo_disabled(is_disabled) =>
+      signed_in("admin").send(Server.people.set_disabled(@bo_id, is_disabled))
+    :flood_bo => {
+      other = Cast { ..@cast, id: @cast.mia.send(Server.productions.start(swan_lake())) }
+      other.pay(aurora, 1)
+      for _ in 0..52 {
+        other.ask(with_representative(swan_lake(), 1, "di"))
+        wait(1s)
+      }
+    }
+    :ask_again => {
+      (@since, @has_cy_accepted) = (checkpoint(), false)
+      @cast.ask(with_representative(with_representative(swan_lake(), 1, "mia"), 2, "di"))
+    }
+    :cy_accepts => {
+      @cast.accept(@cast.cy)
+      @has_cy_accepted = true
+    }
+  }
+
+  wait(1s)  // A restart in the middle of sending a mail would rightly send it twice.
+}
+
+// The mail that the relay has taken about this change, for each of those who haven't answered.
+fn Story.warnings(self) -> List<List<OutgoingCall>> {
+  silent: List<Str> = if @has_cy_accepted { ["bo"] } else { ["bo", "cy"] }
+  silent.map(name => mail_to(name, @since).filter(mail => mail.body.contains(@cast.id)))
+}
+
+// This goes by what reaches the relay, and not by what the server has saved of that.
+test "whatever happens, each is warned once, and replaced just 30 days later" (
+  before: Mishaps,
+  after: Mishaps,
+) {
+  set_time_limit(5m)
+  play(() => {
+    (cast, bo_id) = start_with_bo_invited()
+    var story = Story { cast, bo_id, since: checkpoint() }
+    for mishap in before.filter(it => it is not :cy_accepts) + [Mishap.ask_again] + after {
+      story.undergo(mishap)
+      if story.cast.waiting() is some(change) and change.obstacle is none {
+        expect story.warnings().all(own => own.any(it => sent_at(it) + thirty_days <= Clock.now()))
+      }
+    }
+
+    for mishap in [Mishap.relay(:up), :let_pass(:days)] { story.undergo(mishap) }
+    expect story.warnings().all(own => own.size == 1)
+    mails = story.warnings().map(own => own[0])
+    expect mails.all(gives_its_own_date)
+    last = mails.map(sent_at).max() else panic("Bo never answers")
+    expect story.cast.waiting()?.passes_at is some(shown)
+      and 0s <= shown - (last + thirty_days) < 1s
+    if Clock.now() < last + thirty_days - 1m { expect_passes_at(story.cast, last + thirty_days) }
   })
 }
