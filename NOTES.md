@@ -17,6 +17,7 @@ Each says what the app does today.
 - A production is **under way** once an addition has been proposed, or an entry counts. Until then, the manager changes its terms at once. After that, a new title needs nobody's consent, changing or blanking a representative needs that person's, and anything else needs every present representative's. An address with no account has no say until it gets one.
 - So once it's under way, no company's base share or percentage changes unless every representative accepted that very change.
 - From then on, a representative loses their place only by consent, or by 30 days' silence. Silence only passes a change of representatives alone.
+- The **warning** is the mail that tells a representative that silence would replace them. It's never dropped while its change waits for their answer, whatever the outage, a restart or the manager's other mail.
 - The base shares shown for a waiting change are exactly those that each company has once it's put into effect.
 - A change that needs someone's consent waits, whole, and the old terms govern until the manager puts it into effect. One waits at a time. A refusal, canceling it or saving another change ends it, with its acceptances.
 - Each person accepts for themselves, even the manager, and only the change that they were shown.
@@ -94,6 +95,6 @@ Each says what the app does today.
 - What's left to pay is overdue from the moment that the call is due. A call doesn't put a production under way, so the currency can still change, and its amounts then keep their numbers, as the budget does.
 - A representative who has an account is mailed when an addition is proposed or its answers are cleared, and when its deadline is brought forward and they haven't answered, unless they're the manager. They're mailed in any case when their consent is needed, and when a call leaves them something to pay. The receiver of an entry that waits is mailed too. Nobody else is, so the manager sends the first invitation.
 - One person mails another at most 50 times at once, and then about twice an hour. The rest aren't mailed, and nor is anything while 6,000 of that person's mails are waiting.
-- The mail that starts 30 days' silence has the same two limits, but counted apart from all other mail. Past the first, it waits its turn, and isn't dropped.
+- Warnings have the same limit of 50, but counted apart from all other mail. Past that, a warning waits its turn. A disabled account gets its warning, and no other mail.
 - A manager can start up to 200 productions, and each can have 500 additions, counting withdrawn ones, and 500 turns. Someone's productions are listed 24 at a time, and a history, or the entries that count, 50 at a time.
 - A production can't be deleted or handed to another manager, and nobody can leave one by themselves. If its manager goes, nothing in it can be proposed or decided again.

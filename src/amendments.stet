@@ -13,6 +13,7 @@ import ./fair_payments
 import ./fair_terms
 import ./state { Production, State }
 import ./terms { Terms }
+import ./warnings
 
 // Returns the terms that are in force afterward, which are the old ones if the change has to wait.
 export mutation save(edit db: State, edit tx: Tx, id: Text, change: Edit<Terms>) -> Terms {
@@ -53,14 +54,13 @@ fn ask_for(db: State, edit tx: Tx, manager: Viewer, terms: Terms) -> Change {
 
   check_possible(db, manager, manager.additions(db), terms)
   waiting = Change { id: tx.new_id(), terms, asked_at: tx.now, accepted_by: [] }
-  answer_mail.queue_consent(
-    db,
-    edit tx,
-    manager.production_id(),
-    manager.asked_about(db, terms),
-    waiting.id,
-    starts_silence: waiting.passes_at(manager.production.terms) is not none,
-  )
+  (id, asked) = (manager.production_id(), manager.asked_about(db, terms))
+  if waiting.passes_at(manager.production.terms) is none {
+    answer_mail.queue_consent(db, edit tx, id, asked, waiting.id)
+  } else {
+    warnings.queue(edit tx, id, waiting.id, asked.filter_map(partner => partner.representative))
+  }
+
   waiting
 }
 

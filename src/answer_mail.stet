@@ -1,6 +1,7 @@
 // The mail that asks a representative for their answer, to an addition or to a change of terms. It
 // only goes to someone who has an account, since anyone may start a production, and could otherwise
 // send mail to any address from here.
+import error
 import json { Json }
 import smtp
 import time
@@ -10,6 +11,7 @@ import server/mail
 import server/rate
 import ./access
 import ./access { Viewer }
+import ./change { Change }
 import ./mail_settings { Mailer }
 import ./payment_mail
 import ./quotas { Quota }
@@ -41,15 +43,6 @@ data ConsentRequests {}
 
 ConsentRequests is jobs.Queue {
   name = "consent_requests"
-  Value = ConsentRequest
-}
-
-// The requests for consent that start 30 days' silence. They have limits of their own, or a manager
-// could use other mail to crowd one out, and replace someone who was never told.
-data SilenceWarnings {}
-
-SilenceWarnings is jobs.Queue {
-  name = "silence_warnings"
   Value = ConsentRequest
 }
 
@@ -86,27 +79,19 @@ pub fn queue(
   }
 }
 
-// Call this in the manager's change that asks these companies' representatives for their consent.
-pub fn queue_consent(
-  db: State,
-  edit tx: Tx,
-  production_id: Str,
-  asked: [Partner],
-  change_id: Str,
-  starts_silence: Bool = false,
-) {
+// Call this in the manager's change that asks these companies' representatives for their consent,
+// unless their silence would pass it. warnings.stet mails those.
+pub fn queue_consent(db: State, edit tx: Tx, production_id: Str, asked: [Partner], change_id: Str) {
   manager_id = copy tx.user_id
   for partner in asked {
     address = partner.representative else continue
     user_id = db.user_with(address) else continue
-    request = ConsentRequest { user_id, production_id, change_id }
-    if starts_silence {
-      if SilenceWarnings {}.count_for(tx, manager_id) >= max_waiting { return }
-      SilenceWarnings {}.add(edit tx, manager_id, request)
-    } else {
-      if is_full(tx, manager_id) { return }
-      ConsentRequests {}.add(edit tx, manager_id, request)
-    }
+    if is_full(tx, manager_id) { return }
+    ConsentRequests {}.add(edit tx, manager_id, ConsentRequest {
+      user_id,
+      production_id,
+      change_id,
+    })
   }
 }
 
@@ -129,21 +114,9 @@ pub fn send_consent_requests() {
   })
 }
 
-pub fn send_silence_warnings() {
-  (mailer, site_url) = (mail_settings.mailer(), mail_settings.site_url()) catch _ { return }
-  SilenceWarnings {}.run_calls(database, :one_peer, job => {
-    send(mailer, job.value.user_id, job.value.production_id, starts_silence: true, (db, viewer) => {
-      compose_consent_request(db, viewer, site_url, job.value)
-    })
-  })
-}
-
 // What one person can have mailed to another. The rest isn't sent, since the other's screens
 // still show what's waiting for them.
-const usual_allowance = rate.Rate { name: "answer_requests", n: 50, per: 24h, burst: 50 }
-
-// The rest of these wait their turn, so that warnings about one production can't hide another's.
-const warning_allowance = rate.Rate { ..usual_allowance, name: "silence_warnings" }
+pub const usual_allowance = rate.Rate { name: "answer_requests", n: 50, per: 24h, burst: 50 }
 
 // `compose` gives the subject and the text, or none if this person's answer is no longer needed.
 // The sender is the manager, unless one is given. If this fails, it's called again later.
@@ -152,15 +125,28 @@ pub fn send(
   user_id: Str,
   production_id: Str,
   sender_id: Str? = none,
-  starts_silence: Bool = false,
   compose: fn(State, Viewer) -> (Text, Text)?,
 ) {
   member = database.members().get(user_id) else return
   if member.disabled { return }
   db = database.state()
   viewer = access.find_viewer(db, user_id, production_id) else return
-  (subject, text) = compose(db, viewer) else return
+  letter = compose(db, viewer) else return
   address = smtp.Address.parse(member.name) else return
+  pair = "{sender_id else viewer.production.manager_id} {user_id}"
+  jobs.require_sent(offer(mailer, address, letter, usual_allowance, pair) else return)
+}
+
+// Offers a subject and a text to the relay. This is none if the allowance for this pair of people
+// is used up.
+pub fn offer(
+  mailer: Mailer,
+  address: smtp.Address,
+  letter: (Text, Text),
+  allowance: rate.Rate,
+  pair: Str,
+) -> error.Verdict<Text>? {
+  (subject, text) = letter
   message = smtp.Mail {
     sender: smtp.Mailbox { name: "", address: mailer.sender },
     to: [smtp.Mailbox { name: "", address }],
@@ -168,18 +154,12 @@ pub fn send(
     text,
   }
 
-  pair = "{sender_id else viewer.production.manager_id} {user_id}"
-  allowance = if starts_silence { warning_allowance } else { usual_allowance }
-  receipt = rate.try_charge(allowance, pair, 1) else {
-    if starts_silence { fail jobs.again_in(10m) }
-    return
-  }
-
+  receipt = try rate.try_charge(allowance, pair, 1)
   verdict = with mail.Transport = mailer.relay { mail.try_send("", message) }
 
   // Otherwise the tries during an outage would use it up.
   if verdict is :done(_) { rate.commit(take receipt) } else { rate.refund(allowance, take receipt) }
-  jobs.require_sent(verdict)
+  verdict
 }
 
 fn compose_request(db: State, viewer: Viewer, site_url: Href, request: Request) -> (Text, Text)? {
@@ -221,9 +201,12 @@ fn compose_consent_request(
 ) -> (Text, Text)? {
   change = try viewer.waiting_change(db)
   if change.id != request.change_id or not viewer.owes_consent(db, change) { return none }
+  consent_letter(viewer, site_url, change)
+}
 
+pub fn consent_letter(viewer: Viewer, site_url: Href, change: Change) -> (Text, Text) {
   terms = viewer.production.terms
-  link: Href = "{site_url}/productions/{request.production_id}/partners"
+  link: Href = "{site_url}/productions/{viewer.production_id()}/partners"
   if_silent = if change.passes_at(terms) is some(moment) {
     "If you don't answer, you can be replaced as your company's representative from {in_words(moment)}."
   } else {

@@ -225,23 +225,3 @@ test "past its own limit, the warning about the change that's waiting comes late
     expect mail_counts(since) == [0, 0, 51, 0]
   })
 }
-
-test "warnings have a queue of their own, with its own limit" {
-  db = sample_state()
-  var tx = saved_state.fake_tx("mal", Moment.epoch())
-  for starts_silence in [false, true] {
-    for number in 1..=2001 {
-      queue_consent(
-        db,
-        edit tx,
-        "swan",
-        swan_lake().partners,
-        "{number}",
-        starts_silence: starts_silence,
-      )
-    }
-  }
-
-  expect (ConsentRequests {}.count_for(tx, "mal"), SilenceWarnings {}.count_for(tx, "mal"))
-    == (6000, 6000)
-}

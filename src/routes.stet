@@ -21,6 +21,7 @@ import ./productions
 import ./reset
 import ./state { database }
 import ./turns
+import ./warnings
 
 // To keep one user from filling the server, add `calls_per_tenant` (`stet doc OVERLOAD`).
 pub fn config() -> http.Config {
@@ -52,7 +53,7 @@ pub fn add(edit router: backend.Router) {
   router.background(() => account_mail.send_links(database))
   router.background(() => answer_mail.send_requests())
   router.background(() => answer_mail.send_consent_requests())
-  router.background(() => answer_mail.send_silence_warnings())
+  router.background(() => warnings.send_all())
   router.background(() => payment_mail.send_notices())
 }
 

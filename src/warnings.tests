@@ -1,5 +1,5 @@
-// The warning that starts a representative's 30 days.
 import calls { Edit }
+import server/saved_state
 import server/scenarios {
   Checkpoint, OutgoingCall, PeerResponse, checkpoint, kill, move_clock, set_peer, start, wait,
 }
@@ -7,10 +7,13 @@ import ./account { joined, signed_in }
 import ./amendments
 import ./answer_mail { in_words }
 import ./main { play }
+import ./people
 import ./people { invited }
 import ./productions
-import ./samples { Cast, aurora, dollars, march, start_swan_lake, swan_lake, with_representative }
-import ./terms { Terms }
+import ./samples {
+  Cast, address, aurora, dollars, march, start_swan_lake, swan_lake, with_representative,
+}
+import ./terms { Terms, Title }
 
 with scenarios
 
@@ -112,6 +115,50 @@ test "6,300 of the manager's other warnings don't crowd one out" {
     wait(24h)
     expect mail_to("bo", since).size == 1
     expect_passes_at(cast, sent_at(mail_to("bo", since)[0]) + thirty_days)
+  })
+}
+
+test "however often a manager asks, only each production's latest warnings are queued" {
+  var tx = saved_state.fake_tx("mal", Moment.epoch())
+  for number in 1..=2001 {
+    for id in ["first", "second"] {
+      queue(edit tx, id, "{number}", ["ann", "bo", "cy"].map(address))
+    }
+  }
+
+  expect ["mal", "first", "second"].map(owner => Warnings {}.count_for(tx, owner)) == [0, 3, 3]
+}
+
+test "a warning goes out whatever is in the title" {
+  play(() => {
+    cast = start_swan_lake()
+    terms = Terms { ..swan_lake(), title: each<Title>("a\u{0}b", "a\rb\n.\r\n", "🩰".repeat(100)) }
+    cast.ask(terms)
+    cast.pay(aurora, 1)
+    since = checkpoint()
+    cast.ask(with_representative(terms, 1, "mia"))
+    wait(1m)
+    expect mail_to("bo", since).size == 1
+  })
+}
+
+test "a warning waits for someone whose invitation is withdrawn, in case they then join" {
+  play(() => {
+    (cast, admin) = (under_way(start_swan_lake()), signed_in("admin"))
+    cast.appoint(["ann", "di", "cy"])
+    admin.send(Server.people.invite("di", "di@example.com", :member))
+    wait(30s)
+    set_peer("smtp", :down)
+    cast.ask(with_representative(swan_lake(), 1, "mia"))
+    di = admin.send(Server.people.list()).first_where(it => it.name == "di") else panic("listed")
+    admin.send(Server.people.withdraw(di.id))
+    since = checkpoint()
+    set_peer("smtp", :ok)
+    wait(48h)
+    expect mail_to("di", since).is_empty()
+    _ = joined("di")
+    wait(1h)
+    expect mail_to("di", since).count(mail => mail.body.contains("you can be replaced")) == 1
   })
 }
 

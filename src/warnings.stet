@@ -1,0 +1,70 @@
+// The mail that warns a representative that silence would replace them. It has a queue and an
+// allowance of its own, so that other mail can't crowd it out, and it's never dropped while it's
+// still wanted.
+import email { Email }
+import json { Json }
+import smtp
+import server/backend { Tx }
+import server/jobs
+import server/rate
+import ./access
+import ./answer_mail
+import ./mail_settings
+import ./mail_settings { Mailer }
+import ./state { database }
+
+// Each try reads the production as `user_id`, who is its manager, and mails whoever then has
+// `address`. An earlier release gave no address, and its `user_id` is the warning's reader.
+data Warning { user_id: Text, production_id: Text, change_id: Text, address: Email? = none }
+Warning is Json { is_saved = true }
+
+data Warnings {}
+
+Warnings is jobs.Queue {
+  name = "silence_warnings"
+  Value = Warning
+}
+
+// Call this in the manager's change that asks to replace these people. It ends the warnings about
+// the production's last change, so there are never more than 12, and the queue needs no limit.
+pub fn queue(edit tx: Tx, production_id: Str, change_id: Str, addresses: [Email]) {
+  Warnings {}.remove_for(edit tx, production_id)
+  for address in addresses {
+    warning = Warning { user_id: tx.user_id, production_id, change_id, address }
+    Warnings {}.add(edit tx, production_id, warning)
+  }
+}
+
+// This sends until the server stops.
+pub fn send_all() {
+  (mailer, site_url) = (mail_settings.mailer(), mail_settings.site_url()) catch _ { return }
+  Warnings {}.run_calls(
+    database,
+    :one_peer,
+    job => send(mailer, site_url, job.value),
+    options: jobs.Options { give_up: :not_ever },
+  )
+}
+
+// What one person can send another. The rest wait their turn, so that warnings about one production
+// can't hide another's.
+const allowance = rate.Rate { ..answer_mail.usual_allowance, name: "silence_warnings" }
+
+// If this fails, it's called again later.
+fn send(mailer: Mailer, site_url: Href, warning: Warning) {
+  db = database.state()
+  viewer = access.find_viewer(db, warning.user_id, warning.production_id) else return
+  address = warning.address else db.address_of(warning.user_id) else return
+  change = viewer.waiting_change(db) else return
+  if change.id != warning.change_id or change.accepted_by.has(address) { return }
+
+  // If their invitation was withdrawn, they may yet join, and would then have a say again.
+  reader_id = db.user_with(address) else fail jobs.again_in(10m)
+  letter = answer_mail.consent_letter(viewer, site_url, change)
+  to = smtp.Address.parse("{address}") else panic("mail can be sent to every Email")
+  pair = "{viewer.production.manager_id} {reader_id}"
+  verdict = answer_mail.offer(mailer, to, letter, allowance, pair) else fail jobs.again_in(10m)
+
+  // People who leave lose their mailboxes, so a refusal for good ends it too.
+  if verdict is not :give_up(_, _) { jobs.require_sent(verdict) }
+}
