@@ -17,6 +17,8 @@ Each says what the app does today.
 - A production is **under way** once an addition has been proposed, or an entry counts. Until then, the manager changes its terms at once. After that, a new title needs nobody's consent, changing or blanking a representative needs that person's, and anything else needs every present representative's. An address with no account has no say until it gets one.
 - So once it's under way, no company's base share or percentage changes unless every representative accepted that very change.
 - From then on, a representative loses their place only by consent, or by 30 days' silence. Silence only passes a change of representatives alone.
+- A representative's 30 days start when their warning is sent, which is when the relay takes it or refuses it for good. Two counts run from the asking instead: for a change that an earlier release saved, and for someone who had no account then.
+- Silence passes a change once everyone who is asked has accepted, or has had their 30 days. Accepting and refusing never wait for the mail.
 - The **warning** is the mail that tells a representative that silence would replace them. It's never dropped while its change waits for their answer, whatever the outage, a restart or the manager's other mail.
 - The base shares shown for a waiting change are exactly those that each company has once it's put into effect.
 - A change that needs someone's consent waits, whole, and the old terms govern until the manager puts it into effect. One waits at a time. A refusal, canceling it or saving another change ends it, with its acceptances.
@@ -85,6 +87,9 @@ Each says what the app does today.
 - When a representative is replaced, the company's answers stand. The new one can replace a backing, but can't see its limit, and can't replace a decline.
 - A company that pays for an approved addition can't be renamed either.
 - A renamed company is another company, since typing over a name is also how one is replaced. So its entries stay under the old name, and it has no amount in the call that stands. Changing the name back brings both back. Retyping a company in another row of the form counts as renaming it here, though the change is shown as just a new order. So that's refused too if it has a turn, pays for an approved addition or has paid something.
+- The Partners screen gives no date while someone who hasn't answered is still to be warned, and says so. Then it gives the last of their dates. A warning gives its reader's own, as of the moment that it's offered to the relay, so a slow relay makes that a little early, and never late.
+- A refusal is for good if the relay says that the address or the message is bad. One that may only mean a sending limit or a wrong setting is tried again, and starts nothing. If the server stops just as a warning goes, it's sent again, and the 30 days run from the second.
+- A warning to someone whose invitation is withdrawn waits until that address has an account again. That a warning was sent isn't in the history.
 - Silence doesn't pass a new representative that comes with a new title. The manager can save the title first.
 - Someone who has only just become a representative gets no fresh 30 days or 72 hours, and no mail about what was already waiting.
 - An entry's date is no later than tomorrow in UTC, and its note has up to 300 characters, as a comment does. Entries are listed by when they were made, whatever their dates. A canceled one is only in the history. In the list and its CSV, a refund's amount is below zero.

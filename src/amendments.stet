@@ -52,13 +52,19 @@ fn ask_for(db: State, edit tx: Tx, manager: Viewer, terms: Terms) -> Change {
   claim tx.user_id == old tx.user_id and tx.now == old tx.now  // for the rules' proofs
   claim if succeeds { result.asked_at == tx.now and result.accepted_by.is_empty() }
 
+  // Nobody who could be warned is left to have their 30 days run from the asking.
+  claim if succeeds and fair_terms.is_under_way(db, manager.production_id()) {
+    fair_terms.lists_those_to_warn(db, manager.production.terms, none, result)
+  }
+
   check_possible(db, manager, manager.additions(db), terms)
-  waiting = Change { id: tx.new_id(), terms, asked_at: tx.now, accepted_by: [] }
   (id, asked) = (manager.production_id(), manager.asked_about(db, terms))
-  if waiting.passes_at(manager.production.terms) is none {
-    answer_mail.queue_consent(db, edit tx, id, asked, waiting.id)
+  first_asked = asked.filter_map(partner => partner.representative)
+  waiting = Change { id: tx.new_id(), terms, asked_at: tx.now, accepted_by: [], first_asked }
+  if waiting.only_reseats(manager.production.terms) {
+    warnings.queue(edit tx, id, waiting.id, first_asked)
   } else {
-    warnings.queue(edit tx, id, waiting.id, asked.filter_map(partner => partner.representative))
+    answer_mail.queue_consent(db, edit tx, id, asked, waiting.id)
   }
 
   waiting
@@ -72,11 +78,11 @@ fn check_consent(db: State, manager: Viewer, change: Change, now: Moment) -> Lis
   }
 
   asked = manager.asked_about(db, change.terms)
-  if change.obstacle(manager.production.terms, asked, now) is some(reason) {
+  if change.obstacle(db, manager.production.terms, asked, now) is some(reason) {
     fail calls.invalid(reason)
   }
 
-  asked.filter(partner => not change.is_accepted_for(partner)).map(partner => Text(partner.name))
+  change.unanswered(asked).map(partner => Text(partner.name))
 }
 
 fn needs_nobody(db: State, manager: Viewer, terms: Terms) -> Bool {

@@ -1,6 +1,7 @@
 // The mail that asks a representative for their answer, to an addition or to a change of terms. It
 // only goes to someone who has an account, since anyone may start a production, and could otherwise
 // send mail to any address from here.
+import email { Email }
 import error
 import json { Json }
 import smtp
@@ -201,13 +202,20 @@ fn compose_consent_request(
 ) -> (Text, Text)? {
   change = try viewer.waiting_change(db)
   if change.id != request.change_id or not viewer.owes_consent(db, change) { return none }
-  consent_letter(viewer, site_url, change)
+  consent_letter(viewer, site_url, change, try viewer.company?.representative, Clock.now())
 }
 
-pub fn consent_letter(viewer: Viewer, site_url: Href, change: Change) -> (Text, Text) {
+// The subject and the text, for sending to this address now.
+pub fn consent_letter(
+  viewer: Viewer,
+  site_url: Href,
+  change: Change,
+  address: Email,
+  now: Moment,
+) -> (Text, Text) {
   terms = viewer.production.terms
   link: Href = "{site_url}/productions/{viewer.production_id()}/partners"
-  if_silent = if change.passes_at(terms) is some(moment) {
+  if_silent = if change.only_reseats(terms) and change.silence_ends(address, now) is some(moment) {
     "If you don't answer, you can be replaced as your company's representative from {in_words(moment)}."
   } else {
     "If you don't answer, the terms stay as they are."

@@ -20,7 +20,7 @@ pub BaseShare is fields.Fields
 pub data Consent { key partner_id: Int, company: Text, has_accepted: Bool }
 
 // `consents` has each company whose representative has a say. `obstacle` is why it can't be put
-// into effect yet, and `passes_at` is when silence would pass it, if ever.
+// into effect yet, and `passes_at` is when silence would pass it, if that's known.
 pub data ShownChange {
   id: Text,
   was: Terms,
@@ -53,8 +53,8 @@ export query waiting(user: User, db: State, now: Now, production_id: Text) -> Sh
       company: partner.name,
       has_accepted: change.is_accepted_for(partner),
     }),
-    passes_at: change.passes_at(was),
-    obstacle: change.obstacle(was, asked, now).map(reason => Text(reason)),
+    passes_at: change.passes_at(db, was, asked),
+    obstacle: change.obstacle(db, was, asked, now),
   }
 }
 

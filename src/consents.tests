@@ -1,5 +1,5 @@
 import tasks
-import server/scenarios { kill, move_clock, start }
+import server/scenarios { kill, move_clock, start, wait }
 import ./account { joined, signed_in }
 import ./amendments
 import ./answers
@@ -83,8 +83,10 @@ test "30 days' silence passes a change of representatives, even across a restart
   play(() => {
     ((cast, _), _) = (start_with_tutus(), joined("di"))
     cast.ask(with_representative(swan_lake(), 1, "di"))
-    passes_at = (cast.waiting() else panic("it waits")).asked_at + 24h * 30
-    expect cast.waiting()?.passes_at == passes_at
+    wait(1s)  // for the warning
+    change = cast.waiting() else panic("it waits")
+    passes_at = change.passes_at else panic("Bo has been warned")
+    expect change.asked_at + 24h * 30 <= passes_at <= Clock.now() + 24h * 30
     kill()
     start([])
     later = after(cast, 24h * 30 - 1m)

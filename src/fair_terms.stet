@@ -18,7 +18,7 @@ pub fn keeps_places(db: State, was: Terms, now: Terms, waiting: Change?, time: M
     not db.has_account(address)
       or fair.represents(now, address, partner.id)
       or has_accepted(address, now, waiting)
-      or passes_by_silence(was, now, waiting, time)
+      or passes_by_silence(db, address, was, now, waiting, time)
   })
 }
 
@@ -34,12 +34,21 @@ pub fn has_accepted(address: Email, terms: Terms, waiting: Change?) -> Bool {
   waiting is some(change) and change.terms == terms and change.accepted_by.has(address)
 }
 
-pub fn passes_by_silence(was: Terms, now: Terms, waiting: Change?, time: Moment) -> Bool {
+pub fn passes_by_silence(db: State, address: Email, was: Terms, now: Terms, waiting: Change?, time: Moment) -> Bool {
   waiting is some(change)
     and change.terms == now
-    and change.asked_at + 24h * 30 <= time
+    and has_had_30_days(db, change, address, time)
     and was.title == now.title
     and has_same_shares(was, now)
+}
+
+// They run from this person's warning, or from the asking if the change doesn't list them.
+fn has_had_30_days(db: State, change: Change, address: Email, time: Moment) -> Bool {
+  if change.first_asked.has(address) {
+    db.warned_at(change.id, address) is some(sent) and sent + 24h * 30 <= time
+  } else {
+    change.asked_at + 24h * 30 <= time
+  }
 }
 
 // The order counts, since it decides who gets an odd cent.
@@ -86,4 +95,19 @@ pub fn respects_acceptances(
     and earlier.terms == later.terms
     and earlier.asked_at == later.asked_at
     and later.accepted_by.all(it => earlier.accepted_by.has(it) or it == address)
+}
+
+// A new change lists everyone with an account whom it would replace, and that list then stays.
+pub fn lists_those_to_warn(db: State, terms: Terms?, was: Change?, now: Change?) -> Bool {
+  later = now else return true
+  if was is some(earlier) and earlier.id == later.id {
+    return earlier.first_asked == later.first_asked
+  }
+
+  terms is some(in_force) and in_force.partners.all(partner => {
+    address = partner.representative else return true
+    not db.has_account(address)
+      or fair.represents(later.terms, address, partner.id)
+      or later.first_asked.has(address)
+  })
 }

@@ -2,7 +2,7 @@
 // shows that each fair request succeeds, and saves what was asked for. The model borrows `divide`
 // and `split`, which have proofs and a model of their own.
 import calls
-import server/scenarios { kill, start, wait }
+import server/scenarios { kill, set_peer, start, wait }
 import ../share/money { Amount, Cents }
 import ./account { joined, signed_in }
 import ./addition { Choice, Proposal }
@@ -63,6 +63,7 @@ type Action =
   | move_deadline(Which, Notice)
   | amend(Partnership)  // It's asked for, accepted by all, and put into effect.
   | ask(Partnership)
+  | ask_in_outage(Partnership)  // The relay is back eight days later.
   | accept(Person)
   | refuse(Person)
   | cancel
@@ -162,7 +163,8 @@ fn Item.afresh(self) -> Item {
   Item { price: @price, hours_left: if @hours_left < 72 { 168 } else { @hours_left } }
 }
 
-data Waiting { terms: Terms, hours_old: Int = 0, accepted: List<Person> = [] }
+// Everyone here has an account, so their warnings all go out together.
+data Waiting { terms: Terms, hours_since_mail: Int = 0, accepted: List<Person> = [] }
 data Pending { company: Int, kind: Kind, cents: Int }
 data Called { amounts: Map<Int, Int>, hours_left: Int }
 
@@ -209,6 +211,19 @@ fn Model.adopt(edit self, terms: Terms) {
   }
 
   (@terms, @waiting) = (terms, none)
+}
+
+fn Model.ask(edit self, terms: Terms) -> Bool {
+  if terms == @terms { return true }
+  if @loses_a_payer(terms) { return false }
+  if @must_consent(terms).is_empty() { @adopt(terms) } else { @waiting = Waiting { terms } }
+  true
+}
+
+fn Model.let_pass(edit self, span: Span) {
+  for edit item in @items { item.hours_left -= span.hours }
+  if edit @waiting is some(waiting) { waiting.hours_since_mail += span.hours }
+  if edit @call is some(call) { call.hours_left -= span.hours }
 }
 
 fn Model.shares(self, item: Item) -> List<Cents> {
@@ -351,11 +366,12 @@ fn Model.take_step(edit self, action: Action) -> Bool {
       if @items[Int(which)].stage is :open { return false }
       @items[Int(which)] = @items[Int(which)].afresh()
     }
-    :ask(partnership) => {
-      terms = terms_of(partnership)
-      if terms == @terms { return true }
-      if @loses_a_payer(terms) { return false }
-      if @must_consent(terms).is_empty() { @adopt(terms) } else { @waiting = Waiting { terms } }
+    :ask(partnership) => return @ask(terms_of(partnership))
+    :ask_in_outage(partnership) => {
+      is_new = terms_of(partnership) != @terms
+      if not @ask(terms_of(partnership)) { return false }
+      @let_pass(:eight_days)
+      if is_new and edit @waiting is some(waiting) { waiting.hours_since_mail = 0 }
     }
     :accept(person) | :refuse(person) => {
       waiting = copy @waiting else return false
@@ -365,20 +381,17 @@ fn Model.take_step(edit self, action: Action) -> Bool {
     }
     :cancel => return @waiting.take() is not none
     :put_into_effect => {
-      Waiting { terms, hours_old, accepted } = copy @waiting else return false
+      Waiting { terms, hours_since_mail, accepted } = copy @waiting else return false
       is_accepted = @must_consent(terms).all(person => accepted.has(person))
       only_replaces = deal(terms) == deal(@terms) and terms.title == @terms.title
-      if not (is_accepted or (only_replaces and hours_old >= 24 * 30)) or @loses_a_payer(terms) {
+      if not (is_accepted or (only_replaces and hours_since_mail >= 24 * 30))
+          or @loses_a_payer(terms) {
         return false
       }
 
       @adopt(terms)
     }
-    :let_pass(span) => {
-      for edit item in @items { item.hours_left -= span.hours }
-      if edit @waiting is some(waiting) { waiting.hours_old += span.hours }
-      if edit @call is some(call) { call.hours_left -= span.hours }
-    }
+    :let_pass(span) => @let_pass(span)
     :money(step) => return @take_money_step(step)
     :all_answer(_, _) | :amend(_) | :restart => {}
   }
@@ -417,6 +430,18 @@ fn send(cast: Cast, people: [scenarios.TestClient], ids: [Text], action: Action)
       deadline: Clock.now() + 1h * notice.hours,
     })
     :ask(partnership) => cast.ask(terms_of(partnership))
+    :ask_in_outage(partnership) => {
+      wait(1s)  // for any earlier warning
+      set_peer("smtp", :down, optional: true)
+      cast.ask(terms_of(partnership)) catch refusal {
+        set_peer("smtp", :ok, optional: true)
+        fail refusal
+      }
+
+      wait(1h * Span.eight_days.hours - 30m)
+      set_peer("smtp", :ok, optional: true)
+      wait(30m)
+    }
     :accept(_) | :refuse(_) | :cancel | :put_into_effect if cast.waiting() is none =>
       fail calls.invalid("The page has no change to show.")
     :accept(person) => cast.accept(people[Int(person)])
@@ -540,7 +565,7 @@ fn compare(actions: [Action]) {
       }
 
       // A few such waits outlast a session.
-      if action is :let_pass(_) {
+      if action is :let_pass(_) | :ask_in_outage(_) {
         cast = cast.signed_in_again()
         di = signed_in("di")
       }
@@ -628,6 +653,13 @@ test "the server agrees with the model as changes wait, and deadlines move" with
     :put_into_effect,
     :cancel,
   ])
+}
+
+test "the server agrees with the model when the warning is held up" with scenarios {
+  compare(
+    [Action.ask_in_outage(:di_for_city)]
+      + List.filled(4, Action.let_pass(:eight_days)).flat_map(it => [it, Action.put_into_effect])
+  )
 }
 
 test "the server agrees with the model as final costs are entered, refused and removed"

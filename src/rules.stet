@@ -15,6 +15,7 @@ pub State is saved_state.Stored {
       addresses: _,
       productions,
       changes,
+      warnings,
       additions,
       waiting_entries,
       counted_entries,
@@ -185,6 +186,13 @@ pub State is saved_state.Stored {
     kept_turns = tx.keeps_rule("a turn never passes to another company", turns_stay)
     proved require kept_turns
 
+    // No request can say that a warning has gone, and nothing can make one seem older than it is.
+    are_timely =
+      warnings.all_changes(before.warnings, (_, _, sent) => { tx.user_id == "" and sent == tx.now })
+
+    kept_warnings = tx.keeps_rule("only the server records a warning, and at the time", are_timely)
+    proved require kept_warnings
+
     paid_rules(before, after, edit tx)
     consent_rules(before, after, edit tx)
     account_rules(before, after, edit tx)
@@ -233,6 +241,14 @@ fn consent_rules(before: State, after: State, edit tx: Tx) {
     "a representative only loses their place by consent, or by 30 days' silence",
     places_stand,
   )
+
+  // Otherwise their 30 days would run from the asking.
+  are_listed = after.changes.all_changes(before.changes, (id, was, now) => {
+    terms = opened(before.productions.get(id))?.terms
+    fair_terms.lists_those_to_warn(before, terms, opened(was), opened(now))
+  })
+
+  tx.guard_rule("a change waits for a warning to everyone whom it would replace", are_listed)
 
   shares_stand = each_amendment(before, after, (was, now, waiting) => {
     fair_terms.keeps_shares(before, was, now, waiting)

@@ -36,6 +36,8 @@ pub type State {
     store.Table(),
   // By production, which has at most one change of its terms waiting.
   pub changes: store.Table<Text, Private<Change>> = store.Table(),
+  // When each warning was sent, by the id of its change and the address that it went to.
+  warnings: store.Table<(Text, Text), Moment> = store.Table(),
   // By production and id.
   pub additions: store.Table<(Text, Text), Private<Addition>> = store.Table(),
   // By production and id. An entry keeps its id when it comes to count.
@@ -134,6 +136,14 @@ pub fn State.save_change(edit self, edit tx: Tx, id: Str, take change: Change, t
 pub fn State.end_change(edit self, edit tx: Tx, id: Str, take deed: Deed) {
   @changes.remove(id)
   @record(edit tx, id, deed, none)
+}
+
+pub fn State.record_warning(edit self, tx: Tx, change_id: Str, address: Email) {
+  @warnings.put((change_id, "{address}"), tx.now)
+}
+
+pub fn State.warned_at(self, change_id: Str, address: Email) -> Moment? {
+  @warnings.get((change_id, "{address}"))
 }
 
 pub fn State.save_addition(

@@ -414,6 +414,10 @@ fn change_to(terms: Terms, accepted_by: [Str], age: Duration = 0s) -> Change {
   Change { id: "1", terms, asked_at: Moment.epoch() - age, accepted_by: accepted_by.map(address) }
 }
 
+fn listing(names: [Str], change: Change) -> Change {
+  Change { ..change, first_asked: names.map(address) }
+}
+
 fn with_waiting(change: Change) -> State {
   var sample = sample_state()
   sample.changes.put("swan", Private("swan", change))
@@ -453,6 +457,37 @@ test "a representative only loses their place by consent, or by 30 days' silence
 
   another = change_to(with_city_for(address("di")), ["cy"], 24h * 30)
   expect broken_by_adopting(terms, another) == loses_place
+}
+
+test "someone who is to be warned only loses their place 30 days after their own warning" {
+  terms = with_city_for(address("mia"))
+  (change_id, name, age, is_fair) = each(
+    ("1", "cy", 24h * 30, true),
+    ("1", "cy", 24h * 30 - 1ms, false),
+    ("1", "bo", 24h * 30, false),
+    ("0", "cy", 24h * 30, false),
+  )
+  var before = with_waiting(listing(["cy"], change_to(terms, [], 24h * 90)))
+  before.warnings.put((change_id, "{name}@example.com"), Moment.epoch() - age)
+  expect broken_rule_from(before, "mia", db => adopt(edit db, terms))
+    == if is_fair { none } else { some(loses_place) }
+}
+
+test "only the server records a warning, and at the time" {
+  (user_id, age) = (each("", "mia"), each(0s, 1ms))
+  var after = sample_state(), tx = saved_state.fake_tx(user_id, Moment.epoch())
+  after.warnings.put(("1", "cy@example.com"), Moment.epoch() - age)
+  saved_state.run_rules(sample_state(), after, edit tx)
+  expect (tx.broken_rule is none) == (user_id == "" and age == 0s)
+}
+
+test "a change waits for a warning to everyone whom it would replace" {
+  rule = "a change waits for a warning to everyone whom it would replace"
+  unlisted = change_to(with_city_for(none), [])
+  listed = listing(["cy"], unlisted)
+  expect broken_by_waiting("mia", listed, Change { ..listed, id: "2" }) is none
+  expect broken_by_waiting("mia", listed, Change { ..listing(["bo"], unlisted), id: "2" }) == rule
+  expect broken_by_waiting("mia", listed, unlisted) == rule
 }
 
 test "the base shares only change if every representative accepted that very change" {

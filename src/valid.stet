@@ -124,7 +124,7 @@ pub spec fn State.may_adopt(self, id: Text, was: Terms, now: Terms, time: Moment
     if partner.representative is some(address) and @has_account(address) {
       (fair_terms.has_same_shares(was, now) and fair.represents(now, address, partner.id))
         or fair_terms.has_accepted(address, now, @change_at(id))
-        or fair_terms.passes_by_silence(was, now, @change_at(id), time)
+        or fair_terms.passes_by_silence(self, address, was, now, @change_at(id), time)
     }
   }
 }

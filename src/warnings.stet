@@ -6,12 +6,13 @@ import json { Json }
 import smtp
 import server/backend { Tx }
 import server/jobs
+import server/mail
 import server/rate
 import ./access
 import ./answer_mail
 import ./mail_settings
 import ./mail_settings { Mailer }
-import ./state { database }
+import ./state { database, State }
 
 // Each try reads the production as `user_id`, who is its manager, and mails whoever then has
 // `address`. An earlier release gave no address, and its `user_id` is the warning's reader.
@@ -38,33 +39,45 @@ pub fn queue(edit tx: Tx, production_id: Str, change_id: Str, addresses: [Email]
 // This sends until the server stops.
 pub fn send_all() {
   (mailer, site_url) = (mail_settings.mailer(), mail_settings.site_url()) catch _ { return }
-  Warnings {}.run_calls(
+  Warnings {}.run(
     database,
     :one_peer,
     job => send(mailer, site_url, job.value),
+    start_30_days,
     options: jobs.Options { give_up: :not_ever },
   )
+}
+
+fn start_30_days(edit db: State, edit tx: Tx, warning: Warning, warned: Email?) {
+  if warned is some(address) { db.record_warning(tx, warning.change_id, address) }
 }
 
 // What one person can send another. The rest wait their turn, so that warnings about one production
 // can't hide another's.
 const allowance = rate.Rate { ..answer_mail.usual_allowance, name: "silence_warnings" }
 
-// If this fails, it's called again later.
-fn send(mailer: Mailer, site_url: Href, warning: Warning) {
+// Gives the address that was warned, or none if the warning is no longer wanted. If this fails,
+// it's called again later.
+fn send(mailer: Mailer, site_url: Href, warning: Warning) -> Email? {
+  // It only counts as sent once the relay has taken it, or refused it for good.
+  claim if succeeds and result is not none {
+    any mail.try_send(_, _) returned verdict { verdict is :done(_) | :give_up(_, _) }
+  }
+
   db = database.state()
-  viewer = access.find_viewer(db, warning.user_id, warning.production_id) else return
-  address = warning.address else db.address_of(warning.user_id) else return
-  change = viewer.waiting_change(db) else return
-  if change.id != warning.change_id or change.accepted_by.has(address) { return }
+  viewer = try access.find_viewer(db, warning.user_id, warning.production_id)
+  address = warning.address else try db.address_of(warning.user_id)
+  change = try viewer.waiting_change(db)
+  if change.id != warning.change_id or change.accepted_by.has(address) { return none }
 
   // If their invitation was withdrawn, they may yet join, and would then have a say again.
   reader_id = db.user_with(address) else fail jobs.again_in(10m)
-  letter = answer_mail.consent_letter(viewer, site_url, change)
+  letter = answer_mail.consent_letter(viewer, site_url, change, address, Clock.now())
   to = smtp.Address.parse("{address}") else panic("mail can be sent to every Email")
   pair = "{viewer.production.manager_id} {reader_id}"
   verdict = answer_mail.offer(mailer, to, letter, allowance, pair) else fail jobs.again_in(10m)
 
-  // People who leave lose their mailboxes, so a refusal for good ends it too.
+  // People who leave lose their mailboxes, so a refusal for good counts too.
   if verdict is not :give_up(_, _) { jobs.require_sent(verdict) }
+  address
 }

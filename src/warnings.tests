@@ -6,6 +6,7 @@ import server/scenarios {
 import ./account { joined, signed_in }
 import ./amendments
 import ./answer_mail { in_words }
+import ./change { Change }
 import ./main { play }
 import ./people
 import ./people { invited }
@@ -13,6 +14,7 @@ import ./productions
 import ./samples {
   Cast, address, aurora, dollars, march, start_swan_lake, swan_lake, with_representative,
 }
+import ./state { sample_state }
 import ./terms { Terms, Title }
 
 with scenarios
@@ -37,9 +39,10 @@ fn mail_to(name: Str, since: Checkpoint) -> List<OutgoingCall> {
   since.outgoing_calls("MAIL {name}@example.com")
 }
 
-// When the relay took it, so long as the clock hasn't been moved since.
+// When the relay took it, so long as the clock hasn't been moved since. It's in whole milliseconds,
+// as the store's times are.
 fn sent_at(mail: OutgoingCall) -> Moment {
-  Clock.now() - Duration.from_ms(scenarios.now() - mail.at)
+  Moment.epoch() + Duration.from_ms(checkpoint().at - (scenarios.now() - mail.at))
 }
 
 // It's written just before the relay takes it, which may be in the minute before.
@@ -115,6 +118,54 @@ test "6,300 of the manager's other warnings don't crowd one out" {
     wait(24h)
     expect mail_to("bo", since).size == 1
     expect_passes_at(cast, sent_at(mail_to("bo", since)[0]) + thirty_days)
+  })
+}
+
+test "someone who had no account has 30 days from the asking, and the others from their warnings" {
+  play(() => {
+    cast = start_swan_lake()
+    cast.appoint(["ann", "bo", "di"])
+    cast.pay(aurora, 1)
+    set_peer("smtp", :down)
+    cast.ask(with_representative(with_representative(swan_lake(), 1, "mia"), 2, "eve"))
+    wait(48h)
+    since = checkpoint()
+    set_peer("smtp", :ok)
+    wait(1h)
+    _ = joined("di")
+    change = cast.waiting() else panic("it waits")
+    expect change.consents.map(it => it.company) == ["Ballet Boreal", "City Dance"]
+    expect change.passes_at is some(time) and time >= sent_at(mail_to("bo", since)[0]) + thirty_days
+    cast.accept(cast.bo)
+    expect cast.waiting()?.passes_at == change.asked_at + thirty_days
+    expect_passes_at(cast, change.asked_at + thirty_days)
+  })
+}
+
+test "a change that an earlier release saved has 30 days from the asking, warned or not" {
+  var db = sample_state()
+  (was, terms) = (swan_lake(), with_representative(swan_lake(), 1, "mia"))
+  change = Change { id: "1", terms, asked_at: march(1), accepted_by: [] }
+  if each(true, false) {
+    db.record_warning(saved_state.fake_tx("", march(5)), "1", address("bo"))
+  }
+
+  expect change.passes_at(db, was, was.partners[1..2]) == march(31)
+  expect change.obstacle(db, was, was.partners[1..2], march(31)) is none
+  expect change.silence_ends(address("bo"), march(5)) == march(31)  // which a late warning gives
+}
+
+test "a warning that's on its way as Mia asks again doesn't start the new change's 30 days" {
+  play(() => {
+    (cast, since) = (under_way(start_swan_lake()), checkpoint())
+    set_peer("smtp", :slow(20s))
+    cast.ask(with_representative(swan_lake(), 1, "di"))
+    wait(5s)
+    set_peer("smtp", :status(450))
+    cast.ask(with_representative(swan_lake(), 1, "mia"))
+    wait(1h)
+    expect mail_to("bo", since).size == 1
+    expect at(cast, april(1)).put_into_effect() fails e and e.message.contains("hasn't been sent")
   })
 }
 

@@ -79,6 +79,7 @@ test "the history has every step of a change of terms" {
     cast.ask(reseated)
     cast.cancel()
     for _ in 0..2 { cast.ask(reseated) }
+    scenarios.wait(1s)  // for the warning
     scenarios.move_clock(24h * 30)
     later = cast.signed_in_again()
     later.put_into_effect()
