@@ -72,6 +72,11 @@ pub fn start_swan_lake() -> Cast {
   Cast { id, mia, ann: joined("ann"), bo: joined("bo"), cy: joined("cy") }
 }
 
+// Someone else starts a Swan Lake with the same partners, and takes Mia's place in the cast.
+pub fn Cast.copied_by(self, impostor: TestClient) -> Cast {
+  Cast { ..self, mia: impostor, id: impostor.send(Server.productions.start(swan_lake())) }
+}
+
 // Returns the addition's id.
 pub fn Cast.propose(self, title: Title, price: Int) -> Text {
   @mia.send(Server.additions.propose(@id, proposal(title, price)))
