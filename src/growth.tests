@@ -202,6 +202,21 @@ test "whichever request is repeated, nobody gets more than 50 mails of a kind at
   })
 }
 
+// It comes first, so that nothing that the manager types can stand in front of it.
+test "whichever request causes a mail, that begins with the manager's address" {
+  write = Write.all[each(0..Write.all.size)]
+  play(() => {
+    (cast, since) = (start_swan_lake(), checkpoint())
+    send(cast, cast.propose("Tutus", 8000), write, 1)
+    wait(30s)
+    mails = since.outgoing_calls("MAIL")
+    expect not mails.is_empty()
+    for mail in mails {
+      expect mail.body.starts_with("This production's manager signs in as mia@example.com\n")
+    }
+  })
+}
+
 // Otherwise a few small requests could fill the server's memory.
 test "what a request adds to an addition's history doesn't grow with the other additions" {
   write = Write.all[each(0..Write.all.size)]
