@@ -9,7 +9,9 @@ import ./answers { Question }
 import ./consents
 import ./decisions
 import ./productions
-import ./samples { dollars, march, proposal, swan_lake, with_percentages, with_representative }
+import ./samples {
+  address, dollars, march, proposal, swan_lake, with_percentages, with_representative,
+}
 import ./shown { ShownAddition }
 import ./state { State, sample_state }
 import ./terms { Terms }
@@ -179,11 +181,14 @@ test "new percentages with under 72 hours left give a week, and a new budget lea
   expect office.saved().proposal.deadline == deadline
 }
 
-test "silence passes a new representative at exactly 30 days" {
+test "silence passes a new representative at exactly 30 days from their warning" {
   var office = Office()
   seen = office.ask(with_representative(swan_lake(), 1, "di"), [])
-  office.now = march(31) - each(1s, 1ms)
+  change = office.viewer().waiting_change(office.db) else panic("it waits")
+  office.now = march(5)
+  office.run("", (db, tx) => db.record_warning(tx, change.id, address("bo")))
+  office.now = march(5) + 24h * 30 - each(1s, 1ms)
   expect office.put_into_effect(seen) fails CallError(e) and e.message.contains("30 days")
-  office.now = march(31)
+  office.now = march(5) + 24h * 30
   office.put_into_effect(seen)
 }
