@@ -21,7 +21,8 @@ pub fn joined_as(name: UserName, address: Str) -> TestClient {
   anonymous().send(Server.account.join(name, address, "a-password", none))
   expect becomes_true(20s, () => not since.outgoing_calls("MAIL").is_empty())
   code = Text(last_as_reply(since.outgoing_calls("MAIL")).body.lines()[0])
-  as_user("newcomer").with_login(anonymous().post_call(Server.account.join(name, address, "a-password", code)))
+  as_user("newcomer")
+    .with_login(anonymous().post_call(Server.account.join(name, address, "a-password", code)))
 }
 
 fn post_join(name: Str, code: Text?) -> Reply {

@@ -34,7 +34,14 @@ pub fn has_accepted(address: Email, terms: Terms, waiting: Change?) -> Bool {
   waiting is some(change) and change.terms == terms and change.accepted_by.has(address)
 }
 
-pub fn passes_by_silence(db: State, address: Email, was: Terms, now: Terms, waiting: Change?, time: Moment) -> Bool {
+pub fn passes_by_silence(
+  db: State,
+  address: Email,
+  was: Terms,
+  now: Terms,
+  waiting: Change?,
+  time: Moment,
+) -> Bool {
   waiting is some(change)
     and change.terms == now
     and has_had_30_days(db, change, address, time)
@@ -73,7 +80,8 @@ pub fn keeps_turns(was: Production?, now: Production?) -> Bool {
 
 pub fn keeps_name(was: Terms, now: Terms, partner_id: Int) -> Bool {
   was.partners.all(partner => {
-    partner.id != partner_id or now.partners.any(it => it.id == partner_id and it.name == partner.name)
+    partner.id != partner_id
+      or now.partners.any(it => it.id == partner_id and it.name == partner.name)
   })
 }
 

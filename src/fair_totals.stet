@@ -82,7 +82,9 @@ spec fn is_column(cells: [(Text, Cents?)], terms: Terms) -> Bool {
   any totals: List<Commitment> {
     are_own_shares(totals, terms, [])
       and every it in totals { cells.has((it.company, some(it.base))) }
-      and every cell in cells { cell.1 is none or any it in totals { it.company == cell.0 } }
+      and every cell in cells {
+        cell.1 is none or any it in totals { it.company == cell.0 }
+      }
   }
 }
 

@@ -217,10 +217,10 @@ pub fn with_delta_over_city() -> Terms {
 }
 
 pub table Troupe | title: CompanyName | representative: Str {
-  aurora | "Aurora Ballet" | "ann"
-  boreal | "Ballet Boreal" | "bo"
-  city   | "City Dance"    | "cy"
-  delta  | "Delta Dance"   | "di"
+  aurora         | "Aurora Ballet"    | "ann"
+  boreal         | "Ballet Boreal"    | "bo"
+  city           | "City Dance"       | "cy"
+  delta          | "Delta Dance"      | "di"
 }
 
 pub type RowId = Int where 1 <= it <= 4

@@ -43,7 +43,10 @@ pub view CountedEntries(id: Text, production: ShownProduction, page: CountedPage
       view cell(row, field) {
         match field {
           "date" => "{locale.date(row.date)}"
-          "company" if is_partner(production, row) => <CompanyName production={production} name={row.company}/>
+          "company" if is_partner(production, row) => <CompanyName
+            production={production}
+            name={row.company}
+          />
           "company" => <span class="company">{row.company}</span>
           "kind" => "{kind_in_words(row)}"
           "cents" => "{amount(signed_cents(row), @currency)}"

@@ -114,7 +114,9 @@ pub fn differences(was: Terms, now: Terms, is_done: Bool = false) -> List<Text> 
   lines
 }
 
-fn partner_named(terms: Terms, name: Str) -> Partner? { terms.partners.first_where(it => it.name == name) }
+fn partner_named(terms: Terms, name: Str) -> Partner? {
+  terms.partners.first_where(it => it.name == name)
+}
 
 // The names that are in both.
 fn order_of(terms: Terms, among: Terms) -> List<Text> {
