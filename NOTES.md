@@ -11,6 +11,7 @@ Each says what the app does today.
 - Anyone with an account can start a production, and is then its **production manager**. Only they can change its terms, with the consent below, and its turns, propose, edit, approve, withdraw or reopen its additions, and make or cancel a call for payment.
 - A company's **representative** is whoever has confirmed the email address that the manager gave for it. Only they can answer for that company. The manager can't, unless they're its representative too.
 - The manager and the representatives see the whole production, apart from limits. Only the person who entered a limit sees it, though everyone sees who was dropped and at what share.
+- A representative sees the address that the manager signs in with, in full: on the production's screens, on its card in their list, and in every mail about it. Nobody outside the production learns it.
 - Nobody else can see a production, or tell that it exists. That includes a representative who has been replaced, and the site's staff and admins, who only look after accounts.
 
 ### Changes of terms
@@ -69,6 +70,7 @@ Each says what the app does today.
 
 ## Other rules that a user would notice
 - A production has from 2 to 12 partners, with different names and different representatives. A company may have no representative yet, and then can't answer. A representative's address has to be plain ASCII.
+- The manager's address is the first line of each mail, and the manager is shown it too. If it isn't plain ASCII, it comes with a caution that it may only look like another.
 - Percentages have two decimals, so three equal partners are 33.34, 33.33 and 33.33.
 - An amount is from 0.01 to ten billion, and is typed with a point for decimals. "12,50" is refused, since it could be misread.
 - Odd cents go to the shares that lost most by rounding down, and in a tie to the company that's listed first. It's the rounded share that's compared with the limit, and a share may equal it.

@@ -3,6 +3,7 @@
 import calls
 import email { Email }
 import server/backend { Tx, User }
+import server/members { Members }
 import server/private_rows { Private, Reader }
 import server/store
 import ./addition { Addition, Reply, Stake }
@@ -131,6 +132,11 @@ pub fn viewers(db: State, user: User, before: Text?, count: Size) -> List<Viewer
 pub fn Viewer.production_id(self) -> Text { @reader.owner }
 
 pub fn Viewer.is_manager(self) -> Bool { @production.manager_id == @user_id }
+
+// This isn't from `addresses`, which leaves out any that can't be named as a representative.
+pub fn Viewer.manager_address(self, accounts: Members) -> Text {
+  accounts.get(@production.manager_id)?.name else panic("a manager's account is never removed")
+}
 
 fn Viewer.open<T: Copy>(self, stored: Private<T>) -> T {
   stored.read(@reader) else panic("a row is kept under its owner")

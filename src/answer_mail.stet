@@ -10,6 +10,7 @@ import server/backend { Tx }
 import server/jobs
 import server/mail
 import server/rate
+import ../share/addresses { caution_about }
 import ./access
 import ./access { Viewer }
 import ./change { Change }
@@ -135,24 +136,26 @@ pub fn send(
   letter = compose(db, viewer) else return
   address = smtp.Address.parse(member.name) else return
   pair = "{sender_id else viewer.production.manager_id} {user_id}"
-  jobs.require_sent(offer(mailer, address, letter, usual_allowance, pair) else return)
+  jobs.require_sent(offer(mailer, viewer, address, letter, usual_allowance, pair) else return)
 }
 
-// Offers a subject and a text to the relay. This is none if the allowance for this pair of people
+// Offers the relay a subject and a text about the viewer's production. The manager's address goes
+// first, ahead of anything that they typed. This is none if the allowance for this pair of people
 // is used up.
 pub fn offer(
   mailer: Mailer,
+  viewer: Viewer,
   address: smtp.Address,
   letter: (Text, Text),
   allowance: rate.Rate,
   pair: Str,
 ) -> error.Verdict<Text>? {
-  (subject, text) = letter
+  ((subject, text), manager) = (letter, viewer.manager_address(database.members()))
   message = smtp.Mail {
     sender: smtp.Mailbox { name: "", address: mailer.sender },
     to: [smtp.Mailbox { name: "", address }],
     subject,
-    text,
+    text: "This production's manager signs in as {manager}{caution_about(manager)}\n\n{text}",
   }
 
   receipt = try rate.try_charge(allowance, pair, 1)

@@ -1,6 +1,7 @@
 // Proves what the queries keep to themselves. Nothing calls this code, but `stet prove` proves that
 // each of its public functions returns true. `fails nothing` makes them compare refusals too.
 import server/backend { Now, User }
+import server/members { Members }
 import ../share/money { Amount }
 import ./addition { Addition, Answer, FinalCost, Reply }
 import ./additions
@@ -37,9 +38,9 @@ pub type Query =
   | waiting_entries
   | counted_entries(before: Text?)
 
-fn ask(query: Query, user: User, db: State, now: Now, production_id: Text) {
+fn ask(query: Query, user: User, db: State, accounts: Members, now: Now, production_id: Text) {
   match query {
-    :production => _ = productions.one(user, db, production_id)
+    :production => _ = productions.read_one(user, db, accounts, production_id)
     :waiting_change => _ = consents.waiting(user, db, now, production_id)
     :additions => _ = additions.list(user, db, production_id)
     :addition(id) => _ = additions.one(user, db, production_id, id)
@@ -70,15 +71,16 @@ pub fn stranger_learns_nothing(
   query: Query,
   user: User,
   edit db: State,
+  accounts: Members,
   now: Now,
   production_id: Text,
 ) -> ProofOnly<Bool> fails nothing {
   claim result
 
   spec is_stranger = not takes_part(db, user.id, production_id)
-  refusal = outcome(() => ask(query, user, db, now, production_id))
+  refusal = outcome(() => ask(query, user, db, accounts, now, production_id))
   db.productions.remove(production_id)
-  if_missing = outcome(() => ask(query, user, db, now, production_id))
+  if_missing = outcome(() => ask(query, user, db, accounts, now, production_id))
   proof_only(not is_stranger or (refusal is :refused(_) and identical(refusal, if_missing)))
 }
 

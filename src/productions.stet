@@ -1,12 +1,13 @@
 // Starting a production, and listing the ones that someone takes part in.
-import server/backend { Tx, User }
+import server/backend { Request, Tx, User }
+import server/members { Members }
 import ../share/money { Currency }
 import ./access
 import ./access { Viewer }
 import ./account
 import ./commitments
 import ./quotas { Quota }
-import ./state { Production, State }
+import ./state { database, Production, State }
 import ./terms { Partner, Terms }
 
 // The totals are in cents. `unanswered` counts the additions that are waiting for this user, and
@@ -16,6 +17,7 @@ pub data Summary {
   title: Text,
   currency: Currency,
   companies: List<Text>,
+  manager_address: Text,
   is_manager: Bool,
   own_company: Text?,
   own_total: Int?,
@@ -32,16 +34,22 @@ pub data SummaryPage { summaries: List<Summary>, next: Text? }
 // Anyone can name someone in a production, so there may be any number of them.
 const page_size = 24
 
-// The newest comes first.
-export query list(user: User, db: State, before: Text?) -> SummaryPage {
+// The newest comes first. A query that takes the state can't read the accounts, so this and `one`
+// take the request.
+export query list(user: User, request: Request, before: Text?) -> SummaryPage {
+  accounts = database.members()
+  database.read(request, db => SummaryPage(user, db, accounts, before))
+}
+
+fn SummaryPage.new(user: User, db: State, accounts: Members, before: Text?) -> SummaryPage {
   viewers = access.viewers(db, user, before, page_size + 1)
   SummaryPage {
-    summaries: viewers[..min(viewers.size, page_size)].map(viewer => Summary(db, viewer)),
+    summaries: viewers[..min(viewers.size, page_size)].map(viewer => Summary(db, accounts, viewer)),
     next: if viewers.size > page_size { viewers[page_size - 1].production_id() } else { none },
   }
 }
 
-fn Summary.new(db: State, viewer: Viewer) -> Summary {
+fn Summary.new(db: State, accounts: Members, viewer: Viewer) -> Summary {
   terms = viewer.production.terms
   additions = viewer.additions(db).map(((_, addition)) => addition)
   totals = commitments.add_up(terms, additions)
@@ -51,6 +59,7 @@ fn Summary.new(db: State, viewer: Viewer) -> Summary {
     title: terms.title,
     currency: terms.currency,
     companies: terms.partners.map(partner => Text(partner.name)),
+    manager_address: viewer.manager_address(accounts),
     is_manager: viewer.is_manager(),
     own_company: viewer.company?.name,
     own_total: totals.first_where(it => it.partner_id == viewer.company?.id)?.total,
@@ -62,13 +71,25 @@ fn Summary.new(db: State, viewer: Viewer) -> Summary {
   }
 }
 
-pub data ShownProduction { terms: Terms, manager: Text, is_manager: Bool, own_company: Partner? }
+pub data ShownProduction {
+  terms: Terms,
+  manager: Text,
+  manager_address: Text,
+  is_manager: Bool,
+  own_company: Partner?,
+}
 
-export query one(user: User, db: State, id: Text) -> ShownProduction {
+export query one(user: User, request: Request, id: Text) -> ShownProduction {
+  accounts = database.members()
+  database.read(request, db => read_one(user, db, accounts, id))
+}
+
+pub fn read_one(user: User, db: State, accounts: Members, id: Text) -> ShownProduction {
   viewer = access.viewer(db, user, id)
   ShownProduction {
     terms: viewer.production.terms,
     manager: account.name_of(db, viewer.production.manager_id),
+    manager_address: viewer.manager_address(accounts),
     is_manager: viewer.is_manager(),
     own_company: viewer.company,
   }

@@ -75,7 +75,8 @@ fn send(mailer: Mailer, site_url: Href, warning: Warning) -> Email? {
   letter = answer_mail.consent_letter(viewer, site_url, change, address, Clock.now())
   to = smtp.Address.parse("{address}") else panic("mail can be sent to every Email")
   pair = "{viewer.production.manager_id} {reader_id}"
-  verdict = answer_mail.offer(mailer, to, letter, allowance, pair) else fail jobs.again_in(10m)
+  verdict =
+    answer_mail.offer(mailer, viewer, to, letter, allowance, pair) else fail jobs.again_in(10m)
 
   // People who leave lose their mailboxes, so a refusal for good counts too.
   if verdict is not :give_up(_, _) { jobs.require_sent(verdict) }

@@ -5,6 +5,7 @@ import ../../src/account
 import ../../src/productions { Summary }
 import ./figures { amount }
 import ./layout { Shell, Tutu }
+import ./manager_address { ManagerAddress }
 import ./page_links { PageLinks }
 
 view HomeScreen(before: Text? = none) at "/" in Shell {
@@ -39,6 +40,7 @@ view Playbill(summary: Summary) {
     <hgroup>
       <h2><a href="/productions/{summary.id}">{summary.title}</a></h2>
       <p>{locale.list(summary.companies)}</p>
+      <ManagerAddress address={summary.manager_address}/>
     </hgroup>
     <p class="row">
       if summary.awaits_consent {

@@ -2,6 +2,7 @@
 import router
 import ../../src/productions { ShownProduction }
 import ./layout { Shell }
+import ./manager_address { ManagerAddress }
 
 pub view ProductionLayout(id: Text, children: view()) at "/productions/{id}" in Shell {
   live production = await Server.productions.one(id)
@@ -15,6 +16,7 @@ pub view ProductionLayout(id: Text, children: view()) at "/productions/{id}" in 
           if @production.is_manager { "You manage it" } else { "Managed by {@production.manager}" }
           if @production.own_company is some(company) { " · You represent {company.name}" }
         </p>
+        <ManagerAddress address={@production.manager_address}/>
       </hgroup>
       <nav aria-label="Production">
         <SectionLink href="/productions/{id}" section="">"Overview"</SectionLink>

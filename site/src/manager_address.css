@@ -1,0 +1,1 @@
+.manager-address { overflow-wrap: anywhere }
