@@ -1,9 +1,7 @@
 # Notes
 
 ## Open questions
-Each says what the app does today.
-
-1. **How should an invoice above the price be recorded?** The ticket lets a final cost be any amount, but the app refuses one that would raise any company's share, and so every one above the price. The manager then reopens the addition at the new price, as before. Two standing rules outrank the ticket here. A company never pays more than its limit, and only the person who entered a limit sees it. Refusing just the amounts that pass a limit would keep the first and break the second, since the manager could find a limit to the cent by trying amounts. You could accept that, or have the paying companies accept a higher cost before it counts.
+There are none.
 
 ## Rules that must always hold
 
@@ -37,7 +35,7 @@ Each says what the app does today.
 ### Final costs
 - Only the manager can enter a **final cost**, only for an approved addition, and not from an out-of-date screen. It takes effect at once, and replaces the last. Entering the price removes it, and so does reopening the addition.
 - It's divided among the companies that were charged at the approval, by the percentages that they had then. Its shares add up to it, to the cent, and take the place of the approved ones.
-- It never raises a company's share above the approved one. So whether it's accepted says nothing about a limit.
+- It never raises a company's share above the approved one. So whether it's accepted says nothing about a limit. An overrun means reopening the addition, or a second one for the difference.
 
 ### Answers and approvals
 - Changing the price clears every answer. So does changing the wording, or the partners or their percentages. A new deadline, budget or representative doesn't.
@@ -88,7 +86,7 @@ Each says what the app does today.
 - New terms are in an addition's own history only if they cleared answers to it. They're always in the production's.
 - When a representative is replaced, the company's answers stand. The new one can replace a backing, but can't see its limit, and can't replace a decline.
 - A company that pays for an approved addition can't be renamed either.
-- A renamed company is another company, since typing over a name is also how one is replaced. So its entries stay under the old name, and it has no amount in the call that stands. Changing the name back brings both back. Retyping a company in another row of the form counts as renaming it here, though the change is shown as just a new order. So that's refused too if it has a turn, pays for an approved addition or has paid something.
+- A renamed company is another company, since typing over a name is also how one is replaced. So its entries stay under the old name, and it has no amount in the call that stands. Changing the name back brings both back. Retyping a company in another row of the form counts as renaming it, though the change's lines show at most a new order. So that's refused wherever a new name would be.
 - The Partners screen gives no date while someone who hasn't answered is still to be warned, and says so. Then it gives the last of their dates. A warning gives its reader's own, as of the moment that it's offered to the relay, so a slow relay makes that a little early, and never late.
 - A refusal is for good if the relay says that the address or the message is bad. One that may only mean a sending limit or a wrong setting is tried again, and starts nothing. If the server stops just as a warning goes, it's sent again, and the 30 days run from the second.
 - A warning to someone whose invitation is withdrawn waits until that address has an account again. That a warning was sent isn't in the history.

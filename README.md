@@ -2,7 +2,7 @@
 
 A web app for ballet companies that produce a show together. They share its agreed budget, and a later addition is paid for only by the partners who back it.
 
-The production manager enters the budget and the percentages, and proposes additions. Each company's representative declines an addition, or backs it up to a private limit. The app divides the price, shows who was dropped and why, and adds it to the companies' commitments once the manager approves it. If it then costs less, the manager enters its final cost, whose shares replace the approved ones. A cost above the price is refused, for the reason at the top of NOTES.md. Payments and refunds count once their receiver confirms them, which gives each company a balance, and the manager can call for a percentage to be paid by a date. After the first addition, or the first payment that counts, changes to the terms wait for the representatives' consent. There's also a ledger to download, a calendar of the companies' turns, and a history of who did what. NOTES.md has the rules, and the decisions that the brief left open.
+The production manager enters the budget and the percentages, and proposes additions. Each company's representative declines an addition, or backs it up to a private limit. The app divides the price, shows who was dropped and why, and adds it to the companies' commitments once the manager approves it. If it then costs less, the manager enters its final cost, whose shares replace the approved ones. A cost above the price is refused, so an overrun means reopening the addition, or a second one for the difference. Payments and refunds count once their receiver confirms them, which gives each company a balance, and the manager can call for a percentage to be paid by a date. After the first addition, or the first payment that counts, changes to the terms wait for the representatives' consent. There's also a ledger to download, a calendar of the companies' turns, and a history of who did what. NOTES.md has the rules, and the decisions that the brief left open.
 
     stet run --watch    # serves it at http://127.0.0.1:8081, and needs Node 22.15 or later
     stet test           # checks the code and runs its tests
@@ -13,12 +13,13 @@ The production manager enters the budget and the percentages, and proposes addit
 It needs no settings. Create an account, with the code that `stet run` prints in place of a mail, and start a production. Give your own address for one of the companies to try both sides.
 
 ## What the partners still take on trust
+- **Anyone can take any name, so partners should check the manager's address.** A stranger can start a production with the same title and partners, under the real manager's name. The address that its manager signs in with is on its screens, on its card and at the top of every mail about it.
 - **The terms at the first addition or payment are the manager's word.** Until then the manager can change nearly anything, even a representative whose payment is waiting, and nobody is asked to accept the result. So check them when the first addition arrives, and before paying.
 - **A company without a representative has no say.** That includes one whose address has no account. The manager can name anyone for it, even themselves, its share can change without it, and the manager confirms its refunds.
-- **30 days' silence can lose a representative their place.** Their successor, who may be the manager, then answers, accepts and confirms refunds for the company.
+- **30 days' silence can lose a representative their place.** Their successor, who may be the manager, then answers, accepts and confirms refunds for the company. The 30 days start when the mail relay takes their warning or refuses it for good, which doesn't show that they read it. They run from the asking for someone who had no account then, and for a change that an earlier release saved.
 - **A final cost is the manager's word.** Nobody confirms it or is mailed, and nothing makes them enter one. It can't take a share above the approved one.
 - **No money moves through the app.** An entry is its receiver's word that it arrived, and nothing makes them confirm it.
-- **A site that's open to the public should require invitations** (share/joining.stet). Otherwise a stranger can name anyone in a production, mail them 50 times, and save over 1 GB a day until memory is full.
+- **A site that's open to the public should require invitations** (share/joining.stet). Otherwise a stranger can name anyone in a production, mail them 100 times at once, and save over 1 GB a day until memory is full.
 
 ## What's proved, and what's only tested
 The proofs cover the server, for calls that finish without a panic. They take Stet's store and its sign-in on trust. Below, a *representative* is one whose address has an account, and finding which addresses have accounts is only tested.
@@ -46,15 +47,23 @@ That it matches dropping one backer at a time is only tested, and only where no 
 - An entry counts for its own company, and is then never changed or removed.
 - Only the manager or the company's representative can make or end a waiting entry, and nobody can edit one.
 - Only the manager can make or cancel a call for payment, and it's due at least 72 hours later.
+- A turn never passes to a company with another name.
+- Only the server can record that a warning was sent, and only with the present time.
 - Every change to a production, its waiting change of terms, an addition, an entry or the call adds a line to its history, in the name of whoever made it. No line is ever changed or removed. What a line says was done is only tested.
 
 These rules say what can't be saved. That a fair request succeeds, and saves what was asked for, is only tested, partly against a model of the whole server (src/model.tests).
 
 **Proved of the checks for consent,** once there's an addition or an entry that counts (`needs_nobody` and `check_consent` in src/amendments.stet):
 - The budget, the currency and the partners' names, percentages and order stay as they are, unless every representative has accepted those very terms.
-- A representative keeps their place, unless they've accepted, or it's a change of representatives alone that has waited 30 days.
+- A representative keeps their place, unless they've accepted, or it's a change of representatives alone and they've had their 30 days.
+- A new change lists everyone with an account whom it would replace, and their 30 days run from when their own warning was recorded. Anyone who isn't listed counts from the asking.
 
-That no request gets around these checks isn't proved, but is checked as each change is saved. The 30 days run even if the representative's warning is never mailed, which can happen (REVIEWS.md).
+That no request gets around these checks isn't proved, but is checked as each change is saved. It's proved that the code that sends a warning only reports it as sent once the relay's answer was to take it or to refuse it for good (src/warnings.stet). That it goes to the right person, is then recorded for them, and is never dropped is only tested, and so are the dates in the mail and on the screen.
+
+**Proved of the table for a waiting change** that the server sends (src/consents.stet):
+- It has one row for each company's name, in today's terms or the new ones, with that company's own base share under each, to the cent.
+
+That putting the change into effect gives just those shares is only tested, and so are the lines above the table.
 
 **Proved of the totals** that the server sends for a production's overview (src/commitments.stet):
 - A company's total is its percentage of the base budget, plus just its own shares of the approved additions, which are those of the final cost if there is one.
@@ -84,9 +93,10 @@ The rest is only tested (src/secrets.tests): that a limit is sent only to the pe
 - The currency is fixed while there's an addition or an entry.
 - What a company has paid is never below zero. It only leaves or is renamed with nothing paid and no entry waiting.
 - Each turn is a partner's, and none overlap.
+- A waiting change's list of those to be warned stays as it was.
 - Only staff can set someone else's name, and the address that makes someone a representative is the one that they sign in with.
 
-**Also only tested:** that an answer, an acceptance, an approval or a final cost from an out-of-date screen is refused, the limits on an entry's date and on how many there are, that every screen stops growing however many requests someone sends (src/growth.tests), the accounts, the mail and its limits, and everything that the page shows.
+**Also only tested:** that an answer, an acceptance, an approval or a final cost from an out-of-date screen is refused, the limits on an entry's date and on how many there are, that every screen stops growing however many requests someone sends (src/growth.tests), the accounts, the mail and its limits, the manager's address, and everything that the page shows.
 
 ## Reading the code
 - src/ is the server. Start with terms.stet, change.stet, addition.stet, division.stet, entry.stet and call.stet, which are the idea. state.stet is what's saved, rules.stet, fair.stet, fair_terms.stet and fair_payments.stet say how it may change, access.stet says who may see what, and quotas.stet how much they may add. fair_division.stet and fair_totals.stet define the words that the claims use. The files that routes.stet lists have the queries and mutations.
@@ -106,4 +116,4 @@ For a hosting service, run `stet release --verify --target x86_64-linux-gnu` and
 - STET_BEHIND_PROXY=https says that a proxy in front of it handles TLS. With no proxy, as on a local network, set it to `none`. Passwords and cookies then travel unencrypted.
 - DATA is the folder that it saves in, which has to be on a disk that lasts. After the first start, set DATA_THERE=1, so that it won't start empty if that disk is missing. Back it up with `out/backup --from FOLDER --to NEW_FOLDER`, and never with cp.
 - ADMIN_EMAIL and ADMIN_PASSWORD add an admin. Use an address that's yours, since its mail can reset the password. If no admin can sign in, a new address adds another.
-- SMTP is the mail relay's HOST:PORT, and SMTP_LOGIN is user:password@HOST if it needs a login. MAIL_FROM is the sender's address, and SITE_URL is where a mail's links lead.
+- SMTP is the mail relay's HOST:PORT, and SMTP_LOGIN is user:password@HOST if it needs a login. MAIL_FROM is the sender's address, and SITE_URL is where a mail's links lead. While mail can't be sent, warnings wait, and so do their 30 days.
