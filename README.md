@@ -53,12 +53,12 @@ That it matches dropping one backer at a time is only tested, and only where no 
 
 These rules say what can't be saved. That a fair request succeeds, and saves what was asked for, is only tested, partly against a model of the whole server (src/model.tests).
 
-**Proved of the checks for consent,** once there's an addition or an entry that counts (`needs_nobody` and `check_consent` in src/amendments.stet):
+**Proved of the checks for consent,** once there's an addition or an entry that counts (`needs_nobody`, `ask_for` and `check_consent` in src/amendments.stet):
 - The budget, the currency and the partners' names, percentages and order stay as they are, unless every representative has accepted those very terms.
 - A representative keeps their place, unless they've accepted, or it's a change of representatives alone and they've had their 30 days.
 - A new change lists everyone with an account whom it would replace, and their 30 days run from when their own warning was recorded. Anyone who isn't listed counts from the asking.
 
-That no request gets around these checks isn't proved, but is checked as each change is saved. It's proved that the code that sends a warning only reports it as sent once the relay's answer was to take it or to refuse it for good (src/warnings.stet). That it goes to the right person, is then recorded for them, and is never dropped is only tested, and so are the dates in the mail and on the screen.
+That no request gets around these checks isn't proved, but is checked as each change is saved. It's proved that the code that sends a warning only reports it as sent once the relay's answer was to take it or to refuse it for good (src/warnings.stet). That it goes to the right person, is then recorded and looked up under their address, and is never dropped is only tested, and so are the dates in the mail and on the screen.
 
 **Proved of the table for a waiting change** that the server sends (src/consents.stet):
 - It has one row for each company's name, in today's terms or the new ones, with that company's own base share under each, to the cent.

@@ -230,8 +230,8 @@ fn paid_rules(before: State, after: State, edit tx: Tx) {
   )
 }
 
-// The proofs of these are on `needs_nobody` and `check_consent` in amendments.stet, and so don't
-// cover every mutation.
+// The proofs of these are on `needs_nobody`, `ask_for` and `check_consent` in amendments.stet, and
+// so don't cover every mutation.
 fn consent_rules(before: State, after: State, edit tx: Tx) {
   places_stand = each_amendment(before, after, (was, now, waiting) => {
     fair_terms.keeps_places(before, was, now, waiting, tx.now)
