@@ -7,8 +7,10 @@ import ./history
 import ./main { play }
 import ./productions
 import ./samples {
-  address, answering, dollars, partner, proposal, question, start_swan_lake, swan_lake,
+  address, answering, dollars, partner, proposal, question, start_swan_lake, swan_lake, boreal,
+  city, payment, refund, turn_of, with_delta_over_city,
 }
+import ./turns
 
 with scenarios
 
@@ -86,6 +88,44 @@ test "the currency is fixed by the first addition" {
     cast.amend(Terms { ..swan_lake(), currency: :sek })
     _ = cast.propose("Tutus", 8000)
     expect cast.amend(swan_lake()) fails e and e.message.contains("currency can't change")
+  })
+}
+
+test "impossible terms are refused for the currency, then entries, then turns, then additions" {
+  play(() => {
+    (cast, may) = (start_swan_lake(), turn_of(3, "2027-05-01", "2027-05-20"))
+    tutus = cast.propose("Tutus", 8000)
+    for who in [copy cast.ann, copy cast.bo, copy cast.cy] { cast.back(who, tutus, 8000) }
+    cast.approve(tutus)
+    cast.add_turn(may)
+    cast.pay(city, 100)
+    waiting = cast.enter(cast.cy, payment(city, 5))
+
+    terms = with_delta_over_city()
+    expect cast.ask(Terms { ..terms, currency: :eur }) fails e
+      and e.message == "The currency can't change once an addition has been proposed."
+    expect cast.ask(terms) fails e and e.message.starts_with("City Dance has an entry waiting")
+    cast.cancel_entry(cast.mia, waiting)
+    expect cast.ask(terms) fails e and e.message.starts_with("City Dance has paid something")
+    _ = cast.enter(cast.cy, refund(city, 100))
+    expect cast.ask(terms) fails e and e.message.starts_with("City Dance has a turn")
+    cast.mia.send(Server.turns.remove(cast.id, may))
+    expect cast.ask(terms) fails e and e.message.starts_with("City Dance pays for “Tutus”")
+    cast.reopen(tutus)
+    cast.ask(terms)
+    expect cast.waiting()?.now == terms and cast.terms() == swan_lake()
+  })
+}
+
+test "if several companies would leave, all their entries are looked at before any turn" {
+  play(() => {
+    cast = start_swan_lake()
+    cast.add_turn(turn_of(1, "2027-05-01", "2027-05-20"))
+    cast.pay(boreal, 100)
+    _ = cast.enter(cast.cy, payment(city, 5))
+    partners = [partner(4, "Delta Dance", 50, "di"), partner(5, "Etoile", 50, "eve")]
+    expect cast.ask(Terms { ..swan_lake(), partners }) fails e
+      and e.message.starts_with("Ballet Boreal has paid something")
   })
 }
 

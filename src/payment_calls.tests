@@ -6,7 +6,7 @@ import ./balances
 import ./main { play }
 import ./samples {
   Cast, aurora, boreal, city, march, partner, payment, refund, start_swan_lake, start_with_tutus,
-  swan_lake,
+  swan_lake, with_ends_swapped,
 }
 import ./state { sample_state }
 import ./terms { Terms }
@@ -87,6 +87,20 @@ test "a company that joins later has nothing to pay, even in another's place" wi
     terms.partners[2] = partner(each(3, 4), "Delta Dance", 20, "cy")
     cast.amend(terms)
     expect cast.left_to_pay() == [10_000_00, 6000_00, 0]
+  })
+}
+
+test "companies that are retyped in each other's rows have nothing to pay until the next call"
+    with scenarios {
+  play(() => {
+    cast = start_swan_lake()
+    cast.call_for(50)
+    cast.ask(with_ends_swapped(20, 50))
+    expect cast.owed()
+      == [("City Dance", 40_000_00), ("Ballet Boreal", 60_000_00), ("Aurora Ballet", 100_000_00)]
+    expect cast.left_to_pay() == [0, 30_000_00, 0]
+    cast.call_for(50)
+    expect cast.left_to_pay() == [20_000_00, 30_000_00, 50_000_00]
   })
 }
 

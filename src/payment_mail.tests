@@ -56,6 +56,16 @@ test "a call is mailed to just those who have something left to pay, with how mu
   })
 }
 
+test "a manager who represents a company is mailed about her own call" {
+  play(() => {
+    (cast, since) = (start_swan_lake(), checkpoint())
+    cast.ask(with_representative(swan_lake(), 0, "mia"))
+    cast.call_for(50)
+    expect mail_counts(since) == [1, 0, 1, 1]
+    expect last_mail(since, "mia").contains("That leaves Aurora Ballet USD 50,000.00 to pay.")
+  })
+}
+
 test "held-up mail isn't sent about what has since been canceled, replaced, paid or handed over" {
   play(() => {
     (cast, _) = (start_swan_lake(), joined("di"))

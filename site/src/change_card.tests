@@ -68,6 +68,23 @@ test "there's no date until the warning is sent, and then it's the one in the ma
   })
 }
 
+test "the screen names those who are still to be warned, and not one who has accepted" {
+  play(() => {
+    cast = start_swan_lake()
+    set_peer("smtp", :down)
+    _ = cast.propose("Tutus", 8000)
+    cast.ask(with_representative(with_representative(swan_lake(), 1, "mia"), 2, "di"))
+    status = css(".change [role=status]")
+    ending =
+      "hasn't been sent yet. Their 30 days start when it is, though they can accept or refuse now."
+    expect open_partners(cast, cast.mia).texts(status)
+      == ["The warning to the representatives of Ballet Boreal and City Dance {ending}"]
+    cast.accept(cast.cy)
+    expect open_partners(cast, cast.mia).texts(status)
+      == ["The warning to the representative of Ballet Boreal {ending}"]
+  })
+}
+
 test "a refusal ends the change, and so does canceling it" {
   play(() => {
     cast = start_replacing_bo()

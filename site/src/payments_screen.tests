@@ -152,6 +152,25 @@ test "a replaced company's entries stay under its name, and aren't shown as its 
   })
 }
 
+test "a company that gets its name back gets back its entries, and its amount in the call" {
+  play(() => {
+    cast = start_swan_lake()
+    cast.pay(city, 100)
+    _ = cast.enter(cast.cy, refund(city, 100))
+    cast.call_for(50)
+    var renamed = swan_lake()
+    renamed.partners[2].name = "City Dance Company"
+    for (terms, left_to_pay, shown) in [
+      (renamed, 0, "City Dance"),
+      (swan_lake(), 20_000_00, "City Dance You"),
+    ] {
+      cast.amend(terms)
+      expect cast.left_to_pay()[2] == left_to_pay
+      expect open_payments(cast, cast.cy).texts(css(".entries .company")) == [shown, shown]
+    }
+  })
+}
+
 test "the spreadsheet has every page of the entries that count, and none that waits" {
   play(() => {
     cast = start_swan_lake()
