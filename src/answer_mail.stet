@@ -1,60 +1,13 @@
-// The mail that asks a representative for their answer, to an addition or to a change of terms. It
-// only goes to someone who has an account, since anyone may start a production, and could otherwise
-// send mail to any address from here.
+// The mail that asks a representative for their answer, to an addition or to a change of terms.
 import email { Email }
-import error
-import json { Json }
-import smtp
-import time
 import server/backend { Tx }
-import server/jobs
-import server/mail
-import server/rate
-import ../share/addresses { caution_about }
-import ./access
+import server/jobs { Queue }
 import ./access { Viewer }
 import ./change { Change }
-import ./mail_settings { Mailer }
-import ./payment_mail
-import ./quotas { Quota }
+import ./mail_queues { ConsentRequest, ConsentRequests, Request, Requests }
+import ./production_mail { Letter, Outbox, in_words }
 import ./state { database, State }
 import ./terms { Partner, Terms }
-
-// These have only ids, so that each try can see whether the mail is still wanted and allowed.
-data Request {
-  user_id: Text,
-  production_id: Text,
-  addition_id: Text,
-  ballot: Int,
-  is_brought_forward: Bool = false,
-}
-
-Request is Json { is_saved = true }
-
-data ConsentRequest { user_id: Text, production_id: Text, change_id: Text }
-ConsentRequest is Json { is_saved = true }
-
-data Requests {}
-
-Requests is jobs.Queue {
-  name = "answer_requests"
-  Value = Request
-}
-
-data ConsentRequests {}
-
-ConsentRequests is jobs.Queue {
-  name = "consent_requests"
-  Value = ConsentRequest
-}
-
-// Enough to put every addition of a full production to 12 representatives.
-const max_waiting = Quota.additions.most * 12
-
-pub fn is_full(tx: Tx, sender_id: Str) -> Bool {
-  requests = Requests {}.count_for(tx, sender_id) + ConsentRequests {}.count_for(tx, sender_id)
-  requests + payment_mail.count_waiting(tx, sender_id) >= max_waiting
-}
 
 // Call this in the manager's change that puts an addition to the partners, or brings its deadline
 // forward. The jobs are theirs, so that however many productions they have, they only hold up their
@@ -75,7 +28,7 @@ pub fn queue(
     address = partner.representative else continue
     user_id = db.user_with(address) else continue
     if user_id == manager_id { continue }
-    if is_full(tx, manager_id) { return }
+    if mail_queues.is_full(tx, manager_id) { return }
     request = Request { user_id, production_id, addition_id, ballot, is_brought_forward }
     Requests {}.add(edit tx, manager_id, request)
   }
@@ -88,7 +41,7 @@ pub fn queue_consent(db: State, edit tx: Tx, production_id: Str, asked: [Partner
   for partner in asked {
     address = partner.representative else continue
     user_id = db.user_with(address) else continue
-    if is_full(tx, manager_id) { return }
+    if mail_queues.is_full(tx, manager_id) { return }
     ConsentRequests {}.add(edit tx, manager_id, ConsentRequest {
       user_id,
       production_id,
@@ -97,76 +50,23 @@ pub fn queue_consent(db: State, edit tx: Tx, production_id: Str, asked: [Partner
   }
 }
 
-// These send until the server stops. account_mail.stet logs what's wrong with the settings.
-pub fn send_requests() {
-  (mailer, site_url) = (mail_settings.mailer(), mail_settings.site_url()) catch _ { return }
+pub fn send_requests(outbox: Outbox) {
   Requests {}.run_calls(database, :one_peer, job => {
-    send(mailer, job.value.user_id, job.value.production_id, (db, viewer) => {
-      compose_request(db, viewer, site_url, job.value)
+    outbox.send(job.value.user_id, job.value.production_id, (db, viewer) => {
+      compose_request(db, viewer, outbox.site_url, job.value)
     })
   })
 }
 
-pub fn send_consent_requests() {
-  (mailer, site_url) = (mail_settings.mailer(), mail_settings.site_url()) catch _ { return }
+pub fn send_consent_requests(outbox: Outbox) {
   ConsentRequests {}.run_calls(database, :one_peer, job => {
-    send(mailer, job.value.user_id, job.value.production_id, (db, viewer) => {
-      compose_consent_request(db, viewer, site_url, job.value)
+    outbox.send(job.value.user_id, job.value.production_id, (db, viewer) => {
+      compose_consent_request(db, viewer, outbox.site_url, job.value)
     })
   })
 }
 
-// What one person can have mailed to another. The rest isn't sent, since the other's screens
-// still show what's waiting for them.
-pub const usual_allowance = rate.Rate { name: "answer_requests", n: 50, per: 24h, burst: 50 }
-
-// `compose` gives the subject and the text, or none if this person's answer is no longer needed.
-// The sender is the manager, unless one is given. If this fails, it's called again later.
-pub fn send(
-  mailer: Mailer,
-  user_id: Str,
-  production_id: Str,
-  sender_id: Str? = none,
-  compose: fn(State, Viewer) -> (Text, Text)?,
-) {
-  member = database.members().get(user_id) else return
-  if member.disabled { return }
-  db = database.state()
-  viewer = access.find_viewer(db, user_id, production_id) else return
-  letter = compose(db, viewer) else return
-  address = smtp.Address.parse(member.name) else return
-  pair = "{sender_id else viewer.production.manager_id} {user_id}"
-  jobs.require_sent(offer(mailer, viewer, address, letter, usual_allowance, pair) else return)
-}
-
-// Offers the relay a subject and a text about the viewer's production. The manager's address goes
-// first, ahead of anything that they typed. This is none if the allowance for this pair of people
-// is used up.
-pub fn offer(
-  mailer: Mailer,
-  viewer: Viewer,
-  address: smtp.Address,
-  letter: (Text, Text),
-  allowance: rate.Rate,
-  pair: Str,
-) -> error.Verdict<Text>? {
-  ((subject, text), manager) = (letter, viewer.manager_address(database.members()))
-  message = smtp.Mail {
-    sender: smtp.Mailbox { name: "", address: mailer.sender },
-    to: [smtp.Mailbox { name: "", address }],
-    subject,
-    text: "This production's manager signs in as {manager}{caution_about(manager)}\n\n{text}",
-  }
-
-  receipt = try rate.try_charge(allowance, pair, 1)
-  verdict = with mail.Transport = mailer.relay { mail.try_send("", message) }
-
-  // Otherwise the tries during an outage would use it up.
-  if verdict is :done(_) { rate.commit(take receipt) } else { rate.refund(allowance, take receipt) }
-  verdict
-}
-
-fn compose_request(db: State, viewer: Viewer, site_url: Href, request: Request) -> (Text, Text)? {
+fn compose_request(db: State, viewer: Viewer, site_url: Href, request: Request) -> Letter? {
   addition = viewer.addition(db, request.addition_id) catch _ {
     panic("an addition is never removed")
   }
@@ -194,7 +94,7 @@ fn compose_request(db: State, viewer: Viewer, site_url: Href, request: Request) 
 
     """
 
-  ("An addition needs your answer", text)
+  Letter { subject: "An addition needs your answer", text }
 }
 
 fn compose_consent_request(
@@ -202,20 +102,20 @@ fn compose_consent_request(
   viewer: Viewer,
   site_url: Href,
   request: ConsentRequest,
-) -> (Text, Text)? {
+) -> Letter? {
   change = try viewer.waiting_change(db)
   if change.id != request.change_id or not viewer.owes_consent(db, change) { return none }
   consent_letter(viewer, site_url, change, try viewer.company?.representative, Clock.now())
 }
 
-// The subject and the text, for sending to this address now.
+// This is for sending to this address now.
 pub fn consent_letter(
   viewer: Viewer,
   site_url: Href,
   change: Change,
   address: Email,
   now: Moment,
-) -> (Text, Text) {
+) -> Letter {
   terms = viewer.production.terms
   link: Href = "{site_url}/productions/{viewer.production_id()}/partners"
   if_silent = if change.only_reseats(terms) and change.silence_ends(address, now) is some(moment) {
@@ -233,11 +133,5 @@ pub fn consent_letter(
 
     """
 
-  ("A change of terms needs your consent", text)
-}
-
-// The server doesn't know the reader's time zone.
-pub fn in_words(moment: Moment) -> Text {
-  clock = time.time_of_day(moment)
-  "{time.date(moment)} at {clock.hour.zero_pad(2)}:{clock.minute.zero_pad(2)} UTC"
+  Letter { subject: "A change of terms needs your consent", text }
 }

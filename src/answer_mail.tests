@@ -1,3 +1,4 @@
+import server/jobs { Queue }
 import server/saved_state
 import server/scenarios { Checkpoint, checkpoint, last_as_reply, wait }
 import ./account { joined, signed_in }

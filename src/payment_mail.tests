@@ -1,3 +1,4 @@
+import server/jobs { Queue }
 import server/saved_state
 import server/scenarios { Checkpoint, checkpoint, last_as_reply, wait }
 import ./account { joined }
@@ -113,5 +114,5 @@ test "this mail shares the queue's limit" {
     queue(edit tx, "ann", "swan", :call("{number}"))
   }
 
-  expect count_waiting(tx, "mal") == 1500
+  expect Notices {}.count_for(tx, "mal") == 1500
 }

@@ -17,6 +17,7 @@ import ./payment_calls
 import ./payment_mail
 import ./payments
 import ./people
+import ./production_mail { keep_sending }
 import ./productions
 import ./reset
 import ./state { database }
@@ -51,10 +52,10 @@ pub fn add(edit router: backend.Router) {
   backend.add_sign_out(edit router, database)
   router.background(() => account_mail.send_codes(database))
   router.background(() => account_mail.send_links(database))
-  router.background(() => answer_mail.send_requests())
-  router.background(() => answer_mail.send_consent_requests())
-  router.background(() => warnings.send_all())
-  router.background(() => payment_mail.send_notices())
+  router.background(() => keep_sending(answer_mail.send_requests))
+  router.background(() => keep_sending(answer_mail.send_consent_requests))
+  router.background(() => keep_sending(warnings.send_all))
+  router.background(() => keep_sending(payment_mail.send_all))
 }
 
 // Says who sent each request.

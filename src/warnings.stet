@@ -10,8 +10,7 @@ import server/mail
 import server/rate
 import ./access
 import ./answer_mail
-import ./mail_settings
-import ./mail_settings { Mailer }
+import ./production_mail { Outbox, usual_allowance }
 import ./state { database, State }
 
 // Each try reads the production as `user_id`, who is its manager, and mails whoever then has
@@ -36,13 +35,11 @@ pub fn queue(edit tx: Tx, production_id: Str, change_id: Str, addresses: [Email]
   }
 }
 
-// This sends until the server stops.
-pub fn send_all() {
-  (mailer, site_url) = (mail_settings.mailer(), mail_settings.site_url()) catch _ { return }
+pub fn send_all(outbox: Outbox) {
   Warnings {}.run(
     database,
     :one_peer,
-    job => send(mailer, site_url, job.value),
+    job => send(outbox, job.value),
     start_30_days,
     options: jobs.Options { give_up: :not_ever },
   )
@@ -54,11 +51,11 @@ fn start_30_days(edit db: State, edit tx: Tx, warning: Warning, warned: Email?) 
 
 // What one person can send another. The rest wait their turn, so that warnings about one production
 // can't hide another's.
-const allowance = rate.Rate { ..answer_mail.usual_allowance, name: "silence_warnings" }
+const allowance = rate.Rate { ..usual_allowance, name: "silence_warnings" }
 
 // Gives the address that was warned, or none if the warning is no longer wanted. If this fails,
 // it's called again later.
-fn send(mailer: Mailer, site_url: Href, warning: Warning) -> Email? {
+fn send(outbox: Outbox, warning: Warning) -> Email? {
   // It only counts as sent once the relay has taken it, or refused it for good.
   claim if succeeds and result is not none {
     any mail.try_send(_, _) returned verdict { verdict is :done(_) | :give_up(_, _) }
@@ -72,11 +69,10 @@ fn send(mailer: Mailer, site_url: Href, warning: Warning) -> Email? {
 
   // If their invitation was withdrawn, they may yet join, and would then have a say again.
   reader_id = db.user_with(address) else fail jobs.again_in(10m)
-  letter = answer_mail.consent_letter(viewer, site_url, change, address, Clock.now())
+  letter = answer_mail.consent_letter(viewer, outbox.site_url, change, address, Clock.now())
   to = smtp.Address.parse("{address}") else panic("mail can be sent to every Email")
   pair = "{viewer.production.manager_id} {reader_id}"
-  verdict =
-    answer_mail.offer(mailer, viewer, to, letter, allowance, pair) else fail jobs.again_in(10m)
+  verdict = outbox.offer(viewer, to, letter, allowance, pair) else fail jobs.again_in(10m)
 
   // People who leave lose their mailboxes, so a refusal for good counts too.
   if verdict is not :give_up(_, _) { jobs.require_sent(verdict) }

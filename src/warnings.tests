@@ -5,11 +5,11 @@ import server/scenarios {
 }
 import ./account { joined, signed_in }
 import ./amendments
-import ./answer_mail { in_words }
 import ./change { Change }
 import ./main { play }
 import ./people
 import ./people { invited }
+import ./production_mail { in_words }
 import ./productions
 import ./samples {
   Cast, address, aurora, dollars, march, start_swan_lake, swan_lake, with_representative,
