@@ -6,6 +6,7 @@ import ./access { Viewer }
 import ./addition { Addition }
 import ./answer_mail
 import ./change { Change }
+import ./consent_mail
 import ./consents
 import ./event { Amendment, AskedChange, Subject }
 import ./fair
@@ -64,7 +65,7 @@ fn ask_for(db: State, edit tx: Tx, manager: Viewer, terms: Terms) -> Change {
   if waiting.only_reseats(manager.production.terms) {
     warnings.queue(edit tx, id, waiting.id, first_asked)
   } else {
-    answer_mail.queue_consent(db, edit tx, id, asked, waiting.id)
+    consent_mail.queue(db, edit tx, id, asked, waiting.id)
   }
 
   waiting

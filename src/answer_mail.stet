@@ -1,13 +1,11 @@
-// The mail that asks a representative for their answer, to an addition or to a change of terms.
-import email { Email }
+// The mail that asks a representative for their answer to an addition.
 import server/backend { Tx }
 import server/jobs { Queue }
 import ./access { Viewer }
-import ./change { Change }
-import ./mail_queues { ConsentRequest, ConsentRequests, Request, Requests }
+import ./mail_queues { Request, Requests }
 import ./production_mail { Letter, Outbox, in_words }
 import ./state { database, State }
-import ./terms { Partner, Terms }
+import ./terms { Terms }
 
 // Call this in the manager's change that puts an addition to the partners, or brings its deadline
 // forward. The jobs are theirs, so that however many productions they have, they only hold up their
@@ -34,39 +32,15 @@ pub fn queue(
   }
 }
 
-// Call this in the manager's change that asks these companies' representatives for their consent,
-// unless their silence would pass it. warnings.stet mails those.
-pub fn queue_consent(db: State, edit tx: Tx, production_id: Str, asked: [Partner], change_id: Str) {
-  manager_id = copy tx.user_id
-  for partner in asked {
-    address = partner.representative else continue
-    user_id = db.user_with(address) else continue
-    if mail_queues.is_full(tx, manager_id) { return }
-    ConsentRequests {}.add(edit tx, manager_id, ConsentRequest {
-      user_id,
-      production_id,
-      change_id,
-    })
-  }
-}
-
-pub fn send_requests(outbox: Outbox) {
+pub fn send_all(outbox: Outbox) {
   Requests {}.run_calls(database, :one_peer, job => {
     outbox.send(job.value.user_id, job.value.production_id, (db, viewer) => {
-      compose_request(db, viewer, outbox.site_url, job.value)
+      compose(db, viewer, outbox.site_url, job.value)
     })
   })
 }
 
-pub fn send_consent_requests(outbox: Outbox) {
-  ConsentRequests {}.run_calls(database, :one_peer, job => {
-    outbox.send(job.value.user_id, job.value.production_id, (db, viewer) => {
-      compose_consent_request(db, viewer, outbox.site_url, job.value)
-    })
-  })
-}
-
-fn compose_request(db: State, viewer: Viewer, site_url: Href, request: Request) -> Letter? {
+fn compose(db: State, viewer: Viewer, site_url: Href, request: Request) -> Letter? {
   addition = viewer.addition(db, request.addition_id) catch _ {
     panic("an addition is never removed")
   }
@@ -95,43 +69,4 @@ fn compose_request(db: State, viewer: Viewer, site_url: Href, request: Request) 
     """
 
   Letter { subject: "An addition needs your answer", text }
-}
-
-fn compose_consent_request(
-  db: State,
-  viewer: Viewer,
-  site_url: Href,
-  request: ConsentRequest,
-) -> Letter? {
-  change = try viewer.waiting_change(db)
-  if change.id != request.change_id or not viewer.owes_consent(db, change) { return none }
-  consent_letter(viewer, site_url, change, try viewer.company?.representative, Clock.now())
-}
-
-// This is for sending to this address now.
-pub fn consent_letter(
-  viewer: Viewer,
-  site_url: Href,
-  change: Change,
-  address: Email,
-  now: Moment,
-) -> Letter {
-  terms = viewer.production.terms
-  link: Href = "{site_url}/productions/{viewer.production_id()}/partners"
-  if_silent = if change.only_reseats(terms) and change.silence_ends(address, now) is some(moment) {
-    "If you don't answer, you can be replaced as your company's representative from {in_words(moment)}."
-  } else {
-    "If you don't answer, the terms stay as they are."
-  }
-
-  text = """
-    A change to the terms of {terms.title} needs your consent.
-
-    See what would change, and accept it or refuse it, at {link}
-
-    {if_silent}
-
-    """
-
-  Letter { subject: "A change of terms needs your consent", text }
 }

@@ -7,9 +7,7 @@ import ./additions
 import ./main { play }
 import ./people { invited }
 import ./productions
-import ./samples {
-  answering, proposal, question, start_swan_lake, swan_lake, with_percentages, with_representative,
-}
+import ./samples { answering, proposal, question, start_swan_lake, swan_lake }
 import ./state { sample_state }
 
 with scenarios
@@ -133,96 +131,4 @@ test "one manager can't fill the queue, however many productions they use" {
   }
 
   expect ["mal", "first", "second"].sum(owner => Requests {}.count_for(tx, owner)) == 6000
-}
-
-// ## Changes of terms
-
-test "a representative is mailed if their consent is needed, and told what silence would do" {
-  play(() => {
-    cast = start_swan_lake()
-    _ = cast.propose("Tutus", 8000)
-    wait(30s)
-    since = checkpoint()
-    cast.ask(with_representative(swan_lake(), 1, "mia"))
-    expect mail_counts(since) == [0, 0, 1, 0]
-    text = copy last_as_reply(since.outgoing_calls("MAIL bo@example.com")).body
-    expect text.contains("https://app.example/productions/{cast.id}/partners")
-    expect text.contains("you can be replaced") and text.contains("2027-03-31 at 09:00 UTC")
-  })
-}
-
-test "every representative is mailed about new percentages, even the manager" {
-  play(() => {
-    cast = start_swan_lake()
-    cast.appoint(["mia", "bo", "cy"])
-    _ = cast.propose("Tutus", 8000)
-    wait(30s)
-    since = checkpoint()
-    cast.ask(with_representative(with_percentages([40, 30, 30]), 0, "mia"))
-    expect mail_counts(since) == [1, 0, 1, 1]
-    expect last_as_reply(since.outgoing_calls("MAIL bo@example.com")).body
-      .contains("If you don't answer, the terms stay as they are.")
-  })
-}
-
-test "held-up mail isn't sent about a change that has since been accepted, ended or replaced" {
-  play(() => {
-    cast = start_swan_lake()
-    _ = cast.propose("Tutus", 8000)
-    wait(30s)
-    scenarios.set_peer("smtp", :down)
-    reseated = with_representative(with_representative(swan_lake(), 1, "di"), 2, "mia")
-    for _ in 0..2 { cast.ask(reseated) }
-    cast.accept(cast.bo)
-    is_canceled = each(false, true)
-    if is_canceled { cast.cancel() }
-    since = checkpoint()
-    scenarios.set_peer("smtp", :ok)
-    wait(10m)
-    expect mail_counts(since) == [0, 0, 0, if is_canceled { 0 } else { 1 }]
-  })
-}
-
-test "requests for consent share the queue's limit with those for answers" {
-  db = sample_state()
-  var tx = saved_state.fake_tx("mal", Moment.epoch())
-  for number in 1..=1500 {
-    queue(db, edit tx, "swan", swan_lake(), "tutus", number)
-    queue_consent(db, edit tx, "swan", swan_lake().partners, "{number}")
-  }
-
-  expect (Requests {}.count_for(tx, "mal"), ConsentRequests {}.count_for(tx, "mal")) == (3000, 3000)
-}
-
-// ## The mail that starts 30 days' silence
-
-test "once other mail is used up, someone is still told that they'd be replaced, and nothing else" {
-  play(() => {
-    (cast, since) = (start_swan_lake(), checkpoint())
-    for _ in 0..51 { _ = cast.propose("Tutus", 8000) }
-    expect mail_counts(since) == [0, 50, 50, 50]
-    cast.ask(with_percentages([40, 30, 30]))
-    expect mail_counts(since) == [0, 50, 50, 50]
-    cast.ask(with_representative(swan_lake(), 1, "di"))
-    expect mail_counts(since) == [0, 50, 51, 50]
-    expect last_as_reply(since.outgoing_calls("MAIL bo@example.com")).body
-      .contains("you can be replaced")
-  })
-}
-
-test "past its own limit, the warning about the change that's waiting comes late" {
-  play(() => {
-    cast = start_swan_lake()
-    _ = cast.propose("Tutus", 8000)
-    wait(30s)
-    since = checkpoint()
-    for _ in 0..55 {
-      cast.ask(with_representative(swan_lake(), 1, "di"))
-      wait(5s)
-    }
-
-    expect mail_counts(since) == [0, 0, 50, 0]
-    wait(3h)
-    expect mail_counts(since) == [0, 0, 51, 0]
-  })
 }

@@ -82,3 +82,18 @@ pub fn in_words(moment: Moment) -> Text {
   clock = time.time_of_day(moment)
   "{time.date(moment)} at {clock.hour.zero_pad(2)}:{clock.minute.zero_pad(2)} UTC"
 }
+
+// A request for consent and a warning differ only in what they say that silence would do.
+pub fn consent_letter(viewer: Viewer, site_url: Href, if_silent: Str) -> Letter {
+  link: Href = "{site_url}/productions/{viewer.production_id()}/partners"
+  text = """
+    A change to the terms of {viewer.production.terms.title} needs your consent.
+
+    See what would change, and accept it or refuse it, at {link}
+
+    {if_silent}
+
+    """
+
+  Letter { subject: "A change of terms needs your consent", text }
+}

@@ -9,6 +9,7 @@ import ./answer_mail
 import ./answers
 import ./balances
 import ./commitments
+import ./consent_mail
 import ./consents
 import ./decisions
 import ./history
@@ -52,8 +53,8 @@ pub fn add(edit router: backend.Router) {
   backend.add_sign_out(edit router, database)
   router.background(() => account_mail.send_codes(database))
   router.background(() => account_mail.send_links(database))
-  router.background(() => keep_sending(answer_mail.send_requests))
-  router.background(() => keep_sending(answer_mail.send_consent_requests))
+  router.background(() => keep_sending(answer_mail.send_all))
+  router.background(() => keep_sending(consent_mail.send_all))
   router.background(() => keep_sending(warnings.send_all))
   router.background(() => keep_sending(payment_mail.send_all))
 }

@@ -9,8 +9,9 @@ import server/jobs
 import server/mail
 import server/rate
 import ./access
-import ./answer_mail
-import ./production_mail { Outbox, usual_allowance }
+import ./access { Viewer }
+import ./change { Change }
+import ./production_mail { Letter, Outbox, consent_letter, in_words, usual_allowance }
 import ./state { database, State }
 
 // Each try reads the production as `user_id`, who is its manager, and mails whoever then has
@@ -69,7 +70,7 @@ fn send(outbox: Outbox, warning: Warning) -> Email? {
 
   // If their invitation was withdrawn, they may yet join, and would then have a say again.
   reader_id = db.user_with(address) else fail jobs.again_in(10m)
-  letter = answer_mail.consent_letter(viewer, outbox.site_url, change, address, Clock.now())
+  letter = compose(viewer, outbox.site_url, change, address)
   to = smtp.Address.parse("{address}") else panic("mail can be sent to every Email")
   pair = "{viewer.production.manager_id} {reader_id}"
   verdict = outbox.offer(viewer, to, letter, allowance, pair) else fail jobs.again_in(10m)
@@ -77,4 +78,17 @@ fn send(outbox: Outbox, warning: Warning) -> Email? {
   // People who leave lose their mailboxes, so a refusal for good counts too.
   if verdict is not :give_up(_, _) { jobs.require_sent(verdict) }
   address
+}
+
+// The warning to this address, with the date from which its reader can be replaced.
+pub fn compose(viewer: Viewer, site_url: Href, change: Change, address: Email) -> Letter {
+  // The 30 days start when the relay takes this very letter, so that time isn't known yet. The
+  // present stands in for it, which can make the date a little early, but never late.
+  warned_at = Clock.now()
+  end = change.silence_ends(address, warned_at) else panic("it's only unknown before a warning")
+  consent_letter(
+    viewer,
+    site_url,
+    "If you don't answer, you can be replaced as your company's representative from {in_words(end)}.",
+  )
 }

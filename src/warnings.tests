@@ -1,10 +1,12 @@
 import calls { Edit }
 import server/saved_state
 import server/scenarios {
-  Checkpoint, OutgoingCall, PeerResponse, checkpoint, kill, move_clock, set_peer, start, wait,
+  Checkpoint, OutgoingCall, PeerResponse, checkpoint, kill, last_as_reply, move_clock, set_peer,
+  start, wait,
 }
 import ./account { joined, signed_in }
 import ./amendments
+import ./answer_mail { mail_counts }
 import ./change { Change }
 import ./main { play }
 import ./people
@@ -12,7 +14,8 @@ import ./people { invited }
 import ./production_mail { in_words }
 import ./productions
 import ./samples {
-  Cast, address, aurora, dollars, march, start_swan_lake, swan_lake, with_representative,
+  Cast, address, aurora, dollars, march, start_swan_lake, swan_lake, with_percentages,
+  with_representative,
 }
 import ./state { sample_state }
 import ./terms { Terms, Title }
@@ -63,6 +66,38 @@ fn expect_passes_at(cast: Cast, moment: Moment) {
   at(cast, moment + 1m).put_into_effect()
 }
 
+test "a representative is mailed if their consent is needed, and told what silence would do" {
+  play(() => {
+    cast = start_swan_lake()
+    _ = cast.propose("Tutus", 8000)
+    wait(30s)
+    since = checkpoint()
+    cast.ask(with_representative(swan_lake(), 1, "mia"))
+    expect mail_counts(since) == [0, 0, 1, 0]
+    text = copy last_as_reply(since.outgoing_calls("MAIL bo@example.com")).body
+    expect text.contains("https://app.example/productions/{cast.id}/partners")
+    expect text.contains("you can be replaced") and text.contains("2027-03-31 at 09:00 UTC")
+  })
+}
+
+test "held-up mail isn't sent about a change that has since been accepted, ended or replaced" {
+  play(() => {
+    cast = start_swan_lake()
+    _ = cast.propose("Tutus", 8000)
+    wait(30s)
+    scenarios.set_peer("smtp", :down)
+    reseated = with_representative(with_representative(swan_lake(), 1, "di"), 2, "mia")
+    for _ in 0..2 { cast.ask(reseated) }
+    cast.accept(cast.bo)
+    is_canceled = each(false, true)
+    if is_canceled { cast.cancel() }
+    since = checkpoint()
+    scenarios.set_peer("smtp", :ok)
+    wait(10m)
+    expect mail_counts(since) == [0, 0, 0, if is_canceled { 0 } else { 1 }]
+  })
+}
+
 test "a warning outlasts four days' outage and a restart, and the 30 days run from it" {
   play(() => {
     (cast, since) = (under_way(start_swan_lake()), checkpoint())
@@ -101,6 +136,37 @@ test "silence passes nothing while the relay is down, but an acceptance doesn't 
     // The relay really is back.
     later.ask(Terms { ..later.terms(), budget: dollars(900) })
     expect scenarios.becomes_true(1m, () => mail_to("ann", since).size == 1)
+  })
+}
+
+test "once other mail is used up, someone is still told that they'd be replaced, and nothing else" {
+  play(() => {
+    (cast, since) = (start_swan_lake(), checkpoint())
+    for _ in 0..51 { _ = cast.propose("Tutus", 8000) }
+    expect mail_counts(since) == [0, 50, 50, 50]
+    cast.ask(with_percentages([40, 30, 30]))
+    expect mail_counts(since) == [0, 50, 50, 50]
+    cast.ask(with_representative(swan_lake(), 1, "di"))
+    expect mail_counts(since) == [0, 50, 51, 50]
+    expect last_as_reply(since.outgoing_calls("MAIL bo@example.com")).body
+      .contains("you can be replaced")
+  })
+}
+
+test "past its own limit, the warning about the change that's waiting comes late" {
+  play(() => {
+    cast = start_swan_lake()
+    _ = cast.propose("Tutus", 8000)
+    wait(30s)
+    since = checkpoint()
+    for _ in 0..55 {
+      cast.ask(with_representative(swan_lake(), 1, "di"))
+      wait(5s)
+    }
+
+    expect mail_counts(since) == [0, 0, 50, 0]
+    wait(3h)
+    expect mail_counts(since) == [0, 0, 51, 0]
   })
 }
 
