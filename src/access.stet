@@ -240,7 +240,7 @@ pub fn Viewer.own_reply(self, stake: Stake) -> Reply? {
 pub fn Viewer.deals_with(self, company: Company) -> Bool { @is_manager() or @represents(company) }
 
 fn Viewer.represents(self, company: Company) -> Bool {
-  @company is some(own) and own.company() == company
+  @company is some(own) and own.is_company(company.id, company.name)
 }
 
 // Whether it's the viewer's word that makes this count.

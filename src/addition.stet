@@ -84,7 +84,7 @@ fn blank_stakes(terms: Terms) -> List<Stake> {
 }
 
 pub fn Stake.belongs_to(self, partner: Partner) -> Bool {
-  @partner_id == partner.id and @company == partner.name
+  partner.is_company(@partner_id, @company)
 }
 
 // The most that the company would pay, or none if it has declined or hasn't answered.

@@ -202,7 +202,6 @@ fn had_answers(asked: [(Text, Addition)], earlier: [(Text, Addition)]) -> List<S
     .map(((id, it)) => Subject { id, title: it.proposal.title })
 }
 
-// A new name is refused too, since it would hand one company's bill to another.
 fn check_payers_stay(addition: Addition, terms: Terms) {
   claim if succeeds and addition.status is :approved(_) {
     fair.fits_partners(addition, terms.partners)
@@ -250,7 +249,6 @@ fn check_entries_allow(db: State, manager: Viewer, terms: Terms) {
   }
 }
 
-// A turn is saved under its row's id, so a new name in that row would hand it to another company.
 fn check_performers_stay(production: Production, terms: Terms) {
   claim if succeeds { keep_their_performers(production, terms) }
 

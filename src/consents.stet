@@ -58,8 +58,7 @@ export query waiting(user: User, db: State, now: Now, production_id: Text) -> Sh
   }
 }
 
-// Today's partners come first, and then those that would join. This goes by name, since a row of
-// the form keeps its id when another company is typed over it.
+// Today's partners come first, and then those that would join. This goes by name (terms.stet).
 fn base_shares(was: Terms, now: Terms) -> List<BaseShare> {
   claim are_base_shares(result, was, now)
 

@@ -130,7 +130,7 @@ export mutation cancel(edit db: State, edit tx: Tx, production_id: Text, id: Tex
 }
 
 fn check_fits(transfer: Transfer, terms: Terms, now: Moment) {
-  if terms.partner_for(transfer.company) is none {
+  if not terms.has_company(transfer.company.id, transfer.company.name) {
     fail calls.invalid("{transfer.company.name} is no longer a partner.")
   }
 

@@ -17,7 +17,7 @@ export query list(user: User, db: State, production_id: Text) -> List<NamedTurn>
 export mutation add(edit db: State, edit tx: Tx, production_id: Text, turn: Turn) {
   var production = copy access.manager(db, tx, production_id).production
   Quota.turns.check_room(production.turns.size)
-  if not production.terms.partners.any(partner => partner.id == turn.partner_id) {
+  if production.terms.partner_with_id(turn.partner_id) is none {
     fail calls.invalid("That company is no longer a partner.")
   }
 
@@ -47,7 +47,7 @@ export mutation remove(edit db: State, edit tx: Tx, production_id: Text, turn: T
 }
 
 fn named(terms: Terms, turn: Turn) -> NamedTurn {
-  partner = terms.partners.first_where(it => it.id == turn.partner_id)
-    else panic("a company that has a turn can't be removed")
+  partner =
+    terms.partner_with_id(turn.partner_id) else panic("a company that has a turn can't be removed")
   NamedTurn { company: partner.name, turn }
 }

@@ -4,7 +4,7 @@ import widgets/relative_time { RelativeTime }
 import ../../share/money { Currency }
 import ../../src/productions { ShownProduction }
 import ../../src/shown { ShownAddition }
-import ./company { CompanyName }
+import ./company { CompanyName, is_own_id }
 import ./division_views { Outcome, ShareBar }
 import ./figures { amount }
 
@@ -45,15 +45,13 @@ pub view Cost(addition: ShownAddition, currency: Currency) {
 
 pub view StageLine(production: ShownProduction, addition: ShownAddition) {
   live waiting = addition.standings.filter(standing => standing.outcome is :waiting)
+  live awaits_reader = @waiting.any(it => is_own_id(production, it.partner_id))
 
   <p class="row stage">
     match addition.stage {
       :approved => <span class="badge success">"Approved"</span>
       :withdrawn => <span class="badge">"Withdrawn"</span>
-      :open
-        if @waiting.any(
-          it => it.partner_id == production.own_company?.id
-        ) => <span class="badge primary">"Needs your answer"</span>
+      :open if @awaits_reader => <span class="badge primary">"Needs your answer"</span>
       :open if not @waiting.is_empty() => <span class="badge warning">
         "Waiting for {@waiting.size.with_noun("answer", "answers")}"
       </span>

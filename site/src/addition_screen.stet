@@ -6,6 +6,7 @@ import ../../src/history
 import ../../src/productions
 import ./addition_cards { Cost, StageLine }
 import ./answer_form { AnswerCard, InheritedDecline }
+import ./company { is_own_id }
 import ./decision_card { DecisionCard }
 import ./division_views { Rounds, ShareBar, Standings }
 import ./figures { amount }
@@ -25,8 +26,7 @@ view AdditionScreen(
   live obstacle = await Server.decisions.obstacle(id, addition_id)
   live events = await Server.history.of_addition(id, addition_id, before)
   live proposal = @addition.proposal
-  live own_standing =
-    @addition.standings.first_where(it => it.partner_id == @production.own_company?.id)
+  live own_standing = @addition.standings.first_where(it => is_own_id(@production, it.partner_id))
   live has_dropped = @addition.standings.any(standing => standing.outcome is :dropped(_))
 
   <title>"{@proposal.title} · {@production.terms.title}"</title>

@@ -6,13 +6,13 @@ import widgets/dialog
 import ../../src/amendments
 import ../../src/consents { BaseShare, ShownChange }
 import ../../src/productions { ShownProduction }
-import ./company { CompanyName }
+import ./company { CompanyName, is_own_id }
 import ./figures { amount }
 import ./history_words { differences }
 
 pub view ChangeCard(id: Text, production: ShownProduction, change: ShownChange) {
   live decision = calls.deciding_on(change.id)
-  live own_consent = change.consents.first_where(it => it.partner_id == production.own_company?.id)
+  live own_consent = change.consents.first_where(it => is_own_id(production, it.partner_id))
 
   action refuse() {
     skip if running

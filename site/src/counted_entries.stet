@@ -7,7 +7,7 @@ import extra/data_table
 import ../../share/money { Currency }
 import ../../src/payments { CountedPage, CountedRow }
 import ../../src/productions { ShownProduction }
-import ./company { CompanyName }
+import ./company { CompanyName, has_company }
 import ./figures { amount, plain_amount }
 import ./page_links { PageLinks }
 
@@ -43,7 +43,7 @@ pub view CountedEntries(id: Text, production: ShownProduction, page: CountedPage
       view cell(row, field) {
         match field {
           "date" => "{locale.date(row.date)}"
-          "company" if is_partner(production, row) => <CompanyName
+          "company" if has_company(production.terms, row.partner_id, row.company) => <CompanyName
             production={production}
             name={row.company}
           />
@@ -56,11 +56,6 @@ pub view CountedEntries(id: Text, production: ShownProduction, page: CountedPage
     </data_table.Table>
     <PageLinks address="/productions/{id}/payments" before={before} next={page.next}/>
   </section>
-}
-
-// The company that replaced this one may have its id, but doesn't get its entries.
-fn is_partner(production: ShownProduction, row: CountedRow) -> Bool {
-  production.terms.partners.any(it => it.id == row.partner_id and it.name == row.company)
 }
 
 fn kind_in_words(row: CountedRow) -> Str {

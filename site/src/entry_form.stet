@@ -8,7 +8,7 @@ import ../../share/money { Amount }
 import ../../src/entry { Kind, Note, Transfer }
 import ../../src/payments
 import ../../src/productions { ShownProduction }
-import ../../src/terms { Company }
+import ./company { company_of, is_own_id }
 import ./figures { transfer_in_words }
 import ./layout { Field }
 
@@ -16,14 +16,14 @@ pub view EntryForm(id: Text, production: ShownProduction) {
   var today = locale.local_date(Clock.now())
   live currency = production.terms.currency
   live partners = production.terms.partners.filter(
-    it => production.is_manager or it.id == production.own_company?.id
+    it => production.is_manager or is_own_id(production, it.id)
   )
 
   // Returns whether they went ahead. It asks first, since an entry that counts is there for good.
   fn enter(partner_id: Int, kind: Kind, amount: Amount, date: time.Date, note: Note) -> Bool {
     partner =
       @partners.first_where(it => it.id == partner_id) else fail calls.invalid("Choose a company.")
-    company = Company { id: partner.id, name: partner.name }
+    company = company_of(partner)
     transfer = Transfer { company, kind, amount, currency: @currency, date, note }
     detail =
       "Once it counts, it can't be changed or removed. A mistake is mended by an opposite entry."

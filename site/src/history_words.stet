@@ -4,6 +4,7 @@ import ../../share/money { Currency }
 import ../../src/entry { Transfer }
 import ../../src/event { Amendment, Deed, Revision }
 import ../../src/terms { Partner, Terms }
+import ./company { partner_named }
 import ./figures { amount, dates_of, percent, transfer_in_words }
 
 // This follows the person's name, and comes before the addition's title if there is one.
@@ -112,10 +113,6 @@ pub fn differences(was: Terms, now: Terms, is_done: Bool = false) -> List<Text> 
   }
 
   lines
-}
-
-fn partner_named(terms: Terms, name: Str) -> Partner? {
-  terms.partners.first_where(it => it.name == name)
 }
 
 // The names that are in both.

@@ -9,6 +9,7 @@ import ../../src/productions
 import ./addition_cards { AdditionCards }
 import ./change_card { ChangeNotice }
 import ./commitments_table { CommitmentsTable }
+import ./company { is_own_id }
 import ./figures { OwingOrCredit, amount }
 import ./production_layout { ProductionLayout }
 
@@ -18,8 +19,8 @@ view OverviewScreen(id: Text) at "/productions/{id}" in ProductionLayout {
   live additions = await Server.additions.list(id)
   live waiting = await Server.consents.waiting(id)
   live accounts = await Server.balances.list(id)
-  live own_balance =
-    @accounts.first_where(it => it.partner_id == @production.own_company?.id)?.balance
+  live own_total = @rows.first_where(it => is_own_id(@production, it.partner_id))?.total
+  live own_balance = @accounts.first_where(it => is_own_id(@production, it.partner_id))?.balance
   live open = @additions.filter(it => it.stage is :open).sorted_by(it => it.proposal.deadline)
   live decided =
     @additions.reversed().filter(it => it.stage is not :open).sorted_by(it => Int(it.stage))
@@ -28,7 +29,7 @@ view OverviewScreen(id: Text) at "/productions/{id}" in ProductionLayout {
   <Totals
     rows={@rows}
     currency={@production.terms.currency}
-    own_id={@production.own_company?.id}
+    own_total={@own_total}
     own_balance={@own_balance}
   />
   <section>
@@ -63,10 +64,10 @@ view OverviewScreen(id: Text) at "/productions/{id}" in ProductionLayout {
   }
 }
 
-view Totals(rows: List<Commitment>, currency: Currency, own_id: Int?, own_balance: Int?) {
+view Totals(rows: List<Commitment>, currency: Currency, own_total: Int?, own_balance: Int?) {
   <dl class="stats">
-    if rows.first_where(row => row.partner_id == own_id) is some(own) {
-      <Total label="Your commitment" cents={own.total} currency={currency} class="own-total"/>
+    if own_total is some(cents) {
+      <Total label="Your commitment" cents={cents} currency={currency} class="own-total"/>
     }
     if own_balance is some(cents) {
       <div class="own-balance">
