@@ -672,7 +672,7 @@ test "every step of a payment is in the history" {
       1 => db.waiting_entries.remove(("swan", "second"))
       else => put_call(edit db, 72h)
     }
-  }) == "every step of a payment is in the history"
+  }) == "every change is in the history"
 }
 
 // The rules about single entries would stop most of these first, so this runs the one about totals.
