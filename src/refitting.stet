@@ -1,5 +1,5 @@
-// Putting a production's open additions to its partners afresh, when new terms change their names or
-// percentages.
+// Putting a production's open additions to its partners afresh, when new terms change their names
+// or percentages.
 import ./access { Viewer }
 import ./addition { Addition }
 import ./event { Subject }
@@ -9,7 +9,8 @@ import ./state { State }
 import ./terms { Terms }
 
 // Saves the additions that have to be put to these partners afresh. It gives those, and then the
-// ones among them that had answers. It first refuses impossible terms, since an approved addition can't be put to anyone afresh.
+// ones among them that had answers. It first refuses impossible terms, since an approved addition
+// can't be put to anyone afresh.
 pub fn refit(
   edit db: State,
   manager: Viewer,

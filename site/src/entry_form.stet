@@ -15,9 +15,8 @@ import ./layout { Field }
 pub view EntryForm(id: Text, production: ShownProduction) {
   var today = locale.local_date(Clock.now())
   live currency = production.terms.currency
-  live partners = production.terms.partners.filter(
-    it => production.is_manager or is_own_id(production, it.id)
-  )
+  live partners =
+    production.terms.partners.filter(it => production.is_manager or is_own_id(production, it.id))
 
   // Returns whether they went ahead. It asks first, since an entry that counts is there for good.
   fn enter(partner_id: Int, kind: Kind, amount: Amount, date: time.Date, note: Note) -> Bool {
