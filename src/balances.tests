@@ -1,13 +1,13 @@
 import server/scenarios
 import ./ledger
 import ./main { play }
-import ./samples { aurora, boreal, city, payment, refund, start_with_tutus }
+import ./samples { aurora, boreal, city, payment, refund, start_with_approved_tutus }
 
 with scenarios
 
 test "a balance is the commitment less the entries that count, and the ledger says the same" {
   play(() => {
-    (cast, _) = start_with_tutus()
+    (cast, _) = start_with_approved_tutus()
     expect cast.paid() == [0, 0, 0] and cast.balances() == cast.totals()
     cast.pay(aurora, 50_000)
     id = cast.enter(cast.bo, payment(boreal, 20_000))
@@ -24,7 +24,7 @@ test "a balance is the commitment less the entries that count, and the ledger sa
 
 test "reopening an addition moves a balance into credit, and only a refund moves what was paid" {
   play(() => {
-    (cast, tutus) = start_with_tutus()
+    (cast, tutus) = start_with_approved_tutus()
     cast.pay(boreal, 63_000)
     cast.reopen(tutus)
     id = cast.enter(cast.mia, refund(boreal, 3000))
@@ -36,7 +36,7 @@ test "reopening an addition moves a balance into credit, and only a refund moves
 
 test "of two refunds that wait, only the one that's confirmed is owed again" {
   play(() => {
-    (cast, _) = start_with_tutus()
+    (cast, _) = start_with_approved_tutus()
     cast.pay(city, 10_000)
     ids = List.filled_by(2, _ => cast.enter(cast.mia, refund(city, 6000)))
     cast.confirm(cast.cy, ids[0])

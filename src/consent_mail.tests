@@ -1,6 +1,6 @@
 import server/private_rows { Private }
 import server/saved_state
-import server/scenarios { checkpoint, last_as_reply, wait }
+import server/scenarios { checkpoint, last_as_reply }
 import ./answer_mail { mail_counts }
 import ./change { Change }
 import ./mail_queues { Requests }
@@ -14,8 +14,7 @@ test "every representative is mailed about new percentages, even the manager" {
   play(() => {
     cast = start_swan_lake()
     cast.appoint(["mia", "bo", "cy"])
-    _ = cast.propose("Tutus", 8000)
-    wait(30s)
+    _ = cast.get_under_way()
     since = checkpoint()
     cast.ask(with_representative(with_percentages([40, 30, 30]), 0, "mia"))
     expect mail_counts(since) == [1, 0, 1, 1]

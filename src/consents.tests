@@ -6,18 +6,11 @@ import ./answers
 import ./main { play }
 import ./productions
 import ./samples {
-  Cast, address, dollars, partner, start_swan_lake, swan_lake, turn_of, with_percentages,
-  with_representative,
+  Cast, address, dollars, partner, start_swan_lake, start_with_proposed_tutus, swan_lake, turn_of,
+  with_percentages, with_representative,
 }
 
 with scenarios
-
-// Its first addition has been proposed. It returns that addition's id too.
-fn start_with_tutus() -> (Cast, Text) {
-  cast = start_swan_lake()
-  tutus = cast.propose("Tutus", 8000)
-  (cast, tutus)
-}
 
 // Each company that's asked, and whether it has accepted.
 fn consents(cast: Cast) -> List<(Text, Bool)> {
@@ -39,7 +32,7 @@ const as_agreed: List<Int> = [100_000_00, 60_000_00, 40_000_00]
 
 test "the manager can't take a representative's place, and their refusal ends the change" {
   play(() => {
-    (cast, tutus) = start_with_tutus()
+    (cast, tutus) = start_with_proposed_tutus()
     cast.decline(cast.cy, tutus)
     cast.ask(with_representative(swan_lake(), 2, "mia"))
     expect consents(cast) == [("City Dance", false)] and cast.terms() == swan_lake()
@@ -60,7 +53,7 @@ test "the manager can't take a representative's place, and their refusal ends th
 
 test "only the representative who is replaced is asked, and the old one has access until then" {
   play(() => {
-    ((cast, _), di) = (start_with_tutus(), joined("di"))
+    ((cast, _), di) = (start_with_proposed_tutus(), joined("di"))
     var terms = with_representative(swan_lake(), 1, "di")
     is_blanked = each(false, true)
     if is_blanked { terms.partners[1].representative = none }
@@ -81,7 +74,7 @@ test "only the representative who is replaced is asked, and the old one has acce
 
 test "30 days' silence passes a change of representatives, even across a restart" {
   play(() => {
-    ((cast, _), _) = (start_with_tutus(), joined("di"))
+    ((cast, _), _) = (start_with_proposed_tutus(), joined("di"))
     cast.ask(with_representative(swan_lake(), 1, "di"))
     wait(1s)  // for the warning
     change = cast.waiting() else panic("it waits")
@@ -100,7 +93,7 @@ test "30 days' silence passes a change of representatives, even across a restart
 
 test "silence doesn't pass a new representative that comes with anything else" {
   play(() => {
-    (cast, _) = start_with_tutus()
+    (cast, _) = start_with_proposed_tutus()
     reseated = with_representative(swan_lake(), 1, "di")
     cast.ask(
       each(Terms { ..reseated, title: "Giselle" }, Terms { ..reseated, budget: dollars(208_000) })
@@ -118,7 +111,7 @@ test "silence doesn't pass a new representative that comes with anything else" {
 
 test "a new budget waits for every representative, however long, and then for the manager" {
   play(() => {
-    (first, tutus) = start_with_tutus()
+    (first, tutus) = start_with_proposed_tutus()
     first.decline(first.cy, tutus)
     first.ask(Terms { ..swan_lake(), budget: dollars(208_000) })
     for who in [copy first.ann, copy first.bo] { first.accept(who) }
@@ -135,7 +128,7 @@ test "a new budget waits for every representative, however long, and then for th
 
 test "an acceptance only counts for the percentages that were shown" {
   play(() => {
-    (cast, tutus) = start_with_tutus()
+    (cast, tutus) = start_with_proposed_tutus()
     cast.back(cast.ann, tutus, 8000)
     cast.ask(with_percentages([40, 30, 30]))
     for who in [copy cast.ann, copy cast.bo] { cast.accept(who) }
@@ -171,7 +164,7 @@ test "a manager who represents a company has to accept too, and an empty place h
 
 test "a company that has come to pay, or to have a turn, can't be removed even if it accepted" {
   play(() => {
-    (cast, tutus) = start_with_tutus()
+    (cast, tutus) = start_with_proposed_tutus()
     var terms = swan_lake()
     terms.partners[2] = partner(4, "Dance Theater", 20, "di")
     cast.ask(terms)
@@ -196,7 +189,7 @@ test "a company that has come to pay, or to have a turn, can't be removed even i
 
 test "three representatives accept at once, and no acceptance is lost" {
   play(() => {
-    (cast, _) = start_with_tutus()
+    (cast, _) = start_with_proposed_tutus()
     cast.ask(with_percentages([40, 30, 30]))
     people = [copy cast.ann, copy cast.bo, copy cast.cy]
     accepting = Server.consents.accept(cast.id, cast.seen_change())
@@ -222,7 +215,7 @@ test "a mistyped address is mended at once, and so is the title" {
 
 test "before its own first addition, a production's terms change at once" {
   play(() => {
-    (first, _) = start_with_tutus()
+    (first, _) = start_with_proposed_tutus()
     cast = Cast { ..first, id: first.mia.send(Server.productions.start(swan_lake())) }
     terms = Terms { ..with_representative(swan_lake(), 1, "di"), budget: dollars(900) }
     cast.ask(terms)
@@ -249,7 +242,7 @@ test "an address that gets an account while a change waits has a say in it" {
 
 test "saving another change ends the one that waits, with its acceptances" {
   play(() => {
-    (cast, _) = start_with_tutus()
+    (cast, _) = start_with_proposed_tutus()
     reseated = with_representative(swan_lake(), 1, "di")
     cast.ask(reseated)
     old_screen = cast.seen_change()
@@ -276,7 +269,7 @@ test "saving another change ends the one that waits, with its acceptances" {
 
 test "only the manager can cancel a change, or put it into effect" {
   play(() => {
-    (cast, _) = start_with_tutus()
+    (cast, _) = start_with_proposed_tutus()
     cast.ask(with_representative(swan_lake(), 1, "di"))
     cast.accept(cast.bo)
     for deciding in [
@@ -293,7 +286,7 @@ test "only the manager can cancel a change, or put it into effect" {
 
 test "if a refusal crosses putting a change into effect, only one of them is saved" {
   play(() => {
-    (cast, _) = start_with_tutus()
+    (cast, _) = start_with_proposed_tutus()
     reseated = with_representative(swan_lake(), 1, "di")
     cast.ask(reseated)
     cast.accept(cast.bo)

@@ -12,8 +12,8 @@ import ./history
 import ./ledger
 import ./main { play }
 import ./samples {
-  Cast, aurora, boreal, dollars, proposal, start_busy_swan_lake, start_swan_lake, start_with_tutus,
-  swan_lake, with_percentages,
+  Cast, aurora, boreal, dollars, proposal, start_busy_swan_lake, start_swan_lake,
+  start_with_approved_tutus, swan_lake, with_percentages,
 }
 
 with scenarios
@@ -29,7 +29,7 @@ fn deeds(cast: Cast, id: Str) -> List<Deed> {
 
 test "a final cost's shares replace the approved ones, mail nobody, and outlast a restart" {
   play(() => {
-    (cast, tutus) = start_with_tutus()
+    (cast, tutus) = start_with_approved_tutus()
     wait(30s)  // for the mail about the proposal
     (approved, since) = (cast.addition(tutus), checkpoint())
     cast.set_cost(tutus, dollars(7200))
@@ -50,7 +50,7 @@ test "a final cost's shares replace the approved ones, mail nobody, and outlast 
 
 test "a new final cost replaces the last, the price removes it, and a repeat does nothing" {
   play(() => {
-    (cast, tutus) = start_with_tutus()
+    (cast, tutus) = start_with_approved_tutus()
     odd = Amount { cents: 6000_01 }
     for amount in [dollars(8000), dollars(7200), dollars(7200), odd] {
       cast.set_cost(tutus, amount)
@@ -97,7 +97,7 @@ test "a backer whose approved share came to nothing has no share of a final cost
 
 test "a final cost goes by the percentages at the approval" {
   play(() => {
-    (cast, tutus) = start_with_tutus()
+    (cast, tutus) = start_with_approved_tutus()
     cast.amend(with_percentages([40, 40, 20]))
     cast.set_cost(tutus, dollars(7200))
     expect in_ledger(cast, tutus) == [4500_00, 2700_00, 0]
@@ -107,7 +107,7 @@ test "a final cost goes by the percentages at the approval" {
 
 test "a final cost lowers the balances and what's left to pay, but not what was paid" {
   play(() => {
-    (cast, tutus) = start_with_tutus()
+    (cast, tutus) = start_with_approved_tutus()
     cast.pay(aurora, 100_000)
     cast.pay(boreal, 63_000)
     cast.call_for(100)
@@ -121,7 +121,7 @@ test "a final cost lowers the balances and what's left to pay, but not what was 
 
 test "only the manager can enter a final cost, and only for an approved addition" {
   play(() => {
-    (cast, tutus) = start_with_tutus()
+    (cast, tutus) = start_with_approved_tutus()
     costing = cast.costing(tutus, dollars(7200))
     expect cast.ann.send(costing) fails e and e.kind is :forbidden
     expect joined("mal").send(costing) fails e and e.kind is :not_found
@@ -135,7 +135,7 @@ test "only the manager can enter a final cost, and only for an approved addition
 
 test "a final cost from an out-of-date screen is refused, even if the cost has changed back" {
   play(() => {
-    (cast, tutus) = start_with_tutus()
+    (cast, tutus) = start_with_approved_tutus()
     late = cast.costing(tutus, dollars(7000))
     cast.set_cost(tutus, dollars(7200))
     expect cast.mia.send(late) fails e and e.code == "changed_elsewhere"
@@ -147,7 +147,7 @@ test "a final cost from an out-of-date screen is refused, even if the cost has c
 
 test "if two final costs and a reopening cross, only one of them is saved" {
   play(() => {
-    (cast, tutus) = start_with_tutus()
+    (cast, tutus) = start_with_approved_tutus()
     requests = [
       cast.costing(tutus, dollars(7200)),
       cast.costing(tutus, dollars(7000)),
@@ -166,7 +166,7 @@ test "if two final costs and a reopening cross, only one of them is saved" {
 
 test "reopening removes the final cost" {
   play(() => {
-    (cast, tutus) = start_with_tutus()
+    (cast, tutus) = start_with_approved_tutus()
     cast.set_cost(tutus, dollars(7200))
     cast.reopen(tutus)
     shown = cast.addition(tutus)
@@ -185,7 +185,7 @@ test "reopening removes the final cost" {
 
 test "a company whose share of the final cost is zero still can't be replaced" {
   play(() => {
-    (cast, tutus) = start_with_tutus()
+    (cast, tutus) = start_with_approved_tutus()
     cast.set_cost(tutus, Amount { cents: 1 })
     expect in_ledger(cast, tutus) == [1, 0, 0]
     var terms = swan_lake()
@@ -199,7 +199,7 @@ test "a company whose share of the final cost is zero still can't be replaced" {
 // Boreal's limit is its approved share.
 test "a final cost above the price is refused" {
   play(() => {
-    (cast, tutus) = start_with_tutus()
+    (cast, tutus) = start_with_approved_tutus()
     cast.set_cost(tutus, dollars(7200))
     expect cast.set_cost(tutus, Amount { cents: each(8000_01, 9000_00, max_cents) }) fails e
       and e.message.contains("can't be above the price")

@@ -5,8 +5,8 @@ import ../share/money { Amount }
 import ./balances
 import ./main { play }
 import ./samples {
-  Cast, aurora, boreal, city, march, partner, payment, refund, start_swan_lake, start_with_tutus,
-  swan_lake, with_ends_swapped,
+  Cast, aurora, boreal, city, march, partner, payment, refund, start_swan_lake,
+  start_with_approved_tutus, swan_lake, with_ends_swapped,
 }
 import ./state { sample_state }
 import ./terms { Terms }
@@ -18,7 +18,7 @@ fn overdue(cast: Cast) -> List<Text> {
 test "earlier payments count toward a call, later approvals don't raise it, and it falls overdue"
     with scenarios {
   play(() => {
-    (first, _) = start_with_tutus()
+    (first, _) = start_with_approved_tutus()
     first.pay(aurora, 60_000)
     first.pay(boreal, 20_000)
     expect first.left_to_pay() == [0, 0, 0]
@@ -56,7 +56,7 @@ test "a call needs exactly 72 hours" {
 
 test "a commitment that falls lowers what's left to pay, and a refund raises it" with scenarios {
   play(() => {
-    (cast, tutus) = start_with_tutus()
+    (cast, tutus) = start_with_approved_tutus()
     cast.pay(aurora, 100_000)
     cast.call_for(100)
     expect cast.left_to_pay() == [5000_00, 63_000_00, 40_000_00]

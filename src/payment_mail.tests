@@ -6,8 +6,8 @@ import ./answer_mail { mail_counts }
 import ./main { play }
 import ./productions
 import ./samples {
-  Cast, aurora, boreal, city, payment, refund, start_swan_lake, start_with_tutus, swan_lake,
-  with_representative,
+  Cast, aurora, boreal, city, payment, refund, start_swan_lake, start_with_approved_tutus,
+  swan_lake, with_representative,
 }
 import ./state { sample_state }
 
@@ -45,7 +45,7 @@ test "only the receiver of an entry that waits is mailed, and has it in their li
 
 test "a call is mailed to just those who have something left to pay, with how much" {
   play(() => {
-    (cast, _) = start_with_tutus()
+    (cast, _) = start_with_approved_tutus()
     cast.pay(aurora, 60_000)
     cast.pay(boreal, 20_000)
     wait(30s)

@@ -6,7 +6,7 @@ import ./main { play }
 import ./productions
 import ./samples {
   Cast, aurora, boreal, city, day_in_march, dollars, payment, refund, start_swan_lake,
-  start_with_tutus, swan_lake, transfer_of, with_representative,
+  start_with_approved_tutus, swan_lake, transfer_of, with_representative,
 }
 import ./terms { Company, Terms }
 
@@ -14,7 +14,7 @@ with scenarios
 
 test "the manager's payment counts at once, and a representative's waits for her alone" {
   play(() => {
-    ((cast, _), di) = (start_with_tutus(), joined("di"))
+    ((cast, _), di) = (start_with_approved_tutus(), joined("di"))
     cast.pay(aurora, 50_000)
     id = cast.enter(cast.bo, payment(boreal, 20_000))
     expect cast.waiting_ids() == [id] and cast.counted().size == 1
@@ -73,7 +73,7 @@ test "either side can cancel an entry that waits, and it then can't be confirmed
 
 test "a refund can't take what was paid below zero, on making it or on confirming it" {
   play(() => {
-    (cast, _) = start_with_tutus()
+    (cast, _) = start_with_approved_tutus()
     cast.pay(city, 10_000)
     cast.pay(aurora, 50_000)
     _ = cast.enter(cast.cy, payment(city, 9000))  // This waits, so it's no help.
@@ -211,7 +211,7 @@ test "a canceled entry frees the currency, but a refunded one doesn't" {
 
 test "a company is only replaced once it's refunded, and its entries pass to no other" {
   play(() => {
-    ((cast, _), delta_id) = (start_with_tutus(), each(3, 4))
+    ((cast, _), delta_id) = (start_with_approved_tutus(), each(3, 4))
     cast.ask(with_delta(delta_id))
     cast.accept_all()
     cast.pay(city, 1000)
@@ -231,7 +231,7 @@ test "a company is only replaced once it's refunded, and its entries pass to no 
 
 test "a refund that waits is for the present representative to confirm" {
   play(() => {
-    ((cast, _), di) = (start_with_tutus(), joined("di"))
+    ((cast, _), di) = (start_with_approved_tutus(), joined("di"))
     cast.pay(boreal, 20_000)
     id = cast.enter(cast.mia, refund(boreal, 1000))
     cast.ask(with_representative(swan_lake(), 1, "di"))

@@ -2,7 +2,7 @@
 import calls { Edit, ExportCall, Seen }
 import email { Email }
 import time
-import server/scenarios { TestClient }
+import server/scenarios { TestClient, wait }
 import ../share/money { Amount }
 import ./account { joined, signed_in }
 import ./addition { Choice, Proposal, Reply }
@@ -282,6 +282,29 @@ pub fn Cast.costing(self, id: Str, amount: Amount) -> ExportCall<()> {
 
 pub fn Cast.set_cost(self, id: Str, amount: Amount) { @mia.send(@costing(id, amount)) }
 
+// Proposes the tutus, which puts the production under way, and waits for the mail about them to go.
+// Returns their id.
+pub fn Cast.get_under_way(self) -> Text {
+  tutus = @propose("Tutus", 8000)
+  wait(30s)
+  tutus
+}
+
+// Nobody has answered yet. This also gives the id of the tutus.
+pub fn start_with_proposed_tutus() -> (Cast, Text) {
+  cast = start_swan_lake()
+  tutus = cast.get_under_way()
+  (cast, tutus)
+}
+
+// The commitments are $105,000, $63,000 and $40,000. This also gives the id of the tutus.
+pub fn start_with_approved_tutus() -> (Cast, Text) {
+  cast = start_swan_lake()
+  tutus = cast.answered_tutus()
+  cast.approve(tutus)
+  (cast, tutus)
+}
+
 // The tutus and the snow are approved, the backdrop is waiting for Ann, and the horse is withdrawn.
 pub fn start_busy_swan_lake() -> Cast {
   cast = start_swan_lake()
@@ -365,14 +388,6 @@ pub fn Cast.counted(self) -> List<Text> {
   @mia.send(Server.payments.counted(@id, none)).rows.map(it => {
     "{it.company} {it.kind.name} {Amount { cents: it.cents }} by {it.made_by}, {it.confirmed_by}"
   })
-}
-
-// The commitments are $105,000, $63,000 and $40,000. This also gives the id of the tutus.
-pub fn start_with_tutus() -> (Cast, Text) {
-  cast = start_swan_lake()
-  tutus = cast.answered_tutus()
-  cast.approve(tutus)
-  (cast, tutus)
 }
 
 // Calls each query that takes a production's id.

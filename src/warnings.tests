@@ -14,8 +14,8 @@ import ./people { invited }
 import ./production_mail { in_words }
 import ./productions
 import ./samples {
-  Cast, address, aurora, dollars, march, start_swan_lake, swan_lake, with_percentages,
-  with_representative,
+  Cast, address, aurora, dollars, march, start_swan_lake, start_with_proposed_tutus, swan_lake,
+  with_percentages, with_representative,
 }
 import ./state { sample_state }
 import ./terms { Terms, Title }
@@ -24,18 +24,13 @@ with scenarios
 
 const thirty_days = 24h * 30
 
-// The tutus are proposed, and the mail about them has gone.
-fn under_way(take cast: Cast) -> Cast {
-  _ = cast.propose("Tutus", 8000)
-  wait(30s)
-  cast
-}
-
 // This also gives the id of Bo's account.
 fn start_with_bo_invited() -> (Cast, Text) {
   (mia, (bo, bo_id)) = (joined("mia"), invited("bo"))
   id = mia.send(Server.productions.start(swan_lake()))
-  (under_way(Cast { id, mia, ann: joined("ann"), bo, cy: joined("cy") }), bo_id)
+  cast = Cast { id, mia, ann: joined("ann"), bo, cy: joined("cy") }
+  _ = cast.get_under_way()
+  (cast, bo_id)
 }
 
 fn mail_to(name: Str, since: Checkpoint) -> List<OutgoingCall> {
@@ -68,9 +63,7 @@ fn expect_passes_at(cast: Cast, moment: Moment) {
 
 test "a representative is mailed if their consent is needed, and told what silence would do" {
   play(() => {
-    cast = start_swan_lake()
-    _ = cast.propose("Tutus", 8000)
-    wait(30s)
+    (cast, _) = start_with_proposed_tutus()
     since = checkpoint()
     cast.ask(with_representative(swan_lake(), 1, "mia"))
     expect mail_counts(since) == [0, 0, 1, 0]
@@ -82,9 +75,7 @@ test "a representative is mailed if their consent is needed, and told what silen
 
 test "held-up mail isn't sent about a change that has since been accepted, ended or replaced" {
   play(() => {
-    cast = start_swan_lake()
-    _ = cast.propose("Tutus", 8000)
-    wait(30s)
+    (cast, _) = start_with_proposed_tutus()
     scenarios.set_peer("smtp", :down)
     reseated = with_representative(with_representative(swan_lake(), 1, "di"), 2, "mia")
     for _ in 0..2 { cast.ask(reseated) }
@@ -100,7 +91,7 @@ test "held-up mail isn't sent about a change that has since been accepted, ended
 
 test "a warning outlasts four days' outage and a restart, and the 30 days run from it" {
   play(() => {
-    (cast, since) = (under_way(start_swan_lake()), checkpoint())
+    ((cast, _), since) = (start_with_proposed_tutus(), checkpoint())
     set_peer("smtp", :down)
     cast.ask(with_representative(swan_lake(), 1, "mia"))
     wait(48h)
@@ -119,7 +110,7 @@ test "a warning outlasts four days' outage and a restart, and the 30 days run fr
 
 test "silence passes nothing while the relay is down, but an acceptance doesn't wait for it" {
   play(() => {
-    (cast, since) = (under_way(start_swan_lake()), checkpoint())
+    ((cast, _), since) = (start_with_proposed_tutus(), checkpoint())
     set_peer("smtp", :down)
     cast.ask(with_representative(with_representative(swan_lake(), 1, "mia"), 2, "di"))
     cast.accept(cast.cy)
@@ -155,9 +146,7 @@ test "once other mail is used up, someone is still told that they'd be replaced,
 
 test "past its own limit, the warning about the change that's waiting comes late" {
   play(() => {
-    cast = start_swan_lake()
-    _ = cast.propose("Tutus", 8000)
-    wait(30s)
+    (cast, _) = start_with_proposed_tutus()
     since = checkpoint()
     for _ in 0..55 {
       cast.ask(with_representative(swan_lake(), 1, "di"))
@@ -173,8 +162,9 @@ test "past its own limit, the warning about the change that's waiting comes late
 test "6,300 of the manager's other warnings don't crowd one out" {
   set_time_limit(10m)
   play(() => {
-    (cast, own) = (under_way(start_swan_lake()), with_representative(swan_lake(), 0, "mia"))
-    other = under_way(Cast { ..cast, id: cast.mia.send(Server.productions.start(own)) })
+    ((cast, _), own) = (start_with_proposed_tutus(), with_representative(swan_lake(), 0, "mia"))
+    other = Cast { ..cast, id: cast.mia.send(Server.productions.start(own)) }
+    _ = other.get_under_way()
     var blanked = copy own
     blanked.partners[0].representative = none
     asking = Server.amendments.save(other.id, Edit.of(own, blanked))
@@ -223,7 +213,7 @@ test "a change that an earlier release saved has 30 days from the asking, warned
 
 test "a warning that's on its way as Mia asks again doesn't start the new change's 30 days" {
   play(() => {
-    (cast, since) = (under_way(start_swan_lake()), checkpoint())
+    ((cast, _), since) = (start_with_proposed_tutus(), checkpoint())
     set_peer("smtp", :slow(20s))
     cast.ask(with_representative(swan_lake(), 1, "di"))
     wait(5s)
@@ -261,7 +251,7 @@ test "a warning goes out whatever is in the title" {
 
 test "a warning waits for someone whose invitation is withdrawn, in case they then join" {
   play(() => {
-    (cast, admin) = (under_way(start_swan_lake()), signed_in("admin"))
+    ((cast, _), admin) = (start_with_proposed_tutus(), signed_in("admin"))
     cast.appoint(["ann", "di", "cy"])
     admin.send(Server.people.invite("di", "di@example.com", :member))
     wait(30s)
@@ -295,7 +285,7 @@ test "a disabled account is warned, though it gets no other mail" {
 
 test "a warning that the relay refuses for good counts as sent, but not one that it puts off" {
   play(() => {
-    (cast, since) = (under_way(start_swan_lake()), checkpoint())
+    ((cast, _), since) = (start_with_proposed_tutus(), checkpoint())
     status = each(550, 450, 554)  // The last may only mean a spent quota, or a wrong setting.
     set_peer("smtp", :status(status))
     cast.ask(with_representative(swan_lake(), 1, "di"))

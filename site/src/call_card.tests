@@ -1,7 +1,7 @@
 import test_tabs { BrowserTab, css }
 import server/scenarios { wait }
 import /src/main { play }
-import /src/samples { aurora, boreal, march, start_with_tutus }
+import /src/samples { aurora, boreal, march, start_with_approved_tutus }
 import ./payments_screen { balance_rows, open_payments }
 
 with scenarios, test_tabs
@@ -14,7 +14,7 @@ fn call_for(tab: BrowserTab, percent: Str, due: Str) {
 
 test "the manager calls for payment after two mistakes, replaces the call, and cancels it" {
   play(() => {
-    (cast, _) = start_with_tutus()
+    (cast, _) = start_with_approved_tutus()
     cast.pay(aurora, 60_000)
     cast.pay(boreal, 20_000)
     tab = open_payments(cast, cast.mia)
@@ -43,7 +43,7 @@ test "the manager calls for payment after two mistakes, replaces the call, and c
 
 test "a representative sees the call and who is overdue, but has no way to change it" {
   play(() => {
-    (cast, _) = start_with_tutus()
+    (cast, _) = start_with_approved_tutus()
     cast.pay(aurora, 60_000)
     cast.call_for(50)
     wait(march(8, "12:01:00") - Clock.now())

@@ -3,8 +3,8 @@ import server/scenarios { TestClient, becomes_true, checkpoint, last_as_reply, s
 import /src/account { joined }
 import /src/main { play }
 import /src/samples {
-  Cast, Retyping, dollars, partner, start_swan_lake, swan_lake, with_delta_over_city,
-  with_ends_swapped, with_representative,
+  Cast, Retyping, dollars, partner, start_swan_lake, start_with_proposed_tutus, swan_lake,
+  with_delta_over_city, with_ends_swapped, with_representative,
 }
 import /src/terms { Terms }
 
@@ -16,17 +16,10 @@ fn open_partners(cast: Cast, who: TestClient) -> BrowserTab {
 
 fn buttons(tab: BrowserTab) -> List<Text> { tab.texts(css(".change .row > button")) }
 
-// Mia has asked for Di to take Bo's place.
-fn start_replacing_bo() -> Cast {
-  cast = start_swan_lake()
-  _ = cast.propose("Tutus", 8000)
-  cast.ask(with_representative(swan_lake(), 1, "di"))
-  cast
-}
-
 test "everyone sees a waiting change, and only the one who is replaced is asked to accept it" {
   play(() => {
-    cast = start_replacing_bo()
+    (cast, _) = start_with_proposed_tutus()
+    cast.ask(with_representative(swan_lake(), 1, "di"))
     ann = cast.ann.open_tab("/productions/{cast.id}")
     ann.click("See what would change")
     expect ann.texts(css(".differences li"))
@@ -48,9 +41,7 @@ test "everyone sees a waiting change, and only the one who is replaced is asked 
 
 test "there's no date until the warning is sent, and then it's the one in the mail" {
   play(() => {
-    cast = start_swan_lake()
-    _ = cast.propose("Tutus", 8000)
-    wait(30s)
+    (cast, _) = start_with_proposed_tutus()
     set_peer("smtp", :down)
     cast.ask(with_representative(swan_lake(), 1, "mia"))
     wait(48h)
@@ -87,7 +78,8 @@ test "the screen names those who are still to be warned, and not one who has acc
 
 test "a refusal ends the change, and so does canceling it" {
   play(() => {
-    cast = start_replacing_bo()
+    (cast, _) = start_with_proposed_tutus()
+    cast.ask(with_representative(swan_lake(), 1, "di"))
     is_refused = each(true, false)
     tab = open_partners(cast, if is_refused { cast.bo } else { cast.mia })
     tab.click(if is_refused { "Refuse" } else { "Cancel the change" })
@@ -100,7 +92,8 @@ test "a refusal ends the change, and so does canceling it" {
 
 test "a change that's swapped under someone's eyes isn't accepted by their next press" {
   play(() => {
-    cast = start_replacing_bo()
+    (cast, _) = start_with_proposed_tutus()
+    cast.ask(with_representative(swan_lake(), 1, "di"))
     tab = open_partners(cast, cast.bo)
     cast.ask(with_representative(swan_lake(), 1, "mia"))
     expect becomes_true(3s, () => tab.has_text(css(".differences"), "mia@example.com"))
@@ -113,8 +106,7 @@ test "a change that's swapped under someone's eyes isn't accepted by their next 
 
 test "the form for the terms shows today's, and warns that saving ends the waiting change" {
   play(() => {
-    cast = start_swan_lake()
-    _ = cast.propose("Tutus", 8000)
+    (cast, _) = start_with_proposed_tutus()
     tab = open_partners(cast, cast.mia)
     tab.click("Change the terms")
     expect not tab.has_text(css("form"), "Another change is waiting")
@@ -129,7 +121,8 @@ test "the form for the terms shows today's, and warns that saving ends the waiti
 
 test "the list of productions shows a change to just those whom it still awaits" {
   play(() => {
-    cast = start_replacing_bo()
+    (cast, _) = start_with_proposed_tutus()
+    cast.ask(with_representative(swan_lake(), 1, "di"))
     badge = "New terms await your consent"
     tabs = [copy cast.mia, copy cast.ann, copy cast.bo].map(who => who.open_tab("/"))
     expect tabs.map(tab => tab.is_visible(badge)) == [false, false, true]
@@ -162,8 +155,7 @@ test "everyone sees each company's base share before and after a new budget" {
 
 test "a change shows who would join and leave, and a new order" {
   play(() => {
-    cast = start_swan_lake()
-    _ = cast.propose("Tutus", 8000)
+    (cast, _) = start_with_proposed_tutus()
     partners = [
       partner(4, "Dance Theater", 15, "di"),
       partner(2, "Ballet Boreal", 35, "bo"),
@@ -196,8 +188,7 @@ fn marked(tab: BrowserTab, part: Literal) -> List<Text> {
 
 test "companies that swap rows in the form are each shown their own share, and then owe it" {
   play(() => {
-    cast = start_swan_lake()
-    _ = cast.propose("Tutus", 8000)
+    (cast, _) = start_with_proposed_tutus()
     mia = open_partners(cast, cast.mia)
     mia.click("Change the terms")
     for (row, company, name) in [(1, "City Dance", "cy"), (3, "Aurora Ballet", "ann")] {
@@ -231,8 +222,7 @@ test "companies that swap rows in the form are each shown their own share, and t
 
 test "companies that are retyped in another order, with their percentages, keep their shares" {
   play(() => {
-    cast = start_swan_lake()
-    _ = cast.propose("Tutus", 8000)
+    (cast, _) = start_with_proposed_tutus()
     cast.ask(with_ends_swapped(20, 50))
     tab = open_partners(cast, cast.cy)
     expect base_shares(tab) == [
@@ -247,8 +237,7 @@ test "companies that are retyped in another order, with their percentages, keep 
 
 test "a company that's typed over is shown leaving, and the new one joining" {
   play(() => {
-    cast = start_swan_lake()
-    _ = cast.propose("Tutus", 8000)
+    (cast, _) = start_with_proposed_tutus()
     cast.ask(with_delta_over_city())
     tab = open_partners(cast, cast.cy)
     expect base_shares(tab) == [
@@ -299,8 +288,7 @@ test "whatever is typed where, each company is shown what it has, and what it th
   joining = now.partners.filter(partner => not was.partners.any(it => it.name == partner.name))
   names = (was.partners + joining).map(it => Text(it.name))
   play(() => {
-    cast = start_swan_lake()
-    _ = cast.propose("Tutus", 8000)
+    (cast, _) = start_with_proposed_tutus()
     cast.ask(now)
     tab = open_partners(cast, cast.cy)
     (table, lines) = (base_shares(tab), tab.texts(css(".differences li")))

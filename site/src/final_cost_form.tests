@@ -1,7 +1,9 @@
 import test_tabs { BrowserTab, css }
 import server/scenarios { TestClient, wait }
 import /src/main { play }
-import /src/samples { Cast, dollars, start_busy_swan_lake, start_swan_lake, start_with_tutus }
+import /src/samples {
+  Cast, dollars, start_busy_swan_lake, start_swan_lake, start_with_approved_tutus,
+}
 
 with scenarios, test_tabs
 
@@ -16,7 +18,7 @@ fn enter(tab: BrowserTab, cost: Str) {
 
 test "everyone sees a final cost beside the price, on the overview's card and in the ledger" {
   play(() => {
-    (cast, tutus) = start_with_tutus()
+    (cast, tutus) = start_with_approved_tutus()
     enter(open_addition(cast, cast.mia, tutus), "7,200")
     tab = open_addition(cast, cast.cy, tutus)
     expect tab.is_visible("Approved") and tab.is_visible("Its price was $8,000.00.")
@@ -45,7 +47,7 @@ test "everyone sees a final cost beside the price, on the overview's card and in
 
 test "the manager enters a final cost, replaces it and removes it, and the history has each step" {
   play(() => {
-    (cast, tutus) = start_with_tutus()
+    (cast, tutus) = start_with_approved_tutus()
     tab = open_addition(cast, cast.mia, tutus)
     enter(tab, "7,200")
     enter(tab, "6,000.01")
@@ -94,7 +96,7 @@ test "only the manager has the form, and only for an approved addition" {
 
 test "an amount that isn't one, or is above the price, is refused with the reason" {
   play(() => {
-    (cast, tutus) = start_with_tutus()
+    (cast, tutus) = start_with_approved_tutus()
     tab = open_addition(cast, cast.mia, tutus)
     (cost, reason) =
       each(("0", "above zero"), ("12,50", "above zero"), ("8,000.01", "reopen the addition"))
@@ -106,7 +108,7 @@ test "an amount that isn't one, or is above the price, is refused with the reaso
 
 test "a final cost from a second screen that hasn't shown the first is refused" {
   play(() => {
-    (cast, tutus) = start_with_tutus()
+    (cast, tutus) = start_with_approved_tutus()
     (first, second) = (open_addition(cast, cast.mia, tutus), open_addition(cast, cast.mia, tutus))
     second.set_network(:late_request(2s))
     enter(second, "7,000")

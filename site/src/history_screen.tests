@@ -1,7 +1,9 @@
 import test_tabs { css }
 import server/scenarios
 import /src/main { play }
-import /src/samples { proposal, start_swan_lake, swan_lake, with_representative }
+import /src/samples {
+  proposal, start_swan_lake, start_with_proposed_tutus, swan_lake, with_representative,
+}
 
 with scenarios, test_tabs
 
@@ -70,8 +72,7 @@ test "an addition's own history has pages too, and its answer form is on each" {
 
 test "the history has every step of a change of terms" {
   play(() => {
-    cast = start_swan_lake()
-    _ = cast.propose("Tutus", 8000)
+    (cast, _) = start_with_proposed_tutus()
     reseated = with_representative(swan_lake(), 1, "di")
     cast.ask(reseated)
     for _ in 0..2 { cast.accept(cast.bo) }

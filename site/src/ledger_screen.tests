@@ -1,7 +1,9 @@
 import test_tabs { css }
 import server/scenarios
 import /src/main { play }
-import /src/samples { aurora, boreal, start_busy_swan_lake, start_swan_lake, start_with_tutus }
+import /src/samples {
+  aurora, boreal, start_busy_swan_lake, start_swan_lake, start_with_approved_tutus,
+}
 
 with scenarios, test_tabs
 
@@ -40,7 +42,7 @@ test "the ledger has the base budget and the approved additions, and adds up bot
 
 test "a credit is below zero, and is a plain number in the spreadsheet" {
   play(() => {
-    (cast, tutus) = start_with_tutus()
+    (cast, tutus) = start_with_approved_tutus()
     cast.pay(boreal, 63_000)
     cast.reopen(tutus)
     tab = cast.bo.open_tab("/productions/{cast.id}/ledger")

@@ -2,7 +2,9 @@ import test_tabs { css }
 import server/scenarios { becomes_true }
 import /src/account { joined }
 import /src/main { play }
-import /src/samples { aurora, boreal, start_busy_swan_lake, start_swan_lake, start_with_tutus }
+import /src/samples {
+  aurora, boreal, start_busy_swan_lake, start_swan_lake, start_with_approved_tutus,
+}
 
 with scenarios, test_tabs
 
@@ -36,7 +38,7 @@ test "an open screen follows an approval, and a reopening" {
 
 test "a representative sees their own balance, and the manager has none" {
   play(() => {
-    (cast, tutus) = start_with_tutus()
+    (cast, tutus) = start_with_approved_tutus()
     cast.pay(aurora, 50_000)
     cast.pay(boreal, 63_000)
     tab = cast.bo.open_tab("/productions/{cast.id}")

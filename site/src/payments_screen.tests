@@ -4,7 +4,8 @@ import /src/account { joined }
 import /src/entry { Transfer }
 import /src/main { play }
 import /src/samples {
-  Cast, aurora, boreal, city, payment, refund, start_swan_lake, start_with_tutus, swan_lake,
+  Cast, aurora, boreal, city, payment, refund, start_swan_lake, start_with_approved_tutus,
+  swan_lake,
 }
 
 with scenarios, test_tabs
@@ -29,7 +30,7 @@ fn enter(tab: BrowserTab, sum: Str) {
 
 test "a representative enters a payment, and the manager confirms it from two screens" {
   play(() => {
-    (cast, _) = start_with_tutus()
+    (cast, _) = start_with_approved_tutus()
     mia = cast.mia.open_tab("/productions/{cast.id}")
     mia.click("Payments")
     expect mia.is_visible("Nothing has been paid yet.")
@@ -116,7 +117,7 @@ test "a refund is refused twice, then waits and is canceled, and each step is in
 
 test "a waiting entry's note, and who it's waiting for, are shown in full" {
   play(() => {
-    (cast, _) = start_with_tutus()
+    (cast, _) = start_with_approved_tutus()
     note = each("Wire 12345 ".repeat(27) + "REF", "1234567890".repeat(30))
     _ = cast.enter(cast.cy, Transfer { ..payment(city, 1000), note })
     cast.pay(aurora, 50_000)
