@@ -3,6 +3,7 @@ import test_tabs { BrowserTab, open_tab }
 import server/scenarios {
   Checkpoint, Reply, TestClient, anonymous, as_user, becomes_true, checkpoint, last_as_reply,
 }
+import ./mailboxes { all_mail, last_mail, mail_to }
 import ./main { play }
 import ./people { invited }
 
@@ -19,8 +20,8 @@ pub fn joined(name: Str) -> TestClient {
 pub fn joined_as(name: UserName, address: Str) -> TestClient {
   since = checkpoint()
   anonymous().send(Server.account.join(name, address, "a-password", none))
-  expect becomes_true(20s, () => not since.outgoing_calls("MAIL").is_empty())
-  code = Text(last_as_reply(since.outgoing_calls("MAIL")).body.lines()[0])
+  expect becomes_true(20s, () => not all_mail(since).is_empty())
+  code = Text(last_as_reply(all_mail(since)).body.lines()[0])
   as_user("newcomer")
     .with_login(anonymous().post_call(Server.account.join(name, address, "a-password", code)))
 }
@@ -32,9 +33,9 @@ fn post_join(name: Str, code: Text?) -> Reply {
 // Returns the code in the newest mail to them, which starts with that or with a link that ends in
 // it.
 pub fn mailed_code(name: Str, since: Checkpoint) -> Text {
-  to_them: Text = "MAIL {name.lower_ascii()}@example.com"
-  expect becomes_true(20s, () => not since.outgoing_calls(to_them).is_empty())
-  line = copy last_as_reply(since.outgoing_calls(to_them)).body.lines()[0]
+  reader = name.lower_ascii()
+  expect becomes_true(20s, () => not mail_to(reader, since).is_empty())
+  line = copy last_mail(reader, since).lines()[0]
   Text(line.cut('#').1 else line)
 }
 

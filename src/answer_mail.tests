@@ -1,9 +1,10 @@
 import server/jobs { Queue }
 import server/saved_state
-import server/scenarios { Checkpoint, checkpoint, last_as_reply, wait }
+import server/scenarios { checkpoint, wait }
 import ./account { joined, signed_in }
 import ./addition { Proposal }
 import ./additions
+import ./mailboxes { last_mail, mail_counts }
 import ./main { play }
 import ./people { invited }
 import ./productions
@@ -12,18 +13,12 @@ import ./state { sample_state }
 
 with scenarios
 
-// How many mails each of Mia, Ann, Bo and Cy has had.
-pub fn mail_counts(since: Checkpoint) -> List<Int> {
-  wait(30s)
-  ["mia", "ann", "bo", "cy"].map(name => since.outgoing_calls("MAIL {name}@example.com").size)
-}
-
 test "each representative is mailed about a new addition, with its price and a link" {
   play(() => {
     (cast, since) = (start_swan_lake(), checkpoint())
     tutus = cast.propose("Tutus", 8000)
     expect mail_counts(since) == [0, 1, 1, 1]
-    text = copy last_as_reply(since.outgoing_calls("MAIL bo@example.com")).body
+    text = last_mail("bo", since)
     expect text.contains("A new addition to Swan Lake") and text.contains("Tutus: USD 8,000")
     expect text.contains("https://app.example/productions/{cast.id}/additions/{tutus}")
   })
@@ -63,7 +58,7 @@ test "those who haven't answered are mailed once if the deadline is brought forw
     revised = proposal("Tutus", if is_repriced { 9000 } else { 8000 })
     cast.revise(tutus, Proposal { ..revised, deadline: revised.deadline - 77h })
     expect mail_counts(since) == [0, if is_repriced { 1 } else { 0 }, 1, 1]
-    expect last_as_reply(since.outgoing_calls("MAIL cy@example.com")).body
+    expect last_mail("cy", since)
       .contains(if is_repriced { "answers were cleared" } else { "is now 2027-03-05 at 12:00 UTC" })
   })
 }

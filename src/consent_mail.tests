@@ -1,12 +1,13 @@
 import server/private_rows { Private }
 import server/saved_state
-import server/scenarios { checkpoint, last_as_reply }
-import ./answer_mail { mail_counts }
+import server/scenarios { checkpoint }
 import ./change { Change }
 import ./mail_queues { Requests }
+import ./mailboxes { last_mail, mail_counts }
 import ./main { play }
 import ./samples { march, start_swan_lake, swan_lake, with_percentages, with_representative }
 import ./state { sample_state }
+import ./answer_mail
 
 with scenarios
 
@@ -18,8 +19,7 @@ test "every representative is mailed about new percentages, even the manager" {
     since = checkpoint()
     cast.ask(with_representative(with_percentages([40, 30, 30]), 0, "mia"))
     expect mail_counts(since) == [1, 0, 1, 1]
-    expect last_as_reply(since.outgoing_calls("MAIL bo@example.com")).body
-      .contains("If you don't answer, the terms stay as they are.")
+    expect last_mail("bo", since).contains("If you don't answer, the terms stay as they are.")
   })
 }
 

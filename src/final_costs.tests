@@ -5,11 +5,11 @@ import ../share/money { Amount, max_cents }
 import ./account { joined }
 import ./addition { FinalCost, Proposal }
 import ./additions
-import ./answer_mail { mail_counts }
 import ./decisions
 import ./event { Deed }
 import ./history
 import ./ledger
+import ./mailboxes { mail_counts }
 import ./main { play }
 import ./samples {
   Cast, aurora, boreal, dollars, proposal, start_busy_swan_lake, start_swan_lake,

@@ -5,6 +5,7 @@ import server/scenarios { checkpoint, wait }
 import ./account { joined }
 import ./addition { Proposal }
 import ./history
+import ./mailboxes { all_mail, mail_to }
 import ./main { play }
 import ./payment_calls
 import ./productions
@@ -196,7 +197,7 @@ test "whichever request is repeated, nobody gets more than 50 mails of a kind at
       wait(5s)  // A mail that's overtaken by the next change isn't sent anyway.
     }
 
-    mails = since.outgoing_calls("MAIL ann@example.com")
+    mails = mail_to("ann", since)
     warnings = mails.count(mail => mail.contains("you can be replaced"))
     expect warnings <= 50 and mails.size - warnings <= 50
   })
@@ -209,7 +210,7 @@ test "whichever request causes a mail, that begins with the manager's address" {
     (cast, since) = (start_swan_lake(), checkpoint())
     send(cast, cast.propose("Tutus", 8000), write, 1)
     wait(30s)
-    mails = since.outgoing_calls("MAIL")
+    mails = all_mail(since)
     expect not mails.is_empty()
     for mail in mails {
       expect mail.body.starts_with("This production's manager signs in as mia@example.com\n")

@@ -1,8 +1,8 @@
 import server/jobs { Queue }
 import server/saved_state
-import server/scenarios { Checkpoint, checkpoint, last_as_reply, wait }
+import server/scenarios { checkpoint, wait }
 import ./account { joined }
-import ./answer_mail { mail_counts }
+import ./mailboxes { last_mail, mail_counts }
 import ./main { play }
 import ./productions
 import ./samples {
@@ -10,12 +10,9 @@ import ./samples {
   swan_lake, with_representative,
 }
 import ./state { sample_state }
+import ./answer_mail
 
 with scenarios
-
-fn last_mail(since: Checkpoint, name: Str) -> Text {
-  last_as_reply(since.outgoing_calls("MAIL {name}@example.com")).body
-}
 
 // How many entries the list of productions says are waiting for each of Mia, Ann, Bo and Cy.
 fn to_confirm(cast: Cast) -> List<Int> {
@@ -30,7 +27,7 @@ test "only the receiver of an entry that waits is mailed, and has it in their li
     cast.pay(aurora, 50_000)
     id = cast.enter(cast.bo, payment(boreal, 20_000))
     expect mail_counts(since) == [1, 0, 0, 0] and to_confirm(cast) == [1, 0, 0, 0]
-    text = last_mail(since, "mia")
+    text = last_mail("mia", since)
     expect text.contains("A payment from Ballet Boreal for Swan Lake")
       and text.contains("USD 20,000")
     expect text.contains("https://app.example/productions/{cast.id}/payments")
@@ -39,7 +36,7 @@ test "only the receiver of an entry that waits is mailed, and has it in their li
     _ = cast.enter(cast.ann, refund(aurora, 5))
     _ = cast.enter(cast.mia, refund(boreal, 1000))
     expect mail_counts(since) == [1, 0, 1, 0] and to_confirm(cast) == [0, 0, 1, 0]
-    expect last_mail(since, "bo").contains("A refund to Ballet Boreal")
+    expect last_mail("bo", since).contains("A refund to Ballet Boreal")
   })
 }
 
@@ -52,8 +49,8 @@ test "a call is mailed to just those who have something left to pay, with how mu
     since = checkpoint()
     cast.call_for(50)
     expect mail_counts(since) == [0, 0, 1, 1]
-    expect last_mail(since, "bo").contains("50.00% of their commitments by 2027-03-08 at 12:00 UTC")
-    expect last_mail(since, "bo").contains("That leaves Ballet Boreal USD 11,500.00 to pay.")
+    expect last_mail("bo", since).contains("50.00% of their commitments by 2027-03-08 at 12:00 UTC")
+    expect last_mail("bo", since).contains("That leaves Ballet Boreal USD 11,500.00 to pay.")
   })
 }
 
@@ -63,7 +60,7 @@ test "a manager who represents a company is mailed about her own call" {
     cast.ask(with_representative(swan_lake(), 0, "mia"))
     cast.call_for(50)
     expect mail_counts(since) == [1, 0, 1, 1]
-    expect last_mail(since, "mia").contains("That leaves Aurora Ballet USD 50,000.00 to pay.")
+    expect last_mail("mia", since).contains("That leaves Aurora Ballet USD 50,000.00 to pay.")
   })
 }
 

@@ -1,7 +1,7 @@
 // The tests that take in every kind of mail about a production.
 import server/scenarios { Checkpoint, checkpoint, kill, set_peer, start, wait }
 import ../share/money { Amount }
-import ./answer_mail { mail_counts }
+import ./mailboxes { mail_counts, mail_to }
 import ./main { play }
 import ./productions
 import ./samples {
@@ -13,7 +13,7 @@ with scenarios
 
 // Each mail's subject, and then its paragraphs.
 fn letters_to(name: Str, since: Checkpoint) -> List<List<Text>> {
-  since.outgoing_calls("MAIL {name}@example.com").map(mail => {
+  mail_to(name, since).map(mail => {
     [mail.header("subject")] + mail.body.lines().filter(it => it != "").map(it => Text(it))
   })
 }

@@ -1,13 +1,12 @@
 import calls { Edit }
 import server/saved_state
 import server/scenarios {
-  Checkpoint, OutgoingCall, PeerResponse, checkpoint, kill, last_as_reply, move_clock, set_peer,
-  start, wait,
+  Checkpoint, OutgoingCall, PeerResponse, checkpoint, kill, move_clock, set_peer, start, wait,
 }
 import ./account { joined, signed_in }
 import ./amendments
-import ./answer_mail { mail_counts }
 import ./change { Change }
+import ./mailboxes { all_mail, last_mail, mail_counts, mail_to }
 import ./main { play }
 import ./people
 import ./people { invited }
@@ -31,10 +30,6 @@ fn start_with_bo_invited() -> (Cast, Text) {
   cast = Cast { id, mia, ann: joined("ann"), bo, cy: joined("cy") }
   _ = cast.get_under_way()
   (cast, bo_id)
-}
-
-fn mail_to(name: Str, since: Checkpoint) -> List<OutgoingCall> {
-  since.outgoing_calls("MAIL {name}@example.com")
 }
 
 // When the relay took it, so long as the clock hasn't been moved since. It's in whole milliseconds,
@@ -67,7 +62,7 @@ test "a representative is mailed if their consent is needed, and told what silen
     since = checkpoint()
     cast.ask(with_representative(swan_lake(), 1, "mia"))
     expect mail_counts(since) == [0, 0, 1, 0]
-    text = copy last_as_reply(since.outgoing_calls("MAIL bo@example.com")).body
+    text = last_mail("bo", since)
     expect text.contains("https://app.example/productions/{cast.id}/partners")
     expect text.contains("you can be replaced") and text.contains("2027-03-31 at 09:00 UTC")
   })
@@ -122,7 +117,7 @@ test "silence passes nothing while the relay is down, but an acceptance doesn't 
     wait(24h * 5)
     set_peer("smtp", :ok)
     wait(24h)
-    expect since.outgoing_calls("MAIL").is_empty()
+    expect all_mail(since).is_empty()
 
     // The relay really is back.
     later.ask(Terms { ..later.terms(), budget: dollars(900) })
@@ -139,8 +134,7 @@ test "once other mail is used up, someone is still told that they'd be replaced,
     expect mail_counts(since) == [0, 50, 50, 50]
     cast.ask(with_representative(swan_lake(), 1, "di"))
     expect mail_counts(since) == [0, 50, 51, 50]
-    expect last_as_reply(since.outgoing_calls("MAIL bo@example.com")).body
-      .contains("you can be replaced")
+    expect last_mail("bo", since).contains("you can be replaced")
   })
 }
 

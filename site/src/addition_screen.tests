@@ -3,6 +3,7 @@ import server/scenarios
 import /src/addition { Proposal }
 import /src/main { play }
 import /src/samples { start_busy_swan_lake, start_swan_lake }
+import ./screens { open_addition }
 
 with scenarios, test_tabs
 
@@ -70,7 +71,7 @@ test "an addition that nobody can pay for says so, and has an empty bar" {
     tutus = cast.answered_tutus()
     cast.back(cast.ann, tutus, 100)
     cast.back(cast.bo, tutus, 100)
-    tab = cast.cy.open_tab("/productions/{cast.id}/additions/{tutus}")
+    tab = open_addition(cast, cast.cy, tutus)
     expect tab.is_visible("Nobody can pay") and tab.count(css(".card > .bar span")) == 0
     expect tab.is_visible(
       "Aurora Ballet and Ballet Boreal are over their limits, and are dropped. Nobody remains."

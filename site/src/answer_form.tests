@@ -1,16 +1,13 @@
-import test_tabs { BrowserTab, css }
-import server/scenarios { TestClient, becomes_true, wait }
+import test_tabs { css }
+import server/scenarios { becomes_true, wait }
 import /src/account { joined }
 import /src/main { play }
-import /src/samples { Cast, proposal, start_swan_lake }
+import /src/samples { proposal, start_swan_lake }
+import ./screens { open_addition }
 
 with scenarios, test_tabs
 
 const limit_field = "The most you'd pay, in USD"
-
-fn open_addition(cast: Cast, who: TestClient, id: Str) -> BrowserTab {
-  who.open_tab("/productions/{cast.id}/additions/{id}")
-}
 
 test "a representative backs an addition with a suggested limit, and later declines it" {
   play(() => {

@@ -2,7 +2,8 @@ import test_tabs { BrowserTab, css }
 import server/scenarios { wait }
 import /src/main { play }
 import /src/samples { aurora, boreal, march, start_with_approved_tutus }
-import ./payments_screen { balance_rows, open_payments }
+import ./payments_screen { balance_rows }
+import ./screens { open_payments }
 
 with scenarios, test_tabs
 

@@ -1,18 +1,16 @@
 import test_tabs { BrowserTab, css }
-import server/scenarios { TestClient, becomes_true, checkpoint, last_as_reply, set_peer, wait }
+import server/scenarios { becomes_true, checkpoint, set_peer, wait }
 import /src/account { joined }
+import /src/mailboxes { last_mail }
 import /src/main { play }
 import /src/samples {
-  Cast, Retyping, dollars, partner, start_swan_lake, start_with_proposed_tutus, swan_lake,
+  Retyping, dollars, partner, start_swan_lake, start_with_proposed_tutus, swan_lake,
   with_delta_over_city, with_ends_swapped, with_representative,
 }
 import /src/terms { Terms }
+import ./screens { open_addition, open_partners }
 
 with scenarios, test_tabs
-
-fn open_partners(cast: Cast, who: TestClient) -> BrowserTab {
-  who.open_tab("/productions/{cast.id}/partners")
-}
 
 fn buttons(tab: BrowserTab) -> List<Text> { tab.texts(css(".change .row > button")) }
 
@@ -54,8 +52,7 @@ test "there's no date until the warning is sent, and then it's the one in the ma
     set_peer("smtp", :ok)
     expect becomes_true(20m, () => tab.has_text(status, "from Apr 2, 2027, 9:"))
     minute = (tab.texts(status)[0].cut_text(" 9:").1 else "").first_bytes(2)
-    expect last_as_reply(since.outgoing_calls("MAIL bo@example.com")).body
-      .contains("2027-04-02 at 09:{minute} UTC")
+    expect last_mail("bo", since).contains("2027-04-02 at 09:{minute} UTC")
   })
 }
 
@@ -262,7 +259,7 @@ test "an old answer is marked for its own company's representative, and not for 
     is_swapped = each(true, false)
     cast.amend(if is_swapped { with_ends_swapped(20, 50) } else { with_delta_over_city() })
     reader = if is_swapped { cast.cy } else { di }
-    tab = reader.open_tab("/productions/{cast.id}/additions/{tutus}")
+    tab = open_addition(cast, reader, tutus)
     expect tab.count(css(".standings .company")) == 3
     expect marked(tab, ".standings").join(", ") == if is_swapped { "City Dance" } else { "" }
   })

@@ -2,6 +2,7 @@ import test_tabs { css }
 import server/scenarios { becomes_true, wait }
 import /src/main { play }
 import /src/samples { start_swan_lake }
+import ./screens { open_addition }
 
 with scenarios, test_tabs
 
@@ -30,7 +31,7 @@ test "an approval is refused if an answer changes while the manager is confirmin
   play(() => {
     cast = start_swan_lake()
     tutus = cast.answered_tutus()
-    tab = cast.mia.open_tab("/productions/{cast.id}/additions/{tutus}")
+    tab = open_addition(cast, cast.mia, tutus)
     tab.click("Approve")
     cast.decline(cast.bo, tutus)
     wait(each(0s, 5s))
@@ -46,7 +47,7 @@ test "Approve comes on by itself when the deadline passes" {
     tutus = cast.propose("Tutus", 8000)
     cast.back(cast.ann, tutus, 8000)
     wait(24h * 7 + 7h + 59m)
-    tab = cast.mia.open_tab("/productions/{cast.id}/additions/{tutus}")
+    tab = open_addition(cast, cast.mia, tutus)
     expect tab.is_disabled("Approve")
       and tab.has_text(css(".decision"), "every company has answered")
     expect becomes_true(2m, () => tab.is_enabled("Approve"))

@@ -1,15 +1,10 @@
 import test_tabs { BrowserTab, css }
-import server/scenarios { TestClient, wait }
+import server/scenarios { wait }
 import /src/main { play }
-import /src/samples {
-  Cast, dollars, start_busy_swan_lake, start_swan_lake, start_with_approved_tutus,
-}
+import /src/samples { dollars, start_busy_swan_lake, start_swan_lake, start_with_approved_tutus }
+import ./screens { open_addition }
 
 with scenarios, test_tabs
-
-fn open_addition(cast: Cast, who: TestClient, id: Str) -> BrowserTab {
-  who.open_tab("/productions/{cast.id}/additions/{id}")
-}
 
 fn enter(tab: BrowserTab, cost: Str) {
   tab.type("Final cost, in USD", cost)

@@ -4,6 +4,7 @@ import /src/main { play }
 import /src/samples {
   proposal, start_swan_lake, start_with_proposed_tutus, swan_lake, with_representative,
 }
+import ./screens { open_addition }
 
 with scenarios, test_tabs
 
@@ -61,7 +62,7 @@ test "an addition's own history has pages too, and its answer form is on each" {
     cast = start_swan_lake()
     tutus = cast.propose("Tutus", 8000)
     for _ in 0..50 { cast.decline(cast.cy, tutus) }
-    tab = cast.ann.open_tab("/productions/{cast.id}/additions/{tutus}")
+    tab = open_addition(cast, cast.ann, tutus)
     expect tab.count(css(".headline")) == 50
     tab.click("Older")
     expect tab.texts(css(".headline")) == ["mia proposed it"] and tab.is_visible("Save my answer")

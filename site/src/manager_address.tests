@@ -1,6 +1,7 @@
 import test_tabs { css }
-import server/scenarios { checkpoint, last_as_reply, wait }
+import server/scenarios { checkpoint, wait }
 import /src/account { joined, joined_as }
+import /src/mailboxes { last_mail, mail_to }
 import /src/main { play }
 import /src/samples { read_everything, start_swan_lake }
 
@@ -14,7 +15,7 @@ test "a stranger who takes the manager's name is told apart by their address" {
     wait(30s)
     fake.call_for(100)
     wait(30s)
-    mails = since.outgoing_calls("MAIL cy@example.com")
+    mails = mail_to("cy", since)
     expect mails.size == 2 and mails[1].body.contains("USD 40,000.00 to pay")
     expect mails[0].body.contains("mia@example.com") and mails[1].body.contains("eve@example.com")
 
@@ -46,8 +47,7 @@ test "whatever the manager's address, it's in full in the mail and on every scre
     (cast, since) = (start_swan_lake().copied_by(joined_as("mia", address)), checkpoint())
     tutus = cast.propose("Tutus", 8000)
     wait(30s)
-    expect last_as_reply(since.outgoing_calls("MAIL cy@example.com")).body.lines()[0]
-      == "This production's manager {said}"
+    expect last_mail("cy", since).lines()[0] == "This production's manager {said}"
 
     tab = cast.cy.open_tab("/")
     tab.resize(390, 800)

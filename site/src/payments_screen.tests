@@ -1,18 +1,14 @@
 import test_tabs { BrowserTab, css }
-import server/scenarios { TestClient, becomes_true }
+import server/scenarios { becomes_true }
 import /src/account { joined }
 import /src/entry { Transfer }
 import /src/main { play }
 import /src/samples {
-  Cast, aurora, boreal, city, payment, refund, start_swan_lake, start_with_approved_tutus,
-  swan_lake,
+  aurora, boreal, city, payment, refund, start_swan_lake, start_with_approved_tutus, swan_lake,
 }
+import ./screens { open_payments }
 
 with scenarios, test_tabs
-
-pub fn open_payments(cast: Cast, who: TestClient) -> BrowserTab {
-  who.open_tab("/productions/{cast.id}/payments")
-}
 
 pub fn balance_rows(tab: BrowserTab) -> List<Text> {
   tab.texts(css(".balances td")).chunks(5).map(row => row.join(" | "))

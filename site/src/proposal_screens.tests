@@ -3,6 +3,7 @@ import server/scenarios
 import /src/account { sign_in_by_form }
 import /src/main { play }
 import /src/samples { start_swan_lake }
+import ./screens { open_addition }
 
 with scenarios, test_tabs
 
@@ -38,7 +39,7 @@ test "the manager proposes an addition, with a deadline in their own time zone" 
 test "the manager is warned that a new price clears the answers, and it does" {
   play(() => {
     cast = start_swan_lake()
-    tab = cast.mia.open_tab("/productions/{cast.id}/additions/{cast.answered_tutus()}")
+    tab = open_addition(cast, cast.mia, cast.answered_tutus())
     tab.click("Edit")
     tab.type("Deadline", "2027-03-20T12:00")
     expect tab.count(css(".alert")) == 0

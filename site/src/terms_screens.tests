@@ -3,6 +3,7 @@ import server/scenarios { becomes_true }
 import /src/account { joined }
 import /src/main { play }
 import /src/samples { start_swan_lake }
+import ./screens { open_partners }
 
 with scenarios, test_tabs
 
@@ -65,7 +66,7 @@ test "the manager changes the terms, and the history says how" {
   play(() => {
     cast = start_swan_lake()
     tutus = cast.answered_tutus()
-    tab = cast.mia.open_tab("/productions/{cast.id}/partners")
+    tab = open_partners(cast, cast.mia)
     tab.click("Change the terms")
     tab.type("Base budget", "210,000")
     enter_partner(tab, 2, "Ballet Boreal", "37.25", "bea@example.com")
