@@ -91,7 +91,8 @@ fn set_up_production(user: TestClient, leaver: TestClient, name: Str) {
     cast.decline(leaver, addition)
   }
 
-  (seated, reseated) = (cast.terms(), with_representative(cast.terms(), 0, "next-{name}"))
+  seated = cast.terms()
+  reseated = with_representative(seated, partners[0].company(), "next-{name}")
   cast.ask(reseated)
   cast.accept(user)
   cast.put_into_effect()

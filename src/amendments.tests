@@ -8,7 +8,7 @@ import ./main { play }
 import ./productions
 import ./samples {
   address, answering, dollars, partner, proposal, question, start_swan_lake, swan_lake, boreal,
-  city, payment, refund, turn_of, with_delta_over_city,
+  city, payment, refund, turn_of, with_delta_for_city,
 }
 import ./turns
 
@@ -101,7 +101,7 @@ test "impossible terms are refused for the currency, then entries, then turns, t
     cast.pay(city, 100)
     waiting = cast.enter(cast.cy, payment(city, 5))
 
-    terms = with_delta_over_city()
+    terms = with_delta_for_city()
     expect cast.ask(Terms { ..terms, currency: :eur }) fails e
       and e.message == "The currency can't change once an addition has been proposed."
     expect cast.ask(terms) fails e and e.message.starts_with("City Dance has an entry waiting")

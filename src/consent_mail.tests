@@ -5,7 +5,9 @@ import ./change { Change }
 import ./mail_queues { Requests }
 import ./mailboxes { last_mail, mail_counts }
 import ./main { play }
-import ./samples { march, start_swan_lake, swan_lake, with_percentages, with_representative }
+import ./samples {
+  aurora, boreal, march, start_swan_lake, swan_lake, with_percentages, with_representative,
+}
 import ./state { sample_state }
 import ./answer_mail
 
@@ -17,7 +19,7 @@ test "every representative is mailed about new percentages, even the manager" {
     cast.appoint(["mia", "bo", "cy"])
     _ = cast.get_under_way()
     since = checkpoint()
-    cast.ask(with_representative(with_percentages([40, 30, 30]), 0, "mia"))
+    cast.ask(with_representative(with_percentages([40, 30, 30]), aurora, "mia"))
     expect mail_counts(since) == [1, 0, 1, 1]
     expect last_mail("bo", since).contains("If you don't answer, the terms stay as they are.")
   })
@@ -36,7 +38,7 @@ test "requests for consent share the queue's limit with those for answers" {
 
 test "a warning that an earlier release queued here still says what silence would do" {
   var db = sample_state()
-  terms = with_representative(swan_lake(), 1, "di")
+  terms = with_representative(swan_lake(), boreal, "di")
   change = Change { id: "1", terms, asked_at: march(1), accepted_by: [] }
   db.changes.put("swan", Private("swan", change))
   bo = access.find_viewer(db, "bo", "swan") else panic("he represents a company")

@@ -6,8 +6,8 @@ import ./answers
 import ./main { play }
 import ./productions
 import ./samples {
-  Cast, address, dollars, partner, start_swan_lake, start_with_proposed_tutus, swan_lake, turn_of,
-  with_percentages, with_representative,
+  Cast, address, aurora, boreal, city, dollars, partner, start_swan_lake, start_with_proposed_tutus,
+  swan_lake, turn_of, with_percentages, with_representative,
 }
 
 with scenarios
@@ -34,7 +34,7 @@ test "the manager can't take a representative's place, and their refusal ends th
   play(() => {
     (cast, tutus) = start_with_proposed_tutus()
     cast.decline(cast.cy, tutus)
-    cast.ask(with_representative(swan_lake(), 2, "mia"))
+    cast.ask(with_representative(swan_lake(), city, "mia"))
     expect consents(cast) == [("City Dance", false)] and cast.terms() == swan_lake()
     expect cast.put_into_effect() fails e and e.message.contains("has accepted")
     expect cast.accept(cast.mia) fails e and e.kind is :forbidden
@@ -54,7 +54,7 @@ test "the manager can't take a representative's place, and their refusal ends th
 test "only the representative who is replaced is asked, and the old one has access until then" {
   play(() => {
     ((cast, _), di) = (start_with_proposed_tutus(), joined("di"))
-    var terms = with_representative(swan_lake(), 1, "di")
+    var terms = with_representative(swan_lake(), boreal, "di")
     is_blanked = each(false, true)
     if is_blanked { terms.partners[1].representative = none }
     cast.ask(terms)
@@ -75,7 +75,7 @@ test "only the representative who is replaced is asked, and the old one has acce
 test "30 days' silence passes a change of representatives, even across a restart" {
   play(() => {
     ((cast, _), _) = (start_with_proposed_tutus(), joined("di"))
-    cast.ask(with_representative(swan_lake(), 1, "di"))
+    cast.ask(with_representative(swan_lake(), boreal, "di"))
     wait(1s)  // for the warning
     change = cast.waiting() else panic("it waits")
     passes_at = change.passes_at else panic("Bo has been warned")
@@ -94,7 +94,7 @@ test "30 days' silence passes a change of representatives, even across a restart
 test "silence doesn't pass a new representative that comes with anything else" {
   play(() => {
     (cast, _) = start_with_proposed_tutus()
-    reseated = with_representative(swan_lake(), 1, "di")
+    reseated = with_representative(swan_lake(), boreal, "di")
     cast.ask(
       each(Terms { ..reseated, title: "Giselle" }, Terms { ..reseated, budget: dollars(208_000) })
     )
@@ -148,7 +148,7 @@ test "an acceptance only counts for the percentages that were shown" {
 test "a manager who represents a company has to accept too, and an empty place has no say" {
   play(() => {
     cast = start_swan_lake()
-    var terms = with_representative(swan_lake(), 0, "mia")
+    var terms = with_representative(swan_lake(), aurora, "mia")
     terms.partners[1].representative = each(none, some(address("nobody")))
     cast.ask(terms)
     _ = cast.propose("Tutus", 8000)
@@ -204,7 +204,7 @@ test "three representatives accept at once, and no acceptance is lost" {
 test "a mistyped address is mended at once, and so is the title" {
   play(() => {
     cast = start_swan_lake()
-    cast.ask(with_representative(swan_lake(), 2, "cyy"))
+    cast.ask(with_representative(swan_lake(), city, "cyy"))
     _ = cast.propose("Tutus", 8000)
     cast.ask(swan_lake())
     expect cast.terms() == swan_lake() and can_see(cast.cy, cast)
@@ -217,7 +217,7 @@ test "before its own first addition, a production's terms change at once" {
   play(() => {
     (first, _) = start_with_proposed_tutus()
     cast = Cast { ..first, id: first.mia.send(Server.productions.start(swan_lake())) }
-    terms = Terms { ..with_representative(swan_lake(), 1, "di"), budget: dollars(900) }
+    terms = Terms { ..with_representative(swan_lake(), boreal, "di"), budget: dollars(900) }
     cast.ask(terms)
     expect cast.terms() == terms and cast.waiting() is none
   })
@@ -228,7 +228,7 @@ test "an address that gets an account while a change waits has a say in it" {
     cast = start_swan_lake()
     cast.appoint(["ann", "bo", "di"])
     _ = cast.propose("Tutus", 8000)
-    cast.ask(with_representative(swan_lake(), 1, "mia"))
+    cast.ask(with_representative(swan_lake(), boreal, "mia"))
     cast.accept(cast.bo)
     expect consents(cast) == [("Ballet Boreal", true)]
     di = joined("di")
@@ -243,7 +243,7 @@ test "an address that gets an account while a change waits has a say in it" {
 test "saving another change ends the one that waits, with its acceptances" {
   play(() => {
     (cast, _) = start_with_proposed_tutus()
-    reseated = with_representative(swan_lake(), 1, "di")
+    reseated = with_representative(swan_lake(), boreal, "di")
     cast.ask(reseated)
     old_screen = cast.seen_change()
     cast.accept(cast.bo)
@@ -270,7 +270,7 @@ test "saving another change ends the one that waits, with its acceptances" {
 test "only the manager can cancel a change, or put it into effect" {
   play(() => {
     (cast, _) = start_with_proposed_tutus()
-    cast.ask(with_representative(swan_lake(), 1, "di"))
+    cast.ask(with_representative(swan_lake(), boreal, "di"))
     cast.accept(cast.bo)
     for deciding in [
       Server.amendments.cancel(cast.id, cast.seen_change()),
@@ -287,7 +287,7 @@ test "only the manager can cancel a change, or put it into effect" {
 test "if a refusal crosses putting a change into effect, only one of them is saved" {
   play(() => {
     (cast, _) = start_with_proposed_tutus()
-    reseated = with_representative(swan_lake(), 1, "di")
+    reseated = with_representative(swan_lake(), boreal, "di")
     cast.ask(reseated)
     cast.accept(cast.bo)
     adopting = Server.amendments.put_into_effect(cast.id, cast.seen_change())

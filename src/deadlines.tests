@@ -10,7 +10,7 @@ import ./consents
 import ./decisions
 import ./productions
 import ./samples {
-  address, dollars, march, proposal, swan_lake, with_percentages, with_representative,
+  address, boreal, dollars, march, proposal, swan_lake, with_percentages, with_representative,
 }
 import ./shown { ShownAddition }
 import ./state { State, sample_state }
@@ -183,7 +183,7 @@ test "new percentages with under 72 hours left give a week, and a new budget lea
 
 test "silence passes a new representative at exactly 30 days from their warning" {
   var office = Office()
-  seen = office.ask(with_representative(swan_lake(), 1, "di"), [])
+  seen = office.ask(with_representative(swan_lake(), boreal, "di"), [])
   change = office.viewer().waiting_change(office.db) else panic("it waits")
   office.now = march(5)
   office.run("", (db, tx) => db.record_warning(tx, change.id, address("bo")))

@@ -10,7 +10,7 @@ import ./main { play }
 import ./payment_calls
 import ./productions
 import ./samples {
-  Cast, aurora, city, dollars, partner, payment, proposal, read_everything, refund, start_swan_lake,
+  Cast, aurora, city, dollars, payment, proposal, read_everything, refund, start_swan_lake,
   swan_lake, with_representative,
 }
 import ./terms { Company, Terms }
@@ -132,9 +132,9 @@ fn send(cast: Cast, tutus: Str, write: Write, number: Int) {
       terms.partners[0].name = "Aurora {1000 + number}"
       cast.amend(terms)
     }
-    :ask => cast.ask(with_representative(swan_lake(), 0, "ann{1000 + number}"))
+    :ask => cast.ask(with_representative(swan_lake(), aurora, "ann{1000 + number}"))
     :drop_change => {
-      cast.ask(with_representative(swan_lake(), 0, "di"))
+      cast.ask(with_representative(swan_lake(), aurora, "di"))
       if number % 2 == 0 { cast.cancel() } else { cast.refuse(cast.ann) }
     }
     :add_turn => cast.add_turn(one_day_turn(number))

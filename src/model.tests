@@ -16,7 +16,7 @@ import ./payment_calls
 import ./payments
 import ./productions
 import ./samples {
-  Cast, address, answering, dollars, partner, proposal, question, start_swan_lake, swan_lake,
+  Cast, address, answering, city, dollars, partner, proposal, question, start_swan_lake, swan_lake,
   transfer_of, with_representative,
 }
 import ./shown { Stage }
@@ -121,7 +121,7 @@ fn terms_of(partnership: Partnership) -> Terms {
     :first => swan_lake()
     :new_budget => Terms { ..swan_lake(), budget: Amount { cents: 999_99 } }
     :retitled => Terms { ..swan_lake(), title: "Le Lac des cygnes" }
-    :di_for_city => with_representative(swan_lake(), 2, "di")
+    :di_for_city => with_representative(swan_lake(), city, "di")
     :reordered => Terms {
       ..swan_lake(),
       partners: [

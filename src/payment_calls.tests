@@ -5,8 +5,8 @@ import ../share/money { Amount }
 import ./balances
 import ./main { play }
 import ./samples {
-  Cast, aurora, boreal, city, march, partner, payment, refund, start_swan_lake,
-  start_with_approved_tutus, swan_lake, with_ends_swapped,
+  Cast, aurora, boreal, city, march, payment, refund, start_swan_lake, start_with_approved_tutus,
+  swan_lake, with_delta_for_city, with_ends_swapped,
 }
 import ./state { sample_state }
 import ./terms { Terms }
@@ -83,9 +83,7 @@ test "a company that joins later has nothing to pay, even in another's place" wi
   play(() => {
     cast = start_swan_lake()
     cast.call_for(10)
-    var terms = swan_lake()
-    terms.partners[2] = partner(each(3, 4), "Delta Dance", 20, "cy")
-    cast.amend(terms)
+    cast.amend(with_delta_for_city(id: each(3, 4), representative: "cy"))
     expect cast.left_to_pay() == [10_000_00, 6000_00, 0]
   })
 }

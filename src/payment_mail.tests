@@ -57,7 +57,7 @@ test "a call is mailed to just those who have something left to pay, with how mu
 test "a manager who represents a company is mailed about her own call" {
   play(() => {
     (cast, since) = (start_swan_lake(), checkpoint())
-    cast.ask(with_representative(swan_lake(), 0, "mia"))
+    cast.ask(with_representative(swan_lake(), aurora, "mia"))
     cast.call_for(50)
     expect mail_counts(since) == [1, 0, 1, 1]
     expect last_mail("mia", since).contains("That leaves Aurora Ballet USD 50,000.00 to pay.")
@@ -74,7 +74,7 @@ test "held-up mail isn't sent about what has since been canceled, replaced, paid
     cast.call_for(10)
     cast.call_for(20)
     cast.pay(aurora, 20_000)
-    cast.amend(with_representative(swan_lake(), 1, "di"))
+    cast.amend(with_representative(swan_lake(), boreal, "di"))
     since = checkpoint()
     scenarios.set_peer("smtp", :ok)
     wait(10m)
@@ -98,7 +98,7 @@ test "this mail shares the manager's allowance, and one company can't use up ano
 
     expect mail_counts(since) == [50, 50, 50, 50]
     _ = cast.enter(cast.ann, payment(aurora, 5))
-    cast.ask(with_representative(swan_lake(), 1, "di"))
+    cast.ask(with_representative(swan_lake(), boreal, "di"))
     expect mail_counts(since) == [51, 50, 51, 50]
   })
 }

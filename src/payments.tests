@@ -6,7 +6,7 @@ import ./main { play }
 import ./productions
 import ./samples {
   Cast, aurora, boreal, city, day_in_march, dollars, payment, refund, start_swan_lake,
-  start_with_approved_tutus, swan_lake, transfer_of, with_representative,
+  start_with_approved_tutus, swan_lake, transfer_of, with_delta_for_city, with_representative,
 }
 import ./terms { Company, Terms }
 
@@ -98,7 +98,7 @@ test "a refund can't take what was paid below zero, on making it or on confirmin
 test "the manager stands in for a representative only while there's none with an account" {
   play(() => {
     (cast, is_named) = (start_swan_lake(), each(true, false))
-    var terms = with_representative(swan_lake(), 2, "di")
+    var terms = with_representative(swan_lake(), city, "di")
     if not is_named { terms.partners[2].representative = none }
     cast.pay(city, 100)
     id = cast.enter(cast.mia, refund(city, 10))
@@ -165,20 +165,13 @@ test "of confirmations and a canceling that are sent together, only what's cover
 
 // ## The terms
 
-// The form can replace a company by typing over its name, or with a new row, which has a new id.
-fn with_delta(id: Int) -> Terms {
-  var terms = swan_lake()
-  (terms.partners[2].id, terms.partners[2].name) = (id, "Delta Dance")
-  terms
-}
-
 test "an entry that waits holds the currency and its company, and one that counts holds the terms" {
   play(() => {
     cast = start_swan_lake()
     id = cast.enter(cast.cy, payment(city, 1000))
     expect cast.ask(Terms { ..swan_lake(), currency: :eur }) fails e
       and e.message.contains("currency")
-    expect cast.ask(with_delta(each(3, 4))) fails e
+    expect cast.ask(with_delta_for_city(id: each(3, 4), representative: "cy")) fails e
       and e.message.contains("City Dance has an entry waiting")
     cast.ask(Terms { ..swan_lake(), budget: dollars(210_000) })
     expect cast.waiting() is none
@@ -212,11 +205,12 @@ test "a canceled entry frees the currency, but a refunded one doesn't" {
 test "a company is only replaced once it's refunded, and its entries pass to no other" {
   play(() => {
     ((cast, _), delta_id) = (start_with_approved_tutus(), each(3, 4))
-    cast.ask(with_delta(delta_id))
+    cast.ask(with_delta_for_city(id: delta_id, representative: "cy"))
     cast.accept_all()
     cast.pay(city, 1000)
     expect cast.put_into_effect() fails e and e.message.contains("City Dance has paid")
-    expect cast.ask(with_delta(5)) fails e and e.message.contains("City Dance has paid")
+    expect cast.ask(with_delta_for_city(id: 5, representative: "cy")) fails e
+      and e.message.contains("City Dance has paid")
     cast.confirm(cast.cy, cast.enter(cast.mia, refund(city, 1000)))
 
     id = cast.enter(cast.cy, payment(city, 5))
@@ -234,7 +228,7 @@ test "a refund that waits is for the present representative to confirm" {
     ((cast, _), di) = (start_with_approved_tutus(), joined("di"))
     cast.pay(boreal, 20_000)
     id = cast.enter(cast.mia, refund(boreal, 1000))
-    cast.ask(with_representative(swan_lake(), 1, "di"))
+    cast.ask(with_representative(swan_lake(), boreal, "di"))
     expect cast.confirm(di, id) fails e and e.kind is :not_found
     cast.accept(cast.bo)
     cast.put_into_effect()
@@ -249,7 +243,7 @@ test "the manager can't take a paid-up representative's place to confirm a refun
     cast = start_swan_lake()
     cast.pay(boreal, 20_000)
     id = cast.enter(cast.mia, refund(boreal, 20_000))
-    cast.ask(with_representative(swan_lake(), 1, each("mia", "nobody")))
+    cast.ask(with_representative(swan_lake(), boreal, each("mia", "nobody")))
     expect cast.put_into_effect() fails e and e.kind is :invalid
     expect cast.confirm(cast.mia, id) fails e and e.kind is :forbidden
   })

@@ -5,7 +5,8 @@ import ./mailboxes { mail_counts, mail_to }
 import ./main { play }
 import ./productions
 import ./samples {
-  Cast, city, dollars, payment, start_swan_lake, swan_lake, transfer_of, with_representative,
+  Cast, boreal, city, dollars, payment, start_swan_lake, swan_lake, transfer_of,
+  with_representative,
 }
 import ./terms { Terms }
 
@@ -28,7 +29,7 @@ test "each kind of mail has its own words, and a warning has the subject of a re
     cast.ask(Terms { ..swan_lake(), budget: dollars(210_000) })
     _ = cast.enter(cast.cy, transfer_of(:payment, city, Amount { cents: 1000_50 }))
     expect mail_counts(since) == [1, 3, 3, 3]
-    cast.ask(with_representative(swan_lake(), 2, "di"))
+    cast.ask(with_representative(swan_lake(), city, "di"))
     expect mail_counts(since) == [1, 3, 3, 4]
 
     manager = "This production's manager signs in as mia@example.com"
@@ -81,7 +82,7 @@ test "every kind of mail that's waiting at a restart still goes out" {
     _ = cast.enter(cast.cy, payment(city, 5))
     second = Cast { ..cast, id: cast.mia.send(Server.productions.start(swan_lake())) }
     second.pay(city, 5)
-    second.ask(with_representative(swan_lake(), 1, "di"))
+    second.ask(with_representative(swan_lake(), boreal, "di"))
     expect mail_counts(since) == [0, 0, 0, 0] and second.waiting()?.passes_at is none
 
     kill()

@@ -47,6 +47,10 @@ pub fn swan_lake() -> Terms {
   }
 }
 
+pub const aurora = Company { id: 1, name: "Aurora Ballet" }
+pub const boreal = Company { id: 2, name: "Ballet Boreal" }
+pub const city = Company { id: 3, name: "City Dance" }
+
 // A scene starts on March 1, so this leaves a week to answer.
 pub fn proposal(title: Title, price: Int) -> Proposal {
   deadline = time.parse("2027-03-08T17:00:00Z") else panic("that's a time")
@@ -194,7 +198,8 @@ pub fn with_percentages(percents: [Percent]) -> Terms {
   Terms { ..terms, partners }
 }
 
-pub fn with_representative(terms: Terms, position: Int, name: Str) -> Terms {
+pub fn with_representative(terms: Terms, company: Company, name: Str) -> Terms {
+  position = terms.partners.find_where(it => it.company() == company) else panic("it's a partner")
   var changed = copy terms
   changed.partners[position].representative = address(name)
   changed
@@ -210,9 +215,10 @@ pub fn with_ends_swapped(first: Percent, third: Percent) -> Terms {
   Terms { ..swan_lake(), partners }
 }
 
-pub fn with_delta_over_city() -> Terms {
+// Delta Dance is typed over City Dance's row. With another id, it has a new row in its place.
+pub fn with_delta_for_city(id: Int = city.id, representative: Str = "di") -> Terms {
   var terms = swan_lake()
-  terms.partners[2] = partner(3, "Delta Dance", 20, "di")
+  terms.partners[2] = partner(id, "Delta Dance", 20, representative)
   terms
 }
 
@@ -327,10 +333,6 @@ pub fn start_busy_swan_lake() -> Cast {
 }
 
 // ## Payments
-
-pub const aurora = Company { id: 1, name: "Aurora Ballet" }
-pub const boreal = Company { id: 2, name: "Ballet Boreal" }
-pub const city = Company { id: 3, name: "City Dance" }
 
 pub fn day_in_march(day: Int) -> time.Date { time.date(march(day)) }
 

@@ -71,7 +71,8 @@ fn start_own_production(mia: TestClient) -> Reply {
   id = mia.send(Server.productions.start(own_terms()))
   mia.send(Server.turns.add(id, first_turn()))
   tutus = mia.send(Server.additions.propose(id, proposal("Tutus", 8000)))
-  reseating = Edit.of(own_terms(), with_representative(own_terms(), 0, "di"))
+  north = own_terms().partners[0].company()
+  reseating = Edit.of(own_terms(), with_representative(own_terms(), north, "di"))
   _ = mia.send(Server.amendments.save(id, reseating))
   mia.post_call(Server.answers.ballot(id, tutus))
 }

@@ -4,7 +4,7 @@ import server/scenarios
 import ./amendments
 import ./main { play }
 import ./samples {
-  Cast, Retyping, partner, start_swan_lake, swan_lake, turn_of, with_delta_over_city,
+  Cast, Retyping, partner, start_swan_lake, swan_lake, turn_of, with_delta_for_city,
   with_ends_swapped,
 }
 
@@ -75,7 +75,7 @@ test "a company that has a turn can't be renamed or typed over, even before it's
     cast = start_swan_lake()
     if each(true, false) { _ = cast.propose("Tutus", 8000) }
     cast.add_turn(turn_of(3, "2027-05-01", "2027-05-20"))
-    for terms in [with_ends_swapped(50, 20), with_delta_over_city()] {
+    for terms in [with_ends_swapped(50, 20), with_delta_for_city()] {
       expect cast.ask(terms) fails e and e.message.contains("City Dance has a turn")
     }
 
@@ -89,11 +89,11 @@ test "a change that types over a company goes on waiting if that has since been 
     _ = cast.propose("Tutus", 8000)
     cast.add_turn(may)
     cast.mia.send(Server.turns.remove(cast.id, may))
-    cast.ask(with_delta_over_city())
+    cast.ask(with_delta_for_city())
     cast.accept_all()
     cast.add_turn(may)
     expect cast.put_into_effect() fails e and e.message.contains("City Dance has a turn")
-    expect cast.waiting()?.now == with_delta_over_city() and performers(cast) == ["City Dance"]
+    expect cast.waiting()?.now == with_delta_for_city() and performers(cast) == ["City Dance"]
   })
 }
 

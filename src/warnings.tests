@@ -13,8 +13,8 @@ import ./people { invited }
 import ./production_mail { in_words }
 import ./productions
 import ./samples {
-  Cast, address, aurora, dollars, march, start_swan_lake, start_with_proposed_tutus, swan_lake,
-  with_percentages, with_representative,
+  Cast, address, aurora, boreal, city, dollars, march, start_swan_lake, start_with_proposed_tutus,
+  swan_lake, with_percentages, with_representative,
 }
 import ./state { sample_state }
 import ./terms { Terms, Title }
@@ -60,7 +60,7 @@ test "a representative is mailed if their consent is needed, and told what silen
   play(() => {
     (cast, _) = start_with_proposed_tutus()
     since = checkpoint()
-    cast.ask(with_representative(swan_lake(), 1, "mia"))
+    cast.ask(with_representative(swan_lake(), boreal, "mia"))
     expect mail_counts(since) == [0, 0, 1, 0]
     text = last_mail("bo", since)
     expect text.contains("https://app.example/productions/{cast.id}/partners")
@@ -72,7 +72,7 @@ test "held-up mail isn't sent about a change that has since been accepted, ended
   play(() => {
     (cast, _) = start_with_proposed_tutus()
     scenarios.set_peer("smtp", :down)
-    reseated = with_representative(with_representative(swan_lake(), 1, "di"), 2, "mia")
+    reseated = with_representative(with_representative(swan_lake(), boreal, "di"), city, "mia")
     for _ in 0..2 { cast.ask(reseated) }
     cast.accept(cast.bo)
     is_canceled = each(false, true)
@@ -88,7 +88,7 @@ test "a warning outlasts four days' outage and a restart, and the 30 days run fr
   play(() => {
     ((cast, _), since) = (start_with_proposed_tutus(), checkpoint())
     set_peer("smtp", :down)
-    cast.ask(with_representative(swan_lake(), 1, "mia"))
+    cast.ask(with_representative(swan_lake(), boreal, "mia"))
     wait(48h)
     kill()
     start([])
@@ -107,7 +107,7 @@ test "silence passes nothing while the relay is down, but an acceptance doesn't 
   play(() => {
     ((cast, _), since) = (start_with_proposed_tutus(), checkpoint())
     set_peer("smtp", :down)
-    cast.ask(with_representative(with_representative(swan_lake(), 1, "mia"), 2, "di"))
+    cast.ask(with_representative(with_representative(swan_lake(), boreal, "mia"), city, "di"))
     cast.accept(cast.cy)
     wait(april(5) - Clock.now())
     later = cast.signed_in_again()
@@ -132,7 +132,7 @@ test "once other mail is used up, someone is still told that they'd be replaced,
     expect mail_counts(since) == [0, 50, 50, 50]
     cast.ask(with_percentages([40, 30, 30]))
     expect mail_counts(since) == [0, 50, 50, 50]
-    cast.ask(with_representative(swan_lake(), 1, "di"))
+    cast.ask(with_representative(swan_lake(), boreal, "di"))
     expect mail_counts(since) == [0, 50, 51, 50]
     expect last_mail("bo", since).contains("you can be replaced")
   })
@@ -143,7 +143,7 @@ test "past its own limit, the warning about the change that's waiting comes late
     (cast, _) = start_with_proposed_tutus()
     since = checkpoint()
     for _ in 0..55 {
-      cast.ask(with_representative(swan_lake(), 1, "di"))
+      cast.ask(with_representative(swan_lake(), boreal, "di"))
       wait(5s)
     }
 
@@ -156,7 +156,8 @@ test "past its own limit, the warning about the change that's waiting comes late
 test "6,300 of the manager's other warnings don't crowd one out" {
   set_time_limit(10m)
   play(() => {
-    ((cast, _), own) = (start_with_proposed_tutus(), with_representative(swan_lake(), 0, "mia"))
+    ((cast, _), own) =
+      (start_with_proposed_tutus(), with_representative(swan_lake(), aurora, "mia"))
     other = Cast { ..cast, id: cast.mia.send(Server.productions.start(own)) }
     _ = other.get_under_way()
     var blanked = copy own
@@ -164,7 +165,7 @@ test "6,300 of the manager's other warnings don't crowd one out" {
     asking = Server.amendments.save(other.id, Edit.of(own, blanked))
     for _ in 0..6300 { _ = cast.mia.send(asking) }
     since = checkpoint()
-    cast.ask(with_representative(swan_lake(), 1, "mia"))
+    cast.ask(with_representative(swan_lake(), boreal, "mia"))
     wait(24h)
     expect mail_to("bo", since).size == 1
     expect_passes_at(cast, sent_at(mail_to("bo", since)[0]) + thirty_days)
@@ -177,7 +178,7 @@ test "someone who had no account has 30 days from the asking, and the others fro
     cast.appoint(["ann", "bo", "di"])
     cast.pay(aurora, 1)
     set_peer("smtp", :down)
-    cast.ask(with_representative(with_representative(swan_lake(), 1, "mia"), 2, "eve"))
+    cast.ask(with_representative(with_representative(swan_lake(), boreal, "mia"), city, "eve"))
     wait(48h)
     since = checkpoint()
     set_peer("smtp", :ok)
@@ -194,7 +195,7 @@ test "someone who had no account has 30 days from the asking, and the others fro
 
 test "a change that an earlier release saved has 30 days from the asking, warned or not" {
   var db = sample_state()
-  (was, terms) = (swan_lake(), with_representative(swan_lake(), 1, "mia"))
+  (was, terms) = (swan_lake(), with_representative(swan_lake(), boreal, "mia"))
   change = Change { id: "1", terms, asked_at: march(1), accepted_by: [] }
   if each(true, false) {
     db.record_warning(saved_state.fake_tx("", march(5)), "1", address("bo"))
@@ -209,10 +210,10 @@ test "a warning that's on its way as Mia asks again doesn't start the new change
   play(() => {
     ((cast, _), since) = (start_with_proposed_tutus(), checkpoint())
     set_peer("smtp", :slow(20s))
-    cast.ask(with_representative(swan_lake(), 1, "di"))
+    cast.ask(with_representative(swan_lake(), boreal, "di"))
     wait(5s)
     set_peer("smtp", :status(450))
-    cast.ask(with_representative(swan_lake(), 1, "mia"))
+    cast.ask(with_representative(swan_lake(), boreal, "mia"))
     wait(1h)
     expect mail_to("bo", since).size == 1
     expect at(cast, april(1)).put_into_effect() fails e and e.message.contains("hasn't been sent")
@@ -237,7 +238,7 @@ test "a warning goes out whatever is in the title" {
     cast.ask(terms)
     cast.pay(aurora, 1)
     since = checkpoint()
-    cast.ask(with_representative(terms, 1, "mia"))
+    cast.ask(with_representative(terms, boreal, "mia"))
     wait(1m)
     expect mail_to("bo", since).size == 1
   })
@@ -250,7 +251,7 @@ test "a warning waits for someone whose invitation is withdrawn, in case they th
     admin.send(Server.people.invite("di", "di@example.com", :member))
     wait(30s)
     set_peer("smtp", :down)
-    cast.ask(with_representative(swan_lake(), 1, "mia"))
+    cast.ask(with_representative(swan_lake(), boreal, "mia"))
     di = admin.send(Server.people.list()).first_where(it => it.name == "di") else panic("listed")
     admin.send(Server.people.withdraw(di.id))
     since = checkpoint()
@@ -267,7 +268,7 @@ test "a disabled account is warned, though it gets no other mail" {
   play(() => {
     ((cast, bo_id), since) = (start_with_bo_invited(), checkpoint())
     signed_in("admin").send(Server.people.set_disabled(bo_id, true))
-    cast.ask(with_representative(swan_lake(), 1, "di"))
+    cast.ask(with_representative(swan_lake(), boreal, "di"))
     _ = cast.propose("Snow", 100)
     wait(1h)
     mails = mail_to("bo", since)
@@ -282,7 +283,7 @@ test "a warning that the relay refuses for good counts as sent, but not one that
     ((cast, _), since) = (start_with_proposed_tutus(), checkpoint())
     status = each(550, 450, 554)  // The last may only mean a spent quota, or a wrong setting.
     set_peer("smtp", :status(status))
-    cast.ask(with_representative(swan_lake(), 1, "di"))
+    cast.ask(with_representative(swan_lake(), boreal, "di"))
     wait(1h)
     later = at(cast, april(1))
     if status == 550 {
@@ -341,13 +342,13 @@ fn Story.undergo(edit self, mishap: Mishap) {
       other = Cast { ..@cast, id: @cast.mia.send(Server.productions.start(swan_lake())) }
       other.pay(aurora, 1)
       for _ in 0..52 {
-        other.ask(with_representative(swan_lake(), 1, "di"))
+        other.ask(with_representative(swan_lake(), boreal, "di"))
         wait(1s)
       }
     }
     :ask_again => {
       (@since, @has_cy_accepted) = (checkpoint(), false)
-      @cast.ask(with_representative(with_representative(swan_lake(), 1, "mia"), 2, "di"))
+      @cast.ask(with_representative(with_representative(swan_lake(), boreal, "mia"), city, "di"))
     }
     :cy_accepts => {
       @cast.accept(@cast.cy)

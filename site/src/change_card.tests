@@ -4,8 +4,8 @@ import /src/account { joined }
 import /src/mailboxes { last_mail }
 import /src/main { play }
 import /src/samples {
-  Retyping, dollars, partner, start_swan_lake, start_with_proposed_tutus, swan_lake,
-  with_delta_over_city, with_ends_swapped, with_representative,
+  Retyping, boreal, city, dollars, partner, start_swan_lake, start_with_proposed_tutus, swan_lake,
+  with_delta_for_city, with_ends_swapped, with_representative,
 }
 import /src/terms { Terms }
 import ./screens { open_addition, open_partners }
@@ -17,7 +17,7 @@ fn buttons(tab: BrowserTab) -> List<Text> { tab.texts(css(".change .row > button
 test "everyone sees a waiting change, and only the one who is replaced is asked to accept it" {
   play(() => {
     (cast, _) = start_with_proposed_tutus()
-    cast.ask(with_representative(swan_lake(), 1, "di"))
+    cast.ask(with_representative(swan_lake(), boreal, "di"))
     ann = cast.ann.open_tab("/productions/{cast.id}")
     ann.click("See what would change")
     expect ann.texts(css(".differences li"))
@@ -41,7 +41,7 @@ test "there's no date until the warning is sent, and then it's the one in the ma
   play(() => {
     (cast, _) = start_with_proposed_tutus()
     set_peer("smtp", :down)
-    cast.ask(with_representative(swan_lake(), 1, "mia"))
+    cast.ask(with_representative(swan_lake(), boreal, "mia"))
     wait(48h)
     (tab, status) = (open_partners(cast, cast.mia), css(".change [role=status]"))
     expect tab.texts(status) == [
@@ -61,7 +61,7 @@ test "the screen names those who are still to be warned, and not one who has acc
     cast = start_swan_lake()
     set_peer("smtp", :down)
     _ = cast.propose("Tutus", 8000)
-    cast.ask(with_representative(with_representative(swan_lake(), 1, "mia"), 2, "di"))
+    cast.ask(with_representative(with_representative(swan_lake(), boreal, "mia"), city, "di"))
     status = css(".change [role=status]")
     ending =
       "hasn't been sent yet. Their 30 days start when it is, though they can accept or refuse now."
@@ -76,7 +76,7 @@ test "the screen names those who are still to be warned, and not one who has acc
 test "a refusal ends the change, and so does canceling it" {
   play(() => {
     (cast, _) = start_with_proposed_tutus()
-    cast.ask(with_representative(swan_lake(), 1, "di"))
+    cast.ask(with_representative(swan_lake(), boreal, "di"))
     is_refused = each(true, false)
     tab = open_partners(cast, if is_refused { cast.bo } else { cast.mia })
     tab.click(if is_refused { "Refuse" } else { "Cancel the change" })
@@ -90,9 +90,9 @@ test "a refusal ends the change, and so does canceling it" {
 test "a change that's swapped under someone's eyes isn't accepted by their next press" {
   play(() => {
     (cast, _) = start_with_proposed_tutus()
-    cast.ask(with_representative(swan_lake(), 1, "di"))
+    cast.ask(with_representative(swan_lake(), boreal, "di"))
     tab = open_partners(cast, cast.bo)
-    cast.ask(with_representative(swan_lake(), 1, "mia"))
+    cast.ask(with_representative(swan_lake(), boreal, "mia"))
     expect becomes_true(3s, () => tab.has_text(css(".differences"), "mia@example.com"))
     tab.click("Accept")
     expect cast.waiting()?.obstacle is not none
@@ -119,7 +119,7 @@ test "the form for the terms shows today's, and warns that saving ends the waiti
 test "the list of productions shows a change to just those whom it still awaits" {
   play(() => {
     (cast, _) = start_with_proposed_tutus()
-    cast.ask(with_representative(swan_lake(), 1, "di"))
+    cast.ask(with_representative(swan_lake(), boreal, "di"))
     badge = "New terms await your consent"
     tabs = [copy cast.mia, copy cast.ann, copy cast.bo].map(who => who.open_tab("/"))
     expect tabs.map(tab => tab.is_visible(badge)) == [false, false, true]
@@ -235,7 +235,7 @@ test "companies that are retyped in another order, with their percentages, keep 
 test "a company that's typed over is shown leaving, and the new one joining" {
   play(() => {
     (cast, _) = start_with_proposed_tutus()
-    cast.ask(with_delta_over_city())
+    cast.ask(with_delta_for_city())
     tab = open_partners(cast, cast.cy)
     expect base_shares(tab) == [
       "Aurora Ballet | $100,000.00 | $100,000.00",
@@ -257,7 +257,7 @@ test "an old answer is marked for its own company's representative, and not for 
     tutus = cast.answered_tutus()
     cast.withdraw(tutus)
     is_swapped = each(true, false)
-    cast.amend(if is_swapped { with_ends_swapped(20, 50) } else { with_delta_over_city() })
+    cast.amend(if is_swapped { with_ends_swapped(20, 50) } else { with_delta_for_city() })
     reader = if is_swapped { cast.cy } else { di }
     tab = open_addition(cast, reader, tutus)
     expect tab.count(css(".standings .company")) == 3

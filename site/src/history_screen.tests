@@ -2,7 +2,7 @@ import test_tabs { css }
 import server/scenarios
 import /src/main { play }
 import /src/samples {
-  proposal, start_swan_lake, start_with_proposed_tutus, swan_lake, with_representative,
+  boreal, proposal, start_swan_lake, start_with_proposed_tutus, swan_lake, with_representative,
 }
 import ./screens { open_addition }
 
@@ -74,7 +74,7 @@ test "an addition's own history has pages too, and its answer form is on each" {
 test "the history has every step of a change of terms" {
   play(() => {
     (cast, _) = start_with_proposed_tutus()
-    reseated = with_representative(swan_lake(), 1, "di")
+    reseated = with_representative(swan_lake(), boreal, "di")
     cast.ask(reseated)
     for _ in 0..2 { cast.accept(cast.bo) }
     cast.refuse(cast.bo)

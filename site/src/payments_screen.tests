@@ -5,6 +5,7 @@ import /src/entry { Transfer }
 import /src/main { play }
 import /src/samples {
   aurora, boreal, city, payment, refund, start_swan_lake, start_with_approved_tutus, swan_lake,
+  with_delta_for_city,
 }
 import ./screens { open_payments }
 
@@ -137,9 +138,7 @@ test "a replaced company's entries stay under its name, and aren't shown as its 
     cast = start_swan_lake()
     cast.pay(city, 1000)
     cast.confirm(cast.cy, cast.enter(cast.mia, refund(city, 1000)))
-    var terms = swan_lake()
-    terms.partners[2].name = "Delta Dance"
-    cast.amend(terms)
+    cast.amend(with_delta_for_city(representative: "cy"))
     tab = open_payments(cast, cast.cy)
     expect balance_rows(tab)[2] == "Delta Dance You | $40,000.00 | $0.00 | $40,000.00 owing | –"
     expect entry_rows(tab) == [
