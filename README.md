@@ -99,7 +99,7 @@ The rest is only tested (src/secrets.tests): that a limit is sent only to the pe
 **Also only tested:** that an answer, an acceptance, an approval or a final cost from an out-of-date screen is refused, the limits on an entry's date and on how many there are, that every screen stops growing however many requests someone sends (src/growth.tests), the accounts, the mail and its limits, the manager's address, and everything that the page shows.
 
 ## Reading the code
-- src/ is the server. Start with terms.stet, change.stet, addition.stet, division.stet, entry.stet and call.stet, which are the idea. state.stet is what's saved, rules.stet, fair.stet, fair_terms.stet and fair_payments.stet say how it may change, access.stet says who may see what, and quotas.stet how much they may add. fair_division.stet and fair_totals.stet define the words that the claims use. The files that routes.stet lists have the queries and mutations.
+- src/ is the server. Start with terms.stet, change.stet, addition.stet, division.stet, entry.stet and call.stet, which are the idea. state.stet is what's saved, rules.stet, fair_additions.stet, fair_terms.stet and fair_payments.stet say how it may change, access.stet says who may see what, and quotas.stet how much they may add. fair_division.stet and fair_totals.stet define the words that the claims use. The files that routes.stet lists have the queries and mutations.
 - site/ is the page, which starts in site/src/app.stet. share/ is what both sides use.
 - The .tests files are the tests, and most start from the production in src/samples.tests. `stet test --scripts` also starts the built server, and opens its page in Chromium.
 - The page uses Stet's look, data tables, dialogs, menus, toasts and icons. It leaves widgets/tabs, since each of a production's sections has its own address and so is a link, and widgets/combobox, since its selects have a dozen options at most. The entries that wait are a plain list, since each is a sentence with its buttons.

@@ -11,7 +11,7 @@ import ./call { Call }
 import ./change { Change }
 import ./entry { CountedEntry, Entry, Transfer }
 import ./event { Event }
-import ./fair
+import ./fair_additions
 import ./fair_payments
 import ./fair_terms
 import ./state { Production, State }
@@ -85,7 +85,7 @@ pub fn representative(db: State, tx: Tx, production_id: Str) -> Viewer {
     result.reader.owner == production_id
       and result.has_saved_production(db)
       and result.company is some(company)
-      and fair.represents(result.production.terms, db.address_of(tx.user_id), company.id)
+      and fair_terms.represents(result.production.terms, db.address_of(tx.user_id), company.id)
   }
 
   found = find_viewer(db, tx.user_id, production_id) else fail no_production()
@@ -165,7 +165,7 @@ pub fn Viewer.asked_about(self, db: State, terms: Terms) -> List<Partner> {
       if partner.representative is some(address) and db.has_account(address) {
         result.has(partner)
           or (fair_terms.has_same_shares(@production.terms, terms)
-            and fair.represents(terms, address, partner.id))
+            and fair_terms.represents(terms, address, partner.id))
       }
     }
   }

@@ -4,7 +4,7 @@ import ../share/deadlines { a_week_after, is_fair_notice }
 import ../share/money { Amount, Cents }
 import ./division
 import ./division { Division, Offer, Weight }
-import ./fair
+import ./fair_additions
 import ./fair_totals
 import ./terms { CompanyName, Partner, Percent, Terms, Title }
 
@@ -64,7 +64,7 @@ pub fn Addition.is_unanswered(self) -> Bool {
 
 // Whether the companies were asked with these names and percentages.
 pub fn Addition.was_put_to(self, terms: Terms) -> Bool {
-  claim if @status is :open { result == fair.fits_partners(self, terms.partners) }
+  claim if @status is :open { result == fair_additions.fits_partners(self, terms.partners) }
 
   @stakes.map(stake => Stake { ..stake, answer: none }) == blank_stakes(terms)
 }
@@ -107,12 +107,12 @@ pub fn Addition.division(self) -> Division {
   claim if @status is :approved(agreed) {
     identical(result, agreed)
   } else {
-    identical(result, division.divide(@proposal.price.cents, fair.offers_in(@stakes)))
+    identical(result, division.divide(@proposal.price.cents, fair_additions.offers_in(@stakes)))
   }
 
   if @status is :approved(agreed) { return agreed }
   offers = @stakes.map(stake => Offer { weight: stake.percent.units, limit: stake.limit() })
-  prove identical(offers, fair.offers_in(@stakes))
+  prove identical(offers, fair_additions.offers_in(@stakes))
   division.divide(@proposal.price.cents, offers)
 }
 
@@ -147,13 +147,18 @@ pub fn Addition.obstacle(self, now: Moment) -> Str? {
 }
 
 pub fn Addition.approve(edit self, now: Moment) {
-  claim if succeeds { fair.is_divided(self) and fair.has_fair_cost(self) }
   claim if succeeds {
-    fair.only_backers_pay(self) and fair_totals.is_paid_by_backers(self)
+    fair_additions.is_divided(self) and fair_additions.has_fair_cost(self)
+  }
+
+  claim if succeeds {
+    fair_additions.only_backers_pay(self) and fair_totals.is_paid_by_backers(self)
   }
 
   claim every terms: Terms {
-    if fair.fits_partners(old self, terms.partners) { fair.fits_partners(self, terms.partners) }
+    if fair_additions.fits_partners(old self, terms.partners) {
+      fair_additions.fits_partners(self, terms.partners)
+    }
   }
 
   @check_open()
@@ -171,7 +176,7 @@ pub fn Addition.set_cost(edit self, amount: Amount) {
     @cost() == amount and (@final_cost is none) == (amount == @proposal.price)
   }
 
-  claim if succeeds { fair.has_fair_cost(self) }
+  claim if succeeds { fair_additions.has_fair_cost(self) }
 
   :approved(agreed) =
     @status else fail calls.invalid("Only an approved addition can have a final cost.")
@@ -185,7 +190,7 @@ pub fn Addition.set_cost(edit self, amount: Amount) {
 }
 
 fn weights_of_charged(stakes: [Stake], approved: [Cents]) -> List<Weight> {
-  claim identical(result, fair.payers_weights(stakes, approved))
+  claim identical(result, fair_additions.payers_weights(stakes, approved))
 
   if approved.size != stakes.size { panic("every stake has a share") }
   List.filled_by(stakes.size, i => if approved[i] > 0 { stakes[i].percent.units } else { 0 })

@@ -7,7 +7,7 @@ import ./access { Viewer }
 import ./addition { Addition, Answer, Reply }
 import ./division
 import ./event { PublicAnswer }
-import ./fair
+import ./fair_additions
 import ./state { State }
 
 // What a representative was asked, and what they had answered. The page sends this back with their
@@ -63,16 +63,16 @@ export mutation give(edit db: State, edit tx: Tx, seen: Seen<Question>, reply: R
 
   spec was = addition
   addition.stakes[position].answer = Answer { reply, user_id: tx.user_id, at: tx.now }
-  prove fair.respects_answers(
+  prove fair_additions.respects_answers(
     was,
     addition,
     viewer.production,
     tx.user_id,
     db.address_of(tx.user_id),
   )
-  prove fair.gives_notice(was, addition, tx.now)
-  prove if fair.fits_partners(was, viewer.production.terms.partners) {
-    fair.fits_partners(addition, viewer.production.terms.partners)
+  prove fair_additions.gives_notice(was, addition, tx.now)
+  prove if fair_additions.fits_partners(was, viewer.production.terms.partners) {
+    fair_additions.fits_partners(addition, viewer.production.terms.partners)
   }
 
   made_known = PublicAnswer {

@@ -1,4 +1,4 @@
-// An entry in a production's history. Every partner reads these, so none has a limit in it.
+// An event in a production's history. Every partner reads these, so none has a limit in it.
 import ../share/money { Amount, Cents }
 import ./addition { Addition, Proposal }
 import ./entry { Transfer }

@@ -1,5 +1,5 @@
-// What makes a change to the entries fair, for rules.stet. As in fair.stet, none of these calls the
-// code that makes the change. `db` is the state before it.
+// What makes a change to the entries fair, for rules.stet. As in fair_additions.stet, none of these
+// calls the code that makes the change. `db` is the state before it.
 import ./entry { CountedEntry, Entry, Transfer }
 import ./state { Production, State }
 import ./terms { Company, Terms }

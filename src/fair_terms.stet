@@ -1,8 +1,8 @@
-// What makes a change to a production's terms fair, for rules.stet. As in fair.stet, none of these
-// calls the code that makes the change. `waiting` is the change that was waiting for consent.
+// What makes a change to a production's terms fair, for rules.stet. As in fair_additions.stet, none
+// of these calls the code that makes the change. `waiting` is the change that was waiting for
+// consent.
 import email { Email }
 import ./change { Change }
-import ./fair
 import ./state { Production, State }
 import ./terms { Terms }
 
@@ -16,7 +16,7 @@ pub fn keeps_places(db: State, was: Terms, now: Terms, waiting: Change?, time: M
   was.partners.all(partner => {
     address = partner.representative else return true
     not db.has_account(address)
-      or fair.represents(now, address, partner.id)
+      or represents(now, address, partner.id)
       or has_accepted(address, now, waiting)
       or passes_by_silence(db, address, was, now, waiting, time)
   })
@@ -115,7 +115,14 @@ pub fn lists_those_to_warn(db: State, terms: Terms?, was: Change?, now: Change?)
   terms is some(in_force) and in_force.partners.all(partner => {
     address = partner.representative else return true
     not db.has_account(address)
-      or fair.represents(later.terms, address, partner.id)
+      or represents(later.terms, address, partner.id)
       or later.first_asked.has(address)
   })
+}
+
+pub fn represents(terms: Terms, address: Email?, partner_id: Int) -> Bool {
+  address is not none
+    and terms.partners.any(
+      partner => partner.id == partner_id and partner.representative == address
+    )
 }

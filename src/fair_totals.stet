@@ -6,7 +6,7 @@ import ../share/money { Cents }
 import ./addition { Addition, Stake }
 import ./commitments { Commitment }
 import ./consents { BaseShare }
-import ./fair
+import ./fair_additions
 import ./fair_division { has_fair_odd_cents, is_split }
 import ./terms { Terms }
 
@@ -47,7 +47,7 @@ spec fn are_within_limits(totals: [Commitment], additions: [Addition]) -> Bool {
 
 // What the totals depend on. valid.stet says that it's true of every saved addition.
 pub spec fn is_sound(addition: Addition, terms: Terms) -> Bool {
-  is_paid_by_backers(addition) and fair.fits_partners(addition, terms.partners)
+  is_paid_by_backers(addition) and fair_additions.fits_partners(addition, terms.partners)
 }
 
 // If it's approved, it's paid in full, by backers who are within their limits. So is any final

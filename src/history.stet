@@ -1,4 +1,4 @@
-// Who did what, and when. The newest entry comes first.
+// Who did what, and when. The newest line comes first.
 import server/backend { User }
 import server/store
 import ./access
@@ -6,10 +6,11 @@ import ./account
 import ./event { Deed, Event, Subject }
 import ./state { State }
 
-pub data Entry { key id: Text, at: Moment, who: Text, deed: Deed, subject: Subject? }
+pub data HistoryLine { key id: Text, at: Moment, who: Text, deed: Deed, subject: Subject? }
 
-// `next` is what to pass as `before` for the following page, if there is one.
-pub data HistoryPage { entries: List<Entry>, next: Text? }
+// `next` is what to pass as `before` for the following page, if there is one. The lines aren't
+// payments, but replies have always called them `entries`, and callers go by that.
+pub data HistoryPage { entries: List<HistoryLine>, next: Text? }
 
 const page_size = 50
 
@@ -29,11 +30,14 @@ export query of_addition(
 }
 
 fn HistoryPage.new(db: State, found: store.Page<(Text, Event)>) -> HistoryPage {
-  HistoryPage { entries: found.items.map(((id, event)) => Entry(db, id, event)), next: found.next }
+  HistoryPage {
+    entries: found.items.map(((id, event)) => HistoryLine(db, id, event)),
+    next: found.next,
+  }
 }
 
-fn Entry.new(db: State, id: Str, event: Event) -> Entry {
-  Entry {
+fn HistoryLine.new(db: State, id: Str, event: Event) -> HistoryLine {
+  HistoryLine {
     id,
     at: event.at,
     who: account.name_of(db, event.user_id),

@@ -30,9 +30,9 @@ export query read(user: User, db: State, now: Now, production_id: Text) -> Ledge
   }
 
   lines.push(Line("total", :total, "Total commitment", totals.map(it => it.total)))
-  accounts = balances.work_out(db, viewer, totals, now)
-  lines.push(Line("paid", :paid, "Paid", accounts.map(it => it.paid)))
-  lines.push(Line("balance", :balance, "Balance", accounts.map(it => it.balance)))
+  balance_rows = balances.work_out(db, viewer, totals, now)
+  lines.push(Line("paid", :paid, "Paid", balance_rows.map(it => it.paid)))
+  lines.push(Line("balance", :balance, "Balance", balance_rows.map(it => it.balance)))
   Ledger { companies: totals.map(it => it.company), lines }
 }
 

@@ -50,8 +50,8 @@ fn compose_entry(db: State, viewer: Viewer, link: Href, id: Str) -> Letter? {
 fn compose_call(db: State, viewer: Viewer, link: Href, id: Str, now: Moment) -> Letter? {
   (call, company) = (try viewer.call(db), try viewer.company)
   if call.id != id { return none }
-  accounts = balances.work_out(db, viewer, commitments.seen_by(db, viewer), now)
-  own = try accounts.first_where(it => it.partner_id == company.id and it.left_to_pay > 0)
+  balance_rows = balances.work_out(db, viewer, commitments.seen_by(db, viewer), now)
+  own = try balance_rows.first_where(it => it.partner_id == company.id and it.left_to_pay > 0)
   terms = viewer.production.terms
   text = """
     The companies in {terms.title} are asked to have paid {call.percent}% of their commitments by {in_words(call.due)}.

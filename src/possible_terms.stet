@@ -3,7 +3,7 @@
 import calls
 import ./access { Viewer }
 import ./addition { Addition }
-import ./fair
+import ./fair_additions
 import ./fair_payments
 import ./fair_terms
 import ./state { Production, State }
@@ -71,7 +71,7 @@ fn check_performers_stay(production: Production, terms: Terms) {
 
 fn check_payers_stay(addition: Addition, terms: Terms) {
   claim if succeeds and addition.status is :approved(_) {
-    fair.fits_partners(addition, terms.partners)
+    fair_additions.fits_partners(addition, terms.partners)
   }
 
   :approved(division) = addition.status else return
@@ -89,7 +89,7 @@ fn check_payers_stay(addition: Addition, terms: Terms) {
 
 pub spec fn keep_their_payers(additions: [(Text, Addition)], terms: Terms) -> Bool {
   every pair in additions {
-    if pair.1.status is :approved(_) { fair.fits_partners(pair.1, terms.partners) }
+    if pair.1.status is :approved(_) { fair_additions.fits_partners(pair.1, terms.partners) }
   }
 }
 

@@ -10,7 +10,7 @@ import ./balances
 import ./commitments
 import ./consents
 import ./decisions
-import ./fair
+import ./fair_additions
 import ./history
 import ./ledger
 import ./payment_calls
@@ -121,8 +121,8 @@ pub fn final_cost_ignores_limits(
   changed.stakes[position].answer = other_answer
   prove if saved.status is :approved(agreed) {
     identical(
-      fair.payers_weights(saved.stakes, agreed.shares),
-      fair.payers_weights(changed.stakes, agreed.shares),
+      fair_additions.payers_weights(saved.stakes, agreed.shares),
+      fair_additions.payers_weights(changed.stakes, agreed.shares),
     )
   }
 

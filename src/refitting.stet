@@ -3,7 +3,7 @@
 import ./access { Viewer }
 import ./addition { Addition }
 import ./event { Subject }
-import ./fair
+import ./fair_additions
 import ./possible_terms { check_possible, keep_their_payers, keep_their_performers }
 import ./state { State }
 import ./terms { Terms }
@@ -31,7 +31,7 @@ pub fn refit(
   db.save_asked_again(id, asked, now)
   prove every addition_id: Text {
     if db.addition_at((id, addition_id)) is some(addition) {
-      fair.fits_partners(addition, terms.partners)
+      fair_additions.fits_partners(addition, terms.partners)
     }
   }
 
@@ -49,12 +49,13 @@ fn put_to_partners(
   claim every pair in result {
     pair.1.is_unanswered()
       and now + 72h <= pair.1.proposal.deadline
-      and fair.fits_partners(pair.1, terms.partners)
+      and fair_additions.fits_partners(pair.1, terms.partners)
       and any earlier in additions { earlier.0 == pair.0 and earlier.1.status is :open }
   }
 
   claim every earlier in additions {
-    fair.fits_partners(earlier.1, terms.partners) or any pair in result { pair.0 == earlier.0 }
+    fair_additions.fits_partners(earlier.1, terms.partners)
+      or any pair in result { pair.0 == earlier.0 }
   }
 
   outdated = additions.filter(((_, it)) => it.status is :open and not it.was_put_to(terms))
@@ -62,7 +63,7 @@ fn put_to_partners(
 }
 
 fn asked_again(take addition: Addition, terms: Terms, now: Moment) -> Addition {
-  claim result.is_unanswered() and fair.fits_partners(result, terms.partners)
+  claim result.is_unanswered() and fair_additions.fits_partners(result, terms.partners)
   claim now + 72h <= result.proposal.deadline
 
   var asked = addition

@@ -72,7 +72,7 @@ fn manager_rules(before: State, after: State, edit tx: Tx) {
   proved require kept_manager
 
   manager_decides = each_addition(before, after, (was, now, production) => {
-    production?.manager_id == tx.user_id or fair.changes_only_answers(was, now)
+    production?.manager_id == tx.user_id or fair_additions.changes_only_answers(was, now)
   })
 
   kept_decisions =
@@ -84,65 +84,71 @@ fn manager_rules(before: State, after: State, edit tx: Tx) {
 
 fn answer_rules(before: State, after: State, edit tx: Tx) {
   own_answers = each_addition(before, after, (was, now, production) => {
-    fair.respects_answers(was, now, production, tx.user_id, after.address_of(tx.user_id))
+    fair_additions.respects_answers(was, now, production, tx.user_id, after.address_of(tx.user_id))
   })
 
   kept_answers = tx.keeps_rule("only a company's representative can answer for it", own_answers)
   proved require kept_answers
 
-  are_cleared = each_addition(before, after, (was, now, _) => fair.clears_old_answers(was, now))
+  are_cleared =
+    each_addition(before, after, (was, now, _) => fair_additions.clears_old_answers(was, now))
   kept_cleared = tx.keeps_rule("changing the price or the wording clears every answer", are_cleared)
   proved require kept_cleared
 
-  declines_stand =
-    each_addition(before, after, (was, now, _) => fair.keeps_declines(was, now, tx.user_id))
+  declines_stand = each_addition(
+    before,
+    after,
+    (was, now, _) => fair_additions.keeps_declines(was, now, tx.user_id),
+  )
   kept_declines = tx.keeps_rule("only its giver can take back a decline", declines_stand)
   proved require kept_declines
 
-  has_notice = each_addition(before, after, (was, now, _) => fair.gives_notice(was, now, tx.now))
+  has_notice =
+    each_addition(before, after, (was, now, _) => fair_additions.gives_notice(was, now, tx.now))
   kept_notice = tx.keeps_rule("a company has at least 72 hours to answer", has_notice)
   proved require kept_notice
 }
 
 fn approval_rules(before: State, after: State, edit tx: Tx) {
-  backers_pay = each_decision(before, after, now => fair.only_backers_pay(now))
+  backers_pay = each_decision(before, after, now => fair_additions.only_backers_pay(now))
   kept_limits =
     tx.keeps_rule("a company only pays for what it backed, and within its limit", backers_pay)
   proved require kept_limits
 
-  is_paid = each_decision(before, after, now => fair.is_paid_in_full(now))
+  is_paid = each_decision(before, after, now => fair_additions.is_paid_in_full(now))
   kept_paid = tx.keeps_rule("an approved addition is paid for in full", is_paid)
   proved require kept_paid
 
-  has_waited = each_decision(before, after, now => fair.waits_for_answers(now, tx.now))
+  has_waited = each_decision(before, after, now => fair_additions.waits_for_answers(now, tx.now))
   kept_wait = tx.keeps_rule("an approval waits for every answer, or for the deadline", has_waited)
   proved require kept_wait
 
-  stands = each_addition(before, after, (was, now, _) => fair.keeps_approval(was, now))
+  stands = each_addition(before, after, (was, now, _) => fair_additions.keeps_approval(was, now))
   kept_approvals = tx.keeps_rule(
     "an approved addition can only be reopened, or have its final cost changed",
     stands,
   )
   proved require kept_approvals
 
-  stays_out = each_addition(before, after, (was, now, _) => fair.keeps_withdrawal(was, now))
+  stays_out =
+    each_addition(before, after, (was, now, _) => fair_additions.keeps_withdrawal(was, now))
   kept_withdrawals = tx.keeps_rule("a withdrawn addition can only be reopened", stays_out)
   proved require kept_withdrawals
 
-  is_divided = each_decision(before, after, now => fair.follows_percentages(now))
+  is_divided = each_decision(before, after, now => fair_additions.follows_percentages(now))
   kept_division =
     tx.keeps_rule("an approved addition is divided by its backers' percentages", is_divided)
   proved require kept_division
 }
 
 fn final_cost_rules(before: State, after: State, edit tx: Tx) {
-  costs_fit = each_addition(before, after, (_, now, _) => fair.final_cost_fits(now))
+  costs_fit = each_addition(before, after, (_, now, _) => fair_additions.final_cost_fits(now))
   kept_costs =
     tx.keeps_rule("a final cost is paid for in full, and raises no approved share", costs_fit)
   proved require kept_costs
 
   are_costs_divided =
-    each_addition(before, after, (_, now, _) => fair.final_cost_follows_percentages(now))
+    each_addition(before, after, (_, now, _) => fair_additions.final_cost_follows_percentages(now))
   kept_cost_division = tx.keeps_rule(
     "a final cost is divided by the percentages of those who were charged",
     are_costs_divided,
@@ -308,9 +314,12 @@ fn consent_rules(before: State, after: State, edit tx: Tx) {
 
 fn partner_rules(before: State, after: State, edit tx: Tx) {
   additions_fit =
-    each_addition(before, after, (_, now, production) => fair.fits_terms(now, production))
+    each_addition(before, after, (_, now, production) => fair_additions.fits_terms(now, production))
   terms_fit = after.productions.all_changes(before.productions, (id, _, now) => {
-    after.additions.all().under(id).values().all(row => fair.fits_terms(opened(row), opened(now)))
+    after.additions.all()
+      .under(id)
+      .values()
+      .all(row => fair_additions.fits_terms(opened(row), opened(now)))
   })
 
   tx.guard_rule("every share belongs to one of today's partners", additions_fit and terms_fit)
@@ -382,7 +391,11 @@ fn each_addition(
 // Tests each addition that has changed in more than its final cost. An approval is judged once, as
 // it's made.
 fn each_decision(before: State, after: State, rule: fn(Addition?) -> Bool) -> Bool {
-  each_addition(before, after, (was, now, _) => fair.changes_only_cost(was, now) or rule(now))
+  each_addition(
+    before,
+    after,
+    (was, now, _) => fair_additions.changes_only_cost(was, now) or rule(now),
+  )
 }
 
 // Tests each change of terms that comes once a production is under way, given what they were,

@@ -13,7 +13,7 @@ import ./call { Call }
 import ./change { Change }
 import ./entry { CountedEntry, Entry }
 import ./event { Deed, Event, Subject }
-import ./fair
+import ./fair_additions
 import ./fair_payments
 import ./fair_terms
 import ./fair_totals { is_paid_by_backers }
@@ -104,7 +104,7 @@ pub const store_options: saved_state.Options = saved_state.Options {
     token_transport: :cookie,
     names: :confirmed_emails,
     // So that an admin who leaves can be removed by another. Any admin can then demote or disable
-    // the rest, so say that in your README.
+    // the rest.
     top_role: Role.admin.rank(),
   },
 }
@@ -159,7 +159,7 @@ pub fn State.save_addition(
 }
 
 // Saves additions that have been put to the partners afresh. It's for an amendment, which has its
-// own entry in the history.
+// own event in the history.
 pub fn State.save_asked_again(
   edit self,
   production_id: Str,

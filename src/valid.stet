@@ -9,7 +9,7 @@ pub spec fn State.is_valid(self) -> Bool {
   every key: (Text, Text) {
     if @addition_at(key) is some(addition) {
       @production_at(key.0) is some(production)
-        and fair.fits_partners(addition, production.terms.partners)
+        and fair_additions.fits_partners(addition, production.terms.partners)
     }
   }
 }
@@ -28,16 +28,17 @@ fn State.has_valid_rows(self) -> Bool {
 
   // There may not be room for a copy of every row, so this gets one at a time.
   keys = @additions.all().keys()
-  keys.all(key => fair.fits_terms(opened(@additions.get(key)), opened(@productions.get(key.0))))
-    and keys.all(key => has_valid_shares(opened(@additions.get(key))))
+  keys.all(
+    key => fair_additions.fits_terms(opened(@additions.get(key)), opened(@productions.get(key.0)))
+  ) and keys.all(key => has_valid_shares(opened(@additions.get(key))))
 }
 
 fn has_valid_shares(addition: Addition?) -> Bool {
   claim if result and addition is some(it) { is_paid_by_backers(it) }
 
-  fair.only_backers_pay(addition)
-    and fair.is_paid_in_full(addition)
-    and fair.final_cost_fits(addition)
+  fair_additions.only_backers_pay(addition)
+    and fair_additions.is_paid_in_full(addition)
+    and fair_additions.final_cost_fits(addition)
 }
 
 // ## For proofs
@@ -106,10 +107,10 @@ pub spec fn State.would_fit(self, production_id: Text, terms: Terms) -> Bool {
   every key: (Text, Text) {
     if @addition_at(key) is some(addition) {
       if key.0 == production_id {
-        fair.fits_partners(addition, terms.partners)
+        fair_additions.fits_partners(addition, terms.partners)
       } else {
         @production_at(key.0) is some(production)
-          and fair.fits_partners(addition, production.terms.partners)
+          and fair_additions.fits_partners(addition, production.terms.partners)
       }
     }
   }
@@ -122,7 +123,7 @@ pub spec fn State.may_adopt(self, id: Text, was: Terms, now: Terms, time: Moment
 
   not fair_terms.is_under_way(self, id) or every partner in was.partners {
     if partner.representative is some(address) and @has_account(address) {
-      (fair_terms.has_same_shares(was, now) and fair.represents(now, address, partner.id))
+      (fair_terms.has_same_shares(was, now) and fair_terms.represents(now, address, partner.id))
         or fair_terms.has_accepted(address, now, @change_at(id))
         or fair_terms.passes_by_silence(self, address, was, now, @change_at(id), time)
     }

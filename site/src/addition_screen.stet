@@ -81,7 +81,7 @@ view AdditionScreen(
       }
       <div class="card stack">
         <h2>"History"</h2>
-        <Timeline entries={@events.entries} currency={@production.terms.currency}/>
+        <Timeline lines={@events.entries} currency={@production.terms.currency}/>
         <PageLinks
           address="/productions/{id}/additions/{addition_id}"
           before={before}

@@ -18,9 +18,9 @@ view OverviewScreen(id: Text) at "/productions/{id}" in ProductionLayout {
   live rows = await Server.commitments.list(id)
   live additions = await Server.additions.list(id)
   live waiting = await Server.consents.waiting(id)
-  live accounts = await Server.balances.list(id)
+  live balance_rows = await Server.balances.list(id)
   live own_total = @rows.first_where(it => is_own_id(@production, it.partner_id))?.total
-  live own_balance = @accounts.first_where(it => is_own_id(@production, it.partner_id))?.balance
+  live own_balance = @balance_rows.first_where(it => is_own_id(@production, it.partner_id))?.balance
   live open = @additions.filter(it => it.stage is :open).sorted_by(it => it.proposal.deadline)
   live decided =
     @additions.reversed().filter(it => it.stage is not :open).sorted_by(it => Int(it.stage))

@@ -17,7 +17,7 @@ view PaymentsScreen(
   before: Text? = none,
 ) at "/productions/{id}/payments" in ProductionLayout {
   live production = await Server.productions.one(id)
-  live accounts = await Server.balances.list(id)
+  live balance_rows = await Server.balances.list(id)
   live call = await Server.payment_calls.current(id)
   live waiting = await Server.payments.waiting(id)
   live page = await Server.payments.counted(id, before)
@@ -30,14 +30,14 @@ view PaymentsScreen(
   if @call is some(call) {
     <CallNotice id={id} call={call} is_manager={@production.is_manager}/>
   }
-  <Balances production={@production} accounts={@accounts}/>
+  <Balances production={@production} rows={@balance_rows}/>
   if not @waiting.is_empty() { <WaitingEntries id={id} rows={@waiting}/> }
   <EntryForm id={id} production={@production}/>
   if @production.is_manager { <CallForm id={id} has_call={@call is not none}/> }
   <CountedEntries id={id} production={@production} page={@page} before={before}/>
 }
 
-view Balances(production: ShownProduction, accounts: List<Balance>) {
+view Balances(production: ShownProduction, rows: List<Balance>) {
   live currency = production.terms.currency
   live columns = [
     data_table.column("company", "Company", cell_class: "wrap"),
@@ -46,7 +46,7 @@ view Balances(production: ShownProduction, accounts: List<Balance>) {
     data_table.column("balance", "Balance"),
     data_table.column("left_to_pay", "Left to pay"),
   ]
-  live table = data_table.table(accounts, row => "{row.partner_id}", @columns)
+  live table = data_table.table(rows, row => "{row.partner_id}", @columns)
 
   <data_table.Table table={@table} label="Balances" class="balances">
     view cell(row, field) {

@@ -5,8 +5,9 @@ import email { Email }
 import ../share/money { Cents }
 import ./addition { Addition, Stake }
 import ./division { Offer, Weight, divide, split }
+import ./fair_terms
 import ./state { Production }
-import ./terms { Partner, Terms }
+import ./terms { Partner }
 
 pub fn changes_only_answers(was: Addition?, now: Addition?) -> Bool {
   (some(earlier), some(later)) = (was, now) else return false
@@ -33,7 +34,7 @@ pub fn respects_answers(
     earlier.stakes[i] == later.stakes[i]
       or (later.stakes[i] == Stake { ..earlier.stakes[i], answer: later.stakes[i].answer }
         and later.stakes[i].answer?.user_id == user_id
-        and represents(terms, address, later.stakes[i].partner_id))
+        and fair_terms.represents(terms, address, later.stakes[i].partner_id))
   }
 }
 
@@ -223,12 +224,5 @@ pub fn fits_partners(addition: Addition, partners: [Partner]) -> Bool {
 }
 
 // ## Helpers
-
-pub fn represents(terms: Terms, address: Email?, partner_id: Int) -> Bool {
-  address is not none
-    and terms.partners.any(
-      partner => partner.id == partner_id and partner.representative == address
-    )
-}
 
 fn has_no_answers(addition: Addition) -> Bool { addition.stakes.all(stake => stake.answer is none) }
