@@ -7,7 +7,7 @@ import ./screens { open_partners }
 
 with scenarios, test_tabs
 
-fn enter_partner(tab: BrowserTab, number: Int, name: Str, percent: Str, address: Str) {
+pub fn enter_partner(tab: BrowserTab, number: Int, name: Str, percent: Str, address: Str) {
   tab.type("Company {number}", name)
   tab.type("Percentage {number}", percent)
   tab.type("Representative's email {number}", address)
